@@ -1,0 +1,90 @@
+// Exact fractions of any size, so that no amount is ever rounded.
+import big { Integer }
+import system
+
+// A fraction in its lowest terms, so `==` compares values.
+pub type Ratio { pub readonly top: Integer, pub readonly bottom: Integer }
+  where not bottom.negative and not bottom.is_zero()
+
+Ratio is Equal
+
+// Returns none if `bottom` is zero.
+fn reduced(top: Integer, bottom: Integer) -> Ratio? {
+  if bottom.is_zero() { return none }
+  common = Integer.from_sign_and_magnitude(bottom.negative, top.magnitude.gcd(bottom.magnitude))
+  Ratio {
+    top: (try top.div_rem_truncated(common)).quotient,
+    bottom: (try bottom.div_rem_truncated(common)).quotient,
+  }
+}
+
+fn from_integer(take top: Integer) -> Ratio { Ratio { top, bottom: Integer.from_int(1) } }
+
+pub fn of(n: Int) -> Ratio { from_integer(Integer.from_int(n)) }
+
+pub fn power_of_ten(zeros: Size) -> Ratio { from_integer(Integer.from_int(10).pow(zeros)) }
+
+// Reads the digits on either side of a decimal point. One side may be empty.
+pub fn from_digits(whole: Str, decimals: Str = "") -> Ratio {
+  digits = big.Nat.parse_decimal("{whole}{decimals}", system.no_limit)
+    else panic("the caller passes only digits")
+  from_integer(digits.to_integer()).shifted_down(decimals.size)
+}
+
+pub fn Ratio.plus(self, other: Ratio) -> Ratio {
+  top = @top.mul(other.bottom).add(other.top.mul(@bottom))
+  reduced(top, @bottom.mul(other.bottom)) else panic("no denominator is zero")
+}
+
+pub fn Ratio.times(self, other: Ratio) -> Ratio {
+  reduced(@top.mul(other.top), @bottom.mul(other.bottom)) else panic("no denominator is zero")
+}
+
+// Returns none if `other` is zero.
+pub fn Ratio.divided_by(self, other: Ratio) -> Ratio? {
+  reduced(@top.mul(other.bottom), @bottom.mul(other.top))
+}
+
+pub fn Ratio.shifted_up(self, places: Size) -> Ratio { @times(power_of_ten(places)) }
+
+pub fn Ratio.shifted_down(self, places: Size) -> Ratio {
+  @divided_by(power_of_ten(places)) else panic("a power of ten isn't zero")
+}
+
+pub fn Ratio.negated(self) -> Ratio { Ratio { top: @top.neg(), bottom: @bottom } }
+
+pub fn Ratio.abs(self) -> Ratio { Ratio { top: @top.abs(), bottom: @bottom } }
+
+pub fn Ratio.is_negative(self) -> Bool { @top.negative }
+
+pub fn Ratio.is_zero(self) -> Bool { @top.is_zero() }
+
+pub fn Ratio.is_whole(self) -> Bool { @bottom.to_int() == some(1) }
+
+pub fn Ratio.is_below(self, other: Ratio) -> Bool {
+  claim result == (@top.value() * other.bottom.value() < other.top.value() * @bottom.value())
+
+  @top.mul(other.bottom).compare(other.top.mul(@bottom)) < 0
+}
+
+// Returns the whole part, rounded toward zero, and the fraction that's left.
+pub fn Ratio.split(self) -> (Ratio, Ratio) {
+  division = @top.div_rem_truncated(@bottom) else panic("no denominator is zero")
+  whole = from_integer(division.quotient)
+  (whole, @plus(whole.negated()))
+}
+
+// The digits on either side of a decimal point. `decimals` has no zero at its end.
+pub data Digits { whole: Text, decimals: Text }
+
+// Leaves out the sign. Returns none if the decimals never end, as for a third.
+pub fn Ratio.digits(self) -> Digits? {
+  // A denominator has fewer factors of two, or of five, than it has bits.
+  places = @bottom.magnitude.bit_length()
+  scaled = @abs().shifted_up(places)
+  if not scaled.is_whole() { return none }
+
+  text = scaled.top.decimal().pad_start(places + 1, '0')
+  point = text.size - places
+  Digits { whole: text[..point], decimals: text[point..].trim_end_chars("0") }
+}
