@@ -1,0 +1,203 @@
+// Splits text into words, digits and punctuation, a paragraph at a time.
+import unicode
+
+pub type Kind = word | digits | mark
+
+// What lies between a token and the one before it.
+pub type Gap = touching | hyphen | space
+
+// `key` is the token in lower case, with typographic variants made plain. A run of digits keeps its
+// separators. `start` and `end` are byte offsets in the text.
+pub data Token { kind: Kind, key: Text, gap: Gap, start: Size, end: Size }
+
+// Quotes and Markdown's emphasis can stand anywhere in an amount, so they count as space.
+fn is_blank(c: Char) -> Bool {
+  c.is_space() or c is '*' | '_' | '`' | '"' | '\'' | '‘' | '’' | '“' | '”' or is_invisible(c)
+}
+
+fn is_invisible(c: Char) -> Bool { Int(c) > 127 and unicode.is_default_ignorable(c) }
+
+fn is_hyphen(c: Char) -> Bool { c is '-' | '\u{2010}'..='\u{2013}' | '−' }
+
+fn is_group_space(c: Char) -> Bool { c is ' ' | '\u{a0}' | '\u{2007}' | '\u{2009}' | '\u{202f}' }
+
+fn is_vulgar_fraction(c: Char) -> Bool { c is '¼'..='¾' | '⅐'..='⅞' }
+
+// Returns a line break past the end of the text.
+fn char_at(text: Str, at: Int) -> Char {
+  (c, _) = text.bytes.decode_char(at) else return '\n'
+  c
+}
+
+fn digits_end(text: Str, at: Size) -> Size {
+  var end = at
+  while char_at(text, end).is_digit() { end += 1 }
+  end
+}
+
+fn read_word(text: Str, start: Size, gap: Gap) -> Token {
+  var end = start, key = ""
+  loop {
+    c = char_at(text, end)
+    next = end + c.utf8_size()
+    if unicode.is_letter(c) {
+      key.push_char(c)
+    } else if c is '\'' | '’' and unicode.is_letter(char_at(text, next)) {
+      key.push('\'')
+    } else if not is_invisible(c) {
+      break
+    }
+
+    end = next
+  }
+
+  // Text that's copied from a PDF often has a ligature in "five" and "fifty".
+  plain = if key.is_ascii() { key.lower_ascii() } else { unicode.lower(unicode.nfkc(key)) }
+  Token { kind: :word, key: plain, gap, start, end }
+}
+
+// Says whether the digits from `at` are a group that a space joins to `key`, as in "12 500".
+fn continues_after_space(key: Str, text: Str, at: Size) -> Bool {
+  end = digits_end(text, at)
+  first_group = key.cut(' ').0
+
+  // In "May 5 100,000" and "1 100/300", the space separates two numbers.
+  has_own_groups = char_at(text, end) == ',' and digits_end(text, end + 1) == end + 4
+  end == at + 3
+    and not has_own_groups
+    and char_at(text, end) != '/'
+    and first_group.size <= 3
+    and not first_group.starts_with("0")
+    and first_group.bytes.all(b => b.is_digit())
+    and key.last_bytes(3).bytes.all(b => b.is_digit())
+}
+
+fn read_digits(text: Str, start: Size, gap: Gap) -> Token {
+  var end = digits_end(text, start)
+  var key = copy text[start..end]
+  loop {
+    c = char_at(text, end)
+    next = end + c.utf8_size()
+    if not char_at(text, next).is_digit() { break }
+    if c is ',' | '.' {
+      key.push_char(c)
+    } else if c is '\'' | '’' {
+      key.push('\'')
+    } else if is_group_space(c) and continues_after_space(key, text, next) {
+      key.push(' ')
+    } else {
+      break
+    }
+
+    end = digits_end(text, next)
+    key.add(text[next..end])
+  }
+
+  Token { kind: :digits, key, gap, start, end }
+}
+
+// Adds the token at `start`. A fraction such as ½ makes three, as if it were "1/2".
+fn push_next(edit tokens: List<Token>, text: Str, start: Size, gap: Gap) {
+  c = char_at(text, start)
+  end = start + c.utf8_size()
+
+  // The point in "$.50" starts a number, but the ones in "Rs.50" and "...50" don't.
+  follows_text = gap is :touching
+    and tokens.last() is some(last)
+    and (last.kind is not :mark or last.key is "." | ")")
+  if c.is_digit() or (c == '.' and char_at(text, end).is_digit() and not follows_text) {
+    tokens.push(read_digits(text, start, gap))
+  } else if unicode.is_letter(c) {
+    tokens.push(read_word(text, start, gap))
+  } else if is_vulgar_fraction(c) {
+    plain = unicode.nfkc(text[start..end])
+    (top, some(bottom)) = plain.cut_text("\u{2044}") else panic("a fraction has a slash")
+    tokens.push(Token { kind: :digits, key: top, gap, start, end })
+    tokens.push(Token { kind: :mark, key: "/", gap: :touching, start, end })
+    tokens.push(Token { kind: :digits, key: bottom, gap: :touching, start, end })
+  } else {
+    key = if is_hyphen(c) { "-" } else if c == '\u{2044}' { "/" } else { text[start..end] }
+    tokens.push(Token { kind: :mark, key, gap, start, end })
+  }
+}
+
+// Says whether the hyphen that ends at `end` joins two tokens, even across a line break.
+fn is_joining_hyphen(tokens: [Token], text: Str, end: Size) -> Bool {
+  last = tokens.last() else return false
+  next = char_at(text, end)
+  last.kind is not :mark
+    and (next.is_digit() or unicode.is_letter(next) or (last.kind is :word and next is '\r' | '\n'))
+}
+
+// Yields the tokens of each paragraph. A blank line ends one.
+pub type Paragraphs { text: Str, at: Size }
+
+pub fn paragraphs(text: Str) -> Paragraphs { Paragraphs { text, at: 0 } }
+
+pub Paragraphs is Iterator {
+  fn next(edit self) -> List<Token>? {
+    var tokens = List<Token>(), gap = Gap.space, line_breaks = 0
+    while @at < @text.size and (line_breaks < 2 or tokens.is_empty()) {
+      c = char_at(@text, @at)
+      end = @at + c.utf8_size()
+      is_quoted_line = c == '>' and line_breaks > 0 and char_at(@text, end).is_space()
+      if is_blank(c) or is_quoted_line {
+        if c == '\n' { line_breaks += 1 }
+        if gap is :touching { gap = :space }
+        @at = end
+      } else if is_hyphen(c) and gap is :touching and is_joining_hyphen(tokens, @text, end) {
+        gap = :hyphen
+        @at = end
+      } else {
+        push_next(edit tokens, @text, @at, gap)
+        @at = tokens[tokens.size - 1].end
+        gap = :touching
+        line_breaks = 0
+      }
+    }
+
+    if tokens.is_empty() { none } else { tokens }
+  }
+}
+
+// Returns the tokens of a short text, whatever its paragraphs.
+pub fn tokenize(text: Str) -> List<Token> {
+  var tokens = List<Token>()
+  for paragraph in paragraphs(text) { tokens.extend(paragraph) }
+  tokens
+}
+
+// Returns "" if there's no such token, so that a reader can look to either side freely.
+pub fn key_at(tokens: [Token], at: Int) -> Str {
+  if tokens.get(at) is some(token) { token.key } else { "" }
+}
+
+pub fn is_kind(tokens: [Token], at: Int, kind: Kind) -> Bool {
+  tokens.get(at) is some(token) and token.kind == kind
+}
+
+pub fn has_gap(tokens: [Token], at: Int, gap: Gap) -> Bool {
+  tokens.get(at) is some(token) and token.gap == gap
+}
+
+// Returns the position after `key` if it's at `at`, and otherwise `at`.
+pub fn skip(tokens: [Token], at: Size, key: Str) -> Size {
+  if key_at(tokens, at) == key { at + 1 } else { at }
+}
+
+// Returns where the phrase ends, if it starts at `at`. A phrase is keys with a space between each.
+pub fn phrase_end(tokens: [Token], at: Size, phrase: Str) -> Size? {
+  if not phrase.starts_with(key_at(tokens, at)) { return none }
+  var end = at
+  for key in phrase.split(' ') {
+    if key_at(tokens, end) != key { return none }
+    end += 1
+  }
+
+  end
+}
+
+// Returns where the longest of the phrases that start at `at` ends.
+pub fn longest_end(tokens: [Token], at: Size, phrases: [Text]) -> Size? {
+  phrases.filter_map(phrase => phrase_end(tokens, at, phrase)).max()
+}
