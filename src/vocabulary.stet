@@ -1,0 +1,50 @@
+// The English words for numbers.
+
+// Each word's position is its value.
+pub const below_twenty: List<Text> = [
+  "zero", "one", "two", "three", "four", "five", "six", "seven", "eight", "nine", "ten", "eleven",
+  "twelve", "thirteen", "fourteen", "fifteen", "sixteen", "seventeen", "eighteen", "nineteen",
+]
+
+// Starts at twenty.
+pub const tens: List<Text> = [
+  "twenty", "thirty", "forty", "fifty", "sixty", "seventy", "eighty", "ninety",
+]
+
+const values: Map<Text, Int> = build_values()
+
+fn build_values() -> Map<Text, Int> {
+  // A common misspelling mustn't hide a disagreement.
+  var found = Map<Text, Int>.of_pairs([("nought", 0), ("nil", 0), ("fourty", 40), ("ninty", 90)])
+  for value, word in below_twenty { found[word] = value }
+  for index, word in tens { found[word] = (index + 2) * 10 }
+  found
+}
+
+// Returns the value of a single word from "zero" to "ninety".
+pub fn value_of(word: Str) -> Int? { values.get(word) }
+
+pub table Scale | zeros: Size | is_indian: Bool = false {
+  hundred       | 2           | false
+  thousand      | 3           | false
+  lakh          | 5           | true
+  million       | 6           | false
+  crore         | 7           | true
+  billion       | 9           | false
+  trillion      | 12          | false
+  quadrillion   | 15          | false
+  quintillion   | 18          | false
+  sextillion    | 21          | false
+  septillion    | 24          | false
+  octillion     | 27          | false
+  nonillion     | 30          | false
+  decillion     | 33          | false
+}
+
+pub fn scale_of(word: Str) -> Scale? {
+  match word {
+    "lakhs" | "lac" | "lacs" => :lakh
+    "crores" => :crore
+    else => Scale.from_name(word)
+  }
+}
