@@ -1,7 +1,7 @@
 // Reads numbers that are written in words.
 import ./ratio { Ratio }
-import ./tokens { Token, has_gap, key_at, skip }
-import ./vocabulary { Scale, scale_of, value_of }
+import ./tokens { Token, has_gap, is_kind, key_at, phrase_end, skip }
+import ./vocabulary { Scale, scale_of, value_of, value_of_ordinal }
 
 // A number, and the position of the first token after it.
 pub data Parsed { number: Ratio, end: Size }
@@ -41,7 +41,7 @@ fn apply_scale(edit terms: List<Term>, scale: Scale, end: Size) -> Bool {
 }
 
 // Reads the longest whole number that starts at `at`.
-pub fn read_whole(tokens: [Token], at: Size) -> Parsed? {
+fn read_whole(tokens: [Token], at: Size) -> Parsed? {
   (first, first_end) = read_small(tokens, at) else try read_implied_one(tokens, at)
   var terms: List<Term> = [Term { number: ratio.of(first), zeros: 0, end: first_end }]
   while terms.last() is some(last) and not last.number.is_zero() {
@@ -69,8 +69,186 @@ fn read_implied_one(tokens: [Token], at: Size) -> (Int, Size)? {
   (1, scale_at)
 }
 
-// Says whether a word such as "hundred" can start a number here. It can't in "a few hundred".
+// Says whether "hundred", "half" or "point" can start a number here. They can't in "a few hundred",
+// "the first half" or "at that point five people left".
 fn can_start_bare(tokens: [Token], at: Size) -> Bool {
-  key_at(tokens, at - 1) is not "several" | "few" | "many" | "couple" | "per"
-    and not has_gap(tokens, at, :hyphen)
+  not has_gap(tokens, at, :hyphen) and not vague_words.has(key_at(tokens, at - 1))
+}
+
+const vague_words: Set<Text> = Set.of([
+  "several", "few", "many", "couple", "per", "first", "second", "other", "the", "this", "that",
+  "which", "some", "any", "each",
+])
+
+data Denominator { number: Ratio, is_plural: Bool, end: Size }
+
+// Reads "hundredths" or "ten-thousandths".
+fn read_scale_denominator(tokens: [Token], at: Size) -> Denominator? {
+  (factor, scale_at) = match key_at(tokens, at) {
+    "one" => (1, at + 1)
+    "ten" => (10, at + 1)
+    "hundred" => (100, at + 1)
+    else => (1, at)
+  }
+
+  word = key_at(tokens, scale_at)
+  scale = try scale_of(try word.trim_suffix("s").strip_suffix("th"))
+  number = ratio.of(factor).shifted_up(scale.zeros)
+  Denominator { number, is_plural: word.ends_with("s"), end: scale_at + 1 }
+}
+
+fn read_denominator(tokens: [Token], at: Size) -> Denominator? {
+  if read_scale_denominator(tokens, at) is some(found) { return found }
+  tens = value_of(key_at(tokens, at)) else 0
+  last = if tens >= 20 { at + 1 } else { at }
+  word = key_at(tokens, last)
+  value = match word.trim_suffix("s") {
+    "half" | "halve" if last == at => 2
+    "quarter" if last == at => 4
+    else => {
+      nth = try value_of_ordinal(word.trim_suffix("s"))
+
+      // "First" and "second" count only in "twenty-first" and the like.
+      if last == at and nth >= 3 {
+        nth
+      } else if last > at and nth <= 9 {
+        tens + nth
+      } else {
+        return none
+      }
+    }
+  }
+
+  Denominator { number: ratio.of(value), is_plural: word.ends_with("s"), end: last + 1 }
+}
+
+fn read_numerator(tokens: [Token], at: Size) -> Parsed? {
+  whole = read_whole(tokens, at) else {
+    if key_at(tokens, at) is not "a" | "an" { return none }
+    return Parsed { number: ratio.of(1), end: at + 1 }
+  }
+
+  // In "twenty one-hundredths", the hyphen gives "one" to the denominator.
+  last = whole.end - 1
+  is_tied_to_next = has_gap(tokens, whole.end, :hyphen) and has_gap(tokens, last, :space)
+  if last > at and is_tied_to_next and read_scale_denominator(tokens, last) is not none {
+    return read_whole(tokens[..last], at)
+  }
+
+  whole
+}
+
+// Reads "two thirds" or "a half".
+fn read_fraction(tokens: [Token], at: Size) -> Parsed? {
+  top = try read_numerator(tokens, at)
+  bottom = try read_denominator(tokens, top.end)
+
+  // "Two-third" is a fraction, but "twenty-third" isn't.
+  is_small = top.number.is_below(ratio.of(10)) and top.number.is_below(bottom.number)
+  if not bottom.is_plural and not is_small { return none }
+  Parsed { number: try top.number.divided_by(bottom.number), end: bottom.end }
+}
+
+fn read_plain_digits(tokens: [Token], at: Size) -> Ratio? {
+  key = key_at(tokens, at)
+  if is_kind(tokens, at, :digits) and key.bytes.all(b => b.is_digit()) {
+    ratio.from_digits(key)
+  } else {
+    none
+  }
+}
+
+// Reads the "and a half" or "and 50/100" that may follow a whole number.
+pub fn read_added_fraction(tokens: [Token], at: Size) -> Parsed? {
+  if key_at(tokens, at) != "and" { return none }
+  var part = read_fraction(tokens, at + 1)
+  if key_at(tokens, at + 2) == "/" {
+    is_nothing = key_at(tokens, at + 1) is "no" | "xx" | "zero"
+    top = if is_nothing { ratio.of(0) } else { try read_plain_digits(tokens, at + 1) }
+    number = try top.divided_by(try read_plain_digits(tokens, at + 3))
+    end = if key_at(tokens, at + 4) is "th" | "ths" { at + 5 } else { at + 4 }
+    part = Parsed { number, end }
+  }
+
+  if part is some(found) and found.number.is_below(ratio.of(1)) { part } else { none }
+}
+
+// Reads "point one four", or "point fourteen".
+fn read_decimals(tokens: [Token], at: Size) -> Parsed? {
+  if key_at(tokens, at) != "point" { return none }
+  var digits = "", end = at + 1
+  loop {
+    (value, next) = if key_at(tokens, end) is "oh" | "o" {
+      (0, end + 1)
+    } else {
+      read_small(tokens, end) else break
+    }
+
+    digits.add_int(value)
+    end = next
+  }
+
+  if digits.is_empty() { none } else { Parsed { number: ratio.from_digits("", digits), end } }
+}
+
+fn Parsed.plus(self, part: Parsed) -> Parsed {
+  Parsed { number: @number.plus(part.number), end: part.end }
+}
+
+// Returns the position of the last "and" from `start` up to `end`.
+pub fn find_last_and(tokens: [Token], start: Size, end: Size) -> Size? {
+  start + try tokens[start..end].find_last_where(token => token.key == "and")
+}
+
+// Reads a number, apart from a scale that follows its fraction or its decimals.
+fn read_unscaled(tokens: [Token], at: Size) -> Parsed? {
+  whole = read_whole(tokens, at) else {
+    if key_at(tokens, at) == "a" and key_at(tokens, at + 1) == "dozen" {
+      return Parsed { number: ratio.of(1), end: at + 1 }
+    }
+
+    if read_fraction(tokens, at) is some(fraction) { return fraction }
+    if not can_start_bare(tokens, at) { return none }
+    if key_at(tokens, at) != "half" { return read_decimals(tokens, at) }
+    return Parsed { number: ratio.from_digits("", "5"), end: at + 1 }
+  }
+
+  // In "one hundred and three quarters", the whole number has taken the numerator too.
+  if find_last_and(tokens, at, whole.end) is some(and_at)
+      and read_added_fraction(tokens, and_at) is some(part) {
+    return (try read_whole(tokens[..and_at], at)).plus(part)
+  }
+
+  if phrase_end(tokens, whole.end, "and a half") is some(end)
+      and scale_of(key_at(tokens, whole.end - 1)) is some(scale)
+      and scale is not :hundred {
+    return whole.plus(Parsed { number: ratio.of(5).shifted_up(scale.zeros - 1), end })
+  }
+
+  if phrase_end(tokens, whole.end, "divided by") is some(end)
+      and read_whole(tokens, end) is some(bottom)
+      and whole.number.divided_by(bottom.number) is some(number) {
+    return Parsed { number, end: bottom.end }
+  }
+
+  part = read_added_fraction(tokens, whole.end) else read_decimals(tokens, whole.end)
+  if part is some(found) { whole.plus(found) } else { read_fraction(tokens, at) else whole }
+}
+
+// Reads the longest number that starts at `at`, in any form.
+pub fn read_number(tokens: [Token], at: Size) -> Parsed? {
+  var parsed = try read_unscaled(tokens, at)
+
+  // "Half a million" and "three quarters of a million".
+  article_at = skip(tokens, parsed.end, "of")
+  has_article = parsed.number.is_below(ratio.of(1)) and key_at(tokens, article_at) == "a"
+  var next = if has_article { article_at + 1 } else { parsed.end }
+  while scale_of(key_at(tokens, next)) is some(scale)
+      and parsed.number.is_below(ratio.power_of_ten(scale.zeros)) {
+    next += 1
+    parsed = Parsed { number: parsed.number.shifted_up(scale.zeros), end: next }
+  }
+
+  if key_at(tokens, next) != "dozen" { return parsed }
+  Parsed { number: parsed.number.times(ratio.of(12)), end: next + 1 }
 }

@@ -1,10 +1,12 @@
 // Writes numbers in words, in lower case.
-import ./vocabulary { Scale, below_twenty, tens }
+import ./ratio { Ratio }
+import ./vocabulary { Scale, below_twenty, ordinal, tens }
 
 // The choices that leave a number's value alone.
 pub data Manner {
-  is_indian: Bool = false,  // lakh and crore, in place of million and billion
-  has_and: Bool = false,    // "one hundred and five"
+  is_indian: Bool = false,          // lakh and crore, in place of million and billion
+  has_and: Bool = false,            // "one hundred and five"
+  prefers_fractions: Bool = false,  // "one and one half", and not "one point five"
 }
 
 fn spell_small(n: Int) -> Text {
@@ -32,7 +34,7 @@ fn push_words(edit words: List<Text>, digits: Str, manner: Manner) {
   words.push(spell_small(rest.to_int() else panic("one or two digits are left")))
 }
 
-pub fn spell_whole(digits: Str, manner: Manner) -> Text {
+fn spell_whole(digits: Str, manner: Manner) -> Text {
   // "Crore" can't repeat, so a crore of crores needs the other scales.
   is_indian = manner.is_indian and digits.size <= 2 * Scale.crore.zeros
   step = Scale.decillion.zeros
@@ -45,4 +47,47 @@ pub fn spell_whole(digits: Str, manner: Manner) -> Text {
   }
 
   if words.is_empty() { "zero" } else { words.join(" ") }
+}
+
+fn spell_denominator(n: Int, is_plural: Bool) -> Text {
+  require 2 <= n < 100
+
+  if n == 2 { return "half" }
+  name = if n == 4 {
+    "quarter"
+  } else if n < 20 or n % 10 == 0 {
+    ordinal(n)
+  } else {
+    "{tens[n / 10 - 2]}-{ordinal(n % 10)}"
+  }
+
+  if is_plural { "{name}s" } else { name }
+}
+
+// Returns none for a denominator of three digits or more, where "one hundred twenty-fifths" could
+// be read in two ways.
+fn spell_fraction(number: Ratio, manner: Manner) -> Text? {
+  (whole, part) = number.split()
+  (top, bottom) = (try part.top.to_int(), try part.bottom.to_int())
+  if top == 0 or bottom >= 100 { return none }
+  fraction = "{spell_small(top)} {spell_denominator(bottom, top > 1)}"
+  if whole.is_zero() { fraction } else { "{spell_whole("{whole.top}", manner)} and {fraction}" }
+}
+
+pub fn spell(number: Ratio, manner: Manner) -> Text {
+  require not number.is_negative()
+
+  decimal = number.digits()
+  if (manner.prefers_fractions or decimal is none)
+      and spell_fraction(number, manner) is some(text) {
+    return text
+  }
+
+  digits = decimal
+    else return "{spell_whole("{number.top}", manner)} divided by {spell_whole("{number.bottom}", manner)}"
+
+  var text = spell_whole(digits.whole, manner)
+  if not digits.decimals.is_empty() { text.add(" point") }
+  for digit in digits.decimals.bytes { text.add(" {below_twenty[Int(digit - '0')]}") }
+  text
 }

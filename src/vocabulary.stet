@@ -48,3 +48,22 @@ pub fn scale_of(word: Str) -> Scale? {
     else => Scale.from_name(word)
   }
 }
+
+// Each word's position is its value.
+const ordinals: List<Text> = [
+  "zeroth", "first", "second", "third", "fourth", "fifth", "sixth", "seventh", "eighth", "ninth",
+  "tenth", "eleventh", "twelfth", "thirteenth", "fourteenth", "fifteenth", "sixteenth",
+  "seventeenth", "eighteenth", "nineteenth",
+]
+
+// Returns the single word for 1st to 20th, 30th, 40th and so on.
+pub fn ordinal(n: Int) -> Text {
+  require 0 < n < 100 and (n < 20 or n % 10 == 0)
+
+  if n < 20 { ordinals[n] } else { tens[n / 10 - 2].trim_suffix("y") + "ieth" }
+}
+
+pub fn value_of_ordinal(word: Str) -> Int? {
+  if word.strip_suffix("ieth") is some(stem) { return value_of("{stem}y") }
+  ordinals.find_where(known => known == word)
+}
