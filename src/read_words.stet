@@ -149,7 +149,7 @@ fn read_fraction(tokens: [Token], at: Size) -> Parsed? {
   Parsed { number: try top.number.divided_by(bottom.number), end: bottom.end }
 }
 
-fn read_plain_digits(tokens: [Token], at: Size) -> Ratio? {
+pub fn read_plain_digits(tokens: [Token], at: Size) -> Ratio? {
   key = key_at(tokens, at)
   if is_kind(tokens, at, :digits) and key.bytes.all(b => b.is_digit()) {
     ratio.from_digits(key)

@@ -1,0 +1,112 @@
+// Amounts, their units, and the names that units go by.
+import ./ratio { Ratio }
+import ./tokens { Token, has_gap, key_at, longest_end }
+
+// A hundredth of a currency.
+pub table Coin | many: Str | other_names: Str {
+  cent         | "cents"   | "¢"
+  penny        | "pence"   | "pennies|p"
+  paisa        | "paise"   | "paisas"
+}
+
+// Currencies with the same name count as one, so US and Canadian dollars aren't told apart.
+pub table Currency | many: Str | symbol: Str | coin: Coin?  | other_names: Str {
+  dollar           | "dollars" | "$"         | some(:cent)  | "$|usd|cad|aud|nzd|sgd|hkd"
+  euro             | "euros"   | "€"         | some(:cent)  | "€|eur"
+  pound            | "pounds"  | "£"         | some(:penny) | "£|gbp|pound sterling|pounds sterling"
+  rupee            | "rupees"  | "₹"         | some(:paisa) | "₹|₨|rs|rs .|inr|pkr|npr|lkr"
+  taka             | "taka"    | "৳"         | some(:paisa) | "৳|tk|tk .|bdt"
+  yen              | "yen"     | "¥"         | none         | "¥|jpy"
+  yuan             | "yuan"    | "CNY "      | none         | "cny|rmb"
+  franc            | "francs"  | "CHF "      | none         | "chf"
+}
+
+pub type Unit = plain | percent | money(Currency) | coins(Coin)
+
+pub fn Unit.is_hundredths(self) -> Bool { self is :percent | :coins(_) }
+
+// Says whether amounts in the two units can be equal, as dollars and cents can.
+pub fn Unit.is_like(self, other: Unit) -> Bool {
+  match (self, other) {
+    (:money(currency), :coins(coin)) | (:coins(coin), :money(currency)) =>
+      currency.coin == some(coin)
+    else => self == other
+  }
+}
+
+// `number` is as it's written, so it's 50 for fifty cents.
+pub data Amount { number: Ratio, unit: Unit }
+
+// Returns the amount in whole units, which is a half for fifty cents or for 50%.
+pub fn Amount.value(self) -> Ratio {
+  if @unit.is_hundredths() { @number.shifted_down(2) } else { @number }
+}
+
+pub fn Amount.of_value(value: Ratio, unit: Unit) -> Amount {
+  Amount { number: if unit.is_hundredths() { value.shifted_up(2) } else { value }, unit }
+}
+
+pub fn Amount.is_same_as(self, other: Amount) -> Bool {
+  @unit.is_like(other.unit) and @value() == other.value()
+}
+
+// Each name is one token, or two with a space between them.
+const units: Map<Text, Unit> = build_units()
+
+fn build_units() -> Map<Text, Unit> {
+  var found = Map<Text, Unit>()
+  for name in ["%", "percent", "per cent", "per centum", "pct"] { found[name] = :percent }
+  for coin in Coin.all {
+    for name in "{coin.name}|{coin.many}|{coin.other_names}".split('|') {
+      found[name] = :coins(coin)
+    }
+  }
+
+  for currency in Currency.all {
+    for name in "{currency.name}|{currency.many}|{currency.other_names}".split('|') {
+      found[name] = :money(currency)
+    }
+  }
+
+  found
+}
+
+const countries: List<Text> = [
+  "us", "u . s", "u . s .", "united states", "american", "canadian", "australian", "new zealand",
+  "hong kong", "singapore", "british", "indian", "pakistani", "japanese", "chinese", "swiss",
+]
+
+fn read_name(tokens: [Token], at: Size) -> (Unit, Size)? {
+  key = key_at(tokens, at)
+  if key is "per" | "pound" | "pounds" | "rs" | "tk"
+      and units.get("{key} {key_at(tokens, at + 1)}") is some(unit) {
+    return (unit, at + 2)
+  }
+
+  // A "p" means pence only in "50p".
+  if key == "p" and not has_gap(tokens, at, :touching) { return none }
+  (try units.get(key), at + 1)
+}
+
+// Reads a unit such as "per cent", "HK$" or "U.S. dollars", and returns where it ends.
+pub fn read_unit(tokens: [Token], at: Size) -> (Unit, Size)? {
+  is_dollar_code = key_at(tokens, at) is "a" | "au" | "c" | "ca" | "hk" | "nz" | "s"
+    and key_at(tokens, at + 1) == "$"
+    and has_gap(tokens, at + 1, :touching)
+  name_at = if is_dollar_code { at + 1 } else { longest_end(tokens, at, countries) else at }
+  (unit, end) = try read_name(tokens, name_at)
+  if name_at > at and unit is not :money(_) { none } else { (unit, end) }
+}
+
+// Reads a currency that stands before its number, as in "$5" or "Rupees Five".
+pub fn read_unit_before(tokens: [Token], at: Size) -> (Currency, Size)? {
+  (:money(currency), end) = try read_unit(tokens, at) else return none
+  (currency, end)
+}
+
+// Reads a unit that follows its number. The "$" of "clause 5 $100" belongs to the next number.
+pub fn read_unit_after(tokens: [Token], at: Size) -> (Unit, Size)? {
+  (unit, end) = try read_unit(tokens, at)
+  is_tied_to_next = has_gap(tokens, end, :touching) and tokens[end].kind is :digits
+  if is_tied_to_next and unit is :money(_) { none } else { (unit, end) }
+}

@@ -1,0 +1,94 @@
+// Amounts in words: a number with its sign, its unit and its cents.
+import ./amount { Amount, Coin, Currency, Unit, read_unit, read_unit_after, read_unit_before }
+import ./ratio
+import ./read_words { Parsed, find_last_and, read_added_fraction, read_number, read_plain_digits }
+import ./tokens { Token, is_kind, key_at, phrase_end, skip }
+
+// `name` is the range of tokens that names the unit.
+pub data Words { amount: Amount, name: (Size, Size)?, end: Size }
+
+fn coin_end(tokens: [Token], at: Size, coin: Coin) -> Size? {
+  (unit, end) = try read_unit(tokens, at)
+  if unit == :coins(coin) { end } else { none }
+}
+
+// Reads the "and fifty cents" that may follow a sum of money, and returns it in whole units.
+fn read_coins(tokens: [Token], at: Size, currency: Currency) -> Parsed? {
+  if key_at(tokens, at + 2) == "/" { return read_added_fraction(tokens, at) }
+  coin = try currency.coin
+  start = skip(tokens, skip(tokens, at, ","), "and")
+  if coin_end(tokens, start, coin) is some(count_at) {
+    count = try read_number(tokens, count_at)
+    return Parsed { number: count.number.shifted_down(2), end: count.end }
+  }
+
+  count = if key_at(tokens, start) == "no" {
+    Parsed { number: ratio.of(0), end: start + 1 }
+  } else if read_plain_digits(tokens, start) is some(number) {
+    Parsed { number, end: start + 1 }
+  } else {
+    try read_number(tokens, start)
+  }
+
+  // "Five pounds fifty (£5.50)" has cents, but "five pounds thirty (30) days later" doesn't.
+  next = key_at(tokens, count.end)
+  is_at_bracket = next == ")" or (next == "(" and is_kind(tokens, count.end + 1, :mark))
+  is_implied = start == at and is_at_bracket and count.number.is_below(ratio.of(100))
+  end = coin_end(tokens, count.end, coin) else if is_implied { count.end } else { return none }
+  Parsed { number: count.number.shifted_down(2), end }
+}
+
+fn with_coins(tokens: [Token], take words: Words) -> Words {
+  :money(currency) = words.amount.unit else return words
+  coins = read_coins(tokens, words.end, currency) else return words
+  number = words.amount.number.plus(coins.number)
+  Words { ..words, amount: Amount { number, unit: :money(currency) }, end: coins.end }
+}
+
+// Reads "Rupees Five Lakh", with the currency first.
+fn read_after_currency(tokens: [Token], at: Size) -> Words? {
+  (currency, start) = try read_unit_before(tokens, at)
+  var parsed = try read_number(tokens, start)
+  if read_unit_after(tokens, parsed.end) is some((unit, end)) {
+    if unit == :money(currency) {
+      parsed.end = end
+    } else if unit.is_like(:money(currency)) {
+      // In "Rupees Five Lakh and Fifty Paise", the number has taken the paise too.
+      parsed = try read_number(tokens[..try find_last_and(tokens, start, parsed.end)], start)
+    } else {
+      return none
+    }
+  }
+
+  amount = Amount { number: parsed.number, unit: :money(currency) }
+  Words { amount, name: (at, start), end: parsed.end }
+}
+
+fn read_before_unit(tokens: [Token], at: Size) -> Words? {
+  Parsed { number, end } = try read_number(tokens, at)
+  var name_at = end
+
+  // "Half a dollar" and "one half of one percent".
+  if number.is_below(ratio.of(1)) {
+    name_at = phrase_end(tokens, end, "of a") else phrase_end(tokens, end, "a") else end
+    if phrase_end(tokens, end, "of one") is some(after)
+        and read_unit(tokens, after) is some((:percent, _)) {
+      name_at = after
+    }
+  }
+
+  (unit, name_end) = read_unit_after(tokens, name_at)
+    else return Words { amount: Amount { number, unit: :plain }, name: none, end }
+
+  Words { amount: Amount { number, unit }, name: (name_at, name_end), end: name_end }
+}
+
+// Reads the longest amount in words that starts at `at`.
+pub fn read(tokens: [Token], at: Size) -> Words? {
+  is_negative = key_at(tokens, at) is "minus" | "negative"
+  start = if is_negative { at + 1 } else { at }
+  unsigned = read_after_currency(tokens, start) else try read_before_unit(tokens, start)
+  var words = with_coins(tokens, unsigned)
+  if is_negative { words.amount.number = words.amount.number.negated() }
+  words
+}
