@@ -122,6 +122,10 @@ fn read_denominator(tokens: [Token], at: Size) -> Denominator? {
   Denominator { number: ratio.of(value), is_plural: word.ends_with("s"), end: last + 1 }
 }
 
+pub fn is_denominator(tokens: [Token], at: Size) -> Bool {
+  read_denominator(tokens, at) is not none
+}
+
 fn read_numerator(tokens: [Token], at: Size) -> Parsed? {
   whole = read_whole(tokens, at) else {
     if key_at(tokens, at) is not "a" | "an" { return none }

@@ -1,0 +1,159 @@
+// Writes an amount in words, in the style of the words that it replaces.
+import ./amount { Amount, Unit }
+import ./ratio { Ratio }
+import ./read_words
+import ./spell { Manner }
+import ./tokens { Token, key_at, tokenize }
+import ./vocabulary { scale_of, value_of }
+import ./words { Words }
+
+pub type Case = lower | sentence | title | upper
+
+// A unit's name as the document has it, such as "U.S. Dollars".
+pub data Name { unit: Unit, text: Text, is_first: Bool }
+
+pub data Style {
+  manner: Manner = Manner {},
+  case: Case = :lower,
+  name: Name? = none,
+  is_check: Bool = false,  // "five and 50/100 dollars"
+}
+
+fn case_of(number_words: [Str]) -> Case {
+  is_capital = number_words.map(word => word[0] is 'A'..='Z')
+  if is_capital.first() != some(true) { return :lower }
+  if number_words.all(word => word == word.upper_ascii()) { return :upper }
+  if is_capital.size > 1 and not is_capital.has(false) { :title } else { :sentence }
+}
+
+// Finds the style of the words that were read from token `start` of `text`.
+pub fn style_of(text: Str, tokens: [Token], start: Size, found: Words) -> Style {
+  var style = Style {}, number_words = List<Str>()
+  for at in start..found.end {
+    (token, next) = (tokens[at], key_at(tokens[..found.end], at + 1))
+    scale = scale_of(token.key)
+    if scale is not none or value_of(token.key) is not none {
+      number_words.push(text[token.start..token.end])
+    }
+
+    if scale?.is_indian == some(true) { style.manner.is_indian = true }
+    if scale is not none and next == "and" and value_of(key_at(tokens, at + 2)) is not none {
+      style.manner.has_and = true
+    }
+
+    if read_words.is_denominator(tokens, at) { style.manner.prefers_fractions = true }
+    if token.key == "/" and next == "100" { style.is_check = true }
+  }
+
+  style.case = case_of(number_words)
+  if found.name is some((from, to)) {
+    name = text[tokens[from].start..tokens[to - 1].end]
+    style.name = Name { unit: found.amount.unit, text: name, is_first: from == start }
+  }
+
+  style
+}
+
+fn in_case(text: Str, case: Case) -> Text {
+  var result = ""
+  for at, token in tokenize(text) {
+    word = text[token.start..token.end]
+    is_capital = match case {
+      :lower => false
+      :sentence => at == 0
+      :title => word is not "and" | "of" | "a" | "by"
+      :upper => return text.upper_ascii()
+    }
+
+    result.add(text[result.size..token.start])
+    result.add(if is_capital { word[..1].upper_ascii() + word[1..] } else { word })
+  }
+
+  result
+}
+
+fn names_of(unit: Unit) -> (Text, Text) {
+  match unit {
+    :plain => ("", "")
+    :percent => ("percent", "percent")
+    :money(currency) => (currency.name, currency.many)
+    :coins(coin) => (coin.name, coin.many)
+  }
+}
+
+// Case for the words after the first.
+fn Style.inner_case(self) -> Case {
+  if @case is :sentence { :lower } else { @case }
+}
+
+// Returns the unit's name, as the document has it if it can, in the singular or the plural.
+fn Style.name_for(self, unit: Unit, is_one: Bool) -> Text {
+  (one, many) = names_of(unit)
+  (wanted, unwanted) = if is_one { (one, many) } else { (many, one) }
+  some(name) = @name else return in_case(wanted, @inner_case())
+  if name.unit != unit { return in_case(wanted, @inner_case()) }
+
+  word = tokenize(name.text).first_where(token => token.key == unwanted) else return name.text
+  case = case_of([name.text[word.start..word.end]])
+  "{name.text[..word.start]}{in_case(wanted, case)}{name.text[word.end..]}"
+}
+
+// Writes the words for a number beside its unit.
+fn Style.with_name(self, number_text: Str, number: Ratio, unit: Unit, case: Case) -> Text {
+  if unit is :plain { return in_case(number_text, case) }
+  if @name is some(name) and name.unit == unit and name.is_first {
+    return "{name.text} {in_case(number_text, case)}"
+  }
+
+  is_part = number.is_below(ratio.of(1)) and not number_text.starts_with("zero")
+  text = if is_part and unit is not :percent { "{number_text} of a" } else { number_text }
+  "{in_case(text, case)} {@name_for(unit, is_part or number_text == "one")}"
+}
+
+fn Style.write_plainly(self, number: Ratio, unit: Unit, case: Case) -> Text {
+  @with_name(spell.spell(number, @manner), number, unit, case)
+}
+
+fn Style.write_unsigned(self, number: Ratio, unit: Unit, case: Case) -> Text {
+  (whole, part) = number.split()
+  cents = part.shifted_up(2)
+  if @is_check and cents.is_whole() {
+    text = "{spell.spell(whole, @manner)} and {"{cents.top}".pad_start(2, '0')}/100"
+    return @with_name(text, number, unit, case)
+  }
+
+  if unit is :money(currency)
+      and currency.coin is some(coin)
+      and cents.is_whole()
+      and not cents.is_zero() {
+    if whole.is_zero() { return @write_plainly(cents, :coins(coin), case) }
+    coins = @write_plainly(cents, :coins(coin), @inner_case())
+    return "{@write_plainly(whole, unit, case)} {if case is :upper { "AND" } else { "and" }} {coins}"
+  }
+
+  @write_plainly(number, unit, case)
+}
+
+fn Style.draft(self, amount: Amount) -> Text {
+  if not amount.number.is_negative() { return @write_unsigned(amount.number, amount.unit, @case) }
+  "{in_case("minus", @case)} {@write_unsigned(amount.number.abs(), amount.unit, @inner_case())}"
+}
+
+// Says whether the whole of `text` reads as exactly this amount.
+pub fn reads_as(text: Str, amount: Amount) -> Bool {
+  tokens = tokenize(text)
+  words.read(tokens, 0) is some(found)
+    and found.end == tokens.size
+    and found.amount.is_same_as(amount)
+}
+
+pub fn write(amount: Amount, style: Style) -> Text {
+  claim reads_as(result, amount)
+
+  // A style comes from the document, which could be anything, so it gives way to the value.
+  styled = style.draft(amount)
+  if reads_as(styled, amount) { return styled }
+  plain = Style {}.draft(amount)
+  if not reads_as(plain, amount) { panic("the words for an amount didn't read back") }
+  plain
+}
