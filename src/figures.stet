@@ -1,0 +1,114 @@
+// Amounts in digits, such as "$1,250.50", "2.5 million" and "33 1/3%".
+import ./amount { Unit, read_unit_after, read_unit_before }
+import ./ratio { Ratio }
+import ./read_words { read_plain_digits }
+import ./separators { Reading }
+import ./tokens { Token, has_gap, is_kind, key_at }
+import ./vocabulary { Scale, scale_of }
+
+// The positions split the figure's tokens into its parts, any of which but the digits may be empty.
+pub data Figure {
+  reading: Reading,
+  unit: Unit,
+  prefix: (Size, Size),  // the currency, if it comes first
+  digits_at: Size,
+  scale_at: Size,
+  zeros: Size,  // what the scale stands for
+  suffix_at: Size,
+  end: Size,
+}
+
+// Reads "1/3", but not a part of the date 1/3/2027.
+fn read_fraction(tokens: [Token], at: Size) -> (Ratio, Size)? {
+  if key_at(tokens, at + 1) != "/" { return none }
+  if key_at(tokens, at + 3) == "/" and is_kind(tokens, at + 4, :digits) { return none }
+  :clear(bottom) = try read_digits(tokens, at + 2) else return none
+  number = try (try read_plain_digits(tokens, at)).divided_by(bottom)
+  has_ending = key_at(tokens, at + 3) is "rd" | "rds" | "th" | "ths"
+  (number, if has_ending { at + 4 } else { at + 3 })
+}
+
+fn read_digits(tokens: [Token], at: Size) -> Reading? {
+  if is_kind(tokens, at, :digits) { separators.read(tokens[at].key) } else { none }
+}
+
+fn read_number(tokens: [Token], at: Size) -> (Reading, Size)? {
+  reading = try read_digits(tokens, at)
+  if read_fraction(tokens, at) is some((number, end)) { return (:clear(number), end) }
+  if reading is :clear(whole)
+      and whole.is_whole()
+      and read_fraction(tokens, at + 1) is some((part, end))
+      and part.is_below(ratio.of(1)) {
+    return (:clear(whole.plus(part)), end)
+  }
+
+  (reading, at + 1)
+}
+
+fn read_scale(word: Str, is_money: Bool) -> Scale? {
+  match word {
+    "k" => :thousand
+    "mn" => :million
+    "cr" => :crore
+    "bn" => :billion
+    "tn" => :trillion
+    // With no currency, these are likelier to be meters or a clause's letter.
+    "m" | "mm" if is_money => :million
+    "b" if is_money => :billion
+    else => scale_of(word)
+  }
+}
+
+// Says whether a minus sign is at `at`, and not a dash or the middle of a range.
+fn is_minus(tokens: [Token], at: Size) -> Bool {
+  key_at(tokens, at) == "-"
+    and has_gap(tokens, at + 1, :touching)
+    and (has_gap(tokens, at, :space) or key_at(tokens, at - 1) is "(" | "[" | "~" | ":" | "=")
+}
+
+// Says whether the digits at `at` are the end of something else, such as "A4" or "10:30".
+fn is_tail(tokens: [Token], at: Size) -> Bool {
+  has_gap(tokens, at, :touching)
+    and (is_kind(tokens, at - 1, :word)
+      or (key_at(tokens, at - 1) is ":" | "/" and is_kind(tokens, at - 2, :digits)))
+}
+
+// Reads the longest amount in digits that starts at `at`.
+pub fn read(tokens: [Token], at: Size) -> Figure? {
+  var is_negative = is_minus(tokens, at), unit = Unit.plain
+  start = if is_negative { at + 1 } else { at }
+  var prefix_end = start, digits_at = start
+  if read_unit_before(tokens, start) is some((currency, end)) {
+    has_sign =
+      not is_negative and key_at(tokens, end) == "-" and has_gap(tokens, end + 1, :touching)
+    if has_sign { is_negative = true }
+    unit = :money(currency)
+    prefix_end = end
+    digits_at = if has_sign { end + 1 } else { end }
+  } else if is_tail(tokens, start) {
+    return none
+  }
+
+  (unscaled, scale_at) = try read_number(tokens, digits_at)
+  is_money = unit is :money(_) or read_unit_after(tokens, scale_at + 1) is some((:money(_), _))
+  var suffix_at = scale_at, zeros = 0
+  while read_scale(key_at(tokens, suffix_at), is_money) is some(scale) and scale.zeros > zeros {
+    zeros += scale.zeros
+    suffix_at += 1
+  }
+
+  var end = suffix_at
+  if read_unit_after(tokens, suffix_at) is some((named, name_end))
+      and (unit is :plain or unit == named) {
+    unit = named
+    end = name_end
+  }
+
+  factor = ratio.of(if is_negative { -1 } else { 1 }).shifted_up(zeros)
+  reading: Reading = match unscaled {
+    :clear(number) => :clear(number.times(factor))
+    :ambiguous(numbers) => :ambiguous(numbers.map(number => number.times(factor)))
+  }
+
+  Figure { reading, unit, prefix: (start, prefix_end), digits_at, scale_at, zeros, suffix_at, end }
+}
