@@ -1,0 +1,108 @@
+// The style sheet, which says which phrases round an amount, and by how much.
+import ./agreement { Direction, Margin, Rounding }
+import ./figures
+import ./ratio
+import ./tokens { Token, key_at, phrase_end, tokenize }
+
+data Qualifier { phrase: Text, rounding: Rounding }
+
+pub type StyleSheet { qualifiers: List<Qualifier> }
+
+pub table Mistake | message: Str {
+  no_phrase       | "expected a phrase, then = and its rule, as in: about = 5%"
+  no_direction    | "a new phrase needs about, nearly or over, as in: just over = over 2%"
+  bad_margin      | "the margin has to be a clear percentage that isn't negative, or: any"
+  wrong_direction | "this phrase can't change its direction"
+  repeated        | "this phrase already has a rule"
+}
+
+pub data InvalidLine { line_number: Int, mistake: Mistake }
+
+// A phrase with no margin of its own has that of its direction's word.
+data Rule { direction: Direction, margin: Margin? }
+
+table built_in_phrases(direction: Direction) -> Str {
+  :about  => "about|approximately|approx|approx .|around|roughly|circa|~|≈"
+  :nearly => "nearly|almost|just under"
+  :over   => "over|more than|just over|well over"
+}
+
+table default_percent(direction: Direction) -> Int {
+  :about  => 5
+  :nearly => 5
+  :over   => 10
+}
+
+// Returns the direction that a style sheet may not change.
+fn fixed_direction(phrase: Str) -> Direction? {
+  if phrase.words().has("over") { return :over }
+  Direction.all.first_where(direction => built_in_phrases(direction).split('|').has(phrase))
+}
+
+fn read_margin(tokens: [Token], at: Size) -> Margin? {
+  if key_at(tokens, at) == "any" and tokens.size == at + 1 { return :unlimited }
+  figure = try figures.read(tokens, at)
+  :clear(percent) = figure.reading else return none
+  if figure.unit is not :percent or figure.end < tokens.size or percent.is_negative() {
+    return none
+  }
+
+  :share(percent.shifted_down(2))
+}
+
+fn read_rule(line: Str) -> (Text, Rule) {
+  (left, some(right)) = line.cut('=') else fail Mistake.no_phrase
+  phrase = tokenize(left).map(token => token.key).join(" ")
+  tokens = tokenize(right)
+  if phrase.is_empty() or tokens.is_empty() { fail Mistake.no_phrase }
+
+  (named, fixed) = (Direction.from_name(key_at(tokens, 0)), fixed_direction(phrase))
+  direction = named else fixed else fail Mistake.no_direction
+  if fixed is some(required) and required != direction { fail Mistake.wrong_direction }
+
+  margin_at = if named is none { 0 } else { 1 }
+  if margin_at == tokens.size { return (phrase, Rule { direction, margin: none }) }
+  margin = read_margin(tokens, margin_at) else fail Mistake.bad_margin
+  (phrase, Rule { direction, margin })
+}
+
+// An empty text gives the built-in rules.
+pub fn parse(text: Str) -> StyleSheet {
+  var rules = Map<Text, Rule>()
+  for index, line in text.lines() {
+    content = line.cut('#').0
+    if tokenize(content).is_empty() { continue }
+    (phrase, rule) = read_rule(content) catch mistake {
+      fail InvalidLine { line_number: index + 1, mistake }
+    }
+
+    if rules.has(phrase) {
+      fail InvalidLine { line_number: index + 1, mistake: :repeated }
+    }
+
+    rules[phrase] = rule
+  }
+
+  for direction in Direction.all {
+    for phrase in built_in_phrases(direction).split('|') {
+      _ = rules.get_or_insert(phrase, Rule { direction, margin: none })
+    }
+  }
+
+  StyleSheet {
+    qualifiers: rules.map((phrase, rule) => {
+      built_in = Margin.share(ratio.of(default_percent(rule.direction)).shifted_down(2))
+      margin = rule.margin else rules.get(rule.direction.name)?.margin else built_in
+      Qualifier { phrase, rounding: Rounding { direction: rule.direction, margin } }
+    }),
+  }
+}
+
+// Reads the longest qualifier that starts at `at`, and returns where it ends.
+pub fn StyleSheet.read_qualifier(self, tokens: [Token], at: Size) -> (Rounding, Size)? {
+  found = @qualifiers.filter_map(qualifier => {
+    (qualifier.rounding, try phrase_end(tokens, at, qualifier.phrase))
+  })
+
+  found.max_by(((_, end)) => end)
+}

@@ -1,0 +1,42 @@
+fn rounding(sheet: Str, phrase: Str) -> Rounding? {
+  tokens = tokenize(phrase)
+  (found, end) = try parse(sheet).read_qualifier(tokens, 0)
+  expect end == tokens.size
+  found
+}
+
+fn within(direction: Direction, percent: Int) -> Rounding? {
+  Rounding { direction, margin: :share(ratio.of(percent).shifted_down(2)) }
+}
+
+test "an empty sheet has the built-in rules" {
+  expect rounding("", each("About", "approx.", "~")) == within(:about, 5)
+  expect rounding("", "just under") == within(:nearly, 5)
+  expect rounding("", "more than") == within(:over, 10)
+  expect rounding("", "under") is none
+}
+
+test "a phrase follows its direction's margin unless it has its own" {
+  sheet = "\u{feff}# Ours\r\nSome = about\njust over = 1%  # tight\n\nabout = 2 %\nover = any\nunder = nearly 20%"
+  expect rounding(sheet, each("about", "roughly", "some")) == within(:about, 2)
+  expect rounding(sheet, "just over") == within(:over, 1)
+  expect rounding(sheet, "more than") == some(Rounding { direction: :over, margin: :unlimited })
+  expect rounding(sheet, "under") == within(:nearly, 20)
+  expect rounding(sheet, "nearly") == within(:nearly, 5)
+}
+
+test "no sheet can turn \"over\" around" {
+  sheet = each("over = about 5%", "OVER = nearly", "a bit over = about", "more than = nearly any")
+  expect parse(sheet) fails InvalidLine { line_number: 1, mistake: :wrong_direction }
+}
+
+test "mistakes are refused with their line" {
+  expect parse(each("about 5%", "= 5%", "about =")) fails InvalidLine { mistake: :no_phrase, .. }
+  expect parse("abuot = 5%") fails InvalidLine { mistake: :no_direction, .. }
+  expect parse("over = " + each("5", "-5%", "2,5%", "5% or so", "lots")) fails InvalidLine {
+    mistake: :bad_margin,
+    ..,
+  }
+
+  expect parse("over = 1%\n\nOver = 2%") fails InvalidLine { line_number: 3, mistake: :repeated }
+}
