@@ -1,0 +1,97 @@
+// Finds each amount in a paragraph, with its qualifier.
+import ./agreement { Rounding }
+import ./amount { Unit }
+import ./figures { Figure }
+import ./ratio { Ratio }
+import ./style_sheet { StyleSheet }
+import ./tokens { Token, is_kind, key_at }
+import ./words { Words }
+
+// A range of tokens. The qualifier runs from `start` to `amount_at`, and may be empty.
+pub data Place { start: Size, amount_at: Size, end: Size, rounding: Rounding? }
+
+pub type Form = words(Words) | figures(Figure)
+
+pub data Mention { place: Place, form: Form }
+
+pub fn Mention.unit(self) -> Unit {
+  match @form {
+    :words(found) => found.amount.unit
+    :figures(found) => found.unit
+  }
+}
+
+// Returns the number as it's written, or the first guess at an ambiguous one.
+pub fn Mention.rough_number(self) -> Ratio {
+  match @form {
+    :words(found) => found.amount.number
+    :figures(found) => match found.reading {
+      :clear(number) => number
+      :ambiguous(numbers) => numbers[0]
+    }
+  }
+}
+
+// Says whether the qualifier at `at` is denied. "Not more than $500" is a limit, which isn't
+// rounded.
+fn is_denied(tokens: [Token], at: Size) -> Bool {
+  for token in reverse tokens[..at].last_items(4) {
+    if token.kind is not :word { return false }
+    if token.key is "no" | "not" | "never" | "nor" | "cannot" or token.key.ends_with("n't") {
+      return true
+    }
+  }
+
+  false
+}
+
+// Says whether the "minus" at `at` subtracts, as in "the price minus five dollars ($5)".
+fn is_subtraction(tokens: [Token], at: Size, end: Size) -> Bool {
+  before = key_at(tokens, at - 1)
+  introduces_sign = match before {
+    "or" => key_at(tokens, at - 2) != "plus"
+    "of" | "is" | "was" | "are" | "were" | "be" | "at" | "to" | "from" | "by" | "words" => true
+    else => not is_kind(tokens, at - 1, :word)
+      and not is_kind(tokens, at - 1, :digits)
+      and before is not ")" | "%"
+  }
+
+  has_signed_figure = tokens[end..].first_items(4).any(token => token.key == "-")
+  key_at(tokens, at) == "minus" and not introduces_sign and not has_signed_figure
+}
+
+fn read_amount(tokens: [Token], start: Size, amount_at: Size, rounding: Rounding?) -> Mention? {
+  (form, end): (Form, Size) = if figures.read(tokens, amount_at) is some(figure) {
+    (:figures(figure), figure.end)
+  } else {
+    found = try words.read(tokens, amount_at)
+    if start == amount_at and is_subtraction(tokens, start, found.end) { return none }
+    (:words(found), found.end)
+  }
+
+  Mention { place: Place { start, amount_at, end, rounding }, form }
+}
+
+fn read_mention(tokens: [Token], at: Size, sheet: StyleSheet) -> Mention? {
+  if sheet.read_qualifier(tokens, at) is some((rounding, amount_at))
+      and not is_denied(tokens, at)
+      and read_amount(tokens, at, amount_at, rounding) is some(mention) {
+    return mention
+  }
+
+  read_amount(tokens, at, at, none)
+}
+
+pub fn find(tokens: [Token], sheet: StyleSheet) -> List<Mention> {
+  var found = List<Mention>(), at = 0
+  while at < tokens.size {
+    if read_mention(tokens, at, sheet) is some(mention) {
+      at = mention.place.end
+      found.push(mention)
+    } else {
+      at += 1
+    }
+  }
+
+  found
+}

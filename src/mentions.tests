@@ -1,0 +1,27 @@
+import ./tokens { tokenize }
+
+// Returns the text of each mention, with a ~ after a rounded one.
+fn found_in(text: Str) -> List<Text> {
+  tokens = tokenize(text)
+  find(tokens, style_sheet.parse("")).map(mention => {
+    Place { start, end, rounding, .. } = mention.place
+    "{text[tokens[start].start..tokens[end - 1].end]}{if rounding is none { "" } else { "~" }}"
+  })
+}
+
+expect found_in("Pay five dollars ($5) in just over 30 days.")
+  == ["five dollars", "$5", "just over 30~"]
+
+expect found_in("It's about time, for someone.") == []
+
+test "a limit isn't rounded" {
+  expect found_in(each("not more than $5", "shall not be over $5", "in no event more than $5"))
+    == ["$5"]
+  expect found_in("If not, over $5") == ["over $5~"]
+}
+
+test "minus is a sign unless it subtracts" {
+  expect found_in("a balance of minus five (5)") == ["minus five", "5"]
+  expect found_in("it hit minus five (-5)") == ["minus five", "-5"]
+  expect found_in(each("the price minus five (5)", "plus or minus five (5)")) == ["five", "5"]
+}
