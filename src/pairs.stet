@@ -1,0 +1,167 @@
+// Decides which neighboring amounts are one amount that's stated twice.
+import ./amount { Unit, read_unit, read_unit_after }
+import ./figures { Figure }
+import ./mentions { Mention, Place }
+import ./nouns { is_noun_phrase, is_same_noun, is_time }
+import ./ratio
+import ./tokens { Token, is_kind, key_at, longest_end, skip }
+import ./words { Words }
+
+// `shared_unit` is one that follows both halves, as in "five (5) percent".
+pub data Pair {
+  words: Words,
+  words_place: Place,
+  figure: Figure,
+  figure_place: Place,
+  shared_unit: Unit?,
+  end: Size,
+}
+
+pub fn Pair.start(self) -> Size { min(@words_place.start, @figure_place.start) }
+
+const max_noun_words = 4
+
+// Words that may end an amount or introduce its second half, and that say nothing about its value.
+const closers: List<Text> = ["only", "exactly", "even", "/ -", ". -", "/ ="]
+
+const lead_ins: List<Text> = [
+  "in words", "in figures", "i . e", "that is", "namely", "say", "being", "or", "exactly",
+  "precisely", "actually", "±", "+ / -", "+", "=", ":", ",", ".",
+]
+
+fn skip_all(tokens: [Token], at: Size, phrases: [Text]) -> Size {
+  var end = at
+  while longest_end(tokens, end, phrases) is some(next) { end = next }
+  end
+}
+
+// Two neighbors, and the words after the first that say what it counts.
+type Candidate { tokens: [Token], first: read Mention, second: read Mention, noun: [Token] }
+
+fn Candidate.has_no_units(self) -> Bool { @first.unit() is :plain and @second.unit() is :plain }
+
+fn Candidate.has_like_units(self) -> Bool {
+  @first.unit() is not :plain and @first.unit().is_like(@second.unit())
+}
+
+fn Candidate.are_at_least(self, least: Int) -> Bool {
+  [@first.rough_number(), @second.rough_number()].all(n => not n.abs().is_below(ratio.of(least)))
+}
+
+// Says whether the bracket in "thirty days (30)" repeats the amount before the noun.
+fn Candidate.can_pass_noun(self) -> Bool {
+  last = @noun.last() else return true
+  if @has_like_units() { return true }
+  if not is_noun_phrase(@noun) { return false }
+  if not @has_no_units() {
+    return read_unit(@noun, @noun.size - 1) is some((unit, _)) and unit.is_like(@second.unit())
+  }
+
+  // Prose spells out small counts, so "two options (1)" is likelier to start a list.
+  count = @first.rough_number()
+  is_time(last.key) or not count.is_whole() or not count.is_below(ratio.of(10))
+}
+
+// Says whether the bracket in "thirty days (30 days)", with `inner` after its amount, is a repeat.
+fn Candidate.can_pass_inner(self, inner: [Token]) -> Bool {
+  if inner.any(token => token.kind is :digits) { return false }
+  if inner.first_items(2).map(token => token.key) is ["," | ";", "the"] { return @has_like_units() }
+  last = inner.last_where(token => token.kind is :word) else return @can_pass_noun()
+  if not @noun.is_empty() { return @noun.any(word => is_same_noun(word.key, last.key)) }
+
+  // "500 (five hundred shares)" is a pair, but "Table 12 (forty patients)" isn't.
+  inner.size == 1 and @has_no_units() and @are_at_least(100)
+}
+
+// Says whether the tokens from `at` to the second amount repeat those before the first, as in
+// "up to five (up to 5)".
+fn Candidate.repeats_lead(self, at: Size) -> Bool {
+  if at > @second.place.start { return true }  // A lead-in is also a qualifier on this style sheet.
+  lead = @tokens[at..@second.place.start]
+  lead.size <= max_noun_words
+    and lead.map(token => token.key)
+      == @tokens[..@first.place.start].last_items(lead.size).map(token => token.key)
+}
+
+// Returns where the bracket ends, if one opens at `at` and holds just the second amount.
+fn Candidate.bracket_end(self, at: Size) -> Size? {
+  open = skip(@tokens, at, ",")
+  closing = match key_at(@tokens, open) {
+    "(" => ")"
+    "[" => "]"
+    else => return none
+  }
+
+  if not @repeats_lead(skip_all(@tokens, open + 1, lead_ins)) { return none }
+  inner_at = skip_all(@tokens, @second.place.end, closers)
+  size = try @tokens[inner_at..].first_items(7).find_where(token => token.key == closing)
+  if not @can_pass_inner(@tokens[inner_at..inner_at + size]) { return none }
+
+  end = inner_at + size + 1
+  is_citation = closing == "]"
+    and @second.form is :figures(figure)
+    and figure.unit is :plain
+    and figure.end == figure.digits_at + 1
+    and key_at(@tokens, figure.digits_at).bytes.all(b => b.is_digit())
+    and not is_time(key_at(@tokens, end))
+    and read_unit(@tokens, end) is none
+  if is_citation { none } else { end }
+}
+
+// Says whether the units let the two be one amount, and not a conversion or a share of a total.
+fn are_comparable(words: Mention, figure: Mention) -> Bool {
+  (said, shown) = (words.rough_number(), figure.rough_number())
+  match (words.unit(), figure.unit()) {
+    (:plain, :percent) | (:percent, :plain | :percent) => true
+    (:percent, _) | (_, :percent) => false
+    // "120 (two thirds)"
+    (:plain, :plain | :money(_)) =>
+      said.is_whole() or not said.abs().is_below(ratio.of(1)) or shown.is_below(ratio.of(10))
+    (:plain, _) | (_, :plain) => true
+    // "$500 (about four hundred euros)"
+    (a, b) => {
+      is_exact = words.place.rounding is none and figure.place.rounding is none
+      a.is_like(b) or is_exact or said == shown
+    }
+  }
+}
+
+// Returns the unit that the two share, if any, and where the pair ends.
+fn find_link(tokens: [Token], first: Mention, second: Mention) -> (Unit?, Size)? {
+  noun_at = skip_all(tokens[..second.place.start], first.place.end, closers)
+  for at in noun_at..=min(noun_at + max_noun_words, second.place.start) {
+    candidate = Candidate { tokens, first, second, noun: tokens[noun_at..at] }
+    if candidate.bracket_end(at) is some(end) {
+      (unit, unit_end) = read_unit_after(tokens, end) else return (none, end)
+      fits = [first.unit(), second.unit()].all(own => own is :plain or own.is_like(unit))
+      return if fits { (unit, unit_end) } else { (none, end) }
+    }
+
+    if not is_kind(tokens, at, :word) { break }
+  }
+
+  none
+}
+
+fn pair_of(tokens: [Token], first: Mention, second: Mention) -> Pair? {
+  (said, shown) = if first.form is :words(_) { (first, second) } else { (second, first) }
+  (:words(words), :figures(figure)) = (said.form, shown.form) else return none
+  (shared_unit, end) = try find_link(tokens, first, second)
+  if shared_unit is none and not are_comparable(said, shown) { return none }
+  Pair { words, words_place: said.place, figure, figure_place: shown.place, shared_unit, end }
+}
+
+// No mention is in more than one pair.
+pub fn find(tokens: [Token], found: [Mention]) -> List<Pair> {
+  var pairs = List<Pair>(), at = 0
+  while at + 1 < found.size {
+    if pair_of(tokens, found[at], found[at + 1]) is some(pair) {
+      pairs.push(pair)
+      at += 2
+    } else {
+      at += 1
+    }
+  }
+
+  pairs
+}

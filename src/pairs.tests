@@ -1,0 +1,64 @@
+import ./style_sheet
+import ./tokens { tokenize }
+
+fn pairs_in(text: Str) -> List<Text> {
+  tokens = tokenize(text)
+  found = mentions.find(tokens, style_sheet.parse(""))
+  find(tokens, found).map(pair => copy text[tokens[pair.start()].start..tokens[pair.end - 1].end])
+}
+
+test "a bracket that repeats an amount" {
+  text = each(
+    "five hundred dollars ($600)",
+    "$600 (five hundred dollars)",
+    "Rs. 5,00,000/- (Rupees Five Lakh Only)",
+    "5 (in words: six)",
+    "five (6) per cent",
+    "nearly three million people (2,950,000)",
+    "2,950,000 (nearly three million people)",
+    "three business days (4)",
+    "two hundred shares of stock (250 shares)",
+    "twenty kilometres (25 km)",
+    "five percent per annum (6% p.a.)",
+    "ten percent of the price (15%)",
+    "five hundred dollars ($600, the \"Fee\")",
+    "five hundred dollars [$600]",
+    "five hundred dollars (€500)",
+    "one thousand five hundered dollars ($1,500)",
+    "one half (40%)",
+  )
+
+  expect pairs_in("It says {text}, I think.") == [text]
+}
+
+test "the second half may repeat the words before the first" {
+  expect pairs_in("not more than five (not more than 6)") == ["five (not more than 6)"]
+}
+
+test "each amount is in one pair" {
+  expect pairs_in("between one hundred and two hundred (200) (three)") == ["two hundred (200)"]
+  expect pairs_in("two (2) thirty [30] day terms") == ["two (2)", "thirty [30]"]
+}
+
+test "a bracket that says something else" {
+  text = each(
+    "Section 5 (two copies)",
+    "Table 12 (forty patients)",
+    "one week (7 days)",
+    "two options (1) buy or (2) sell",
+    "twenty of them (5)",
+    "twenty people (40%)",
+    "twelve shares ($300)",
+    "five hundred dollars (10%)",
+    "five percent (3% last year)",
+    "$500 (about four hundred euros)",
+    "120 (two thirds)",
+    "three million [12]",
+    "the twenty-first (21st) day",
+    "the twenty-first (21) day",
+    "five to ten (5-10)",
+    "5 (6)",
+  )
+
+  expect pairs_in(text) == []
+}
