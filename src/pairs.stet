@@ -2,7 +2,7 @@
 import ./amount { Unit, read_unit, read_unit_after }
 import ./figures { Figure }
 import ./mentions { Mention, Place }
-import ./nouns { is_noun_phrase, is_same_noun, is_time }
+import ./nouns { is_function_word, is_noun_phrase, is_same_noun, is_time }
 import ./ratio
 import ./tokens { Token, is_kind, key_at, longest_end, skip }
 import ./words { Words }
@@ -20,6 +20,7 @@ pub data Pair {
 pub fn Pair.start(self) -> Size { min(@words_place.start, @figure_place.start) }
 
 const max_noun_words = 4
+const max_link_tokens = 6
 
 // Words that may end an amount or introduce its second half, and that say nothing about its value.
 const closers: List<Text> = ["only", "exactly", "even", "/ -", ". -", "/ ="]
@@ -108,6 +109,49 @@ fn Candidate.bracket_end(self, at: Size) -> Size? {
   if is_citation { none } else { end }
 }
 
+const punctuation: List<Text> = [",", ";", ":", ".", "-", "—", "=", "/", "|"]
+
+const labels: List<Text> = [
+  "in words", "in figures", "in numbers", "amount in words", "amount in figures",
+]
+
+// Says whether the tokens from `at` announce the second half, as "in words:" does.
+fn Candidate.is_labeled(self, at: Size) -> Bool {
+  link = @tokens[at..@second.place.start]
+  label_end = longest_end(link, skip_all(link, 0, punctuation), labels) else return false
+  skip_all(link, label_end, punctuation) == link.size and @can_pass_noun()
+}
+
+const restatements: List<Text> = [
+  ", or", "—", "— or", "- -", "=", "i . e .", "i . e . ,", ", i . e .", ", i . e . ,", ", that is",
+  ", that is ,", ", namely",
+]
+
+// A receipt may have no more than these between its two halves.
+const receipt_links: List<Text> = ["", "-", "/", ":", "|"]
+
+// Says whether the tokens from `at` make a restatement, as in "2,950,000, or nearly three million".
+// These links have many other uses, so the two amounts have to look alike.
+fn Candidate.is_restated(self, at: Size) -> Bool {
+  link = @tokens[at..@second.place.start]
+  if link.size > max_link_tokens { return false }
+  keys = link.map(token => token.key).join(" ")
+  is_receipt = @noun.is_empty() and @first.unit() is :money(_) and receipt_links.has(keys)
+  are_alike = @has_like_units() or (@has_no_units() and @are_at_least(10))
+  if not (restatements.has(keys) or is_receipt) or not are_alike or not @can_pass_noun() {
+    return false
+  }
+
+  next_at = skip_all(@tokens, @second.place.end, closers)
+  next = key_at(@tokens, next_at)
+
+  // In "five dollars, or $6 (six dollars)", the second amount has a half of its own.
+  if not is_kind(@tokens, next_at, :word) { return next is not "(" | "[" }
+  if not @noun.is_empty() { return @noun.any(word => is_same_noun(word.key, next)) }
+  is_rounded = @first.place.rounding is not none or @second.place.rounding is not none
+  is_rounded and not is_time(next) and not is_function_word(next)
+}
+
 // Says whether the units let the two be one amount, and not a conversion or a share of a total.
 fn are_comparable(words: Mention, figure: Mention) -> Bool {
   (said, shown) = (words.rough_number(), figure.rough_number())
@@ -137,6 +181,7 @@ fn find_link(tokens: [Token], first: Mention, second: Mention) -> (Unit?, Size)?
       return if fits { (unit, unit_end) } else { (none, end) }
     }
 
+    if candidate.is_labeled(at) or candidate.is_restated(at) { return (none, second.place.end) }
     if not is_kind(tokens, at, :word) { break }
   }
 

@@ -62,3 +62,34 @@ test "a bracket that says something else" {
 
   expect pairs_in(text) == []
 }
+
+test "a restatement with no bracket" {
+  text = each(
+    "2,950,000, or nearly three million",
+    "nearly three million people — 2,950,000",
+    "$500, i.e., six hundred dollars",
+    "500\nAmount in words: six hundred",
+    "Rs. 500/- Rupees Six Hundred",
+    "Five Hundred and 00/100 Dollars $600.00",
+  )
+
+  expect pairs_in("It says {text}, I think.") == [text]
+}
+
+expect pairs_in("2,950,000, or nearly three million people").size == 1
+expect pairs_in("five dollars, or $6 (six dollars)") == ["$6 (six dollars)"]
+
+test "neighbors that aren't a restatement" {
+  text = each(
+    "two, or 3",
+    "five hundred dollars or $600",
+    "five hundred dollars, or $600 if late",
+    "$5 million, or ten percent",
+    "500, or about half",
+    "40 miles, or about sixty kilometers",
+    "in 2019, or nearly twenty years ago",
+    "$5, ten dollars",
+  )
+
+  expect pairs_in(text) == []
+}
