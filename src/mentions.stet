@@ -25,10 +25,7 @@ pub fn Mention.unit(self) -> Unit {
 pub fn Mention.rough_number(self) -> Ratio {
   match @form {
     :words(found) => found.amount.number
-    :figures(found) => match found.reading {
-      :clear(number) => number
-      :ambiguous(numbers) => numbers[0]
-    }
+    :figures(found) => found.reading.likeliest()
   }
 }
 

@@ -6,6 +6,14 @@ const separators = ascii_set(",.' ")
 // An ambiguous run of digits comes with each number that its writer may have meant.
 pub type Reading = clear(Ratio) | ambiguous(List<Ratio>)
 
+// Returns the number, or the first guess at it.
+pub fn Reading.likeliest(self) -> Ratio {
+  match self {
+    :clear(number) => number
+    :ambiguous(numbers) => numbers[0]
+  }
+}
+
 fn is_digits(text: Str) -> Bool { text.bytes.all(b => b.is_digit()) }
 
 // Says whether these are the groups of a large number. `middle` is 3 in 1,234,567 and 2 in

@@ -1,0 +1,149 @@
+// Rewrites a pair for each way that it could be read.
+import ./amount { Amount, Unit }
+import ./compare
+import ./mentions { Place }
+import ./pairs { Pair }
+import ./ratio { Ratio }
+import ./tokens { Token, key_at }
+import ./vocabulary { scale_of }
+import ./write_figures { Grouping }
+import ./write_words
+
+// `condition` follows "if", as in "the words are right".
+pub data Correction { condition: Text, wording: Text }
+
+// A paragraph's tokens, and the document that they're from.
+pub data Source { text: Str, tokens: [Token] }
+
+// Returns the text from one token up to another.
+pub fn Source.quote(self, start: Size, end: Size) -> Str {
+  @text[@tokens[start].start..@tokens[end - 1].end]
+}
+
+// Returns the qualifier with the space after it, or "".
+pub fn Source.qualifier(self, place: Place) -> Str {
+  @text[@tokens[place.start].start..@tokens[place.amount_at].start]
+}
+
+// Returns the pair's text with new wording for either half, or for both.
+fn Source.rewrite(self, pair: Pair, words: Str?, figures: Str?) -> Text {
+  halves = [(pair.words_place, words), (pair.figure_place, figures)]
+  var text = "", from = @tokens[pair.start()].start
+  for (place, wording) in halves.sorted_by(((place, _)) => place.start) {
+    some(new) = wording else continue
+    text.add(@text[from..@tokens[place.start].start])
+
+    // The capital that starts a sentence may have been on a qualifier that's gone.
+    had_capital = text.is_empty() and @qualifier(place).get(0) is some('A'..='Z')
+    if had_capital and new[0] is 'a'..='z' {
+      text.add(new[..1].upper_ascii() + new[1..])
+    } else {
+      text.add(new)
+    }
+
+    from = @tokens[place.end - 1].end
+  }
+
+  text + @text[from..@tokens[pair.end - 1].end]
+}
+
+// Returns what a half that's written in `own` should say, to equal `trusted`.
+fn in_unit_of_half(trusted: Amount, own: Unit, shared: Unit?) -> Amount {
+  if own is :plain {
+    if shared is some(unit) {
+      return Amount { number: Amount.of_value(trusted.value(), unit).number, unit: :plain }
+    }
+
+    // Beside a percentage or cents, a bare number can be read in two ways, so it gets the unit.
+    return if trusted.unit.is_hundredths() { trusted } else { Amount { ..trusted, unit: :plain } }
+  }
+
+  outgrows_coins = own is :coins(_) and not trusted.value().abs().is_below(ratio.of(1))
+  if own.is_like(trusted.unit) and not outgrows_coins {
+    Amount.of_value(trusted.value(), own)
+  } else {
+    trusted
+  }
+}
+
+// Writes amounts as the two halves of one pair do.
+pub data Styles { words: write_words.Style, figures: write_figures.Style }
+
+pub fn Source.styles(self, pair: Pair) -> Styles {
+  var words = write_words.style_of(@text, @tokens, pair.words_place.amount_at, pair.words)
+  usual: Grouping = if words.manner.is_indian { :indian } else { :western }
+  figures = write_figures.style_of(@text, @tokens, pair.figure, usual)
+
+  // Words too small to show their scales take those of the figure.
+  has_large_scale = @tokens[pair.words_place.amount_at..pair.words.end].any(
+    token => scale_of(token.key) is some(scale) and scale.zeros > 3
+  )
+  scale = scale_of(key_at(@tokens, pair.figure.scale_at))
+  if not has_large_scale and (figures.grouping is :indian or scale?.is_indian == some(true)) {
+    words.manner.is_indian = true
+  }
+
+  Styles { words, figures }
+}
+
+fn Styles.words_for(self, pair: Pair, trusted: Amount) -> Text {
+  write_words.write(in_unit_of_half(trusted, pair.words.amount.unit, pair.shared_unit), @words)
+}
+
+fn Styles.figures_for(self, pair: Pair, trusted: Amount) -> Text {
+  write_figures.write(in_unit_of_half(trusted, pair.figure.unit, pair.shared_unit), @figures)
+}
+
+// The half that's rewritten takes the other's qualifier, since no more than that is known. This
+// drops its own, which may have belonged to the sentence, as in "payable over five (6) years". So
+// that gets a second wording.
+fn Source.settle(self, pair: Pair, is_words_right: Bool, amount_text: Str) -> List<Correction> {
+  (trusted, other) = if is_words_right {
+    (pair.words_place, pair.figure_place)
+  } else {
+    (pair.figure_place, pair.words_place)
+  }
+
+  right = if is_words_right { "the words are right" } else { "the figures are right" }
+  var choices: List<(Text, Text)> = [(right, @qualifier(trusted).lower_ascii())]
+  if other.start < trusted.start and other.rounding is not none and trusted.rounding is none {
+    choices.push(("{right} and \"{@qualifier(other).trim()}\" stays", @qualifier(other)))
+  }
+
+  choices.map(((condition, qualifier)) => {
+    half = qualifier + amount_text
+    wording = if is_words_right { @rewrite(pair, none, half) } else { @rewrite(pair, half, none) }
+    Correction { condition, wording }
+  })
+}
+
+// Returns the wording for one of the numbers that ambiguous digits may mean.
+fn Source.clarify(self, pair: Pair, styles: Styles, number: Ratio) -> Correction {
+  meant = compare.halves(pair, number).figures
+  qualifier = @qualifier(pair.figure_place)
+  figures = write_figures.write(Amount { number, unit: pair.figure.unit }, styles.figures)
+  wording = if compare.judge(pair, :clear(number)) is :agree {
+    @rewrite(pair, none, "{qualifier}{figures}")
+  } else {
+    words = qualifier.lower_ascii() + styles.words_for(pair, meant)
+    @rewrite(pair, words, "{qualifier}{figures}")
+  }
+
+  Correction { condition: "the figures mean {figures}", wording }
+}
+
+// Returns the wording for the words being right, and then for the figures being right.
+pub fn for_pair(source: Source, pair: Pair) -> List<Correction> {
+  styles = source.styles(pair)
+  halves = compare.halves(pair, pair.figure.reading.likeliest())
+  var found = source.settle(pair, true, styles.figures_for(pair, halves.words))
+  match pair.figure.reading {
+    :clear(_) => found.append(source.settle(pair, false, styles.words_for(pair, halves.figures)))
+    :ambiguous(numbers) => for number in numbers {
+      correction = source.clarify(pair, styles, number)
+      if found.all(known => known.wording != correction.wording) { found.push(correction) }
+    }
+  }
+
+  found
+}

@@ -1,0 +1,44 @@
+import ./style_sheet
+import ./tokens { tokenize }
+
+fn wordings(text: Str) -> List<Text> {
+  tokens = tokenize(text)
+  found = pairs.find(tokens, mentions.find(tokens, style_sheet.parse("")))
+  [pair] = found else panic("the text isn't one pair")
+  for_pair(Source { text, tokens }, pair).map(correction => correction.wording)
+}
+
+test "either half is rewritten in its own style" {
+  expect wordings("Five Thousand Dollars ($5,500.25)") == [
+    "Five Thousand Dollars ($5,000.00)",
+    "Five Thousand Five Hundred Dollars and Twenty-Five Cents ($5,500.25)",
+  ]
+  expect wordings("Rs. 5,50,000/- (Rupees Fifty Thousand Only)") == [
+    "Rs. 50,000/- (Rupees Fifty Thousand Only)",
+    "Rs. 5,50,000/- (Rupees Five Lakh Fifty Thousand Only)",
+  ]
+  expect wordings("one third (33%)") == ["one third (33 1/3%)", "thirty-three percent (33%)"]
+}
+
+test "units" {
+  expect wordings("five (6) percent") == ["five (5) percent", "six (6) percent"]
+  expect wordings("five ($6)") == ["five ($5)", "six ($6)"]
+  expect wordings("five dollars (€5)") == ["five dollars ($5)", "five euros (€5)"]
+  expect wordings("fifty cents ($1.60)")
+    == ["fifty cents ($0.50)", "one dollar and sixty cents ($1.60)"]
+}
+
+test "qualifiers" {
+  expect wordings("2,900 (over three thousand)")
+    == ["over 3,000 (over three thousand)", "2,900 (two thousand nine hundred)"]
+  expect wordings("Over five (4) years") == ["Over five (over 5)", "Four (4)", "Over four (4)"]
+}
+
+test "ambiguous digits get a wording for each meaning" {
+  expect wordings("two dollars ($1.500)") == [
+    "two dollars ($2)",
+    "one thousand five hundred dollars ($1,500)",
+    "one dollar and fifty cents ($1.50)",
+  ]
+  expect wordings("fifteen hundred (1.500)") == ["fifteen hundred (1,500)", "one point five (1.5)"]
+}
