@@ -1,0 +1,132 @@
+// Checks a document, and describes what it finds.
+import ./agreement { Rounding }
+import ./amount { Amount }
+import ./compare
+import ./corrections { Correction, Source }
+import ./figures { Figure }
+import ./mentions { Mention, Place }
+import ./pairs { Pair }
+import ./separators
+import ./style_sheet { StyleSheet }
+import ./tokens { paragraphs }
+import ./write_figures
+import ./write_words
+
+pub type Kind = agreement | disagreement | ambiguity
+
+// `offset` is that of the first byte of `quote` in the document.
+pub data Finding {
+  kind: Kind,
+  offset: Size,
+  quote: Text,
+  message: Text,
+  corrections: List<Correction> = [],
+}
+
+fn describe_rounding(rounding: Rounding) -> Text {
+  side = match rounding.direction {
+    :about => "either way"
+    :nearly => "less"
+    :over => "more"
+  }
+
+  :share(share) = rounding.margin else return "any amount {side}"
+  "up to {write_figures.write(Amount.of_value(share, :percent), write_figures.plain_style())} {side}"
+}
+
+fn describe_half(source: Source, place: Place, amount: Amount, style: write_figures.Style) -> Text {
+  text = source.qualifier(place).lower_ascii() + write_figures.write(amount, style)
+  if place.rounding is some(rounding) { "{text} ({describe_rounding(rounding)})" } else { text }
+}
+
+fn describe_disagreement(source: Source, pair: Pair) -> Text {
+  halves = compare.halves(pair, pair.figure.reading.likeliest())
+  style = write_figures.plain_style(source.styles(pair).figures.grouping)
+  words = describe_half(source, pair.words_place, halves.words, style)
+  figures = describe_half(source, pair.figure_place, halves.figures, style)
+  "the words say {words}, but the figures say {figures}"
+}
+
+fn describe_ambiguity(source: Source, digits_at: Size) -> Text {
+  "ambiguous digit separators in {source.quote(digits_at, digits_at + 1)}"
+}
+
+fn check_pair(source: Source, pair: Pair) -> Finding {
+  // A pair is reported as it was judged.
+  claim (result.kind is :agreement) == (compare.judge(pair, pair.figure.reading) is :agree)
+  claim (result.kind is :ambiguity) == (pair.figure.reading is :ambiguous(_))
+
+  (kind, message): (Kind, Text) = match compare.judge(pair, pair.figure.reading) {
+    :agree => (:agreement, "the words and the figures agree")
+    :disagree => (:disagreement, describe_disagreement(source, pair))
+    :ambiguous => (:ambiguity, describe_ambiguity(source, pair.figure.digits_at))
+  }
+
+  Finding {
+    kind,
+    offset: source.tokens[pair.start()].start,
+    quote: source.quote(pair.start(), pair.end),
+    message,
+    corrections: if kind is :agreement { [] } else { corrections.for_pair(source, pair) },
+  }
+}
+
+// Checks a figure that has no words beside it, and starts at token `start`.
+fn check_lone_figure(source: Source, start: Size, figure: Figure) -> Finding? {
+  :ambiguous(numbers) = figure.reading else return none
+  if figure.unit is :plain and separators.is_reference(source.tokens[figure.digits_at].key) {
+    return none
+  }
+
+  style = write_figures.style_of(source.text, source.tokens, figure, :western)
+  Finding {
+    kind: :ambiguity,
+    offset: source.tokens[start].start,
+    quote: source.quote(start, figure.end),
+    message: describe_ambiguity(source, figure.digits_at),
+    corrections: numbers.map(number => {
+      amount = Amount { number, unit: figure.unit }
+      Correction {
+        condition: "it means {write_words.write(amount, write_words.Style {})}",
+        wording: write_figures.write(amount, style),
+      }
+    }),
+  }
+}
+
+// Checks every run of digits that isn't in a pair, even one that isn't an amount by itself.
+fn check_lone_digits(source: Source, found: [Mention], paired: [Pair]) -> List<Finding> {
+  var done = Set.of(paired.map(pair => pair.figure.digits_at)), findings = List<Finding>()
+  for mention in found {
+    :figures(figure) = mention.form else continue
+    if not done.add(figure.digits_at) { continue }
+    if check_lone_figure(source, mention.place.amount_at, figure) is some(finding) {
+      findings.push(finding)
+    }
+  }
+
+  for at, token in source.tokens {
+    if token.kind is not :digits or done.has(at) { continue }
+    alone = Source { text: source.text, tokens: source.tokens[at..at + 1] }
+    figure = figures.read(alone.tokens, 0) else panic("digits alone are a figure")
+    if check_lone_figure(alone, 0, figure) is some(finding) { findings.push(finding) }
+  }
+
+  findings
+}
+
+// Returns every pair and every problem, in the document's order.
+pub fn check(text: Str, sheet: StyleSheet) -> List<Finding> {
+  var findings = List<Finding>()
+  for tokens in paragraphs(text) {
+    if tokens.all(token => token.kind is not :digits) { continue }
+    source = Source { text, tokens }
+    found = mentions.find(tokens, sheet)
+    paired = pairs.find(tokens, found)
+    for pair in paired { findings.push(check_pair(source, pair)) }
+    findings.append(check_lone_digits(source, found, paired))
+  }
+
+  findings.sort_by_int(finding => finding.offset)
+  findings
+}

@@ -1,0 +1,98 @@
+import ./ratio
+
+fn findings_in(text: Str) -> List<Finding> { check(text, style_sheet.parse("")) }
+
+fn messages(text: Str) -> List<Text> { findings_in(text).map(finding => finding.message) }
+
+test "a disagreement says what each half means" {
+  expect messages("five lakh (Rs 550000.50), Nearly three million (3.1 million), 7 (seven)") == [
+    "the words say ₹500000, but the figures say ₹550000.50",
+    "the words say nearly 3,000,000 (up to 5% less), but the figures say 3,100,000",
+    "the words and the figures agree",
+  ]
+}
+
+test "ambiguous digits are flagged once, in a pair or not" {
+  text =
+    each("one point five (1.500)", "1.500", "$1.500", "1.500kg", "1-1.500", "x1.500", "1/1.500")
+  expect messages(text) == ["ambiguous digit separators in 1.500"]
+}
+
+test "a lone figure gets a wording for each meaning" {
+  expect findings_in("It cost €12,5.")[0].corrections == [
+    Correction { condition: "it means one hundred twenty-five euros", wording: "€125" },
+    Correction { condition: "it means twelve euros and fifty cents", wording: "€12.50" },
+  ]
+}
+
+test "a clause's number isn't an amount, unless it has a unit or words" {
+  expect messages("See 4.2.1 and items 1,2,3.") == []
+  expect messages(each("$4.2.1", "four (4.2.1)")) == ["ambiguous digit separators in 4.2.1"]
+}
+
+expect messages("Article Five\n\n(1) The tenant pays.") == []
+
+// Pieces of amounts, to be put together in any order.
+const pieces: List<Text> = [
+  "one", "Five", "twenty", "twenty-one", "hundred", "thousand", "million", "lakh", "crore", "zero",
+  "and", "a", "of", "point", "half", "thirds", "hundredths", "dozen", "minus", "divided by", "no",
+  "dollars", "Rupees", "Rs.", "US$", "€", "cents", "paise", "percent", "%", "p", "m", "yen", "only",
+  "over", "About", "nearly", "~", "not", "days", ", or", "in words", "(", ")", "[", "]", "-", "/",
+  ",", ".", "0", "5", "50", "100", "0.05", "1,500", "1.500", "12,5", "5,00,000", "½", "1/3", "\n",
+]
+
+fn put_together(picks: [(u8, Bool)]) -> Text {
+  picks
+    .map(((pick, has_space)) => pieces[Int(pick) % pieces.size] + if has_space { " " } else { "" })
+    .join("")
+}
+
+test "any jumble of pieces is quoted from where it is, and can be corrected" (
+  outer: List<(u8, Bool)>,
+  inner: List<(u8, Bool)>,
+) {
+  for text in [
+    "{put_together(outer)} ({put_together(inner)})",
+    "{put_together(outer)} five ({put_together(inner.first_items(1))}6{put_together(inner.last_items(1))})",
+    "{put_together(outer)}6 ({put_together(inner.first_items(1))} five {put_together(inner.last_items(1))})",
+  ] {
+    for finding in findings_in(text) {
+      expect text[finding.offset..].starts_with(finding.quote)
+      expect finding.corrections.is_empty() == (finding.kind is :agreement)
+    }
+  }
+}
+
+table Qualifier | text: Str {
+  exact         | ""
+  about         | "about "
+  nearly        | "nearly "
+  over          | "over "
+}
+
+test "a correction settles its pair" (
+  said: i16,
+  shown: u32,
+  bottom: u8,
+  is_words_first: Bool,
+  qualifiers: (Qualifier, Qualifier),
+  units: (amount.Unit, amount.Unit),
+) {
+  for divisor in [1, 100, Int(bottom) + 1] {
+    in_words = Amount { number: try ratio.of(said).divided_by(ratio.of(divisor)), unit: units.0 }
+    number = try ratio.of(shown).divided_by(ratio.of(divisor))
+    for unit in [units.0, units.1] {
+      words = qualifiers.0.text + write_words.write(in_words, write_words.Style {})
+      digits = qualifiers.1.text
+        + write_figures.write(Amount { number, unit }, write_figures.plain_style())
+      text = if is_words_first { "{words} ({digits})" } else { "{digits} ({words})" }
+      for finding in findings_in(text) {
+        expect finding.corrections.size >= if finding.kind is :agreement { 0 } else { 2 }
+        for correction in finding.corrections {
+          corrected = text.replace(finding.quote, correction.wording)
+          expect findings_in(corrected).map(again => again.kind) == [:agreement]
+        }
+      }
+    }
+  }
+}
