@@ -3,7 +3,7 @@ import ./amount { Unit, read_unit_after, read_unit_before }
 import ./ratio { Ratio }
 import ./read_words { read_plain_digits }
 import ./separators { Reading }
-import ./tokens { Token, has_gap, is_kind, key_at }
+import ./tokens { Token, has_gap, is_kind, key_at, phrase_end }
 import ./vocabulary { Scale, scale_of }
 
 // The positions split the figure's tokens into its parts, any of which but the digits may be empty.
@@ -45,16 +45,16 @@ fn read_number(tokens: [Token], at: Size) -> (Reading, Size)? {
   (reading, at + 1)
 }
 
-fn read_scale(word: Str, is_money: Bool) -> Scale? {
+fn read_scale(word: Str, is_large: Bool) -> Scale? {
   match word {
     "k" => :thousand
     "mn" => :million
     "cr" => :crore
     "bn" => :billion
     "tn" => :trillion
-    // With no currency, these are likelier to be meters or a clause's letter.
-    "m" | "mm" if is_money => :million
-    "b" if is_money => :billion
+    // With no sign of a large amount, these are likelier to be meters or a clause's letter.
+    "m" | "mm" if is_large => :million
+    "b" if is_large => :billion
     else => scale_of(word)
   }
 }
@@ -91,14 +91,27 @@ pub fn read(tokens: [Token], at: Size) -> Figure? {
 
   (unscaled, scale_at) = try read_number(tokens, digits_at)
   is_money = unit is :money(_) or read_unit_after(tokens, scale_at + 1) is some((:money(_), _))
+  nearby = tokens[max(scale_at - 6, 0)..].first_items(16)
+  is_large = is_money or nearby.any(token => token.key is "million" | "billion")
   var suffix_at = scale_at, zeros = 0
-  while read_scale(key_at(tokens, suffix_at), is_money) is some(scale) and scale.zeros > zeros {
+  while read_scale(key_at(tokens, suffix_at), is_large) is some(scale) and scale.zeros > zeros {
     zeros += scale.zeros
     suffix_at += 1
   }
 
   var end = suffix_at
-  if read_unit_after(tokens, suffix_at) is some((named, name_end))
+
+  // "1/2 of 1%"
+  is_part = unscaled is :clear(number) and number.is_below(ratio.of(1))
+  name_at = if is_part
+      and phrase_end(tokens, end, "of 1") is some(after)
+      and read_unit_after(tokens, after) is some((:percent, _)) {
+    after
+  } else {
+    end
+  }
+
+  if read_unit_after(tokens, name_at) is some((named, name_end))
       and (unit is :plain or unit == named) {
     unit = named
     end = name_end

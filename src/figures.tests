@@ -25,10 +25,12 @@ test "scales" {
   expect is_amount(each("Rs.25,00,000", "₹25 lakh", "INR 0.25 cr"), 2_500_000, 1, :money(:rupee))
   expect is_amount("2 lakh crore", 2_000_000_000_000, 1, :plain)
   expect read(tokenize("5m"), 0)?.end == some(1)
+  expect read(tokenize("5m (five million)"), 0)?.zeros == some(6)
 }
 
 test "fractions" {
   expect is_amount(each("33 1/3%", "33-1/3 per cent", "33⅓%"), 100, 3, :percent)
+  expect is_amount("1/2 of 1%", 1, 2, :percent)
   expect is_amount(each("2/3", "2/3rds", "⅔"), 2, 3, :plain)
   expect read(tokenize(each("1/3/2027", "1/0")), 0)?.end == some(1)
 }

@@ -51,7 +51,7 @@ pub fn Ratio.shifted_down(self, places: Size) -> Ratio {
   @divided_by(power_of_ten(places)) else panic("a power of ten isn't zero")
 }
 
-pub fn Ratio.negated(self) -> Ratio { Ratio { top: @top.neg(), bottom: @bottom } }
+pub fn Ratio.negated(self) -> Ratio { Ratio { top: @top.neg(), bottom: copy @bottom } }
 
 pub fn Ratio.abs(self) -> Ratio { Ratio { top: @top.abs(), bottom: @bottom } }
 

@@ -24,6 +24,11 @@ test "a scale stays only while the figure is short" {
   expect like("2.5 million", 950_000_000) == "950,000"
 }
 
+test "a style that can't carry the amount gives way" {
+  expect like("1/2 of 1%", 750) == "3/4 of 1%"
+  expect like("1/2 of 1%", 2_000) == "2%"
+}
+
 test "what's written is never ambiguous" {
   expect like("5%", 5_125) == "5.1250%"
   expect like("5%", 125) == "0.125%"
