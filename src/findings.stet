@@ -4,6 +4,7 @@ import ./amount { Amount }
 import ./compare
 import ./corrections { Correction, Source }
 import ./figures { Figure }
+import ./garbled
 import ./mentions { Mention, Place }
 import ./pairs { Pair }
 import ./separators
@@ -12,7 +13,7 @@ import ./tokens { paragraphs }
 import ./write_figures
 import ./write_words
 
-pub type Kind = agreement | disagreement | ambiguity
+pub type Kind = agreement | disagreement | ambiguity | unreadable
 
 // `offset` is that of the first byte of `quote` in the document.
 pub data Finding {
@@ -115,6 +116,26 @@ fn check_lone_digits(source: Source, found: [Mention], paired: [Pair]) -> List<F
   findings
 }
 
+// Checks an amount that isn't in a pair, in case its other half is there but can't be read.
+fn check_garbled(source: Source, mention: Mention) -> Finding? {
+  (start, end) = try garbled.find_after(source.tokens, mention)
+  amount = Amount { number: mention.rough_number(), unit: mention.unit() }
+  (unread, kept, half) = match mention.form {
+    :words(_) => ("figures", "words", write_figures.write(amount, write_figures.plain_style()))
+    :figures(_) => ("words", "figures", write_words.write(amount, write_words.Style {}))
+  }
+
+  place = mention.place
+  wording = "{source.quote(place.start, start)}{source.qualifier(place).lower_ascii()}{half})"
+  Finding {
+    kind: :unreadable,
+    offset: source.tokens[place.start].start,
+    quote: source.quote(place.start, end + 1),
+    message: "the {unread} can't be read as one amount",
+    corrections: [Correction { condition: "the {kept} are right", wording }],
+  }
+}
+
 // Returns every pair and every problem, in the document's order.
 pub fn check(text: Str, sheet: StyleSheet) -> List<Finding> {
   var findings = List<Finding>()
@@ -125,6 +146,10 @@ pub fn check(text: Str, sheet: StyleSheet) -> List<Finding> {
     paired = pairs.find(tokens, found)
     for pair in paired { findings.push(check_pair(source, pair)) }
     findings.append(check_lone_digits(source, found, paired))
+
+    in_pairs = Set.of(paired.flat_map(pair => [pair.words_place.start, pair.figure_place.start]))
+    unpaired = found.filter(mention => not in_pairs.has(mention.place.start))
+    findings.append(unpaired.filter_map(mention => check_garbled(source, mention)))
   }
 
   findings.sort_by_int(finding => finding.offset)

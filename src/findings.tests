@@ -30,6 +30,16 @@ test "a clause's number isn't an amount, unless it has a unit or words" {
   expect messages(each("$4.2.1", "four (4.2.1)")) == ["ambiguous digit separators in 4.2.1"]
 }
 
+test "a half that can't be read is reported" {
+  [words] = findings_in("$1,500 (one thousand fve hundred dollars)") else panic("not one finding")
+  expect words.message == "the words can't be read as one amount"
+  expect words.corrections[0].wording == "$1,500 (one thousand five hundred dollars)"
+
+  [digits] = findings_in("one thousand (1, 000)") else panic("not one finding")
+  expect digits.message == "the figures can't be read as one amount"
+  expect digits.corrections[0].wording == "one thousand (1,000)"
+}
+
 expect messages("Article Five\n\n(1) The tenant pays.") == []
 
 // Pieces of amounts, to be put together in any order.

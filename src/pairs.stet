@@ -5,6 +5,7 @@ import ./mentions { Mention, Place }
 import ./nouns { is_function_word, is_noun_phrase, is_same_noun, is_time }
 import ./ratio
 import ./tokens { Token, is_kind, key_at, longest_end, skip }
+import ./vocabulary { looks_like_scale }
 import ./words { Words }
 
 // `shared_unit` is one that follows both halves, as in "five (5) percent".
@@ -36,6 +37,8 @@ fn skip_all(tokens: [Token], at: Size, phrases: [Text]) -> Size {
   end
 }
 
+pub fn skip_closers(tokens: [Token], at: Size) -> Size { skip_all(tokens, at, closers) }
+
 // Two neighbors, and the words after the first that say what it counts.
 type Candidate { tokens: [Token], first: read Mention, second: read Mention, noun: [Token] }
 
@@ -54,6 +57,7 @@ fn Candidate.can_pass_noun(self) -> Bool {
   last = @noun.last() else return true
   if @has_like_units() { return true }
   if not is_noun_phrase(@noun) { return false }
+  if looks_like_scale(@noun[0].key) { return true }  // A typo mustn't hide the pair.
   if not @has_no_units() {
     return read_unit(@noun, @noun.size - 1) is some((unit, _)) and unit.is_like(@second.unit())
   }
@@ -94,7 +98,7 @@ fn Candidate.bracket_end(self, at: Size) -> Size? {
   }
 
   if not @repeats_lead(skip_all(@tokens, open + 1, lead_ins)) { return none }
-  inner_at = skip_all(@tokens, @second.place.end, closers)
+  inner_at = skip_closers(@tokens, @second.place.end)
   size = try @tokens[inner_at..].first_items(7).find_where(token => token.key == closing)
   if not @can_pass_inner(@tokens[inner_at..inner_at + size]) { return none }
 
@@ -142,7 +146,7 @@ fn Candidate.is_restated(self, at: Size) -> Bool {
     return false
   }
 
-  next_at = skip_all(@tokens, @second.place.end, closers)
+  next_at = skip_closers(@tokens, @second.place.end)
   next = key_at(@tokens, next_at)
 
   // In "five dollars, or $6 (six dollars)", the second amount has a half of its own.
@@ -172,7 +176,7 @@ fn are_comparable(words: Mention, figure: Mention) -> Bool {
 
 // Returns the unit that the two share, if any, and where the pair ends.
 fn find_link(tokens: [Token], first: Mention, second: Mention) -> (Unit?, Size)? {
-  noun_at = skip_all(tokens[..second.place.start], first.place.end, closers)
+  noun_at = skip_closers(tokens[..second.place.start], first.place.end)
   for at in noun_at..=min(noun_at + max_noun_words, second.place.start) {
     candidate = Candidate { tokens, first, second, noun: tokens[noun_at..at] }
     if candidate.bracket_end(at) is some(end) {

@@ -67,3 +67,20 @@ pub fn value_of_ordinal(word: Str) -> Int? {
   if word.strip_suffix("ieth") is some(stem) { return value_of("{stem}y") }
   ordinals.find_where(known => known == word)
 }
+
+// Says whether one letter was added, dropped or changed, or two were swapped.
+fn is_one_slip(word: Str, correct: Str) -> Bool {
+  start = word.common_prefix(correct).size
+  end = word[start..].common_suffix(correct[start..]).size
+  (typed, meant) = (word.bytes[start..word.size - end], correct.bytes[start..correct.size - end])
+  (typed.size <= 1 and meant.size <= 1) or (typed.size == 2 and typed.reversed() == meant)
+}
+
+pub fn looks_like_scale(word: Str) -> Bool {
+  Scale.all.any(scale => not scale.is_indian and is_one_slip(word, scale.name))
+}
+
+pub fn looks_like_number(word: Str) -> Bool {
+  values.any((known, _) => is_one_slip(word, known))
+    or Scale.all.any(scale => is_one_slip(word, scale.name))
+}

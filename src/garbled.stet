@@ -1,0 +1,64 @@
+// Finds a bracket that's meant to repeat an amount, but that a slip has made unreadable. It would
+// otherwise pass as an aside.
+import ./amount { read_unit }
+import ./figures
+import ./mentions { Mention }
+import ./nouns { is_function_word }
+import ./pairs { skip_closers }
+import ./ratio
+import ./read_words { is_denominator }
+import ./tokens { Token, key_at }
+import ./vocabulary { looks_like_number, scale_of, value_of }
+import ./words
+
+// Enough for the words of any sum below a quintillion, with its cents.
+const max_bracket_tokens = 50
+
+fn is_number_word(word: Str) -> Bool { value_of(word) is not none or scale_of(word) is not none }
+
+// Says whether the tokens are all words of an amount, or one slip away, and still don't make one.
+fn are_garbled_words(inner: [Token]) -> Bool {
+  if words.read(inner, 0) is some(found) and skip_closers(inner, found.end) == inner.size {
+    return false
+  }
+
+  for at, token in inner {
+    belongs = token.key is "and" | "point" | "only" | ","
+      or (token.kind is :word and looks_like_number(token.key) and not is_function_word(token.key))
+      or scale_of(token.key) is not none
+      or is_denominator(inner, at)
+      or read_unit(inner, at) is not none
+    if not belongs { return false }
+  }
+
+  inner.any(token => is_number_word(token.key))
+}
+
+// Says whether the tokens are a figure that has come apart, as "$1, 000" has.
+fn are_garbled_digits(inner: [Token]) -> Bool {
+  figure = figures.read(inner, 0) else return false
+  rest = inner[figure.end..]
+  rest.any(token => token.kind is :digits)
+    and rest.all(token => token.gap is not :hyphen)
+    and rest.all(token => token.kind is :digits or token.key is "," | ".")
+}
+
+// Returns the range of tokens inside the bracket.
+pub fn find_after(tokens: [Token], mention: Mention) -> (Size, Size)? {
+  open = skip_closers(tokens, mention.place.end)
+  if key_at(tokens, open) != "(" { return none }
+
+  // A small count is often followed by a list, as in "three (12, 15, 19)".
+  if mention.unit() is :plain and mention.rough_number().is_below(ratio.of(100)) { return none }
+
+  start = open + 1
+  size = try tokens[start..].first_items(max_bracket_tokens).find_where(token => token.key == ")")
+  inner = tokens[start..start + size]
+  is_garbled = match mention.form {
+    :words(_) => are_garbled_digits(inner)
+    // An ambiguous figure is flagged anyway, and can't be trusted for a correction.
+    :figures(figure) => figure.reading is :clear(_) and are_garbled_words(inner)
+  }
+
+  if is_garbled { (start, start + size) } else { none }
+}
