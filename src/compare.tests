@@ -47,6 +47,8 @@ test "pairs that disagree" {
     "nearly three million (2,849,999)",
     "over three million (2,999,999.99)",
     "2,999,999 (over three million)",
+    "2,900,000 (slightly over three million)",
+    "2,900,000 (less than three million)",
     "not more than five hundred dollars ($510)",
   )
 

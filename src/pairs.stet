@@ -29,6 +29,10 @@ const closers: List<Text> = ["only", "exactly", "even", "/ -", ". -", "/ ="]
 const lead_ins: List<Text> = [
   "in words", "in figures", "i . e", "that is", "namely", "say", "being", "or", "exactly",
   "precisely", "actually", "±", "+ / -", "+", "=", ":", ",", ".",
+  // These loosen an amount only if the style sheet says so, but they mustn't hide the pair.
+  "slightly", "somewhat", "a little", "very", "just", "some", "under", "less than", "fewer than",
+  "at least", "at most", "up to", "close to", "in excess of", "not more than", "no more than",
+  "not less than", "no less than",
 ]
 
 fn skip_all(tokens: [Token], at: Size, phrases: [Text]) -> Size {

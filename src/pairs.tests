@@ -33,6 +33,7 @@ test "a bracket that repeats an amount" {
 }
 
 test "the second half may repeat the words before the first" {
+  expect pairs_in("a cap of five (a cap of 6)") == ["five (a cap of 6)"]
   expect pairs_in("not more than five (not more than 6)") == ["five (not more than 6)"]
 }
 
