@@ -1,5 +1,10 @@
 # Notes
 
+## Open questions about the spec
+- **Which separators are ambiguous?** The documents are in English, so 1,500 is taken as clear. 1.500 isn't, and nor is a decimal comma or an irregular group. "Always" is taken literally, so a rate of 5.125% is flagged too, and the wording that's offered is 5.1250%.
+- **Does "over" round the amount, or belong to the sentence?** "Over three million (3,100,000)" and "payable over thirty (31) days" look alike. The style sheet decides both, so both pass by default. An equal amount always passes, as in "over eighteen (18) years".
+- **What if no style sheet is supplied?** README.md's default margins apply. They're our own choice.
+
 ## Rules that must always hold
 1. Any amount that the command writes out reads back as exactly the same number.
 2. Two amounts with no word such as "about" pass only if they're exactly the same.
@@ -7,3 +12,34 @@
 4. A rounded amount passes only within the margin that the style sheet gives it.
 5. A figure with ambiguous separators is always flagged, even if the words fit one of its readings.
 6. Every disagreement comes with its position, and with wording that settles it either way.
+
+## Other rules
+
+### Pairs
+- A pair may run over lines, but not over a blank line. Quotes and Markdown's emphasis are ignored.
+- The second half is in brackets, or follows a label such as "in words". After ", or", "i.e.", a dash or the like, it counts only if both halves have the same unit, or have none and are at least ten.
+- A noun may come between the halves, as in "thirty days (30)". A whole count below ten needs a noun of time, since "two options (1)" may start a list.
+- These aren't pairs: a range, an ordinal, "one week (7 days)", "twelve shares ($300)", "120 (two thirds)" and a citation such as "three million [12]".
+- "Twelve (40%)" is a pair, and is flagged, though it may be a count and its share.
+- A bracket that's one slip from an amount, as in "1,000 (one thousnad)" or "one thousand (1, 000)", is reported as unreadable, if the amount before it has a unit or is at least 100.
+
+### Units
+- A half with no unit takes the one after the bracket, or else the other half's. A bare number below one is a share, so "one half (50%)" and "fifty cents (0.50)" agree.
+- Different currencies disagree, unless a qualifier and a different number make the pair a conversion, which isn't checked. All dollars count as one currency, and so do all rupees.
+- "Minus" is a sign, unless it reads as a subtraction, as in "the price minus five dollars ($5)".
+- A billion is a thousand million. "A million and a half" is 1,500,000.
+
+### Qualifiers
+- A margin is a share of the amount that has the qualifier, and includes its ends. If both halves have one, both have to hold.
+- A qualifier after "not", "no" or "never" makes a limit, as in "not more than", and has to match exactly. So does a phrase that the style sheet doesn't know.
+- For a negative amount, "nearly" means nearer to zero, and "over" means greater.
+- A style sheet can't give a phrase two rules, or change the direction of a built-in phrase or of one with "over" in it.
+
+### Separators
+- Commas in threes or in the Indian way, spaces and apostrophes are clear, with a point for decimals.
+- A clause's number, a date or a list, such as 4.2.1 or 1,2,3, is flagged only if it has a unit or is in a pair.
+
+### Reports
+- A position is where the pair starts, and its column counts characters. The summary goes to standard error.
+- A correction keeps the document's style where it can. The half that's rewritten takes the other's qualifier. If that drops a qualifier from before the pair, a further wording keeps it.
+- A file that can't be read, isn't UTF-8 or holds a NUL is named, and the other files are still checked.
