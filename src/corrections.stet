@@ -21,8 +21,11 @@ pub fn Source.quote(self, start: Size, end: Size) -> Str {
 }
 
 // Returns the qualifier with the space after it, or "".
-pub fn Source.qualifier(self, place: Place) -> Str {
-  @text[@tokens[place.start].start..@tokens[place.amount_at].start]
+pub fn Source.qualifier(self, place: Place) -> Text {
+  text = @text[@tokens[place.start].start..@tokens[place.amount_at].start]
+
+  // The qualifier of "over$5" may be put before a word.
+  if text.bytes.last() is some(last) and last.is_letter() { "{text} " } else { text }
 }
 
 // Returns the pair's text with new wording for either half, or for both.

@@ -29,6 +29,7 @@ test "units" {
 }
 
 test "qualifiers" {
+  expect wordings("six (over$7)")[1] == "over seven (over$7)"
   expect wordings("2,900 (over three thousand)")
     == ["over 3,000 (over three thousand)", "2,900 (two thousand nine hundred)"]
   expect wordings("Over five (4) years") == ["Over five (over 5)", "Four (4)", "Over four (4)"]

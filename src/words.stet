@@ -2,7 +2,7 @@
 import ./amount { Amount, Coin, Currency, Unit, read_unit, read_unit_after, read_unit_before }
 import ./ratio
 import ./read_words { Parsed, find_last_and, read_added_fraction, read_number, read_plain_digits }
-import ./tokens { Token, is_kind, key_at, phrase_end, skip }
+import ./tokens { Token, key_at, phrase_end, skip }
 
 // `name` is the range of tokens that names the unit.
 pub data Words { amount: Amount, name: (Size, Size)?, end: Size }
@@ -32,7 +32,7 @@ fn read_coins(tokens: [Token], at: Size, currency: Currency) -> Parsed? {
 
   // "Five pounds fifty (£5.50)" has cents, but "five pounds thirty (30) days later" doesn't.
   next = key_at(tokens, count.end)
-  is_at_bracket = next == ")" or (next == "(" and is_kind(tokens, count.end + 1, :mark))
+  is_at_bracket = next == ")" or (next == "(" and read_unit(tokens, count.end + 1) is not none)
   is_implied = start == at and is_at_bracket and count.number.is_below(ratio.of(100))
   end = coin_end(tokens, count.end, coin) else if is_implied { count.end } else { return none }
   Parsed { number: count.number.shifted_down(2), end }

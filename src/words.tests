@@ -38,5 +38,6 @@ test "other units and signs" {
 
 test "cents with no name count only at a bracket with a sum of money" {
   expect read(tokenize("five pounds fifty (£5.50)"), 0)?.end == some(3)
+  expect read(tokenize("five pounds fifty (-5)"), 0)?.end == some(2)
   expect read(tokenize("five pounds thirty (30) days later"), 0)?.end == some(2)
 }
