@@ -21,7 +21,7 @@
 - A noun may come between the halves, as in "thirty days (30)". A whole count below ten needs a noun of time, since "two options (1)" may start a list.
 - These aren't pairs: a range, an ordinal, "one week (7 days)", "twelve shares ($300)", "120 (two thirds)" and a citation such as "three million [12]".
 - "Twelve (40%)" is a pair, and is flagged, though it may be a count and its share.
-- A bracket that's one slip from an amount, as in "1,000 (one thousnad)" or "one thousand (1, 000)", is reported as unreadable, if the amount before it has a unit or is at least 100.
+- A bracket that's one slip from an amount, as in "1,000 (one thousnad)" or "one thousand (1, 000)", is reported as unreadable, if the amount before it has a unit or is at least 100. So are words that run on into a stray piece of a number, as in "five thousnad (5,000)". Only the other half gives a wording.
 
 ### Units
 - A half with no unit takes the one after the bracket, or else the other half's. A bare number below one is a share, so "one half (50%)" and "fifty cents (0.50)" agree.

@@ -4,7 +4,7 @@ import ./amount { Amount }
 import ./compare
 import ./corrections { Correction, Source }
 import ./figures { Figure }
-import ./garbled
+import ./garbled { Garbled }
 import ./mentions { Mention, Place }
 import ./pairs { Pair }
 import ./separators
@@ -116,24 +116,38 @@ fn check_lone_digits(source: Source, found: [Mention], paired: [Pair]) -> List<F
   findings
 }
 
-// Checks an amount that isn't in a pair, in case its other half is there but can't be read.
-fn check_garbled(source: Source, mention: Mention) -> Finding? {
-  (start, end) = try garbled.find_after(source.tokens, mention)
-  amount = Amount { number: mention.rough_number(), unit: mention.unit() }
-  (unread, kept, half) = match mention.form {
+fn describe_garbled(source: Source, found: Garbled) -> Finding {
+  Garbled { whole: (start, end), broken: (broken_start, broken_end), readable } = found
+  amount = Amount { number: readable.rough_number(), unit: readable.unit() }
+  (unread, kept, half) = match readable.form {
     :words(_) => ("figures", "words", write_figures.write(amount, write_figures.plain_style()))
     :figures(_) => ("words", "figures", write_words.write(amount, write_words.Style {}))
   }
 
-  place = mention.place
-  wording = "{source.quote(place.start, start)}{source.qualifier(place).lower_ascii()}{half})"
+  offset = source.tokens[start].start
+  before = source.text[offset..source.tokens[broken_start].start]
+  after = source.text[source.tokens[broken_end - 1].end..source.tokens[end - 1].end]
   Finding {
     kind: :unreadable,
-    offset: source.tokens[place.start].start,
-    quote: source.quote(place.start, end + 1),
+    offset,
+    quote: source.quote(start, end),
     message: "the {unread} can't be read as one amount",
-    corrections: [Correction { condition: "the {kept} are right", wording }],
+    corrections: [Correction { condition: "the {kept} are right", wording: before + half + after }],
   }
+}
+
+// Checks each amount that isn't in a pair, in case its other half is there but can't be read.
+fn check_garbled(source: Source, found: [Mention], paired: [Pair]) -> List<Finding> {
+  in_pairs = Set.of(paired.flat_map(pair => [pair.words_place.start, pair.figure_place.start]))
+  var findings = List<Finding>()
+  for at, mention in found {
+    if in_pairs.has(mention.place.start) { continue }
+    if garbled.find(source.tokens, found[at..]) is some(pair) {
+      findings.push(describe_garbled(source, pair))
+    }
+  }
+
+  findings
 }
 
 // Returns every pair and every problem, in the document's order.
@@ -146,10 +160,7 @@ pub fn check(text: Str, sheet: StyleSheet) -> List<Finding> {
     paired = pairs.find(tokens, found)
     for pair in paired { findings.push(check_pair(source, pair)) }
     findings.append(check_lone_digits(source, found, paired))
-
-    in_pairs = Set.of(paired.flat_map(pair => [pair.words_place.start, pair.figure_place.start]))
-    unpaired = found.filter(mention => not in_pairs.has(mention.place.start))
-    findings.append(unpaired.filter_map(mention => check_garbled(source, mention)))
+    findings.append(check_garbled(source, found, paired))
   }
 
   findings.sort_by_int(finding => finding.offset)

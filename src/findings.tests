@@ -40,6 +40,16 @@ test "a half that can't be read is reported" {
   expect digits.corrections[0].wording == "one thousand (1,000)"
 }
 
+test "a stray piece of a number isn't taken for a noun" {
+  text = each(
+    "five thousnad (5)",
+    "one million thousand (1,000,000)",
+    "100 (one hundred million million)",
+  )
+  expect messages(text) == ["the words can't be read as one amount"]
+  expect findings_in("five thousnad (5,000)")[0].corrections[0].wording == "five thousand (5,000)"
+}
+
 expect messages("Article Five\n\n(1) The tenant pays.") == []
 
 // Pieces of amounts, to be put together in any order.

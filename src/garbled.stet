@@ -1,9 +1,9 @@
-// Finds a bracket that's meant to repeat an amount, but that a slip has made unreadable. It would
-// otherwise pass as an aside.
+// Finds a pair that a slip has made half unreadable. It would otherwise pass as an amount and an
+// aside.
 import ./amount { read_unit }
 import ./figures
 import ./mentions { Mention }
-import ./nouns { is_function_word }
+import ./nouns { has_stray_number, is_function_word }
 import ./pairs { skip_closers }
 import ./ratio
 import ./read_words { is_denominator }
@@ -43,8 +43,11 @@ fn are_garbled_digits(inner: [Token]) -> Bool {
     and rest.all(token => token.kind is :digits or token.key is "," | ".")
 }
 
-// Returns the range of tokens inside the bracket.
-pub fn find_after(tokens: [Token], mention: Mention) -> (Size, Size)? {
+// The ranges of tokens of the whole pair, and of the half that can't be read.
+pub data Garbled { whole: (Size, Size), broken: (Size, Size), readable: read Mention }
+
+// Finds a bracket after the amount that can't be read.
+fn find_in_bracket(tokens: [Token], mention: Mention) -> Garbled? {
   open = skip_closers(tokens, mention.place.end)
   if key_at(tokens, open) != "(" { return none }
 
@@ -60,5 +63,27 @@ pub fn find_after(tokens: [Token], mention: Mention) -> (Size, Size)? {
     :figures(figure) => figure.reading is :clear(_) and are_garbled_words(inner)
   }
 
-  if is_garbled { (start, start + size) } else { none }
+  if not is_garbled { return none }
+  whole = (mention.place.start, start + size + 1)
+  Garbled { whole, broken: (start, start + size), readable: mention }
+}
+
+// Finds words that run on into a stray one, before a figure in brackets.
+fn find_before_bracket(tokens: [Token], first: Mention, second: Mention) -> Garbled? {
+  (:words(_), :figures(figure)) = (first.form, second.form) else return none
+  between = tokens[first.place.end..second.place.start]
+  (open, close) = (second.place.start - 1, skip_closers(tokens, second.place.end))
+  if between.size > 4 or key_at(tokens, open) != "(" or key_at(tokens, close) != ")" { return none }
+
+  stray = between[..between.size - 1]
+  if figure.reading is not :clear(_) or stray.any(token => token.kind is not :word) { return none }
+  if not has_stray_number(stray) { return none }
+  whole = (first.place.start, close + 1)
+  Garbled { whole, broken: (first.place.amount_at, open), readable: second }
+}
+
+// Looks for one that starts with the first of these mentions, which isn't in a pair.
+pub fn find(tokens: [Token], mentions: [Mention]) -> Garbled? {
+  find_in_bracket(tokens, mentions[0])
+    else find_before_bracket(tokens, mentions[0], try mentions.get(1))
 }

@@ -1,9 +1,10 @@
+import ./mentions
 import ./style_sheet
 import ./tokens { tokenize }
 
 fn is_garbled(text: Str) -> Bool {
   tokens = tokenize(text)
-  find_after(tokens, mentions.find(tokens, style_sheet.parse(""))[0]) is not none
+  find(tokens, mentions.find(tokens, style_sheet.parse(""))) is not none
 }
 
 test "slips" {
@@ -12,6 +13,8 @@ test "slips" {
     "1,000 (one thousnad)",
     "Rs. 500/- (Rupees Five Hundered Only)",
     "five hundred dollars ($500. 50)",
+    "five thousnad (5,000)",
+    "one thousand five hundered dollars ($1,500)",
     "ten thousand (10 00)",
   )
 

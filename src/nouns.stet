@@ -1,6 +1,6 @@
 // What the words beside an amount say about whether it's stated twice.
 import ./tokens { Token }
-import ./vocabulary { value_of_ordinal }
+import ./vocabulary { looks_like_scale, scale_of, value_of, value_of_ordinal }
 
 // Gives a noun, its plural and its abbreviation the same key.
 fn noun_key(word: Str) -> Text {
@@ -39,4 +39,16 @@ pub fn is_noun_phrase(words: [Token]) -> Bool {
   1 <= words.size <= 3
     and value_of_ordinal(words[0].key) is none
     and words.all(word => word.kind is :word and not is_function_word(word.key))
+}
+
+// Says whether the words after an amount have a piece of a number in them, as in "five thousnad" or
+// "one million thousand". The amount that was read is then only a part of what was meant.
+pub fn has_stray_number(words: [Token]) -> Bool {
+  first = words.first() else return false
+  looks_like_scale(first.key)
+    or words.any(
+      word => scale_of(word.key) is not none
+        or value_of(word.key) is not none
+        or word.key == "dozen"
+    )
 }

@@ -2,10 +2,9 @@
 import ./amount { Unit, read_unit, read_unit_after }
 import ./figures { Figure }
 import ./mentions { Mention, Place }
-import ./nouns { is_function_word, is_noun_phrase, is_same_noun, is_time }
+import ./nouns { has_stray_number, is_function_word, is_noun_phrase, is_same_noun, is_time }
 import ./ratio
 import ./tokens { Token, is_kind, key_at, longest_end, skip }
-import ./vocabulary { looks_like_scale }
 import ./words { Words }
 
 // `shared_unit` is one that follows both halves, as in "five (5) percent".
@@ -61,7 +60,6 @@ fn Candidate.can_pass_noun(self) -> Bool {
   last = @noun.last() else return true
   if @has_like_units() { return true }
   if not is_noun_phrase(@noun) { return false }
-  if looks_like_scale(@noun[0].key) { return true }  // A typo mustn't hide the pair.
   if not @has_no_units() {
     return read_unit(@noun, @noun.size - 1) is some((unit, _)) and unit.is_like(@second.unit())
   }
@@ -73,7 +71,7 @@ fn Candidate.can_pass_noun(self) -> Bool {
 
 // Says whether the bracket in "thirty days (30 days)", with `inner` after its amount, is a repeat.
 fn Candidate.can_pass_inner(self, inner: [Token]) -> Bool {
-  if inner.any(token => token.kind is :digits) { return false }
+  if inner.any(token => token.kind is :digits) or has_stray_number(inner) { return false }
   if inner.first_items(2).map(token => token.key) is ["," | ";", "the"] { return @has_like_units() }
   last = inner.last_where(token => token.kind is :word) else return @can_pass_noun()
   if not @noun.is_empty() { return @noun.any(word => is_same_noun(word.key, last.key)) }
@@ -182,6 +180,7 @@ fn are_comparable(words: Mention, figure: Mention) -> Bool {
 fn find_link(tokens: [Token], first: Mention, second: Mention) -> (Unit?, Size)? {
   noun_at = skip_closers(tokens[..second.place.start], first.place.end)
   for at in noun_at..=min(noun_at + max_noun_words, second.place.start) {
+    if has_stray_number(tokens[noun_at..at]) { break }
     candidate = Candidate { tokens, first, second, noun: tokens[noun_at..at] }
     if candidate.bracket_end(at) is some(end) {
       (unit, unit_end) = read_unit_after(tokens, end) else return (none, end)

@@ -24,8 +24,7 @@ test "a bracket that repeats an amount" {
     "five hundred dollars ($600, the \"Fee\")",
     "five hundred dollars [$600]",
     "five hundred dollars (€500)",
-    "one thousand five hundered dollars ($1,500)",
-    "five thousnad (5,000)",
+    "five hundred Jamaican dollars ($600)",
     "one half (40%)",
   )
 

@@ -72,7 +72,8 @@ fn read_implied_one(tokens: [Token], at: Size) -> (Int, Size)? {
 // Says whether "hundred", "half" or "point" can start a number here. They can't in "a few hundred",
 // "the first half" or "at that point five people left".
 fn can_start_bare(tokens: [Token], at: Size) -> Bool {
-  not has_gap(tokens, at, :hyphen) and not vague_words.has(key_at(tokens, at - 1))
+  before = key_at(tokens, at - 1)
+  not has_gap(tokens, at, :hyphen) and not vague_words.has(before) and scale_of(before) is none
 }
 
 const vague_words: Set<Text> = Set.of([
