@@ -54,6 +54,6 @@ What a sheet leaves out keeps its default:
 - "Over" never passes for a smaller value, whatever its margin.
 - A pair whose digits were classed as ambiguous is reported as ambiguous, whatever its words say.
 
-**Checked on every call:** each amount that's written out, in words or in digits, is first read back, and has to be exactly the same number. If it isn't, the command stops, and doesn't print it. Generated tests have found no amount for which that happens.
+**Checked on every call:** each amount that's written out, in words or in digits, is first read back, and has to be exactly the same number. If the document's style can't carry it, a plain style is tried, and if that failed too the command would stop, and not print it. Generated tests have found no amount for which it does.
 
 **Only tested:** finding the pairs and their qualifiers, reading words, digits and the style sheet, converting cents and percentages, classing separators as ambiguous, flagging digits that stand alone, positions, and that a correction settles its pair. A pair that's phrased in a way that the command doesn't know isn't checked.
