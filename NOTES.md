@@ -1,10 +1,5 @@
 # Notes
 
-## Open questions about the spec
-- **Which separators are ambiguous?** The documents are in English, so 1,500 is taken as clear. 1.500 isn't, and nor is a decimal comma or an irregular group. "Always" is taken literally, so a rate of 5.125% is flagged too, and the wording that's offered is 5.1250%.
-- **Does "over" round the amount, or belong to the sentence?** "Over three million (3,100,000)" and "payable over thirty (31) days" look alike. The style sheet decides both, so both pass by default. An equal amount always passes, as in "over eighteen (18) years".
-- **What if no style sheet is supplied?** README.md's default margins apply. They're our own choice.
-
 ## Rules that must always hold
 1. Any amount that the command writes out reads back as exactly the same number.
 2. Two amounts with no word such as "about" pass only if they're exactly the same.
@@ -31,12 +26,15 @@
 
 ### Qualifiers
 - A margin is a share of the amount that has the qualifier, and includes its ends. If both halves have one, both have to hold.
+- The style sheet alone decides "over", whether it rounds the amount or belongs to the sentence. So "over three million (3,100,000)" and "payable over thirty (31) days" both pass by default. An equal amount always passes, as in "over eighteen (18) years".
+- With no style sheet, README.md's default margins apply.
 - A qualifier after "not", "no" or "never" makes a limit, as in "not more than", and has to match exactly. So does a phrase that the style sheet doesn't know.
 - For a negative amount, "nearly" means nearer to zero, and "over" means greater.
 - A style sheet can't give a phrase two rules, or change the direction of a built-in phrase or of one with "over" in it.
 
 ### Separators
-- Commas in threes or in the Indian way, spaces and apostrophes are clear, with a point for decimals.
+- Commas in threes or in the Indian way, spaces and apostrophes are clear, with a point for decimals. So 1,500 is clear.
+- 1.500 is ambiguous, and so is a decimal comma or an irregular group. A rate of 5.125% is flagged too, and the wording that's offered is 5.1250%.
 - A clause's number, a date or a list, such as 4.2.1 or 1,2,3, is flagged only if it has a unit or is in a pair.
 
 ### Reports
