@@ -99,3 +99,54 @@ test "a reader that goes away ends the tool with 141" with scenarios {
     expect process.wait_for_exit(1m) == 141
   })
 }
+
+// Returns the exit code and the report.
+fn report_on(options: Str, input: Str) -> (Int, Text) {
+  result = run_command(options, input: input)
+  (result.exit_code, result.stdout)
+}
+
+test "an ampersand continues an amount, and doesn't join two pairs" with scenarios {
+  with_tool(() => {
+    input = """
+      Pay Five Thousand Dollars & Fifty Cents ($5,000.50).
+      Pay Five Thousand & 50/100 Dollars ($5,000.50).
+      Allow five (5) & ten (10) days.
+
+      """
+    expected = """
+      <stdin>:1:5: the words and the figures agree
+        found: Five Thousand Dollars & Fifty Cents ($5,000.50)
+      <stdin>:2:5: the words and the figures agree
+        found: Five Thousand & 50/100 Dollars ($5,000.50)
+      <stdin>:3:7: the words and the figures agree
+        found: five (5)
+      <stdin>:3:18: the words and the figures agree
+        found: ten (10)
+
+      """
+    expect report_on("--all", input) == (0, expected)
+  })
+}
+
+test "words with an ampersand are corrected whole" with scenarios {
+  with_tool(() => {
+    input = """
+      Pay One Hundred & Fifty Pounds (£50).
+      Received Rs. 1,300/- (Rupees One Thousand Two Hundred & Fifty Only).
+
+      """
+    expected = """
+      <stdin>:1:5: the words say £150, but the figures say £50
+        found:                    One Hundred & Fifty Pounds (£50)
+        if the words are right:   One Hundred & Fifty Pounds (£150)
+        if the figures are right: Fifty Pounds (£50)
+      <stdin>:2:10: the words say ₹1,250, but the figures say ₹1,300
+        found:                    Rs. 1,300/- (Rupees One Thousand Two Hundred & Fifty Only)
+        if the words are right:   Rs. 1,250/- (Rupees One Thousand Two Hundred & Fifty Only)
+        if the figures are right: Rs. 1,300/- (Rupees One Thousand Three Hundred Only)
+
+      """
+    expect report_on("", input) == (1, expected)
+  })
+}
