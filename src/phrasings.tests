@@ -1,0 +1,73 @@
+// However an amount is phrased, all of it is judged, and a correction replaces all of it. These
+// tests build each phrasing from its parts, so they know what it means without reading it.
+import ./amount { Amount, Unit }
+import ./findings { Finding }
+import ./ratio
+import ./spell { Manner }
+import ./style_sheet
+import ./write_figures
+
+fn findings_in(pair: Str) -> List<Finding> {
+  findings.check("It is {pair} in all.", style_sheet.parse(""))
+}
+
+fn outline(pair: Str) -> List<(findings.Kind, Text)> {
+  findings_in(pair).map(finding => (finding.kind, copy finding.quote))
+}
+
+// Expects one finding that covers the pair, and that each of its corrections is one pair that
+// agrees, with nothing around it.
+fn expect_whole(pair: Str, kind: findings.Kind) {
+  expect outline(pair) == [(kind, copy pair)]
+  corrections = findings_in(pair)[0].corrections
+  expect corrections.is_empty() == (kind is :agreement)
+  for correction in corrections {
+    expect outline(correction.wording) == [(:agreement, correction.wording)]
+  }
+}
+
+fn expect_either_order(words: Str, figure: Str, kind: findings.Kind) {
+  expect_whole("{words} ({figure})", kind)
+  expect_whole("{figure} ({words})", kind)
+}
+
+fn spelt(n: Int, manner: Manner = Manner {}) -> Text { spell.spell(ratio.of(n), manner) }
+
+fn in_digits(top: Int, bottom: Int, unit: Unit) -> Text {
+  number = ratio.of(top).divided_by(ratio.of(bottom)) else panic("the bottom is zero")
+  write_figures.write(Amount { number, unit }, write_figures.plain_style())
+}
+
+type Small = Int where 1 <= it <= 99
+
+test "and, however it's written, joins the end of an amount to its start" (
+  hundreds: u16,
+  end: Small,
+  is_indian: Bool,
+) {
+  start = (Int(hundreds) + 1) * 100
+  (first, last) = (spelt(start, Manner { is_indian }), spelt(end))
+  (dollar, rupee) = (Unit.money(:dollar), Unit.money(:rupee))
+
+  // The words, with a + for "and", and what all of them and their end come to, in hundredths.
+  forms: List<(Text, Unit, Int, Int)> = [
+    ("{first}+{last}", :plain, (start + end) * 100, end * 100),
+    ("{first} dollars+{last} cents", dollar, start * 100 + end, end),
+    ("{first} dollars+no cents", dollar, start * 100, 0),
+    ("{first}+{end}/100 dollars", dollar, start * 100 + end, end),
+    ("{first} dollars+{end}/100", dollar, start * 100 + end, end),
+    ("Rupees {first}+{last} Paise", rupee, start * 100 + end, end),
+    ("Rupees {first}+Paise {last}", rupee, start * 100 + end, end * 100),
+    ("{first}+three quarters percent", :percent, start * 100 + 75, 75),
+    ("{last}+a half percent", :percent, end * 100 + 50, 50),
+    ("{last} million+a half dollars", dollar, end * 100_000_000 + 50_000_000, 50),
+  ]
+
+  for (form, unit, all, tail) in forms {
+    for joint in [" and ", "-and-", " & ", "-&-", "&"] {
+      words = form.replace("+", joint)
+      expect_either_order(words, in_digits(all, 100, unit), :agreement)
+      expect_either_order(words, in_digits(tail, 100, unit), :disagreement)
+    }
+  }
+}
