@@ -12,6 +12,7 @@
 
 ### Pairs
 - A pair may run over lines, but not over a blank line. Quotes and Markdown's emphasis are ignored.
+- "&" continues an amount wherever "and" does, and nowhere else stands for it. Words that are rewritten use "and".
 - The second half is in brackets, or follows a label such as "in words". After ", or", "i.e.", a dash or the like, it counts only if both halves have the same unit, or have none and are at least ten.
 - A noun may come between the halves, as in "thirty days (30)". A whole count below ten needs a noun of time, since "two options (1)" may start a list.
 - These aren't pairs: a range, an ordinal, "one week (7 days)", "twelve shares ($300)", "120 (two thirds)" and a citation such as "three million [12]".

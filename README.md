@@ -19,6 +19,7 @@ Build it with `stet release -o out/figures`, and then:
 |-|-|
 | Either order | thirty (30) days; $500 (five hundred dollars); 2,950,000, or nearly three million |
 | Cents | ten dollars and five cents ($10.05); Ten and 05/100 Dollars ($10.05) |
+| An ampersand | One Hundred & Fifty Pounds (£150); Five Thousand & 50/100 Dollars ($5,000.50) |
 | Spoken decimals | two point nine five million ($2.95m) |
 | Fractions | two-thirds (66 2/3%); half a million (500,000); one-half of one percent (0.5%) |
 | Lakh and crore | Rs. 1,25,00,000/- (Rupees One Crore Twenty-Five Lakh Only) |

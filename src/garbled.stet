@@ -7,7 +7,7 @@ import ./nouns { has_stray_number, is_function_word }
 import ./pairs { skip_closers }
 import ./ratio
 import ./read_words { is_denominator }
-import ./tokens { Token, key_at }
+import ./tokens { Token, is_and, key_at }
 import ./vocabulary { looks_like_number, scale_of, value_of }
 import ./words
 
@@ -23,7 +23,8 @@ fn are_garbled_words(inner: [Token]) -> Bool {
   }
 
   for at, token in inner {
-    belongs = token.key is "and" | "point" | "only" | ","
+    belongs = is_and(token.key)
+      or token.key is "point" | "only" | ","
       or (token.kind is :word and looks_like_number(token.key) and not is_function_word(token.key))
       or scale_of(token.key) is not none
       or is_denominator(inner, at)
@@ -76,8 +77,8 @@ fn find_before_bracket(tokens: [Token], first: Mention, second: Mention) -> Garb
   if between.size > 4 or key_at(tokens, open) != "(" or key_at(tokens, close) != ")" { return none }
 
   stray = between[..between.size - 1]
-  if figure.reading is not :clear(_) or stray.any(token => token.kind is not :word) { return none }
-  if not has_stray_number(stray) { return none }
+  are_words = stray.all(token => token.kind is :word or is_and(token.key))
+  if figure.reading is not :clear(_) or not are_words or not has_stray_number(stray) { return none }
   whole = (first.place.start, close + 1)
   Garbled { whole, broken: (first.place.amount_at, open), readable: second }
 }

@@ -13,7 +13,9 @@ test "slips" {
     "1,000 (one thousnad)",
     "Rs. 500/- (Rupees Five Hundered Only)",
     "five hundred dollars ($500. 50)",
+    "$150 (one hundred & fity dollars)",
     "five thousnad (5,000)",
+    "five thousnad & fity (5,050)",
     "one thousand five hundered dollars ($1,500)",
     "ten thousand (10 00)",
   )

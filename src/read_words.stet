@@ -1,6 +1,6 @@
 // Reads numbers that are written in words.
 import ./ratio { Ratio }
-import ./tokens { Token, has_gap, is_kind, key_at, phrase_end, skip }
+import ./tokens { Token, has_gap, is_and, is_kind, key_at, phrase_end, skip, skip_and }
 import ./vocabulary { Scale, scale_of, value_of, value_of_ordinal }
 
 // A number, and the position of the first token after it.
@@ -50,7 +50,7 @@ fn read_whole(tokens: [Token], at: Size) -> Parsed? {
       if not apply_scale(edit terms, scale, end + 1) { break }
     } else {
       after_comma = if zeros >= 3 { skip(tokens, end, ",") } else { end }
-      (value, value_end) = read_small(tokens, skip(tokens, after_comma, "and")) else break
+      (value, value_end) = read_small(tokens, skip_and(tokens, after_comma)) else break
       if zeros == 0 or value == 0 { break }
       terms.push(Term { number: ratio.of(value), zeros: 0, end: value_end })
     }
@@ -165,7 +165,7 @@ pub fn read_plain_digits(tokens: [Token], at: Size) -> Ratio? {
 
 // Reads the "and a half" or "and 50/100" that may follow a whole number.
 pub fn read_added_fraction(tokens: [Token], at: Size) -> Parsed? {
-  if key_at(tokens, at) != "and" { return none }
+  if not is_and(key_at(tokens, at)) { return none }
   var part = read_fraction(tokens, at + 1)
   if key_at(tokens, at + 2) == "/" {
     is_nothing = key_at(tokens, at + 1) is "no" | "xx" | "zero"
@@ -202,7 +202,7 @@ fn Parsed.plus(self, part: Parsed) -> Parsed {
 
 // Returns the position of the last "and" from `start` up to `end`.
 pub fn find_last_and(tokens: [Token], start: Size, end: Size) -> Size? {
-  start + try tokens[start..end].find_last_where(token => token.key == "and")
+  start + try tokens[start..end].find_last_where(token => is_and(token.key))
 }
 
 // Reads a number, apart from a scale that follows its fraction or its decimals.
@@ -224,7 +224,8 @@ fn read_unscaled(tokens: [Token], at: Size) -> Parsed? {
     return (try read_whole(tokens[..and_at], at)).plus(part)
   }
 
-  if phrase_end(tokens, whole.end, "and a half") is some(end)
+  if is_and(key_at(tokens, whole.end))
+      and phrase_end(tokens, whole.end + 1, "a half") is some(end)
       and scale_of(key_at(tokens, whole.end - 1)) is some(scale)
       and scale is not :hundred {
     return whole.plus(Parsed { number: ratio.of(5).shifted_up(scale.zeros - 1), end })

@@ -125,6 +125,12 @@ fn push_next(edit tokens: List<Token>, text: Str, start: Size, gap: Gap) {
 fn is_joining_hyphen(tokens: [Token], text: Str, end: Size) -> Bool {
   last = tokens.last() else return false
   next = char_at(text, end)
+
+  // "Two-&-a-half"
+  if (last.kind is :word and next == '&') or (last.key == "&" and last.gap is :hyphen) {
+    return true
+  }
+
   last.kind is not :mark
     and (next.is_digit() or unicode.is_letter(next) or (last.kind is :word and next is '\r' | '\n'))
 }
@@ -183,6 +189,12 @@ pub fn has_gap(tokens: [Token], at: Int, gap: Gap) -> Bool {
 // Returns the position after `key` if it's at `at`, and otherwise `at`.
 pub fn skip(tokens: [Token], at: Size, key: Str) -> Size {
   if key_at(tokens, at) == key { at + 1 } else { at }
+}
+
+pub fn is_and(key: Str) -> Bool { key is "and" | "&" }
+
+pub fn skip_and(tokens: [Token], at: Size) -> Size {
+  if is_and(key_at(tokens, at)) { at + 1 } else { at }
 }
 
 // Returns where the phrase ends, if it starts at `at`. A phrase is keys with a space between each.

@@ -2,7 +2,7 @@
 import ./amount { Amount, Coin, Currency, Unit, read_unit, read_unit_after, read_unit_before }
 import ./ratio
 import ./read_words { Parsed, find_last_and, read_added_fraction, read_number, read_plain_digits }
-import ./tokens { Token, key_at, phrase_end, skip }
+import ./tokens { Token, key_at, phrase_end, skip, skip_and }
 
 // `name` is the range of tokens that names the unit.
 pub data Words { amount: Amount, name: (Size, Size)?, end: Size }
@@ -16,7 +16,7 @@ fn coin_end(tokens: [Token], at: Size, coin: Coin) -> Size? {
 fn read_coins(tokens: [Token], at: Size, currency: Currency) -> Parsed? {
   if key_at(tokens, at + 2) == "/" { return read_added_fraction(tokens, at) }
   coin = try currency.coin
-  start = skip(tokens, skip(tokens, at, ","), "and")
+  start = skip_and(tokens, skip(tokens, at, ","))
   if coin_end(tokens, start, coin) is some(count_at) {
     count = try read_number(tokens, count_at)
     return Parsed { number: count.number.shifted_down(2), end: count.end }

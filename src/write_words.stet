@@ -3,7 +3,7 @@ import ./amount { Amount, Unit }
 import ./ratio { Ratio }
 import ./read_words
 import ./spell { Manner }
-import ./tokens { Token, key_at, tokenize }
+import ./tokens { Token, is_and, key_at, tokenize }
 import ./vocabulary { scale_of, value_of }
 import ./words { Words }
 
@@ -37,7 +37,7 @@ pub fn style_of(text: Str, tokens: [Token], start: Size, found: Words) -> Style 
     }
 
     if scale?.is_indian == some(true) { style.manner.is_indian = true }
-    if scale is not none and next == "and" and value_of(key_at(tokens, at + 2)) is not none {
+    if scale is not none and is_and(next) and value_of(key_at(tokens, at + 2)) is not none {
       style.manner.has_and = true
     }
 

@@ -22,7 +22,7 @@ test "the unit keeps its name and its place" {
 }
 
 test "the number keeps its form" {
-  expect like("one hundred and five", 206_00) == "two hundred and six"
+  expect like(each("one hundred and five", "one hundred & five"), 206_00) == "two hundred and six"
   expect like("one third", 75) == "three quarters"
   expect like("half a yen", 25) == "one quarter of a yen"
   expect like("Five Hundred and no/100 Dollars", 600_05) == "Six Hundred and 05/100 Dollars"
