@@ -150,3 +150,45 @@ test "words with an ampersand are corrected whole" with scenarios {
     expect report_on("", input) == (1, expected)
   })
 }
+
+test "one in five is a fraction beside a percentage, and nowhere else" with scenarios {
+  with_tool(() => {
+    input = """
+      Nine out of ten (90%) agree, and six-in-ten (60%) vote.
+      Nearly one in five (19%) left, and 25% (one in four) stayed.
+      Two out of three (3) directors may act.
+
+      """
+    expected = """
+      <stdin>:1:1: the words and the figures agree
+        found: Nine out of ten (90%)
+      <stdin>:1:34: the words and the figures agree
+        found: six-in-ten (60%)
+      <stdin>:2:1: the words and the figures agree
+        found: Nearly one in five (19%)
+      <stdin>:2:36: the words and the figures agree
+        found: 25% (one in four)
+      <stdin>:3:12: the words and the figures agree
+        found: three (3)
+
+      """
+    expect report_on("--all", input) == (0, expected)
+  })
+}
+
+test "one in five is corrected as one fifth is" with scenarios {
+  with_tool(() => {
+    input = """
+      One in five (5%) adults smoke.
+
+      """
+    expected = """
+      <stdin>:1:1: the words say 20%, but the figures say 5%
+        found:                    One in five (5%)
+        if the words are right:   One in five (20%)
+        if the figures are right: Five percent (5%)
+
+      """
+    expect report_on("", input) == (1, expected)
+  })
+}
