@@ -71,3 +71,33 @@ test "and, however it's written, joins the end of an amount to its start" (
     }
   }
 }
+
+test "so many in so many is that share, beside a percentage" (some_of: u16, others: u16) {
+  count = Int(some_of)
+  for (part, whole) in [(count, count + Int(others) + 1), (count + 1, count + 1)] {
+    share = in_digits(part * 100, whole, :percent)
+
+    // The last number, the first, and the share with its point in the wrong place.
+    mistakes = [(whole, 1), (part, 1), (part, whole)].map(((a, b)) => in_digits(a, b, :percent))
+    for joint in [" in ", "-in-", " out of ", "-out-of-"] {
+      words = spelt(part) + joint + spelt(whole)
+      expect_either_order(words, share, :agreement)
+      for mistake in mistakes {
+        if mistake != share { expect_either_order(words, mistake, :disagreement) }
+      }
+
+      if part == 0 { continue }
+      a_little_less = in_digits(part * 99, whole, :percent)
+      expect_either_order("nearly {words}", a_little_less, :agreement)
+      expect_either_order("over {words}", a_little_less, :disagreement)
+    }
+  }
+}
+
+test "so many in so many is two amounts, beside any other figure" (part: Small, whole: Small) {
+  for sign in ["", "$"] {
+    pair = "{spelt(whole)} ({sign}{whole})"
+    expect outline("{spelt(part)} in {pair}") == [(:agreement, copy pair)]
+    expect outline("{spelt(part)} out of {pair}") == [(:agreement, copy pair)]
+  }
+}
