@@ -1,5 +1,8 @@
 # Notes
 
+## Open questions about the spec
+- **Is "one in five (0.2%)" right?** It's to be judged as "one fifth" is, and "one fifth (0.2%)" passes, as a fifth of one percent. One in five can't mean that, so rule 2 wins and it's flagged. Likewise "ten out of ten" is 100%, and "one in five (20) percent" agrees.
+
 ## Rules that must always hold
 1. Any amount that the command writes out reads back as exactly the same number.
 2. Two amounts with no word such as "about" pass only if they're exactly the same.
@@ -16,6 +19,7 @@
 - The second half is in brackets, or follows a label such as "in words". After ", or", "i.e.", a dash or the like, it counts only if both halves have the same unit, or have none and are at least ten.
 - A noun may come between the halves, as in "thirty days (30)". A whole count below ten needs a noun of time, since "two options (1)" may start a list.
 - These aren't pairs: a range, an ordinal, "one week (7 days)", "twelve shares ($300)", "120 (two thirds)" and a citation such as "three million [12]".
+- Beside a percentage, two whole numbers in words that are joined by "in" or "out of" are one fraction, if the second is above zero and the first is no greater. A qualifier in front applies to all of it. Beside any other figure they stay two amounts.
 - "Twelve (40%)" is a pair, and is flagged, though it may be a count and its share.
 - A bracket that's one slip from an amount, as in "1,000 (one thousnad)" or "one thousand (1, 000)", is reported as unreadable, if the amount before it has a unit or is at least 100. So are words that run on into a stray piece of a number, as in "five thousnad (5,000)". Only the other half gives a wording.
 

@@ -22,6 +22,7 @@ Build it with `stet release -o out/figures`, and then:
 | An ampersand | One Hundred & Fifty Pounds (£150); Five Thousand & 50/100 Dollars ($5,000.50) |
 | Spoken decimals | two point nine five million ($2.95m) |
 | Fractions | two-thirds (66 2/3%); half a million (500,000); one-half of one percent (0.5%) |
+| One in five | nearly one in five (19%); 90% (nine out of ten); six-in-ten (60%) |
 | Lakh and crore | Rs. 1,25,00,000/- (Rupees One Crore Twenty-Five Lakh Only) |
 
 Numbers can be of any size, and nothing is rounded. Digits such as 1.500, 12,5 and 1.234,56 are flagged as ambiguous, even if the words fit them or there are no words. NOTES.md has the finer rules.

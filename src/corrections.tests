@@ -28,6 +28,13 @@ test "units" {
     == ["fifty cents ($0.50)", "one dollar and sixty cents ($1.60)"]
 }
 
+test "one in five is corrected as a fraction is" {
+  expect wordings("One in five (12.5%)")
+    == ["One in five (20.0%)", "Twelve and one half percent (12.5%)"]
+  expect wordings("one in five (5) percent") == ["one in five (20) percent", "five (5) percent"]
+  expect wordings("one in a thousand (0.001%)")[0] == "one in a thousand (0.100%)"
+}
+
 test "qualifiers" {
   expect wordings("six (over$7)")[1] == "over seven (over$7)"
   expect wordings("2,900 (over three thousand)")

@@ -138,10 +138,10 @@ fn describe_garbled(source: Source, found: Garbled) -> Finding {
 
 // Checks each amount that isn't in a pair, in case its other half is there but can't be read.
 fn check_garbled(source: Source, found: [Mention], paired: [Pair]) -> List<Finding> {
-  in_pairs = Set.of(paired.flat_map(pair => [pair.words_place.start, pair.figure_place.start]))
+  in_pairs = Set.of(paired.flat_map(pair => [pair.words_place.end, pair.figure_place.end]))
   var findings = List<Finding>()
   for at, mention in found {
-    if in_pairs.has(mention.place.start) { continue }
+    if in_pairs.has(mention.place.end) { continue }
     if garbled.find(source.tokens, found[at..]) is some(pair) {
       findings.push(describe_garbled(source, pair))
     }

@@ -1,5 +1,5 @@
 // Decides which neighboring amounts are one amount that's stated twice.
-import ./amount { Unit, read_unit, read_unit_after }
+import ./amount { Amount, Unit, read_unit, read_unit_after }
 import ./figures { Figure }
 import ./mentions { Mention, Place }
 import ./nouns { has_stray_number, is_function_word, is_noun_phrase, is_same_noun, is_time }
@@ -203,11 +203,47 @@ fn pair_of(tokens: [Token], first: Mention, second: Mention) -> Pair? {
   Pair { words, words_place: said.place, figure, figure_place: shown.place, shared_unit, end }
 }
 
+const share_links: List<Text> = ["in", "out of"]
+
+// Joins the two numbers of "one in five" or "nine out of ten" into one fraction.
+fn join_share(tokens: [Token], first: Mention, second: Mention) -> Mention? {
+  (:words(part), :words(whole)) = (first.form, second.form) else return none
+  if try longest_end(tokens, part.end, share_links) != second.place.amount_at { return none }
+  are_counts = [part, whole].all(n => n.amount.unit is :plain and n.amount.number.is_whole())
+  if not are_counts or whole.amount.number.is_below(part.amount.number.abs()) { return none }
+
+  amount = Amount { number: try part.amount.number.divided_by(whole.amount.number), unit: :plain }
+  Mention {
+    place: Place { ..first.place, end: whole.end },
+    form: :words(Words { amount, name: none, end: whole.end }),
+  }
+}
+
+// Pairs the first three mentions, if they're "one in five" and a percentage, in either order.
+fn pair_of_share(tokens: [Token], found: [Mention]) -> Pair? {
+  [first, second, third, ..] = found else return none
+  var pair = if first.form is :words(_) {
+    try pair_of(tokens, try join_share(tokens, first, second), third)
+  } else {
+    try pair_of(tokens, first, try join_share(tokens, second, third))
+  }
+
+  if (pair.shared_unit else pair.figure.unit) is not :percent { return none }
+
+  // Left as a bare number, "ten out of ten" would be taken for 1%.
+  unit: Unit = if pair.shared_unit is none { :percent } else { :plain }
+  pair.words.amount = Amount { number: pair.words.amount.number.shifted_up(2), unit }
+  pair
+}
+
 // No mention is in more than one pair.
 pub fn find(tokens: [Token], found: [Mention]) -> List<Pair> {
   var pairs = List<Pair>(), at = 0
   while at + 1 < found.size {
-    if pair_of(tokens, found[at], found[at + 1]) is some(pair) {
+    if pair_of_share(tokens, found[at..]) is some(pair) {
+      pairs.push(pair)
+      at += 3
+    } else if pair_of(tokens, found[at], found[at + 1]) is some(pair) {
       pairs.push(pair)
       at += 2
     } else {

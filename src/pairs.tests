@@ -41,6 +41,14 @@ test "each amount is in one pair" {
   expect pairs_in("two (2) thirty [30] day terms") == ["two (2)", "thirty [30]"]
 }
 
+test "numbers that don't make a share stay apart" {
+  first = each("six in", "one half in", "one dollar in", "one of", "one, in", "one in every")
+  expect pairs_in("{first} five (5%)") == ["five (5%)"]
+  expect pairs_in("zero in zero (0%)") == ["zero (0%)"]
+  expect pairs_in("one in five percent (5%)") == ["five percent (5%)"]
+  expect pairs_in("one in about five (5%)") == ["about five (5%)"]
+}
+
 test "a bracket that says something else" {
   text = each(
     "Section 5 (two copies)",

@@ -41,7 +41,8 @@ pub fn style_of(text: Str, tokens: [Token], start: Size, found: Words) -> Style 
       style.manner.has_and = true
     }
 
-    if read_words.is_denominator(tokens, at) { style.manner.prefers_fractions = true }
+    is_fraction = read_words.is_denominator(tokens, at) or token.key is "in" | "out"
+    if is_fraction { style.manner.prefers_fractions = true }
     if token.key == "/" and next == "100" { style.is_check = true }
   }
 
