@@ -192,3 +192,26 @@ test "one in five is corrected as one fifth is" with scenarios {
     expect report_on("", input) == (1, expected)
   })
 }
+
+test "a fraction of one cent is judged whole" with scenarios {
+  with_tool(() => {
+    input = """
+      Par value is one-tenth of one cent ($0.01).
+      Class B has one-hundredth of one cent ($0.0001).
+      Pay one half of five thousand dollars ($5,000).
+
+      """
+    expected = """
+      <stdin>:1:14: the words say 0.1 cents, but the figures say $0.01
+        found:                    one-tenth of one cent ($0.01)
+        if the words are right:   one-tenth of one cent ($0.001)
+        if the figures are right: one cent ($0.01)
+      <stdin>:2:13: the words and the figures agree
+        found: one-hundredth of one cent ($0.0001)
+      <stdin>:3:17: the words and the figures agree
+        found: five thousand dollars ($5,000)
+
+      """
+    expect report_on("--all", input) == (1, expected)
+  })
+}
