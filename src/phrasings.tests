@@ -101,3 +101,34 @@ test "so many in so many is two amounts, beside any other figure" (part: Small, 
     expect outline("{spelt(part)} out of {pair}") == [(:agreement, copy pair)]
   }
 }
+
+type Bottom = Int where 2 <= it <= 99
+
+test "a fraction of one of any unit is that fraction of it" (
+  top: Small,
+  bottom: Bottom,
+  unit: Unit,
+) {
+  name: Text = match unit {
+    :plain | :percent => "percent"
+    :money(currency) => currency.name
+    :coins(coin) => coin.name
+  }
+
+  named: Unit = if unit is :plain { :percent } else { unit }
+  part = top % (bottom - 1) + 1
+  fraction =
+    spell.spell(try ratio.of(part).divided_by(ratio.of(bottom)), Manner { prefers_fractions: true })
+  one = in_digits(1, 1, named)
+  for article in ["a", "one"] {
+    words = "{fraction} of {article} {name}"
+    expect_either_order(words, in_digits(part, bottom, named), :agreement)
+    expect_either_order(words, one, :disagreement)
+  }
+
+  // These aren't read as one amount in words, so their end mustn't be judged in their place.
+  for other in ["{part}/{bottom}", "two and {fraction}"] {
+    if named is not :percent { expect outline("{other} of one {name} ({one})") == [] }
+    expect outline("{other} of a {name} ({one})") == []
+  }
+}
