@@ -18,6 +18,8 @@ pub data Figure {
   end: Size,
 }
 
+pub fn Figure.is_fraction(self) -> Bool { @scale_at > @digits_at + 1 }
+
 // Reads "1/3", but not a part of the date 1/3/2027.
 fn read_fraction(tokens: [Token], at: Size) -> (Ratio, Size)? {
   if key_at(tokens, at + 1) != "/" { return none }

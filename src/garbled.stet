@@ -72,6 +72,7 @@ fn find_in_bracket(tokens: [Token], mention: Mention) -> Garbled? {
 // Finds words that run on into a stray one, before a figure in brackets.
 fn find_before_bracket(tokens: [Token], first: Mention, second: Mention) -> Garbled? {
   (:words(_), :figures(figure)) = (first.form, second.form) else return none
+  if first.is_part_of_one(tokens) { return none }
   between = tokens[first.place.end..second.place.start]
   (open, close) = (second.place.start - 1, skip_closers(tokens, second.place.end))
   if between.size > 4 or key_at(tokens, open) != "(" or key_at(tokens, close) != ")" { return none }

@@ -1,10 +1,10 @@
 // Finds each amount in a paragraph, with its qualifier.
 import ./agreement { Rounding }
-import ./amount { Unit }
+import ./amount { Unit, read_unit_after }
 import ./figures { Figure }
 import ./ratio { Ratio }
 import ./style_sheet { StyleSheet }
-import ./tokens { Token, is_kind, key_at }
+import ./tokens { Token, is_kind, key_at, phrase_end }
 import ./words { Words }
 
 // A range of tokens. The qualifier runs from `start` to `amount_at`, and may be empty.
@@ -79,11 +79,26 @@ fn read_mention(tokens: [Token], at: Size, sheet: StyleSheet) -> Mention? {
   read_amount(tokens, at, at, none)
 }
 
+// Says whether this is the fraction in "1/10 of one cent", where "one" stands for "a" and isn't a
+// number.
+pub fn Mention.is_part_of_one(self, tokens: [Token]) -> Bool {
+  name_at = phrase_end(tokens, @place.end, "of one") else return false
+  is_fraction = match @form {
+    :words(found) => not found.amount.number.is_whole()
+    :figures(found) => found.is_fraction()
+  }
+
+  is_fraction
+    and @unit() is :plain
+    and read_unit_after(tokens, name_at) is some((:money(_) | :coins(_), _))
+}
+
 pub fn find(tokens: [Token], sheet: StyleSheet) -> List<Mention> {
   var found = List<Mention>(), at = 0
   while at < tokens.size {
     if read_mention(tokens, at, sheet) is some(mention) {
       at = mention.place.end
+      if mention.is_part_of_one(tokens) { at += 2 }
       found.push(mention)
     } else {
       at += 1

@@ -14,6 +14,14 @@ expect found_in("Pay five dollars ($5) in just over 30 days.")
 
 expect found_in("It's about time, for someone.") == []
 
+test "one is an amount, unless it stands between a fraction and a sum of money" {
+  expect found_in("1/10th of one cent") == ["1/10th"]
+  expect found_in("half of one hundred dollars") == ["half", "one hundred dollars"]
+  expect found_in("half of one share") == ["half", "one"]
+  expect found_in("half of one $100 bill") == ["half", "one", "$100"]
+  expect found_in("a fee in clause 2.1 of one dollar") == ["2.1", "one dollar"]
+}
+
 test "a limit isn't rounded" {
   expect found_in(each("not more than $5", "shall not be over $5", "in no event more than $5"))
     == ["$5"]

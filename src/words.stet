@@ -2,7 +2,7 @@
 import ./amount { Amount, Coin, Currency, Unit, read_unit, read_unit_after, read_unit_before }
 import ./ratio
 import ./read_words { Parsed, find_last_and, read_added_fraction, read_number, read_plain_digits }
-import ./tokens { Token, key_at, phrase_end, skip, skip_and }
+import ./tokens { Token, key_at, longest_end, skip, skip_and }
 
 // `name` is the range of tokens that names the unit.
 pub data Words { amount: Amount, name: (Size, Size)?, end: Size }
@@ -64,18 +64,14 @@ fn read_after_currency(tokens: [Token], at: Size) -> Words? {
   Words { amount, name: (at, start), end: parsed.end }
 }
 
+const articles: List<Text> = ["a", "of a", "of one"]
+
 fn read_before_unit(tokens: [Token], at: Size) -> Words? {
   Parsed { number, end } = try read_number(tokens, at)
   var name_at = end
 
-  // "Half a dollar" and "one half of one percent".
-  if number.is_below(ratio.of(1)) {
-    name_at = phrase_end(tokens, end, "of a") else phrase_end(tokens, end, "a") else end
-    if phrase_end(tokens, end, "of one") is some(after)
-        and read_unit(tokens, after) is some((:percent, _)) {
-      name_at = after
-    }
-  }
+  // "Half a dollar", "one half of one percent" and "one tenth of one cent".
+  if number.is_below(ratio.of(1)) { name_at = longest_end(tokens, end, articles) else end }
 
   (unit, name_end) = read_unit_after(tokens, name_at)
     else return Words { amount: Amount { number, unit: :plain }, name: none, end }

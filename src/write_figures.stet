@@ -53,7 +53,7 @@ pub fn style_of(text: Str, tokens: [Token], figure: Figure, usual: Grouping) -> 
     suffix: text[scale_end..tokens[figure.end - 1].end],
     grouping,
     min_places: if is_clear and figure.zeros == 0 { decimals?.size else 0 } else { 0 },
-    prefers_fractions: figure.scale_at > figure.digits_at + 1,
+    prefers_fractions: figure.is_fraction(),
   }
 }
 
