@@ -215,3 +215,23 @@ test "a fraction of one cent is judged whole" with scenarios {
     expect report_on("--all", input) == (1, expected)
   })
 }
+
+test "a misspelt scale in the middle makes all of the words unreadable" with scenarios {
+  with_tool(() => {
+    input = """
+      Pay one milion two hundred thousand dollars ($200,000).
+      Pay one million two hundered thousand dollars ($1,200,000).
+
+      """
+    expected = """
+      <stdin>:1:5: the words can't be read as one amount
+        found:                    one milion two hundred thousand dollars ($200,000)
+        if the figures are right: two hundred thousand dollars ($200,000)
+      <stdin>:2:5: the words can't be read as one amount
+        found:                    one million two hundered thousand dollars ($1,200,000)
+        if the figures are right: one million two hundred thousand dollars ($1,200,000)
+
+      """
+    expect report_on("", input) == (1, expected)
+  })
+}
