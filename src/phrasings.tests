@@ -5,6 +5,7 @@ import ./findings { Finding }
 import ./ratio
 import ./spell { Manner }
 import ./style_sheet
+import ./vocabulary { scale_of }
 import ./write_figures
 
 fn findings_in(pair: Str) -> List<Finding> {
@@ -130,5 +131,53 @@ test "a fraction of one of any unit is that fraction of it" (
   for other in ["{part}/{bottom}", "two and {fraction}"] {
     if named is not :percent { expect outline("{other} of one {name} ({one})") == [] }
     expect outline("{other} of a {name} ({one})") == []
+  }
+}
+
+type Slip = added | dropped | changed | swapped
+
+fn with_slip(word: Str, slip: Slip, position: u8) -> Text {
+  at = Int(position) % word.size
+  match slip {
+    :added => "{word[..at]}x{word[at..]}"
+    :dropped => word[..at] + word[at + 1..]
+    :changed => "{word[..at]}x{word[at + 1..]}"
+    :swapped => {
+      left = min(at, word.size - 2)
+      word[..left] + word[left + 1..left + 2] + word[left..left + 1] + word[left + 2..]
+    }
+  }
+}
+
+test "a slip in any scale before the last word makes all of the words unreadable" (
+  high: u32,
+  end: Small,
+  manner: Manner,
+  slip: Slip,
+  position: u8,
+  has_many: Bool,
+) {
+  number = (Int(high) + 1) * 100 + end
+  correct = spelt(number, manner).words().list()
+  for at, word in correct {
+    typed = with_slip(word, slip, position)
+    if scale_of(word) is none or scale_of(typed) is not none { continue }
+    body = correct[at + 1..]
+      .map(next => if has_many and scale_of(next) is not none { "{next}x" } else { copy next })
+      .join(" ")
+    words = "{correct[..at].join(" ")} {typed} {body}"
+    for meant in [number, end] {
+      rupees = in_digits(meant, 1, :money(:rupee))
+      expect_either_order("{words} rupees", rupees, :unreadable)
+      expect_either_order("about Rupees {words} only", rupees, :unreadable)
+
+      // With no rupees in sight, "one core and two" is ordinary English.
+      if typed != "core" { expect_whole("{words.replace(" ", "-")} ({meant})", :unreadable) }
+      expect_whole("{words} rupees and ten paise ({rupees})", :unreadable)
+      expect_whole("{words} ({rupees}) rupees", :unreadable)
+      expect_whole("{rupees} in words: {words} rupees", :unreadable)
+    }
+
+    expect_whole("{words} rupees (₹1.500)", :ambiguity)
   }
 }
