@@ -2,9 +2,9 @@
 import ./amount { Amount, Unit }
 import ./compare
 import ./mentions { Place }
-import ./pairs { Pair }
+import ./pairs { Pair, skip_closers }
 import ./ratio { Ratio }
-import ./tokens { Token, key_at }
+import ./tokens { Token, is_kind, key_at }
 import ./vocabulary { scale_of }
 import ./write_figures { Grouping }
 import ./write_words
@@ -135,8 +135,37 @@ fn Source.clarify(self, pair: Pair, styles: Styles, number: Ratio) -> Correction
   Correction { condition: "the figures mean {figures}", wording }
 }
 
+// Returns the pair with plain words for `number` in place of ones that can't be read.
+fn Source.respell(self, take pair: Pair, number: Ratio, figures: Str?) -> Text {
+  pair.words_place.end = skip_closers(@tokens[..pair.end], pair.words.end)
+  meant = compare.halves(pair, number).figures
+
+  // The unit isn't repeated in "two hundred ($200) dollars" or "two hundred Jamaican dollars".
+  has_noun = pair.words.amount.unit is :plain and is_kind(@tokens, pair.words_place.end, :word)
+  is_named = has_noun or pair.shared_unit is not none
+  amount = if is_named { in_unit_of_half(meant, :plain, pair.shared_unit) } else { meant }
+  words = @qualifier(pair.words_place) + write_words.write(amount, write_words.Style {})
+  @rewrite(pair, words, figures)
+}
+
+// Words with a misspelt scale can't be right, so only the figures give a wording.
+fn Source.correct_misspelt(self, pair: Pair) -> List<Correction> {
+  match pair.figure.reading {
+    :clear(number) => [
+      Correction { condition: "the figures are right", wording: @respell(pair, number, none) },
+    ]
+    :ambiguous(numbers) => numbers.map(number => {
+      figures =
+        write_figures.write(Amount { number, unit: pair.figure.unit }, @styles(pair).figures)
+      wording = @respell(pair, number, @qualifier(pair.figure_place) + figures)
+      Correction { condition: "the figures mean {figures}", wording }
+    })
+  }
+}
+
 // Returns the wording for the words being right, and then for the figures being right.
 pub fn for_pair(source: Source, pair: Pair) -> List<Correction> {
+  if pair.words.is_misspelt { return source.correct_misspelt(pair) }
   styles = source.styles(pair)
   halves = compare.halves(pair, pair.figure.reading.likeliest())
   var found = source.settle(pair, true, styles.figures_for(pair, halves.words))

@@ -52,15 +52,22 @@ fn describe_ambiguity(source: Source, digits_at: Size) -> Text {
   "ambiguous digit separators in {source.quote(digits_at, digits_at + 1)}"
 }
 
+const unreadable_words = "the words can't be read as one amount"
+
 fn check_pair(source: Source, pair: Pair) -> Finding {
-  // A pair is reported as it was judged.
-  claim (result.kind is :agreement) == (compare.judge(pair, pair.figure.reading) is :agree)
+  // A pair is reported as it was judged, but it never passes if its words have a misspelt scale.
+  claim (result.kind is :agreement)
+    == (not pair.words.is_misspelt and compare.judge(pair, pair.figure.reading) is :agree)
   claim (result.kind is :ambiguity) == (pair.figure.reading is :ambiguous(_))
 
   (kind, message): (Kind, Text) = match compare.judge(pair, pair.figure.reading) {
+    :agree | :disagree if pair.words.is_misspelt => (:unreadable, unreadable_words)
     :agree => (:agreement, "the words and the figures agree")
     :disagree => (:disagreement, describe_disagreement(source, pair))
-    :ambiguous => (:ambiguity, describe_ambiguity(source, pair.figure.digits_at))
+    :ambiguous => {
+      also = if pair.words.is_misspelt { ", and {unreadable_words}" } else { "" }
+      (:ambiguity, describe_ambiguity(source, pair.figure.digits_at) + also)
+    }
   }
 
   Finding {
@@ -118,19 +125,24 @@ fn check_lone_digits(source: Source, found: [Mention], paired: [Pair]) -> List<F
 
 fn describe_garbled(source: Source, found: Garbled) -> Finding {
   Garbled { whole: (start, end), broken: (broken_start, broken_end), readable } = found
+  (offset, quote) = (source.tokens[start].start, source.quote(start, end))
+  if readable.form is :words(said) and said.is_misspelt {
+    // Neither half can be read, so there's no wording to offer.
+    return Finding { kind: :unreadable, offset, quote, message: unreadable_words }
+  }
+
   amount = Amount { number: readable.rough_number(), unit: readable.unit() }
   (unread, kept, half) = match readable.form {
     :words(_) => ("figures", "words", write_figures.write(amount, write_figures.plain_style()))
     :figures(_) => ("words", "figures", write_words.write(amount, write_words.Style {}))
   }
 
-  offset = source.tokens[start].start
   before = source.text[offset..source.tokens[broken_start].start]
   after = source.text[source.tokens[broken_end - 1].end..source.tokens[end - 1].end]
   Finding {
     kind: :unreadable,
     offset,
-    quote: source.quote(start, end),
+    quote,
     message: "the {unread} can't be read as one amount",
     corrections: [Correction { condition: "the {kept} are right", wording: before + half + after }],
   }
@@ -157,7 +169,8 @@ pub fn check(text: Str, sheet: StyleSheet) -> List<Finding> {
     if tokens.all(token => token.kind is not :digits) { continue }
     source = Source { text, tokens }
     found = mentions.find(tokens, sheet)
-    paired = pairs.find(tokens, found)
+    var paired = pairs.find(tokens, found)
+    paired.retain(pair => not garbled.has_garbled_bracket(tokens, pair))
     for pair in paired { findings.push(check_pair(source, pair)) }
     findings.append(check_lone_digits(source, found, paired))
     findings.append(check_garbled(source, found, paired))

@@ -50,6 +50,26 @@ test "a stray piece of a number isn't taken for a noun" {
   expect findings_in("five thousnad (5,000)")[0].corrections[0].wording == "five thousand (5,000)"
 }
 
+fn wordings(text: Str) -> List<Text> {
+  findings_in(text).flat_map(finding => finding.corrections.map(found => copy found.wording))
+}
+
+test "a misspelt scale is replaced with the rest of its amount, and nothing else" {
+  expect wordings("two hundered fifty shares (250)") == ["two hundred fifty shares (250)"]
+  expect wordings("two hundered fifty dollars (250)") == ["two hundred fifty dollars (250)"]
+  expect wordings("two hundered ten Jamaican dollars ($10)") == ["ten Jamaican dollars ($10)"]
+  expect wordings("one in two hundered fifty (50%)") == ["fifty percent (50%)"]
+  expect wordings("one milion five hundred million thousand (5)") == ["five (5)"]
+}
+
+test "a misspelt scale doesn't hide digits that are ambiguous or broken" {
+  expect messages("one thousnad two hundred (1.200)")
+    == ["ambiguous digit separators in 1.200, and the words can't be read as one amount"]
+  expect messages("1.200 (one thousnad two hundred)") == ["ambiguous digit separators in 1.200"]
+  expect messages("one thousnad two hundred (1, 200)") == ["the words can't be read as one amount"]
+  expect wordings("one thousnad two hundred (1, 200)") == []
+}
+
 expect messages("Article Five\n\n(1) The tenant pays.") == []
 
 // Pieces of amounts, to be put together in any order.

@@ -4,17 +4,15 @@ import ./amount { read_unit }
 import ./figures
 import ./mentions { Mention }
 import ./nouns { has_stray_number, is_function_word }
-import ./pairs { skip_closers }
+import ./pairs { Pair, skip_closers }
 import ./ratio
 import ./read_words { is_denominator }
 import ./tokens { Token, is_and, key_at }
-import ./vocabulary { looks_like_number, scale_of, value_of }
+import ./vocabulary { is_number_word, looks_like_number, scale_of }
 import ./words
 
 // Enough for the words of any sum below a quintillion, with its cents.
 const max_bracket_tokens = 50
-
-fn is_number_word(word: Str) -> Bool { value_of(word) is not none or scale_of(word) is not none }
 
 // Says whether the tokens are all words of an amount, or one slip away, and still don't make one.
 fn are_garbled_words(inner: [Token]) -> Bool {
@@ -47,17 +45,31 @@ fn are_garbled_digits(inner: [Token]) -> Bool {
 // The ranges of tokens of the whole pair, and of the half that can't be read.
 pub data Garbled { whole: (Size, Size), broken: (Size, Size), readable: read Mention }
 
+// Returns the range of tokens inside the bracket that follows an amount, which ends at `end`.
+fn bracket_after(tokens: [Token], end: Size) -> (Size, Size)? {
+  open = skip_closers(tokens, end)
+  if key_at(tokens, open) != "(" { return none }
+  start = open + 1
+  size = try tokens[start..].first_items(max_bracket_tokens).find_where(token => token.key == ")")
+  (start, start + size)
+}
+
+// Says whether a pair's words are a bracket that can't be read, which is for `find` to judge.
+pub fn has_garbled_bracket(tokens: [Token], pair: Pair) -> Bool {
+  pair.words.is_misspelt
+    and bracket_after(tokens, pair.figure_place.end) is some((start, end))
+    and start == pair.words_place.start
+    and are_garbled_words(tokens[start..end])
+}
+
 // Finds a bracket after the amount that can't be read.
 fn find_in_bracket(tokens: [Token], mention: Mention) -> Garbled? {
-  open = skip_closers(tokens, mention.place.end)
-  if key_at(tokens, open) != "(" { return none }
+  (start, end) = try bracket_after(tokens, mention.place.end)
 
   // A small count is often followed by a list, as in "three (12, 15, 19)".
   if mention.unit() is :plain and mention.rough_number().is_below(ratio.of(100)) { return none }
 
-  start = open + 1
-  size = try tokens[start..].first_items(max_bracket_tokens).find_where(token => token.key == ")")
-  inner = tokens[start..start + size]
+  inner = tokens[start..end]
   is_garbled = match mention.form {
     :words(_) => are_garbled_digits(inner)
     // An ambiguous figure is flagged anyway, and can't be trusted for a correction.
@@ -65,8 +77,7 @@ fn find_in_bracket(tokens: [Token], mention: Mention) -> Garbled? {
   }
 
   if not is_garbled { return none }
-  whole = (mention.place.start, start + size + 1)
-  Garbled { whole, broken: (start, start + size), readable: mention }
+  Garbled { whole: (mention.place.start, end + 1), broken: (start, end), readable: mention }
 }
 
 // Finds words that run on into a stray one, before a figure in brackets.

@@ -2,6 +2,7 @@
 import ./agreement { Rounding }
 import ./amount { Unit, read_unit_after }
 import ./figures { Figure }
+import ./misspelt
 import ./ratio { Ratio }
 import ./style_sheet { StyleSheet }
 import ./tokens { Token, is_kind, key_at, phrase_end }
@@ -61,7 +62,7 @@ fn read_amount(tokens: [Token], start: Size, amount_at: Size, rounding: Rounding
   (form, end): (Form, Size) = if figures.read(tokens, amount_at) is some(figure) {
     (:figures(figure), figure.end)
   } else {
-    found = try words.read(tokens, amount_at)
+    found = try misspelt.read(tokens, amount_at)
     if start == amount_at and is_subtraction(tokens, start, found.end) { return none }
     (:words(found), found.end)
   }

@@ -172,7 +172,10 @@ test "a slip in any scale before the last word makes all of the words unreadable
       expect_either_order("about Rupees {words} only", rupees, :unreadable)
 
       // With no rupees in sight, "one core and two" is ordinary English.
-      if typed != "core" { expect_whole("{words.replace(" ", "-")} ({meant})", :unreadable) }
+      if typed != "core" {
+        expect_whole("{words.replace(" ", "-")} ({meant})", :unreadable)
+      }
+
       expect_whole("{words} rupees and ten paise ({rupees})", :unreadable)
       expect_whole("{words} ({rupees}) rupees", :unreadable)
       expect_whole("{rupees} in words: {words} rupees", :unreadable)

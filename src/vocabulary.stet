@@ -41,12 +41,23 @@ pub table Scale | zeros: Size | is_indian: Bool = false {
   decillion     | 33          | false
 }
 
-pub fn scale_of(word: Str) -> Scale? {
-  match word {
-    "lakhs" | "lac" | "lacs" => :lakh
-    "crores" => :crore
-    else => Scale.from_name(word)
-  }
+const scales: Map<Text, Scale> = build_scales()
+
+fn build_scales() -> Map<Text, Scale> {
+  var found = Map<Text, Scale>.of_pairs([
+    ("lakhs", :lakh),
+    ("lac", :lakh),
+    ("lacs", :lakh),
+    ("crores", :crore),
+  ])
+  for scale in Scale.all { found[scale.name] = scale }
+  found
+}
+
+pub fn scale_of(word: Str) -> Scale? { scales.get(word) }
+
+pub fn is_number_word(word: Str) -> Bool {
+  value_of(word) is not none or scale_of(word) is not none
 }
 
 // Each word's position is its value.
@@ -78,6 +89,23 @@ fn is_one_slip(word: Str, correct: Str) -> Bool {
 
 pub fn looks_like_scale(word: Str) -> Bool {
   Scale.all.any(scale => not scale.is_indian and is_one_slip(word, scale.name))
+}
+
+// Returns the largest scale that the word is one slip from, unless it's a scale itself.
+pub fn misspelt_scale(word: Str) -> Scale? {
+  if scales.has(word) { return none }
+  near = scales.filter_map((name, scale) => if is_one_slip(word, name) { scale } else { none })
+  near.max_by(scale => scale.zeros)
+}
+
+// Says whether a word that's one slip from a scale is as likely to be meant as it stands.
+pub fn is_everyday_word(word: Str) -> Bool {
+  // "Lac" is so short that "law", "labs" and many more are one slip from it.
+  stem = word.trim_suffix("s")
+  stem is "core" | "chore" | "crone" | "lake" | "lash" | "lath" | "bullion" | "mullion" | "pillion"
+    or (misspelt_scale(word) == some(:lakh)
+      and not is_one_slip(word, "lakh")
+      and not is_one_slip(word, "lakhs"))
 }
 
 pub fn looks_like_number(word: Str) -> Bool {

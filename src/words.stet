@@ -4,8 +4,9 @@ import ./ratio
 import ./read_words { Parsed, find_last_and, read_added_fraction, read_number, read_plain_digits }
 import ./tokens { Token, key_at, longest_end, skip, skip_and }
 
-// `name` is the range of tokens that names the unit.
-pub data Words { amount: Amount, name: (Size, Size)?, end: Size }
+// `name` is the range of tokens that names the unit. Words with a misspelt scale have no value, so
+// their number is only a stand-in, which lets them pair as a large number does.
+pub data Words { amount: Amount, name: (Size, Size)?, end: Size, is_misspelt: Bool = false }
 
 fn coin_end(tokens: [Token], at: Size, coin: Coin) -> Size? {
   (unit, end) = try read_unit(tokens, at)
@@ -38,7 +39,7 @@ fn read_coins(tokens: [Token], at: Size, currency: Currency) -> Parsed? {
   Parsed { number: count.number.shifted_down(2), end }
 }
 
-fn with_coins(tokens: [Token], take words: Words) -> Words {
+pub fn with_coins(tokens: [Token], take words: Words) -> Words {
   :money(currency) = words.amount.unit else return words
   coins = read_coins(tokens, words.end, currency) else return words
   number = words.amount.number.plus(coins.number)
