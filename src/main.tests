@@ -235,3 +235,25 @@ test "a misspelt scale in the middle makes all of the words unreadable" with sce
     expect report_on("", input) == (1, expected)
   })
 }
+
+test "Markdown's escaped dollar sign is read, and kept" with scenarios {
+  with_tool(() => {
+    input = """
+      Pay Five Thousand Dollars (\\$5,100).
+      Pay ten dollars (US\\$10) within thirty (30) days.
+
+      """
+    expected = """
+      <stdin>:1:5: the words say $5,000, but the figures say $5,100
+        found:                    Five Thousand Dollars (\\$5,100)
+        if the words are right:   Five Thousand Dollars (\\$5,000)
+        if the figures are right: Five Thousand One Hundred Dollars (\\$5,100)
+      <stdin>:2:5: the words and the figures agree
+        found: ten dollars (US\\$10)
+      <stdin>:2:33: the words and the figures agree
+        found: thirty (30)
+
+      """
+    expect report_on("--all", input) == (1, expected)
+  })
+}
