@@ -103,6 +103,46 @@ test "any jumble of pieces is quoted from where it is, and can be corrected" (
   }
 }
 
+fn escaped(text: Str) -> Text { text.replace("$", `\$`) }
+
+fn unescaped(text: Str) -> Text { text.replace(`\$`, "$") }
+
+// Returns the document with each of the finding's corrections pasted over its quote.
+fn pasted(text: Str, finding: Finding) -> List<Text> {
+  is_at_offset = text[finding.offset..].starts_with(finding.quote)
+  start = if is_at_offset { finding.offset } else { finding.offset - 1 }
+  (before, after) = (text[..start], text[start + finding.quote.size..])
+  expect "{before}{finding.quote}{after}" == text
+  finding.corrections.map(correction => "{before}{correction.wording}{after}")
+}
+
+test "escaping every dollar sign changes nothing but the backslashes" (
+  before: List<(u8, Bool)>,
+  after: List<(u8, Bool)>,
+) {
+  for figure in ["$5", "$6", "US$6", "-$6", "6$", "$.50", "$1.500", "$1, 000", "about $6", "€6"] {
+    for words in [
+      "five dollars", "over five", "five euros", "minus five", "US$ Five", "a hundered five",
+    ] {
+      for pair in ["{words} ({figure})", "{figure} ({words})", "{figure}, or {words}"] {
+        text = "{put_together(before.first_items(3))}{pair}{put_together(after.first_items(3))}"
+        markdown = escaped(text)
+        (expected, found) = (findings_in(text), findings_in(markdown))
+        expect found.map(finding => copy finding.message) == messages(text)
+        for at, finding in found {
+          plain = expected[at]
+          expect markdown[finding.offset..].trim_prefix("$")
+            == escaped(text[plain.offset..].trim_prefix("$"))
+          expect pasted(markdown, finding).map(unescaped) == pasted(text, plain)
+          if plain.quote.has('$') {
+            expect pasted(markdown, finding) == pasted(text, plain).map(escaped)
+          }
+        }
+      }
+    }
+  }
+}
+
 table Qualifier | text: Str {
   exact         | ""
   about         | "about "
