@@ -2,6 +2,7 @@
 
 ## Open questions about the spec
 - **Is "one in five (0.2%)" right?** It's to be judged as "one fifth" is, and "one fifth (0.2%)" passes, as a fifth of one percent. One in five can't mean that, so rule 2 wins and it's flagged. Likewise "ten out of ten" is 100%, and "one in five (20) percent" agrees.
+- **Is a leading backslash quoted?** A pair that starts with `\$` is reported at the `$`, so we start its quote and its wordings there too, and the backslash stays in the document when one is pasted. They take it in only if a wording has to move or drop it, as `about \$5` or `€5` does.
 
 ## Rules that must always hold
 1. Any amount that the command writes out reads back as exactly the same number.
@@ -47,5 +48,6 @@
 
 ### Reports
 - A position is where the pair starts, and its column counts characters. The summary goes to standard error.
+- `\$` is read as `$`. Quotes and corrections keep the backslash, and columns count it. A pair that starts with it is reported at the `$`.
 - A correction keeps the document's style where it can. The half that's rewritten takes the other's qualifier. If that drops a qualifier from before the pair, a further wording keeps it.
 - A file that can't be read, isn't UTF-8 or holds a NUL is named, and the other files are still checked.

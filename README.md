@@ -25,6 +25,7 @@ Build it with `stet release -o out/figures`, and then:
 | A part of a coin | one-tenth of one cent ($0.001); half a cent ($0.005) |
 | One in five | nearly one in five (19%); 90% (nine out of ten); six-in-ten (60%) |
 | Lakh and crore | Rs. 1,25,00,000/- (Rupees One Crore Twenty-Five Lakh Only) |
+| Markdown's escaped dollar sign | `five dollars (\$5)`; `ten dollars (US\$10)` |
 
 Numbers can be of any size, and nothing is rounded. Digits such as 1.500, 12,5 and 1.234,56 are flagged as ambiguous, even if the words fit them or there are no words. NOTES.md has the finer rules.
 

@@ -9,13 +9,14 @@ import ./mentions { Mention, Place }
 import ./pairs { Pair }
 import ./separators
 import ./style_sheet { StyleSheet }
-import ./tokens { paragraphs }
+import ./tokens { escaped_dollar, paragraphs }
 import ./write_figures
 import ./write_words
 
 pub type Kind = agreement | disagreement | ambiguity | unreadable
 
-// `offset` is that of the first byte of `quote` in the document.
+// `offset` is that of the first byte of `quote` in the document, or of the dollar sign if the quote
+// starts with an escaped one.
 pub data Finding {
   kind: Kind,
   offset: Size,
@@ -162,6 +163,25 @@ fn check_garbled(source: Source, found: [Mention], paired: [Pair]) -> List<Findi
   findings
 }
 
+// Keeps Markdown's escape on each dollar sign that will be pasted into the document.
+fn Finding.keep_escapes(edit self) {
+  if not @quote.contains(escaped_dollar) { return }
+  for edit correction in @corrections {
+    correction.condition = correction.condition.replace(escaped_dollar, "$")
+    correction.wording =
+      correction.wording.replace(escaped_dollar, "$").replace("$", escaped_dollar)
+  }
+
+  if not @quote.starts_with(escaped_dollar) { return }
+  @offset += 1
+
+  // The quote starts there too, unless a wording such as "about $5" has to move the backslash.
+  if @corrections.all(correction => correction.wording.starts_with(escaped_dollar)) {
+    @quote = copy @quote[1..]
+    for edit correction in @corrections { correction.wording = copy correction.wording[1..] }
+  }
+}
+
 // Returns every pair and every problem, in the document's order.
 pub fn check(text: Str, sheet: StyleSheet) -> List<Finding> {
   var findings = List<Finding>()
@@ -176,6 +196,7 @@ pub fn check(text: Str, sheet: StyleSheet) -> List<Finding> {
     findings.append(check_garbled(source, found, paired))
   }
 
+  for edit finding in findings { finding.keep_escapes() }
   findings.sort_by_int(finding => finding.offset)
   findings
 }

@@ -116,6 +116,16 @@ fn pasted(text: Str, finding: Finding) -> List<Text> {
   finding.corrections.map(correction => "{before}{correction.wording}{after}")
 }
 
+test "a pair that starts with an escaped dollar sign is reported at the sign" {
+  [found] = findings_in(`\$6 (five dollars)`) else panic("not one finding")
+  expect (found.offset, found.quote) == (1, "$6 (five dollars)")
+  expect wordings(`\$6 (five dollars)`) == ["$5 (five dollars)", "$6 (six dollars)"]
+
+  [moved] = findings_in(`\$6 (over ten)`) else panic("not one finding")
+  expect (moved.offset, moved.quote) == (1, `\$6 (over ten)`)
+  expect wordings(`\$6 (over ten)`) == [`over \$10 (over ten)`, `\$6 (six)`]
+}
+
 test "escaping every dollar sign changes nothing but the backslashes" (
   before: List<(u8, Bool)>,
   after: List<(u8, Bool)>,

@@ -10,6 +10,9 @@ pub type Gap = touching | hyphen | space
 // separators. `start` and `end` are byte offsets in the text.
 pub data Token { kind: Kind, key: Text, gap: Gap, start: Size, end: Size }
 
+// How Markdown may write a dollar sign. It makes one token, whose key is "$".
+pub const escaped_dollar = `\$`
+
 // Quotes and Markdown's emphasis can stand anywhere in an amount, so they count as space.
 fn is_blank(c: Char) -> Bool {
   c.is_space() or c is '*' | '_' | '`' | '"' | '\'' | '‘' | '’' | '“' | '”' or is_invisible(c)
@@ -115,6 +118,8 @@ fn push_next(edit tokens: List<Token>, text: Str, start: Size, gap: Gap) {
     tokens.push(Token { kind: :digits, key: top, gap, start, end })
     tokens.push(Token { kind: :mark, key: "/", gap: :touching, start, end })
     tokens.push(Token { kind: :digits, key: bottom, gap: :touching, start, end })
+  } else if text[start..].starts_with(escaped_dollar) {
+    tokens.push(Token { kind: :mark, key: "$", gap, start, end: end + 1 })
   } else {
     key = if is_hyphen(c) { "-" } else if c == '\u{2044}' { "/" } else { text[start..end] }
     tokens.push(Token { kind: :mark, key, gap, start, end })
