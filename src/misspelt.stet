@@ -41,13 +41,9 @@ const articles: List<Text> = ["a", "of a"]
 // Returns all of the words that start with `first`, if it stops at a slip that has more of the
 // amount after it.
 fn read_on(tokens: [Token], first: Words) -> Words? {
-  is_part = first.amount.number.abs().is_below(ratio.of(1))
-  var end = if is_part {
-    longest_end(tokens, first.end, articles) else first.end
-  } else {
-    first.end
-  }
-
+  // "Half a milion"
+  var end = longest_end(tokens, first.end, articles) else first.end
+  if end > first.end and not first.amount.number.abs().is_below(ratio.of(1)) { return none }
   scale = try misspelt_scale(key_at(tokens, end))
   last = key_at(tokens, end - 1)
   if last != "a" and not is_number_word(last) and not is_denominator(tokens, end - 1) {
@@ -88,10 +84,9 @@ pub fn read(tokens: [Token], at: Size) -> Words? {
   if words.read(tokens, at) is some(found) { return read_on(tokens, found) else found }
 
   // "A hundered and fifty"
-  if key_at(tokens, at) != "a" or is_everyday_word(key_at(tokens, at + 1)) { return none }
-  read_on(tokens, Words {
-    amount: Amount { number: ratio.of(1), unit: :plain },
-    name: none,
-    end: at + 1,
-  })
+  if key_at(tokens, at) != "a" { return none }
+  next = key_at(tokens, at + 1)
+  if misspelt_scale(next) is none or is_everyday_word(next) { return none }
+  one = Amount { number: ratio.of(1), unit: :plain }
+  read_on(tokens, Words { amount: one, name: none, end: at + 1 })
 }

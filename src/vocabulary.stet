@@ -81,6 +81,7 @@ pub fn value_of_ordinal(word: Str) -> Int? {
 
 // Says whether one letter was added, dropped or changed, or two were swapped.
 fn is_one_slip(word: Str, correct: Str) -> Bool {
+  if (word.size - correct.size).abs() > 1 { return false }
   start = word.common_prefix(correct).size
   end = word[start..].common_suffix(correct[start..]).size
   (typed, meant) = (word.bytes[start..word.size - end], correct.bytes[start..correct.size - end])
@@ -93,9 +94,12 @@ pub fn looks_like_scale(word: Str) -> Bool {
 
 // Returns the largest scale that the word is one slip from, unless it's a scale itself.
 pub fn misspelt_scale(word: Str) -> Scale? {
-  if scales.has(word) { return none }
-  near = scales.filter_map((name, scale) => if is_one_slip(word, name) { scale } else { none })
-  near.max_by(scale => scale.zeros)
+  var found: Scale? = none
+  for name, scale in scales {
+    if is_one_slip(word, name) and scale.zeros > (found?.zeros else 0) { found = scale }
+  }
+
+  if scales.has(word) { none } else { found }
 }
 
 // Says whether a word that's one slip from a scale is as likely to be meant as it stands.
