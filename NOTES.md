@@ -11,6 +11,8 @@
 4. A rounded amount passes only within the margin that the style sheet gives it.
 5. A figure with ambiguous separators is always flagged, even if the words fit one of its readings.
 6. Every disagreement comes with its position, and with wording that settles it either way.
+7. In an amount with "&", "in", "out of", "of one", a misspelt scale or `\$`, the whole amount is judged, and the pair never passes because its last words fit the figure. README.md lists the phrasings that fall outside these forms.
+8. A correction that's pasted over the text that was found states the amount once in words and once in figures, leaves none of the old words over, and passes.
 
 ## Other rules
 

@@ -27,7 +27,16 @@ Build it with `stet release -o out/figures`, and then:
 | Lakh and crore | Rs. 1,25,00,000/- (Rupees One Crore Twenty-Five Lakh Only) |
 | Markdown's escaped dollar sign | `five dollars (\$5)`; `ten dollars (US\$10)` |
 
-Numbers can be of any size, and nothing is rounded. Digits such as 1.500, 12,5 and 1.234,56 are flagged as ambiguous, even if the words fit them or there are no words. NOTES.md has the finer rules.
+Numbers can be of any size, and nothing is rounded. Digits such as 1.500, 12,5 and 1.234,56 are flagged as ambiguous, even if the words fit them or there are no words. Words with a misspelt scale in the middle, as in "one milion two hundred thousand dollars ($200,000)", are reported as unreadable. NOTES.md has the finer rules.
+
+These forms have limits. Where only the last words are judged, a wrong pair can pass, and `--all` shows what was taken for the pair.
+
+| Form | Only the last words are judged | Not checked |
+|-|-|-|
+| An ampersand | One Hundred `&amp;` Fifty (150), or with `\&` | |
+| One in five | one in every five (20%); one in five (0.2), which has no percentage | one in five adults (20%); 20%, or one in five; 1 in 5 (20%) |
+| A part of a coin | one-tenth (1/10) of one cent ($0.001); one half of five dollars ($2.50); five dollars and one half of one cent | 1/10 of one cent ($0.001); one and a half of one cent ($0.015) |
+| A misspelt scale | two slips in one word; a slip in the first word; an everyday word, as in "one core and fifty (50)" | 50 (two hundered fifty), since a small count may come before an aside |
 
 ## The style sheet
 
@@ -57,7 +66,8 @@ What a sheet leaves out keeps its default:
 - With one, they pass just when the other value is on the qualifier's side and within its margin.
 - "Over" never passes for a smaller value, whatever its margin.
 - A pair whose digits were classed as ambiguous is reported as ambiguous, whatever its words say.
+- A pair whose words were found to have a misspelt scale never passes. Finding the slip is only tested.
 
 **Checked on every call:** each amount that's written out, in words or in digits, is first read back, and has to be exactly the same number. If the document's style can't carry it, a plain style is tried, and if that failed too the command would stop, and not print it. Generated tests have found no amount for which it does.
 
-**Only tested:** finding the pairs and their qualifiers, reading words, digits and the style sheet, converting cents and percentages, classing separators as ambiguous, flagging digits that stand alone, positions, and that a correction settles its pair. A pair that's phrased in a way that the command doesn't know isn't checked.
+**Only tested:** finding the pairs and their qualifiers, reading words, digits and the style sheet, converting cents and percentages, classing separators as ambiguous, flagging digits that stand alone, positions, keeping the backslash of `\$`, that all of an amount is judged, and that a correction replaces all of it and settles its pair. A pair that's phrased in a way that the command doesn't know isn't checked.
