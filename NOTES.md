@@ -25,7 +25,7 @@
 - Beside a percentage, two whole numbers in words that are joined by "in" or "out of" are one fraction, if the second is above zero and the first is no greater. A qualifier in front applies to all of it. Beside any other figure they stay two amounts.
 - "Twelve (40%)" is a pair, and is flagged, though it may be a count and its share.
 - A bracket that's one slip from an amount, as in "1,000 (one thousnad)" or "one thousand (1, 000)", is reported as unreadable, if the amount before it has a unit or is at least 100. So are words that run on into a stray piece of a number, as in "five thousnad (5,000)". Only the other half gives a wording.
-- Words with a misspelt scale in the middle, as in "one milion two hundred" or "five thousnad dollars and ten cents", pair as they would if spelt right, and are reported as unreadable from their first word. If the digits are ambiguous too, one report says both. If they can't be read either, there's no wording.
+- Words with a misspelt scale in the middle, as in "one milion two hundred" or "five thousnad dollars and ten cents", pair as they would if spelt right, and are reported as unreadable from their first word. If the digits are ambiguous too, one report says both. If they can't be read either, there's no wording. A bracket after a figure goes by the line above, so in "1.200 (one thousnad two hundred)" the digits are flagged first, alone.
 - A range such as "one milion and two million" stays two amounts. An everyday word such as "core", "lakes" or "lack" is a slip only in rupees or taka, before lakh or crore, or directly before a number that has a scale. So "four cores and eight (8) threads" passes.
 
 ### Units
