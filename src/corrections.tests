@@ -20,6 +20,13 @@ test "either half is rewritten in its own style" {
   expect wordings("one third (33%)") == ["one third (33 1/3%)", "thirty-three percent (33%)"]
 }
 
+test "the cents of a check are replaced with the rest of its words" {
+  expect wordings("Five Thousand Dollars and 00/100 Cents ($5,100.00)") == [
+    "Five Thousand Dollars and 00/100 Cents ($5,000.00)",
+    "Five Thousand One Hundred and 00/100 Dollars ($5,100.00)",
+  ]
+}
+
 test "units" {
   expect wordings("five (6) percent") == ["five (5) percent", "six (6) percent"]
   expect wordings("five ($6)") == ["five ($5)", "six ($6)"]

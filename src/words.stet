@@ -8,14 +8,30 @@ import ./tokens { Token, key_at, longest_end, skip, skip_and }
 // their number is only a stand-in, which lets them pair as a large number does.
 pub data Words { amount: Amount, name: (Size, Size)?, end: Size, is_misspelt: Bool = false }
 
+const articles: List<Text> = ["a", "of a", "of one"]
+
 fn coin_end(tokens: [Token], at: Size, coin: Coin) -> Size? {
   (unit, end) = try read_unit(tokens, at)
   if unit == :coins(coin) { end } else { none }
 }
 
+// Reads the "and 50/100" that may follow a sum of money, with the unit that may come again after
+// it.
+fn read_part(tokens: [Token], at: Size, currency: Currency) -> Parsed? {
+  part = try read_added_fraction(tokens, at)
+  name_at = longest_end(tokens, part.end, articles) else part.end
+  (unit, end) = read_unit_after(tokens, name_at) else return part
+  if not unit.is_like(:money(currency)) { return part }
+
+  // On a check, "and 50/100 cents" is fifty cents. But "and 1/2 cent" is half of one.
+  is_on_check = key_at(tokens, at + 3) == "100" and name_at == part.end
+  number = if is_on_check { part.number } else { Amount { number: part.number, unit }.value() }
+  Parsed { number, end }
+}
+
 // Reads the "and fifty cents" that may follow a sum of money, and returns it in whole units.
 fn read_coins(tokens: [Token], at: Size, currency: Currency) -> Parsed? {
-  if key_at(tokens, at + 2) == "/" { return read_added_fraction(tokens, at) }
+  if key_at(tokens, at + 2) == "/" { return read_part(tokens, at, currency) }
   coin = try currency.coin
   start = skip_and(tokens, skip(tokens, at, ","))
   if coin_end(tokens, start, coin) is some(count_at) {
@@ -64,8 +80,6 @@ fn read_after_currency(tokens: [Token], at: Size) -> Words? {
   amount = Amount { number: parsed.number, unit: :money(currency) }
   Words { amount, name: (at, start), end: parsed.end }
 }
-
-const articles: List<Text> = ["a", "of a", "of one"]
 
 fn read_before_unit(tokens: [Token], at: Size) -> Words? {
   Parsed { number, end } = try read_number(tokens, at)

@@ -14,9 +14,17 @@ test "dollars and cents" {
     "one hundred five dollars and 50 cents",
     "One Hundred Five and 50/100 Dollars",
     "One Hundred Five Dollars and 50/100",
+    "One Hundred Five Dollars and 50/100 Cents",
+    "One Hundred Five Dollars and 50/100 Dollars",
+    "one hundred five dollars and 50/100ths of a dollar",
     "USD one hundred five and a half",
   )
   expect is_amount(text, 105_50, :money(:dollar))
+}
+
+test "a fraction of a cent isn't one of a dollar" {
+  text = each("five dollars and 1/2 cent", "five dollars and 50/100 of one cent")
+  expect read(tokenize(text), 0)?.amount.number == some(ratio.from_digits("5", "005"))
 }
 
 test "rupees and paise" {
