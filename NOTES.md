@@ -32,6 +32,7 @@
 - A half with no unit takes the one after the bracket, or else the other half's. A bare number below one is a share, so "one half (50%)" and "fifty cents (0.50)" agree.
 - After a fraction, "of one" reads as "of a" if a coin or a currency comes directly next. So "one-tenth of one cent" is $0.001, but in "one half of five thousand dollars ($5,000)" the pair is "five thousand dollars ($5,000)".
 - "Five Dollars and 50/100 Cents" is $5.50, as it is on a check. Any other fraction of a cent is just that, so "five dollars and 1/2 cent" is $5.005.
+- Pence need no name at the end of a bracket, or before one that holds a sum of money, as in "five pounds fifty (about £5.50)".
 - Different currencies disagree, unless a qualifier and a different number make the pair a conversion, which isn't checked. All dollars count as one currency, and so do all rupees.
 - "Minus" is a sign, unless it reads as a subtraction, as in "the price minus five dollars ($5)".
 - A billion is a thousand million. "A million and a half" is 1,500,000.

@@ -43,6 +43,13 @@ fn is_denied(tokens: [Token], at: Size) -> Bool {
   false
 }
 
+// Says whether the next figure has a minus sign, even after some words, as in "(not more
+// than -$5)".
+fn has_signed_figure(rest: [Token]) -> Bool {
+  rest.first_items(10).first_where(token => token.key == "-" or token.kind is :digits)?.key
+    == some("-")
+}
+
 // Says whether the "minus" at `at` subtracts, as in "the price minus five dollars ($5)".
 fn is_subtraction(tokens: [Token], at: Size, end: Size) -> Bool {
   before = key_at(tokens, at - 1)
@@ -54,8 +61,7 @@ fn is_subtraction(tokens: [Token], at: Size, end: Size) -> Bool {
       and before is not ")" | "%"
   }
 
-  has_signed_figure = tokens[end..].first_items(4).any(token => token.key == "-")
-  key_at(tokens, at) == "minus" and not introduces_sign and not has_signed_figure
+  key_at(tokens, at) == "minus" and not introduces_sign and not has_signed_figure(tokens[end..])
 }
 
 fn read_amount(tokens: [Token], start: Size, amount_at: Size, rounding: Rounding?) -> Mention? {

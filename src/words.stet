@@ -10,6 +10,9 @@ pub data Words { amount: Amount, name: (Size, Size)?, end: Size, is_misspelt: Bo
 
 const articles: List<Text> = ["a", "of a", "of one"]
 
+// Enough for "(not more than -5 1/3 pounds)".
+const max_tokens_to_currency = 10
+
 fn coin_end(tokens: [Token], at: Size, coin: Coin) -> Size? {
   (unit, end) = try read_unit(tokens, at)
   if unit == :coins(coin) { end } else { none }
@@ -27,6 +30,18 @@ fn read_part(tokens: [Token], at: Size, currency: Currency) -> Parsed? {
   is_on_check = key_at(tokens, at + 3) == "100" and name_at == part.end
   number = if is_on_check { part.number } else { Amount { number: part.number, unit }.value() }
   Parsed { number, end }
+}
+
+// Says whether a bracket opens at `at` and has a sum of money in it, as "(about £5.50)" has.
+fn opens_sum(tokens: [Token], at: Size) -> Bool {
+  if key_at(tokens, at) is not "(" | "[" { return false }
+  if read_unit(tokens, at + 1) is not none { return true }
+  for inner_at in at + 2..at + max_tokens_to_currency {
+    if key_at(tokens, inner_at - 1) is ")" | "]" { break }
+    if read_unit(tokens, inner_at) is some((:money(_) | :coins(_), _)) { return true }
+  }
+
+  false
 }
 
 // Reads the "and fifty cents" that may follow a sum of money, and returns it in whole units.
@@ -48,8 +63,8 @@ fn read_coins(tokens: [Token], at: Size, currency: Currency) -> Parsed? {
   }
 
   // "Five pounds fifty (£5.50)" has cents, but "five pounds thirty (30) days later" doesn't.
-  next = key_at(tokens, count.end)
-  is_at_bracket = next == ")" or (next == "(" and read_unit(tokens, count.end + 1) is not none)
+  next_at = skip(tokens, count.end, "only")
+  is_at_bracket = key_at(tokens, next_at) is ")" | "]" or opens_sum(tokens, next_at)
   is_implied = start == at and is_at_bracket and count.number.is_below(ratio.of(100))
   end = coin_end(tokens, count.end, coin) else if is_implied { count.end } else { return none }
   Parsed { number: count.number.shifted_down(2), end }

@@ -1,0 +1,101 @@
+// A correction that's pasted over the text that was found has to settle its pair.
+import ./english
+import ./findings { Finding }
+import ./style_sheet
+
+fn findings_in(text: Str) -> List<Finding> { findings.check(text, style_sheet.parse("")) }
+
+// Ways that people write a sum, which the program doesn't write itself, with the currency's sign.
+const sums: List<(Text, Text)> = [
+  ("Five Thousand Dollars and 00/100 Cents", "$"),
+  ("Five Thousand Dollars and 50/100 Dollars", "$"),
+  ("five thousand dollars & xx/100", "$"),
+  ("five thousand dollars and 5/100ths of a dollar", "$"),
+  ("FIVE THOUSAND AND NO/100 DOLLARS", "$"),
+  ("five thousand dollars and no cents", "$"),
+  ("five thousand dollars, 50 cents", "$"),
+  ("five dollars and 1/2 cent", "$"),
+  ("fifty hundred dollars", "$"),
+  ("half a million dollars", "$"),
+  ("a million and a half dollars", "$"),
+  ("a dozen dollars", "$"),
+  ("one-tenth of one cent", "$"),
+  ("point five of a dollar", "$"),
+  ("one milion two hundred dollars and 00/100 cents", "$"),
+  ("five thousand, two hundred euros", "€"),
+  ("five pounds fifty", "£"),
+  ("minus five pounds fifty", "£"),
+  ("fourty pence", "£"),
+  ("Rupees Five Lakhs and Paise Ten", "₹"),
+  ("two lacs rupees fifty paise", "₹"),
+]
+
+// None of these agrees with any of the sums.
+fn figures_in(sign: Str) -> List<Text> {
+  numbers = ["7,100.00", "1", "0.07", "12,34,567", "33 1/3", "2.5 million", "1.700", "13,5"]
+  numbers.map(number => "{sign}{number}") + ["-{sign}1,000,001.01"]
+}
+
+// Expects that the two halves are one amount, to a reader that shares nothing with the program and
+// refuses any word that's left over.
+fn expect_one_amount(words: Str, figure: Str) {
+  said = english.read_words(words) else panic("these words aren't one amount: {words}")
+  shown = english.read_figures(figure) else panic("these figures aren't one amount: {figure}")
+  expect english.are_same(said, shown)
+}
+
+test "new words replace all of the old ones, and say what the figures do" {
+  (words, sign) = sums[each(0..sums.size)]
+  for figure in figures_in(sign) + ["৳6", "¥600", "51 cents"] {
+    [finding] = findings_in("It is {words} ({figure}).") else panic("not one finding")
+    expect finding.quote == "{words} ({figure})"
+    rewritten = finding.corrections.filter(found => found.condition != "the words are right")
+    expect not rewritten.is_empty()
+    for correction in rewritten {
+      (said, some(shown)) = correction.wording.cut_text(" (") else panic("the bracket is gone")
+      expect_one_amount(said, shown.trim_suffix(")"))
+    }
+  }
+}
+
+// W stands for the words, and F for the figure.
+const layouts: List<Text> = [
+  "W (F)",
+  "F (W only)",
+  "W [F]",
+  "F [W]",
+  "about W (F)",
+  "W (over F)",
+  "F (nearly W)",
+  "W (i.e. F)",
+  "W (not more than F)",
+]
+
+test "each correction of a sum that's phrased by hand is one pair that agrees" {
+  (words, sign) = sums[each(0..sums.size)]
+  for layout in layouts {
+    for figure in figures_in(sign) {
+      pair = layout.replace("F", figure).replace("W", words)
+      [finding] = findings_in("It is {pair}.") else panic("{pair} isn't one finding")
+      expect finding.quote == pair and finding.kind is not :agreement
+      for correction in finding.corrections {
+        again = findings_in("It is {correction.wording}.")
+        expect again.map(found => (found.kind, copy found.quote))
+          == [(:agreement, correction.wording)]
+      }
+    }
+  }
+}
+
+test "pence with no name are judged with their pounds, whatever starts the bracket" {
+  figure = each("(about £5.50)", "[£5.50]", "(550p)", "(5.50 pounds)")
+  expect findings_in("five pounds fifty {figure}").map(found => found.kind) == [:agreement]
+  expect findings_in("five pounds fifty {figure.replace("5.", "").replace("55", "5")}")
+      .map(found => found.kind)
+    == [:disagreement]
+}
+
+test "minus is a sign if the figure has one, whatever comes before that" {
+  pair = "minus five dollars " + each("(-$5)", "(i.e. -$5)", "(not more than -$5)")
+  expect findings_in("a balance reading {pair}").map(found => found.kind) == [:agreement]
+}
