@@ -27,6 +27,11 @@ test "the cents of a check are replaced with the rest of its words" {
   ]
 }
 
+test "a currency's code stays" {
+  expect wordings("five dollars USD ($6)")[1] == "six dollars USD ($6)"
+  expect wordings("five dollars and 00/100 USD ($6)")[1] == "six and 00/100 dollars USD ($6)"
+}
+
 test "units" {
   expect wordings("five (6) percent") == ["five (5) percent", "six (6) percent"]
   expect wordings("five ($6)") == ["five ($5)", "six ($6)"]

@@ -24,7 +24,10 @@ fn read_part(tokens: [Token], at: Size, currency: Currency) -> Parsed? {
   part = try read_added_fraction(tokens, at)
   name_at = longest_end(tokens, part.end, articles) else part.end
   (unit, end) = read_unit_after(tokens, name_at) else return part
-  if not unit.is_like(:money(currency)) { return part }
+
+  // A code such as "USD" says which dollars they are, so it stays when the words are replaced.
+  is_code = unit is :money(_) and not key_at(tokens, end - 1).starts_with(currency.name)
+  if is_code or not unit.is_like(:money(currency)) { return part }
 
   // On a check, "and 50/100 cents" is fifty cents. But "and 1/2 cent" is half of one.
   is_on_check = key_at(tokens, at + 3) == "100" and name_at == part.end
