@@ -2,6 +2,7 @@
 
 ## Open questions about the spec
 - **Is "one in five (0.2%)" right?** It's to be judged as "one fifth" is, and "one fifth (0.2%)" passes, as a fifth of one percent. One in five can't mean that, so rule 2 wins and it's flagged. Likewise "ten out of ten" is 100%, and "one in five (20) percent" agrees.
+- **Does a correction pass if it's no longer a pair?** "Twenty shares (5)" is corrected to "five shares (5)", which isn't flagged, but isn't checked either, since a small count may start a list. We take that as passing under rule 8, and keep the document's phrasing.
 - **Is a leading backslash quoted?** A pair that starts with `\$` is reported at the `$`, so we start its quote and its wordings there too, and the backslash stays in the document when one is pasted. They take it in only if a wording has to move or drop it, as `about \$5` or `€5` does.
 
 ## Rules that must always hold
@@ -54,4 +55,5 @@
 - A position is where the pair starts, and its column counts characters. The summary goes to standard error.
 - `\$` is read as `$`. Quotes and corrections keep the backslash, and columns count it. A pair that starts with it is reported at the `$`.
 - A correction keeps the document's style where it can. The half that's rewritten takes the other's qualifier. If that drops a qualifier from before the pair, a further wording keeps it.
+- A wording that would join the text beside it is set apart, by "exactly" or else a colon. So "May 5 about 600 (five hundred)" gets "exactly 500 (five hundred)". If rewriting one half doesn't settle the pair, both are rewritten, as "half a million (0.4m)" needs, and failing that, the pair is written afresh.
 - A file that can't be read, isn't UTF-8 or holds a NUL is named, and the other files are still checked.

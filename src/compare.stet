@@ -48,3 +48,8 @@ pub fn judge(pair: Pair, reading: Reading) -> Verdict {
 
   comparison.verdict()
 }
+
+// Words with a misspelt scale have no value to agree with.
+pub fn passes(pair: Pair) -> Bool {
+  not pair.words.is_misspelt and judge(pair, pair.figure.reading) is :agree
+}

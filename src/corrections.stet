@@ -3,7 +3,9 @@ import ./amount { Amount, Unit }
 import ./compare
 import ./mentions { Place }
 import ./pairs { Pair, skip_closers }
+import ./pasting { Slot }
 import ./ratio { Ratio }
+import ./style_sheet { StyleSheet }
 import ./tokens { Token, is_kind, key_at }
 import ./vocabulary { scale_of }
 import ./write_figures { Grouping }
@@ -12,8 +14,15 @@ import ./write_words
 // `condition` follows "if", as in "the words are right".
 pub data Correction { condition: Text, wording: Text }
 
-// A paragraph's tokens, and the document that they're from.
-pub data Source { text: Str, tokens: [Token] }
+// A correction that hasn't been tried in its place, with the amount that it's meant to state.
+data Draft { condition: Text, wording: Text, qualifier: Text, meant: Amount }
+
+// A paragraph's tokens, the document that they're from, and the style sheet that it's read by.
+pub data Source { text: Str, tokens: [Token], sheet: read StyleSheet }
+
+pub fn Source.slot(self, start: Size, end: Size) -> Slot {
+  pasting.slot(@text, @tokens, start, end, @sheet)
+}
 
 // Returns the text from one token up to another.
 pub fn Source.quote(self, start: Size, end: Size) -> Str {
@@ -100,7 +109,19 @@ fn Styles.figures_for(self, pair: Pair, trusted: Amount) -> Text {
 // The half that's rewritten takes the other's qualifier, since no more than that is known. This
 // drops its own, which may have belonged to the sentence, as in "payable over five (6) years". So
 // that gets a second wording.
-fn Source.settle(self, pair: Pair, is_words_right: Bool, amount_text: Str) -> List<Correction> {
+fn Source.settle(
+  self,
+  pair: Pair,
+  styles: Styles,
+  is_words_right: Bool,
+  meant: Amount,
+) -> List<Draft> {
+  amount_text = if is_words_right {
+    styles.figures_for(pair, meant)
+  } else {
+    styles.words_for(pair, meant)
+  }
+
   (trusted, other) = if is_words_right {
     (pair.words_place, pair.figure_place)
   } else {
@@ -116,12 +137,12 @@ fn Source.settle(self, pair: Pair, is_words_right: Bool, amount_text: Str) -> Li
   choices.map(((condition, qualifier)) => {
     half = qualifier + amount_text
     wording = if is_words_right { @rewrite(pair, none, half) } else { @rewrite(pair, half, none) }
-    Correction { condition, wording }
+    Draft { condition, wording, qualifier, meant }
   })
 }
 
 // Returns the wording for one of the numbers that ambiguous digits may mean.
-fn Source.clarify(self, pair: Pair, styles: Styles, number: Ratio) -> Correction {
+fn Source.clarify(self, pair: Pair, styles: Styles, number: Ratio) -> Draft {
   meant = compare.halves(pair, number).figures
   qualifier = @qualifier(pair.figure_place)
   figures = write_figures.write(Amount { number, unit: pair.figure.unit }, styles.figures)
@@ -132,7 +153,7 @@ fn Source.clarify(self, pair: Pair, styles: Styles, number: Ratio) -> Correction
     @rewrite(pair, words, "{qualifier}{figures}")
   }
 
-  Correction { condition: "the figures mean {figures}", wording }
+  Draft { condition: "the figures mean {figures}", wording, qualifier, meant }
 }
 
 // Returns the pair with plain words for `number` in place of ones that can't be read.
@@ -149,33 +170,61 @@ fn Source.respell(self, take pair: Pair, number: Ratio, figures: Str?) -> Text {
 }
 
 // Words with a misspelt scale can't be right, so only the figures give a wording.
-fn Source.correct_misspelt(self, pair: Pair) -> List<Correction> {
+fn Source.draft_misspelt(self, pair: Pair) -> List<Draft> {
+  qualifier = @qualifier(pair.figure_place)
   match pair.figure.reading {
-    :clear(number) => [
-      Correction { condition: "the figures are right", wording: @respell(pair, number, none) },
-    ]
+    :clear(number) => {
+      (wording, meant) = (@respell(pair, number, none), compare.halves(pair, number).figures)
+      [Draft { condition: "the figures are right", wording, qualifier, meant }]
+    }
     :ambiguous(numbers) => numbers.map(number => {
       figures =
         write_figures.write(Amount { number, unit: pair.figure.unit }, @styles(pair).figures)
-      wording = @respell(pair, number, @qualifier(pair.figure_place) + figures)
-      Correction { condition: "the figures mean {figures}", wording }
+      wording = @respell(pair, number, qualifier + figures)
+      meant = compare.halves(pair, number).figures
+      Draft { condition: "the figures mean {figures}", wording, qualifier, meant }
     })
   }
 }
 
-// Returns the wording for the words being right, and then for the figures being right.
-pub fn for_pair(source: Source, pair: Pair) -> List<Correction> {
-  if pair.words.is_misspelt { return source.correct_misspelt(pair) }
-  styles = source.styles(pair)
+fn Source.drafts(self, pair: Pair) -> List<Draft> {
+  if pair.words.is_misspelt { return @draft_misspelt(pair) }
+  styles = @styles(pair)
   halves = compare.halves(pair, pair.figure.reading.likeliest())
-  var found = source.settle(pair, true, styles.figures_for(pair, halves.words))
+  var found = @settle(pair, styles, true, halves.words)
   match pair.figure.reading {
-    :clear(_) => found.append(source.settle(pair, false, styles.words_for(pair, halves.figures)))
+    :clear(_) => found.append(@settle(pair, styles, false, halves.figures))
     :ambiguous(numbers) => for number in numbers {
-      correction = source.clarify(pair, styles, number)
-      if found.all(known => known.wording != correction.wording) { found.push(correction) }
+      draft = @clarify(pair, styles, number)
+      if found.all(known => known.wording != draft.wording) { found.push(draft) }
     }
   }
 
   found
+}
+
+// Writes a pair afresh, with nothing of the document's in it.
+pub fn restate(qualifier: Str, amount: Amount) -> Text {
+  words = write_words.write(amount, write_words.Style {})
+  "{qualifier}{words} ({qualifier}{write_figures.write(amount, write_figures.plain_style())})"
+}
+
+// Returns the wording that changes the least and still settles the pair. The half that was kept may
+// have relied on the other, as the "m" of "half a million (0.4m)" does.
+fn Source.fit(self, pair: Pair, draft: Draft) -> Text {
+  slot = @slot(pair.start(), pair.end)
+  if slot.fit_pair(draft.wording) is some(wording) { return wording }
+  styles = @styles(pair)
+  words = draft.qualifier + styles.words_for(pair, draft.meant)
+  figures = draft.qualifier + styles.figures_for(pair, draft.meant)
+  slot.fit_pair(@rewrite(pair, words, figures))
+    else slot.fit_pair(draft.wording, :unchecked)
+    else slot.fit_pair(restate(draft.qualifier, draft.meant))
+    else draft.wording
+}
+
+// Returns the wording for the words being right, and then for the figures being right.
+pub fn for_pair(source: Source, pair: Pair) -> List<Correction> {
+  source.drafts(pair)
+    .map(draft => Correction { condition: draft.condition, wording: source.fit(pair, draft) })
 }

@@ -3,9 +3,10 @@ import ./tokens { tokenize }
 
 fn wordings(text: Str) -> List<Text> {
   tokens = tokenize(text)
-  found = pairs.find(tokens, mentions.find(tokens, style_sheet.parse("")))
+  sheet = style_sheet.parse("")
+  found = pairs.find(tokens, mentions.find(tokens, sheet))
   [pair] = found else panic("the text isn't one pair")
-  for_pair(Source { text, tokens }, pair).map(correction => correction.wording)
+  for_pair(Source { text, tokens, sheet }, pair).map(correction => correction.wording)
 }
 
 test "either half is rewritten in its own style" {
@@ -30,6 +31,12 @@ test "the cents of a check are replaced with the rest of its words" {
 test "a currency's code stays" {
   expect wordings("five dollars USD ($6)")[1] == "six dollars USD ($6)"
   expect wordings("five dollars and 00/100 USD ($6)")[1] == "six and 00/100 dollars USD ($6)"
+}
+
+test "an m that needed the old words to be a million is written out" {
+  expect wordings("half a million shares (0.4m)")[1] == "four hundred thousand shares (400,000)"
+  expect wordings("two million (2.55m)")[1] == "two million five hundred fifty thousand (2,550,000)"
+  expect wordings("two million (3m)")[1] == "three million (3m)"
 }
 
 test "units" {

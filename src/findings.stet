@@ -97,7 +97,7 @@ fn check_lone_figure(source: Source, start: Size, figure: Figure) -> Finding? {
       amount = Amount { number, unit: figure.unit }
       Correction {
         condition: "it means {write_words.write(amount, write_words.Style {})}",
-        wording: write_figures.write(amount, style),
+        wording: source.slot(start, figure.end).fit_figure(write_figures.write(amount, style)),
       }
     }),
   }
@@ -116,7 +116,7 @@ fn check_lone_digits(source: Source, found: [Mention], paired: [Pair]) -> List<F
 
   for at, token in source.tokens {
     if token.kind is not :digits or done.has(at) { continue }
-    alone = Source { text: source.text, tokens: source.tokens[at..at + 1] }
+    alone = Source { ..source, tokens: source.tokens[at..at + 1] }
     figure = figures.read(alone.tokens, 0) else panic("digits alone are a figure")
     if check_lone_figure(alone, 0, figure) is some(finding) { findings.push(finding) }
   }
@@ -140,27 +140,18 @@ fn describe_garbled(source: Source, found: Garbled) -> Finding {
 
   before = source.text[offset..source.tokens[broken_start].start]
   after = source.text[source.tokens[broken_end - 1].end..source.tokens[end - 1].end]
+  (slot, draft) = (source.slot(start, end), before + half + after)
+  wording = slot.fit_pair(draft)
+    else slot.fit_pair(draft, :unchecked)
+    else slot.fit_pair(corrections.restate(source.qualifier(readable.place), amount))
+    else draft
   Finding {
     kind: :unreadable,
     offset,
     quote,
     message: "the {unread} can't be read as one amount",
-    corrections: [Correction { condition: "the {kept} are right", wording: before + half + after }],
+    corrections: [Correction { condition: "the {kept} are right", wording }],
   }
-}
-
-// Checks each amount that isn't in a pair, in case its other half is there but can't be read.
-fn check_garbled(source: Source, found: [Mention], paired: [Pair]) -> List<Finding> {
-  in_pairs = Set.of(paired.flat_map(pair => [pair.words_place.end, pair.figure_place.end]))
-  var findings = List<Finding>()
-  for at, mention in found {
-    if in_pairs.has(mention.place.end) { continue }
-    if garbled.find(source.tokens, found[at..]) is some(pair) {
-      findings.push(describe_garbled(source, pair))
-    }
-  }
-
-  findings
 }
 
 // Keeps Markdown's escape on each dollar sign that will be pasted into the document.
@@ -187,13 +178,15 @@ pub fn check(text: Str, sheet: StyleSheet) -> List<Finding> {
   var findings = List<Finding>()
   for tokens in paragraphs(text) {
     if tokens.all(token => token.kind is not :digits) { continue }
-    source = Source { text, tokens }
+    source = Source { text, tokens, sheet }
     found = mentions.find(tokens, sheet)
     var paired = pairs.find(tokens, found)
     paired.retain(pair => not garbled.has_garbled_bracket(tokens, pair))
     for pair in paired { findings.push(check_pair(source, pair)) }
     findings.append(check_lone_digits(source, found, paired))
-    findings.append(check_garbled(source, found, paired))
+    for slip in garbled.find_all(tokens, found, paired) {
+      findings.push(describe_garbled(source, slip))
+    }
   }
 
   for edit finding in findings { finding.keep_escapes() }

@@ -116,6 +116,35 @@ fn pasted(text: Str, finding: Finding) -> List<Text> {
   finding.corrections.map(correction => "{before}{correction.wording}{after}")
 }
 
+test "no correction of any jumble is flagged again once it's pasted" (
+  outer: List<(u8, Bool)>,
+  inner: List<(u8, Bool)>,
+) {
+  (before, after) = (put_together(outer.first_items(4)), put_together(outer.last_items(2)))
+  (left, right) = (put_together(inner.first_items(1)), put_together(inner.last_items(1)))
+  for pair in [
+    " ({put_together(inner)})",
+    " five ({left}6{right})",
+    "6 ({left} five {right})",
+    "about five {left} (60{right})",
+    "~600 ({left} five hundred)",
+    "60 in words: over five {right}",
+  ] {
+    text = "{before}{pair}{after}"
+    for finding in findings_in(text) {
+      // Digits that stand alone have no pair to settle.
+      if finding.corrections.any(found => found.condition.starts_with("it means")) { continue }
+      for at, corrected in pasted(text, finding) {
+        end = finding.offset + finding.corrections[at].wording.size
+        for again in findings_in(corrected) {
+          is_elsewhere = again.offset + again.quote.size <= finding.offset or end <= again.offset
+          expect is_elsewhere or again.kind is :agreement
+        }
+      }
+    }
+  }
+}
+
 test "a pair that starts with an escaped dollar sign is reported at the sign" {
   [found] = findings_in(`\$6 (five dollars)`) else panic("not one finding")
   expect (found.offset, found.quote) == (1, "$6 (five dollars)")

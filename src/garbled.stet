@@ -96,7 +96,19 @@ fn find_before_bracket(tokens: [Token], first: Mention, second: Mention) -> Garb
 }
 
 // Looks for one that starts with the first of these mentions, which isn't in a pair.
-pub fn find(tokens: [Token], mentions: [Mention]) -> Garbled? {
+fn find(tokens: [Token], mentions: [Mention]) -> Garbled? {
   find_in_bracket(tokens, mentions[0])
     else find_before_bracket(tokens, mentions[0], try mentions.get(1))
+}
+
+// Checks each amount that isn't in a pair, in case its other half is there but can't be read.
+pub fn find_all(tokens: [Token], found: [Mention], paired: [Pair]) -> List<Garbled> {
+  in_pairs = Set.of(paired.flat_map(pair => [pair.words_place.end, pair.figure_place.end]))
+  var slips = List<Garbled>()
+  for at, mention in found {
+    if in_pairs.has(mention.place.end) { continue }
+    if find(tokens, found[at..]) is some(slip) { slips.push(slip) }
+  }
+
+  slips
 }

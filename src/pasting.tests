@@ -99,3 +99,23 @@ test "minus is a sign if the figure has one, whatever comes before that" {
   pair = "minus five dollars " + each("(-$5)", "(i.e. -$5)", "(not more than -$5)")
   expect findings_in("a balance reading {pair}").map(found => found.kind) == [:agreement]
 }
+
+fn wordings(text: Str) -> List<Text> {
+  findings_in(text)[0].corrections.map(correction => copy correction.wording)
+}
+
+test "a wording is set apart from a neighbor that it would join" {
+  expect wordings("On May 5 about 600 (five hundred)")[0] == "exactly 500 (five hundred)"
+  expect wordings("in row twenty about five (6)")[1] == "exactly six (6)"
+  expect wordings("6 in words: half and 50/100")[1] == "6 in words: six exactly"
+  expect wordings("cost~5 (six)")[0] == ": 6 (six)"
+  expect wordings("On May 5 12,5") == ["exactly 125", "12.5"]
+}
+
+test "a pair is written afresh if its own words can't settle it" {
+  expect wordings("one lakh half (5)")[1] == "five (5)"
+}
+
+test "a wording isn't changed just because it's no longer taken for a pair" {
+  expect wordings("twenty shares (5)") == ["twenty shares (20)", "five shares (5)"]
+}
