@@ -8,46 +8,91 @@ pub type Ratio { pub readonly top: Integer, pub readonly bottom: Integer }
 
 Ratio is Equal
 
+// Says whether this is the number top / bottom.
+pub spec fn Ratio.equals(self, top: Int, bottom: Int) -> Bool {
+  @top.value() * bottom == top * @bottom.value()
+}
+
+// The library's gcd isn't proved, so this checks it.
+fn quotient(n: Integer, factor: Integer) -> Integer {
+  claim result.value() * factor.value() == n.value() and factor.value() != 0
+
+  division = n.div_rem_truncated(factor) else panic("a common factor isn't zero")
+  if not division.remainder.is_zero() { panic("a common factor leaves no remainder") }
+  division.quotient
+}
+
 // Returns none if `bottom` is zero.
 fn reduced(top: Integer, bottom: Integer) -> Ratio? {
+  claim (result is none) == (bottom.value() == 0)
+  claim if result is some(number) { number.equals(top.value(), bottom.value()) }
+
   if bottom.is_zero() { return none }
   common = Integer.from_sign_and_magnitude(bottom.negative, top.magnitude.gcd(bottom.magnitude))
-  Ratio {
-    top: (try top.div_rem_truncated(common)).quotient,
-    bottom: (try bottom.div_rem_truncated(common)).quotient,
-  }
+  Ratio { top: quotient(top, common), bottom: quotient(bottom, common) }
 }
 
 fn from_integer(take top: Integer) -> Ratio { Ratio { top, bottom: Integer.from_int(1) } }
 
-pub fn of(n: Int) -> Ratio { from_integer(Integer.from_int(n)) }
+pub fn of(n: Int) -> Ratio {
+  claim result.top.value() == n and result.bottom.value() == 1
 
-pub fn power_of_ten(zeros: Size) -> Ratio { from_integer(Integer.from_int(10).pow(zeros)) }
+  from_integer(Integer.from_int(n))
+}
+
+pub fn power_of_ten(zeros: Size) -> Ratio {
+  claim result.top.value() == big.power(10, zeros) and result.bottom.value() == 1
+
+  from_integer(Integer.from_int(10).pow(zeros))
+}
 
 // Reads the digits on either side of a decimal point. One side may be empty.
 pub fn from_digits(whole: Str, decimals: Str = "") -> Ratio {
+  claim result.equals(
+    value_of_digits(whole.bytes + decimals.bytes, 10),
+    big.power(10, decimals.size),
+  )
+
   digits = big.Nat.parse_decimal("{whole}{decimals}", system.no_limit)
     else panic("the caller passes only digits")
   from_integer(digits.to_integer()).shifted_down(decimals.size)
 }
 
 pub fn Ratio.plus(self, other: Ratio) -> Ratio {
+  claim result.equals(
+    @top.value() * other.bottom.value() + other.top.value() * @bottom.value(),
+    @bottom.value() * other.bottom.value(),
+  )
+
   top = @top.mul(other.bottom).add(other.top.mul(@bottom))
   reduced(top, @bottom.mul(other.bottom)) else panic("no denominator is zero")
 }
 
 pub fn Ratio.times(self, other: Ratio) -> Ratio {
+  claim result.equals(@top.value() * other.top.value(), @bottom.value() * other.bottom.value())
+
   reduced(@top.mul(other.top), @bottom.mul(other.bottom)) else panic("no denominator is zero")
 }
 
 // Returns none if `other` is zero.
 pub fn Ratio.divided_by(self, other: Ratio) -> Ratio? {
+  claim (result is none) == (other.top.value() == 0)
+  claim if result is some(number) {
+    number.equals(@top.value() * other.bottom.value(), @bottom.value() * other.top.value())
+  }
+
   reduced(@top.mul(other.bottom), @bottom.mul(other.top))
 }
 
-pub fn Ratio.shifted_up(self, places: Size) -> Ratio { @times(power_of_ten(places)) }
+pub fn Ratio.shifted_up(self, places: Size) -> Ratio {
+  claim result.equals(@top.value() * big.power(10, places), @bottom.value())
+
+  @times(power_of_ten(places))
+}
 
 pub fn Ratio.shifted_down(self, places: Size) -> Ratio {
+  claim result.equals(@top.value(), @bottom.value() * big.power(10, places))
+
   @divided_by(power_of_ten(places)) else panic("a power of ten isn't zero")
 }
 
