@@ -39,6 +39,11 @@ pub data Amount { number: Ratio, unit: Unit }
 
 // Returns the amount in whole units, which is a half for fifty cents or for 50%.
 pub fn Amount.value(self) -> Ratio {
+  claim result.equals(
+    @number.top.value(),
+    @number.bottom.value() * if @unit is :percent | :coins(_) { 100 } else { 1 },
+  )
+
   if @unit.is_hundredths() { @number.shifted_down(2) } else { @number }
 }
 

@@ -1,19 +1,99 @@
 // Puts the two halves of a pair into units that can be compared, and judges them.
-import ./agreement { Comparison, Verdict }
+part proofs/compare
+
+import ./agreement { Comparison, Verdict, agree, agree_at_any_scale, size_of }
 import ./amount { Amount, Unit }
+import ./mentions { Place }
 import ./pairs { Pair }
 import ./ratio { Ratio }
 import ./separators { Reading }
 
+// An exact number, whose `bottom` is positive.
+pub spec data Fraction { top: Int, bottom: Int }
+
+// A half with no unit takes the one that follows the pair, or else the other half's.
+spec fn unit_of(own: Unit, other: Unit, shared: Unit?) -> Unit {
+  if own is :plain { shared else other } else { own }
+}
+
+// How many of a unit make a whole one.
+spec fn parts_in(unit: Unit) -> Int {
+  if unit is :percent | :coins(_) { 100 } else { 1 }
+}
+
+spec fn is_below_one(number: Ratio) -> Bool { size_of(number.top.value()) < number.bottom.value() }
+
+// What a half is worth in whole units. A bare number below one is a share, and so is worth what it
+// says, if the other half's number isn't below one too, or is that same share.
+spec fn worth(own: Amount, other: Amount, shared: Unit?) -> Fraction {
+  opaque
+
+  claim result.bottom > 0
+
+  (top, bottom) = (own.number.top.value(), own.number.bottom.value())
+  is_share = own.unit is :plain
+    and shared is none
+    and is_below_one(own.number)
+    and (not is_below_one(other.number) or other.number.equals(top * parts_in(other.unit), bottom))
+  Fraction {
+    top,
+    bottom: if is_share {
+      bottom
+    } else {
+      bottom * parts_in(unit_of(own.unit, other.unit, shared))
+    },
+  }
+}
+
+spec fn is_coin_of(coin: Unit, money: Unit) -> Bool {
+  (coin, money) is (:coins(:cent), :money(:dollar | :euro))
+    | (:coins(:penny), :money(:pound))
+    | (:coins(:paisa), :money(:rupee | :taka))
+}
+
+spec fn are_alike(a: Unit, b: Unit) -> Bool { a == b or is_coin_of(a, b) or is_coin_of(b, a) }
+
+// What a pair's two halves are worth, as numerators over a common denominator.
+pub spec data Worths { words: Int, figures: Int }
+
+// `number` is the one that the digits stand for.
+pub spec fn worths(pair: Pair, number: Ratio) -> Worths {
+  shown = Amount { number, unit: pair.figure.unit }
+  words = worth(pair.words.amount, shown, pair.shared_unit)
+  figures = worth(shown, pair.words.amount, pair.shared_unit)
+  Worths { words: words.top * figures.bottom, figures: figures.top * words.bottom }
+}
+
+// The whole rule for a pair, from its own numbers, units and qualifiers.
+pub spec fn halves_agree(pair: Pair, number: Ratio) -> Bool {
+  (said, shown, shared) = (pair.words.amount.unit, pair.figure.unit, pair.shared_unit)
+  Worths { words, figures } = worths(pair, number)
+  are_alike(unit_of(said, shown, shared), unit_of(shown, said, shared))
+    and agree(words, pair.words_place.rounding, figures, pair.figure_place.rounding)
+}
+
+// Says whether there's nothing to report about a pair.
+pub spec fn is_sound(pair: Pair) -> Bool {
+  not pair.words.is_misspelt
+    and pair.figure.reading is :clear(number)
+    and halves_agree(pair, number)
+}
+
 // Gives a half with no unit the one that follows the pair, or else that of the other half.
 fn with_unit(own: Amount, other: Amount, shared: Unit?) -> Amount {
+  claim result.unit == unit_of(own.unit, other.unit, shared)
+  claim result.number.equals(
+    worth(own, other, shared).top * parts_in(result.unit),
+    worth(own, other, shared).bottom,
+  )
+
   if own.unit is not :plain { return own }
   if shared is some(unit) { return Amount { number: own.number, unit } }
 
   // The bare number is a share in "one half (50%)", but not in "one half percent (0.5)".
   share = Amount.of_value(own.number, other.unit)
   is_share = own.number.abs().is_below(ratio.of(1))
-    and (not other.number.abs().is_below(ratio.of(1)) or share == other)
+    and (not other.number.abs().is_below(ratio.of(1)) or share.number.is_equal_to(other.number))
   if is_share { share } else { Amount { number: own.number, unit: other.unit } }
 }
 
@@ -31,6 +111,7 @@ pub fn halves(pair: Pair, number: Ratio) -> Halves {
 // Judges the pair as if its digits had this reading.
 pub fn judge(pair: Pair, reading: Reading) -> Verdict {
   claim (result is :ambiguous) == (reading is :ambiguous(_))
+  claim if reading is :clear(number) { (result is :agree) == halves_agree(pair, number) }
 
   var comparison = Comparison {
     words: pair.words.amount.value(),
@@ -44,6 +125,12 @@ pub fn judge(pair: Pair, reading: Reading) -> Verdict {
     if not words.unit.is_like(figures.unit) { return :disagree }
     comparison.words = words.value()
     comparison.figures = :clear(figures.value())
+    spec written = Amount { number, unit: pair.figure.unit }
+    spec said = worth(pair.words.amount, written, pair.shared_unit)
+    spec shown = worth(written, pair.words.amount, pair.shared_unit)
+    proof value_is_worth(words, words.value(), said)
+    proof value_is_worth(figures, figures.value(), shown)
+    proof same_verdict(pair, said, shown, words.value(), figures.value())
   }
 
   comparison.verdict()
@@ -51,5 +138,44 @@ pub fn judge(pair: Pair, reading: Reading) -> Verdict {
 
 // Words with a misspelt scale have no value to agree with.
 pub fn passes(pair: Pair) -> Bool {
+  claim result == is_sound(pair)
+
   not pair.words.is_misspelt and judge(pair, pair.figure.reading) is :agree
+}
+
+pub spec fn is_over(place: Place) -> Bool { place.rounding?.direction == some(:over) }
+
+// What must never pass, stated without the rules for margins and shares.
+pub proof fn wrong_pairs_never_pass(pair: Pair, number: Ratio) {
+  require halves_agree(pair, number)
+
+  spec said = pair.words.amount
+  spec words = said.number.top.value() * number.bottom.value()
+  spec figures = number.top.value() * said.number.bottom.value()
+  spec is_exact = pair.words_place.rounding is none and pair.figure_place.rounding is none
+
+  // Two currencies are never the same, and nor are money and a percentage.
+  claim if said.unit is :money(_) | :percent and pair.figure.unit is :money(_) | :percent {
+    said.unit == pair.figure.unit
+  }
+
+  // In one unit, the numbers as they're written are equal, or on the right side of "over".
+  claim if said.unit == pair.figure.unit {
+    (if is_exact { words == figures })
+      and (if is_over(pair.words_place) { figures >= words })
+      and (if is_over(pair.figure_place) { words >= figures })
+  }
+
+  // In two units, nothing but a hundredth can make up the difference.
+  claim if is_exact {
+    words == figures or words == 100 * figures or figures == 100 * words
+  }
+
+  spec found = worths(pair, number)
+  prove found.words == words or found.words == 100 * words
+  prove found.figures == figures or found.figures == 100 * figures
+  prove if said.unit == pair.figure.unit {
+    (found.words == words and found.figures == figures)
+      or (found.words == 100 * words and found.figures == 100 * figures)
+  }
 }

@@ -56,9 +56,8 @@ fn describe_ambiguity(source: Source, digits_at: Size) -> Text {
 const unreadable_words = "the words can't be read as one amount"
 
 fn check_pair(source: Source, pair: Pair) -> Finding {
-  // A pair is reported as it was judged, but it never passes if its words have a misspelt scale.
-  claim (result.kind is :agreement)
-    == (not pair.words.is_misspelt and compare.judge(pair, pair.figure.reading) is :agree)
+  // A pair passes if it's sound, and otherwise the report says what kind of thing is wrong.
+  claim (result.kind is :agreement) == compare.is_sound(pair)
   claim (result.kind is :ambiguity) == (pair.figure.reading is :ambiguous(_))
 
   (kind, message): (Kind, Text) = match compare.judge(pair, pair.figure.reading) {

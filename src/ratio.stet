@@ -112,6 +112,13 @@ pub fn Ratio.is_below(self, other: Ratio) -> Bool {
   @top.mul(other.bottom).compare(other.top.mul(@bottom)) < 0
 }
 
+// Unlike `==`, this can be proved not to rely on the lowest terms.
+pub fn Ratio.is_equal_to(self, other: Ratio) -> Bool {
+  claim result == @equals(other.top.value(), other.bottom.value())
+
+  @top.mul(other.bottom).compare(other.top.mul(@bottom)) == 0
+}
+
 // Returns the whole part, rounded toward zero, and the fraction that's left.
 pub fn Ratio.split(self) -> (Ratio, Ratio) {
   division = @top.div_rem_truncated(@bottom) else panic("no denominator is zero")
