@@ -4,16 +4,24 @@ import ./amount { Unit, read_unit_after }
 import ./figures { Figure }
 import ./misspelt
 import ./ratio { Ratio }
-import ./style_sheet { StyleSheet }
+import ./style_sheet { StyleSheet, has_over }
 import ./tokens { Token, is_kind, key_at, phrase_end }
 import ./words { Words }
 
 // A range of tokens. The qualifier runs from `start` to `amount_at`, and may be empty.
 pub data Place { start: Size, amount_at: Size, end: Size, rounding: Rounding? }
 
+// An amount is rounded only if it has a qualifier, and one with "over" in it rounds only one way.
+pub spec fn Place.is_true_to(self, tokens: [Token]) -> Bool {
+  (@rounding is none) == (@start == @amount_at)
+    and (@rounding?.direction == some(:over) or not has_over(tokens, @start, @amount_at))
+}
+
 pub type Form = words(Words) | figures(Figure)
 
 pub data Mention { place: Place, form: Form }
+
+pub spec fn Mention.is_true_to(self, tokens: [Token]) -> Bool { @place.is_true_to(tokens) }
 
 pub fn Mention.unit(self) -> Unit {
   match @form {
@@ -77,6 +85,8 @@ fn read_amount(tokens: [Token], start: Size, amount_at: Size, rounding: Rounding
 }
 
 fn read_mention(tokens: [Token], at: Size, sheet: StyleSheet) -> Mention? {
+  claim if result is some(mention) { mention.is_true_to(tokens) }
+
   if sheet.read_qualifier(tokens, at) is some((rounding, amount_at))
       and not is_denied(tokens, at)
       and read_amount(tokens, at, amount_at, rounding) is some(mention) {
@@ -101,6 +111,8 @@ pub fn Mention.is_part_of_one(self, tokens: [Token]) -> Bool {
 }
 
 pub fn find(tokens: [Token], sheet: StyleSheet) -> List<Mention> {
+  claim every mention in result { mention.is_true_to(tokens) }
+
   var found = List<Mention>(), at = 0
   while at < tokens.size {
     if read_mention(tokens, at, sheet) is some(mention) {

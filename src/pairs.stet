@@ -19,6 +19,10 @@ pub data Pair {
 
 pub fn Pair.start(self) -> Size { min(@words_place.start, @figure_place.start) }
 
+pub spec fn Pair.is_true_to(self, tokens: [Token]) -> Bool {
+  @words_place.is_true_to(tokens) and @figure_place.is_true_to(tokens)
+}
+
 const max_noun_words = 4
 const max_link_tokens = 6
 
@@ -240,6 +244,10 @@ fn pair_of_share(tokens: [Token], found: [Mention]) -> Pair? {
 
 // No mention is in more than one pair.
 pub fn find(tokens: [Token], found: [Mention]) -> List<Pair> {
+  claim if every mention in found { mention.is_true_to(tokens) } {
+    every pair in result { pair.is_true_to(tokens) }
+  }
+
   var pairs = List<Pair>(), at = 0
   while at + 1 < found.size {
     if pair_of_share(tokens, found[at..]) is some(pair) {

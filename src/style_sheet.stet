@@ -7,6 +7,18 @@ import ./tokens { Token, key_at, phrase_end, tokenize }
 data Qualifier { phrase: Text, rounding: Rounding }
 
 pub type StyleSheet { qualifiers: List<Qualifier> }
+  // No sheet turns "over" around, in any phrase that has it.
+  claim every qualifier in @qualifiers {
+    keeps_over(qualifier.phrase, qualifier.rounding.direction)
+  }
+
+spec fn keeps_over(phrase: Str, direction: Direction) -> Bool {
+  direction is :over or not phrase.parts(' ').has("over")
+}
+
+pub spec fn has_over(tokens: [Token], start: Int, end: Int) -> Bool {
+  any at in start..end { key_at(tokens, at) == "over" }
+}
 
 pub table Mistake | message: Str {
   no_phrase       | "expected a phrase, then = and its rule, as in: about = 5%"
@@ -35,7 +47,9 @@ table default_percent(direction: Direction) -> Int {
 
 // Returns the direction that a style sheet may not change.
 fn fixed_direction(phrase: Str) -> Direction? {
-  if phrase.words().has("over") { return :over }
+  claim if phrase.parts(' ').has("over") { result == some(:over) }
+
+  if phrase.split(' ').has("over") { return :over }
   Direction.all.first_where(direction => built_in_phrases(direction).split('|').has(phrase))
 }
 
@@ -51,6 +65,8 @@ fn read_margin(tokens: [Token], at: Size) -> Margin? {
 }
 
 fn read_rule(line: Str) -> (Text, Rule) {
+  claim if succeeds { keeps_over(result.0, result.1.direction) }
+
   (left, some(right)) = line.cut('=') else fail Mistake.no_phrase
   phrase = tokenize(left).map(token => token.key).join(" ")
   tokens = tokenize(right)
@@ -70,6 +86,8 @@ fn read_rule(line: Str) -> (Text, Rule) {
 pub fn parse(text: Str) -> StyleSheet {
   var rules = Map<Text, Rule>()
   for index, line in text.lines() {
+    invariant every phrase, rule in rules { keeps_over(phrase, rule.direction) }
+
     content = line.cut('#').0
     if tokenize(content).is_empty() { continue }
     (phrase, rule) = read_rule(content) catch mistake {
@@ -84,8 +102,13 @@ pub fn parse(text: Str) -> StyleSheet {
   }
 
   for direction in Direction.all {
+    invariant every phrase, rule in rules { keeps_over(phrase, rule.direction) }
+
     for phrase in built_in_phrases(direction).split('|') {
-      _ = rules.get_or_insert(phrase, Rule { direction, margin: none })
+      invariant every known, rule in rules { keeps_over(known, rule.direction) }
+
+      fixed = fixed_direction(phrase) else panic("a built-in phrase has a direction")
+      _ = rules.get_or_insert(phrase, Rule { direction: fixed, margin: none })
     }
   }
 
@@ -100,6 +123,10 @@ pub fn parse(text: Str) -> StyleSheet {
 
 // Reads the longest qualifier that starts at `at`, and returns where it ends.
 pub fn StyleSheet.read_qualifier(self, tokens: [Token], at: Size) -> (Rounding, Size)? {
+  claim if result is some((rounding, end)) {
+    end > at and (rounding.direction is :over or not has_over(tokens, at, end))
+  }
+
   found = @qualifiers.filter_map(qualifier => {
     (qualifier.rounding, try phrase_end(tokens, at, qualifier.phrase))
   })

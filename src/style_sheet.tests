@@ -30,6 +30,26 @@ test "no sheet can turn \"over\" around" {
   expect parse(sheet) fails InvalidLine { line_number: 1, mistake: :wrong_direction }
 }
 
+// These are README.md's phrases and margins.
+test "each built-in phrase has its margin, takes a sheet's, and keeps its direction" {
+  groups: List<(Direction, Int, Text)> = [
+    (:about, 5, "about|approximately|approx.|around|roughly|circa|~|≈"),
+    (:nearly, 5, "nearly|almost|just under"),
+    (:over, 10, "over|more than|just over|well over"),
+  ]
+
+  for (direction, percent, phrases) in groups {
+    for phrase in phrases.split('|') {
+      expect rounding("", phrase) == within(direction, percent)
+      expect rounding("{direction.name} = 0%", phrase) == within(direction, 0)
+      expect rounding("{phrase} = 7%", phrase) == within(direction, 7)
+      for other in Direction.all.filter(other => other != direction) {
+        expect parse("{phrase} = {other.name}") fails InvalidLine { mistake: :wrong_direction, .. }
+      }
+    }
+  }
+}
+
 test "mistakes are refused with their line" {
   expect parse(each("about 5%", "= 5%", "about =")) fails InvalidLine { mistake: :no_phrase, .. }
   expect parse("abuot = 5%") fails InvalidLine { mistake: :no_direction, .. }

@@ -204,6 +204,10 @@ pub fn skip_and(tokens: [Token], at: Size) -> Size {
 
 // Returns where the phrase ends, if it starts at `at`. A phrase is keys with a space between each.
 pub fn phrase_end(tokens: [Token], at: Size, phrase: Str) -> Size? {
+  claim if result is some(end) {
+    end > at and every inside in at..end { phrase.parts(' ').has(key_at(tokens, inside)) }
+  }
+
   if not phrase.starts_with(key_at(tokens, at)) { return none }
   var end = at
   for key in phrase.split(' ') {
