@@ -63,23 +63,34 @@ fn Slot.outcome(self, wording: Str) -> Outcome {
 }
 
 // These keep a wording apart from its neighbors, and say nothing about its amount.
-const openers: List<Text> = ["", "exactly ", ": "]
-const closers: List<Text> = ["", " exactly"]
+const fences: List<(Text, Text)> = [
+  ("", ""),
+  ("", " exactly"),
+  ("exactly ", ""),
+  ("exactly ", " exactly"),
+  (": ", ""),
+  (": ", " exactly"),
+]
 
-// Returns a pair's wording, set apart if it has to be, or none if it can't have this outcome.
-pub fn Slot.fit_pair(self, wording: Str, wanted: Outcome = :agrees) -> Text? {
-  for opener in openers {
-    for closer in closers {
-      fitted = "{opener}{wording}{closer}"
-      if @outcome(fitted) == wanted { return fitted }
-    }
+// Returns the wording with the first of the fences that it fits in.
+fn set_apart(wording: Str, fits: fn(Str) -> Bool) -> Text? {
+  for (opener, closer) in fences {
+    fenced = "{opener}{wording}{closer}"
+    if fits(fenced) { return fenced }
   }
 
   none
 }
 
-// Returns the wording for a figure that stands alone, set apart if it would join the one before.
+// Returns a pair's wording, set apart if it has to be, or none if it can't have this outcome.
+pub fn Slot.fit_pair(self, wording: Str, wanted: Outcome = :agrees) -> Text? {
+  set_apart(wording, fenced => @outcome(fenced) == wanted)
+}
+
+// Returns the wording for a figure that stands alone, set apart if it would join other digits.
 pub fn Slot.fit_figure(self, wording: Str) -> Text {
-  (tokens, span) = @paste(wording)
-  if splits_token(tokens, span) { "exactly {wording}" } else { wording }
+  set_apart(wording, fenced => {
+    (tokens, span) = @paste(fenced)
+    not splits_token(tokens, span)
+  }) else wording
 }

@@ -110,6 +110,7 @@ test "a wording is set apart from a neighbor that it would join" {
   expect wordings("6 in words: half and 50/100")[1] == "6 in words: six exactly"
   expect wordings("cost~5 (six)")[0] == ": 6 (six)"
   expect wordings("On May 5 12,5") == ["exactly 125", "12.5"]
+  expect wordings("$1,7 701 times") == ["$17 exactly", "$1.70"]
 }
 
 test "a pair is written afresh if its own words can't settle it" {
