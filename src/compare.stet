@@ -7,6 +7,8 @@ import ./mentions { Place }
 import ./pairs { Pair }
 import ./ratio { Ratio }
 import ./separators { Reading }
+import ./style_sheet { has_over }
+import ./tokens { Token }
 
 // An exact number, whose `bottom` is positive.
 pub spec data Fraction { top: Int, bottom: Int }
@@ -177,5 +179,20 @@ pub proof fn wrong_pairs_never_pass(pair: Pair, number: Ratio) {
   prove if said.unit == pair.figure.unit {
     (found.words == words and found.figures == figures)
       or (found.words == 100 * words and found.figures == 100 * figures)
+  }
+}
+
+// If the document has "over" in the qualifier of either half, the other is worth no less.
+pub proof fn over_never_passes_for_less(tokens: [Token], pair: Pair, number: Ratio) {
+  require pair.is_true_to(tokens) and halves_agree(pair, number)
+
+  spec found = worths(pair, number)
+
+  claim if has_over(tokens, pair.words_place.start, pair.words_place.amount_at) {
+    found.figures >= found.words
+  }
+
+  claim if has_over(tokens, pair.figure_place.start, pair.figure_place.amount_at) {
+    found.words >= found.figures
   }
 }

@@ -1,5 +1,3 @@
-import ./mentions
-import ./style_sheet
 import ./tokens { tokenize }
 
 fn verdict(text: Str) -> Verdict {

@@ -14,6 +14,10 @@ import ./write_words
 // `condition` follows "if", as in "the words are right".
 pub data Correction { condition: Text, wording: Text }
 
+pub spec fn offers(found: [Correction], condition: Str) -> Bool {
+  any correction in found { correction.condition == condition }
+}
+
 // A correction that hasn't been tried in its place, with the amount that it's meant to state.
 data Draft { condition: Text, wording: Text, qualifier: Text, meant: Amount }
 
@@ -116,6 +120,10 @@ fn Source.settle(
   is_words_right: Bool,
   meant: Amount,
 ) -> List<Draft> {
+  claim result.size > 0
+  claim result[0].condition
+    == if is_words_right { "the words are right" } else { "the figures are right" }
+
   amount_text = if is_words_right {
     styles.figures_for(pair, meant)
   } else {
@@ -188,6 +196,14 @@ fn Source.draft_misspelt(self, pair: Pair) -> List<Draft> {
 }
 
 fn Source.drafts(self, pair: Pair) -> List<Draft> {
+  claim if not pair.words.is_misspelt {
+    result.size > 0 and result[0].condition == "the words are right"
+  }
+
+  claim if pair.figure.reading is :clear(_) {
+    any draft in result { draft.condition == "the figures are right" }
+  }
+
   if pair.words.is_misspelt { return @draft_misspelt(pair) }
   styles = @styles(pair)
   halves = compare.halves(pair, pair.figure.reading.likeliest())
@@ -225,6 +241,9 @@ fn Source.fit(self, pair: Pair, draft: Draft) -> Text {
 
 // Returns the wording for the words being right, and then for the figures being right.
 pub fn for_pair(source: Source, pair: Pair) -> List<Correction> {
+  claim if not pair.words.is_misspelt { offers(result, "the words are right") }
+  claim if pair.figure.reading is :clear(_) { offers(result, "the figures are right") }
+
   source.drafts(pair)
     .map(draft => Correction { condition: draft.condition, wording: source.fit(pair, draft) })
 }

@@ -18,6 +18,13 @@ pub data Figure {
   end: Size,
 }
 
+// A figure is ambiguous just when the digits that it was read from are.
+pub spec fn Figure.is_true_to(self, tokens: [Token]) -> Bool {
+  @digits_at < tokens.size
+    and tokens[@digits_at].kind is :digits
+    and (@reading is :clear(_)) == separators.is_english(tokens[@digits_at].key)
+}
+
 pub fn Figure.is_fraction(self) -> Bool { @scale_at > @digits_at + 1 }
 
 // Reads "1/3", but not a part of the date 1/3/2027.
@@ -35,6 +42,11 @@ fn read_digits(tokens: [Token], at: Size) -> Reading? {
 }
 
 fn read_number(tokens: [Token], at: Size) -> (Reading, Size)? {
+  claim (result is not none) == is_kind(tokens, at, :digits)
+  claim if result is some((reading, _)) {
+    (reading is :clear(_)) == separators.is_english(tokens[at].key)
+  }
+
   reading = try read_digits(tokens, at)
   if read_fraction(tokens, at) is some((number, end)) { return (:clear(number), end) }
   if reading is :clear(whole)
@@ -77,6 +89,8 @@ fn is_tail(tokens: [Token], at: Size) -> Bool {
 
 // Reads the longest amount in digits that starts at `at`.
 pub fn read(tokens: [Token], at: Size) -> Figure? {
+  claim if result is some(figure) { figure.is_true_to(tokens) }
+
   var is_negative = is_minus(tokens, at), unit = Unit.plain
   start = if is_negative { at + 1 } else { at }
   var prefix_end = start, digits_at = start

@@ -2,14 +2,14 @@
 import ./agreement { Rounding }
 import ./amount { Amount }
 import ./compare
-import ./corrections { Correction, Source }
+import ./corrections { Correction, Source, offers }
 import ./figures { Figure }
 import ./garbled { Garbled }
 import ./mentions { Mention, Place }
 import ./pairs { Pair }
-import ./separators
+import ./separators { is_english, looks_like_reference }
 import ./style_sheet { StyleSheet }
-import ./tokens { escaped_dollar, paragraphs }
+import ./tokens { Paragraphs, Token, escaped_dollar, paragraphs }
 import ./write_figures
 import ./write_words
 
@@ -23,6 +23,39 @@ pub data Finding {
   quote: Text,
   message: Text,
   corrections: List<Correction> = [],
+  digits_at: ProofOnly<Int> = proof_only(-1),  // the offset of the digits that it's about
+}
+
+// Says whether the finding is what's owed for a pair: that it agrees, or else what's wrong with it.
+spec fn Finding.reports(self, tokens: [Token], pair: Pair) -> Bool {
+  pair.is_true_to(tokens)
+    and @digits_at == tokens[pair.figure.digits_at].start
+    and (@kind is :agreement) == compare.is_sound(pair)
+    and (@kind is :ambiguity) == (pair.figure.reading is :ambiguous(_))
+    and if @kind is :disagreement {
+      offers(@corrections, "the words are right") and offers(@corrections, "the figures are right")
+    }
+    and (@kind is :unreadable) == (pair.words.is_misspelt and pair.figure.reading is :clear(_))
+}
+
+spec fn needs_flag(token: Token) -> Bool {
+  token.kind is :digits and not is_english(token.key) and not looks_like_reference(token.key)
+}
+
+spec fn is_flagged(token: Token, found: [Finding]) -> Bool {
+  any finding in found {
+    finding.kind is :ambiguity and finding.digits_at == token.start
+  }
+}
+
+// Says whether the findings leave out none of a paragraph's pairs or ambiguous digits.
+spec fn cover(found: [Finding], tokens: [Token], paired: [Pair]) -> Bool {
+  (every pair in paired {
+    any finding in found { finding.reports(tokens, pair) }
+  })
+    and every token in tokens {
+      if needs_flag(token) { is_flagged(token, found) }
+    }
 }
 
 fn describe_rounding(rounding: Rounding) -> Text {
@@ -56,9 +89,7 @@ fn describe_ambiguity(source: Source, digits_at: Size) -> Text {
 const unreadable_words = "the words can't be read as one amount"
 
 fn check_pair(source: Source, pair: Pair) -> Finding {
-  // A pair passes if it's sound, and otherwise the report says what kind of thing is wrong.
-  claim (result.kind is :agreement) == compare.is_sound(pair)
-  claim (result.kind is :ambiguity) == (pair.figure.reading is :ambiguous(_))
+  claim if pair.is_true_to(source.tokens) { result.reports(source.tokens, pair) }
 
   (kind, message): (Kind, Text) = match compare.judge(pair, pair.figure.reading) {
     :agree | :disagree if pair.words.is_misspelt => (:unreadable, unreadable_words)
@@ -76,11 +107,18 @@ fn check_pair(source: Source, pair: Pair) -> Finding {
     quote: source.quote(pair.start(), pair.end),
     message,
     corrections: if kind is :agreement { [] } else { corrections.for_pair(source, pair) },
+    digits_at: proof_only(source.tokens.get(pair.figure.digits_at)?.start else -1),
   }
 }
 
 // Checks a figure that has no words beside it, and starts at token `start`.
 fn check_lone_figure(source: Source, start: Size, figure: Figure) -> Finding? {
+  claim if figure.is_true_to(source.tokens) and needs_flag(source.tokens[figure.digits_at]) {
+    result is some(finding)
+      and finding.kind is :ambiguity
+      and finding.digits_at == source.tokens[figure.digits_at].start
+  }
+
   :ambiguous(numbers) = figure.reading else return none
   if figure.unit is :plain and separators.is_reference(source.tokens[figure.digits_at].key) {
     return none
@@ -99,13 +137,27 @@ fn check_lone_figure(source: Source, start: Size, figure: Figure) -> Finding? {
         wording: source.slot(start, figure.end).fit_figure(write_figures.write(amount, style)),
       }
     }),
+    digits_at: proof_only(source.tokens[figure.digits_at].start),
   }
 }
 
 // Checks every run of digits that isn't in a pair, even one that isn't an amount by itself.
 fn check_lone_digits(source: Source, found: [Mention], paired: [Pair]) -> List<Finding> {
+  proved require every mention in found { mention.is_true_to(source.tokens) }
+  claim every at, token in source.tokens {
+    if needs_flag(token) {
+      is_flagged(token, result) or any pair in paired { pair.figure.digits_at == at }
+    }
+  }
+
   var done = Set.of(paired.map(pair => pair.figure.digits_at)), findings = List<Finding>()
   for mention in found {
+    invariant every at, token in source.tokens {
+      if needs_flag(token) and done.has(at) {
+        is_flagged(token, findings) or any pair in paired { pair.figure.digits_at == at }
+      }
+    }
+
     :figures(figure) = mention.form else continue
     if not done.add(figure.digits_at) { continue }
     if check_lone_figure(source, mention.place.amount_at, figure) is some(finding) {
@@ -114,6 +166,12 @@ fn check_lone_digits(source: Source, found: [Mention], paired: [Pair]) -> List<F
   }
 
   for at, token in source.tokens {
+    invariant every seen, digits in source.tokens {
+      if needs_flag(digits) and (seen < at or done.has(seen)) {
+        is_flagged(digits, findings) or any pair in paired { pair.figure.digits_at == seen }
+      }
+    }
+
     if token.kind is not :digits or done.has(at) { continue }
     alone = Source { ..source, tokens: source.tokens[at..at + 1] }
     figure = figures.read(alone.tokens, 0) else panic("digits alone are a figure")
@@ -155,6 +213,11 @@ fn describe_garbled(source: Source, found: Garbled) -> Finding {
 
 // Keeps Markdown's escape on each dollar sign that will be pasted into the document.
 fn Finding.keep_escapes(edit self) {
+  claim @kind == old @kind and @digits_at == old @digits_at
+  claim every condition in ["the words are right", "the figures are right"] {
+    if offers(old @corrections, condition) { offers(@corrections, condition) }
+  }
+
   if not @quote.contains(escaped_dollar) { return }
   for edit correction in @corrections {
     correction.condition = correction.condition.replace(escaped_dollar, "$")
@@ -172,23 +235,67 @@ fn Finding.keep_escapes(edit self) {
   }
 }
 
-// Returns every pair and every problem, in the document's order.
-pub fn check(text: Str, sheet: StyleSheet) -> List<Finding> {
-  var findings = List<Finding>()
-  for tokens in paragraphs(text) {
-    if tokens.all(token => token.kind is not :digits) { continue }
-    source = Source { text, tokens, sheet }
-    found = mentions.find(tokens, sheet)
-    var paired = pairs.find(tokens, found)
-    paired.retain(pair => not garbled.has_garbled_bracket(tokens, pair))
-    for pair in paired { findings.push(check_pair(source, pair)) }
-    findings.append(check_lone_digits(source, found, paired))
-    for slip in garbled.find_all(tokens, found, paired) {
-      findings.push(describe_garbled(source, slip))
-    }
+fn find_pairs(tokens: [Token], found: [Mention]) -> List<Pair> {
+  proved require every mention in found { mention.is_true_to(tokens) }
+  claim every pair in result { pair.is_true_to(tokens) }
+
+  pairs.find(tokens, found).filter(pair => not garbled.has_garbled_bracket(tokens, pair))
+}
+
+fn check_paragraph(source: Source, found: [Mention], paired: [Pair]) -> List<Finding> {
+  proved require every mention in found { mention.is_true_to(source.tokens) }
+  proved require every pair in paired { pair.is_true_to(source.tokens) }
+  claim cover(result, source.tokens, paired)
+
+  var findings = paired.map(pair => check_pair(source, pair))
+  findings.append(check_lone_digits(source, found, paired))
+  findings.append(
+    garbled.find_all(source.tokens, found, paired).map(slip => describe_garbled(source, slip))
+  )
+  for edit finding in findings {
+    invariant cover(findings, source.tokens, paired)
+
+    finding.keep_escapes()
   }
 
-  for edit finding in findings { finding.keep_escapes() }
   findings.sort_by_int(finding => finding.offset)
+  findings
+}
+
+// This gives the claims a name for the document's own paragraphs. Wordings are tokenized too.
+fn next_paragraph(edit rest: Paragraphs) -> List<Token>? { rest.next() }
+
+spec fn flags_all_read(found: [Finding]) -> Bool {
+  every next_paragraph(_) returned paragraph {
+    if paragraph is some(tokens) {
+      every token in tokens {
+        if needs_flag(token) { is_flagged(token, found) }
+      }
+    }
+  }
+}
+
+spec fn reports_all_pairs(found: [Finding]) -> Bool {
+  every find_pairs(tokens, _) returned paired { cover(found, tokens, paired) }
+}
+
+// Returns every pair and every problem, in the document's order.
+pub fn check(text: Str, sheet: StyleSheet) -> List<Finding> {
+  // It reads to the last paragraph, flags all of the ambiguous digits, and reports each pair.
+  claim last next_paragraph returned none
+  claim flags_all_read(result) and reports_all_pairs(result)
+
+  var findings = List<Finding>(), rest = paragraphs(text)
+  while next_paragraph(edit rest) is some(tokens) {
+    invariant flags_all_read(findings)
+    invariant reports_all_pairs(findings)
+
+    if tokens.all(token => token.kind is not :digits) { continue }
+    found = mentions.find(tokens, sheet)
+    findings.append(
+      check_paragraph(Source { text, tokens, sheet }, found, find_pairs(tokens, found))
+    )
+  }
+
   findings
 }

@@ -103,6 +103,31 @@ test "any jumble of pieces is quoted from where it is, and can be corrected" (
   }
 }
 
+// The proofs start from tokens, so this covers finding the digits, and quoting them.
+test "ambiguous digits are flagged where they stand, in any jumble" (
+  before: List<(u8, Bool)>,
+  after: List<(u8, Bool)>,
+) {
+  (start, end) = ("x\n\n{put_together(before)} x ", "x {put_together(after)}\n\nx")
+  for digits in ["7.250", "72,5", "0,725", "7.234,56", "7.234.567", "7\u{a0}234,56", "70,000,00"] {
+    for (left, right) in [
+      ("", " "),
+      ("(", ")"),
+      ("A", ""),
+      ("1/", "-"),
+      ("five ($", ") "),
+      ("*", "*"),
+    ] {
+      at = start.size + left.size
+      expect findings_in("{start}{left}{digits}{right}{end}").count(finding => {
+        finding.kind is :ambiguity
+          and finding.offset <= at
+          and at + digits.size <= finding.offset + finding.quote.size
+      }) == 1
+    }
+  }
+}
+
 fn escaped(text: Str) -> Text { text.replace("$", `\$`) }
 
 fn unescaped(text: Str) -> Text { text.replace(`\$`, "$") }

@@ -21,7 +21,9 @@ pub type Form = words(Words) | figures(Figure)
 
 pub data Mention { place: Place, form: Form }
 
-pub spec fn Mention.is_true_to(self, tokens: [Token]) -> Bool { @place.is_true_to(tokens) }
+pub spec fn Mention.is_true_to(self, tokens: [Token]) -> Bool {
+  @place.is_true_to(tokens) and if @form is :figures(figure) { figure.is_true_to(tokens) }
+}
 
 pub fn Mention.unit(self) -> Unit {
   match @form {

@@ -20,7 +20,9 @@ pub data Pair {
 pub fn Pair.start(self) -> Size { min(@words_place.start, @figure_place.start) }
 
 pub spec fn Pair.is_true_to(self, tokens: [Token]) -> Bool {
-  @words_place.is_true_to(tokens) and @figure_place.is_true_to(tokens)
+  @words_place.is_true_to(tokens)
+    and @figure_place.is_true_to(tokens)
+    and @figure.is_true_to(tokens)
 }
 
 const max_noun_words = 4
