@@ -4,7 +4,7 @@
 import cli
 import io
 import system
-import ./findings
+import ./findings { Finding }
 import ./report
 import ./style_sheet { StyleSheet }
 
@@ -48,15 +48,36 @@ fn read_style_sheet(file: cli.File?) -> StyleSheet {
 
 type Tally { agreements: Int = 0, problems: Int = 0, unread_files: Int = 0 }
 
-// Returns the report on one document.
-fn Tally.check(edit self, file: cli.File?, sheet: StyleSheet, lists_all: Bool) -> Text {
-  text = read_text(file)
-  var found = findings.check(text, sheet)
-  agreements = found.count(finding => finding.kind is :agreement)
-  @agreements += agreements
-  @problems += found.size - agreements
-  if not lists_all { found.retain(finding => finding.kind is not :agreement) }
-  report.render(name_of(file), text, found)
+spec fn has_problem(found: [Finding]) -> Bool {
+  any finding in found { finding.kind is not :agreement }
+}
+
+fn Tally.count(edit self, found: [Finding]) {
+  claim @problems >= old @problems and @unread_files == old @unread_files
+  claim (@problems > old @problems) == has_problem(found)
+
+  @agreements += found.count(finding => finding.kind is :agreement)
+  @problems += found.count(finding => finding.kind is not :agreement)
+}
+
+fn print_all(entries: [Text]) fails io.Error {
+  claim if succeeds { io.printed() == entries.flat_map(entry => entry.bytes) }
+
+  io.with_stdout(add => for entry in entries { add(entry) })
+}
+
+fn print_report(name: Str, text: Str, take found: List<Finding>, lists_all: Bool) fails io.Error {
+  // The entries that are printed are those of every problem, and of the rest if they're asked for.
+  claim if succeeds {
+    any report.render(_, document, listed) returned entries {
+      document == text and print_all(entries) returned _ and every finding in old found {
+        if lists_all or finding.kind is not :agreement { listed.has(finding) }
+      }
+    }
+  }
+
+  found.retain(finding => lists_all or finding.kind is not :agreement)
+  print_all(report.render(name, text, found))
 }
 
 fn Tally.summary(self) -> Text {
@@ -71,21 +92,49 @@ fn say(exit_code: u8, message: Str) -> u8 {
   io.report(exit_code, "figures: {system.unquoted_line(message)}")
 }
 
-fn main() -> u8 {
-  options = cli.read<Options>("figures") catch e { return cli.report(e) }
-  sheet = read_style_sheet(options.style) catch e { return say(2, e.message) }
-  var files: List<cli.File?> = options.files.map(file => some(file)), tally = Tally {}
-  if files.is_empty() { files.push(none) }
+spec fn found_problem() -> Bool {
+  any findings.check(_, _) returned found { has_problem(found) }
+}
 
+// Returns the exit code.
+fn check_files(files: [cli.File?], sheet: StyleSheet, lists_all: Bool) -> u8 {
+  // It's 2 if a file can't be read or the report is lost, and otherwise 1 just if there's a
+  // problem.
+  claim result
+    == if read_text failed _ or print_report failed _ { 2 } else if found_problem() { 1 } else { 0 }
+
+  // Each file is read and checked, and what's found in it is printed.
+  claim if result != 2 { read_text.calls.size == files.size }
+  claim after read_text(_) returned text { findings.check(text, _) called }
+  claim after findings.check(text, _) returned found { print_report(_, text, found, _) called }
+
+  var tally = Tally {}
   for file in files {
-    output = tally.check(file, sheet, options.all) catch e {
+    invariant tally.problems >= 0 and (tally.problems > 0) == found_problem()
+    invariant tally.unread_files >= 0 and (tally.unread_files > 0) == (read_text failed _)
+
+    text = read_text(file) catch e {
       _ = say(2, e.message)
       tally.unread_files += 1
       continue
     }
 
-    io.with_stdout(add => add(output)) catch e { return say(2, "the report is incomplete: {e}") }
+    found = findings.check(text, sheet)
+    tally.count(found)
+    print_report(name_of(file), text, found, lists_all) catch e {
+      return say(2, "the report is incomplete: {e}")
+    }
   }
 
   say(if tally.unread_files > 0 { 2 } else if tally.problems > 0 { 1 } else { 0 }, tally.summary())
+}
+
+fn main() -> u8 {
+  claim every check_files(_, _, _) returned exit_code { result == exit_code }
+
+  options = cli.read<Options>("figures") catch e { return cli.report(e) }
+  sheet = read_style_sheet(options.style) catch e { return say(2, e.message) }
+  var files: List<cli.File?> = options.files.map(file => some(file))
+  if files.is_empty() { files.push(none) }
+  check_files(files, sheet, options.all)
 }

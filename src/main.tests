@@ -1,5 +1,5 @@
 // These tests run the real main on a simulated machine.
-import server/scenarios { CommandResult, run_command, start_command }
+import server/scenarios { CommandResult, run_command, start_command, write_file }
 
 const lease = "\u{feff}Rent: five (5) payments.\r\nCafé: five thousand\r\n  dollars ($5,500).\r\n"
 
@@ -104,6 +104,42 @@ test "a reader that goes away ends the tool with 141" with scenarios {
 fn report_on(options: Str, input: Str) -> (Int, Text) {
   result = run_command(options, input: input)
   (result.exit_code, result.stdout)
+}
+
+// `column` is that of the finding, or 0 if there's none.
+table Line   | text: Str                    | column: Int {
+  blank      | ""                           | 0
+  prose      | "Nothing to see."            | 0
+  agrees     | "né five (5)."               | 4
+  disagrees  | "日本: five (6)."            | 5
+  ambiguous  | "😀 1.500."                  | 3
+  unreadable | "Pay five thousnad (5,000)." | 5
+}
+
+type Lines = List<Line> where it.size <= 8
+
+test "any documents get their positions, their summary and their exit code" (
+  first: Lines,
+  second: Lines,
+  lists_all: Bool,
+) with scenarios {
+  with_tool(() => {
+    var places = List<Text>(), problems = 0, agreements = 0
+    for (name, lines) in [("a", first), ("b", second)] {
+      write_file(name, lines.map(line => "{line.text}\r\n").join(""))
+      for at, line in lines {
+        if line.column == 0 { continue }
+        if line is :agrees { agreements += 1 } else { problems += 1 }
+        if lists_all or line is not :agrees { places.push("{name}:{at + 1}:{line.column}:") }
+      }
+    }
+
+    result = run_command(if lists_all { "--all a b" } else { "a b" })
+    headings = result.stdout.lines().filter(line => not line.starts_with(" "))
+    expect headings.map(heading => copy heading.cut(' ').0) == places
+    expect result.exit_code == if problems > 0 { 1 } else { 0 }
+    expect result.stderr.words().filter_map(word => word.to_int()) == [problems, agreements]
+  })
 }
 
 test "an ampersand continues an amount, and doesn't join two pairs" with scenarios {
