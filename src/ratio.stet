@@ -28,6 +28,7 @@ fn reduced(top: Integer, bottom: Integer) -> Ratio? {
   claim if result is some(number) { number.equals(top.value(), bottom.value()) }
 
   if bottom.is_zero() { return none }
+  if bottom.to_int() == some(1) { return from_integer(top) }
   common = Integer.from_sign_and_magnitude(bottom.negative, top.magnitude.gcd(bottom.magnitude))
   Ratio { top: quotient(top, common), bottom: quotient(bottom, common) }
 }
