@@ -1,4 +1,5 @@
 // Decides what the commas, points and spaces in a run of digits mean.
+import big
 import ./ratio { Ratio }
 
 const separators = ascii_set(",.' ")
@@ -133,13 +134,36 @@ fn guesses(key: Str) -> List<Ratio> {
   found
 }
 
+fn digits_in(text: Str) -> Text {
+  claim result.bytes == text.bytes.filter(is_digit)
+
+  var digits = ""
+  for byte in text.bytes {
+    if byte is '0'..='9' { digits.push(byte) }
+  }
+
+  digits
+}
+
 // `key` is that of a token of digits.
 pub fn read(key: Str) -> Reading {
   claim (result is :clear(_)) == is_english(key)
 
+  // Clear digits are worth what they spell without their separators, with the point in its place.
+  claim if result is :clear(number) {
+    places = if key.bytes.find('.') is some(point) { key.size - point - 1 } else { 0 }
+    number.equals(value_of_digits(key.bytes.filter(is_digit), 10), big.power(10, places))
+  }
+
   if not is_clear(key) { return :ambiguous(guesses(key)) }
   (whole, decimals) = key.cut('.')
-  :clear(ratio.from_digits(whole.split_in(separators).join(""), decimals else ""))
+  prove if decimals is some(after) {
+    key.bytes == whole.bytes + ['.'] + after.bytes
+      and after.bytes.filter(is_digit) == after.bytes
+      and key.bytes.filter(is_digit) == whole.bytes.filter(is_digit) + after.bytes
+  }
+
+  :clear(ratio.from_digits(digits_in(whole), decimals else ""))
 }
 
 // Says whether the digits look like a clause, a date or a list, as 4.2.1 and 1,2,3 do.
