@@ -18,7 +18,7 @@ Build it with `stet release -o out/figures`, and then:
 | | For example |
 |-|-|
 | Either order | thirty (30) days; $500 (five hundred dollars); 2,950,000, or nearly three million |
-| Cents | ten dollars and five cents ($10.05); Ten and 05/100 Dollars ($10.05) |
+| Cents | ten dollars and five cents ($10.05); Ten and 05/100 Dollars ($10.05); Ten Dollars and 05/100 Cents ($10.05) |
 | An ampersand | One Hundred & Fifty Pounds (£150); Five Thousand & 50/100 Dollars ($5,000.50) |
 | Spoken decimals | two point nine five million ($2.95m) |
 | Fractions | two-thirds (66 2/3%); half a million (500,000); one-half of one percent (0.5%) |
@@ -61,13 +61,26 @@ What a sheet leaves out keeps its default:
 
 ## How sure it is
 
-**Proved,** of the two values of a pair once they've been read and put in the same unit:
-- With no qualifier, they pass if they're exactly equal, and only then.
-- With one, they pass just when the other value is on the qualifier's side and within its margin.
-- "Over" never passes for a smaller value, whatever its margin.
-- A pair whose digits were classed as ambiguous is reported as ambiguous, whatever its words say.
-- A pair whose words were found to have a misspelt scale never passes. Finding the slip is only tested.
+The proofs start from a paragraph that has been split into words and digits. They're about runs that finish, and don't rule out a crash.
 
-**Checked on every call:** each amount that's written out, in words or in digits, is first read back, and has to be exactly the same number. If the document's style can't carry it, a plain style is tried, and if that failed too the command would stop, and not print it. Generated tests have found no amount for which it does.
+**Proved,** of a pair, from the number and the unit that were read for each half:
+- With no qualifier, it passes if the halves are worth exactly the same, and only then. That includes giving a bare number its unit, and converting cents and percentages. Two currencies never pass.
+- With a qualifier, it passes just when the other half is on the qualifier's side and within its margin.
+- If the qualifier has the word "over" in it, the pair never passes for a smaller value, whatever the style sheet says. That "more than" and the other built-in phrases keep their directions is only tested.
+- A pair whose words were found to have a misspelt scale never passes.
 
-**Only tested:** finding the pairs and their qualifiers, reading words, digits and the style sheet, converting cents and percentages, classing separators as ambiguous, flagging digits that stand alone, positions, keeping the backslash of `\$`, that all of an amount is judged, and that a correction replaces all of it and settles its pair. A pair that's phrased in a way that the command doesn't know isn't checked.
+**Proved,** of digits:
+- They're clear just when they follow the usage in NOTES.md, and are then read as the number that they spell. A last comma that could be a decimal one, as in 12,5 or 0,125, is never clear, and nor are 1.500 and 1.234,56.
+- Every ambiguous run of digits is flagged, whatever any words say. The exception is one that looks like a clause, a date or a list and isn't in a pair. That it's flagged if it has a unit is only tested.
+
+**Proved,** of the report:
+- Every pair that's found gets a finding. A disagreement has a wording for the words being right, and one for the figures. What those say isn't proved.
+- Unless the command exits with 2, each file is checked, and each problem is printed with its wordings and with the line and column at which it was found.
+- Once the options and the style sheet are accepted, it exits with 2 just if a file can't be read or the report can't be written. Otherwise it exits with 1 if it found a problem, and 0 if it didn't.
+
+**Checked on every call:**
+- Each amount that's written out, in words or in digits, is first read back by the command's own reader, and has to be exactly the same number. If the document's style can't carry it, a plain style is tried, and if that failed too the command would stop, and not print it. Tests have found no amount for which it does. They also read what's written with a second reader, which shares no words or code with the command.
+- Each correction of a pair is tried between the eight words or signs on either side of it. If it would be flagged there, a wording that passes is looked for, and if there were none the first would be offered. Tests have found no pair that's flagged again.
+- Adding, multiplying and dividing fractions are proved exact, given a check that each common factor really divides.
+
+**Only tested:** splitting the text into paragraphs, words and digits; finding the pairs, their qualifiers and where they start; reading words, units, signs, scales and fractions; finding a misspelt scale or an unreadable half; taking each margin from the style sheet; the messages and the summary; keeping the backslash of `\$`; that all of an amount is judged; and that a correction leaves none of the old words over. A pair that's phrased in a way that the command doesn't know isn't checked.
