@@ -51,8 +51,6 @@ proof fn fits_at_any_scale(actual: Int, stated: Int, rounding: Rounding?, factor
   require factor > 0
   claim fits(actual * factor, stated * factor, rounding) == fits(actual, stated, rounding)
 
-  prove size_of(stated * factor) == size_of(stated) * factor
-  prove size_of(actual * factor) == size_of(actual) * factor
   prove size_of(actual * factor - stated * factor) == size_of(actual - stated) * factor
 }
 
@@ -68,6 +66,7 @@ pub proof fn agree_at_any_scale(
   claim agree(words * factor, words_rounding, figures * factor, figures_rounding)
     == agree(words, words_rounding, figures, figures_rounding)
 
+  // Once for each half's qualifier.
   fits_at_any_scale(figures, words, words_rounding, factor)
   fits_at_any_scale(words, figures, figures_rounding, factor)
 }

@@ -174,8 +174,6 @@ pub proof fn wrong_pairs_never_pass(pair: Pair, number: Ratio) {
   }
 
   spec found = worths(pair, number)
-  prove found.words == words or found.words == 100 * words
-  prove found.figures == figures or found.figures == 100 * figures
   prove if said.unit == pair.figure.unit {
     (found.words == words and found.figures == figures)
       or (found.words == 100 * words and found.figures == 100 * figures)

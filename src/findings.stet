@@ -152,12 +152,6 @@ fn check_lone_digits(source: Source, found: [Mention], paired: [Pair]) -> List<F
 
   var done = Set.of(paired.map(pair => pair.figure.digits_at)), findings = List<Finding>()
   for mention in found {
-    invariant every at, token in source.tokens {
-      if needs_flag(token) and done.has(at) {
-        is_flagged(token, findings) or any pair in paired { pair.figure.digits_at == at }
-      }
-    }
-
     :figures(figure) = mention.form else continue
     if not done.add(figure.digits_at) { continue }
     if check_lone_figure(source, mention.place.amount_at, figure) is some(finding) {
@@ -287,7 +281,6 @@ pub fn check(text: Str, sheet: StyleSheet) -> List<Finding> {
 
   var findings = List<Finding>(), rest = paragraphs(text)
   while next_paragraph(edit rest) is some(tokens) {
-    invariant flags_all_read(findings)
     invariant reports_all_pairs(findings)
 
     if tokens.all(token => token.kind is not :digits) { continue }

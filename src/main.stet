@@ -111,7 +111,6 @@ fn check_files(files: [cli.File?], sheet: StyleSheet, lists_all: Bool) -> u8 {
   var tally = Tally {}
   for file in files {
     invariant tally.problems >= 0 and (tally.problems > 0) == found_problem()
-    invariant tally.unread_files >= 0 and (tally.unread_files > 0) == (read_text failed _)
 
     text = read_text(file) catch e {
       _ = say(2, e.message)

@@ -24,8 +24,6 @@ fn Position.advance(edit self, text: Str, from: Size, to: Size) {
   claim if (old self).is_at(text, from) { @is_at(text, to) }
 
   for at in from..to {
-    invariant if (old self).is_at(text, from) { @is_at(text, at) }
-
     match text[at] {
       '\n' => self = Position { line: @line + 1 }
       0x80..=0xbf => {}
@@ -62,9 +60,7 @@ fn render_entry(name: Str, position: Position, finding: Finding) -> Text {
   var entry = printf.replace_control_chars(name)
   entry.add(":{position.line}:{position.column}: ")
   entry.add("{one_line(finding.message)}\n")
-  for at, (label, text) in rows {
-    invariant every row in rows[..at] { entry.contains(row.1) }
-
+  for (label, text) in rows {
     lead = "  {unicode.pad_end(label, width)} "
     prove appears_at(entry.bytes + lead.bytes + text.bytes + ['\n'], text, entry.size + lead.size)
     entry.add("{lead}{text}\n")

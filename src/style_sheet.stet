@@ -86,8 +86,6 @@ fn read_rule(line: Str) -> (Text, Rule) {
 pub fn parse(text: Str) -> StyleSheet {
   var rules = Map<Text, Rule>()
   for index, line in text.lines() {
-    invariant every phrase, rule in rules { keeps_over(phrase, rule.direction) }
-
     content = line.cut('#').0
     if tokenize(content).is_empty() { continue }
     (phrase, rule) = read_rule(content) catch mistake {
@@ -105,8 +103,6 @@ pub fn parse(text: Str) -> StyleSheet {
     invariant every phrase, rule in rules { keeps_over(phrase, rule.direction) }
 
     for phrase in built_in_phrases(direction).split('|') {
-      invariant every known, rule in rules { keeps_over(known, rule.direction) }
-
       fixed = fixed_direction(phrase) else panic("a built-in phrase has a direction")
       _ = rules.get_or_insert(phrase, Rule { direction: fixed, margin: none })
     }

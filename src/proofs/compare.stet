@@ -30,6 +30,8 @@ proof fn same_verdict(pair: Pair, said: Fraction, shown: Fraction, words: Ratio,
   (a, b) = (words.top.value() * figures.bottom.value(), figures.top.value() * words.bottom.value())
   (c, d) = (said.top * shown.bottom, shown.top * said.bottom)
   (left, right) = (said.bottom * shown.bottom, words.bottom.value() * figures.bottom.value())
+
+  // Scaled up, the two pairs of numerators are the same.
   prove a * left == c * right and b * left == d * right
   agree_at_any_scale(a, pair.words_place.rounding, b, pair.figure_place.rounding, left)
   agree_at_any_scale(c, pair.words_place.rounding, d, pair.figure_place.rounding, right)
