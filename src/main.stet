@@ -104,7 +104,10 @@ fn check_files(files: [cli.File?], sheet: StyleSheet, lists_all: Bool) -> u8 {
     == if read_text failed _ or print_report failed _ { 2 } else if found_problem() { 1 } else { 0 }
 
   // Each file is read and checked, and what's found in it is printed.
-  claim if result != 2 { read_text.calls.size == files.size }
+  claim if result != 2 {
+    every file in files { read_text(file) returned _ }
+  }
+
   claim after read_text(_) returned text { findings.check(text, _) called }
   claim after findings.check(text, _) returned found { print_report(_, text, found, _) called }
 
