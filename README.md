@@ -79,7 +79,7 @@ The proofs start from a paragraph that has been split into words and digits. The
 - Once the options and the style sheet are accepted, it exits with 2 just if a file can't be read or the report can't be written. Otherwise it exits with 1 if it found a problem, and 0 if it didn't.
 
 **Checked on every call:**
-- Each amount that's written out, in words or in digits, is first read back by the command's own reader, and has to be exactly the same number. If the document's style can't carry it, a plain style is tried, and if that failed too the command would stop, and not print it. Tests have found no amount for which it does. They also read what's written with a second reader, which shares no words or code with the command.
+- Each amount that's written out, in words or in digits, is first read back by the command's own reader, and has to be exactly the same number. If the document's style can't carry it, a plain style is tried, and if that failed too the command would stop, and not print it. Tests have found no amount for which it does. They also read what's written with a second reader, which shares only the library of big integers with the command.
 - Each correction of a pair is tried between the eight words or signs on either side of it. If it would be flagged there, a wording that passes is looked for, and if there were none the first would be offered. Tests have found no pair that's flagged again.
 - Adding, multiplying and dividing fractions are proved exact, given a check that each common factor really divides.
 

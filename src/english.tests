@@ -1,6 +1,7 @@
 // A strict second reader of amounts, for tests. It imports nothing from the program, and has its
 // own words and arithmetic, so it sees a slip that the program's reader and writer share.
 import big { Integer }
+import system
 
 // Not in its lowest terms.
 pub data Fraction { top: Integer, bottom: Integer }
@@ -24,7 +25,7 @@ fn over(a: Fraction, b: Fraction) -> Fraction {
 pub fn compare(a: Fraction, b: Fraction) -> Int { a.top.mul(b.bottom).compare(b.top.mul(a.bottom)) }
 
 fn of_digits(digits: Str) -> Fraction? {
-  top = try big.Nat.parse_decimal(digits)
+  top = try big.Nat.parse_decimal(digits, system.no_limit)
   Fraction { top: top.to_integer(), bottom: Integer.from_int(1) }
 }
 

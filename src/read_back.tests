@@ -123,3 +123,7 @@ test "any amount means the same in any style of figures" (
     }
   }
 }
+
+test "a number may be longer than the 5,000 digits that the library reads by default" {
+  expect_number(ratio.from_digits("7" + "0".repeat(5000) + "21"), Manner {})
+}
