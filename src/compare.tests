@@ -58,3 +58,7 @@ test "ambiguous digits are flagged even if the words fit them" {
     each("fifteen hundred (1.500)", "about one point five (1.500)", "1,5 (one and a half)")
   ) is :ambiguous
 }
+
+test "a fraction isn't a hundredth of itself" {
+  expect verdict(each("one fifth (0.2%)", "over half (0.5%)", "0.33% (about a third)")) is :disagree
+}
