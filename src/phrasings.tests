@@ -184,3 +184,21 @@ test "a slip in any scale before the last word makes all of the words unreadable
     expect_whole("{words} rupees (₹1.500)", :ambiguity)
   }
 }
+
+test "a fraction in words is one percentage, unless percent follows the pair" (
+  top: Small,
+  bottom: Bottom,
+) {
+  part = top % (bottom - 1) + 1
+  words =
+    spell.spell(try ratio.of(part).divided_by(ratio.of(bottom)), Manner { prefers_fractions: true })
+  (share, hundredth) = (in_digits(part * 100, bottom, :percent), in_digits(part, bottom, :percent))
+  for qualifier in ["", "about ", "nearly ", "over "] {
+    expect_either_order(qualifier + words, share, :agreement)
+    expect_either_order(qualifier + words, hundredth, :disagreement)
+  }
+
+  for unit in ["percent", "of one percent", "of a percent", "of 1%"] {
+    expect outline("{words} ({hundredth}) {unit}").map(found => found.0) == [:agreement]
+  }
+}
