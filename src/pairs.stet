@@ -4,6 +4,7 @@ import ./figures { Figure }
 import ./mentions { Mention, Place }
 import ./nouns { has_stray_number, is_function_word, is_noun_phrase, is_same_noun, is_time }
 import ./ratio
+import ./read_words { is_denominator }
 import ./tokens { Token, is_kind, key_at, longest_end, skip }
 import ./words { Words }
 
@@ -201,12 +202,43 @@ fn find_link(tokens: [Token], first: Mention, second: Mention) -> (Unit?, Size)?
   none
 }
 
+const of_one_percent: List<Text> = ["of one", "of a", "of 1"]
+
+// Says whether the words are a fraction that's a share of the whole, as in "one fifth (20%)". They
+// aren't in "point two (0.2%)" or "one fifth (0.2%) of one percent".
+fn Pair.is_fraction_of_whole(self, tokens: [Token]) -> Bool {
+  if @figure.unit is not :percent or @words.amount.unit is not :plain { return false }
+  name_at = longest_end(tokens, @end, of_one_percent) else @end
+  if @shared_unit is not none or read_unit(tokens, name_at) is some((:percent, _)) { return false }
+  for at in @words_place.amount_at..@words.end {
+    if is_denominator(tokens, at) { return @words.amount.number.abs().is_below(ratio.of(1)) }
+  }
+
+  false
+}
+
+// Left as a bare number, a share could take the figure's unit, and a fifth would pass for 0.2%.
+fn Pair.put_words_in_percent(edit self) {
+  unit: Unit = if @shared_unit is none { :percent } else { :plain }
+  @words.amount = Amount { number: @words.amount.number.shifted_up(2), unit }
+}
+
 fn pair_of(tokens: [Token], first: Mention, second: Mention) -> Pair? {
   (said, shown) = if first.form is :words(_) { (first, second) } else { (second, first) }
   (:words(words), :figures(figure)) = (said.form, shown.form) else return none
   (shared_unit, end) = try find_link(tokens, first, second)
   if shared_unit is none and not are_comparable(said, shown) { return none }
-  Pair { words, words_place: said.place, figure, figure_place: shown.place, shared_unit, end }
+  var pair = Pair {
+    words,
+    words_place: said.place,
+    figure,
+    figure_place: shown.place,
+    shared_unit,
+    end,
+  }
+
+  if pair.is_fraction_of_whole(tokens) { pair.put_words_in_percent() }
+  pair
 }
 
 const share_links: List<Text> = ["in", "out of"]
@@ -237,10 +269,7 @@ fn pair_of_share(tokens: [Token], found: [Mention]) -> Pair? {
   }
 
   if (pair.shared_unit else pair.figure.unit) is not :percent { return none }
-
-  // Left as a bare number, "ten out of ten" would be taken for 1%.
-  unit: Unit = if pair.shared_unit is none { :percent } else { :plain }
-  pair.words.amount = Amount { number: pair.words.amount.number.shifted_up(2), unit }
+  pair.put_words_in_percent()
   pair
 }
 
