@@ -62,3 +62,8 @@ test "ambiguous digits are flagged even if the words fit them" {
 test "a fraction isn't a hundredth of itself" {
   expect verdict(each("one fifth (0.2%)", "over half (0.5%)", "0.33% (about a third)")) is :disagree
 }
+
+test "over isn't lost before another qualifier" {
+  expect verdict("over about five million (4,900,000)") is :disagree
+  expect verdict("more than approximately five million (4,900,000)") is :disagree
+}
