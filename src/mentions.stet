@@ -86,10 +86,31 @@ fn read_amount(tokens: [Token], start: Size, amount_at: Size, rounding: Rounding
   Mention { place: Place { start, amount_at, end, rounding }, form }
 }
 
+const max_inner_qualifiers = 2
+
+// Reads a qualifier, with any others that follow an "over". In "over about five", the "about" gives
+// the margin, but it can't turn "over" around.
+fn read_qualifiers(tokens: [Token], at: Size, sheet: StyleSheet) -> (Rounding, Size)? {
+  claim if result is some((rounding, end)) {
+    end > at and (rounding.direction is :over or not has_over(tokens, at, end))
+  }
+
+  (outer, outer_end) = try sheet.read_qualifier(tokens, at)
+  if outer.direction is not :over { return (outer, outer_end) }
+  var margin = outer.margin, end = outer_end
+  for _ in 0..max_inner_qualifiers {
+    (inner, inner_end) = sheet.read_qualifier(tokens, end) else break
+    margin = if inner.direction is :nearly { :share(ratio.of(0)) } else { inner.margin }
+    end = inner_end
+  }
+
+  (Rounding { direction: :over, margin }, end)
+}
+
 fn read_mention(tokens: [Token], at: Size, sheet: StyleSheet) -> Mention? {
   claim if result is some(mention) { mention.is_true_to(tokens) }
 
-  if sheet.read_qualifier(tokens, at) is some((rounding, amount_at))
+  if read_qualifiers(tokens, at, sheet) is some((rounding, amount_at))
       and not is_denied(tokens, at)
       and read_amount(tokens, at, amount_at, rounding) is some(mention) {
     return mention
