@@ -33,3 +33,7 @@ test "minus is a sign unless it subtracts" {
   expect found_in("it hit minus five (-5)") == ["minus five", "-5"]
   expect found_in(each("the price minus five (5)", "plus or minus five (5)")) == ["five", "5"]
 }
+
+test "the tildes that strike out text don't mean about" {
+  expect found_in("Pay ~~$400~~ five hundred") == ["$400", "five hundred"]
+}
