@@ -219,3 +219,17 @@ test "no qualifier after over lets a smaller value pass" (thousands: u16) {
     }
   }
 }
+
+test "no markup makes an exact amount a rounded one" (hundreds: u16) {
+  n = (Int(hundreds) + 1) * 100
+  for mark in ["*", "**", "_", "__", "`", "\"", "~~", "~~~"] {
+    for pair in ["{spelt(n)} ({n + 1})", "{n + 1} ({spelt(n)})"] {
+      for text in ["{mark}{pair}{mark}", "{mark}old{mark} {pair}", "{mark}old{mark}{pair}"] {
+        expect outline(text) == [(:disagreement, copy pair)]
+      }
+
+      expect outline("~old~ {pair}") == [(:disagreement, copy pair)]
+      expect outline("{mark}old{mark} ~{pair}") == [(:agreement, "~{pair}")]
+    }
+  }
+}
