@@ -42,6 +42,7 @@
 - A margin is a share of the amount that has the qualifier, and includes its ends. If both halves have one, both have to hold.
 - The style sheet alone decides "over", whether it rounds the amount or belongs to the sentence. So "over three million (3,100,000)" and "payable over thirty (31) days" both pass by default. An equal amount always passes, as in "over eighteen (18) years".
 - A qualifier after "over" gives the margin, and "over" keeps its side. So "over about five hundred" allows 500 to 525, and "over nearly five hundred" only 500.
+- The tildes of Markdown's strikethrough don't mean "about". What they strike out is checked like any other text.
 - With no style sheet, README.md's default margins apply.
 - A qualifier after "not", "no" or "never" makes a limit, as in "not more than", and has to match exactly. So does a phrase that the style sheet doesn't know.
 - For a negative amount, "nearly" means nearer to zero, and "over" means greater.

@@ -5,7 +5,7 @@ import ./figures { Figure }
 import ./misspelt
 import ./ratio { Ratio }
 import ./style_sheet { StyleSheet, has_over }
-import ./tokens { Token, is_kind, key_at, phrase_end }
+import ./tokens { Token, has_gap, is_kind, key_at, phrase_end }
 import ./words { Words }
 
 // A range of tokens. The qualifier runs from `start` to `amount_at`, and may be empty.
@@ -51,6 +51,13 @@ fn is_denied(tokens: [Token], at: Size) -> Bool {
   }
 
   false
+}
+
+// Says whether a tilde at `at` is Markdown's strikethrough, as in "~~five" and "~old~ five".
+fn is_strikethrough(tokens: [Token], at: Size) -> Bool {
+  if key_at(tokens, at) != "~" or not has_gap(tokens, at, :touching) { return false }
+  key_at(tokens, at - 1) == "~"
+    or (has_gap(tokens, at + 1, :space) and not is_kind(tokens, at - 1, :mark))
 }
 
 // Says whether the next figure has a minus sign, even after some words, as in "(not more
@@ -112,6 +119,7 @@ fn read_mention(tokens: [Token], at: Size, sheet: StyleSheet) -> Mention? {
 
   if read_qualifiers(tokens, at, sheet) is some((rounding, amount_at))
       and not is_denied(tokens, at)
+      and not is_strikethrough(tokens, at)
       and read_amount(tokens, at, amount_at, rounding) is some(mention) {
     return mention
   }
