@@ -67,3 +67,7 @@ test "over isn't lost before another qualifier" {
   expect verdict("over about five million (4,900,000)") is :disagree
   expect verdict("more than approximately five million (4,900,000)") is :disagree
 }
+
+test "a currency after the bracket has to be the figure's" {
+  expect verdict("Five Thousand (€5,000) Dollars") is :disagree
+}
