@@ -233,3 +233,20 @@ test "no markup makes an exact amount a rounded one" (hundreds: u16) {
     }
   }
 }
+
+test "two currencies disagree, wherever the words have theirs" (
+  n: Small,
+  said: amount.Currency,
+  shown: amount.Currency,
+) {
+  (words, figure) = (spelt(n), in_digits(n, 1, :money(shown)))
+  for pair in [
+    "{words} {said.many} ({figure})",
+    "{said.many} {words} ({figure})",
+    "{words} ({figure}) {said.many}",
+    "{figure} ({words}) {said.many}",
+    "{figure} ({words} {said.many})",
+  ] {
+    expect_whole(pair, if said == shown { :agreement } else { :disagreement })
+  }
+}
