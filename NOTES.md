@@ -29,7 +29,7 @@
 - A range such as "one milion and two million" stays two amounts. An everyday word such as "core", "lakes" or "lack" is a slip only in rupees or taka, before lakh or crore, or directly before a number that has a scale. So "four cores and eight (8) threads" passes.
 
 ### Units
-- A half with no unit takes the one after the bracket, or else the other half's. A bare number below one is a share, so "one half (50%)" and "fifty cents (0.50)" agree.
+- A half with no unit takes the one after the bracket, or else the other half's. So "five (€5) dollars" disagrees. A currency that a number follows belongs to that number. A bare number below one is a share, so "one half (50%)" and "fifty cents (0.50)" agree.
 - Beside a percentage, a fraction below one in words is always a share, so "one fifth (0.2%)" is flagged. It isn't if "percent" or "of one percent" follows the pair. A spoken decimal may be either, so "point two (0.2%)" passes.
 - After a fraction, "of one" reads as "of a" if a coin or a currency comes directly next. So "one-tenth of one cent" is $0.001, but in "one half of five thousand dollars ($5,000)" the pair is "five thousand dollars ($5,000)".
 - "Five Dollars and 50/100 Cents" is $5.50, as it is on a check. Any other fraction of a cent is just that, so "five dollars and 1/2 cent" is $5.005.

@@ -6,6 +6,7 @@ import ./nouns { has_stray_number, is_function_word, is_noun_phrase, is_same_nou
 import ./ratio
 import ./read_words { is_denominator }
 import ./tokens { Token, is_kind, key_at, longest_end, skip }
+import ./vocabulary { is_number_word }
 import ./words { Words }
 
 // `shared_unit` is one that follows both halves, as in "five (5) percent".
@@ -183,6 +184,14 @@ fn are_comparable(words: Mention, figure: Mention) -> Bool {
   }
 }
 
+// Says whether a unit after the bracket belongs to the pair. In "five (€5) dollars", it's the one
+// that the words lack, although it isn't the figure's.
+fn is_shared(unit: Unit, first: Mention, second: Mention) -> Bool {
+  units = [first.unit(), second.unit()]
+  units.all(own => own is :plain or own.is_like(unit))
+    or (units.has(:plain) and not units.has(:percent) and unit is not :percent)
+}
+
 // Returns the unit that the two share, if any, and where the pair ends.
 fn find_link(tokens: [Token], first: Mention, second: Mention) -> (Unit?, Size)? {
   noun_at = skip_closers(tokens[..second.place.start], first.place.end)
@@ -191,8 +200,10 @@ fn find_link(tokens: [Token], first: Mention, second: Mention) -> (Unit?, Size)?
     candidate = Candidate { tokens, first, second, noun: tokens[noun_at..at] }
     if candidate.bracket_end(at) is some(end) {
       (unit, unit_end) = read_unit_after(tokens, end) else return (none, end)
-      fits = [first.unit(), second.unit()].all(own => own is :plain or own.is_like(unit))
-      return if fits { (unit, unit_end) } else { (none, end) }
+      starts_next = unit is :money(_)
+        and (is_kind(tokens, unit_end, :digits) or is_number_word(key_at(tokens, unit_end)))
+      if starts_next or not is_shared(unit, first, second) { return (none, end) }
+      return (unit, unit_end)
     }
 
     if candidate.is_labeled(at) or candidate.is_restated(at) { return (none, second.place.end) }

@@ -102,3 +102,8 @@ test "neighbors that aren't a restatement" {
 
   expect pairs_in(text) == []
 }
+
+test "a currency that starts the next amount isn't the pair's" {
+  next = each("EUR 600", "Euros Six Hundred", "$ 600")
+  expect pairs_in("$500 (five hundred)\n{next}") == ["$500 (five hundred)"]
+}
