@@ -240,3 +240,9 @@ test "a correction settles its pair" (
     }
   }
 }
+
+test "digits aren't split at a separator that English doesn't use" {
+  expect messages("It is 1 234,567.") == ["ambiguous digit separators in 1 234,567"]
+  expect messages("1·500 (five hundred)") == ["ambiguous digit separators in 1·500"]
+  expect messages("1·5 (one point five)") == ["the words and the figures agree"]
+}
