@@ -250,3 +250,30 @@ test "two currencies disagree, wherever the words have theirs" (
     expect_whole(pair, if said == shown { :agreement } else { :disagreement })
   }
 }
+
+type Group = Int where 100 <= it <= 999
+
+test "whatever separates a figure's groups, its end is never judged alone" (
+  first: Small,
+  middle: Group,
+  last: Group,
+) {
+  commas: List<Text> = [",", "，", "٬", "\u{200b},", ",\u{2060}"]
+  marks: List<Text> = commas + [".", "'", "·", "．", "٫"]
+  spaces: List<Text> = [" ", "\u{a0}", "\u{202f}", "_"]
+  for left in marks + spaces {
+    // In "1,500 250", the space is between two numbers.
+    for right in if spaces.has(left) { marks + spaces } else { marks } {
+      figure = "{first}{left}{middle}{right}{last}"
+      for end in [last, middle * 1000 + last] {
+        pair = "{figure} ({spelt(end)})"
+        expect outline(pair).map(((kind, quote)) => (kind is :agreement, copy quote))
+          == [(false, copy pair)]
+      }
+    }
+
+    // A last comma may be a decimal one, unless the other groups have commas too.
+    lone = "{first}{left}{middle},{last}"
+    expect outline(lone) == if commas.has(left) { [] } else { [(:ambiguity, copy lone)] }
+  }
+}
