@@ -22,7 +22,19 @@ fn is_invisible(c: Char) -> Bool { Int(c) > 127 and unicode.is_default_ignorable
 
 fn is_hyphen(c: Char) -> Bool { c is '-' | '\u{2010}'..='\u{2013}' | '−' }
 
-fn is_group_space(c: Char) -> Bool { c is ' ' | '\u{a0}' | '\u{2007}' | '\u{2009}' | '\u{202f}' }
+fn is_group_space(c: Char) -> Bool {
+  c is ' ' | '_' | '\u{a0}' | '\u{2007}' | '\u{2009}' | '\u{202f}'
+}
+
+// Returns what stands in a key for a character between two digits, if it always joins them.
+fn plain_separator(c: Char) -> u8? {
+  match c {
+    ',' | '，' | '\u{66c}' => ','
+    '.' | '．' | '\u{66b}' | '·' => '.'
+    '\'' | '’' => '\''
+    else => none
+  }
+}
 
 fn is_vulgar_fraction(c: Char) -> Bool { c is '¼'..='¾' | '⅐'..='⅞' }
 
@@ -35,6 +47,12 @@ fn char_at(text: Str, at: Int) -> Char {
 fn digits_end(text: Str, at: Size) -> Size {
   var end = at
   while char_at(text, end).is_digit() { end += 1 }
+  end
+}
+
+fn invisible_end(text: Str, at: Size) -> Size {
+  var end = at
+  while is_invisible(char_at(text, end)) { end += char_at(text, end).utf8_size() }
   end
 }
 
@@ -59,13 +77,23 @@ fn read_word(text: Str, start: Size, gap: Gap) -> Token {
   Token { kind: :word, key: plain, gap, start, end }
 }
 
+// The words that a day or a serial number follows.
+const labels: Set<Text> = Set.of([
+  "january", "february", "march", "april", "may", "june", "july", "august", "september", "october",
+  "november", "december", "jan", "feb", "mar", "apr", "jun", "jul", "aug", "sep", "sept", "oct",
+  "nov", "dec", "year", "quarter", "month", "week", "day", "section", "clause", "item", "phase",
+])
+
 // Says whether the digits from `at` are a group that a space joins to `key`, as in "12 500".
-fn continues_after_space(key: Str, text: Str, at: Size) -> Bool {
+fn continues_after_space(key: Str, text: Str, at: Size, is_labeled: Bool) -> Bool {
   end = digits_end(text, at)
   first_group = key.cut(' ').0
 
-  // In "May 5 100,000" and "1 100/300", the space separates two numbers.
-  has_own_groups = char_at(text, end) == ',' and digits_end(text, end + 1) == end + 4
+  // In "May 5 100,000", "5 100,000.00" and "1 100/300", the space separates two numbers. But the
+  // comma in "5 100,000" may be a decimal one.
+  has_own_groups = char_at(text, end) == ','
+    and digits_end(text, end + 1) == end + 4
+    and (is_labeled or (char_at(text, end + 4) is ',' | '.' and char_at(text, end + 5).is_digit()))
   end == at + 3
     and not has_own_groups
     and char_at(text, end) != '/'
@@ -75,20 +103,19 @@ fn continues_after_space(key: Str, text: Str, at: Size) -> Bool {
     and key.last_bytes(3).bytes.all(b => b.is_digit())
 }
 
-fn read_digits(text: Str, start: Size, gap: Gap) -> Token {
+fn read_digits(text: Str, start: Size, gap: Gap, is_labeled: Bool) -> Token {
   var end = digits_end(text, start)
   var key = copy text[start..end]
   loop {
-    c = char_at(text, end)
-    next = end + c.utf8_size()
+    at = invisible_end(text, end)
+    c = char_at(text, at)
+    next = if c.is_digit() { at } else { invisible_end(text, at + c.utf8_size()) }
     if not char_at(text, next).is_digit() { break }
-    if c is ',' | '.' {
-      key.push_char(c)
-    } else if c is '\'' | '’' {
-      key.push('\'')
-    } else if is_group_space(c) and continues_after_space(key, text, next) {
+    if plain_separator(c) is some(separator) {
+      key.push(separator)
+    } else if is_group_space(c) and continues_after_space(key, text, next, is_labeled) {
       key.push(' ')
-    } else {
+    } else if not c.is_digit() {
       break
     }
 
@@ -109,7 +136,7 @@ fn push_next(edit tokens: List<Token>, text: Str, start: Size, gap: Gap) {
     and tokens.last() is some(last)
     and (last.kind is not :mark or last.key is "." | ")")
   if c.is_digit() or (c == '.' and char_at(text, end).is_digit() and not follows_text) {
-    tokens.push(read_digits(text, start, gap))
+    tokens.push(read_digits(text, start, gap, labels.has(key_at(tokens, tokens.size - 1))))
   } else if unicode.is_letter(c) {
     tokens.push(read_word(text, start, gap))
   } else if is_vulgar_fraction(c) {
