@@ -246,3 +246,8 @@ test "digits aren't split at a separator that English doesn't use" {
   expect messages("1·500 (five hundred)") == ["ambiguous digit separators in 1·500"]
   expect messages("1·5 (one point five)") == ["the words and the figures agree"]
 }
+
+test "a sum that has lost a digit isn't taken for a list or a clause" {
+  expect messages("1,50,00 shares") == ["ambiguous digit separators in 1,50,00"]
+  expect messages("1,23,45 crore") == ["ambiguous digit separators in 1,23,45"]
+}
