@@ -277,3 +277,19 @@ test "whatever separates a figure's groups, its end is never judged alone" (
     expect outline(lone) == if commas.has(left) { [] } else { [(:ambiguity, copy lone)] }
   }
 }
+
+test "irregular groups are flagged, unless they could be a clause, a date or a list" (
+  thousands: Small,
+  lakhs: Small,
+) {
+  for typed in ["{lakhs},{thousands.zero_pad(2)},00", "{lakhs},00,{thousands}"] {
+    expect outline(typed) == [(:ambiguity, copy typed)]
+  }
+
+  // Nothing that has a scale or an apostrophe is a clause, a date or a list.
+  for mark in [",", ".", "'"] {
+    digits = "{lakhs}{mark}{thousands}{mark}{lakhs}"
+    expect outline("{digits} million") == [(:ambiguity, "{digits} million")]
+    expect outline(digits).is_empty() == (mark != "'")
+  }
+}

@@ -49,8 +49,9 @@ pub spec fn is_english(key: [u8]) -> Bool {
 pub spec fn looks_like_reference(key: [u8]) -> Bool {
   runs = key.split_where(byte => not is_digit(byte))
   runs.size >= 3
+    and not key.has('\'')
     and if key.has(',') {
-      not key.has('.') and every run in runs { run.size <= 2 }
+      not key.has('.') and every run in runs { run.size <= 1 or (run.size == 2 and run[0] != '0') }
     } else {
       not is_grouped(key, 3) and not is_grouped(key, 2) and runs[1].size != 3
     }
