@@ -53,7 +53,7 @@
 - 1.500 is ambiguous, and so is a decimal comma or an irregular group. A rate of 5.125% is flagged too, and the wording that's offered is 5.1250%.
 - A raised dot, as in 1·5, is a point. Wide and Arabic commas and points count as plain ones, and an underscore as a space.
 - 1 234,567 is ambiguous. It's two numbers only after a month or a word such as "year" or "section", as in "May 5 100,000".
-- A clause's number, a date or a list, such as 4.2.1 or 1,2,3, is flagged only if it has a unit or is in a pair.
+- A clause's number, a date or a list, such as 4.2.1 or 1,2,3, is flagged only if it has a unit or a scale, or is in a pair. No item of a list starts with a zero, so 1,50,00 is flagged.
 
 ### Reports
 - A position is where the pair starts, and its column counts characters. The summary goes to standard error.

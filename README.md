@@ -71,7 +71,7 @@ The proofs start from a paragraph that has been split into words and digits. The
 
 **Proved,** of digits:
 - They're clear just when they follow the usage in NOTES.md, and are then read as the number that they spell. A last comma that could be a decimal one, as in 12,5 or 0,125, is never clear, and nor are 1.500 and 1.234,56.
-- Every ambiguous run of digits is flagged, whatever any words say. The exception is one that looks like a clause, a date or a list and isn't in a pair. That it's flagged if it has a unit is only tested.
+- Every ambiguous run of digits is flagged, whatever any words say. The exception is one that looks like a clause, a date or a list and isn't in a pair. That it's flagged if it has a unit or a scale is only tested.
 
 **Proved,** of the report:
 - Every pair that's found gets a finding. A disagreement has a wording for the words being right, and one for the figures. What those say isn't proved.

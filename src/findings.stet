@@ -120,9 +120,8 @@ fn check_lone_figure(source: Source, start: Size, figure: Figure) -> Finding? {
   }
 
   :ambiguous(numbers) = figure.reading else return none
-  if figure.unit is :plain and separators.is_reference(source.tokens[figure.digits_at].key) {
-    return none
-  }
+  is_bare = figure.unit is :plain and figure.zeros == 0
+  if is_bare and separators.is_reference(source.tokens[figure.digits_at].key) { return none }
 
   style = write_figures.style_of(source.text, source.tokens, figure, :western)
   Finding {

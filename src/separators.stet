@@ -172,9 +172,10 @@ pub fn is_reference(key: Str) -> Bool {
   claim result == looks_like_reference(key)
 
   groups = key.bytes.split_where(b => not b.is_digit())
-  if groups.size < 3 { return false }
+  if groups.size < 3 or key.has('\'') { return false }
   if key.has(',') {
-    return not key.has('.') and groups.all(group => group.size <= 2)
+    return not key.has('.')
+      and groups.all(group => group.size <= 1 or (group.size == 2 and group[0] != '0'))
   }
 
   not are_groups(key, 3) and not are_groups(key, 2) and groups[1].size != 3
