@@ -71,3 +71,16 @@ test "over isn't lost before another qualifier" {
 test "a currency after the bracket has to be the figure's" {
   expect verdict("Five Thousand (€5,000) Dollars") is :disagree
 }
+
+test "the start of an amount in words isn't dropped" {
+  text = each(
+    "a dollar and fifty cents ($0.50)",
+    "the half million dollars ($1,000,000)",
+    "quarter of a million (1,000,000)",
+    "the hundred and fifty dollars ($50)",
+    "one in every five (5%)",
+    "one and one-half of one percent (1%)",
+  )
+
+  expect verdict(text) is :disagree
+}
