@@ -12,13 +12,13 @@ fn findings_in(pair: Str) -> List<Finding> {
   findings.check("It is {pair} in all.", style_sheet.parse(""))
 }
 
-fn outline(pair: Str) -> List<(findings.Kind, Text)> {
+pub fn outline(pair: Str) -> List<(findings.Kind, Text)> {
   findings_in(pair).map(finding => (finding.kind, copy finding.quote))
 }
 
 // Expects one finding that covers the pair, and that each of its corrections is one pair that
 // agrees, with nothing around it.
-fn expect_whole(pair: Str, kind: findings.Kind) {
+pub fn expect_whole(pair: Str, kind: findings.Kind) {
   expect outline(pair) == [(kind, copy pair)]
   corrections = findings_in(pair)[0].corrections
   expect corrections.is_empty() == (kind is :agreement)
@@ -27,19 +27,19 @@ fn expect_whole(pair: Str, kind: findings.Kind) {
   }
 }
 
-fn expect_either_order(words: Str, figure: Str, kind: findings.Kind) {
+pub fn expect_either_order(words: Str, figure: Str, kind: findings.Kind) {
   expect_whole("{words} ({figure})", kind)
   expect_whole("{figure} ({words})", kind)
 }
 
-fn spelt(n: Int, manner: Manner = Manner {}) -> Text { spell.spell(ratio.of(n), manner) }
+pub fn spelt(n: Int, manner: Manner = Manner {}) -> Text { spell.spell(ratio.of(n), manner) }
 
-fn in_digits(top: Int, bottom: Int, unit: Unit) -> Text {
+pub fn in_digits(top: Int, bottom: Int, unit: Unit) -> Text {
   number = ratio.of(top).divided_by(ratio.of(bottom)) else panic("the bottom is zero")
   write_figures.write(Amount { number, unit }, write_figures.plain_style())
 }
 
-type Small = Int where 1 <= it <= 99
+pub type Small = Int where 1 <= it <= 99
 
 test "and, however it's written, joins the end of an amount to its start" (
   hundreds: u16,
