@@ -22,7 +22,7 @@
 - The second half is in brackets, or follows a label such as "in words". After ", or", "i.e.", a dash or the like, it counts only if both halves have the same unit, or have none and are at least ten.
 - A noun may come between the halves, as in "thirty days (30)". A whole count below ten needs a noun of time, since "two options (1)" may start a list.
 - These aren't pairs: a range, an ordinal, "one week (7 days)", "twelve shares ($300)", "120 (two thirds)" and a citation such as "three million [12]".
-- Beside a percentage, two whole numbers in words that are joined by "in" or "out of" are one fraction, if the second is above zero and the first is no greater. A qualifier in front applies to all of it. "Ten out of ten" is 100%, and "one in five (20) percent" agrees. Beside any other figure they stay two amounts.
+- Beside a percentage, two whole numbers in words that are joined by "in" or "out of", with or without "every", are one fraction, if the second is above zero and the first is no greater. A qualifier in front applies to all of it. "Ten out of ten" is 100%, and "one in five (20) percent" agrees. Beside any other figure they stay two amounts.
 - "Twelve (40%)" is a pair, and is flagged, though it may be a count and its share.
 - A bracket that's one slip from an amount, as in "1,000 (one thousnad)" or "one thousand (1, 000)", is reported as unreadable, if the amount before it has a unit or is at least 100. So are words that run on into a stray piece of a number, as in "five thousnad (5,000)". Only the other half gives a wording.
 - Words with a misspelt scale in the middle, as in "one milion two hundred" or "five thousnad dollars and ten cents", pair as they would if spelt right, and are reported as unreadable from their first word. If the digits are ambiguous too, one report says both. If they can't be read either, there's no wording. A bracket after a figure goes by the line above, so in "1.200 (one thousnad two hundred)" the digits are flagged first, alone.
@@ -32,6 +32,7 @@
 - A half with no unit takes the one after the bracket, or else the other half's. So "five (€5) dollars" disagrees. A currency that a number follows belongs to that number. A bare number below one is a share, so "one half (50%)" and "fifty cents (0.50)" agree.
 - Beside a percentage, a fraction below one in words is always a share, so "one fifth (0.2%)" is flagged. It isn't if "percent" or "of one percent" follows the pair. A spoken decimal may be either, so "point two (0.2%)" passes.
 - After a fraction, "of one" reads as "of a" if a coin or a currency comes directly next. So "one-tenth of one cent" is $0.001, but in "one half of five thousand dollars ($5,000)" the pair is "five thousand dollars ($5,000)".
+- "A dollar" starts an amount only if cents follow it. After a word such as "the", a bare "hundred", "half" or "quarter" starts one only if more of the number follows, as in "the half million".
 - "Five Dollars and 50/100 Cents" is $5.50, as it is on a check. Any other fraction of a cent is just that, so "five dollars and 1/2 cent" is $5.005.
 - Pence need no name at the end of a bracket, or before one that holds a sum of money, as in "five pounds fifty (about £5.50)".
 - Different currencies disagree, unless a qualifier and a different number make the pair a conversion, which isn't checked. All dollars count as one currency, and so do all rupees.

@@ -23,7 +23,7 @@ Build it with `stet release -o out/figures`, and then:
 | Spoken decimals | two point nine five million ($2.95m) |
 | Fractions | two-thirds (66 2/3%); half a million (500,000); one-half of one percent (0.5%) |
 | A part of a coin | one-tenth of one cent ($0.001); half a cent ($0.005) |
-| One in five | nearly one in five (19%); 90% (nine out of ten); six-in-ten (60%) |
+| One in five | nearly one in five (19%); 90% (nine out of ten); six-in-ten (60%); one in every five (20%) |
 | Lakh and crore | Rs. 1,25,00,000/- (Rupees One Crore Twenty-Five Lakh Only) |
 | Markdown's escaped dollar sign | `five dollars (\$5)`; `ten dollars (US\$10)` |
 
@@ -34,7 +34,7 @@ These forms have limits. Where only the last words are judged, a wrong pair can 
 | Form | Only the last words are judged | Not checked |
 |-|-|-|
 | An ampersand | One Hundred `&amp;` Fifty (150), or with `\&` | |
-| One in five | one in every five (20%); one in five (0.2), which has no percentage | one in five adults (20%); 20%, or one in five; 1 in 5 (20%) |
+| One in five | one in five (0.2), which has no percentage | one in five adults (20%); 20%, or one in five; 1 in 5 (20%) |
 | A part of a coin | one-tenth (1/10) of one cent ($0.001); one half of five dollars ($2.50); five dollars and one half of one cent | 1/10 of one cent ($0.001); one and a half of one cent ($0.015) |
 | A misspelt scale | two slips in one word; a slip in the first word; an everyday word, as in "one core and fifty (50)" | 50 (two hundered fifty), since a small count may come before an aside |
 

@@ -252,7 +252,7 @@ fn pair_of(tokens: [Token], first: Mention, second: Mention) -> Pair? {
   pair
 }
 
-const share_links: List<Text> = ["in", "out of"]
+const share_links: List<Text> = ["in", "out of", "in every", "out of every"]
 
 // Joins the two numbers of "one in five" or "nine out of ten" into one fraction.
 fn join_share(tokens: [Token], first: Mention, second: Mention) -> Mention? {

@@ -42,7 +42,7 @@ test "each amount is in one pair" {
 }
 
 test "numbers that don't make a share stay apart" {
-  first = each("six in", "one half in", "one dollar in", "one of", "one, in", "one in every")
+  first = each("six in", "one half in", "one dollar in", "one of", "one, in", "one in each")
   expect pairs_in("{first} five (5%)") == ["five (5%)"]
   expect pairs_in("zero in zero (0%)") == ["zero (0%)"]
   expect pairs_in("one in five percent (5%)") == ["five percent (5%)"]

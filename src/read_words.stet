@@ -1,7 +1,7 @@
 // Reads numbers that are written in words.
 import ./ratio { Ratio }
 import ./tokens { Token, has_gap, is_and, is_kind, key_at, phrase_end, skip, skip_and }
-import ./vocabulary { Scale, scale_of, value_of, value_of_ordinal }
+import ./vocabulary { Scale, is_number_word, scale_of, value_of, value_of_ordinal }
 
 // A number, and the position of the first token after it.
 pub data Parsed { number: Ratio, end: Size }
@@ -70,16 +70,34 @@ fn read_implied_one(tokens: [Token], at: Size) -> (Int, Size)? {
 }
 
 // Says whether "hundred", "half" or "point" can start a number here. They can't in "a few hundred",
-// "the first half" or "at that point five people left".
+// "the first half" or "at that point five people left", but they can in "the half million".
 fn can_start_bare(tokens: [Token], at: Size) -> Bool {
   before = key_at(tokens, at - 1)
-  not has_gap(tokens, at, :hyphen) and not vague_words.has(before) and scale_of(before) is none
+  if has_gap(tokens, at, :hyphen) or vague_words.has(before) or scale_of(before) is not none {
+    return false
+  }
+
+  if not determiners.has(before) { return true }
+  match key_at(tokens, at) {
+    "point" => false
+    // "In the first half a million people came"
+    "half" if before is not "first" | "second" => is_scale(tokens, skip(tokens, at + 1, "a"))
+    "half" | "quarter" => is_part_of_scale(tokens, at)
+    else => is_number_word(key_at(tokens, skip_and(tokens, at + 1)))
+  }
 }
 
-const vague_words: Set<Text> = Set.of([
-  "several", "few", "many", "couple", "per", "first", "second", "other", "the", "this", "that",
-  "which", "some", "any", "each",
-])
+const vague_words: Set<Text> = Set.of(["several", "few", "many", "couple", "per"])
+
+const determiners: Set<Text> =
+  Set.of(["first", "second", "other", "the", "this", "that", "which", "some", "any", "each"])
+
+fn is_scale(tokens: [Token], at: Size) -> Bool { scale_of(key_at(tokens, at)) is not none }
+
+// Says whether the word at `at` starts "quarter million" or "quarter of a million".
+fn is_part_of_scale(tokens: [Token], at: Size) -> Bool {
+  is_scale(tokens, phrase_end(tokens, at + 1, "of a") else (at + 1))
+}
 
 data Denominator { number: Ratio, is_plural: Bool, end: Size }
 
@@ -214,8 +232,14 @@ fn read_unscaled(tokens: [Token], at: Size) -> Parsed? {
 
     if read_fraction(tokens, at) is some(fraction) { return fraction }
     if not can_start_bare(tokens, at) { return none }
-    if key_at(tokens, at) != "half" { return read_decimals(tokens, at) }
-    return Parsed { number: ratio.from_digits("", "5"), end: at + 1 }
+    return match key_at(tokens, at) {
+      "half" => Parsed { number: ratio.from_digits("", "5"), end: at + 1 }
+      "quarter" if is_part_of_scale(tokens, at) => Parsed {
+        number: ratio.from_digits("", "25"),
+        end: at + 1,
+      }
+      else => read_decimals(tokens, at)
+    }
   }
 
   // In "one hundred and three quarters", the whole number has taken the numerator too.

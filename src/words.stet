@@ -2,7 +2,7 @@
 import ./amount { Amount, Coin, Currency, Unit, read_unit, read_unit_after, read_unit_before }
 import ./ratio
 import ./read_words { Parsed, find_last_and, read_added_fraction, read_number, read_plain_digits }
-import ./tokens { Token, key_at, longest_end, skip, skip_and }
+import ./tokens { Token, is_and, key_at, longest_end, phrase_end, skip, skip_and }
 
 // `name` is the range of tokens that names the unit. Words with a misspelt scale have no value, so
 // their number is only a stand-in, which lets them pair as a large number does.
@@ -106,17 +106,37 @@ fn read_before_unit(tokens: [Token], at: Size) -> Words? {
   // "Half a dollar", "one half of one percent" and "one tenth of one cent".
   if number.is_below(ratio.of(1)) { name_at = longest_end(tokens, end, articles) else end }
 
+  // "One and one half of one percent"
+  if not number.is_whole()
+      and phrase_end(tokens, end, "of one") is some(after)
+      and read_unit(tokens, after) is some((:percent, _)) {
+    name_at = after
+  }
+
   (unit, name_end) = read_unit_after(tokens, name_at)
     else return Words { amount: Amount { number, unit: :plain }, name: none, end }
 
   Words { amount: Amount { number, unit }, name: (name_at, name_end), end: name_end }
 }
 
+// Reads the "a dollar" of "a dollar and fifty cents" or "a dollar fifty". By itself it's a rate as
+// often as a sum, and in "a Rupee Five coin" the currency comes first.
+fn read_a_dollar(tokens: [Token], at: Size) -> Words? {
+  if key_at(tokens, at) != "a" { return none }
+  currency = try Currency.from_name(key_at(tokens, at + 1))
+  if currency is not :dollar | :pound and not is_and(key_at(tokens, at + 2)) { return none }
+  _ = try read_coins(tokens, at + 2, currency)
+  amount = Amount { number: ratio.of(1), unit: :money(currency) }
+  Words { amount, name: (at + 1, at + 2), end: at + 2 }
+}
+
 // Reads the longest amount in words that starts at `at`.
 pub fn read(tokens: [Token], at: Size) -> Words? {
   is_negative = key_at(tokens, at) is "minus" | "negative"
   start = if is_negative { at + 1 } else { at }
-  unsigned = read_after_currency(tokens, start) else try read_before_unit(tokens, start)
+  unsigned = read_after_currency(tokens, start)
+    else read_before_unit(tokens, start)
+    else try read_a_dollar(tokens, start)
   var words = with_coins(tokens, unsigned)
   if is_negative { words.amount.number = words.amount.number.negated() }
   words
