@@ -84,3 +84,16 @@ test "the start of an amount in words isn't dropped" {
 
   expect verdict(text) is :disagree
 }
+
+test "words aren't cut short at their coins or at a fraction" {
+  wrong = each(
+    "£5 in words: five pounds fifty",
+    "five dollars and one half of one cent ($0.005)",
+    "five dollars and a half ($0.50)",
+    "one crore two and a half lakh (1,00,000)",
+    "a million and a quarter (1,000,000.25)",
+  )
+
+  expect verdict(wrong) is :disagree
+  expect verdict("Rs. 550.25 (Rupees Five Hundred and Fifty Paise Twenty Five Only)") is :agree
+}
