@@ -1,6 +1,7 @@
 // People write amounts in ways that the program's own speller doesn't. These tests build them from
 // their parts, and expect that all of each is judged.
 import ./amount { Unit }
+import ./findings { Kind }
 import ./phrasings { Small, expect_either_order, in_digits, outline, spelt }
 
 const dollars = Unit.money(:dollar)
@@ -45,4 +46,65 @@ test "a percentage is judged from its first word" (part: Small, others: Small) {
   }
 
   expect_all_judged("{spelt(part)} and one-half of one percent", "{part}.5%", "1%")
+}
+
+test "coins are judged with their sum, wherever the pair ends" (whole: Small, coins: Small) {
+  (first, last) = (spelt(whole), spelt(coins))
+  (words, pounds) = ("{first} pounds {last}", Unit.money(:pound))
+  for (pence, kind) in [(coins, Kind.agreement), (0, Kind.disagreement)] {
+    figure = in_digits(whole * 100 + pence, 100, pounds)
+    for pair in [
+      "{figure} in words: {words}",
+      "{figure}, or {words}",
+      "{words} in figures: {figure}",
+      "{words}, or {figure}",
+    ] {
+      for after in ["\n\n", ".", ", it says,"] {
+        expect outline(pair + after) == [(kind, copy pair)]
+      }
+    }
+  }
+
+  rupees = Unit.money(:rupee)
+  for joint in [" and ", " "] {
+    expect_all_judged(
+      "Rupees one hundred{joint}{first} Paise {last}",
+      in_digits((100 + whole) * 100 + coins, 100, rupees),
+      in_digits(100 * 100 + whole, 100, rupees),
+    )
+  }
+}
+
+test "a fraction is of the unit or the scale that's next to it" (high: Small, low: Small) {
+  (first, last) = (spelt(high), spelt(low))
+
+  // The words, and what all of them and a part of them come to, in thousandths of a dollar.
+  forms: List<(Text, Int, Int)> = [
+    ("{first} dollars and one half of one cent", high * 1000 + 5, 5),
+    ("{first} dollars and half a cent", high * 1000 + 5, 5),
+    ("{first} dollars and a half", high * 1000 + 500, 500),
+    (
+      "{first} million and a quarter dollars",
+      (high * 100 + 25) * 10_000_000,
+      high * 1_000_000_000 + 250,
+    ),
+    (
+      "{first} crore {last} and a half lakh dollars",
+      ((high * 100 + low) * 10 + 5) * 10_000_000,
+      100_000_000,
+    ),
+    (
+      "{first} million {last} point two thousand dollars",
+      ((high * 1000 + low) * 10 + 2) * 100_000,
+      1_000_000,
+    ),
+  ]
+
+  for (words, all, some_of) in forms {
+    expect_all_judged(words, in_digits(all, 1000, dollars), in_digits(some_of, 1000, dollars))
+  }
+}
+
+test "a fraction of something else isn't added to a sum" {
+  expect outline("five dollars and one half (1/2) of the costs") == [(:agreement, "one half (1/2)")]
 }
