@@ -1,6 +1,6 @@
 // Reads numbers that are written in words.
 import ./ratio { Ratio }
-import ./tokens { Token, has_gap, is_and, is_kind, key_at, phrase_end, skip, skip_and }
+import ./tokens { Token, has_gap, is_and, is_kind, key_at, longest_end, phrase_end, skip, skip_and }
 import ./vocabulary { Scale, is_number_word, scale_of, value_of, value_of_ordinal }
 
 // A number, and the position of the first token after it.
@@ -223,6 +223,9 @@ pub fn find_last_and(tokens: [Token], start: Size, end: Size) -> Size? {
   start + try tokens[start..end].find_last_where(token => is_and(token.key))
 }
 
+// After "a million and", these are parts of the million, and not of one.
+const parts_of_scale: List<Text> = ["a half", "a quarter"]
+
 // Reads a number, apart from a scale that follows its fraction or its decimals.
 fn read_unscaled(tokens: [Token], at: Size) -> Parsed? {
   whole = read_whole(tokens, at) else {
@@ -249,10 +252,11 @@ fn read_unscaled(tokens: [Token], at: Size) -> Parsed? {
   }
 
   if is_and(key_at(tokens, whole.end))
-      and phrase_end(tokens, whole.end + 1, "a half") is some(end)
+      and longest_end(tokens, whole.end + 1, parts_of_scale) is some(end)
+      and read_fraction(tokens, whole.end + 1) is some(part)
       and scale_of(key_at(tokens, whole.end - 1)) is some(scale)
       and scale is not :hundred {
-    return whole.plus(Parsed { number: ratio.of(5).shifted_up(scale.zeros - 1), end })
+    return whole.plus(Parsed { number: part.number.shifted_up(scale.zeros), end })
   }
 
   if phrase_end(tokens, whole.end, "divided by") is some(end)
@@ -265,6 +269,16 @@ fn read_unscaled(tokens: [Token], at: Size) -> Parsed? {
   if part is some(found) { whole.plus(found) } else { read_fraction(tokens, at) else whole }
 }
 
+// Applies a scale that follows a fraction to what comes after the last larger scale in `words`, as
+// in "one crore two and a half lakh". Returns none if that's too much to come after it.
+fn scale_tail(words: [Token], number: Ratio, scale: Scale) -> Ratio? {
+  scales = words.filter_map(word => scale_of(word.key))
+  zeros = (try scales.last_where(larger => larger.zeros > scale.zeros)).zeros
+  (count, rest) = number.shifted_down(zeros).split()
+  tail = rest.shifted_up(scale.zeros)
+  if tail.is_below(ratio.of(1)) { count.plus(tail).shifted_up(zeros) } else { none }
+}
+
 // Reads the longest number that starts at `at`, in any form.
 pub fn read_number(tokens: [Token], at: Size) -> Parsed? {
   var parsed = try read_unscaled(tokens, at)
@@ -273,6 +287,13 @@ pub fn read_number(tokens: [Token], at: Size) -> Parsed? {
   article_at = skip(tokens, parsed.end, "of")
   has_article = parsed.number.is_below(ratio.of(1)) and key_at(tokens, article_at) == "a"
   var next = if has_article { article_at + 1 } else { parsed.end }
+  if not parsed.number.is_whole()
+      and scale_of(key_at(tokens, next)) is some(scale)
+      and scale_tail(tokens[at..next], parsed.number, scale) is some(number) {
+    next += 1
+    parsed = Parsed { number, end: next }
+  }
+
   while scale_of(key_at(tokens, next)) is some(scale)
       and parsed.number.is_below(ratio.power_of_ten(scale.zeros)) {
     next += 1

@@ -2,7 +2,7 @@
 import ./amount { Amount, Coin, Currency, Unit, read_unit, read_unit_after, read_unit_before }
 import ./ratio
 import ./read_words { Parsed, find_last_and, read_added_fraction, read_number, read_plain_digits }
-import ./tokens { Token, is_and, key_at, longest_end, phrase_end, skip, skip_and }
+import ./tokens { Token, is_and, is_kind, key_at, longest_end, phrase_end, skip, skip_and }
 
 // `name` is the range of tokens that names the unit. Words with a misspelt scale have no value, so
 // their number is only a stand-in, which lets them pair as a large number does.
@@ -47,6 +47,13 @@ fn opens_sum(tokens: [Token], at: Size) -> Bool {
   false
 }
 
+const pauses: List<Text> = [".", ",", ";", "—", "=", "in words", "in figures", "in numbers"]
+
+// Says whether a number that ends at `at` has nothing after it that it could count.
+fn is_pause(tokens: [Token], at: Size) -> Bool {
+  at == tokens.size or longest_end(tokens, at, pauses) is not none
+}
+
 // Reads the "and fifty cents" that may follow a sum of money, and returns it in whole units.
 fn read_coins(tokens: [Token], at: Size, currency: Currency) -> Parsed? {
   if key_at(tokens, at + 2) == "/" { return read_part(tokens, at, currency) }
@@ -65,12 +72,28 @@ fn read_coins(tokens: [Token], at: Size, currency: Currency) -> Parsed? {
     try read_number(tokens, start)
   }
 
+  is_part = count.number.is_below(ratio.of(1)) and not count.number.is_zero()
+  name_at = if is_part {
+    longest_end(tokens, count.end, articles) else count.end
+  } else {
+    count.end
+  }
+
+  if coin_end(tokens, name_at, coin) is some(end) {
+    return Parsed { number: count.number.shifted_down(2), end }
+  }
+
   // "Five pounds fifty (£5.50)" has cents, but "five pounds thirty (30) days later" doesn't.
   next_at = skip(tokens, count.end, "only")
-  is_at_bracket = key_at(tokens, next_at) is ")" | "]" or opens_sum(tokens, next_at)
-  is_implied = start == at and is_at_bracket and count.number.is_below(ratio.of(100))
-  end = coin_end(tokens, count.end, coin) else if is_implied { count.end } else { return none }
-  Parsed { number: count.number.shifted_down(2), end }
+  is_at_end = key_at(tokens, next_at) is ")" | "]"
+    or opens_sum(tokens, next_at)
+    or (is_kind(tokens, start, :word) and is_pause(tokens, next_at))
+  if not is_at_end { return none }
+
+  // "Five dollars and a half"
+  if is_part and is_and(key_at(tokens, at)) { return count }
+  if start > at or not count.number.is_below(ratio.of(100)) { return none }
+  Parsed { number: count.number.shifted_down(2), end: count.end }
 }
 
 pub fn with_coins(tokens: [Token], take words: Words) -> Words {
@@ -87,11 +110,12 @@ fn read_after_currency(tokens: [Token], at: Size) -> Words? {
   if read_unit_after(tokens, parsed.end) is some((unit, end)) {
     if unit == :money(currency) {
       parsed.end = end
-    } else if unit.is_like(:money(currency)) {
-      // In "Rupees Five Lakh and Fifty Paise", the number has taken the paise too.
-      parsed = try read_number(tokens[..try find_last_and(tokens, start, parsed.end)], start)
-    } else {
+    } else if not unit.is_like(:money(currency)) {
       return none
+    } else if read_number(tokens, end) is none {
+      // In "Rupees Five Lakh and Fifty Paise", the number has taken the paise too. It hasn't in
+      // "Rupees Five Lakh and Fifty Paise Ten".
+      parsed = try read_number(tokens[..try find_last_and(tokens, start, parsed.end)], start)
     }
   }
 
