@@ -251,3 +251,9 @@ test "a sum that has lost a digit isn't taken for a list or a clause" {
   expect messages("1,50,00 shares") == ["ambiguous digit separators in 1,50,00"]
   expect messages("1,23,45 crore") == ["ambiguous digit separators in 1,23,45"]
 }
+
+test "a currency that's named twice doesn't hide its pair" {
+  expect messages("$5 (five dollars USD)") == ["the words and the figures agree"]
+  expect messages("five dollars USD (€6)") == ["the words say $5, but the figures say €6"]
+  expect messages("Five Dollars (USD $6)") == ["the words say $5, but the figures say $6"]
+}
