@@ -108,3 +108,27 @@ test "a fraction is of the unit or the scale that's next to it" (high: Small, lo
 test "a fraction of something else isn't added to a sum" {
   expect outline("five dollars and one half (1/2) of the costs") == [(:agreement, "one half (1/2)")]
 }
+
+table Coded | many: Str | sign: Str | coins: Str {
+  usd       | "dollars" | "$"       | "cents"
+  cad       | "dollars" | "$"       | "cents"
+  eur       | "euros"   | "€"       | "cents"
+  gbp       | "pounds"  | "£"       | "pence"
+  inr       | "rupees"  | "₹"       | "paise"
+}
+
+test "a currency's code is part of either half" (n: Small, money: Coded) {
+  (code, name) = (money.name.upper_ascii(), "{spelt(n)} {money.many}")
+  for words in [
+    name,
+    "{name} {code}",
+    "{name} and no {money.coins} {code}",
+    "{name} and 00/100 {code}",
+  ] {
+    for prefix in [money.sign, "{code}{money.sign}", "{code} {money.sign}"] {
+      expect_all_judged(words, "{prefix}{n}", "{prefix}0.25")
+    }
+
+    expect_either_order(words, "¥{n}", :disagreement)
+  }
+}
