@@ -35,6 +35,7 @@
 - "A dollar" starts an amount only if cents follow it. After a word such as "the", a bare "hundred", "half" or "quarter" starts one only if more of the number follows, as in "the half million".
 - "Five Dollars and 50/100 Cents" is $5.50, as it is on a check. Any other fraction of a cent is just that, so "five dollars and 1/2 cent" is $5.005.
 - Pence need no name at the end of a bracket or a clause, before "in figures", or before a bracket that holds a sum of money, as in "five pounds fifty (about £5.50)". In those places "five dollars and a half" is $5.50.
+- A code beside a currency's name or sign is part of the amount, as in "five dollars USD" and "USD $5". A correction keeps it, unless the currency changes.
 - Different currencies disagree, unless a qualifier and a different number make the pair a conversion, which isn't checked. All dollars count as one currency, and so do all rupees.
 - "Minus" is a sign, unless it reads as a subtraction, as in "the price minus five dollars ($5)".
 - A billion is a thousand million. "A million and a half" is 1,500,000, and "a million and a quarter" is 1,250,000. Any other fraction there is of one, so "one million and one half" is 1,000,000.5.

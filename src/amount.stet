@@ -95,7 +95,7 @@ fn read_name(tokens: [Token], at: Size) -> (Unit, Size)? {
 
 // Reads a unit such as "per cent", "HK$" or "U.S. dollars", and returns where it ends.
 pub fn read_unit(tokens: [Token], at: Size) -> (Unit, Size)? {
-  is_dollar_code = key_at(tokens, at) is "a" | "au" | "c" | "ca" | "hk" | "nz" | "s"
+  is_dollar_code = key_at(tokens, at) is "a" | "au" | "c" | "ca" | "can" | "cdn" | "hk" | "nz" | "s"
     and key_at(tokens, at + 1) == "$"
     and has_gap(tokens, at + 1, :touching)
   name_at = if is_dollar_code { at + 1 } else { longest_end(tokens, at, countries) else at }
@@ -103,10 +103,18 @@ pub fn read_unit(tokens: [Token], at: Size) -> (Unit, Size)? {
   if name_at > at and unit is not :money(_) { none } else { (unit, end) }
 }
 
-// Reads a currency that stands before its number, as in "$5" or "Rupees Five".
+// Reads a code such as "USD", which may stand beside the currency's name or its sign.
+pub fn read_code(tokens: [Token], at: Size) -> Currency? {
+  key = key_at(tokens, at)
+  :money(currency) = try units.get(key) else return none
+  if key.size == 3 and key.is_ascii() and key != currency.name { currency } else { none }
+}
+
+// Reads a currency that stands before its number, as in "$5", "USD $5" or "Rupees Five".
 pub fn read_unit_before(tokens: [Token], at: Size) -> (Currency, Size)? {
   (:money(currency), end) = try read_unit(tokens, at) else return none
-  (currency, end)
+  has_sign = key_at(tokens, end) == currency.symbol and read_code(tokens, at) is not none
+  (currency, if has_sign { end + 1 } else { end })
 }
 
 // Reads a unit that follows its number. The "$" of "clause 5 $100" belongs to the next number.

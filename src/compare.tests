@@ -35,6 +35,7 @@ test "pairs that disagree" {
     "five thousand dollars ($5,000.01)",
     "fifty cents ($50)",
     "five hundred dollars (€500)",
+    "fifty cents USD (€0.50)",
     "five (-5)",
     "five (500%)",
     "five hundred cents (5)",

@@ -6,8 +6,7 @@ import ./nouns { has_stray_number, is_function_word, is_noun_phrase, is_same_nou
 import ./ratio
 import ./read_words { is_denominator }
 import ./tokens { Token, is_kind, key_at, longest_end, skip }
-import ./vocabulary { is_number_word }
-import ./words { Words }
+import ./words { Words, starts_sum }
 
 // `shared_unit` is one that follows both halves, as in "five (5) percent".
 pub data Pair {
@@ -200,9 +199,7 @@ fn find_link(tokens: [Token], first: Mention, second: Mention) -> (Unit?, Size)?
     candidate = Candidate { tokens, first, second, noun: tokens[noun_at..at] }
     if candidate.bracket_end(at) is some(end) {
       (unit, unit_end) = read_unit_after(tokens, end) else return (none, end)
-      starts_next = unit is :money(_)
-        and (is_kind(tokens, unit_end, :digits) or is_number_word(key_at(tokens, unit_end)))
-      if starts_next or not is_shared(unit, first, second) { return (none, end) }
+      if starts_sum(tokens, end) or not is_shared(unit, first, second) { return (none, end) }
       return (unit, unit_end)
     }
 

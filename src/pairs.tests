@@ -104,6 +104,6 @@ test "neighbors that aren't a restatement" {
 }
 
 test "a currency that starts the next amount isn't the pair's" {
-  next = each("EUR 600", "Euros Six Hundred", "$ 600")
+  next = each("EUR 600", "Euros Six Hundred", "$ 600", "USD $600")
   expect pairs_in("$500 (five hundred)\n{next}") == ["$500 (five hundred)"]
 }

@@ -1,12 +1,20 @@
 // Amounts in words: a number with its sign, its unit and its cents.
-import ./amount { Amount, Coin, Currency, Unit, read_unit, read_unit_after, read_unit_before }
+import ./amount {
+  Amount, Coin, Currency, Unit, read_code, read_unit, read_unit_after, read_unit_before,
+}
 import ./ratio
 import ./read_words { Parsed, find_last_and, read_added_fraction, read_number, read_plain_digits }
 import ./tokens { Token, is_and, is_kind, key_at, longest_end, phrase_end, skip, skip_and }
 
 // `name` is the range of tokens that names the unit. Words with a misspelt scale have no value, so
 // their number is only a stand-in, which lets them pair as a large number does.
-pub data Words { amount: Amount, name: (Size, Size)?, end: Size, is_misspelt: Bool = false }
+pub data Words {
+  amount: Amount,
+  name: (Size, Size)?,
+  end: Size,
+  has_code: Bool = false,  // the last token names the currency again, as in "five dollars USD"
+  is_misspelt: Bool = false,
+}
 
 const articles: List<Text> = ["a", "of a", "of one"]
 
@@ -25,7 +33,7 @@ fn read_part(tokens: [Token], at: Size, currency: Currency) -> Parsed? {
   name_at = longest_end(tokens, part.end, articles) else part.end
   (unit, end) = read_unit_after(tokens, name_at) else return part
 
-  // A code such as "USD" says which dollars they are, so it stays when the words are replaced.
+  // A code such as "USD" says which dollars they are, so it's read apart from the number.
   is_code = unit is :money(_) and not key_at(tokens, end - 1).starts_with(currency.name)
   if is_code or not unit.is_like(:money(currency)) { return part }
 
@@ -103,6 +111,22 @@ pub fn with_coins(tokens: [Token], take words: Words) -> Words {
   Words { ..words, amount: Amount { number, unit: :money(currency) }, end: coins.end }
 }
 
+// Says whether a currency at `at` belongs to a number after it, as in "Five Dollars USD 5".
+pub fn starts_sum(tokens: [Token], at: Size) -> Bool {
+  (_, end) = read_unit_before(tokens, at) else return false
+  is_kind(tokens, end, :digits) or read_number(tokens, end) is not none
+}
+
+fn with_code(tokens: [Token], take words: Words) -> Words {
+  money = Unit.money(read_code(tokens, words.end) else return words)
+  if starts_sum(tokens, words.end) or not words.amount.unit.is_like(money) { return words }
+
+  // "Fifty cents USD" are half a dollar, and can't be half a euro.
+  name: (Size, Size)? = if words.amount.unit == money { words.name } else { none }
+  amount = Amount.of_value(words.amount.value(), money)
+  Words { amount, name, end: words.end + 1, has_code: true }
+}
+
 // Reads "Rupees Five Lakh", with the currency first.
 fn read_after_currency(tokens: [Token], at: Size) -> Words? {
   (currency, start) = try read_unit_before(tokens, at)
@@ -161,7 +185,7 @@ pub fn read(tokens: [Token], at: Size) -> Words? {
   unsigned = read_after_currency(tokens, start)
     else read_before_unit(tokens, start)
     else try read_a_dollar(tokens, start)
-  var words = with_coins(tokens, unsigned)
+  var words = with_code(tokens, with_coins(tokens, unsigned))
   if is_negative { words.amount.number = words.amount.number.negated() }
   words
 }

@@ -16,6 +16,7 @@ pub data Style {
   manner: Manner = Manner {},
   case: Case = :lower,
   name: Name? = none,
+  code: Name? = none,      // the "USD" of "five dollars USD"
   is_check: Bool = false,  // "five and 50/100 dollars"
 }
 
@@ -50,6 +51,11 @@ pub fn style_of(text: Str, tokens: [Token], start: Size, found: Words) -> Style 
   if found.name is some((from, to)) {
     name = text[tokens[from].start..tokens[to - 1].end]
     style.name = Name { unit: found.amount.unit, text: name, is_first: from == start }
+  }
+
+  if found.has_code {
+    last = tokens[found.end - 1]
+    style.code = Name { unit: found.amount.unit, text: text[last.start..last.end], is_first: false }
   }
 
   style
@@ -136,8 +142,13 @@ fn Style.write_unsigned(self, number: Ratio, unit: Unit, case: Case) -> Text {
 }
 
 fn Style.draft(self, amount: Amount) -> Text {
-  if not amount.number.is_negative() { return @write_unsigned(amount.number, amount.unit, @case) }
-  "{in_case("minus", @case)} {@write_unsigned(amount.number.abs(), amount.unit, @inner_case())}"
+  text = if amount.number.is_negative() {
+    "{in_case("minus", @case)} {@write_unsigned(amount.number.abs(), amount.unit, @inner_case())}"
+  } else {
+    @write_unsigned(amount.number, amount.unit, @case)
+  }
+
+  if @code is some(code) and code.unit.is_like(amount.unit) { "{text} {code.text}" } else { text }
 }
 
 // Says whether the whole of `text` reads as exactly this amount.
