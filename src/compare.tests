@@ -98,3 +98,15 @@ test "words aren't cut short at their coins or at a fraction" {
   expect verdict(wrong) is :disagree
   expect verdict("Rs. 550.25 (Rupees Five Hundred and Fifty Paise Twenty Five Only)") is :agree
 }
+
+test "a figure isn't judged by a part of it" {
+  text = each(
+    "Rs. 1 crore 25 lakh (Rupees Twenty Five Lakh)",
+    "5 dollars and 50 cents (fifty cents)",
+    "$5 mil (five dollars)",
+    "Rs 5L (Rupees Five)",
+    "|-$5 (five dollars)|",
+  )
+
+  expect verdict(text) is :disagree
+}
