@@ -132,3 +132,37 @@ test "a currency's code is part of either half" (n: Small, money: Coded) {
     expect_either_order(words, "¥{n}", :disagreement)
   }
 }
+
+test "a figure is judged with all of its parts, its scale and its sign" (high: Small, low: Small) {
+  // The figure, its currency, and what all of it and a part of it come to, in hundredths.
+  forms: List<(Text, Text, Int, Int)> = [
+    ("Rs. {high} crore {low} lakh", "rupees", (high * 100 + low) * 10_000_000, low * 10_000_000),
+    ("Rs. {high} lakh and {low} thousand", "rupees", (high * 100 + low) * 100_000, low * 100_000),
+    (
+      "{high} crore, 2 lakh {low} thousand rupees",
+      "rupees",
+      (high * 10_000 + 200 + low) * 100_000,
+      low * 100_000,
+    ),
+    ("${high} million {low} thousand", "dollars", (high * 1000 + low) * 100_000, low * 100_000),
+    ("{high} dollars and {low} cents", "dollars", high * 100 + low, low),
+    ("Rs. {high} and {low} paise", "rupees", high * 100 + low, low),
+    ("Rs {high}L", "rupees", high * 10_000_000, high * 100),
+    ("Rs {high} crs", "rupees", high * 1_000_000_000, high * 100),
+    ("${high} mil", "dollars", high * 100_000_000, high * 100),
+    ("€{high} mln", "euros", high * 100_000_000, high * 100),
+    ("€{high} bln", "euros", high * 100_000_000_000, high * 100),
+  ]
+
+  for (figure, name, all, some_of) in forms {
+    for (hundredths, kind) in [(all, Kind.agreement), (some_of, Kind.disagreement)] {
+      words = "{spelt(hundredths / 100)} {name} and {hundredths % 100}/100"
+      expect_either_order(words, figure, kind)
+    }
+  }
+
+  for mark in ["|", "≈", "—", ";", "\{", "(", "=", " "] {
+    expect outline("x{mark}-{high} ({spelt(high)})").map(found => found.0) == [:disagreement]
+    expect outline("x{mark}-{high} (minus {spelt(high)})").map(found => found.0) == [:agreement]
+  }
+}
