@@ -38,6 +38,7 @@
 - A code beside a currency's name or sign is part of the amount, as in "five dollars USD" and "USD $5". A correction keeps it, unless the currency changes.
 - Different currencies disagree, unless a qualifier and a different number make the pair a conversion, which isn't checked. All dollars count as one currency, and so do all rupees.
 - "Minus" is a sign, unless it reads as a subtraction, as in "the price minus five dollars ($5)".
+- A figure may have lesser parts with scales or coins of their own, as in "Rs. 1 crore 25 lakh" and "5 dollars and 50 cents". It's corrected to one run of digits. After rupees, "L" is a lakh.
 - A billion is a thousand million. "A million and a half" is 1,500,000, and "a million and a quarter" is 1,250,000. Any other fraction there is of one, so "one million and one half" is 1,000,000.5.
 
 ### Qualifiers

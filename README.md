@@ -24,7 +24,7 @@ Build it with `stet release -o out/figures`, and then:
 | Fractions | two-thirds (66 2/3%); half a million (500,000); one-half of one percent (0.5%) |
 | A part of a coin | one-tenth of one cent ($0.001); half a cent ($0.005) |
 | One in five | nearly one in five (19%); 90% (nine out of ten); six-in-ten (60%); one in every five (20%) |
-| Lakh and crore | Rs. 1,25,00,000/- (Rupees One Crore Twenty-Five Lakh Only) |
+| Lakh and crore | Rs. 1,25,00,000/- (Rupees One Crore Twenty-Five Lakh Only); Rs. 1 crore 25 lakh (one crore twenty-five lakh rupees) |
 | Markdown's escaped dollar sign | `five dollars (\$5)`; `ten dollars (US\$10)` |
 
 Numbers can be of any size, and nothing is rounded. Digits such as 1.500, 12,5 and 1.234,56 are flagged as ambiguous, even if the words fit them or there are no words. Words with a misspelt scale in the middle, as in "one milion two hundred thousand dollars ($200,000)", are reported as unreadable. NOTES.md has the finer rules.

@@ -1,9 +1,9 @@
 // Amounts in digits, such as "$1,250.50", "2.5 million" and "33 1/3%".
 import ./amount { Unit, read_unit_after, read_unit_before }
 import ./ratio { Ratio }
-import ./read_words { read_plain_digits }
+import ./read_words { Parsed, read_plain_digits }
 import ./separators { Reading }
-import ./tokens { Token, has_gap, is_kind, key_at, phrase_end }
+import ./tokens { Token, has_gap, is_kind, key_at, phrase_end, skip, skip_and }
 import ./vocabulary { Scale, scale_of }
 
 // The positions split the figure's tokens into its parts, any of which but the digits may be empty.
@@ -13,8 +13,9 @@ pub data Figure {
   prefix: (Size, Size),  // the currency, if it comes first
   digits_at: Size,
   scale_at: Size,
-  zeros: Size,  // what the scale stands for
-  suffix_at: Size,
+  scale_end: Size,       // lesser parts may follow, as in "1 crore 25 lakh"
+  zeros: Size,           // what the scale stands for
+  suffix: (Size, Size),  // the unit, if it comes last but for any coins
   end: Size,
 }
 
@@ -59,16 +60,17 @@ fn read_number(tokens: [Token], at: Size) -> (Reading, Size)? {
   (reading, at + 1)
 }
 
-fn read_scale(word: Str, is_large: Bool) -> Scale? {
+fn read_scale(word: Str, is_large: Bool, unit: Unit) -> Scale? {
   match word {
     "k" => :thousand
-    "mn" => :million
-    "cr" => :crore
-    "bn" => :billion
+    "l" if unit is :money(:rupee) => :lakh
+    "mn" | "mln" => :million
+    "cr" | "crs" => :crore
+    "bn" | "bln" => :billion
     "tn" => :trillion
     // With no sign of a large amount, these are likelier to be meters or a clause's letter.
-    "m" | "mm" if is_large => :million
-    "b" if is_large => :billion
+    "m" | "mm" | "mil" | "mio" if is_large => :million
+    "b" | "bil" if is_large => :billion
     else => scale_of(word)
   }
 }
@@ -77,7 +79,34 @@ fn read_scale(word: Str, is_large: Bool) -> Scale? {
 fn is_minus(tokens: [Token], at: Size) -> Bool {
   key_at(tokens, at) == "-"
     and has_gap(tokens, at + 1, :touching)
-    and (has_gap(tokens, at, :space) or key_at(tokens, at - 1) is "(" | "[" | "~" | ":" | "=")
+    and (has_gap(tokens, at, :space)
+      or key_at(tokens, at - 1) is "(" | "[" | "\{" | "~" | "≈" | ":" | ";" | "=" | "|" | "—")
+}
+
+// Reads the "25 lakh" that may follow "1 crore", whose scale has `zeros`. There may be no such
+// part.
+fn read_lesser_parts(tokens: [Token], at: Size, zeros: Size) -> Parsed {
+  var parts = Parsed { number: ratio.of(0), end: at }, limit = zeros
+  loop {
+    start = skip_and(tokens, skip(tokens, parts.end, ","))
+    scale = scale_of(key_at(tokens, start + 1)) else break
+    some(:clear(count)) = read_digits(tokens, start) else break
+    part = count.shifted_up(scale.zeros)
+    if scale.zeros >= limit or not part.is_below(ratio.power_of_ten(limit)) { break }
+    parts = Parsed { number: parts.number.plus(part), end: start + 2 }
+    limit = scale.zeros
+  }
+
+  parts
+}
+
+// Reads the "and 50 cents" that may follow a sum in `unit`, and returns it in whole units.
+fn read_coins(tokens: [Token], at: Size, unit: Unit) -> Parsed? {
+  start = skip_and(tokens, at)
+  if unit is not :money(_) or not is_kind(tokens, start, :digits) { return none }
+  (coin, end) = try read_unit_after(tokens, start + 1)
+  if coin is not :coins(_) or not coin.is_like(unit) { return none }
+  Parsed { number: (try read_plain_digits(tokens, start)).shifted_down(2), end }
 }
 
 // Says whether the digits at `at` are the end of something else, such as "A4" or "10:30".
@@ -85,6 +114,11 @@ fn is_tail(tokens: [Token], at: Size) -> Bool {
   has_gap(tokens, at, :touching)
     and (is_kind(tokens, at - 1, :word)
       or (key_at(tokens, at - 1) is ":" | "/" and is_kind(tokens, at - 2, :digits)))
+}
+
+fn total(count: Ratio, zeros: Size, rest: Ratio, is_negative: Bool) -> Ratio {
+  number = count.shifted_up(zeros).plus(rest)
+  if is_negative { number.negated() } else { number }
 }
 
 // Reads the longest amount in digits that starts at `at`.
@@ -109,13 +143,15 @@ pub fn read(tokens: [Token], at: Size) -> Figure? {
   is_money = unit is :money(_) or read_unit_after(tokens, scale_at + 1) is some((:money(_), _))
   nearby = tokens[max(scale_at - 6, 0)..].first_items(16)
   is_large = is_money or nearby.any(token => token.key is "million" | "billion")
-  var suffix_at = scale_at, zeros = 0
-  while read_scale(key_at(tokens, suffix_at), is_large) is some(scale) and scale.zeros > zeros {
+  var scale_end = scale_at, zeros = 0
+  while read_scale(key_at(tokens, scale_end), is_large, unit) is some(scale)
+      and scale.zeros > zeros {
     zeros += scale.zeros
-    suffix_at += 1
+    scale_end += 1
   }
 
-  var end = suffix_at
+  lesser = read_lesser_parts(tokens, scale_end, zeros)
+  var end = lesser.end
 
   // "1/2 of 1%"
   is_part = unscaled is :clear(number) and number.is_below(ratio.of(1))
@@ -133,11 +169,23 @@ pub fn read(tokens: [Token], at: Size) -> Figure? {
     end = name_end
   }
 
-  factor = ratio.of(if is_negative { -1 } else { 1 }).shifted_up(zeros)
+  coins = read_coins(tokens, end, unit) else Parsed { number: ratio.of(0), end }
+  rest = lesser.number.plus(coins.number)
   reading: Reading = match unscaled {
-    :clear(number) => :clear(number.times(factor))
-    :ambiguous(numbers) => :ambiguous(numbers.map(number => number.times(factor)))
+    :clear(number) => :clear(total(number, zeros, rest, is_negative))
+    :ambiguous(numbers) =>
+      :ambiguous(numbers.map(number => total(number, zeros, rest, is_negative)))
   }
 
-  Figure { reading, unit, prefix: (start, prefix_end), digits_at, scale_at, zeros, suffix_at, end }
+  Figure {
+    reading,
+    unit,
+    prefix: (start, prefix_end),
+    digits_at,
+    scale_at,
+    scale_end,
+    zeros,
+    suffix: (lesser.end, end),
+    end: coins.end,
+  }
 }

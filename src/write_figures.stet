@@ -44,13 +44,14 @@ pub fn style_of(text: Str, tokens: [Token], figure: Figure, usual: Grouping) -> 
   }
 
   (prefix_start, prefix_end) = figure.prefix
-  (number_end, scale_end) = (tokens[figure.scale_at - 1].end, tokens[figure.suffix_at - 1].end)
+  (number_end, scale_end) = (tokens[figure.scale_at - 1].end, tokens[figure.scale_end - 1].end)
+  (suffix_start, suffix_end) = figure.suffix
   Style {
     unit: figure.unit,
     prefix: text[tokens[prefix_start].start..tokens[prefix_end].start],
     scale: text[number_end..scale_end],
     zeros: figure.zeros,
-    suffix: text[scale_end..tokens[figure.end - 1].end],
+    suffix: text[tokens[suffix_start - 1].end..tokens[suffix_end - 1].end],
     grouping,
     min_places: if is_clear and figure.zeros == 0 { decimals?.size else 0 } else { 0 },
     prefers_fractions: figure.is_fraction(),
