@@ -110,3 +110,13 @@ test "a figure isn't judged by a part of it" {
 
   expect verdict(text) is :disagree
 }
+
+test "Markdown's markup doesn't split an amount" {
+  text = each(
+    "One Hundred &amp; Fifty (50)",
+    `One Hundred \& Fifty (50)`,
+    ">> one hundred and\n>> fifty (50)",
+  )
+
+  expect verdict(text) is :disagree
+}
