@@ -17,7 +17,7 @@
 ## Other rules
 
 ### Pairs
-- A pair may run over lines, but not over a blank line. Quotes and Markdown's emphasis are ignored.
+- A pair may run over lines, but not over a blank line. Quotes are ignored, and so are Markdown's emphasis, its marks for a quotation and a line break, and `&nbsp;` between words. `&amp;` and an escaped `&`, `%` or bracket read as the sign itself.
 - "&" continues an amount wherever "and" does, and nowhere else stands for it. Words that are rewritten use "and".
 - The second half is in brackets, or follows a label such as "in words". After ", or", "i.e.", a dash or the like, it counts only if both halves have the same unit, or have none and are at least ten.
 - A noun may come between the halves, as in "thirty days (30)". A whole count below ten needs a noun of time, since "two options (1)" may start a list.

@@ -33,7 +33,6 @@ These forms have limits. Where only the last words are judged, a wrong pair can 
 
 | Form | Only the last words are judged | Not checked |
 |-|-|-|
-| An ampersand | One Hundred `&amp;` Fifty (150), or with `\&` | |
 | One in five | one in five (0.2), which has no percentage | one in five adults (20%); 20%, or one in five; 1 in 5 (20%) |
 | A part of a coin | one-tenth (1/10) of one cent ($0.001); one half of five dollars ($2.50) | 1/10 of one cent ($0.001); one and a half of one cent ($0.015) |
 | A misspelt scale | two slips in one word; a slip in the first word; an everyday word, as in "one core and fifty (50)" | 50 (two hundered fifty), since a small count may come before an aside |

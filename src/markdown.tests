@@ -11,7 +11,7 @@ fn wrong_pairs(high: Small, low: Small) -> List<Text> {
   [
     "{words} dollars (${low})",
     "{low}% ({words} percent)",
-    "over {words} [{low}] days",
+    "over {words} [{low}] percent",
     "~{low} ({words.replace(" ", "-")})",
   ]
 }

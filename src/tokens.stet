@@ -13,6 +13,28 @@ pub data Token { kind: Kind, key: Text, gap: Gap, start: Size, end: Size }
 // How Markdown may write a dollar sign. It makes one token, whose key is "$".
 pub const escaped_dollar = `\$`
 
+// Reads a mark that Markdown has escaped, and returns its key and its size.
+fn read_escape(rest: Str) -> (Str, Size)? {
+  if rest.starts_with("&amp;") { return ("&", 5) }
+  if rest.bytes is ['\\', '$' | '&' | '%' | '(' | ')' | '[' | ']', ..] {
+    (rest[1..2], 2)
+  } else {
+    none
+  }
+}
+
+// Returns the size of any Markdown at the start of `rest` that only lays out the text: a space that
+// mustn't break, the end of a line, or the mark of a quotation.
+fn layout_size(rest: Str, starts_line: Bool) -> Size? {
+  next = char_at(rest, 1)
+  match rest[0] {
+    '&' if rest.starts_with("&nbsp;") => 6
+    '\\' if next is '\r' | '\n' => 1
+    '>' if starts_line and (next.is_space() or next == '>' or unicode.is_letter(next)) => 1
+    else => none
+  }
+}
+
 // Quotes and Markdown's emphasis can stand anywhere in an amount, so they count as space.
 fn is_blank(c: Char) -> Bool {
   c.is_space() or c is '*' | '_' | '`' | '"' | '\'' | '‘' | '’' | '“' | '”' or is_invisible(c)
@@ -145,8 +167,8 @@ fn push_next(edit tokens: List<Token>, text: Str, start: Size, gap: Gap) {
     tokens.push(Token { kind: :digits, key: top, gap, start, end })
     tokens.push(Token { kind: :mark, key: "/", gap: :touching, start, end })
     tokens.push(Token { kind: :digits, key: bottom, gap: :touching, start, end })
-  } else if text[start..].starts_with(escaped_dollar) {
-    tokens.push(Token { kind: :mark, key: "$", gap, start, end: end + 1 })
+  } else if read_escape(text[start..]) is some((key, size)) {
+    tokens.push(Token { kind: :mark, key, gap, start, end: start + size })
   } else {
     key = if is_hyphen(c) { "-" } else if c == '\u{2044}' { "/" } else { text[start..end] }
     tokens.push(Token { kind: :mark, key, gap, start, end })
@@ -159,7 +181,8 @@ fn is_joining_hyphen(tokens: [Token], text: Str, end: Size) -> Bool {
   next = char_at(text, end)
 
   // "Two-&-a-half"
-  if (last.kind is :word and next == '&') or (last.key == "&" and last.gap is :hyphen) {
+  is_before_and = next == '&' or read_escape(text[end..]) is some(("&", _))
+  if (last.kind is :word and is_before_and) or (last.key == "&" and last.gap is :hyphen) {
     return true
   }
 
@@ -178,11 +201,16 @@ pub Paragraphs is Iterator {
     while @at < @text.size and (line_breaks < 2 or tokens.is_empty()) {
       c = char_at(@text, @at)
       end = @at + c.utf8_size()
-      is_quoted_line = c == '>' and line_breaks > 0 and char_at(@text, end).is_space()
-      if is_blank(c) or is_quoted_line {
+      blank_size: Size? = if is_blank(c) {
+        c.utf8_size()
+      } else {
+        layout_size(@text[@at..], line_breaks > 0)
+      }
+
+      if blank_size is some(size) {
         if c == '\n' { line_breaks += 1 }
         if gap is :touching { gap = :space }
-        @at = end
+        @at += size
       } else if is_hyphen(c) and gap is :touching and is_joining_hyphen(tokens, @text, end) {
         gap = :hyphen
         @at = end
