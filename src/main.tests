@@ -293,3 +293,10 @@ test "Markdown's escaped dollar sign is read, and kept" with scenarios {
     expect report_on("--all", input) == (1, expected)
   })
 }
+
+test "a pair that runs over lines is printed as it would be typed on one" with scenarios {
+  with_tool(() => {
+    (_, report) = report_on("", "> Pay twenty-\n> five dollars ($26).\n")
+    expect report.contains("if the words are right:   twenty-five dollars ($25)\n")
+  })
+}
