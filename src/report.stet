@@ -2,6 +2,7 @@
 import printf
 import unicode
 import ./findings { Finding }
+import ./tokens { unwrapped }
 
 // Both count from 1, and a column counts characters.
 type Position { line: Int = 1, column: Int = 1 }
@@ -33,7 +34,9 @@ fn Position.advance(edit self, text: Str, from: Size, to: Size) {
 }
 
 // Puts a document's text on one line that's safe to show on a terminal.
-fn one_line(text: Str) -> Text { printf.replace_control_chars(unicode.words(text).join(" ")) }
+fn one_line(text: Str) -> Text {
+  printf.replace_control_chars(unicode.words(unwrapped(text)).join(" "))
+}
 
 // Returns a label and a text for what was found, and then for each correction.
 fn rows_of(finding: Finding) -> List<(Text, Text)> {

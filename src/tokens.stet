@@ -233,6 +233,29 @@ pub fn tokenize(text: Str) -> List<Token> {
   tokens
 }
 
+const quotation_marks = ascii_set(" \t>")
+
+// Puts text on one line that reads the same, with no marks for a quotation or a line break, and
+// with "twenty-" joined to the "five" on the next line.
+pub fn unwrapped(text: Str) -> Text {
+  var joined = ""
+  for at, line in text.lines() {
+    if at > 0 {
+      if joined.ends_with(`\`) { _ = joined.pop() }
+      if not ends_with_joining_hyphen(joined) { joined.push(' ') }
+    }
+
+    joined.add(if at == 0 { line } else { line.trim_start_chars(quotation_marks) })
+  }
+
+  joined
+}
+
+fn ends_with_joining_hyphen(line: Str) -> Bool {
+  [.., last, hyphen] = line.last_bytes(8).char_list() else return false
+  is_hyphen(hyphen) and (unicode.is_letter(last) or last is '&' | ';')
+}
+
 // Returns "" if there's no such token, so that a reader can look to either side freely.
 pub fn key_at(tokens: [Token], at: Int) -> Str {
   if tokens.get(at) is some(token) { token.key } else { "" }
