@@ -69,3 +69,8 @@ test "ambiguous digits get a wording for each meaning" {
   ]
   expect wordings("fifteen hundred (1.500)") == ["fifteen hundred (1,500)", "one point five (1.5)"]
 }
+
+test "emphasis is neither copied nor left open" {
+  expect wordings("over **five million** (4,000,000)")[..2]
+    == ["over **five million** (over 5,000,000)", "**four million** (4,000,000)"]
+}
