@@ -61,3 +61,39 @@ test "every correction passes as it's printed" (high: Small, low: Small) {
     }
   }
 }
+
+// Says whether each `mark` that opens emphasis touches its text, and has one that closes it.
+fn is_balanced(text: Str, mark: Str) -> Bool {
+  pieces = text.split_text(mark)
+  for at, piece in pieces {
+    if at % 2 == 1 and (piece.is_empty() or piece.trim() != piece) { return false }
+  }
+
+  pieces.size % 2 == 1
+}
+
+test "a correction leaves emphasis balanced, wherever it starts and ends" (n: Small) {
+  for pair in [
+    "It is about {spelt(n)} thousand dollars ( $7 million ) now",
+    "It is US$ 7 million ( just over {spelt(n)} thousand dollars ) now",
+    "It is {spelt(n)} thousnad dollars ( $7 million ) now",
+    "It is $7 million ( {spelt(n)} thousnad dollars ) now",
+  ] {
+    words = pair.words().list()
+    for mark in ["**", "_"] {
+      for start in 0..words.size {
+        for end in start + 1..=words.size {
+          (before, inside, after) =
+            (words[..start].join(" "), words[start..end].join(" "), words[end..].join(" "))
+          text = "{before} {mark}{inside}{mark} {after}"
+          [finding] = findings_in(text) else panic("{text} isn't one finding")
+          expect not finding.message.contains(mark)
+          for correction in finding.corrections {
+            pasted = text.replace(finding.quote, correction.wording)
+            expect (copy pasted, is_balanced(pasted, mark)) == (copy pasted, true)
+          }
+        }
+      }
+    }
+  }
+}
