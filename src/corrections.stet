@@ -1,12 +1,13 @@
 // Rewrites a pair for each way that it could be read.
 import ./amount { Amount, Unit }
 import ./compare
+import ./emphasis
 import ./mentions { Place }
 import ./pairs { Pair, skip_closers }
 import ./pasting { Slot }
 import ./ratio { Ratio }
 import ./style_sheet { StyleSheet }
-import ./tokens { Token, is_kind, key_at }
+import ./tokens { Token, is_kind, key_at, unwrapped }
 import ./vocabulary { scale_of }
 import ./write_figures { Grouping }
 import ./write_words
@@ -33,9 +34,15 @@ pub fn Source.quote(self, start: Size, end: Size) -> Str {
   @text[@tokens[start].start..@tokens[end - 1].end]
 }
 
-// Returns the qualifier with the space after it, or "".
+// Returns `wording` as it has to be pasted over the text from one token up to another.
+pub fn Source.in_place_of(self, start: Size, end: Size, wording: Str) -> Text {
+  emphasis.carried_over(@text, @tokens[start..end], wording)
+}
+
+// Returns the qualifier with the space after it and without its markup, or "".
 pub fn Source.qualifier(self, place: Place) -> Text {
-  text = @text[@tokens[place.start].start..@tokens[place.amount_at].start]
+  marked = @text[@tokens[place.start].start..@tokens[place.amount_at].start]
+  text = emphasis.removed_from(unwrapped(marked))
 
   // The qualifier of "over$5" may be put before a word.
   if text.bytes.last() is some(last) and last.is_letter() { "{text} " } else { text }
@@ -51,12 +58,9 @@ fn Source.rewrite(self, pair: Pair, words: Str?, figures: Str?) -> Text {
 
     // The capital that starts a sentence may have been on a qualifier that's gone.
     had_capital = text.is_empty() and @qualifier(place).get(0) is some('A'..='Z')
-    if had_capital and new[0] is 'a'..='z' {
-      text.add(new[..1].upper_ascii() + new[1..])
-    } else {
-      text.add(new)
-    }
-
+    needs_capital = had_capital and new[0] is 'a'..='z'
+    cased = if needs_capital { new[..1].upper_ascii() + new[1..] } else { copy new }
+    text.add(@in_place_of(place.start, place.end, cased))
     from = @tokens[place.end - 1].end
   }
 
@@ -235,7 +239,7 @@ fn Source.fit(self, pair: Pair, draft: Draft) -> Text {
   figures = draft.qualifier + styles.figures_for(pair, draft.meant)
   slot.fit_pair(@rewrite(pair, words, figures))
     else slot.fit_pair(draft.wording, :unchecked)
-    else slot.fit_pair(restate(draft.qualifier, draft.meant))
+    else slot.fit_pair(@in_place_of(pair.start(), pair.end, restate(draft.qualifier, draft.meant)))
     else draft.wording
 }
 

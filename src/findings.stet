@@ -190,10 +190,13 @@ fn describe_garbled(source: Source, found: Garbled) -> Finding {
 
   before = source.text[offset..source.tokens[broken_start].start]
   after = source.text[source.tokens[broken_end - 1].end..source.tokens[end - 1].end]
-  (slot, draft) = (source.slot(start, end), before + half + after)
+  slot = source.slot(start, end)
+  draft = before + source.in_place_of(broken_start, broken_end, half) + after
   wording = slot.fit_pair(draft)
     else slot.fit_pair(draft, :unchecked)
-    else slot.fit_pair(corrections.restate(source.qualifier(readable.place), amount))
+    else slot.fit_pair(
+      source.in_place_of(start, end, corrections.restate(source.qualifier(readable.place), amount))
+    )
     else draft
   Finding {
     kind: :unreadable,

@@ -239,7 +239,7 @@ const quotation_marks = ascii_set(" \t>")
 // with "twenty-" joined to the "five" on the next line.
 pub fn unwrapped(text: Str) -> Text {
   var joined = ""
-  for at, line in text.lines() {
+  for at, line in text.replace("\r\n", "\n").split('\n').list() {
     if at > 0 {
       if joined.ends_with(`\`) { _ = joined.pop() }
       if not ends_with_joining_hyphen(joined) { joined.push(' ') }
