@@ -257,3 +257,8 @@ test "a currency that's named twice doesn't hide its pair" {
   expect messages("five dollars USD (€6)") == ["the words say $5, but the figures say €6"]
   expect messages("Five Dollars (USD $6)") == ["the words say $5, but the figures say $6"]
 }
+
+test "a slip in a last lakh or crore isn't taken for a noun" {
+  text = each("two lkah rupees (Rs. 2)", "Rupees Two Crroe (Rs. 2)", "twenty lkah (20)")
+  expect messages(text) == ["the words can't be read as one amount"]
+}
