@@ -293,3 +293,20 @@ test "irregular groups are flagged, unless they could be a clause, a date or a l
     expect outline(digits).is_empty() == (mark != "'")
   }
 }
+
+test "a slip in the last scale makes the words unreadable too" (
+  count: Small,
+  scale: vocabulary.Scale,
+  slip: Slip,
+  position: u8,
+) {
+  typed = with_slip(scale.name, slip, position)
+  if scale_of(typed) is not none { return }
+  words = "{spelt(count)} {typed}"
+  for rupees in ["₹{count}", "₹{count}{"0".repeat(scale.zeros)}"] {
+    expect_either_order("{words} rupees", rupees, :unreadable)
+    expect_either_order("Rupees {words}", rupees, :unreadable)
+  }
+
+  if typed != "core" { expect_whole("{words} ({count})", :unreadable) }
+}
