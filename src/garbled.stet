@@ -90,7 +90,8 @@ fn find_before_bracket(tokens: [Token], first: Mention, second: Mention) -> Garb
 
   stray = between[..between.size - 1]
   are_words = stray.all(token => token.kind is :word or is_and(token.key))
-  if figure.reading is not :clear(_) or not are_words or not has_stray_number(stray) { return none }
+  if figure.reading is not :clear(_) or not are_words { return none }
+  if not has_stray_number(stray, first.is_open_rupees(tokens)) { return none }
   whole = (first.place.start, close + 1)
   Garbled { whole, broken: (first.place.amount_at, open), readable: second }
 }

@@ -35,3 +35,7 @@ test "asides" {
 
   expect not is_garbled(text)
 }
+
+expect not is_garbled(
+  each("twenty cores (20)", "two labs (Rs. 50,000)", "five rupees lab fee (Rs. 5)")
+)

@@ -6,6 +6,7 @@ import ./misspelt
 import ./ratio { Ratio }
 import ./style_sheet { StyleSheet, has_over }
 import ./tokens { Token, has_gap, is_kind, key_at, phrase_end }
+import ./vocabulary { value_of }
 import ./words { Words }
 
 // A range of tokens. The qualifier runs from `start` to `amount_at`, and may be empty.
@@ -38,6 +39,11 @@ pub fn Mention.rough_number(self) -> Ratio {
     :words(found) => found.amount.number
     :figures(found) => found.reading.likeliest()
   }
+}
+
+// Says whether these are words such as "Rupees Two", which a lakh or a crore may follow.
+pub fn Mention.is_open_rupees(self, tokens: [Token]) -> Bool {
+  @unit() is :money(:rupee | :taka) and value_of(key_at(tokens, @place.end - 1)) is not none
 }
 
 // Says whether the qualifier at `at` is denied. "Not more than $500" is a limit, which isn't

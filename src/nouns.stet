@@ -1,6 +1,9 @@
 // What the words beside an amount say about whether it's stated twice.
+import ./amount { read_unit }
 import ./tokens { Token }
-import ./vocabulary { looks_like_scale, scale_of, value_of, value_of_ordinal }
+import ./vocabulary {
+  is_everyday_word, looks_like_scale, misspelt_scale, scale_of, value_of, value_of_ordinal,
+}
 
 // Gives a noun, its plural and its abbreviation the same key.
 fn noun_key(word: Str) -> Text {
@@ -43,9 +46,12 @@ pub fn is_noun_phrase(words: [Token]) -> Bool {
 
 // Says whether the words after an amount have a piece of a number in them, as in "five thousnad" or
 // "one million thousand". The amount that was read is then only a part of what was meant.
-pub fn has_stray_number(words: [Token]) -> Bool {
+// `follows_rupees` says that they come directly after the number in "Rupees Two".
+pub fn has_stray_number(words: [Token], follows_rupees: Bool = false) -> Bool {
   first = words.first() else return false
+  is_rupees = follows_rupees or read_unit(words, 1) is some((:money(:rupee | :taka), _))
   looks_like_scale(first.key)
+    or (misspelt_scale(first.key) is not none and (is_rupees or not is_everyday_word(first.key)))
     or words.any(
       word => scale_of(word.key) is not none
         or value_of(word.key) is not none

@@ -195,7 +195,7 @@ fn is_shared(unit: Unit, first: Mention, second: Mention) -> Bool {
 fn find_link(tokens: [Token], first: Mention, second: Mention) -> (Unit?, Size)? {
   noun_at = skip_closers(tokens[..second.place.start], first.place.end)
   for at in noun_at..=min(noun_at + max_noun_words, second.place.start) {
-    if has_stray_number(tokens[noun_at..at]) { break }
+    if has_stray_number(tokens[noun_at..at], first.is_open_rupees(tokens)) { break }
     candidate = Candidate { tokens, first, second, noun: tokens[noun_at..at] }
     if candidate.bracket_end(at) is some(end) {
       (unit, unit_end) = read_unit_after(tokens, end) else return (none, end)
