@@ -107,3 +107,5 @@ test "a currency that starts the next amount isn't the pair's" {
   next = each("EUR 600", "Euros Six Hundred", "$ 600", "USD $600")
   expect pairs_in("$500 (five hundred)\n{next}") == ["$500 (five hundred)"]
 }
+
+expect pairs_in("at five per cent. (6%) a year") == ["five per cent. (6%)"]
