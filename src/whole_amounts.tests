@@ -2,7 +2,7 @@
 // their parts, and expect that all of each is judged.
 import ./amount { Unit }
 import ./findings { Kind }
-import ./phrasings { Small, expect_either_order, in_digits, outline, spelt }
+import ./phrasings { Small, expect_either_order, expect_whole, in_digits, outline, spelt }
 
 const dollars = Unit.money(:dollar)
 
@@ -164,5 +164,18 @@ test "a figure is judged with all of its parts, its scale and its sign" (high: S
   for mark in ["|", "≈", "—", ";", "\{", "(", "=", " "] {
     expect outline("x{mark}-{high} ({spelt(high)})").map(found => found.0) == [:disagreement]
     expect outline("x{mark}-{high} (minus {spelt(high)})").map(found => found.0) == [:agreement]
+  }
+}
+
+test "the point of an abbreviation doesn't end a pair, and that of a sentence does" (n: Small) {
+  for (shown, kind) in [(n, Kind.agreement), (n + 1, Kind.disagreement)] {
+    for unit in ["per cent.", "pct."] { expect_either_order("{spelt(n)} {unit}", "{shown}%", kind) }
+    for (short, long) in [("cr.", "crore"), ("mn.", "million"), ("bn.", "billion")] {
+      expect_whole("Rs. {shown} {short} (Rupees {spelt(n)} {long})", kind)
+    }
+
+    for word in ["percent", "cent", "million"] {
+      expect outline("{spelt(n)} {word}. ({shown}) The next clause") == []
+    }
   }
 }
