@@ -20,6 +20,7 @@
 - A pair may run over lines, but not over a blank line. Quotes are ignored, and so are Markdown's emphasis, its marks for a quotation and a line break, and `&nbsp;` between words. `&amp;` and an escaped `&`, `%` or bracket read as the sign itself.
 - "&" continues an amount wherever "and" does, and nowhere else stands for it. Words that are rewritten use "and".
 - The second half is in brackets, or follows a label such as "in words". After ", or", "i.e.", a dash or the like, it counts only if both halves have the same unit, or have none and are at least ten.
+- The point of "per cent." or "5 cr." doesn't end a pair, unless a bare figure follows, which may number a clause.
 - A noun may come between the halves, as in "thirty days (30)". A whole count below ten needs a noun of time, since "two options (1)" may start a list.
 - These aren't pairs: a range, an ordinal, "one week (7 days)", "twelve shares ($300)", "120 (two thirds)" and a citation such as "three million [12]".
 - Beside a percentage, two whole numbers in words that are joined by "in" or "out of", with or without "every", are one fraction, if the second is above zero and the first is no greater. A qualifier in front applies to all of it. "Ten out of ten" is 100%, and "one in five (20) percent" agrees. Beside any other figure they stay two amounts.

@@ -97,9 +97,21 @@ fn Candidate.repeats_lead(self, at: Size) -> Bool {
       == @tokens[..@first.place.start].last_items(lead.size).map(token => token.key)
 }
 
+// Says whether a point after the word at `at` belongs to it, as in "per cent." and "5 cr.".
+fn is_abbreviation(tokens: [Token], at: Int) -> Bool {
+  match key_at(tokens, at) {
+    "cent" => key_at(tokens, at - 1) == "per"
+    word => word is "pct" | "cr" | "crs" | "mn" | "mln" | "mil" | "mio" | "bn" | "bln" | "bil"
+  }
+}
+
 // Returns where the bracket ends, if one opens at `at` and holds just the second amount.
 fn Candidate.bracket_end(self, at: Size) -> Size? {
-  open = skip(@tokens, at, ",")
+  // The point may end a sentence too, as in "five per cent. (2) The tenant".
+  is_after_point = key_at(@tokens, at) == "."
+    and is_abbreviation(@tokens, at - 1)
+    and (@second.form is :words(_) or @second.unit() is not :plain)
+  open = skip(@tokens, if is_after_point { at + 1 } else { at }, ",")
   closing = match key_at(@tokens, open) {
     "(" => ")"
     "[" => "]"

@@ -109,3 +109,5 @@ test "a currency that starts the next amount isn't the pair's" {
 }
 
 expect pairs_in("at five per cent. (6%) a year") == ["five per cent. (6%)"]
+
+expect pairs_in("at five per cent.\n(2) The tenant pays.") == []

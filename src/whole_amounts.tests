@@ -175,7 +175,7 @@ test "the point of an abbreviation doesn't end a pair, and that of a sentence do
     }
 
     for word in ["percent", "cent", "million"] {
-      expect outline("{spelt(n)} {word}. ({shown}) The next clause") == []
+      expect outline("{spelt(n)} {word}. ({shown}%) The next clause") == []
     }
   }
 }
