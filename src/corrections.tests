@@ -74,3 +74,5 @@ test "emphasis is neither copied nor left open" {
   expect wordings("over **five million** (4,000,000)")[..2]
     == ["over **five million** (over 5,000,000)", "**four million** (4,000,000)"]
 }
+
+expect wordings("over-five dollars ($4)")[0] == "over-five dollars (over $5)"
