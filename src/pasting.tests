@@ -120,3 +120,21 @@ test "a pair is written afresh if its own words can't settle it" {
 test "a wording isn't changed just because it's no longer taken for a pair" {
   expect wordings("twenty shares (5)") == ["twenty shares (20)", "five shares (5)"]
 }
+
+test "a qualifier is copied whole, however it's joined to its amount" {
+  qualifier =
+    each("over", "nearly", "about", "just over") + each(" ", "-", "\u{2011}", "-\n", "\u{a0}")
+  for figure in ["$400", "-$400", "400", "1.700"] {
+    for pair in [
+      "{qualifier}five hundred dollars ({figure})",
+      "{qualifier}400 (minus five dollars)",
+    ] {
+      [finding] = findings_in(pair) else panic("{pair} isn't one finding")
+      for correction in finding.corrections {
+        again = findings_in(correction.wording)
+        expect again.map(found => (found.kind, copy found.quote))
+          == [(:agreement, correction.wording)]
+      }
+    }
+  }
+}
