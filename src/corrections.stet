@@ -7,7 +7,7 @@ import ./pairs { Pair, skip_closers }
 import ./pasting { Slot }
 import ./ratio { Ratio }
 import ./style_sheet { StyleSheet }
-import ./tokens { Token, is_kind, key_at, unwrapped }
+import ./tokens { Token, has_gap, is_kind, key_at, unwrapped }
 import ./vocabulary { scale_of }
 import ./write_figures { Grouping }
 import ./write_words
@@ -41,11 +41,13 @@ pub fn Source.in_place_of(self, start: Size, end: Size, wording: Str) -> Text {
 
 // Returns the qualifier with the space after it and without its markup, or "".
 pub fn Source.qualifier(self, place: Place) -> Text {
-  marked = @text[@tokens[place.start].start..@tokens[place.amount_at].start]
-  text = emphasis.removed_from(unwrapped(marked))
+  if place.start == place.amount_at { return "" }
+  text = emphasis.removed_from(unwrapped(@quote(place.start, place.amount_at)))
 
-  // The qualifier of "over$5" may be put before a word.
-  if text.bytes.last() is some(last) and last.is_letter() { "{text} " } else { text }
+  // A word gets its space even in "over$5" or "over-five", since it may be put before any amount.
+  is_tight =
+    is_kind(@tokens, place.amount_at - 1, :mark) and has_gap(@tokens, place.amount_at, :touching)
+  if is_tight { text } else { "{text} " }
 }
 
 // Returns the pair's text with new wording for either half, or for both.
