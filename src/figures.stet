@@ -83,17 +83,16 @@ fn is_minus(tokens: [Token], at: Size) -> Bool {
       or key_at(tokens, at - 1) is "(" | "[" | "\{" | "~" | "≈" | ":" | ";" | "=" | "|" | "—")
 }
 
-// Reads the "25 lakh" that may follow "1 crore", whose scale has `zeros`. There may be no such
-// part.
-fn read_lesser_parts(tokens: [Token], at: Size, zeros: Size) -> Parsed {
-  var parts = Parsed { number: ratio.of(0), end: at }, limit = zeros
-  loop {
-    start = skip_and(tokens, skip(tokens, parts.end, ","))
+// Reads the "25 lakh" that may follow "1 crore", whose scale has `zeros`.
+fn read_lesser_parts(tokens: [Token], at: Size, zeros: Size) -> List<Parsed> {
+  var parts = List<Parsed>(), limit = zeros
+  while limit > 0 {
+    start = skip_and(tokens, skip(tokens, parts.last()?.end else at, ","))
     scale = scale_of(key_at(tokens, start + 1)) else break
     some(:clear(count)) = read_digits(tokens, start) else break
-    part = count.shifted_up(scale.zeros)
-    if scale.zeros >= limit or not part.is_below(ratio.power_of_ten(limit)) { break }
-    parts = Parsed { number: parts.number.plus(part), end: start + 2 }
+    number = count.shifted_up(scale.zeros)
+    if scale.zeros >= limit or not number.is_below(ratio.power_of_ten(limit)) { break }
+    parts.push(Parsed { number, end: start + 2 })
     limit = scale.zeros
   }
 
@@ -116,8 +115,9 @@ fn is_tail(tokens: [Token], at: Size) -> Bool {
       or (key_at(tokens, at - 1) is ":" | "/" and is_kind(tokens, at - 2, :digits)))
 }
 
-fn total(count: Ratio, zeros: Size, rest: Ratio, is_negative: Bool) -> Ratio {
-  number = count.shifted_up(zeros).plus(rest)
+fn total(count: Ratio, zeros: Size, parts: [Parsed], is_negative: Bool) -> Ratio {
+  var number = if zeros == 0 { copy count } else { count.shifted_up(zeros) }
+  for part in parts { number = number.plus(part.number) }
   if is_negative { number.negated() } else { number }
 }
 
@@ -150,8 +150,9 @@ pub fn read(tokens: [Token], at: Size) -> Figure? {
     scale_end += 1
   }
 
-  lesser = read_lesser_parts(tokens, scale_end, zeros)
-  var end = lesser.end
+  var parts = read_lesser_parts(tokens, scale_end, zeros)
+  suffix_at = parts.last()?.end else scale_end
+  var end = suffix_at
 
   // "1/2 of 1%"
   is_part = unscaled is :clear(number) and number.is_below(ratio.of(1))
@@ -169,12 +170,16 @@ pub fn read(tokens: [Token], at: Size) -> Figure? {
     end = name_end
   }
 
-  coins = read_coins(tokens, end, unit) else Parsed { number: ratio.of(0), end }
-  rest = lesser.number.plus(coins.number)
+  suffix = (suffix_at, end)
+  if read_coins(tokens, end, unit) is some(coins) {
+    end = coins.end
+    parts.push(coins)
+  }
+
   reading: Reading = match unscaled {
-    :clear(number) => :clear(total(number, zeros, rest, is_negative))
+    :clear(number) => :clear(total(number, zeros, parts, is_negative))
     :ambiguous(numbers) =>
-      :ambiguous(numbers.map(number => total(number, zeros, rest, is_negative)))
+      :ambiguous(numbers.map(number => total(number, zeros, parts, is_negative)))
   }
 
   Figure {
@@ -185,7 +190,7 @@ pub fn read(tokens: [Token], at: Size) -> Figure? {
     scale_at,
     scale_end,
     zeros,
-    suffix: (lesser.end, end),
-    end: coins.end,
+    suffix,
+    end,
   }
 }

@@ -80,7 +80,7 @@ fn read_coins(tokens: [Token], at: Size, currency: Currency) -> Parsed? {
     try read_number(tokens, start)
   }
 
-  is_part = count.number.is_below(ratio.of(1)) and not count.number.is_zero()
+  is_part = not count.number.is_whole() and count.number.is_below(ratio.of(1))
   name_at = if is_part {
     longest_end(tokens, count.end, articles) else count.end
   } else {
