@@ -79,6 +79,8 @@ const pieces: List<Text> = [
   "dollars", "Rupees", "Rs.", "US$", "€", "cents", "paise", "percent", "%", "p", "m", "yen", "only",
   "over", "About", "nearly", "~", "not", "days", ", or", "in words", "(", ")", "[", "]", "-", "/",
   ",", ".", "0", "5", "50", "100", "0.05", "1,500", "1.500", "12,5", "5,00,000", "½", "1/3", "\n",
+  "the", "a dollar", "quarter", "USD", "per cent.", "cr", "lkah", "234,567", "·", "~~", "**",
+  "&amp;",
 ]
 
 fn put_together(picks: [(u8, Bool)]) -> Text {
