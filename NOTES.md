@@ -1,6 +1,12 @@
 # Notes
 
 ## Open questions about the spec
+- **Should a bracket with more words in it be checked?** "Five Thousand Dollars ($5,100 per month)", "($5,100 each)" and "($5,100 plus VAT)" aren't, since "twelve thousand dollars ($1,000 per month)" is right as it stands. Checking them would catch the first three and flag the last.
+- **Should a slip in a small number word be reported?** Only scales are looked at, so "one hundred fiften dollars ($100)" and "twnety five dollars ($5)" pass. Looking at the rest would flag some ordinary words, such as "fine", "weight" and "men".
+- **How far does a "not" reach?** It's four words, with no punctuation between. So "in no event shall the fee be more than five hundred dollars ($550)" passes as a rounded amount. Reaching over the whole sentence would flag rounded amounts in any sentence that has a "not".
+- **Which amount does the figure repeat after "of one"?** In "one-half (1/2) of one percent (0.5%)" and "one half of one million dollars ($500,000)" we take it for the last one, as in "one half of five thousand dollars ($5,000)", so these are flagged, and (1%) and ($1,000,000) pass. Contracts do it both ways. Either figure could be let pass, but that would loosen rule 2.
+- **Is "one in five (0.2)" a share?** Only a percentage makes it one, so it's flagged as five against 0.2. Any figure below one could do the same.
+- **Is 1,23,45 a list or a broken sum?** With no unit, scale or words, it's taken for a list, and so isn't flagged. Flagging it would flag "pages 1,23,45" too.
 - **Does a correction pass if it's no longer a pair?** "Twenty shares (5)" is corrected to "five shares (5)", which isn't flagged, but isn't checked either, since a small count may start a list. We take that as passing under rule 8, and keep the document's phrasing.
 - **Is a leading backslash quoted?** A pair that starts with `\$` is reported at the `$`, so we start its quote and its wordings there too, and the backslash stays in the document when one is pasted. They take it in only if a wording has to move or drop it, as `about \$5` or `€5` does.
 
@@ -27,7 +33,7 @@
 - "Twelve (40%)" is a pair, and is flagged, though it may be a count and its share.
 - A bracket that's one slip from an amount, as in "1,000 (one thousnad)" or "one thousand (1, 000)", is reported as unreadable, if the amount before it has a unit or is at least 100. So are words that run on into a stray piece of a number, as in "five thousnad (5,000)". Only the other half gives a wording.
 - Words with a misspelt scale in the middle, as in "one milion two hundred" or "five thousnad dollars and ten cents", pair as they would if spelt right, and are reported as unreadable from their first word. If the digits are ambiguous too, one report says both. If they can't be read either, there's no wording. A bracket after a figure goes by the line above, so in "1.200 (one thousnad two hundred)" the digits are flagged first, alone.
-- A range such as "one milion and two million" stays two amounts. An everyday word such as "core", "lakes" or "lack" is a slip only in rupees or taka, before lakh or crore, or directly before a number that has a scale. So "four cores and eight (8) threads" passes.
+- A range such as "one milion and two million" stays two amounts. An everyday word such as "core", "lakes" or "lack" is a slip only in rupees or taka, before lakh or crore, or directly before a number that has a scale. So "four cores and eight (8) threads" passes. As the last word, it's a slip only where the words themselves name rupees or taka, as in "Rupees Two Core".
 
 ### Units
 - A half with no unit takes the one after the bracket, or else the other half's. So "five (€5) dollars" disagrees. A currency that a number follows belongs to that number. A bare number below one is a share, so "one half (50%)" and "fifty cents (0.50)" agree.
@@ -48,7 +54,7 @@
 - A qualifier after "over" gives the margin, and "over" keeps its side. So "over about five hundred" allows 500 to 525, and "over nearly five hundred" only 500.
 - The tildes of Markdown's strikethrough don't mean "about". What they strike out is checked like any other text.
 - With no style sheet, README.md's default margins apply.
-- A qualifier after "not", "no" or "never" makes a limit, as in "not more than", and has to match exactly. So does a phrase that the style sheet doesn't know.
+- A qualifier up to four words after "not", "no" or "never" makes a limit, as in "not more than", and has to match exactly. So does a phrase that the style sheet doesn't know.
 - For a negative amount, "nearly" means nearer to zero, and "over" means greater.
 - A style sheet can't give a phrase two rules, or change the direction of a built-in phrase or of one with "over" in it.
 
@@ -60,7 +66,7 @@
 - A clause's number, a date or a list, such as 4.2.1 or 1,2,3, is flagged only if it has a unit or a scale, or is in a pair. No item of a list starts with a zero, so 1,50,00 is flagged.
 
 ### Reports
-- A position is where the pair starts, and its column counts characters. The summary goes to standard error.
+- A position is where the pair starts, and its column counts characters. A line ends at LF or CR LF, and not at a CR alone. The summary goes to standard error.
 - `\$` is read as `$`. Quotes and corrections keep the backslash, and columns count it. A pair that starts with it is reported at the `$`.
 - A pair that runs over lines is quoted and corrected on one, without the marks of a quotation.
 - A correction keeps the document's style where it can. The half that's rewritten takes the other's qualifier. If that drops a qualifier from before the pair, a further wording keeps it.

@@ -29,13 +29,16 @@ Build it with `stet release -o out/figures`, and then:
 
 Numbers can be of any size, and nothing is rounded. Digits such as 1.500, 12,5 and 1.234,56 are flagged as ambiguous, even if the words fit them or there are no words. Words with a misspelt scale in the middle, as in "one milion two hundred thousand dollars ($200,000)", are reported as unreadable. NOTES.md has the finer rules.
 
-These forms have limits. Where only the last words are judged, a wrong pair can pass, and `--all` shows what was taken for the pair.
+These forms have limits. Where only a part of an amount is judged, a right pair is flagged and a wrong one can pass, and `--all` shows what was taken for the pair.
 
-| Form | Only the last words are judged | Not checked |
+| Form | Only a part is judged | Not checked |
 |-|-|-|
 | One in five | one in five (0.2), which has no percentage | one in five adults (20%); 20%, or one in five; 1 in 5 (20%) |
-| A part of a coin | one-tenth (1/10) of one cent ($0.001); one half of five dollars ($2.50) | 1/10 of one cent ($0.001); one and a half of one cent ($0.015) |
-| A misspelt scale | two slips in one word; a slip in the first word; an everyday word, as in "one core and fifty (50)" | 50 (two hundered fifty), since a small count may come before an aside |
+| A part of a unit or a sum | one-tenth (1/10) of one cent ($0.001); 1/2 of one percent (0.5%); one half of five dollars ($2.50); two years and a half (2.5) | 1/10 of one cent ($0.001); one and a half of one cent ($0.015) |
+| A misspelling | a slip in a word that isn't a scale, as in "twnety five (25)"; two slips in one word; a slip in the first word; an everyday word, as in "one core and fifty (50)" | 50 (two hundered fifty), since a small count may come before an aside |
+| Words in pieces | two fifty (250); five (5) million dollars ($5,000,000); a word that's hyphenated over two lines | Five Thousand 50/100 Dollars ($5,000.50) |
+| A figure in pieces | $1, 500 (fifteen hundred); Rs. 1 lakh 25,000 (one lakh twenty-five thousand); Rs. 5000=00 (five thousand) | |
+| More words in the bracket | | five dollars ($5 per month); five dollars (the "Fee") ($5) |
 
 ## The style sheet
 
@@ -63,9 +66,9 @@ What a sheet leaves out keeps its default:
 The proofs start from a paragraph that has been split into words and digits. They're about runs that finish, and don't rule out a crash.
 
 **Proved,** of a pair, from the number and the unit that were read for each half:
-- With no qualifier, it passes if the halves are worth exactly the same, and only then. That includes giving a bare number its unit, and converting cents and percentages. Two currencies never pass.
+- With no qualifier, it passes if the halves are worth exactly the same, and only then. That includes giving a bare number its unit, and converting cents and percentages. Two currencies never pass. The proof lets a bare number below one be a share or take the other half's unit, so it's only tested that "one fifth (0.2%)" is flagged.
 - With a qualifier, it passes just when the other half is on the qualifier's side and within its margin.
-- If the qualifier has the word "over" in it, the pair never passes for a smaller value, whatever the style sheet says. That "more than" and the other built-in phrases keep their directions is only tested.
+- If the qualifier has the word "over" in it, the pair never passes for a smaller value, whatever the style sheet says. That "more than" and the other built-in phrases keep their directions is only tested, and so is finding the "over" in "over about five".
 - A pair whose words were found to have a misspelt scale never passes.
 
 **Proved,** of digits:
@@ -82,4 +85,4 @@ The proofs start from a paragraph that has been split into words and digits. The
 - Each correction of a pair is tried between the eight words or signs on either side of it. If it would be flagged there, a wording that passes is looked for, and if there were none the first would be offered. Tests have found no pair that's flagged again.
 - Adding, multiplying and dividing fractions are proved exact, given a check that each common factor really divides.
 
-**Only tested:** splitting the text into paragraphs, words and digits; finding the pairs, their qualifiers and where they start; reading words, units, signs, scales and fractions; finding a misspelt scale or an unreadable half; taking each margin from the style sheet; the messages and the summary; keeping the backslash of `\$`; that all of an amount is judged; and that a correction leaves none of the old words over. A pair that's phrased in a way that the command doesn't know isn't checked.
+**Only tested:** handing on the files and the style sheet that the command line names; splitting the text into paragraphs, words and digits; finding the pairs, their qualifiers and where they start; reading words, units, signs, scales and fractions; finding a misspelt scale or an unreadable half; taking each margin from the style sheet; the messages and the summary; keeping the backslash of `\$` and the balance of emphasis; that a correction still passes once it's printed on one line; that all of an amount is judged; and that a correction leaves none of the old words over. A pair that's phrased in a way that the command doesn't know isn't checked.
