@@ -1,7 +1,6 @@
 # Notes
 
 ## Open questions about the spec
-- **Should a bracket with more words in it be checked?** "Five Thousand Dollars ($5,100 per month)", "($5,100 each)" and "($5,100 plus VAT)" aren't, since "twelve thousand dollars ($1,000 per month)" is right as it stands. Checking them would catch the first three and flag the last.
 - **Should a slip in a small number word be reported?** Only scales are looked at, so "one hundred fiften dollars ($100)" and "twnety five dollars ($5)" pass. Looking at the rest would flag some ordinary words, such as "fine", "weight" and "men".
 - **How far does a "not" reach?** It's four words, with no punctuation between. So "in no event shall the fee be more than five hundred dollars ($550)" passes as a rounded amount. Reaching over the whole sentence would flag rounded amounts in any sentence that has a "not".
 - **Which amount does the figure repeat after "of one"?** In "one-half (1/2) of one percent (0.5%)" and "one half of one million dollars ($500,000)" we take it for the last one, as in "one half of five thousand dollars ($5,000)", so these are flagged, and (1%) and ($1,000,000) pass. Contracts do it both ways. Either figure could be let pass, but that would loosen rule 2.
@@ -19,6 +18,7 @@
 6. Every disagreement comes with its position, and with wording that settles it either way.
 7. In an amount with "&", "in", "out of", "of one", a misspelt scale or `\$`, the whole amount is judged, and the pair never passes because its last words fit the figure. README.md lists the phrasings that fall outside these forms.
 8. A correction that's pasted over the text that was found states the amount once in words and once in figures, leaves none of the old words over, and passes.
+9. Further words in a bracket, such as "per month", never change a pair's verdict, and no correction loses them.
 
 ## Other rules
 
@@ -27,6 +27,7 @@
 - "&" continues an amount wherever "and" does, and nowhere else stands for it. Words that are rewritten use "and".
 - The second half is in brackets, or follows a label such as "in words". After ", or", "i.e.", a dash or the like, it counts only if both halves have the same unit, or have none and are at least ten.
 - The point of "per cent." or "5 cr." doesn't end a pair, unless a bare figure follows, which may number a clause.
+- A bracket's sum or percentage has to name its own unit to take further words, so "five dollars (6 per month)" isn't a pair. They may be of any length, and hold brackets of their own. Any digits, number word or fraction in them is another number, and an ordinal in words isn't.
 - A noun may come between the halves, as in "thirty days (30)". A whole count below ten needs a noun of time, since "two options (1)" may start a list.
 - These aren't pairs: a range, an ordinal, "one week (7 days)", "twelve shares ($300)", "120 (two thirds)" and a citation such as "three million [12]".
 - Beside a percentage, two whole numbers in words that are joined by "in" or "out of", with or without "every", are one fraction, if the second is above zero and the first is no greater. A qualifier in front applies to all of it. "Ten out of ten" is 100%, and "one in five (20) percent" agrees. Beside any other figure they stay two amounts.
@@ -41,7 +42,7 @@
 - After a fraction, "of one" reads as "of a" if a coin or a currency comes directly next. So "one-tenth of one cent" is $0.001, but in "one half of five thousand dollars ($5,000)" the pair is "five thousand dollars ($5,000)".
 - "A dollar" starts an amount only if cents follow it. After a word such as "the", a bare "hundred", "half" or "quarter" starts one only if more of the number follows, as in "the half million".
 - "Five Dollars and 50/100 Cents" is $5.50, as it is on a check. Any other fraction of a cent is just that, so "five dollars and 1/2 cent" is $5.005.
-- Pence need no name at the end of a bracket or a clause, before "in figures", or before a bracket that holds a sum of money, as in "five pounds fifty (about £5.50)". In those places "five dollars and a half" is $5.50.
+- Pence need no name at the end of a bracket or a clause, before a bracket's further words or "in figures", or before a bracket that holds a sum of money, as in "five pounds fifty (about £5.50)". In those places "five dollars and a half" is $5.50.
 - A code beside a currency's name or sign is part of the amount, as in "five dollars USD" and "USD $5". A correction keeps it, unless the currency changes.
 - Different currencies disagree, unless a qualifier and a different number make the pair a conversion, which isn't checked. All dollars count as one currency, and so do all rupees.
 - "Minus" is a sign, unless it reads as a subtraction, as in "the price minus five dollars ($5)".

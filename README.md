@@ -25,9 +25,12 @@ Build it with `stet release -o out/figures`, and then:
 | A part of a coin | one-tenth of one cent ($0.001); half a cent ($0.005) |
 | One in five | nearly one in five (19%); 90% (nine out of ten); six-in-ten (60%); one in every five (20%) |
 | Lakh and crore | Rs. 1,25,00,000/- (Rupees One Crore Twenty-Five Lakh Only); Rs. 1 crore 25 lakh (one crore twenty-five lakh rupees) |
+| Further words in the bracket | Five Thousand Dollars ($5,000 per month); five percent (5% p.a.); £900 (nine hundred pounds plus VAT) |
 | Markdown's escaped dollar sign | `five dollars (\$5)`; `ten dollars (US\$10)` |
 
 Numbers can be of any size, and nothing is rounded. Digits such as 1.500, 12,5 and 1.234,56 are flagged as ambiguous, even if the words fit them or there are no words. Words with a misspelt scale in the middle, as in "one milion two hundred thousand dollars ($200,000)", are reported as unreadable. NOTES.md has the finer rules.
+
+A bracket's sum of money or percentage may be followed by further words that hold no other number, and start with "per", "each", "plus", "including", "excluding", "net", "gross", "monthly", "annually", "p.a." or a slash. The pair is judged as it would be without them, so **"twelve thousand dollars ($1,000 per month)" is flagged though it may be right.** Other words don't count, so "five percent (3% last year)" isn't a pair.
 
 These forms have limits. Where only a part of an amount is judged, a right pair is flagged and a wrong one can pass, and `--all` shows what was taken for the pair.
 
@@ -38,7 +41,7 @@ These forms have limits. Where only a part of an amount is judged, a right pair 
 | A misspelling | a slip in a word that isn't a scale, as in "twnety five (25)"; two slips in one word; a slip in the first word; an everyday word, as in "one core and fifty (50)" | 50 (two hundered fifty), since a small count may come before an aside |
 | Words in pieces | two fifty (250); five (5) million dollars ($5,000,000); a word that's hyphenated over two lines | Five Thousand 50/100 Dollars ($5,000.50) |
 | A figure in pieces | $1, 500 (fifteen hundred); Rs. 1 lakh 25,000 (one lakh twenty-five thousand); Rs. 5000=00 (five thousand) | |
-| More words in the bracket | | five dollars ($5 per month); five dollars (the "Fee") ($5) |
+| More words in the bracket | | five percent (3% last year); five dollars ($3 plus $2 in shares); five dollars ($5, plus VAT); five dollars (the "Fee") ($5) |
 
 ## The style sheet
 
@@ -85,4 +88,4 @@ The proofs start from a paragraph that has been split into words and digits. The
 - Each correction of a pair is tried between the eight words or signs on either side of it. If it would be flagged there, a wording that passes is looked for, and if there were none the first would be offered. Tests have found no pair that's flagged again.
 - Adding, multiplying and dividing fractions are proved exact, given a check that each common factor really divides.
 
-**Only tested:** handing on the files and the style sheet that the command line names; splitting the text into paragraphs, words and digits; finding the pairs, their qualifiers and where they start; reading words, units, signs, scales and fractions; finding a misspelt scale or an unreadable half; taking each margin from the style sheet; the messages and the summary; keeping the backslash of `\$` and the balance of emphasis; that a correction still passes once it's printed on one line; that all of an amount is judged; and that a correction leaves none of the old words over. A pair that's phrased in a way that the command doesn't know isn't checked.
+**Only tested:** handing on the files and the style sheet that the command line names; splitting the text into paragraphs, words and digits; finding the pairs, their qualifiers and where they start; reading words, units, signs, scales and fractions; finding a misspelt scale or an unreadable half; taking each margin from the style sheet; the messages and the summary; keeping the backslash of `\$` and the balance of emphasis; that a correction still passes once it's printed on one line; that all of an amount is judged; that further words in a bracket change no verdict, and stay in each correction; and that a correction leaves none of the old words over. A pair that's phrased in a way that the command doesn't know isn't checked.

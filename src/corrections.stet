@@ -225,10 +225,19 @@ fn Source.drafts(self, pair: Pair) -> List<Draft> {
   found
 }
 
-// Writes a pair afresh, with nothing of the document's in it.
-pub fn restate(qualifier: Str, amount: Amount) -> Text {
+// Writes a pair afresh, with nothing of the document's in it but its further words.
+pub fn Source.restate(self, qualifier: Str, amount: Amount, further: (Size, Size)?) -> Text {
   words = write_words.write(amount, write_words.Style {})
-  "{qualifier}{words} ({qualifier}{write_figures.write(amount, write_figures.plain_style())})"
+  var bracket = qualifier + write_figures.write(amount, write_figures.plain_style())
+  if further is some((start, close)) {
+    if not has_gap(@tokens, start, :touching) or is_kind(@tokens, start, :word) {
+      bracket.push(' ')
+    }
+
+    bracket.add(@text[@tokens[start].start..@tokens[close].start])
+  }
+
+  "{qualifier}{words} ({bracket})"
 }
 
 // Returns the wording that changes the least and still settles the pair. The half that was kept may
@@ -239,9 +248,10 @@ fn Source.fit(self, pair: Pair, draft: Draft) -> Text {
   styles = @styles(pair)
   words = draft.qualifier + styles.words_for(pair, draft.meant)
   figures = draft.qualifier + styles.figures_for(pair, draft.meant)
+  afresh = @restate(draft.qualifier, draft.meant, pair.further)
   slot.fit_pair(@rewrite(pair, words, figures))
     else slot.fit_pair(draft.wording, :unchecked)
-    else slot.fit_pair(@in_place_of(pair.start(), pair.end, restate(draft.qualifier, draft.meant)))
+    else slot.fit_pair(@in_place_of(pair.start(), pair.end, afresh))
     else draft.wording
 }
 

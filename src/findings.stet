@@ -175,7 +175,7 @@ fn check_lone_digits(source: Source, found: [Mention], paired: [Pair]) -> List<F
 }
 
 fn describe_garbled(source: Source, found: Garbled) -> Finding {
-  Garbled { whole: (start, end), broken: (broken_start, broken_end), readable } = found
+  Garbled { whole: (start, end), broken: (broken_start, broken_end), further, readable } = found
   (offset, quote) = (source.tokens[start].start, source.quote(start, end))
   if readable.form is :words(said) and said.is_misspelt {
     // Neither half can be read, so there's no wording to offer.
@@ -192,11 +192,10 @@ fn describe_garbled(source: Source, found: Garbled) -> Finding {
   after = source.text[source.tokens[broken_end - 1].end..source.tokens[end - 1].end]
   slot = source.slot(start, end)
   draft = before + source.in_place_of(broken_start, broken_end, half) + after
+  afresh = source.restate(source.qualifier(readable.place), amount, further)
   wording = slot.fit_pair(draft)
     else slot.fit_pair(draft, :unchecked)
-    else slot.fit_pair(
-      source.in_place_of(start, end, corrections.restate(source.qualifier(readable.place), amount))
-    )
+    else slot.fit_pair(source.in_place_of(start, end, afresh))
     else draft
   Finding {
     kind: :unreadable,

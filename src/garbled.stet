@@ -2,6 +2,7 @@
 // aside.
 import ./amount { read_unit }
 import ./figures
+import ./further_words
 import ./mentions { Mention }
 import ./nouns { has_stray_number, is_function_word }
 import ./pairs { Pair, skip_closers }
@@ -42,29 +43,53 @@ fn are_garbled_digits(inner: [Token]) -> Bool {
     and rest.all(token => token.kind is :digits or token.key is "," | ".")
 }
 
-// The ranges of tokens of the whole pair, and of the half that can't be read.
-pub data Garbled { whole: (Size, Size), broken: (Size, Size), readable: read Mention }
+// The ranges of tokens of the whole pair, of the half that can't be read, and of any further words.
+pub data Garbled {
+  whole: (Size, Size),
+  broken: (Size, Size),
+  further: (Size, Size)?,
+  readable: read Mention,
+}
 
-// Returns the range of tokens inside the bracket that follows an amount, which ends at `end`.
-fn bracket_after(tokens: [Token], end: Size) -> (Size, Size)? {
-  open = skip_closers(tokens, end)
+// Returns the position of the ")" that follows an amount, which ends at `end`. If the amount has a
+// unit, further words may come first.
+fn find_close(tokens: [Token], end: Size, has_unit: Bool) -> Size? {
+  close = if has_unit { further_words.find_close(tokens, end) else end } else { end }
+  if key_at(tokens, close) == ")" { close } else { none }
+}
+
+fn range_if_any(start: Size, end: Size) -> (Size, Size)? {
+  if start < end { (start, end) } else { none }
+}
+
+// The amount in a bracket runs from `start` to `end`, and any further words from there to `close`.
+data Bracket { start: Size, end: Size, close: Size }
+
+// Finds the bracket that follows an amount, which ends at `after`.
+fn bracket_after(tokens: [Token], after: Size) -> Bracket? {
+  open = skip_closers(tokens, after)
   if key_at(tokens, open) != "(" { return none }
   start = open + 1
-  size = try tokens[start..].first_items(max_bracket_tokens).find_where(token => token.key == ")")
-  (start, start + size)
+  var has_unit = false
+  for end in start..min(start + max_bracket_tokens, tokens.size) {
+    if find_close(tokens, end, has_unit) is some(close) { return Bracket { start, end, close } }
+    if read_unit(tokens, end) is not none { has_unit = true }
+  }
+
+  none
 }
 
 // Says whether a pair's words are a bracket that can't be read, which is for `find` to judge.
 pub fn has_garbled_bracket(tokens: [Token], pair: Pair) -> Bool {
   pair.words.is_misspelt
-    and bracket_after(tokens, pair.figure_place.end) is some((start, end))
+    and bracket_after(tokens, pair.figure_place.end) is some(Bracket { start, end, .. })
     and start == pair.words_place.start
     and are_garbled_words(tokens[start..end])
 }
 
 // Finds a bracket after the amount that can't be read.
 fn find_in_bracket(tokens: [Token], mention: Mention) -> Garbled? {
-  (start, end) = try bracket_after(tokens, mention.place.end)
+  Bracket { start, end, close } = try bracket_after(tokens, mention.place.end)
 
   // A small count is often followed by a list, as in "three (12, 15, 19)".
   if mention.unit() is :plain and mention.rough_number().is_below(ratio.of(100)) { return none }
@@ -77,7 +102,8 @@ fn find_in_bracket(tokens: [Token], mention: Mention) -> Garbled? {
   }
 
   if not is_garbled { return none }
-  Garbled { whole: (mention.place.start, end + 1), broken: (start, end), readable: mention }
+  whole = (mention.place.start, close + 1)
+  Garbled { whole, broken: (start, end), further: range_if_any(end, close), readable: mention }
 }
 
 // Finds words that run on into a stray one, before a figure in brackets.
@@ -85,15 +111,17 @@ fn find_before_bracket(tokens: [Token], first: Mention, second: Mention) -> Garb
   (:words(_), :figures(figure)) = (first.form, second.form) else return none
   if first.is_part_of_one(tokens) { return none }
   between = tokens[first.place.end..second.place.start]
-  (open, close) = (second.place.start - 1, skip_closers(tokens, second.place.end))
-  if between.size > 4 or key_at(tokens, open) != "(" or key_at(tokens, close) != ")" { return none }
+  (open, end) = (second.place.start - 1, skip_closers(tokens, second.place.end))
+  if between.size > 4 or key_at(tokens, open) != "(" { return none }
+  close = try find_close(tokens, end, figure.unit is not :plain)
 
   stray = between[..between.size - 1]
   are_words = stray.all(token => token.kind is :word or is_and(token.key))
   if figure.reading is not :clear(_) or not are_words { return none }
   if not has_stray_number(stray, first.is_open_rupees(tokens)) { return none }
   whole = (first.place.start, close + 1)
-  Garbled { whole, broken: (first.place.amount_at, open), readable: second }
+  broken = (first.place.amount_at, open)
+  Garbled { whole, broken, further: range_if_any(end, close), readable: second }
 }
 
 // Looks for one that starts with the first of these mentions, which isn't in a pair.

@@ -1,6 +1,7 @@
 // Decides which neighboring amounts are one amount that's stated twice.
 import ./amount { Amount, Unit, read_unit, read_unit_after }
 import ./figures { Figure }
+import ./further_words
 import ./mentions { Mention, Place }
 import ./nouns { has_stray_number, is_function_word, is_noun_phrase, is_same_noun, is_time }
 import ./ratio
@@ -15,6 +16,7 @@ pub data Pair {
   figure: Figure,
   figure_place: Place,
   shared_unit: Unit?,
+  further: (Size, Size)?,  // the range of tokens of the "per month" in "($5 per month)"
   end: Size,
 }
 
@@ -105,8 +107,11 @@ fn is_abbreviation(tokens: [Token], at: Int) -> Bool {
   }
 }
 
-// Returns where the bracket ends, if one opens at `at` and holds just the second amount.
-fn Candidate.bracket_end(self, at: Size) -> Size? {
+// What ties two halves together. Its fields are those of their pair.
+data Link { shared_unit: Unit? = none, further: (Size, Size)? = none, end: Size }
+
+// Reads a bracket that opens at `at` and holds just the second amount, with any further words.
+fn Candidate.read_bracket(self, at: Size) -> Link? {
   // The point may end a sentence too, as in "five per cent. (2) The tenant".
   is_after_point = key_at(@tokens, at) == "."
     and is_abbreviation(@tokens, at - 1)
@@ -120,6 +125,11 @@ fn Candidate.bracket_end(self, at: Size) -> Size? {
 
   if not @repeats_lead(skip_all(@tokens, open + 1, lead_ins)) { return none }
   inner_at = skip_closers(@tokens, @second.place.end)
+  if @second.unit() is not :plain and further_words.find_close(@tokens, inner_at) is some(close) {
+    if key_at(@tokens, close) != closing or not @can_pass_noun() { return none }
+    return Link { further: (inner_at, close), end: close + 1 }
+  }
+
   size = try @tokens[inner_at..].first_items(7).find_where(token => token.key == closing)
   if not @can_pass_inner(@tokens[inner_at..inner_at + size]) { return none }
 
@@ -131,7 +141,7 @@ fn Candidate.bracket_end(self, at: Size) -> Size? {
     and key_at(@tokens, figure.digits_at).bytes.all(b => b.is_digit())
     and not is_time(key_at(@tokens, end))
     and read_unit(@tokens, end) is none
-  if is_citation { none } else { end }
+  if is_citation { none } else { Link { end } }
 }
 
 const punctuation: List<Text> = [",", ";", ":", ".", "-", "—", "=", "/", "|"]
@@ -203,19 +213,21 @@ fn is_shared(unit: Unit, first: Mention, second: Mention) -> Bool {
     or (units.has(:plain) and not units.has(:percent) and unit is not :percent)
 }
 
-// Returns the unit that the two share, if any, and where the pair ends.
-fn find_link(tokens: [Token], first: Mention, second: Mention) -> (Unit?, Size)? {
+fn find_link(tokens: [Token], first: Mention, second: Mention) -> Link? {
   noun_at = skip_closers(tokens[..second.place.start], first.place.end)
   for at in noun_at..=min(noun_at + max_noun_words, second.place.start) {
     if has_stray_number(tokens[noun_at..at], first.is_open_rupees(tokens)) { break }
     candidate = Candidate { tokens, first, second, noun: tokens[noun_at..at] }
-    if candidate.bracket_end(at) is some(end) {
-      (unit, unit_end) = read_unit_after(tokens, end) else return (none, end)
-      if starts_sum(tokens, end) or not is_shared(unit, first, second) { return (none, end) }
-      return (unit, unit_end)
+    if candidate.read_bracket(at) is some(link) {
+      (unit, unit_end) = read_unit_after(tokens, link.end) else return link
+      if starts_sum(tokens, link.end) or not is_shared(unit, first, second) { return link }
+      return Link { ..link, shared_unit: unit, end: unit_end }
     }
 
-    if candidate.is_labeled(at) or candidate.is_restated(at) { return (none, second.place.end) }
+    if candidate.is_labeled(at) or candidate.is_restated(at) {
+      return Link { end: second.place.end }
+    }
+
     if not is_kind(tokens, at, :word) { break }
   }
 
@@ -246,7 +258,7 @@ fn Pair.put_words_in_percent(edit self) {
 fn pair_of(tokens: [Token], first: Mention, second: Mention) -> Pair? {
   (said, shown) = if first.form is :words(_) { (first, second) } else { (second, first) }
   (:words(words), :figures(figure)) = (said.form, shown.form) else return none
-  (shared_unit, end) = try find_link(tokens, first, second)
+  Link { shared_unit, further, end } = try find_link(tokens, first, second)
   if shared_unit is none and not are_comparable(said, shown) { return none }
   var pair = Pair {
     words,
@@ -254,6 +266,7 @@ fn pair_of(tokens: [Token], first: Mention, second: Mention) -> Pair? {
     figure,
     figure_place: shown.place,
     shared_unit,
+    further,
     end,
   }
 

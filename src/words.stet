@@ -2,6 +2,7 @@
 import ./amount {
   Amount, Coin, Currency, Unit, read_code, read_unit, read_unit_after, read_unit_before,
 }
+import ./further_words
 import ./ratio
 import ./read_words { Parsed, find_last_and, read_added_fraction, read_number, read_plain_digits }
 import ./tokens { Token, is_and, is_kind, key_at, longest_end, phrase_end, skip, skip_and }
@@ -64,7 +65,10 @@ fn is_pause(tokens: [Token], at: Size) -> Bool {
 
 // Reads the "and fifty cents" that may follow a sum of money, and returns it in whole units.
 fn read_coins(tokens: [Token], at: Size, currency: Currency) -> Parsed? {
-  if key_at(tokens, at + 2) == "/" { return read_part(tokens, at, currency) }
+  if key_at(tokens, at + 2) == "/" and is_kind(tokens, at + 3, :digits) {
+    return read_part(tokens, at, currency)
+  }
+
   coin = try currency.coin
   start = skip_and(tokens, skip(tokens, at, ","))
   if coin_end(tokens, start, coin) is some(count_at) {
@@ -94,6 +98,7 @@ fn read_coins(tokens: [Token], at: Size, currency: Currency) -> Parsed? {
   // "Five pounds fifty (£5.50)" has cents, but "five pounds thirty (30) days later" doesn't.
   next_at = skip(tokens, count.end, "only")
   is_at_end = key_at(tokens, next_at) is ")" | "]"
+    or further_words.find_close(tokens, next_at) is not none
     or opens_sum(tokens, next_at)
     or (is_kind(tokens, start, :word) and is_pause(tokens, next_at))
   if not is_at_end { return none }
