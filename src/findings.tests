@@ -264,3 +264,8 @@ test "a slip in a last lakh or crore isn't taken for a noun" {
   text = each("two lkah rupees (Rs. 2)", "Rupees Two Crroe (Rs. 2)", "twenty lkah (20)")
   expect messages(text) == ["the words can't be read as one amount"]
 }
+
+test "the wording for unreadable words keeps their capitals" {
+  expect wordings("Five Thousnad Dollars ($5,000)") == ["Five Thousand Dollars ($5,000)"]
+  expect wordings("ONE MILION TWO HUNDRED (200)") == ["TWO HUNDRED (200)"]
+}
