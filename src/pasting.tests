@@ -1,6 +1,7 @@
 // A correction that's pasted over the text that was found has to settle its pair.
 import ./english
 import ./findings { Finding }
+import ./phrasings { spelt }
 import ./style_sheet
 
 fn findings_in(text: Str) -> List<Finding> { findings.check(text, style_sheet.parse("")) }
@@ -137,4 +138,54 @@ test "a qualifier is copied whole, however it's joined to its amount" {
       }
     }
   }
+}
+
+fn in_title_case(text: Str) -> Text {
+  var cased = ""
+  for at, letter in text.bytes {
+    is_first = at == 0 or text[at - 1] is ' ' | '-'
+    cased.push(if is_first { letter.upper_ascii() } else { letter })
+  }
+
+  cased.replace(" And ", " and ")
+}
+
+type Capitals = lower | sentence | title | upper | only_name | all_but_name
+
+fn with_capitals(text: Str, capitals: Capitals) -> Text {
+  match capitals {
+    :lower => text
+    :sentence => text[..1].upper_ascii() + text[1..]
+    :title => in_title_case(text)
+    :upper => text.upper_ascii()
+    :only_name => text.replace("dollar", "Dollar")
+    :all_but_name => in_title_case(text).replace("Dollar", "dollar")
+  }
+}
+
+test "new words have the capitals of the unreadable ones that they replace" (
+  n: u32,
+  capitals: Capitals,
+) {
+  right = with_capitals("{spelt(Int(n) + 2)} dollars", capitals)
+  figure = "${(Int(n) + 2).with_commas()}"
+  for unreadable in [
+    "five thousnad dollars",
+    "one milion two hundred dollars",
+    "a hundered and fifty dollars",
+    "half a milion five hundred dollars",
+    "one million thousand dollars",
+  ] {
+    typed = with_capitals(unreadable, capitals)
+    for layout in ["{typed} ({figure})", "about {typed} ({figure} each)"] {
+      expect wordings(layout) == [layout.replace(typed, right)]
+    }
+  }
+
+  for unreadable in ["five thousnad dollars", "five five hundred dollars"] {
+    expect wordings("{figure} ({with_capitals(unreadable, capitals)})") == ["{figure} ({right})"]
+  }
+
+  expect wordings("{with_capitals("one milion two dollars", capitals)} ($1.500)")[0]
+    == "{with_capitals("one thousand five hundred dollars", capitals)} ($1,500)"
 }
