@@ -71,6 +71,7 @@
 - `\$` is read as `$`. Quotes and corrections keep the backslash, and columns count it. A pair that starts with it is reported at the `$`.
 - A pair that runs over lines is quoted and corrected on one, without the marks of a quotation.
 - A correction keeps the document's style where it can. The half that's rewritten takes the other's qualifier. If that drops a qualifier from before the pair, a further wording keeps it.
+- Words that replace unreadable ones keep their capitals and those of their unit, and are otherwise plain. So "Rupees Two Lkah Only" becomes "Two Hundred Thousand Rupees".
 - Emphasis that opens or closes inside a half that's rewritten is moved to that half's start or end. Emphasis that's all inside it is dropped.
 - A wording that would join the text beside it is set apart, by "exactly" or else a colon. So "May 5 about 600 (five hundred)" gets "exactly 500 (five hundred)". If rewriting one half doesn't settle the pair, both are rewritten, as "half a million (0.4m)" needs, and failing that, the pair is written afresh.
 - A file that can't be read, isn't UTF-8 or holds a NUL is named, and the other files are still checked.

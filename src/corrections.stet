@@ -170,6 +170,12 @@ fn Source.clarify(self, pair: Pair, styles: Styles, number: Ratio) -> Draft {
   Draft { condition: "the figures mean {figures}", wording, qualifier, meant }
 }
 
+// Returns the style for words that are written afresh, which only unreadable ones pass on.
+fn Source.plain_style(self, pair: Pair) -> write_words.Style {
+  if not pair.words.is_misspelt { return write_words.Style {} }
+  write_words.capitals_of(@text, @tokens[pair.words_place.amount_at..pair.words.end])
+}
+
 // Returns the pair with plain words for `number` in place of ones that can't be read.
 fn Source.respell(self, take pair: Pair, number: Ratio, figures: Str?) -> Text {
   pair.words_place.end = skip_closers(@tokens[..pair.end], pair.words.end)
@@ -179,7 +185,7 @@ fn Source.respell(self, take pair: Pair, number: Ratio, figures: Str?) -> Text {
   has_noun = pair.words.amount.unit is :plain and is_kind(@tokens, pair.words_place.end, :word)
   is_named = has_noun or pair.shared_unit is not none
   amount = if is_named { in_unit_of_half(meant, :plain, pair.shared_unit) } else { meant }
-  words = @qualifier(pair.words_place) + write_words.write(amount, write_words.Style {})
+  words = @qualifier(pair.words_place) + write_words.write(amount, @plain_style(pair))
   @rewrite(pair, words, figures)
 }
 
@@ -226,8 +232,14 @@ fn Source.drafts(self, pair: Pair) -> List<Draft> {
 }
 
 // Writes a pair afresh, with nothing of the document's in it but its further words.
-pub fn Source.restate(self, qualifier: Str, amount: Amount, further: (Size, Size)?) -> Text {
-  words = write_words.write(amount, write_words.Style {})
+pub fn Source.restate(
+  self,
+  qualifier: Str,
+  amount: Amount,
+  style: write_words.Style,
+  further: (Size, Size)?,
+) -> Text {
+  words = write_words.write(amount, style)
   var bracket = qualifier + write_figures.write(amount, write_figures.plain_style())
   if further is some((start, close)) {
     if not has_gap(@tokens, start, :touching) or is_kind(@tokens, start, :word) {
@@ -248,7 +260,7 @@ fn Source.fit(self, pair: Pair, draft: Draft) -> Text {
   styles = @styles(pair)
   words = draft.qualifier + styles.words_for(pair, draft.meant)
   figures = draft.qualifier + styles.figures_for(pair, draft.meant)
-  afresh = @restate(draft.qualifier, draft.meant, pair.further)
+  afresh = @restate(draft.qualifier, draft.meant, @plain_style(pair), pair.further)
   slot.fit_pair(@rewrite(pair, words, figures))
     else slot.fit_pair(draft.wording, :unchecked)
     else slot.fit_pair(@in_place_of(pair.start(), pair.end, afresh))

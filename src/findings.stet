@@ -183,16 +183,17 @@ fn describe_garbled(source: Source, found: Garbled) -> Finding {
   }
 
   amount = Amount { number: readable.rough_number(), unit: readable.unit() }
+  style = write_words.capitals_of(source.text, source.tokens[broken_start..broken_end])
   (unread, kept, half) = match readable.form {
     :words(_) => ("figures", "words", write_figures.write(amount, write_figures.plain_style()))
-    :figures(_) => ("words", "figures", write_words.write(amount, write_words.Style {}))
+    :figures(_) => ("words", "figures", write_words.write(amount, style))
   }
 
   before = source.text[offset..source.tokens[broken_start].start]
   after = source.text[source.tokens[broken_end - 1].end..source.tokens[end - 1].end]
   slot = source.slot(start, end)
   draft = before + source.in_place_of(broken_start, broken_end, half) + after
-  afresh = source.restate(source.qualifier(readable.place), amount, further)
+  afresh = source.restate(source.qualifier(readable.place), amount, style, further)
   wording = slot.fit_pair(draft)
     else slot.fit_pair(draft, :unchecked)
     else slot.fit_pair(source.in_place_of(start, end, afresh))

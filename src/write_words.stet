@@ -1,10 +1,10 @@
 // Writes an amount in words, in the style of the words that it replaces.
-import ./amount { Amount, Unit }
+import ./amount { Amount, Unit, read_unit }
 import ./ratio { Ratio }
 import ./read_words
 import ./spell { Manner }
 import ./tokens { Token, is_and, key_at, tokenize }
-import ./vocabulary { scale_of, value_of }
+import ./vocabulary { looks_like_number, misspelt_scale, scale_of, value_of }
 import ./words { Words }
 
 pub type Case = lower | sentence | title | upper
@@ -16,8 +16,9 @@ pub data Style {
   manner: Manner = Manner {},
   case: Case = :lower,
   name: Name? = none,
-  code: Name? = none,      // the "USD" of "five dollars USD"
-  is_check: Bool = false,  // "five and 50/100 dollars"
+  name_case: Case? = none,  // for a unit that has no `name`, if it isn't that of the other words
+  code: Name? = none,       // the "USD" of "five dollars USD"
+  is_check: Bool = false,   // "five and 50/100 dollars"
 }
 
 fn case_of(number_words: [Str]) -> Case {
@@ -61,6 +62,29 @@ pub fn style_of(text: Str, tokens: [Token], start: Size, found: Words) -> Style 
   style
 }
 
+// Finds the style of words that can't be read, which is plain but for its capitals.
+pub fn capitals_of(text: Str, tokens: [Token]) -> Style {
+  var number_words = List<Str>(), name_case: Case? = none
+  for at, token in tokens {
+    word = text[token.start..token.end]
+    if read_unit(tokens, at) is some((unit, _)) {
+      // A code such as "USD" has capitals in any style.
+      (one, many) = names_of(unit)
+      if token.key != one and token.key != many { continue }
+      name_case = name_case else case_of([word])
+      if at == 0 and word != token.key { number_words.push(word) }
+    } else if at == 0 or looks_like_number(token.key) or misspelt_scale(token.key) is not none {
+      number_words.push(word)
+    }
+  }
+
+  case = case_of(number_words)
+
+  // One word can't show whether those after it would have capitals, but its unit can.
+  is_title = case is :sentence and number_words.size == 1 and name_case == some(:sentence)
+  Style { case: if is_title { :title } else { case }, name_case }
+}
+
 fn in_case(text: Str, case: Case) -> Text {
   var result = ""
   for at, token in tokenize(text) {
@@ -97,7 +121,7 @@ fn Style.inner_case(self) -> Case {
 fn Style.name_for(self, unit: Unit, is_one: Bool) -> Text {
   (one, many) = names_of(unit)
   (wanted, unwanted) = if is_one { (one, many) } else { (many, one) }
-  some(name) = @name else return in_case(wanted, @inner_case())
+  some(name) = @name else return in_case(wanted, @name_case else @inner_case())
   if name.unit != unit { return in_case(wanted, @inner_case()) }
 
   word = tokenize(name.text).first_where(token => token.key == unwanted) else return name.text
