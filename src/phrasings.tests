@@ -134,9 +134,9 @@ test "a fraction of one of any unit is that fraction of it" (
   }
 }
 
-type Slip = added | dropped | changed | swapped
+pub type Slip = added | dropped | changed | swapped
 
-fn with_slip(word: Str, slip: Slip, position: u8) -> Text {
+pub fn with_slip(word: Str, slip: Slip, position: u8) -> Text {
   at = Int(position) % word.size
   match slip {
     :added => "{word[..at]}x{word[at..]}"

@@ -1,0 +1,113 @@
+// A pair with a slip in a small number word is unreadable, and its correction leaves no slip
+// behind.
+import ./findings
+import ./phrasings { Slip, Small, expect_either_order, expect_whole, outline, spelt, with_slip }
+import ./spell { Manner }
+import ./style_sheet
+import ./vocabulary { value_of }
+
+// These are the slips of `with_slip` that are words themselves, or may well be meant as they stand.
+const words_of_their_own: List<Text> = [
+  "on", "to", "tow", "tree", "thee", "there", "our", "for", "fur", "ix", "even", "seen", "en", "tn",
+  "fort", "eight", "ninty",
+]
+
+// Returns the word with a slip in it, if it's a small number word and the slip makes no other word.
+fn mistyped(word: Str, slip: Slip, position: u8) -> Text? {
+  typed = with_slip(word, slip, position)
+  if value_of(word) is none or typed == word or words_of_their_own.has(typed) { return none }
+  if value_of(typed) is none { typed } else { none }
+}
+
+fn wordings(text: Str) -> List<Text> {
+  findings.check(text, style_sheet.parse(""))
+    .flat_map(finding => finding.corrections.map(found => "{found.condition}: {found.wording}"))
+}
+
+test "a slip in any small word of a sum makes all of the words unreadable" (
+  number: u32,
+  manner: Manner,
+  slip: Slip,
+  position: u8,
+) {
+  correct = spelt(number, manner).replace("-", " ").words().map(word => copy word)
+  for at, word in correct {
+    typed = mistyped(word, slip, position) else continue
+    words = (copy correct[..at] + [typed] + copy correct[at + 1..]).join(" ")
+
+    // The whole number, and what's before and after the slip.
+    for shown in [Int(number), Int(number) - Int(number) % 100, Int(number) % 10] {
+      for (name, figure) in [("dollars", "${shown}"), ("percent", "{shown}%")] {
+        expect_either_order("{words} {name}", figure, :unreadable)
+        expect wordings("{words} {name} ({figure})").size == 1
+        expect_whole("about {words.replace(" ", "-")} {name} ({figure} per month)", :unreadable)
+        expect_whole("{figure} in words: {words} {name}", :unreadable)
+      }
+    }
+  }
+}
+
+type Word = Int where 0 <= it < 28
+
+test "with no scale or unit after it, a slip counts unless it's in one to ten" (
+  index: Word,
+  slip: Slip,
+  position: u8,
+) {
+  value = if index < 20 { index } else { (index - 18) * 10 }
+  typed = mistyped(spelt(value), slip, position) else return
+
+  // "Sixx" is a slip in "sixty" too.
+  if 1 <= value <= 10 and typed is not "sixx" | "sevenx" | "eightx" {
+    expect outline("{typed} (60) days") == []
+    expect outline("twenty {typed} (20)") == [(:agreement, "twenty {typed} (20)")]
+    return
+  }
+
+  expect_either_order(typed, "60", :unreadable)
+  expect wordings("{typed} (60) days") == ["the figures are right: sixty (60)"]
+  expect wordings("sixty point {typed} days (60)") == ["the figures are right: sixty days (60)"]
+}
+
+test "a correction leaves no slip behind, however many there are" (
+  high: Small,
+  low: Small,
+  slip: Slip,
+  position: u8,
+) {
+  // It has "twenty" at least, which counts wherever it stands.
+  words = "{spelt(high)} thousand twenty point {spelt(low)}".replace("-", " ")
+    .words()
+    .map(word => mistyped(word, slip, position) else word)
+    .join(" ")
+  for typed in [words, words.replace("thousand", "thousnad")] {
+    expect wordings("{typed} (7)") == ["the figures are right: seven (7)"]
+    expect wordings("$7 ({typed} dollars)") == ["the figures are right: $7 (seven dollars)"]
+  }
+
+  expect wordings("$7 in words: twnety thousnad dollars")
+    == ["the figures are right: $7 in words: seven dollars"]
+}
+
+const everyday: List<Text> = [
+  "forth", "fifth", "for", "fine", "sixth", "seventh", "eighth", "fort", "thirsty", "nifty",
+  "weighty", "mighty", "hero", "to", "on", "of", "then", "even", "owe", "give", "your", "there",
+  "none", "once", "men", "right", "line",
+]
+
+test "an everyday word isn't a slip, wherever it stands" {
+  word = everyday[each(0..everyday.size)]
+  for pair in ["five (5)", "Rupees Fifty (Rs. 50)", "$5 (five dollars)", "hundred and five (105)"] {
+    expect outline("{word} {pair}") == [(:agreement, copy pair)]
+  }
+
+  expect outline("{word} (60)") == [] and outline("{word} dollars ($60)") == []
+}
+
+test "a slip that isn't in a pair's words changes nothing" {
+  expect outline("twnety or so") == []
+  expect outline("five dollars per twnety days ($6)").map(found => found.0) == [:disagreement]
+  expect outline("Pay Wen Rupees Five Hundred (Rs. 500)")
+    == [(:agreement, "Rupees Five Hundred (Rs. 500)")]
+  expect outline("Pay Wen USD 500 (five hundred)") == [(:agreement, "USD 500 (five hundred)")]
+}
