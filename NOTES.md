@@ -1,7 +1,6 @@
 # Notes
 
 ## Open questions about the spec
-- **Should a slip in a small number word be reported?** Only scales are looked at, so "one hundred fiften dollars ($100)" and "twnety five dollars ($5)" pass. Looking at the rest would flag some ordinary words, such as "fine", "weight" and "men".
 - **How far does a "not" reach?** It's four words, with no punctuation between. So "in no event shall the fee be more than five hundred dollars ($550)" passes as a rounded amount. Reaching over the whole sentence would flag rounded amounts in any sentence that has a "not".
 - **Which amount does the figure repeat after "of one"?** In "one-half (1/2) of one percent (0.5%)" and "one half of one million dollars ($500,000)" we take it for the last one, as in "one half of five thousand dollars ($5,000)", so these are flagged, and (1%) and ($1,000,000) pass. Contracts do it both ways. Either figure could be let pass, but that would loosen rule 2.
 - **Is "one in five (0.2)" a share?** Only a percentage makes it one, so it's flagged as five against 0.2. Any figure below one could do the same.
@@ -19,6 +18,7 @@
 7. In an amount with "&", "in", "out of", "of one", a misspelt scale or `\$`, the whole amount is judged, and the pair never passes because its last words fit the figure. README.md lists the phrasings that fall outside these forms.
 8. A correction that's pasted over the text that was found states the amount once in words and once in figures, leaves none of the old words over, and passes.
 9. Further words in a bracket, such as "per month", never change a pair's verdict, and no correction loses them.
+10. A pair with a slip in a small number word never passes, and its correction leaves no misspelt word behind.
 
 ## Other rules
 
@@ -27,13 +27,14 @@
 - "&" continues an amount wherever "and" does, and nowhere else stands for it. Words that are rewritten use "and".
 - The second half is in brackets, or follows a label such as "in words". After ", or", "i.e.", a dash or the like, it counts only if both halves have the same unit, or have none and are at least ten.
 - The point of "per cent." or "5 cr." doesn't end a pair, unless a bare figure follows, which may number a clause.
-- A bracket's sum or percentage has to name its own unit to take further words, so "five dollars (6 per month)" isn't a pair. They may be of any length, and hold brackets of their own. Any digits, number word or fraction in them is another number, and an ordinal in words isn't.
+- A bracket's sum or percentage has to name its own unit to take further words, so "five dollars (6 per month)" isn't a pair. They may be of any length, and hold brackets of their own. Any digits, number word or fraction in them is another number, even with a slip, and an ordinal in words isn't.
 - A noun may come between the halves, as in "thirty days (30)". A whole count below ten needs a noun of time, since "two options (1)" may start a list.
 - These aren't pairs: a range, an ordinal, "one week (7 days)", "twelve shares ($300)", "120 (two thirds)" and a citation such as "three million [12]".
 - Beside a percentage, two whole numbers in words that are joined by "in" or "out of", with or without "every", are one fraction, if the second is above zero and the first is no greater. A qualifier in front applies to all of it. "Ten out of ten" is 100%, and "one in five (20) percent" agrees. Beside any other figure they stay two amounts.
 - "Twelve (40%)" is a pair, and is flagged, though it may be a count and its share.
 - A bracket that's one slip from an amount, as in "1,000 (one thousnad)" or "one thousand (1, 000)", is reported as unreadable, if the amount before it has a unit or is at least 100. So are words that run on into a stray piece of a number, as in "five thousnad (5,000)". Only the other half gives a wording.
 - Words with a misspelt scale in the middle, as in "one milion two hundred" or "five thousnad dollars and ten cents", pair as they would if spelt right, and are reported as unreadable from their first word. If the digits are ambiguous too, one report says both. If they can't be read either, there's no wording. A bracket after a figure goes by the line above, so in "1.200 (one thousnad two hundred)" the digits are flagged first, alone.
+- Words with a slip in "zero" to "ninety" pair as they would if spelt right, and are reported in the same way. Such a slip is ignored outside a pair's words. For "one" to "ten", a coin such as "cents" counts as a currency, and a currency that starts a figure, as in "USD 500", doesn't. Once an amount has one slip, any others in it count too, as in "twnety fvie".
 - A range such as "one milion and two million" stays two amounts. An everyday word such as "core", "lakes" or "lack" is a slip only in rupees or taka, before lakh or crore, or directly before a number that has a scale. So "four cores and eight (8) threads" passes. As the last word, it's a slip only where the words themselves name rupees or taka, as in "Rupees Two Core".
 
 ### Units

@@ -28,7 +28,9 @@ Build it with `stet release -o out/figures`, and then:
 | Further words in the bracket | Five Thousand Dollars ($5,000 per month); five percent (5% p.a.); £900 (nine hundred pounds plus VAT) |
 | Markdown's escaped dollar sign | `five dollars (\$5)`; `ten dollars (US\$10)` |
 
-Numbers can be of any size, and nothing is rounded. Digits such as 1.500, 12,5 and 1.234,56 are flagged as ambiguous, even if the words fit them or there are no words. Words with a misspelt scale in the middle, as in "one milion two hundred thousand dollars ($200,000)", are reported as unreadable. NOTES.md has the finer rules.
+Numbers can be of any size, and nothing is rounded. Digits such as 1.500, 12,5 and 1.234,56 are flagged as ambiguous, even if the words fit them or there are no words. NOTES.md has the finer rules.
+
+Words with a slip in them, as in "one milion two hundred dollars ($200)" and "thrity (60) days", are reported as unreadable. A slip is one letter that's added, dropped or changed, or two that are swapped. In "one" to "ten" it counts only directly before a scale, a currency or "percent". Everyday words such as "forth", "fifth", "for" and "fine" aren't slips. They come from a list, so a rare word or a name may be taken for one. "Fourty" and "ninty" are read as they're meant.
 
 A bracket's sum of money or percentage may be followed by further words that hold no other number, and start with "per", "each", "plus", "including", "excluding", "net", "gross", "monthly", "annually", "p.a." or a slash. The pair is judged as it would be without them, so **"twelve thousand dollars ($1,000 per month)" is flagged though it may be right.** Other words don't count, so "five percent (3% last year)" isn't a pair.
 
@@ -38,7 +40,7 @@ These forms have limits. Where only a part of an amount is judged, a right pair 
 |-|-|-|
 | One in five | one in five (0.2), which has no percentage | one in five adults (20%); 20%, or one in five; 1 in 5 (20%) |
 | A part of a unit or a sum | one-tenth (1/10) of one cent ($0.001); 1/2 of one percent (0.5%); one half of five dollars ($2.50); two years and a half (2.5) | 1/10 of one cent ($0.001); one and a half of one cent ($0.015) |
-| A misspelling | a slip in a word that isn't a scale, as in "twnety five (25)"; two slips in one word; a slip in the first word; an everyday word, as in "one core and fifty (50)" | 50 (two hundered fifty), since a small count may come before an aside |
+| A misspelling | a slip in "one" to "ten" with no scale or unit after it, as in "twenty fvie (20)"; an everyday word, as in "fine hundred dollars ($100)" and "one core and fifty (50)"; two slips in one word; a slip in a word such as "half" or "point"; a slip in a scale that's the first word, or the last after a label, as in "$20 in words: twenty thousnad" | fvie (5) days; 50 (two hundered fifty), since a small count may come before an aside |
 | Words in pieces | two fifty (250); five (5) million dollars ($5,000,000); a word that's hyphenated over two lines | Five Thousand 50/100 Dollars ($5,000.50) |
 | A figure in pieces | $1, 500 (fifteen hundred); Rs. 1 lakh 25,000 (one lakh twenty-five thousand); Rs. 5000=00 (five thousand) | |
 | More words in the bracket | | five percent (3% last year); five dollars ($3 plus $2 in shares); five dollars ($5, plus VAT); five dollars (the "Fee") ($5) |
@@ -72,7 +74,7 @@ The proofs start from a paragraph that has been split into words and digits. The
 - With no qualifier, it passes if the halves are worth exactly the same, and only then. That includes giving a bare number its unit, and converting cents and percentages. Two currencies never pass. The proof lets a bare number below one be a share or take the other half's unit, so it's only tested that "one fifth (0.2%)" is flagged.
 - With a qualifier, it passes just when the other half is on the qualifier's side and within its margin.
 - If the qualifier has the word "over" in it, the pair never passes for a smaller value, whatever the style sheet says. That "more than" and the other built-in phrases keep their directions is only tested, and so is finding the "over" in "over about five".
-- A pair whose words were found to have a misspelt scale never passes.
+- A pair whose words were found to have a slip never passes.
 
 **Proved,** of digits:
 - They're clear just when they follow the usage in NOTES.md, and are then read as the number that they spell. A last comma that could be a decimal one, as in 12,5 or 0,125, is never clear, and nor are 1.500 and 1.234,56.
@@ -88,4 +90,4 @@ The proofs start from a paragraph that has been split into words and digits. The
 - Each correction of a pair is tried between the eight words or signs on either side of it. If it would be flagged there, a wording that passes is looked for, and if there were none the first would be offered. Tests have found no pair that's flagged again.
 - Adding, multiplying and dividing fractions are proved exact, given a check that each common factor really divides.
 
-**Only tested:** handing on the files and the style sheet that the command line names; splitting the text into paragraphs, words and digits; finding the pairs, their qualifiers and where they start; reading words, units, signs, scales and fractions; finding a misspelt scale or an unreadable half; taking each margin from the style sheet; the messages and the summary; keeping the backslash of `\$` and the balance of emphasis; that a correction still passes once it's printed on one line; that all of an amount is judged; that further words in a bracket change no verdict, and stay in each correction; and that a correction leaves none of the old words over. A pair that's phrased in a way that the command doesn't know isn't checked.
+**Only tested:** handing on the files and the style sheet that the command line names; splitting the text into paragraphs, words and digits; finding the pairs, their qualifiers and where they start; reading words, units, signs, scales and fractions; finding a slip or an unreadable half; taking each margin from the style sheet; the messages and the summary; keeping the backslash of `\$` and the balance of emphasis; that a correction still passes once it's printed on one line; that all of an amount is judged; that further words in a bracket change no verdict, and stay in each correction; and that a correction keeps the capitals of unreadable words, and leaves none of the old words over. A pair that's phrased in a way that the command doesn't know isn't checked.

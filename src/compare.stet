@@ -138,7 +138,7 @@ pub fn judge(pair: Pair, reading: Reading) -> Verdict {
   comparison.verdict()
 }
 
-// Words with a misspelt scale have no value to agree with.
+// Misspelt words have no value to agree with.
 pub fn passes(pair: Pair) -> Bool {
   claim result == is_sound(pair)
 

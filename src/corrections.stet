@@ -189,7 +189,7 @@ fn Source.respell(self, take pair: Pair, number: Ratio, figures: Str?) -> Text {
   @rewrite(pair, words, figures)
 }
 
-// Words with a misspelt scale can't be right, so only the figures give a wording.
+// Misspelt words can't be right, so only the figures give a wording.
 fn Source.draft_misspelt(self, pair: Pair) -> List<Draft> {
   qualifier = @qualifier(pair.figure_place)
   match pair.figure.reading {

@@ -8,6 +8,7 @@ import ./garbled { Garbled }
 import ./mentions { Mention, Place }
 import ./pairs { Pair }
 import ./separators { is_english, looks_like_reference }
+import ./slips
 import ./style_sheet { StyleSheet }
 import ./tokens { Paragraphs, Token, escaped_dollar, paragraphs }
 import ./write_figures
@@ -282,10 +283,11 @@ pub fn check(text: Str, sheet: StyleSheet) -> List<Finding> {
   claim flags_all_read(result) and reports_all_pairs(result)
 
   var findings = List<Finding>(), rest = paragraphs(text)
-  while next_paragraph(edit rest) is some(tokens) {
+  while next_paragraph(edit rest) is some(typed) {
     invariant reports_all_pairs(findings)
 
-    if tokens.all(token => token.kind is not :digits) { continue }
+    if typed.all(token => token.kind is not :digits) { continue }
+    tokens = slips.mark(typed, sheet)
     found = mentions.find(tokens, sheet)
     findings.append(
       check_paragraph(Source { text, tokens, sheet }, found, find_pairs(tokens, found))

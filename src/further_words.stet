@@ -1,7 +1,8 @@
 // The words that may follow a bracket's sum of money or percentage, as in "($5,100 per month)".
 import ./read_words { read_number }
+import ./slips { is_slip }
 import ./tokens { Token, is_kind, key_at, longest_end }
-import ./vocabulary { is_number_word }
+import ./vocabulary { is_number_word, is_slip_in_scale }
 
 const openers: List<Text> = [
   "per", "each", "plus", "including", "excluding", "net", "gross", "monthly", "annually", "p . a .",
@@ -13,6 +14,8 @@ fn is_number(tokens: [Token], at: Size) -> Bool {
     or is_number_word(key_at(tokens, at))
     or key_at(tokens, at) == "dozen"
     or read_number(tokens, at) is not none
+    or is_slip(tokens, at)
+    or is_slip_in_scale(key_at(tokens, at))
 }
 
 // Returns the position of the closing bracket, if further words run from `start` up to one.

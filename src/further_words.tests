@@ -78,7 +78,7 @@ test "each kind of further words is known" {
 }
 
 test "a bracket with another number in it isn't a pair" {
-  number = each("2", "$2,000", "two", "half the costs", "a third", "a dozen", "thousand")
+  number = each("2", "$2,000", "two", "half the costs", "a third", "a dozen", "thousand", "twnety")
   expect outline("five dollars ($6{starts[each(0..starts.size)]}month {number})") == []
 }
 

@@ -1,10 +1,12 @@
 // Reads on past a misspelt scale, as in "one milion two hundred", so that the words after it aren't
-// taken for an amount of their own.
+// taken for an amount of their own. Words with a slip that's already marked are misspelt too.
 import ./amount { Amount, Unit, read_unit_after }
 import ./ratio
 import ./read_words { is_denominator, read_added_fraction, read_number }
 import ./tokens { Token, key_at, longest_end, skip, skip_and }
-import ./vocabulary { Scale, is_everyday_word, is_number_word, misspelt_scale, scale_of }
+import ./vocabulary {
+  Scale, is_everyday_word, is_number_word, is_slip_in_scale, misspelt_scale, scale_of,
+}
 import ./words { Words }
 
 fn meant_scale(tokens: [Token], at: Size) -> Scale? {
@@ -50,7 +52,9 @@ fn read_on(tokens: [Token], first: Words) -> Words? {
     return none
   }
 
-  var unit = first.amount.unit, goes_on = false
+  // After another slip, even a last scale is taken in, so that no correction leaves it behind.
+  var unit = first.amount.unit
+  var goes_on = first.is_misspelt and is_slip_in_scale(key_at(tokens, end))
   while misspelt_scale(key_at(tokens, end)) is not none {
     slip_at = end
     while meant_scale(tokens, end) is not none {
@@ -81,12 +85,14 @@ fn read_on(tokens: [Token], first: Words) -> Words? {
 
 // Reads the longest amount in words that starts at `at`, even if it has a misspelt scale in it.
 pub fn read(tokens: [Token], at: Size) -> Words? {
-  if words.read(tokens, at) is some(found) { return read_on(tokens, found) else found }
+  if words.read(tokens, at) is some(plain) {
+    found = Words { ..plain, is_misspelt: tokens[at..plain.end].any(token => token.is_misspelt) }
+    return read_on(tokens, found) else found
+  }
 
   // "A hundered and fifty"
   if key_at(tokens, at) != "a" { return none }
-  next = key_at(tokens, at + 1)
-  if misspelt_scale(next) is none or is_everyday_word(next) { return none }
+  if not is_slip_in_scale(key_at(tokens, at + 1)) { return none }
   one = Amount { number: ratio.of(1), unit: :plain }
   read_on(tokens, Words { amount: one, name: none, end: at + 1 })
 }

@@ -3,6 +3,7 @@ import ./compare
 import ./garbled
 import ./mentions
 import ./pairs
+import ./slips
 import ./style_sheet { StyleSheet }
 import ./tokens { Token, tokenize }
 
@@ -37,7 +38,7 @@ fn Span.crosses(self, other: Span) -> Bool {
 
 fn Slot.paste(self, wording: Str) -> (List<Token>, Span) {
   span = Span { start: @before.size, end: @before.size + wording.size }
-  (tokenize("{@before}{wording}{@after}"), span)
+  (slips.mark(tokenize("{@before}{wording}{@after}"), @sheet), span)
 }
 
 // Says whether a word or a run of digits is partly in the span, as in "May 5 " + "500".

@@ -8,7 +8,7 @@ import ./vocabulary { value_of }
 
 // These are the slips of `with_slip` that are words themselves, or may well be meant as they stand.
 const words_of_their_own: List<Text> = [
-  "on", "to", "tow", "tree", "thee", "there", "our", "for", "fur", "ix", "even", "seen", "en", "tn",
+  "on", "to", "tow", "tree", "there", "our", "for", "fur", "even", "seen", "tn",
   "fort", "eight", "ninty",
 ]
 

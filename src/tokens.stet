@@ -8,7 +8,14 @@ pub type Gap = touching | hyphen | space
 
 // `key` is the token in lower case, with typographic variants made plain. A run of digits keeps its
 // separators. `start` and `end` are byte offsets in the text.
-pub data Token { kind: Kind, key: Text, gap: Gap, start: Size, end: Size }
+pub data Token {
+  kind: Kind,
+  key: Text,
+  gap: Gap,
+  start: Size,
+  end: Size,
+  is_misspelt: Bool = false,  // `key` is the number word that was meant
+}
 
 // How Markdown may write a dollar sign. It makes one token, whose key is "$".
 pub const escaped_dollar = `\$`

@@ -112,6 +112,46 @@ pub fn is_everyday_word(word: Str) -> Bool {
       and not is_one_slip(word, "lakhs"))
 }
 
+pub fn is_slip_in_scale(word: Str) -> Bool {
+  misspelt_scale(word) is not none and not is_everyday_word(word)
+}
+
+// Words, names and abbreviations that are one slip from a small number word, in the order of those.
+const everyday_near_small: Set<Text> = Set.of([
+  "aero", "hero", "nero", "zeros",
+  "bone", "cone", "done", "gone", "hone", "lone", "none", "ode", "on", "once", "ones", "ore", "owe",
+  "tone", "zone",
+  "to", "too", "tow", "twos",
+  "there", "threes", "threw", "tree",
+  "dour", "flour", "for", "foul", "fours", "fur", "hour", "our", "pour", "sour", "tour", "your",
+  "dive", "fife", "file", "fine", "fire", "fiver", "fives", "give", "hive", "jive", "live",
+  "fix", "mix", "nix", "sax", "sex", "sic", "sim", "sin", "sip", "sir", "sit",
+  "even", "seen", "semen", "sevens", "sever", "steven",
+  "eights", "fight", "height", "light", "might", "night", "right", "sight", "tight", "weight",
+  "dine", "line", "mine", "nice", "nike", "nile", "nina", "nines", "pine", "sine", "tine", "vine",
+  "wine",
+  "ben", "den", "gen", "hen", "jen", "ken", "len", "men", "pen", "tan", "tea", "ted",
+  "tee", "teen", "tel", "tend", "tens", "tent", "tern", "then", "tin", "tn", "ton", "yen", "zen",
+  "elevens", "elven", "twelves", "shirty", "thirsty", "footy", "foray", "fort", "forte", "forth",
+  "forts", "nifty", "silty", "mighty", "weighty", "nicety",
+])
+
+const small_words: List<Text> = below_twenty + tens
+
+// Returns the words from "zero" to "ninety" that this one is a slip in, with the least first.
+pub fn misspelt_small_words(word: Str) -> List<Text> {
+  if values.has(word) { return [] }
+
+  // This runs for every word, so it first checks the ends, of which a slip leaves at least one.
+  (first, last) = (word[0], word[word.size - 1])
+  near = small_words.filter(correct => {
+    (first == correct[0] or last == correct[correct.size - 1]) and is_one_slip(word, correct)
+  })
+
+  is_meant = near.is_empty() or everyday_near_small.has(word) or value_of_ordinal(word) is not none
+  if is_meant { [] } else { near }
+}
+
 pub fn looks_like_number(word: Str) -> Bool {
   values.any((known, _) => is_one_slip(word, known))
     or Scale.all.any(scale => is_one_slip(word, scale.name))

@@ -7,8 +7,8 @@ import ./ratio
 import ./read_words { Parsed, find_last_and, read_added_fraction, read_number, read_plain_digits }
 import ./tokens { Token, is_and, is_kind, key_at, longest_end, phrase_end, skip, skip_and }
 
-// `name` is the range of tokens that names the unit. Words with a misspelt scale have no value, so
-// their number is only a stand-in, which lets them pair as a large number does.
+// `name` is the range of tokens that names the unit. Misspelt words have no value, so their number
+// is only a stand-in, which lets them pair as they would if they were spelt right.
 pub data Words {
   amount: Amount,
   name: (Size, Size)?,

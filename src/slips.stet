@@ -1,0 +1,95 @@
+// Finds a slip in a small number word, as in "one hundred fiften", and has it read as the word that
+// was meant. The amount is then found whole, and is known to be misspelt.
+import ./amount { read_unit, read_unit_after }
+import ./figures
+import ./garbled
+import ./mentions
+import ./pairs
+import ./style_sheet { StyleSheet }
+import ./tokens { Token, key_at }
+import ./vocabulary { is_slip_in_scale, misspelt_small_words, scale_of, value_of }
+
+fn is_before_scale_or_unit(tokens: [Token], at: Size) -> Bool {
+  next = key_at(tokens, at + 1)
+  if scale_of(next) is not none or is_slip_in_scale(next) { return true }
+
+  // The currency belongs to the digits in "Wen USD 500", but not in "fvie dollars 50 cents".
+  if figures.read(tokens, at + 1) is some(figure) {
+    return figure.unit is :money(_) and read_unit(tokens, figure.end) is some((:coins(_), _))
+  }
+
+  read_unit_after(tokens, at + 1) is not none
+}
+
+// "One" to "ten" are so short that a word near one of them is a slip only where a number has to be.
+pub fn is_slip(tokens: [Token], at: Size) -> Bool {
+  tokens[at].kind is :word
+    and misspelt_small_words(tokens[at].key)
+      .any(word => value_of(word) is not some(1..=10) or is_before_scale_or_unit(tokens, at))
+}
+
+// Returns the tokens with each word that's near a small number word replaced by it.
+fn with_guesses(take tokens: List<Token>) -> List<Token> {
+  for at in 0..tokens.size {
+    words = misspelt_small_words(tokens[at].key)
+
+    // "Sixy" is "six" in "twenty sixy" and "sixy hundred", and "sixty" in "sixy five".
+    is_last_digit =
+      value_of(key_at(tokens, at - 1)) is some(20..=90) or is_before_scale_or_unit(tokens, at)
+    meant = (if is_last_digit { words.first() } else { words.last() }) else continue
+    tokens[at] = Token { ..tokens[at], key: meant, is_misspelt: true }
+  }
+
+  tokens
+}
+
+// Returns the tokens with the words in these ranges taken from `guessed`.
+fn with_words_of(
+  take tokens: List<Token>,
+  guessed: [Token],
+  ranges: [(Size, Size)],
+) -> List<Token> {
+  claim every at, token in old tokens {
+    if token.kind is :digits { result.get(at) == some(token) }
+  }
+
+  for (start, end) in ranges {
+    for at in start..end {
+      if tokens[at].kind is :word { tokens[at] = guessed[at] }
+    }
+  }
+
+  tokens
+}
+
+// Returns the tokens with each slip in a pair's words replaced and marked.
+pub fn mark(take tokens: List<Token>, sheet: StyleSheet) -> List<Token> {
+  claim every at, token in old tokens {
+    if token.kind is :digits { result.get(at) == some(token) }
+  }
+
+  if not has_slip(tokens, 0, tokens.size) { return tokens }
+
+  // An amount with one slip takes in the doubtful words too, such as the end of "twnety fvie", so
+  // that its correction doesn't leave them behind.
+  guessed = with_guesses(tokens)
+  amounts = mentions.find(guessed, sheet)
+    .map(mention => (mention.place.amount_at, mention.place.end))
+    .filter(((start, end)) => has_slip(tokens, start, end))
+  likely = with_words_of(tokens, guessed, amounts)
+
+  // Outside a pair's words, a guess could only hide or shorten a pair beside it.
+  found = mentions.find(likely, sheet)
+  paired = pairs.find(likely, found)
+  in_pairs = paired.map(pair => (pair.words_place.amount_at, pair.words_place.end))
+    + garbled.find_all(likely, found, paired).map(half_read => half_read.whole)
+  with_words_of(tokens, likely, in_pairs)
+}
+
+fn has_slip(tokens: [Token], start: Size, end: Size) -> Bool {
+  for at in start..end {
+    if is_slip(tokens, at) { return true }
+  }
+
+  false
+}
