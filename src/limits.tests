@@ -1,0 +1,108 @@
+// A limit passes only if its two halves are exactly the same, whatever the style sheet says.
+import ./findings { Finding, Kind }
+import ./phrasings { spelt }
+import ./style_sheet
+
+const sheets: List<Text> = [
+  "",
+  "about = any\nnearly = any\nover = any",
+  "not more than = about any\nno more than = about 20%\nnot over = over any",
+]
+
+fn kinds(text: Str, sheet: Str = "") -> List<Kind> {
+  findings.check(text, style_sheet.parse(sheet)).map(finding => finding.kind)
+}
+
+const denials: List<Text> = [
+  "In no event shall the fee under Section 4.2, with tax, be",
+  "IN NO CASE may it, e.g. after a review; or later, run to",
+  "Under No Circumstances (none at all!) will Mr. de Vere pay",
+  "At no\ntime in 2027. 2028 too, is it ever to be",
+  "The fee **shall not**, unless both sides agree, be",
+  "It is not",
+  "It is no",
+  "It can never be let go",
+]
+
+const qualifiers: List<Text> = [
+  "more than", "over", "just over", "about", "approx.", "~", "nearly", "just under",
+  "more than about", "roughly over",
+]
+
+test "a limit passes only if its halves are the same, and so does each correction" (
+  hundreds: u16,
+  denial: u8,
+  qualifier: u8,
+) {
+  n = (Int(hundreds) + 1) * 100
+  lead = "{denials[Int(denial) % denials.size]} {qualifiers[Int(qualifier) % qualifiers.size]} "
+  for sheet in sheets {
+    for (shown, kind) in [
+      (n - 1, Kind.disagreement),
+      (n, Kind.agreement),
+      (n + 1, Kind.disagreement),
+    ] {
+      for pair in [
+        "{spelt(n)} dollars (${shown})",
+        "${shown} ({spelt(n)} dollars)",
+        "{spelt(n)} dollars (about ${shown} per month)",
+        "${shown} (over {spelt(n)} dollars)",
+        "{shown}, or nearly {spelt(n)}",
+      ] {
+        found = findings.check(lead + pair, style_sheet.parse(sheet))
+        expect found.map(finding => (finding.kind, copy finding.quote)) == [(kind, copy pair)]
+        for correction in found[0].corrections {
+          expect kinds(lead + correction.wording, sheet) == [:agreement]
+        }
+      }
+    }
+  }
+}
+
+test "a limit in the bracket is exact too" {
+  sheet = sheets[each(0..sheets.size)]
+  expect kinds("about five hundred (not more than 510)", sheet) == [:disagreement]
+  expect kinds("about five hundred (not more than 500)", sheet) == [:agreement]
+}
+
+fn reports(text: Str) -> List<Text> {
+  findings.check(text, style_sheet.parse("")).flat_map(finding => {
+    [copy finding.message, copy finding.quote] + finding.corrections.map(each => copy each.wording)
+  })
+}
+
+test "a cap is reported as any other limit is" {
+  pair = each("one in five (21%)", "five dollars (€6)", "five thousnad (5,000)", "five ($1.500)")
+  expected = reports("It is not more than {pair}")
+  expect expected.size > 2
+  expect reports("It shall not, for any reason, be more than {pair}") == expected
+}
+
+test "a cap ends with its sentence, and nowhere else" {
+  pair = "over five hundred (510)"
+  for end in [
+    ". Sales were",
+    "? Yes,",
+    "!\nÉ had",
+    ".\" *It* was",
+    " the U.S. Government",
+    "\n\n",
+  ] {
+    expect kinds("It shall not go on{end} {pair}") == [:agreement]
+  }
+
+  for inside in [". and it was", "; And it was", ": And it was", "\nAnd it was", ".Net, and"] {
+    expect kinds("It shall not go on{inside} {pair}") == [:disagreement]
+  }
+
+  expect kinds("It shall not pay five U.S. Dollars ($5), and is {pair}") == [:agreement, :agreement]
+  expect kinds("It shall not be {pair} or {pair}") == [:disagreement, :disagreement]
+  expect kinds("It was {pair}, and shall not grow") == [:agreement]
+}
+
+test "no other denial, and no qualifier in the second half, makes a cap" {
+  expect kinds(each("It will not", "In no way") + ", we hear, be over five hundred (510)")
+    == [:agreement]
+  expect kinds("It shall not pay " + each("five hundred (about 510)", "510, or about five hundred"))
+    == [:agreement]
+}
