@@ -1,7 +1,6 @@
 # Notes
 
 ## Open questions about the spec
-- **How far does a "not" reach?** It's four words, with no punctuation between. So "in no event shall the fee be more than five hundred dollars ($550)" passes as a rounded amount. Reaching over the whole sentence would flag rounded amounts in any sentence that has a "not".
 - **Which amount does the figure repeat after "of one"?** In "one-half (1/2) of one percent (0.5%)" and "one half of one million dollars ($500,000)" we take it for the last one, as in "one half of five thousand dollars ($5,000)", so these are flagged, and (1%) and ($1,000,000) pass. Contracts do it both ways. Either figure could be let pass, but that would loosen rule 2.
 - **Is "one in five (0.2)" a share?** Only a percentage makes it one, so it's flagged as five against 0.2. Any figure below one could do the same.
 - **Is 1,23,45 a list or a broken sum?** With no unit, scale or words, it's taken for a list, and so isn't flagged. Flagging it would flag "pages 1,23,45" too.
@@ -19,6 +18,7 @@
 8. A correction that's pasted over the text that was found states the amount once in words and once in figures, leaves none of the old words over, and passes.
 9. Further words in a bracket, such as "per month", never change a pair's verdict, and no correction loses them.
 10. A pair with a slip in a small number word never passes, and its correction leaves no misspelt word behind.
+11. A limit passes only if its two halves are exactly the same, whatever the style sheet says.
 
 ## Other rules
 
@@ -56,7 +56,9 @@
 - A qualifier after "over" gives the margin, and "over" keeps its side. So "over about five hundred" allows 500 to 525, and "over nearly five hundred" only 500.
 - The tildes of Markdown's strikethrough don't mean "about". What they strike out is checked like any other text.
 - With no style sheet, README.md's default margins apply.
-- A qualifier up to four words after "not", "no" or "never" makes a limit, as in "not more than", and has to match exactly. So does a phrase that the style sheet doesn't know.
+- A qualifier up to four words after "not", "no" or "never" makes a limit, as in "not more than", and has to match exactly. A phrase that the style sheet doesn't know has to match exactly too.
+- No qualifier loosens a limit, so "not more than five hundred (about 510)" and "about five hundred (not more than 510)" are flagged, even if the sheet has a rule for "not more than". A limit's quote starts at its amount, and its corrections leave its qualifiers as they are.
+- After "in no event" and the like, a qualifier that's only on the second half still rounds it, as in "shall not pay five hundred (about 510)". Quotes and emphasis count as white space at the end of a sentence.
 - For a negative amount, "nearly" means nearer to zero, and "over" means greater.
 - A style sheet can't give a phrase two rules, or change the direction of a built-in phrase or of one with "over" in it.
 

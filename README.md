@@ -64,6 +64,8 @@ What a sheet leaves out keeps its default:
 | nearly | 5% | almost, just under |
 | over | 10% | more than, just over, well over |
 
+A limit isn't rounded, and passes only if its two halves are exactly the same. A qualifier makes one up to four words after "not", "no" or "never". In front of a pair, it also makes one after "in no event", "in no case", "under no circumstances", "at no time" or "shall not", to the end of that sentence. A sentence ends at a blank line, or at a point, "?" or "!" that's followed by white space and a capital. So **"U.S. Government" ends one,** and a qualifier after it rounds again.
+
 **For a contract, set all three to 0%.** Otherwise "payable over thirty (31) days" passes as a rounded amount.
 
 ## How sure it is
@@ -74,6 +76,7 @@ The proofs start from a paragraph that has been split into words and digits. The
 - With no qualifier, it passes if the halves are worth exactly the same, and only then. That includes giving a bare number its unit, and converting cents and percentages. Two currencies never pass. The proof lets a bare number below one be a share or take the other half's unit, so it's only tested that "one fifth (0.2%)" is flagged.
 - With a qualifier, it passes just when the other half is on the qualifier's side and within its margin.
 - If the qualifier has the word "over" in it, the pair never passes for a smaller value, whatever the style sheet says. That "more than" and the other built-in phrases keep their directions is only tested, and so is finding the "over" in "over about five".
+- A pair that was found to be a limit passes only if its halves are worth exactly the same, whatever the style sheet says. Finding the limits is only tested.
 - A pair whose words were found to have a slip never passes.
 
 **Proved,** of digits:

@@ -194,3 +194,12 @@ pub proof fn over_never_passes_for_less(tokens: [Token], pair: Pair, number: Rat
     found.words >= found.figures
   }
 }
+
+// If either half is a limit, the two are worth exactly the same.
+pub proof fn limit_passes_only_if_exact(tokens: [Token], pair: Pair, number: Ratio) {
+  require pair.is_true_to(tokens) and halves_agree(pair, number)
+
+  claim if pair.words_place.is_limit or pair.figure_place.is_limit {
+    worths(pair, number).words == worths(pair, number).figures
+  }
+}

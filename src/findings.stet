@@ -194,7 +194,10 @@ fn describe_garbled(source: Source, found: Garbled) -> Finding {
   after = source.text[source.tokens[broken_end - 1].end..source.tokens[end - 1].end]
   slot = source.slot(start, end)
   draft = before + source.in_place_of(broken_start, broken_end, half) + after
-  afresh = source.restate(source.qualifier(readable.place), amount, style, further)
+
+  // The qualifier of a cap stays in the document, before the quote.
+  qualifier = if readable.place.start < start { "" } else { source.qualifier(readable.place) }
+  afresh = source.restate(qualifier, amount, style, further)
   wording = slot.fit_pair(draft)
     else slot.fit_pair(draft, :unchecked)
     else slot.fit_pair(source.in_place_of(start, end, afresh))

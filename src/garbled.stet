@@ -102,7 +102,7 @@ fn find_in_bracket(tokens: [Token], mention: Mention) -> Garbled? {
   }
 
   if not is_garbled { return none }
-  whole = (mention.place.start, close + 1)
+  whole = (mention.place.in_front().start, close + 1)
   Garbled { whole, broken: (start, end), further: range_if_any(end, close), readable: mention }
 }
 
@@ -119,7 +119,7 @@ fn find_before_bracket(tokens: [Token], first: Mention, second: Mention) -> Garb
   are_words = stray.all(token => token.kind is :word or is_and(token.key))
   if figure.reading is not :clear(_) or not are_words { return none }
   if not has_stray_number(stray, first.is_open_rupees(tokens)) { return none }
-  whole = (first.place.start, close + 1)
+  whole = (first.place.in_front().start, close + 1)
   broken = (first.place.amount_at, open)
   Garbled { whole, broken, further: range_if_any(end, close), readable: second }
 }

@@ -2,6 +2,7 @@
 import ./agreement { Rounding }
 import ./amount { Unit, read_unit_after }
 import ./figures { Figure }
+import ./limits
 import ./misspelt
 import ./ratio { Ratio }
 import ./style_sheet { StyleSheet, has_over }
@@ -10,12 +11,29 @@ import ./vocabulary { value_of }
 import ./words { Words }
 
 // A range of tokens. The qualifier runs from `start` to `amount_at`, and may be empty.
-pub data Place { start: Size, amount_at: Size, end: Size, rounding: Rounding? }
+pub data Place {
+  start: Size,
+  amount_at: Size,
+  end: Size,
+  rounding: Rounding?,
+  is_limit: Bool = false,   // it has to be exact, and any qualifier is left out of its range
+  is_capped: Bool = false,  // its qualifier is after "in no event" or the like
+}
 
 // An amount is rounded only if it has a qualifier, and one with "over" in it rounds only one way.
 pub spec fn Place.is_true_to(self, tokens: [Token]) -> Bool {
   (@rounding is none) == (@start == @amount_at)
     and (@rounding?.direction == some(:over) or not has_over(tokens, @start, @amount_at))
+    and if @is_limit { @rounding is none }
+}
+
+pub fn Place.as_limit(self) -> Place {
+  Place { start: @amount_at, amount_at: @amount_at, end: @end, rounding: none, is_limit: true }
+}
+
+// Returns the place as it is in the first half of a pair. Only there does a cap make a limit.
+pub fn Place.in_front(self) -> Place {
+  if @is_capped { @as_limit() } else { self }
 }
 
 pub type Form = words(Words) | figures(Figure)
@@ -44,19 +62,6 @@ pub fn Mention.rough_number(self) -> Ratio {
 // Says whether these are words such as "Rupees Two", which a lakh or a crore may follow.
 pub fn Mention.is_open_rupees(self, tokens: [Token]) -> Bool {
   @unit() is :money(:rupee | :taka) and value_of(key_at(tokens, @place.end - 1)) is not none
-}
-
-// Says whether the qualifier at `at` is denied. "Not more than $500" is a limit, which isn't
-// rounded.
-fn is_denied(tokens: [Token], at: Size) -> Bool {
-  for token in reverse tokens[..at].last_items(4) {
-    if token.kind is not :word { return false }
-    if token.key is "no" | "not" | "never" | "nor" | "cannot" or token.key.ends_with("n't") {
-      return true
-    }
-  }
-
-  false
 }
 
 // Says whether a tilde at `at` is Markdown's strikethrough, as in "~~five" and "~old~ five".
@@ -120,12 +125,8 @@ fn read_qualifiers(tokens: [Token], at: Size, sheet: StyleSheet) -> (Rounding, S
   (Rounding { direction: :over, margin }, end)
 }
 
-fn read_mention(tokens: [Token], at: Size, sheet: StyleSheet) -> Mention? {
-  claim if result is some(mention) { mention.is_true_to(tokens) }
-
-  if read_qualifiers(tokens, at, sheet) is some((rounding, amount_at))
-      and not is_denied(tokens, at)
-      and not is_strikethrough(tokens, at)
+fn read_mention(tokens: [Token], at: Size, qualifier: (Rounding, Size)?) -> Mention? {
+  if qualifier is some((rounding, amount_at))
       and read_amount(tokens, at, amount_at, rounding) is some(mention) {
     return mention
   }
@@ -150,9 +151,22 @@ pub fn Mention.is_part_of_one(self, tokens: [Token]) -> Bool {
 pub fn find(tokens: [Token], sheet: StyleSheet) -> List<Mention> {
   claim every mention in result { mention.is_true_to(tokens) }
 
-  var found = List<Mention>(), at = 0
+  capped = limits.find_capped(tokens)
+  var found = List<Mention>(), at = 0, limit_at: Size? = none
   while at < tokens.size {
-    if read_mention(tokens, at, sheet) is some(mention) {
+    is_limit = limit_at == some(at)
+    qualifier = if is_strikethrough(tokens, at) { none } else { read_qualifiers(tokens, at, sheet) }
+    if qualifier is some((_, end)) and (is_limit or limits.is_denied(tokens, at, end, sheet)) {
+      at = end
+      limit_at = end
+    } else if read_mention(tokens, at, qualifier) is some(plain) {
+      place = plain.place
+      is_capped = place.rounding is not none and capped[place.amount_at - 1]
+      mention = Mention {
+        ..plain,
+        place: if is_limit { place.as_limit() } else { Place { ..place, is_capped } },
+      }
+
       at = mention.place.end
       if mention.is_part_of_one(tokens) { at += 2 }
       found.push(mention)

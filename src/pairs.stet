@@ -26,6 +26,7 @@ pub spec fn Pair.is_true_to(self, tokens: [Token]) -> Bool {
   @words_place.is_true_to(tokens)
     and @figure_place.is_true_to(tokens)
     and @figure.is_true_to(tokens)
+    and @words_place.is_limit == @figure_place.is_limit
 }
 
 const max_noun_words = 4
@@ -188,7 +189,7 @@ fn Candidate.is_restated(self, at: Size) -> Bool {
 }
 
 // Says whether the units let the two be one amount, and not a conversion or a share of a total.
-fn are_comparable(words: Mention, figure: Mention) -> Bool {
+fn are_comparable(words: Mention, figure: Mention, is_exact: Bool) -> Bool {
   (said, shown) = (words.rough_number(), figure.rough_number())
   match (words.unit(), figure.unit()) {
     (:plain, :percent) | (:percent, :plain | :percent) => true
@@ -198,10 +199,7 @@ fn are_comparable(words: Mention, figure: Mention) -> Bool {
       said.is_whole() or not said.abs().is_below(ratio.of(1)) or shown.is_below(ratio.of(10))
     (:plain, _) | (_, :plain) => true
     // "$500 (about four hundred euros)"
-    (a, b) => {
-      is_exact = words.place.rounding is none and figure.place.rounding is none
-      a.is_like(b) or is_exact or said == shown
-    }
+    (a, b) => a.is_like(b) or is_exact or said == shown
   }
 }
 
@@ -259,12 +257,17 @@ fn pair_of(tokens: [Token], first: Mention, second: Mention) -> Pair? {
   (said, shown) = if first.form is :words(_) { (first, second) } else { (second, first) }
   (:words(words), :figures(figure)) = (said.form, shown.form) else return none
   Link { shared_unit, further, end } = try find_link(tokens, first, second)
-  if shared_unit is none and not are_comparable(said, shown) { return none }
+  front = first.place.in_front()
+  is_exact = front.rounding is none and second.place.rounding is none
+  if shared_unit is none and not are_comparable(said, shown, is_exact) { return none }
+
+  // No qualifier on its other half can loosen a limit.
+  is_limit = front.is_limit or second.place.is_limit
   var pair = Pair {
     words,
-    words_place: said.place,
+    words_place: if is_limit { said.place.as_limit() } else { said.place },
     figure,
-    figure_place: shown.place,
+    figure_place: if is_limit { shown.place.as_limit() } else { shown.place },
     shared_unit,
     further,
     end,

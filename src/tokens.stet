@@ -14,6 +14,7 @@ pub data Token {
   gap: Gap,
   start: Size,
   end: Size,
+  has_capital: Bool = false,  // it starts with one
   is_misspelt: Bool = false,  // `key` is the number word that was meant
 }
 
@@ -103,7 +104,8 @@ fn read_word(text: Str, start: Size, gap: Gap) -> Token {
 
   // Text that's copied from a PDF often has a ligature in "five" and "fifty".
   plain = if key.is_ascii() { key.lower_ascii() } else { unicode.lower(unicode.nfkc(key)) }
-  Token { kind: :word, key: plain, gap, start, end }
+  has_capital = unicode.is_upper(char_at(text, start))
+  Token { kind: :word, key: plain, gap, start, end, has_capital }
 }
 
 // The words that a day or a serial number follows.
