@@ -458,3 +458,23 @@ test "a cap is exact to the end of its sentence" with scenarios {
     expect report_on("--all", input) == (1, expected)
   })
 }
+
+test "a rule for approx. covers approx" with scenarios {
+  with_tool(() => {
+    write_file("sheet.txt", "approx. = 0%\n")
+    input = """
+      It is approx five hundred (510).
+      It is about six hundred (610).
+
+      """
+    expected = """
+      <stdin>:1:7: the words say approx 500 (up to 0% either way), but the figures say 510
+        found:                                       approx five hundred (510)
+        if the words are right:                      approx five hundred (approx 500)
+        if the figures are right:                    five hundred ten (510)
+        if the figures are right and "approx" stays: approx five hundred ten (510)
+
+      """
+    expect report_on("--style sheet.txt", input) == (1, expected)
+  })
+}
