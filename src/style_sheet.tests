@@ -33,7 +33,7 @@ test "no sheet can turn \"over\" around" {
 // These are README.md's phrases and margins.
 test "each built-in phrase has its margin, takes a sheet's, and keeps its direction" {
   groups: List<(Direction, Int, Text)> = [
-    (:about, 5, "about|approximately|approx.|around|roughly|circa|~|≈"),
+    (:about, 5, "about|approximately|approx.|approx|around|roughly|circa|~|≈"),
     (:nearly, 5, "nearly|almost|just under"),
     (:over, 10, "over|more than|just over|well over"),
   ]
@@ -59,4 +59,24 @@ test "mistakes are refused with their line" {
   }
 
   expect parse("over = 1%\n\nOver = 2%") fails InvalidLine { line_number: 3, mistake: :repeated }
+}
+
+test "a phrase has one margin with or without a point, unless the sheet gives it two" (
+  first: u8,
+  second: u8,
+) {
+  for direction in Direction.all {
+    phrases = built_in_phrases(direction).split('|').list()
+    for bare in phrases.filter(phrase => phrases.has("{phrase} .")) {
+      for (one, other) in [(copy bare, "{bare}."), ("{bare}.", copy bare)] {
+        sheet = "{direction.name} = 300%\n{one} = {first}%"
+        expect [one, other].all(phrase => rounding(sheet, phrase) == within(direction, first))
+
+        both = "{sheet}\n{other} = {second}%"
+        expect rounding(both, one) == within(direction, first)
+        expect rounding(both, other) == within(direction, second)
+        expect rounding("{sheet}\n{other} = {direction.name}", other) == within(direction, 300)
+      }
+    }
+  }
 }
