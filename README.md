@@ -60,9 +60,11 @@ What a sheet leaves out keeps its default:
 
 | Word | Margin | Phrases that follow it |
 |-|-|-|
-| about | 5% | approximately, approx., around, roughly, circa, ~, ≈ |
+| about | 5% | approximately, approx., approx, around, roughly, circa, ~, ≈ |
 | nearly | 5% | almost, just under |
 | over | 10% | more than, just over, well over |
+
+A rule for "approx." or "approx" covers both, unless the sheet has one for each.
 
 A limit isn't rounded, and passes only if its two halves are exactly the same. A qualifier makes one up to four words after "not", "no" or "never". In front of a pair, it also makes one after "in no event", "in no case", "under no circumstances", "at no time" or "shall not", to the end of that sentence. A sentence ends at a blank line, or at a point, "?" or "!" that's followed by white space and a capital. So **"U.S. Government" ends one,** and a qualifier after it rounds again.
 

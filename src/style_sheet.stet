@@ -39,6 +39,15 @@ table built_in_phrases(direction: Direction) -> Str {
   :over   => "over|more than|just over|well over"
 }
 
+// Returns the built-in phrase whose rule this one shares, if it has none of its own.
+fn other_spelling(phrase: Str) -> Str? {
+  match phrase {
+    "approx" => "approx ."
+    "approx ." => "approx"
+    else => none
+  }
+}
+
 table default_percent(direction: Direction) -> Int {
   :about  => 5
   :nearly => 5
@@ -104,7 +113,8 @@ pub fn parse(text: Str) -> StyleSheet {
 
     for phrase in built_in_phrases(direction).split('|') {
       fixed = fixed_direction(phrase) else panic("a built-in phrase has a direction")
-      _ = rules.get_or_insert(phrase, Rule { direction: fixed, margin: none })
+      margin = if other_spelling(phrase) is some(other) { rules.get(other)?.margin } else { none }
+      _ = rules.get_or_insert(phrase, Rule { direction: fixed, margin })
     }
   }
 
