@@ -1,12 +1,5 @@
 # Notes
 
-## Open questions about the spec
-- **Which amount does the figure repeat after "of one"?** In "one-half (1/2) of one percent (0.5%)" and "one half of one million dollars ($500,000)" we take it for the last one, as in "one half of five thousand dollars ($5,000)", so these are flagged, and (1%) and ($1,000,000) pass. Contracts do it both ways. Either figure could be let pass, but that would loosen rule 2.
-- **Is "one in five (0.2)" a share?** Only a percentage makes it one, so it's flagged as five against 0.2. Any figure below one could do the same.
-- **Is 1,23,45 a list or a broken sum?** With no unit, scale or words, it's taken for a list, and so isn't flagged. Flagging it would flag "pages 1,23,45" too.
-- **Does a correction pass if it's no longer a pair?** "Twenty shares (5)" is corrected to "five shares (5)", which isn't flagged, but isn't checked either, since a small count may start a list. We take that as passing under rule 8, and keep the document's phrasing.
-- **Is a leading backslash quoted?** A pair that starts with `\$` is reported at the `$`, so we start its quote and its wordings there too, and the backslash stays in the document when one is pasted. They take it in only if a wording has to move or drop it, as `about \$5` or `€5` does.
-
 ## Rules that must always hold
 1. Any amount that the command writes out reads back as exactly the same number.
 2. Two amounts with no word such as "about" pass only if they're exactly the same.
@@ -30,7 +23,7 @@
 - A bracket's sum or percentage has to name its own unit to take further words, so "five dollars (6 per month)" isn't a pair. They may be of any length, and hold brackets of their own. Any digits, number word or fraction in them is another number, even with a slip, and an ordinal in words isn't.
 - A noun may come between the halves, as in "thirty days (30)". A whole count below ten needs a noun of time, since "two options (1)" may start a list.
 - These aren't pairs: a range, an ordinal, "one week (7 days)", "twelve shares ($300)", "120 (two thirds)" and a citation such as "three million [12]".
-- Beside a percentage, two whole numbers in words that are joined by "in" or "out of", with or without "every", are one fraction, if the second is above zero and the first is no greater. A qualifier in front applies to all of it. "Ten out of ten" is 100%, and "one in five (20) percent" agrees. Beside any other figure they stay two amounts.
+- Beside a percentage, two whole numbers in words that are joined by "in" or "out of", with or without "every", are one fraction, if the second is above zero and the first is no greater. A qualifier in front applies to all of it. "Ten out of ten" is 100%, and "one in five (20) percent" agrees. Beside any other figure they stay two amounts, so "one in five (0.2)" is flagged as five against 0.2.
 - "Twelve (40%)" is a pair, and is flagged, though it may be a count and its share.
 - A bracket that's one slip from an amount, as in "1,000 (one thousnad)" or "one thousand (1, 000)", is reported as unreadable, if the amount before it has a unit or is at least 100. So are words that run on into a stray piece of a number, as in "five thousnad (5,000)". Only the other half gives a wording.
 - Words with a misspelt scale in the middle, as in "one milion two hundred" or "five thousnad dollars and ten cents", pair as they would if spelt right, and are reported as unreadable from their first word. If the digits are ambiguous too, one report says both. If they can't be read either, there's no wording. A bracket after a figure goes by the line above, so in "1.200 (one thousnad two hundred)" the digits are flagged first, alone.
@@ -41,6 +34,7 @@
 - A half with no unit takes the one after the bracket, or else the other half's. So "five (€5) dollars" disagrees. A currency that a number follows belongs to that number. A bare number below one is a share, so "one half (50%)" and "fifty cents (0.50)" agree.
 - Beside a percentage, a fraction below one in words is always a share, so "one fifth (0.2%)" is flagged. It isn't if "percent" or "of one percent" follows the pair. A spoken decimal may be either, so "point two (0.2%)" passes.
 - After a fraction, "of one" reads as "of a" if a coin or a currency comes directly next. So "one-tenth of one cent" is $0.001, but in "one half of five thousand dollars ($5,000)" the pair is "five thousand dollars ($5,000)".
+- After "of one", a figure repeats the last amount. So "one-half (1/2) of one percent (0.5%)" and "one half of one million dollars ($500,000)" are flagged, and pass with (1%) and ($1,000,000).
 - "A dollar" starts an amount only if cents follow it. After a word such as "the", a bare "hundred", "half" or "quarter" starts one only if more of the number follows, as in "the half million".
 - "Five Dollars and 50/100 Cents" is $5.50, as it is on a check. Any other fraction of a cent is just that, so "five dollars and 1/2 cent" is $5.005.
 - Pence need no name at the end of a bracket or a clause, before a bracket's further words or "in figures", or before a bracket that holds a sum of money, as in "five pounds fifty (about £5.50)". In those places "five dollars and a half" is $5.50.
@@ -67,13 +61,14 @@
 - 1.500 is ambiguous, and so is a decimal comma or an irregular group. A rate of 5.125% is flagged too, and the wording that's offered is 5.1250%.
 - A raised dot, as in 1·5, is a point. Wide and Arabic commas and points count as plain ones, and an underscore as a space.
 - 1 234,567 is ambiguous. It's two numbers only after a month or a word such as "year" or "section", as in "May 5 100,000".
-- A clause's number, a date or a list, such as 4.2.1 or 1,2,3, is flagged only if it has a unit or a scale, or is in a pair. No item of a list starts with a zero, so 1,50,00 is flagged.
+- A clause's number, a date or a list, such as 4.2.1, 1,2,3 or 1,23,45, is flagged only if it has a unit or a scale, or is in a pair. No item of a list starts with a zero, so 1,50,00 is flagged.
 
 ### Reports
 - A position is where the pair starts, and its column counts characters. A line ends at LF or CR LF, and not at a CR alone. The summary goes to standard error.
-- `\$` is read as `$`. Quotes and corrections keep the backslash, and columns count it. A pair that starts with it is reported at the `$`.
+- `\$` is read as `$`. Quotes and corrections keep the backslash, and columns count it. A pair that starts with it is reported at the `$`, and its quote and its wordings start there too. They take in the backslash only if a wording has to move or drop it, as `about \$5` or `€5` does.
 - A pair that runs over lines is quoted and corrected on one, without the marks of a quotation.
 - A correction keeps the document's style where it can. The half that's rewritten takes the other's qualifier. If that drops a qualifier from before the pair, a further wording keeps it.
+- A correction passes even if it's no longer a pair. "Twenty shares (5)" is corrected to "five shares (5)", which is neither flagged nor checked.
 - Words that replace unreadable ones keep their capitals and those of their unit, and are otherwise plain. So "Rupees Two Lkah Only" becomes "Two Hundred Thousand Rupees".
 - Emphasis that opens or closes inside a half that's rewritten is moved to that half's start or end. Emphasis that's all inside it is dropped.
 - A wording that would join the text beside it is set apart, by "exactly" or else a colon. So "May 5 about 600 (five hundred)" gets "exactly 500 (five hundred)". If rewriting one half doesn't settle the pair, both are rewritten, as "half a million (0.4m)" needs, and failing that, the pair is written afresh.
