@@ -86,3 +86,8 @@ test "nor is one with other words, with no unit or with no end" {
   bracket = each("($6 last year)", "($6 a month)", "(6 per month)", "($6 per month", "($6 each]")
   expect outline("five dollars {bracket}") == []
 }
+
+test "words that only lead up to further ones aren't taken for a garbled amount" {
+  bracket = each("five dollars, plus VAT", "five dollars and/or goods", "ten percent, per annum")
+  expect outline("$5 ({bracket})") == []
+}

@@ -72,7 +72,10 @@ fn bracket_after(tokens: [Token], after: Size) -> Bracket? {
   start = open + 1
   var has_unit = false
   for end in start..min(start + max_bracket_tokens, tokens.size) {
-    if find_close(tokens, end, has_unit) is some(close) { return Bracket { start, end, close } }
+    // The amount in "(five dollars, plus VAT)" doesn't end with its comma.
+    last = key_at(tokens, end - 1)
+    is_sum = has_unit and last != "," and not is_and(last)
+    if find_close(tokens, end, is_sum) is some(close) { return Bracket { start, end, close } }
     if read_unit(tokens, end) is not none { has_unit = true }
   }
 
