@@ -126,6 +126,12 @@ fn read_qualifiers(tokens: [Token], at: Size, sheet: StyleSheet) -> (Rounding, S
 }
 
 fn read_mention(tokens: [Token], at: Size, qualifier: (Rounding, Size)?) -> Mention? {
+  proved require if qualifier is some((rounding, end)) {
+    end > at and (rounding.direction is :over or not has_over(tokens, at, end))
+  }
+
+  claim if result is some(mention) { mention.is_true_to(tokens) }
+
   if qualifier is some((rounding, amount_at))
       and read_amount(tokens, at, amount_at, rounding) is some(mention) {
     return mention

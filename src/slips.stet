@@ -28,6 +28,14 @@ pub fn is_slip(tokens: [Token], at: Size) -> Bool {
       .any(word => value_of(word) is not some(1..=10) or is_before_scale_or_unit(tokens, at))
 }
 
+fn has_slip(tokens: [Token], start: Size, end: Size) -> Bool {
+  for at in start..end {
+    if is_slip(tokens, at) { return true }
+  }
+
+  false
+}
+
 // Returns the tokens with each word that's near a small number word replaced by it.
 fn with_guesses(take tokens: List<Token>) -> List<Token> {
   for at in 0..tokens.size {
@@ -84,12 +92,4 @@ pub fn mark(take tokens: List<Token>, sheet: StyleSheet) -> List<Token> {
   in_pairs = paired.map(pair => (pair.words_place.amount_at, pair.words_place.end))
     + garbled.find_all(likely, found, paired).map(half_read => half_read.whole)
   with_words_of(tokens, likely, in_pairs)
-}
-
-fn has_slip(tokens: [Token], start: Size, end: Size) -> Bool {
-  for at in start..end {
-    if is_slip(tokens, at) { return true }
-  }
-
-  false
 }
