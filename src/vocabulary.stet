@@ -132,7 +132,7 @@ const everyday_near_small: Set<Text> = Set.of([
   "wine",
   "ben", "den", "gen", "hen", "jen", "ken", "len", "men", "pen", "tan", "tea", "ted",
   "tee", "teen", "tel", "tend", "tens", "tent", "tern", "then", "tin", "tn", "ton", "yen", "zen",
-  "elevens", "elven", "twelves", "shirty", "thirsty", "footy", "foray", "fort", "forte", "forth",
+  "elevens", "twelves", "shirty", "thirsty", "footy", "foray", "fort", "forte", "forth",
   "forts", "nifty", "silty", "mighty", "weighty", "nicety",
 ])
 
