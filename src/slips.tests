@@ -47,18 +47,13 @@ test "a slip in any small word of a sum makes all of the words unreadable" (
   }
 }
 
-type Word = Int where 0 <= it < 28
-
-test "with no scale or unit after it, a slip counts unless it's in one to ten" (
-  index: Word,
-  slip: Slip,
-  position: u8,
-) {
+test "with no scale or unit after it, a slip counts unless it's in one to ten" {
+  (index, slip, position) = (each(0..28), each(Slip.all), u8(each(0..9)))
   value = if index < 20 { index } else { (index - 18) * 10 }
   typed = mistyped(spelt(value), slip, position) else return
 
-  // "Sixx" is a slip in "sixty" too.
-  if 1 <= value <= 10 and typed is not "sixx" | "sevenx" | "eightx" {
+  // "Eightx" is a slip in "eighty" too.
+  if 1 <= value <= 10 and typed != "eightx" {
     expect outline("{typed} (60) days") == []
     expect outline("twenty {typed} (20)") == [(:agreement, "twenty {typed} (20)")]
     return
