@@ -1,7 +1,7 @@
 # Notes
 
 ## Rules that must always hold
-1. Any amount that the command writes out reads back as exactly the same number.
+1. Any amount that the command writes out, even an ordinal or one in basis points, reads back as exactly the same number.
 2. Two amounts with no word such as "about" pass only if they're exactly the same.
 3. "Over" never passes for a smaller value, whatever the style sheet says.
 4. A rounded amount passes only within the margin that the style sheet gives it.
@@ -12,6 +12,10 @@
 9. Further words in a bracket, such as "per month", never change a pair's verdict, and no correction loses them.
 10. A pair with a slip in a small number word never passes, and its correction leaves no misspelt word behind.
 11. A limit passes only if its two halves are exactly the same, whatever the style sheet says.
+12. Two ordinals pass only if their numbers are the same, whatever qualifies them.
+13. A bracket that stands between two halves is in their quote, and each correction keeps it as it is.
+14. A round bracket that fits README.md's description of a near pair is part of a pair, readable or not, or is counted as a near pair: never both, and never neither.
+15. A near pair isn't a problem. `--unchecked` only adds entries, and changes no other entry, no count and no exit code.
 
 ## Other rules
 
@@ -22,7 +26,10 @@
 - The point of "per cent." or "5 cr." doesn't end a pair, unless a bare figure follows, which may number a clause.
 - A bracket's sum or percentage has to name its own unit to take further words, so "five dollars (6 per month)" isn't a pair. They may be of any length, and hold brackets of their own. Any digits, number word or fraction in them is another number, even with a slip, and an ordinal in words isn't.
 - A noun may come between the halves, as in "thirty days (30)". A whole count below ten needs a noun of time, since "two options (1)" may start a list.
-- These aren't pairs: a range, an ordinal, "one week (7 days)", "twelve shares ($300)", "120 (two thirds)" and a citation such as "three million [12]".
+- One bracket, round or square, may stand between two sums of money or two percentages, if it holds no digit and isn't itself a half, readable or not. Each half has to name its own unit. A noun may come before that bracket, but not after it.
+- An ordinal in words pairs with one in digits only if the second is in brackets. The digits' ending isn't judged, so "second (2th)" agrees. A qualifier is left as it is for a limit.
+- Beside an ordinal in digits, "one hundredth" and the "third" of "a third" are ordinals. "One-fifth" is always a fraction.
+- These aren't pairs: a range, an ordinal beside anything but an ordinal, "one week (7 days)", "twelve shares ($300)", "120 (two thirds)" and a citation such as "three million [12]".
 - Beside a percentage, two whole numbers in words that are joined by "in" or "out of", with or without "every", are one fraction, if the second is above zero and the first is no greater. A qualifier in front applies to all of it. "Ten out of ten" is 100%, and "one in five (20) percent" agrees. Beside any other figure they stay two amounts, so "one in five (0.2)" is flagged as five against 0.2.
 - "Twelve (40%)" is a pair, and is flagged, though it may be a count and its share.
 - A bracket that's one slip from an amount, as in "1,000 (one thousnad)" or "one thousand (1, 000)", is reported as unreadable, if the amount before it has a unit or is at least 100. So are words that run on into a stray piece of a number, as in "five thousnad (5,000)". Only the other half gives a wording.
@@ -31,6 +38,7 @@
 - A range such as "one milion and two million" stays two amounts. An everyday word such as "core", "lakes" or "lack" is a slip only in rupees or taka, before lakh or crore, or directly before a number that has a scale. So "four cores and eight (8) threads" passes. As the last word, it's a slip only where the words themselves name rupees or taka, as in "Rupees Two Core".
 
 ### Units
+- A basis point ("basis point", "bp" or "bps") is a hundredth of a percent, and a percentage point is a percent. Both are percentages wherever a rule names those.
 - A half with no unit takes the one after the bracket, or else the other half's. So "five (€5) dollars" disagrees. A currency that a number follows belongs to that number. A bare number below one is a share, so "one half (50%)" and "fifty cents (0.50)" agree.
 - Beside a percentage, a fraction below one in words is always a share, so "one fifth (0.2%)" is flagged. It isn't if "percent" or "of one percent" follows the pair. A spoken decimal may be either, so "point two (0.2%)" passes.
 - After a fraction, "of one" reads as "of a" if a coin or a currency comes directly next. So "one-tenth of one cent" is $0.001, but in "one half of five thousand dollars ($5,000)" the pair is "five thousand dollars ($5,000)".
@@ -67,6 +75,8 @@
 - A position is where the pair starts, and its column counts characters. A line ends at LF or CR LF, and not at a CR alone. The summary goes to standard error.
 - `\$` is read as `$`. Quotes and corrections keep the backslash, and columns count it. A pair that starts with it is reported at the `$`, and its quote and its wordings start there too. They take in the backslash only if a wording has to move or drop it, as `about \$5` or `€5` does.
 - A pair that runs over lines is quoted and corrected on one, without the marks of a quotation.
+- A message gives basis points as "50 bps", and an ordinal as "21st". A correction keeps basis points and percentage points as each half writes them. "Point" becomes singular or plural, and "bp" and "bps" don't.
+- The summary counts any near pairs, before any files that weren't checked. A near pair's quote runs from the earliest word that makes it one, or from the start of that word's amount, to the end of its bracket.
 - A correction keeps the document's style where it can. The half that's rewritten takes the other's qualifier. If that drops a qualifier from before the pair, a further wording keeps it.
 - A correction passes even if it's no longer a pair. "Twenty shares (5)" is corrected to "five shares (5)", which is neither flagged nor checked.
 - Words that replace unreadable ones keep their capitals and those of their unit, and are otherwise plain. So "Rupees Two Lkah Only" becomes "Two Hundred Thousand Rupees".
