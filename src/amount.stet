@@ -21,17 +21,32 @@ pub table Currency | many: Str | symbol: Str | coin: Coin?  | other_names: Str {
   franc            | "francs"  | "CHF "      | none         | "chf"
 }
 
-pub type Unit = plain | percent | money(Currency) | coins(Coin)
+pub type Unit = plain | percent | basis_points | money(Currency) | coins(Coin)
 
-pub fn Unit.is_hundredths(self) -> Bool { self is :percent | :coins(_) }
+pub fn Unit.is_percentage(self) -> Bool { self is :percent | :basis_points }
+
+// How many decimal places one of the unit lies below a whole one.
+pub fn Unit.places(self) -> Size {
+  match self {
+    :plain | :money(_) => 0
+    :percent | :coins(_) => 2
+    :basis_points => 4
+  }
+}
 
 // Says whether amounts in the two units can be equal, as dollars and cents can.
 pub fn Unit.is_like(self, other: Unit) -> Bool {
   match (self, other) {
     (:money(currency), :coins(coin)) | (:coins(coin), :money(currency)) =>
       currency.coin == some(coin)
+    (:percent, :basis_points) | (:basis_points, :percent) => true
     else => self == other
   }
+}
+
+// How many of a unit make a whole one.
+pub spec fn parts_in(unit: Unit) -> Int {
+  if unit is :basis_points { 10_000 } else if unit is :percent | :coins(_) { 100 } else { 1 }
 }
 
 // `number` is as it's written, so it's 50 for fifty cents.
@@ -39,16 +54,13 @@ pub data Amount { number: Ratio, unit: Unit }
 
 // Returns the amount in whole units, which is a half for fifty cents or for 50%.
 pub fn Amount.value(self) -> Ratio {
-  claim result.equals(
-    @number.top.value(),
-    @number.bottom.value() * if @unit is :percent | :coins(_) { 100 } else { 1 },
-  )
+  claim result.equals(@number.top.value(), @number.bottom.value() * parts_in(@unit))
 
-  if @unit.is_hundredths() { @number.shifted_down(2) } else { @number }
+  if @unit.places() > 0 { @number.shifted_down(@unit.places()) } else { @number }
 }
 
-pub fn Amount.of_value(value: Ratio, unit: Unit) -> Amount {
-  Amount { number: if unit.is_hundredths() { value.shifted_up(2) } else { value }, unit }
+pub fn Amount.of_value(take value: Ratio, unit: Unit) -> Amount {
+  Amount { number: if unit.places() > 0 { value.shifted_up(unit.places()) } else { value }, unit }
 }
 
 pub fn Amount.is_same_as(self, other: Amount) -> Bool {
@@ -61,6 +73,8 @@ const units: Map<Text, Unit> = build_units()
 fn build_units() -> Map<Text, Unit> {
   var found = Map<Text, Unit>()
   for name in ["%", "percent", "per cent", "per centum", "pct"] { found[name] = :percent }
+  for name in ["percentage point", "percentage points"] { found[name] = :percent }
+  for name in ["basis point", "basis points", "bp", "bps"] { found[name] = :basis_points }
   for coin in Coin.all {
     for name in "{coin.name}|{coin.many}|{coin.other_names}".split('|') {
       found[name] = :coins(coin)
@@ -83,7 +97,7 @@ const countries: List<Text> = [
 
 fn read_name(tokens: [Token], at: Size) -> (Unit, Size)? {
   key = key_at(tokens, at)
-  if key is "per" | "pound" | "pounds" | "rs" | "tk"
+  if key is "per" | "pound" | "pounds" | "rs" | "tk" | "basis" | "percentage"
       and units.get("{key} {key_at(tokens, at + 1)}") is some(unit) {
     return (unit, at + 2)
   }
@@ -102,6 +116,9 @@ pub fn read_unit(tokens: [Token], at: Size) -> (Unit, Size)? {
   (unit, end) = try read_name(tokens, name_at)
   if name_at > at and unit is not :money(_) { none } else { (unit, end) }
 }
+
+// Says whether a word is the last of "basis points" or "percentage point".
+pub fn is_point(word: Str) -> Bool { word is "point" | "points" }
 
 // Reads a code such as "USD", which may stand beside the currency's name or its sign.
 pub fn read_code(tokens: [Token], at: Size) -> Currency? {

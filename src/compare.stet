@@ -2,7 +2,7 @@
 part proofs/compare
 
 import ./agreement { Comparison, Verdict, agree, agree_at_any_scale, size_of }
-import ./amount { Amount, Unit }
+import ./amount { Amount, Unit, parts_in }
 import ./mentions { Place }
 import ./pairs { Pair }
 import ./ratio { Ratio }
@@ -16,11 +16,6 @@ pub spec data Fraction { top: Int, bottom: Int }
 // A half with no unit takes the one that follows the pair, or else the other half's.
 spec fn unit_of(own: Unit, other: Unit, shared: Unit?) -> Unit {
   if own is :plain { shared else other } else { own }
-}
-
-// How many of a unit make a whole one.
-spec fn parts_in(unit: Unit) -> Int {
-  if unit is :percent | :coins(_) { 100 } else { 1 }
 }
 
 spec fn is_below_one(number: Ratio) -> Bool { size_of(number.top.value()) < number.bottom.value() }
@@ -47,13 +42,16 @@ spec fn worth(own: Amount, other: Amount, shared: Unit?) -> Fraction {
   }
 }
 
-spec fn is_coin_of(coin: Unit, money: Unit) -> Bool {
-  (coin, money) is (:coins(:cent), :money(:dollar | :euro))
+spec fn is_hundredth_of(small: Unit, large: Unit) -> Bool {
+  (small, large) is (:coins(:cent), :money(:dollar | :euro))
     | (:coins(:penny), :money(:pound))
     | (:coins(:paisa), :money(:rupee | :taka))
+    | (:basis_points, :percent)
 }
 
-spec fn are_alike(a: Unit, b: Unit) -> Bool { a == b or is_coin_of(a, b) or is_coin_of(b, a) }
+spec fn are_alike(a: Unit, b: Unit) -> Bool {
+  a == b or is_hundredth_of(a, b) or is_hundredth_of(b, a)
+}
 
 // What a pair's two halves are worth, as numerators over a common denominator.
 pub spec data Worths { words: Int, figures: Int }
@@ -168,15 +166,22 @@ pub proof fn wrong_pairs_never_pass(pair: Pair, number: Ratio) {
       and (if is_over(pair.figure_place) { words >= figures })
   }
 
-  // In two units, nothing but a hundredth can make up the difference.
-  claim if is_exact {
-    words == figures or words == 100 * figures or figures == 100 * words
+  // In two units, nothing but a hundredth can make up the difference, or a ten-thousandth between
+  // basis points and a bare share. Basis points are never money.
+  claim match (said.unit, pair.figure.unit) {
+    (:basis_points, :money(_) | :coins(_)) | (:money(_) | :coins(_), :basis_points) => false
+    (:basis_points, :percent) => not is_exact or words == 100 * figures
+    (:percent, :basis_points) => not is_exact or figures == 100 * words
+    (:basis_points, :plain) if words == 10_000 * figures => true
+    (:plain, :basis_points) if figures == 10_000 * words => true
+    else => not is_exact or words == figures or words == 100 * figures or figures == 100 * words
   }
 
   spec found = worths(pair, number)
   prove if said.unit == pair.figure.unit {
     (found.words == words and found.figures == figures)
       or (found.words == 100 * words and found.figures == 100 * figures)
+      or (found.words == 10_000 * words and found.figures == 10_000 * figures)
   }
 }
 

@@ -77,7 +77,7 @@ fn in_unit_of_half(trusted: Amount, own: Unit, shared: Unit?) -> Amount {
     }
 
     // Beside a percentage or cents, a bare number can be read in two ways, so it gets the unit.
-    return if trusted.unit.is_hundredths() { trusted } else { Amount { ..trusted, unit: :plain } }
+    return if trusted.unit.places() > 0 { trusted } else { Amount { ..trusted, unit: :plain } }
   }
 
   outgrows_coins = own is :coins(_) and not trusted.value().abs().is_below(ratio.of(1))

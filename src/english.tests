@@ -144,6 +144,8 @@ fn hundredths(count: Fraction, unit: Str) -> Meaning {
   Meaning { value: over(count, fraction(100)), unit }
 }
 
+fn basis_points(count: Fraction) -> Meaning { hundredths(over(count, fraction(100)), "percent") }
+
 fn sum_of(text: Str, money: Money) -> Fraction? {
   count_of(text, money.name, money.many) else number(try text.strip_prefix("{money.many} "))
 }
@@ -153,6 +155,7 @@ fn unsigned_words(text: Str) -> Meaning? {
     return hundredths(try number(count), "percent")
   }
 
+  if count_of(text, "basis point", "basis points") is some(count) { return basis_points(count) }
   parts = text.split_text(" and ")
   for money in Money.all {
     if sum_of(text, money) is some(value) { return Meaning { value, unit: money.name } }
@@ -200,6 +203,7 @@ fn digits(text: Str) -> Fraction? {
 
 fn unsigned_figures(text: Str) -> Meaning? {
   if text.strip_suffix("%") is some(count) { return hundredths(try digits(count), "percent") }
+  if text.strip_suffix(" bps") is some(count) { return basis_points(try digits(count)) }
   for money in Money.all {
     if text.strip_prefix(money.sign) is some(sum) {
       return Meaning { value: try digits(sum), unit: money.name }

@@ -158,7 +158,7 @@ pub fn read(tokens: [Token], at: Size) -> Figure? {
   is_part = unscaled is :clear(number) and number.is_below(ratio.of(1))
   name_at = if is_part
       and phrase_end(tokens, end, "of 1") is some(after)
-      and read_unit_after(tokens, after) is some((:percent, _)) {
+      and read_unit_after(tokens, after) is some((:percent | :basis_points, _)) {
     after
   } else {
     end

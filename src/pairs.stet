@@ -192,12 +192,11 @@ fn Candidate.is_restated(self, at: Size) -> Bool {
 fn are_comparable(words: Mention, figure: Mention, is_exact: Bool) -> Bool {
   (said, shown) = (words.rough_number(), figure.rough_number())
   match (words.unit(), figure.unit()) {
-    (:plain, :percent) | (:percent, :plain | :percent) => true
-    (:percent, _) | (_, :percent) => false
     // "120 (two thirds)"
     (:plain, :plain | :money(_)) =>
       said.is_whole() or not said.abs().is_below(ratio.of(1)) or shown.is_below(ratio.of(10))
     (:plain, _) | (_, :plain) => true
+    (a, b) if a.is_percentage() or b.is_percentage() => a.is_like(b)
     // "$500 (about four hundred euros)"
     (a, b) => a.is_like(b) or is_exact or said == shown
   }
@@ -208,7 +207,9 @@ fn are_comparable(words: Mention, figure: Mention, is_exact: Bool) -> Bool {
 fn is_shared(unit: Unit, first: Mention, second: Mention) -> Bool {
   units = [first.unit(), second.unit()]
   units.all(own => own is :plain or own.is_like(unit))
-    or (units.has(:plain) and not units.has(:percent) and unit is not :percent)
+    or (units.has(:plain)
+      and not units.any(own => own.is_percentage())
+      and not unit.is_percentage())
 }
 
 fn find_link(tokens: [Token], first: Mention, second: Mention) -> Link? {
@@ -237,9 +238,12 @@ const of_one_percent: List<Text> = ["of one", "of a", "of 1"]
 // Says whether the words are a fraction that's a share of the whole, as in "one fifth (20%)". They
 // aren't in "point two (0.2%)" or "one fifth (0.2%) of one percent".
 fn Pair.is_fraction_of_whole(self, tokens: [Token]) -> Bool {
-  if @figure.unit is not :percent or @words.amount.unit is not :plain { return false }
+  if not @figure.unit.is_percentage() or @words.amount.unit is not :plain { return false }
   name_at = longest_end(tokens, @end, of_one_percent) else @end
-  if @shared_unit is not none or read_unit(tokens, name_at) is some((:percent, _)) { return false }
+  if @shared_unit is not none or read_unit(tokens, name_at)?.0 == some(@figure.unit) {
+    return false
+  }
+
   for at in @words_place.amount_at..@words.end {
     if is_denominator(tokens, at) { return @words.amount.number.abs().is_below(ratio.of(1)) }
   }
@@ -248,9 +252,9 @@ fn Pair.is_fraction_of_whole(self, tokens: [Token]) -> Bool {
 }
 
 // Left as a bare number, a share could take the figure's unit, and a fifth would pass for 0.2%.
-fn Pair.put_words_in_percent(edit self) {
-  unit: Unit = if @shared_unit is none { :percent } else { :plain }
-  @words.amount = Amount { number: @words.amount.number.shifted_up(2), unit }
+fn Pair.make_words_a_percentage(edit self) {
+  @words.amount = Amount.of_value(@words.amount.number, @shared_unit else @figure.unit)
+  if @shared_unit is not none { @words.amount.unit = :plain }
 }
 
 fn pair_of(tokens: [Token], first: Mention, second: Mention) -> Pair? {
@@ -273,7 +277,7 @@ fn pair_of(tokens: [Token], first: Mention, second: Mention) -> Pair? {
     end,
   }
 
-  if pair.is_fraction_of_whole(tokens) { pair.put_words_in_percent() }
+  if pair.is_fraction_of_whole(tokens) { pair.make_words_a_percentage() }
   pair
 }
 
@@ -304,8 +308,8 @@ fn pair_of_share(tokens: [Token], found: [Mention]) -> Pair? {
     try pair_of(tokens, first, try join_share(tokens, second, third))
   }
 
-  if (pair.shared_unit else pair.figure.unit) is not :percent { return none }
-  pair.put_words_in_percent()
+  if not (pair.shared_unit else pair.figure.unit).is_percentage() { return none }
+  pair.make_words_a_percentage()
   pair
 }
 

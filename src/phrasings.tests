@@ -16,6 +16,10 @@ pub fn outline(pair: Str) -> List<(findings.Kind, Text)> {
   findings_in(pair).map(finding => (finding.kind, copy finding.quote))
 }
 
+pub fn wordings_for(pair: Str) -> List<Text> {
+  findings_in(pair).flat_map(finding => finding.corrections.map(found => copy found.wording))
+}
+
 // Expects one finding that covers the pair, and that each of its corrections is one pair that
 // agrees, with nothing around it.
 pub fn expect_whole(pair: Str, kind: findings.Kind) {
@@ -112,6 +116,7 @@ test "a fraction of one of any unit is that fraction of it" (
 ) {
   name: Text = match unit {
     :plain | :percent => "percent"
+    :basis_points => "basis point"
     :money(currency) => currency.name
     :coins(coin) => coin.name
   }
@@ -129,7 +134,7 @@ test "a fraction of one of any unit is that fraction of it" (
 
   // These aren't read as one amount in words, so their end mustn't be judged in their place.
   for other in ["{part}/{bottom}", "two and {fraction}"] {
-    if named is not :percent { expect outline("{other} of one {name} ({one})") == [] }
+    if not named.is_percentage() { expect outline("{other} of one {name} ({one})") == [] }
     expect outline("{other} of a {name} ({one})") == []
   }
 }

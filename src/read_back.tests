@@ -10,6 +10,7 @@ fn meaning_of(amount: Amount) -> Meaning {
   (unit, parts): (Text, Int) = match amount.unit {
     :plain => ("", 1)
     :percent => ("percent", 100)
+    :basis_points => ("percent", 10_000)
     :money(currency) => (currency.name, 1)
     :coins(coin) => (coin.name, 100)
   }
@@ -57,7 +58,7 @@ test "every word for a number, a scale or a fraction means what it does in Engli
 }
 
 test "every unit and its hundredth go by their English names" {
-  var units: List<Unit> = [:percent]
+  var units: List<Unit> = [:percent, :basis_points]
   units.extend(amount.Currency.all.map(currency => Unit.money(currency)))
   units.extend(amount.Coin.all.map(coin => Unit.coins(coin)))
   for unit in units {

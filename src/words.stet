@@ -162,7 +162,7 @@ fn read_before_unit(tokens: [Token], at: Size) -> Words? {
   // "One and one half of one percent"
   if not number.is_whole()
       and phrase_end(tokens, end, "of one") is some(after)
-      and read_unit(tokens, after) is some((:percent, _)) {
+      and read_unit(tokens, after) is some((:percent | :basis_points, _)) {
     name_at = after
   }
 

@@ -3,6 +3,7 @@ import ./amount { Amount, Unit }
 import ./figures { Figure }
 import ./ratio { Digits, Ratio }
 import ./tokens { Token, key_at, tokenize }
+import ./write_words { name_of_points }
 
 pub type Grouping = ungrouped | western | indian
 
@@ -23,6 +24,7 @@ fn Style.with_usual_sign(self, unit: Unit) -> Style {
   (prefix, suffix): (Text, Text) = match unit {
     :plain => ("", "")
     :percent => ("", "%")
+    :basis_points => ("", " bps")
     :money(currency) => (currency.symbol, "")
     :coins(coin) => ("", " {coin.many}")
   }
@@ -106,7 +108,12 @@ fn Style.write_unsigned(self, number: Ratio) -> Text {
 fn Style.draft(self, amount: Amount) -> Text {
   style = if amount.unit == @unit { self } else { @with_usual_sign(amount.unit) }
   sign = if amount.number.is_negative() { "-" } else { "" }
-  "{sign}{style.prefix}{style.write_unsigned(amount.number.abs())}{style.suffix}"
+  number = amount.number.abs()
+
+  // The name stays singular in "1/2 of 1 basis point".
+  is_one = number == ratio.of(1) or style.suffix.has('1')
+  suffix = name_of_points(style.suffix, is_one) else style.suffix
+  "{sign}{style.prefix}{style.write_unsigned(number)}{suffix}"
 }
 
 // Says whether the whole of `text` reads as exactly this amount, with no ambiguity.

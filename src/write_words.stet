@@ -1,5 +1,5 @@
 // Writes an amount in words, in the style of the words that it replaces.
-import ./amount { Amount, Unit, read_unit }
+import ./amount { Amount, Unit, is_point, read_unit }
 import ./ratio { Ratio }
 import ./read_words
 import ./spell { Manner }
@@ -107,6 +107,7 @@ fn names_of(unit: Unit) -> (Text, Text) {
   match unit {
     :plain => ("", "")
     :percent => ("percent", "percent")
+    :basis_points => ("basis point", "basis points")
     :money(currency) => (currency.name, currency.many)
     :coins(coin) => (coin.name, coin.many)
   }
@@ -117,6 +118,18 @@ fn Style.inner_case(self) -> Case {
   if @case is :sentence { :lower } else { @case }
 }
 
+// Returns a name with one of its words replaced, in that word's case.
+fn with_word(name: Str, word: Token, wanted: Str) -> Text {
+  case = case_of([name[word.start..word.end]])
+  "{name[..word.start]}{in_case(wanted, case)}{name[word.end..]}"
+}
+
+// Returns a name such as "Basis Points" in the singular or the plural, or none for any other name.
+pub fn name_of_points(name: Str, is_one: Bool) -> Text? {
+  word = try tokenize(name).first_where(token => is_point(token.key))
+  with_word(name, word, if is_one { "point" } else { "points" })
+}
+
 // Returns the unit's name, as the document has it if it can, in the singular or the plural.
 fn Style.name_for(self, unit: Unit, is_one: Bool) -> Text {
   (one, many) = names_of(unit)
@@ -124,9 +137,9 @@ fn Style.name_for(self, unit: Unit, is_one: Bool) -> Text {
   some(name) = @name else return in_case(wanted, @name_case else @inner_case())
   if name.unit != unit { return in_case(wanted, @inner_case()) }
 
+  if name_of_points(name.text, is_one) is some(points) { return points }
   word = tokenize(name.text).first_where(token => token.key == unwanted) else return name.text
-  case = case_of([name.text[word.start..word.end]])
-  "{name.text[..word.start]}{in_case(wanted, case)}{name.text[word.end..]}"
+  with_word(name.text, word, wanted)
 }
 
 // Writes the words for a number beside its unit.
@@ -137,8 +150,12 @@ fn Style.with_name(self, number_text: Str, number: Ratio, unit: Unit, case: Case
   }
 
   is_part = number.is_below(ratio.of(1)) and not number_text.starts_with("zero")
-  text = if is_part and unit is not :percent { "{number_text} of a" } else { number_text }
-  "{in_case(text, case)} {@name_for(unit, is_part or number_text == "one")}"
+  name = @name_for(unit, is_part or number_text == "one")
+
+  // "One half of a basis point", but "one half percent".
+  takes_article = not unit.is_percentage() or name.lower_ascii().ends_with("point")
+  text = if is_part and takes_article { "{number_text} of a" } else { number_text }
+  "{in_case(text, case)} {name}"
 }
 
 fn Style.write_plainly(self, number: Ratio, unit: Unit, case: Case) -> Text {

@@ -1,0 +1,48 @@
+// Basis points and percentage points are percentages, and a correction keeps each as it's written.
+import ./phrasings { expect_either_order, expect_whole, in_digits, outline, spelt, wordings_for }
+
+test "a basis point is a hundredth of a percent, by any of their names" (count: u16) {
+  n = Int(count) + 1
+  for points in ["basis point", "Basis Points", "bp", "bps"] {
+    expect_either_order("{spelt(n)} {points}", "{n}bps", :agreement)
+    expect_either_order("{spelt(n)} {points}", in_digits(n, 100, :percent), :agreement)
+    expect_either_order("{spelt(n)} {points}", "{n}%", :disagreement)
+    expect_either_order("{spelt(n)} bps", "{n + 1} {points}", :disagreement)
+  }
+
+  for percent in ["percent", "percentage point", "percentage points"] {
+    expect_either_order("{spelt(n)} {percent}", "{100 * n} bp", :agreement)
+    expect_either_order("{spelt(n)} {percent}", "{n} bp", :disagreement)
+    expect_either_order("{spelt(n)} per cent", "{n} {percent}", :agreement)
+  }
+}
+
+test "the rules for percentages hold for basis points" {
+  for (layout, right, wrong) in [
+    ("fifty basis points (# bps per annum)", "50", "75"),
+    ("#% (fifty basis points p.a.)", "0.5", "50"),
+    ("fifty (#) basis points", "50", "75"),
+    ("fifty (#%) basis points", "0.5", "50"),
+    ("one fifth (# bps)", "2,000", "0.2"),
+    ("one in five (# bps)", "2,000", "5"),
+    ("one in five (#) basis points", "2,000", "20"),
+    ("one and one half of one basis point (# bp)", "1.5", "1"),
+    ("half a basis point (# of 1 bp)", "1/2", "1/4"),
+    ("over two percent (# bps)", "210", "199"),
+  ] {
+    expect_whole(layout.replace("#", right), :agreement)
+    expect_whole(layout.replace("#", wrong), :disagreement)
+  }
+
+  expect outline(each("fifty basis points ($50)", "fifty cents (50 bps)")) == []
+}
+
+test "a correction keeps each unit as it's written, apart from a plural" {
+  expect wordings_for("One Basis Point (2 BASIS POINTS)")
+    == ["One Basis Point (1 BASIS POINT)", "Two Basis Points (2 BASIS POINTS)"]
+  expect wordings_for("1 percentage point (two percentage points)")
+    == ["2 percentage points (two percentage points)", "1 percentage point (one percentage point)"]
+  expect wordings_for("25bp (one bps)") == ["1bp (one bps)", "25bp (twenty-five bps)"]
+  expect wordings_for("half a percentage point (75 bps)")
+    == ["half a percentage point (50 bps)", "three quarters of a percentage point (75 bps)"]
+}
