@@ -38,7 +38,7 @@
 - A range such as "one milion and two million" stays two amounts. An everyday word such as "core", "lakes" or "lack" is a slip only in rupees or taka, before lakh or crore, or directly before a number that has a scale. So "four cores and eight (8) threads" passes. As the last word, it's a slip only where the words themselves name rupees or taka, as in "Rupees Two Core".
 
 ### Units
-- A basis point ("basis point", "bp" or "bps") is a hundredth of a percent, and a percentage point is a percent. Both are percentages wherever a rule names those.
+- A basis point ("basis point", "bp" or "bps") is a hundredth of a percent, and a percentage point is a percent. Both are percentages wherever a rule names those. A bare half takes the one that's named after it, so "two full percent (200 bps)", "ten basis points (10 points)" and "one half (50 bps) of one percent" agree.
 - A half with no unit takes the one after the bracket, or else the other half's. So "five (€5) dollars" disagrees. A currency that a number follows belongs to that number. A bare number below one is a share, so "one half (50%)" and "fifty cents (0.50)" agree.
 - Beside a percentage, a fraction below one in words is always a share, so "one fifth (0.2%)" is flagged. It isn't if "percent" or "of one percent" follows the pair. A spoken decimal may be either, so "point two (0.2%)" passes.
 - After a fraction, "of one" reads as "of a" if a coin or a currency comes directly next. So "one-tenth of one cent" is $0.001, but in "one half of five thousand dollars ($5,000)" the pair is "five thousand dollars ($5,000)".
@@ -79,7 +79,7 @@
 - The summary counts any near pairs, before any files that weren't checked. A near pair's quote runs from the earliest word that makes it one, or from the start of that word's amount, to the end of its bracket.
 - A correction keeps the document's style where it can. The half that's rewritten takes the other's qualifier. If that drops a qualifier from before the pair, a further wording keeps it.
 - A correction passes even if it's no longer a pair. "Twenty shares (5)" is corrected to "five shares (5)", which is neither flagged nor checked.
-- Words that replace unreadable ones keep their capitals and those of their unit, and are otherwise plain. So "Rupees Two Lkah Only" becomes "Two Hundred Thousand Rupees".
+- Words that replace unreadable ones keep their capitals and those of their unit, and are otherwise plain, but for the unit of a percentage. So "Rupees Two Lkah Only" becomes "Two Hundred Thousand Rupees".
 - Emphasis that opens or closes inside a half that's rewritten is moved to that half's start or end. Emphasis that's all inside it is dropped.
 - A wording that would join the text beside it is set apart, by "exactly" or else a colon. So "May 5 about 600 (five hundred)" gets "exactly 500 (five hundred)". If rewriting one half doesn't settle the pair, both are rewritten, as "half a million (0.4m)" needs, and failing that, the pair is written afresh.
 - A file that can't be read, isn't UTF-8 or holds a NUL is named, and the other files are still checked.

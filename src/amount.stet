@@ -120,6 +120,13 @@ pub fn read_unit(tokens: [Token], at: Size) -> (Unit, Size)? {
 // Says whether a word is the last of "basis points" or "percentage point".
 pub fn is_point(word: Str) -> Bool { word is "point" | "points" }
 
+// Returns the unit whose name is the word at `at`, or ends with the "points" that's there.
+pub fn unit_named_by(tokens: [Token], at: Size) -> Unit? {
+  start = if at > 0 and is_point(key_at(tokens, at)) { at - 1 } else { at }
+  (unit, end) = try read_unit(tokens, start)
+  if end > at { unit } else { none }
+}
+
 // Reads a code such as "USD", which may stand beside the currency's name or its sign.
 pub fn read_code(tokens: [Token], at: Size) -> Currency? {
   key = key_at(tokens, at)

@@ -46,3 +46,36 @@ test "a correction keeps each unit as it's written, apart from a plural" {
   expect wordings_for("half a percentage point (75 bps)")
     == ["half a percentage point (50 bps)", "three quarters of a percentage point (75 bps)"]
 }
+
+test "unreadable words are corrected in their own unit" {
+  for (pair, wording) in [
+    ("Twnety Basis Points (0.25%)", "Twenty-Five Basis Points (0.25%)"),
+    ("fvie bps (6 bps)", "six bps (6 bps)"),
+    ("fvie percent (600 bps)", "six percent (600 bps)"),
+    ("twnety percentage points (1%)", "one percentage point (1%)"),
+    ("five hundered basis points (5%)", "five hundred basis points (5%)"),
+    ("2% (two hundered basis points)", "2% (two hundred basis points)"),
+    ("1.5% (one hundered fifty bp)", "1.5% (one hundred fifty bp)"),
+  ] {
+    expect_whole(pair, :unreadable)
+    expect wordings_for(pair) == [copy wording]
+  }
+}
+
+test "a bare half is in the unit that's named after it, and not in the other half's" {
+  for (layout, right, wrong) in [
+    ("two full percentage points (# bps)", "200", "2"),
+    ("two full percent (# bps p.a.)", "200", "2"),
+    ("fifty more basis points (#%)", "0.5", "50"),
+    ("fifty more basis points (# basis points)", "50", "75"),
+    ("fifty basis points (# points)", "50", "75"),
+    ("# points (two percentage points)", "2", "3"),
+  ] {
+    expect_whole(layout.replace("#", right), :agreement)
+    expect_whole(layout.replace("#", wrong), :disagreement)
+    expect wordings_for(layout.replace("#", wrong))[0] == layout.replace("#", right)
+  }
+
+  expect outline("one half (50 bps) of one percent") == [(:agreement, "one half (50 bps)")]
+  expect outline("one half (0.5 bps) of one percent") == [(:disagreement, "one half (0.5 bps)")]
+}

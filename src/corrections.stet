@@ -1,5 +1,5 @@
 // Rewrites a pair for each way that it could be read.
-import ./amount { Amount, Unit }
+import ./amount { Amount, Unit, read_unit }
 import ./compare
 import ./emphasis
 import ./mentions { Place }
@@ -176,6 +176,18 @@ fn Source.plain_style(self, pair: Pair) -> write_words.Style {
   write_words.capitals_of(@text, @tokens[pair.words_place.amount_at..pair.words.end])
 }
 
+// Returns a percentage in the unit that the unreadable words from `start` to `end` name, if any.
+pub fn Source.in_unit_of_words(self, start: Size, end: Size, meant: Amount) -> Amount {
+  if not meant.unit.is_percentage() { return meant }
+  for at in start..end {
+    if read_unit(@tokens, at) is some((unit, _)) and unit.is_percentage() {
+      return Amount.of_value(meant.value(), unit)
+    }
+  }
+
+  meant
+}
+
 // Returns the pair with plain words for `number` in place of ones that can't be read.
 fn Source.respell(self, take pair: Pair, number: Ratio, figures: Str?) -> Text {
   pair.words_place.end = skip_closers(@tokens[..pair.end], pair.words.end)
@@ -184,7 +196,12 @@ fn Source.respell(self, take pair: Pair, number: Ratio, figures: Str?) -> Text {
   // The unit isn't repeated in "two hundred ($200) dollars" or "two hundred Jamaican dollars".
   has_noun = pair.words.amount.unit is :plain and is_kind(@tokens, pair.words_place.end, :word)
   is_named = has_noun or pair.shared_unit is not none
-  amount = if is_named { in_unit_of_half(meant, :plain, pair.shared_unit) } else { meant }
+  amount = if is_named {
+    in_unit_of_half(meant, :plain, pair.shared_unit)
+  } else {
+    @in_unit_of_words(pair.words_place.amount_at, pair.words.end, meant)
+  }
+
   words = @qualifier(pair.words_place) + write_words.write(amount, @plain_style(pair))
   @rewrite(pair, words, figures)
 }

@@ -187,7 +187,11 @@ fn describe_garbled(source: Source, found: Garbled) -> Finding {
   style = write_words.capitals_of(source.text, source.tokens[broken_start..broken_end])
   (unread, kept, half) = match readable.form {
     :words(_) => ("figures", "words", write_figures.write(amount, write_figures.plain_style()))
-    :figures(_) => ("words", "figures", write_words.write(amount, style))
+    :figures(_) => (
+      "words",
+      "figures",
+      write_words.write(source.in_unit_of_words(broken_start, broken_end, amount), style),
+    )
   }
 
   before = source.text[offset..source.tokens[broken_start].start]

@@ -1,6 +1,6 @@
 // Finds a pair that a slip has made half unreadable. It would otherwise pass as an amount and an
 // aside.
-import ./amount { read_unit }
+import ./amount { read_unit, unit_named_by }
 import ./figures
 import ./further_words
 import ./mentions { Mention }
@@ -27,7 +27,7 @@ fn are_garbled_words(inner: [Token]) -> Bool {
       or (token.kind is :word and looks_like_number(token.key) and not is_function_word(token.key))
       or scale_of(token.key) is not none
       or is_denominator(inner, at)
-      or read_unit(inner, at) is not none
+      or unit_named_by(inner, at) is not none
     if not belongs { return false }
   }
 

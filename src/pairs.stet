@@ -1,5 +1,5 @@
 // Decides which neighboring amounts are one amount that's stated twice.
-import ./amount { Amount, Unit, read_unit, read_unit_after }
+import ./amount { Amount, Unit, is_point, read_unit, read_unit_after, unit_named_by }
 import ./figures { Figure }
 import ./further_words
 import ./mentions { Mention, Place }
@@ -9,7 +9,7 @@ import ./read_words { is_denominator }
 import ./tokens { Token, is_kind, key_at, longest_end, skip }
 import ./words { Words, starts_sum }
 
-// `shared_unit` is one that follows both halves, as in "five (5) percent".
+// `shared_unit` is one that stands apart from a bare half, as in "five (5) percent".
 pub data Pair {
   words: Words,
   words_place: Place,
@@ -65,11 +65,29 @@ fn Candidate.are_at_least(self, least: Int) -> Bool {
   [@first.rough_number(), @second.rough_number()].all(n => not n.abs().is_below(ratio.of(least)))
 }
 
+// Returns the unit that the words after a bare half give it, beside a percentage. They may name it,
+// as in "two full percent (200 bps)", or shorten the other's, as in "ten basis points (10 points)".
+fn Candidate.percentage_in_noun(self, inner: [Token]) -> Unit? {
+  (bare, other) = if @first.unit() is :plain { (@first, @second) } else { (@second, @first) }
+  noun = if @first.unit() is :plain { @noun } else { inner }
+  if bare.unit() is not :plain or not other.unit().is_percentage() or noun.is_empty() {
+    return none
+  }
+
+  are_points = is_point(noun[noun.size - 1].key)
+  if unit_named_by(noun, noun.size - 1) is some(unit) {
+    return if unit.is_percentage() and (are_points or unit != other.unit()) { unit } else { none }
+  }
+
+  if are_points and is_point(key_at(@tokens, other.place.end - 1)) { other.unit() } else { none }
+}
+
 // Says whether the bracket in "thirty days (30)" repeats the amount before the noun.
 fn Candidate.can_pass_noun(self) -> Bool {
   last = @noun.last() else return true
   if @has_like_units() { return true }
   if not is_noun_phrase(@noun) { return false }
+  if @percentage_in_noun([]) is not none { return true }
   if not @has_no_units() {
     return read_unit(@noun, @noun.size - 1) is some((unit, _)) and unit.is_like(@second.unit())
   }
@@ -87,7 +105,8 @@ fn Candidate.can_pass_inner(self, inner: [Token]) -> Bool {
   if not @noun.is_empty() { return @noun.any(word => is_same_noun(word.key, last.key)) }
 
   // "500 (five hundred shares)" is a pair, but "Table 12 (forty patients)" isn't.
-  inner.size == 1 and @has_no_units() and @are_at_least(100)
+  inner.size == 1
+    and ((@has_no_units() and @are_at_least(100)) or @percentage_in_noun(inner) is not none)
 }
 
 // Says whether the tokens from `at` to the second amount repeat those before the first, as in
@@ -128,11 +147,12 @@ fn Candidate.read_bracket(self, at: Size) -> Link? {
   inner_at = skip_closers(@tokens, @second.place.end)
   if @second.unit() is not :plain and further_words.find_close(@tokens, inner_at) is some(close) {
     if key_at(@tokens, close) != closing or not @can_pass_noun() { return none }
-    return Link { further: (inner_at, close), end: close + 1 }
+    return Link { shared_unit: @percentage_in_noun([]), further: (inner_at, close), end: close + 1 }
   }
 
   size = try @tokens[inner_at..].first_items(7).find_where(token => token.key == closing)
-  if not @can_pass_inner(@tokens[inner_at..inner_at + size]) { return none }
+  inner = @tokens[inner_at..inner_at + size]
+  if not @can_pass_inner(inner) { return none }
 
   end = inner_at + size + 1
   is_citation = closing == "]"
@@ -142,7 +162,7 @@ fn Candidate.read_bracket(self, at: Size) -> Link? {
     and key_at(@tokens, figure.digits_at).bytes.all(b => b.is_digit())
     and not is_time(key_at(@tokens, end))
     and read_unit(@tokens, end) is none
-  if is_citation { none } else { Link { end } }
+  if is_citation { none } else { Link { shared_unit: @percentage_in_noun(inner), end } }
 }
 
 const punctuation: List<Text> = [",", ";", ":", ".", "-", "—", "=", "/", "|"]
@@ -224,7 +244,7 @@ fn find_link(tokens: [Token], first: Mention, second: Mention) -> Link? {
     }
 
     if candidate.is_labeled(at) or candidate.is_restated(at) {
-      return Link { end: second.place.end }
+      return Link { shared_unit: candidate.percentage_in_noun([]), end: second.place.end }
     }
 
     if not is_kind(tokens, at, :word) { break }
@@ -235,15 +255,17 @@ fn find_link(tokens: [Token], first: Mention, second: Mention) -> Link? {
 
 const of_one_percent: List<Text> = ["of one", "of a", "of 1"]
 
+// Reads the unit that ends "one half (0.5%) of one percent".
+fn Pair.percentage_after(self, tokens: [Token]) -> Unit? {
+  (unit, _) = try read_unit(tokens, longest_end(tokens, @end, of_one_percent) else @end)
+  if unit.is_percentage() and @figure.unit.is_percentage() { unit } else { none }
+}
+
 // Says whether the words are a fraction that's a share of the whole, as in "one fifth (20%)". They
 // aren't in "point two (0.2%)" or "one fifth (0.2%) of one percent".
 fn Pair.is_fraction_of_whole(self, tokens: [Token]) -> Bool {
   if not @figure.unit.is_percentage() or @words.amount.unit is not :plain { return false }
-  name_at = longest_end(tokens, @end, of_one_percent) else @end
-  if @shared_unit is not none or read_unit(tokens, name_at)?.0 == some(@figure.unit) {
-    return false
-  }
-
+  if @shared_unit is not none or @percentage_after(tokens) is not none { return false }
   for at in @words_place.amount_at..@words.end {
     if is_denominator(tokens, at) { return @words.amount.number.abs().is_below(ratio.of(1)) }
   }
@@ -275,6 +297,11 @@ fn pair_of(tokens: [Token], first: Mention, second: Mention) -> Pair? {
     shared_unit,
     further,
     end,
+  }
+
+  // The words can't take the figure's unit in "one half (50 bps) of one percent".
+  if pair.percentage_after(tokens) is some(unit) and unit != figure.unit {
+    pair.shared_unit = shared_unit else unit
   }
 
   if pair.is_fraction_of_whole(tokens) { pair.make_words_a_percentage() }

@@ -62,15 +62,21 @@ pub fn style_of(text: Str, tokens: [Token], start: Size, found: Words) -> Style 
   style
 }
 
-// Finds the style of words that can't be read, which is plain but for its capitals.
+// Finds the style of words that can't be read, which is plain but for its capitals and a name
+// such as "bps" or "percentage points".
 pub fn capitals_of(text: Str, tokens: [Token]) -> Style {
-  var number_words = List<Str>(), name_case: Case? = none
+  var number_words = List<Str>(), name_case: Case? = none, name: Name? = none
   for at, token in tokens {
     word = text[token.start..token.end]
-    if read_unit(tokens, at) is some((unit, _)) {
+    if read_unit(tokens, at) is some((unit, end)) {
+      are_points = is_point(tokens[end - 1].key)
+      if are_points or unit is :basis_points {
+        name = Name { unit, text: text[token.start..tokens[end - 1].end], is_first: false }
+      }
+
       // A code such as "USD" has capitals in any style.
       (one, many) = names_of(unit)
-      if token.key != one and token.key != many { continue }
+      if token.key != one and token.key != many and not are_points { continue }
       name_case = name_case else case_of([word])
       if at == 0 and word != token.key { number_words.push(word) }
     } else if at == 0 or looks_like_number(token.key) or misspelt_scale(token.key) is not none {
@@ -82,7 +88,7 @@ pub fn capitals_of(text: Str, tokens: [Token]) -> Style {
 
   // One word can't show whether those after it would have capitals, but its unit can.
   is_title = case is :sentence and number_words.size == 1 and name_case == some(:sentence)
-  Style { case: if is_title { :title } else { case }, name_case }
+  Style { case: if is_title { :title } else { case }, name, name_case }
 }
 
 fn in_case(text: Str, case: Case) -> Text {
