@@ -21,14 +21,15 @@ pub table Currency | many: Str | symbol: Str | coin: Coin?  | other_names: Str {
   franc            | "francs"  | "CHF "      | none         | "chf"
 }
 
-pub type Unit = plain | percent | basis_points | money(Currency) | coins(Coin)
+// An ordinal's number is whole, and isn't negative.
+pub type Unit = plain | ordinal | percent | basis_points | money(Currency) | coins(Coin)
 
 pub fn Unit.is_percentage(self) -> Bool { self is :percent | :basis_points }
 
 // How many decimal places one of the unit lies below a whole one.
 pub fn Unit.places(self) -> Size {
   match self {
-    :plain | :money(_) => 0
+    :plain | :ordinal | :money(_) => 0
     :percent | :coins(_) => 2
     :basis_points => 4
   }

@@ -240,6 +240,38 @@ pub fn read_figures(text: Str) -> Meaning? {
   }
 }
 
+fn ordinal_in_words(text: Str) -> Fraction? {
+  last = try text.split_in(ascii_set(" -")).last()
+  cardinal = if position(nths, last) is some(at) {
+    try ones.words().get(at + 1)
+  } else if position(tenths, last) is some(at) {
+    try tens.words().get(at)
+  } else {
+    stem = try last.strip_suffix("th")
+    if stem != "zero" and zeros_of(stem) == 0 { return none }
+    stem
+  }
+
+  whole_in(text.trim_suffix(last) + cardinal)
+}
+
+fn ordinal_in_digits(text: Str) -> Fraction? {
+  count = text[..text.size - 2]
+  last_two = try count.last_bytes(2).to_int()
+  ending = if last_two / 10 == 1 {
+    "th"
+  } else {
+    "th st nd rd".words().get(last_two % 10) else "th"
+  }
+
+  if text.ends_with(ending) { decimal(count) } else { none }
+}
+
+pub fn read_ordinal(text: Str) -> Meaning? {
+  lower = text.lower_ascii()
+  Meaning { value: ordinal_in_words(lower) else try ordinal_in_digits(lower), unit: "ordinal" }
+}
+
 // Says whether the two are one amount, as fifty cents and half a dollar are.
 pub fn are_same(a: Meaning, b: Meaning) -> Bool {
   is_coin =

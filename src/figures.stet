@@ -121,10 +121,48 @@ fn total(count: Ratio, zeros: Size, parts: [Parsed], is_negative: Bool) -> Ratio
   if is_negative { number.negated() } else { number }
 }
 
+// Returns the "st" of 21st, or the "th" of 111th.
+pub fn ordinal_ending(digits: Str) -> Str {
+  match digits.bytes {
+    [.., '1', '1'..='3'] => "th"
+    [.., '1'] => "st"
+    [.., '2'] => "nd"
+    [.., '3'] => "rd"
+    else => "th"
+  }
+}
+
+// Reads "21st". A wrong ending counts too, but only if it touches its digits.
+pub fn read_ordinal(tokens: [Token], at: Size) -> Figure? {
+  claim if result is some(figure) { figure.is_true_to(tokens) }
+
+  ending = key_at(tokens, at + 1)
+  if ending is not "st" | "nd" | "rd" | "th" or is_tail(tokens, at) { return none }
+  if not has_gap(tokens, at + 1, :touching) and ending != ordinal_ending(key_at(tokens, at)) {
+    return none
+  }
+
+  var reading = try read_digits(tokens, at)
+  if not reading.likeliest().is_whole() { return none }
+  if edit reading is :ambiguous(numbers) { numbers.retain(number => number.is_whole()) }
+  Figure {
+    reading,
+    unit: :ordinal,
+    prefix: (at, at),
+    digits_at: at,
+    scale_at: at + 1,
+    scale_end: at + 1,
+    zeros: 0,
+    suffix: (at + 1, at + 2),
+    end: at + 2,
+  }
+}
+
 // Reads the longest amount in digits that starts at `at`.
 pub fn read(tokens: [Token], at: Size) -> Figure? {
   claim if result is some(figure) { figure.is_true_to(tokens) }
 
+  if read_ordinal(tokens, at) is some(ordinal) { return ordinal }
   var is_negative = is_minus(tokens, at), unit = Unit.plain
   start = if is_negative { at + 1 } else { at }
   var prefix_end = start, digits_at = start

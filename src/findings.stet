@@ -153,7 +153,9 @@ fn check_lone_digits(source: Source, found: [Mention], paired: [Pair]) -> List<F
   var done = Set.of(paired.map(pair => pair.figure.digits_at)), findings = List<Finding>()
   for mention in found {
     :figures(figure) = mention.form else continue
-    if not done.add(figure.digits_at) { continue }
+
+    // A lone ordinal is flagged by its digits, below.
+    if figure.unit is :ordinal or not done.add(figure.digits_at) { continue }
     if check_lone_figure(source, mention.place.amount_at, figure) is some(finding) {
       findings.push(finding)
     }

@@ -1,3 +1,4 @@
+import ./phrasings { Measure }
 import ./ratio
 
 fn findings_in(text: Str) -> List<Finding> { check(text, style_sheet.parse("")) }
@@ -222,7 +223,7 @@ test "a correction settles its pair" (
   bottom: u8,
   is_words_first: Bool,
   qualifiers: (Qualifier, Qualifier),
-  units: (amount.Unit, amount.Unit),
+  units: (Measure, Measure),
 ) {
   for divisor in [1, 100, Int(bottom) + 1] {
     in_words = Amount { number: try ratio.of(said).divided_by(ratio.of(divisor)), unit: units.0 }
@@ -269,3 +270,5 @@ test "the wording for unreadable words keeps their capitals" {
   expect wordings("Five Thousnad Dollars ($5,000)") == ["Five Thousand Dollars ($5,000)"]
   expect wordings("ONE MILION TWO HUNDRED (200)") == ["TWO HUNDRED (200)"]
 }
+
+expect wordings("the 1.000th time") == ["1,000", "1"]

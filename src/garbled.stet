@@ -92,6 +92,7 @@ pub fn has_garbled_bracket(tokens: [Token], pair: Pair) -> Bool {
 
 // Finds a bracket after the amount that can't be read.
 fn find_in_bracket(tokens: [Token], mention: Mention) -> Garbled? {
+  if mention.unit() is :ordinal { return none }
   Bracket { start, end, close } = try bracket_after(tokens, mention.place.end)
 
   // A small count is often followed by a list, as in "three (12, 15, 19)".
@@ -112,7 +113,7 @@ fn find_in_bracket(tokens: [Token], mention: Mention) -> Garbled? {
 // Finds words that run on into a stray one, before a figure in brackets.
 fn find_before_bracket(tokens: [Token], first: Mention, second: Mention) -> Garbled? {
   (:words(_), :figures(figure)) = (first.form, second.form) else return none
-  if first.is_part_of_one(tokens) { return none }
+  if first.is_part_of_one(tokens) or figure.unit is :ordinal { return none }
   between = tokens[first.place.end..second.place.start]
   (open, end) = (second.place.start - 1, skip_closers(tokens, second.place.end))
   if between.size > 4 or key_at(tokens, open) != "(" { return none }

@@ -282,6 +282,7 @@ fn Pair.make_words_a_percentage(edit self) {
 fn pair_of(tokens: [Token], first: Mention, second: Mention) -> Pair? {
   (said, shown) = if first.form is :words(_) { (first, second) } else { (second, first) }
   (:words(words), :figures(figure)) = (said.form, shown.form) else return none
+  if (words.amount.unit is :ordinal) != (figure.unit is :ordinal) { return none }
   Link { shared_unit, further, end } = try find_link(tokens, first, second)
   front = first.place.in_front()
   is_exact = front.rounding is none and second.place.rounding is none

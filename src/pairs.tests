@@ -65,6 +65,8 @@ test "a bracket that says something else" {
     "three million [12]",
     "the twenty-first (21st) day",
     "the twenty-first (21) day",
+    "the 21st (twenty-one) day",
+    "one hundred (100th)",
     "five to ten (5-10)",
     "5 (6)",
   )

@@ -43,6 +43,9 @@ pub fn in_digits(top: Int, bottom: Int, unit: Unit) -> Text {
   write_figures.write(Amount { number, unit }, write_figures.plain_style())
 }
 
+// A unit that any number can have.
+pub type Measure = Unit where it is not :ordinal
+
 pub type Small = Int where 1 <= it <= 99
 
 test "and, however it's written, joins the end of an amount to its start" (
@@ -112,10 +115,10 @@ type Bottom = Int where 2 <= it <= 99
 test "a fraction of one of any unit is that fraction of it" (
   top: Small,
   bottom: Bottom,
-  unit: Unit,
+  unit: Measure,
 ) {
   name: Text = match unit {
-    :plain | :percent => "percent"
+    :plain | :ordinal | :percent => "percent"
     :basis_points => "basis point"
     :money(currency) => currency.name
     :coins(coin) => coin.name

@@ -1,6 +1,7 @@
 // What the program writes has to mean the same to a reader that shares nothing with it.
 import ./amount { Amount, Unit }
 import ./english { Fraction, Meaning }
+import ./phrasings { Measure }
 import ./ratio { Ratio }
 import ./spell { Manner }
 import ./write_figures { Grouping }
@@ -9,6 +10,7 @@ import ./write_words { Case, Name }
 fn meaning_of(amount: Amount) -> Meaning {
   (unit, parts): (Text, Int) = match amount.unit {
     :plain => ("", 1)
+    :ordinal => ("ordinal", 1)
     :percent => ("percent", 100)
     :basis_points => ("percent", 10_000)
     :money(currency) => (currency.name, 1)
@@ -84,7 +86,7 @@ test "any amount means the same in any style of words" (
   top: Int,
   bottom: u8,
   places: u8,
-  unit: Unit,
+  unit: Measure,
   manner: Manner,
   case: Case,
   is_check: Bool,
@@ -105,7 +107,7 @@ test "any amount means the same in any style of figures" (
   top: Int,
   bottom: u8,
   places: u8,
-  unit: Unit,
+  unit: Measure,
   grouping: Grouping,
   prefers_fractions: Bool,
 ) {
@@ -127,4 +129,35 @@ test "any amount means the same in any style of figures" (
 
 test "a number may be longer than the 5,000 digits that the library reads by default" {
   expect_number(ratio.from_digits("7" + "0".repeat(5000) + "21"), Manner {})
+}
+
+fn expect_ordinal(number: Ratio, manner: Manner, case: Case, grouping: Grouping) {
+  nth = Amount { number, unit: :ordinal }
+  for text in [
+    write_words.write(nth, write_words.Style { manner, case }),
+    write_figures.write(nth, write_figures.plain_style(grouping)),
+  ] {
+    found = english.read_ordinal(text) else panic("this isn't an ordinal: {text}")
+    expect english.are_same(found, meaning_of(nth))
+  }
+}
+
+test "every small or round ordinal has its English word and ending" {
+  for n in 0..=1130 { expect_ordinal(ratio.of(n), Manner {}, :lower, :western) }
+  for zeros in 0..=70 {
+    expect_ordinal(ratio.power_of_ten(zeros), Manner {}, :lower, :western)
+  }
+}
+
+test "any ordinal means the same in any style" (
+  n: u32,
+  zeros: u8,
+  manner: Manner,
+  case: Case,
+  grouping: Grouping,
+) {
+  round = ratio.of(n).shifted_up(zeros % 70)
+  for number in [ratio.of(n), round, round.plus(ratio.of(zeros))] {
+    expect_ordinal(number, manner, case, grouping)
+  }
 }

@@ -1,6 +1,6 @@
 // Writes numbers in words, in lower case.
 import ./ratio { Ratio }
-import ./vocabulary { Scale, below_twenty, ordinal, tens }
+import ./vocabulary { Scale, below_twenty, ordinal, ordinal_of, tens }
 
 // The choices that leave a number's value alone.
 pub data Manner {
@@ -90,4 +90,12 @@ pub fn spell(number: Ratio, manner: Manner) -> Text {
   if not digits.decimals.is_empty() { text.add(" point") }
   for digit in digits.decimals.bytes { text.add(" {below_twenty[Int(digit - '0')]}") }
   text
+}
+
+pub fn spell_ordinal(number: Ratio, manner: Manner) -> Text {
+  require number.is_whole() and not number.is_negative()
+
+  text = spell(number, manner)
+  last_at = (text.bytes.find_last_where(byte => byte is ' ' | '-') else -1) + 1
+  text[..last_at] + ordinal_of(text[last_at..])
 }

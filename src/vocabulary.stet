@@ -79,6 +79,20 @@ pub fn value_of_ordinal(word: Str) -> Int? {
   ordinals.find_where(known => known == word)
 }
 
+// Returns "fifth" for "five", and "hundredth" for "hundred".
+pub fn ordinal_of(word: Str) -> Text {
+  if word.strip_suffix("y") is some(stem) { return "{stem}ieth" }
+  if below_twenty.find_where(known => known == word) is some(n) { ordinals[n] } else { "{word}th" }
+}
+
+const cardinals: Map<Text, Text> = Map.of(
+  values.keys() + Scale.all.map(scale => copy scale.name),
+  word => (ordinal_of(word), copy word),
+)
+
+// Returns "five" for "fifth", and "hundred" for "hundredth".
+pub fn cardinal_of(word: Str) -> Str? { try cardinals.get(word) }
+
 // Says whether one letter was added, dropped or changed, or two were swapped.
 fn is_one_slip(word: Str, correct: Str) -> Bool {
   if (word.size - correct.size).abs() > 1 { return false }

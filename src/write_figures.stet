@@ -1,6 +1,6 @@
 // Writes an amount in digits, in the style of the figure that it replaces.
 import ./amount { Amount, Unit }
-import ./figures { Figure }
+import ./figures { Figure, ordinal_ending }
 import ./ratio { Digits, Ratio }
 import ./tokens { Token, key_at, tokenize }
 import ./write_words { name_of_points }
@@ -22,7 +22,7 @@ pub data Style {
 // Returns the style with the unit's usual sign in place of the document's.
 fn Style.with_usual_sign(self, unit: Unit) -> Style {
   (prefix, suffix): (Text, Text) = match unit {
-    :plain => ("", "")
+    :plain | :ordinal => ("", "")
     :percent => ("", "%")
     :basis_points => ("", " bps")
     :money(currency) => (currency.symbol, "")
@@ -105,8 +105,16 @@ fn Style.write_unsigned(self, number: Ratio) -> Text {
   if whole.is_zero() { fraction } else { "{grouped("{whole.top}", @grouping)} {fraction}" }
 }
 
+fn Style.write_ordinal(self, number: Ratio) -> Text {
+  digits = "{number.top}"
+  ending = ordinal_ending(digits)
+  is_upper = @suffix != @suffix.lower_ascii()
+  grouped(digits, @grouping) + if is_upper { ending.upper_ascii() } else { copy ending }
+}
+
 fn Style.draft(self, amount: Amount) -> Text {
   style = if amount.unit == @unit { self } else { @with_usual_sign(amount.unit) }
+  if amount.unit is :ordinal { return style.write_ordinal(amount.number) }
   sign = if amount.number.is_negative() { "-" } else { "" }
   number = amount.number.abs()
 

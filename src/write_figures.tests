@@ -1,3 +1,5 @@
+import ./phrasings { Measure }
+
 fn style_in(sample: Str) -> Style {
   tokens = tokenize(sample)
   figure = figures.read(tokens, 0) else panic("the sample isn't an amount")
@@ -42,7 +44,7 @@ test "the check refuses other amounts, other units and ambiguous digits" {
 }
 
 // This tries the draft, since `write` would hide a bad one by falling back on the plain style.
-test "any amount reads back in any style" (top: Int, bottom: u8, places: u8, unit: Unit) {
+test "any amount reads back in any style" (top: Int, bottom: u8, places: u8, unit: Measure) {
   for sample in ["5", "$5.000000", "Rs.5,00,000", "£2.5m", "5000 cents", "1/2 %", "2 lakh crore"] {
     style = style_in(sample)
     for divisor in [ratio.of(1000), ratio.of(Int(bottom) + 1), ratio.power_of_ten(places)] {

@@ -1,5 +1,6 @@
 // Writes an amount in words, in the style of the words that it replaces.
 import ./amount { Amount, Unit, is_point, read_unit }
+import ./ordinals
 import ./ratio { Ratio }
 import ./read_words
 import ./spell { Manner }
@@ -111,7 +112,7 @@ fn in_case(text: Str, case: Case) -> Text {
 
 fn names_of(unit: Unit) -> (Text, Text) {
   match unit {
-    :plain => ("", "")
+    :plain | :ordinal => ("", "")
     :percent => ("percent", "percent")
     :basis_points => ("basis point", "basis points")
     :money(currency) => (currency.name, currency.many)
@@ -189,6 +190,10 @@ fn Style.write_unsigned(self, number: Ratio, unit: Unit, case: Case) -> Text {
 }
 
 fn Style.draft(self, amount: Amount) -> Text {
+  if amount.unit is :ordinal {
+    return in_case(spell.spell_ordinal(amount.number, @manner), @case)
+  }
+
   text = if amount.number.is_negative() {
     "{in_case("minus", @case)} {@write_unsigned(amount.number.abs(), amount.unit, @inner_case())}"
   } else {
@@ -201,9 +206,8 @@ fn Style.draft(self, amount: Amount) -> Text {
 // Says whether the whole of `text` reads as exactly this amount.
 pub fn reads_as(text: Str, amount: Amount) -> Bool {
   tokens = tokenize(text)
-  words.read(tokens, 0) is some(found)
-    and found.end == tokens.size
-    and found.amount.is_same_as(amount)
+  read = if amount.unit is :ordinal { ordinals.read_all(tokens) } else { words.read(tokens, 0) }
+  read is some(found) and found.end == tokens.size and found.amount.is_same_as(amount)
 }
 
 pub fn write(amount: Amount, style: Style) -> Text {

@@ -1,3 +1,5 @@
+import ./phrasings { Measure }
+
 // Writes hundredths of the sample's unit, in the sample's style.
 fn like(sample: Str, hundredths: Int) -> Text {
   tokens = tokenize(sample)
@@ -39,7 +41,7 @@ test "any amount reads back in any style" (
   top: Int,
   bottom: u8,
   places: u8,
-  unit: Unit,
+  unit: Measure,
   manner: Manner,
   case: Case,
   is_check: Bool,
