@@ -26,6 +26,9 @@ pub type Unit = plain | ordinal | percent | basis_points | money(Currency) | coi
 
 pub fn Unit.is_percentage(self) -> Bool { self is :percent | :basis_points }
 
+// Says whether it makes its number a sum of money or a percentage.
+pub fn Unit.is_named(self) -> Bool { self is not :plain | :ordinal }
+
 // How many decimal places one of the unit lies below a whole one.
 pub fn Unit.places(self) -> Size {
   match self {

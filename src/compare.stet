@@ -208,3 +208,11 @@ pub proof fn limit_passes_only_if_exact(tokens: [Token], pair: Pair, number: Rat
     worths(pair, number).words == worths(pair, number).figures
   }
 }
+
+// An ordinal passes just for the same number, whatever qualifiers the document has.
+pub proof fn ordinals_pass_just_if_equal(tokens: [Token], pair: Pair, number: Ratio) {
+  require pair.is_true_to(tokens)
+  require pair.words.amount.unit is :ordinal or pair.figure.unit is :ordinal
+  claim halves_agree(pair, number)
+    == pair.words.amount.number.equals(number.top.value(), number.bottom.value())
+}

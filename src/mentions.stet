@@ -4,10 +4,11 @@ import ./amount { Unit, read_unit_after }
 import ./figures { Figure }
 import ./limits
 import ./misspelt
+import ./ordinals
 import ./ratio { Ratio }
 import ./style_sheet { StyleSheet, has_over }
 import ./tokens { Token, has_gap, is_kind, key_at, phrase_end }
-import ./vocabulary { value_of }
+import ./vocabulary { is_number_word, value_of }
 import ./words { Words }
 
 // A range of tokens. The qualifier runs from `start` to `amount_at`, and may be empty.
@@ -92,11 +93,29 @@ fn is_subtraction(tokens: [Token], at: Size, end: Size) -> Bool {
   key_at(tokens, at) == "minus" and not introduces_sign and not has_signed_figure(tokens[end..])
 }
 
-fn read_amount(tokens: [Token], start: Size, amount_at: Size, rounding: Rounding?) -> Mention? {
+fn read_words(tokens: [Token], nths: ordinals.Halves, at: Size) -> Words? {
+  if nths.read(at) is some(ordinal) { return ordinal }
+  found = try misspelt.read(tokens, at)
+
+  // "A third (3rd) party" has an ordinal, and "one third (3rd)" a fraction.
+  if not is_number_word(key_at(tokens, at)) and nths.read(at + 1) is not none {
+    none
+  } else {
+    found
+  }
+}
+
+fn read_amount(
+  tokens: [Token],
+  nths: ordinals.Halves,
+  start: Size,
+  amount_at: Size,
+  rounding: Rounding?,
+) -> Mention? {
   (form, end): (Form, Size) = if figures.read(tokens, amount_at) is some(figure) {
     (:figures(figure), figure.end)
   } else {
-    found = try misspelt.read(tokens, amount_at)
+    found = try read_words(tokens, nths, amount_at)
     if start == amount_at and is_subtraction(tokens, start, found.end) { return none }
     (:words(found), found.end)
   }
@@ -125,7 +144,12 @@ fn read_qualifiers(tokens: [Token], at: Size, sheet: StyleSheet) -> (Rounding, S
   (Rounding { direction: :over, margin }, end)
 }
 
-fn read_mention(tokens: [Token], at: Size, qualifier: (Rounding, Size)?) -> Mention? {
+fn read_mention(
+  tokens: [Token],
+  nths: ordinals.Halves,
+  at: Size,
+  qualifier: (Rounding, Size)?,
+) -> Mention? {
   proved require if qualifier is some((rounding, end)) {
     end > at and (rounding.direction is :over or not has_over(tokens, at, end))
   }
@@ -133,11 +157,11 @@ fn read_mention(tokens: [Token], at: Size, qualifier: (Rounding, Size)?) -> Ment
   claim if result is some(mention) { mention.is_true_to(tokens) }
 
   if qualifier is some((rounding, amount_at))
-      and read_amount(tokens, at, amount_at, rounding) is some(mention) {
+      and read_amount(tokens, nths, at, amount_at, rounding) is some(mention) {
     return mention
   }
 
-  read_amount(tokens, at, at, none)
+  read_amount(tokens, nths, at, at, none)
 }
 
 // Says whether this is the fraction in "1/10 of one cent", where "one" stands for "a" and isn't a
@@ -158,6 +182,7 @@ pub fn find(tokens: [Token], sheet: StyleSheet) -> List<Mention> {
   claim every mention in result { mention.is_true_to(tokens) }
 
   capped = limits.find_capped(tokens)
+  nths = ordinals.find_halves(tokens)
   var found = List<Mention>(), at = 0, limit_at: Size? = none
   while at < tokens.size {
     is_limit = limit_at == some(at)
@@ -165,7 +190,7 @@ pub fn find(tokens: [Token], sheet: StyleSheet) -> List<Mention> {
     if qualifier is some((_, end)) and (is_limit or limits.is_denied(tokens, at, end, sheet)) {
       at = end
       limit_at = end
-    } else if read_mention(tokens, at, qualifier) is some(plain) {
+    } else if read_mention(tokens, nths, at, qualifier) is some(plain) {
       place = plain.place
       is_capped = place.rounding is not none and capped[place.amount_at - 1]
       mention = Mention {

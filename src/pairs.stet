@@ -27,6 +27,8 @@ pub spec fn Pair.is_true_to(self, tokens: [Token]) -> Bool {
     and @figure_place.is_true_to(tokens)
     and @figure.is_true_to(tokens)
     and @words_place.is_limit == @figure_place.is_limit
+    and (@words.amount.unit is :ordinal) == (@figure.unit is :ordinal)
+    and if @figure.unit is :ordinal { @figure_place.is_limit }
 }
 
 const max_noun_words = 4
@@ -55,10 +57,12 @@ pub fn skip_closers(tokens: [Token], at: Size) -> Size { skip_all(tokens, at, cl
 // Two neighbors, and the words after the first that say what it counts.
 type Candidate { tokens: [Token], first: read Mention, second: read Mention, noun: [Token] }
 
-fn Candidate.has_no_units(self) -> Bool { @first.unit() is :plain and @second.unit() is :plain }
+fn Candidate.has_no_units(self) -> Bool {
+  not @first.unit().is_named() and not @second.unit().is_named()
+}
 
 fn Candidate.has_like_units(self) -> Bool {
-  @first.unit() is not :plain and @first.unit().is_like(@second.unit())
+  @first.unit().is_named() and @first.unit().is_like(@second.unit())
 }
 
 fn Candidate.are_at_least(self, least: Int) -> Bool {
@@ -145,7 +149,7 @@ fn Candidate.read_bracket(self, at: Size) -> Link? {
 
   if not @repeats_lead(skip_all(@tokens, open + 1, lead_ins)) { return none }
   inner_at = skip_closers(@tokens, @second.place.end)
-  if @second.unit() is not :plain and further_words.find_close(@tokens, inner_at) is some(close) {
+  if @second.unit().is_named() and further_words.find_close(@tokens, inner_at) is some(close) {
     if key_at(@tokens, close) != closing or not @can_pass_noun() { return none }
     return Link { shared_unit: @percentage_in_noun([]), further: (inner_at, close), end: close + 1 }
   }
@@ -243,7 +247,7 @@ fn find_link(tokens: [Token], first: Mention, second: Mention) -> Link? {
       return Link { ..link, shared_unit: unit, end: unit_end }
     }
 
-    if candidate.is_labeled(at) or candidate.is_restated(at) {
+    if first.unit() is not :ordinal and (candidate.is_labeled(at) or candidate.is_restated(at)) {
       return Link { shared_unit: candidate.percentage_in_noun([]), end: second.place.end }
     }
 
@@ -288,8 +292,8 @@ fn pair_of(tokens: [Token], first: Mention, second: Mention) -> Pair? {
   is_exact = front.rounding is none and second.place.rounding is none
   if shared_unit is none and not are_comparable(said, shown, is_exact) { return none }
 
-  // No qualifier on its other half can loosen a limit.
-  is_limit = front.is_limit or second.place.is_limit
+  // No qualifier on its other half can loosen a limit, and an ordinal is held to be one.
+  is_limit = front.is_limit or second.place.is_limit or figure.unit is :ordinal
   var pair = Pair {
     words,
     words_place: if is_limit { said.place.as_limit() } else { said.place },

@@ -26,6 +26,7 @@ test "a bracket that repeats an amount" {
     "five hundred dollars (€500)",
     "five hundred Jamaican dollars ($600)",
     "one half (40%)",
+    "twenty-first (21st)",
   )
 
   expect pairs_in("It says {text}, I think.") == [text]
@@ -63,7 +64,7 @@ test "a bracket that says something else" {
     "$500 (about four hundred euros)",
     "120 (two thirds)",
     "three million [12]",
-    "the twenty-first (21st) day",
+    "21st, or twenty-first",
     "the twenty-first (21) day",
     "the 21st (twenty-one) day",
     "one hundred (100th)",

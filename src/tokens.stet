@@ -283,6 +283,10 @@ pub fn skip(tokens: [Token], at: Size, key: Str) -> Size {
   if key_at(tokens, at) == key { at + 1 } else { at }
 }
 
+pub fn is_opening(key: Str) -> Bool { key is "(" | "[" }
+
+pub fn is_closing(key: Str) -> Bool { key is ")" | "]" }
+
 pub fn is_and(key: Str) -> Bool { key is "and" | "&" }
 
 pub fn skip_and(tokens: [Token], at: Size) -> Size {

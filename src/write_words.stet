@@ -5,7 +5,7 @@ import ./ratio { Ratio }
 import ./read_words
 import ./spell { Manner }
 import ./tokens { Token, is_and, key_at, tokenize }
-import ./vocabulary { looks_like_number, misspelt_scale, scale_of, value_of }
+import ./vocabulary { cardinal_of, looks_like_number, misspelt_scale, scale_of, value_of }
 import ./words { Words }
 
 pub type Case = lower | sentence | title | upper
@@ -29,18 +29,27 @@ fn case_of(number_words: [Str]) -> Case {
   if is_capital.size > 1 and not is_capital.has(false) { :title } else { :sentence }
 }
 
+// Returns the key of the token at `at`, with "five" for the "fifth" of an ordinal.
+fn number_key(tokens: [Token], at: Size, unit: Unit) -> Str {
+  key = key_at(tokens, at)
+  if unit is :ordinal { cardinal_of(key) else key } else { key }
+}
+
 // Finds the style of the words that were read from token `start` of `text`.
 pub fn style_of(text: Str, tokens: [Token], start: Size, found: Words) -> Style {
   var style = Style {}, number_words = List<Str>()
   for at in start..found.end {
     (token, next) = (tokens[at], key_at(tokens[..found.end], at + 1))
-    scale = scale_of(token.key)
-    if scale is not none or value_of(token.key) is not none {
+    key = number_key(tokens, at, found.amount.unit)
+    scale = scale_of(key)
+    if scale is not none or value_of(key) is not none {
       number_words.push(text[token.start..token.end])
     }
 
     if scale?.is_indian == some(true) { style.manner.is_indian = true }
-    if scale is not none and is_and(next) and value_of(key_at(tokens, at + 2)) is not none {
+    if scale is not none
+        and is_and(next)
+        and value_of(number_key(tokens, at + 2, found.amount.unit)) is not none {
       style.manner.has_and = true
     }
 

@@ -1,0 +1,67 @@
+import ./amount { Amount }
+import ./phrasings { expect_either_order, expect_whole, in_digits, outline, wordings_for }
+import ./ratio
+import ./spell { Manner }
+import ./write_words { Case }
+
+test "two ordinals agree just if they're the same, and each correction passes" (
+  count: u32,
+  manner: Manner,
+  case: Case,
+) {
+  for n in [Int(count) % 100, Int(count), Int(count) * 100, Int(count) % 10 * 1000] {
+    nth = Amount { number: ratio.of(n), unit: :ordinal }
+    said = write_words.write(nth, write_words.Style { manner, case })
+
+    // The last two are what the end and the start of the words say.
+    for shown in [n, n + 1, n % 10, n - n % 100] {
+      expect_either_order(
+        said,
+        in_digits(shown, 1, :ordinal),
+        if shown == n { :agreement } else { :disagreement },
+      )
+    }
+  }
+}
+
+test "no qualifier rounds an ordinal" {
+  qualifier = each("about", "nearly", "over")
+  shown = each("99th", "101st")
+  expect outline("{qualifier} one hundredth ({shown})")
+    == [(:disagreement, "one hundredth ({shown})")]
+  expect_whole("one hundredth ({qualifier} {shown})", :disagreement)
+  expect_whole("{shown} ({qualifier} one hundredth)", :disagreement)
+}
+
+test "only the numbers are compared" {
+  expect_whole(each("second (2th)", "tenth (**10**th)", "fifth day [5th day]"), :agreement)
+}
+
+test "an ordinal is found whole, and takes nothing from its neighbors" {
+  lead = each("the", "a", "minus", "(in dollars", "the first and", "$5 million and")
+  pair = each("third (3rd)", "twenty-first (21st)", "two hundredth (200th)")
+  expect outline("{lead} {pair} dollar") == [(:agreement, copy pair)]
+}
+
+expect outline("the hundred and first (1st)") == [(:disagreement, "hundred and first (1st)")]
+
+test "an ordinal beside anything else is no pair" {
+  expect outline(each("fifth (6)", "6 (fifth)", "five (5th)", "one-fifth (5th)", "fifth (5%)"))
+    == []
+}
+
+test "elsewhere an ordinal's word is still a fraction or a noun" {
+  pair = each("one hundredth (1/100th)", "1/5th (a fifth)", "five dollars per second ($5)")
+  expect outline("on the 1st, {pair} (2nd)") == [(:agreement, copy pair)]
+}
+
+test "a corrected ordinal keeps its style" {
+  expect wordings_for("FIFTH (22ND)") == ["FIFTH (5TH)", "TWENTY-SECOND (22ND)"]
+  expect wordings_for("One Thousand and First (1002nd)")
+    == ["One Thousand and First (1001st)", "One Thousand and Second (1002nd)"]
+}
+
+test "an ordinal's ambiguous digits can only mean whole numbers" {
+  expect_either_order("one thousandth", each("1.000th", "1.500th", "1,5th"), :ambiguity)
+  expect wordings_for("tenth (1,5th)") == ["tenth (10th)", "fifteenth (15th)"]
+}
