@@ -173,7 +173,8 @@ fn Source.clarify(self, pair: Pair, styles: Styles, number: Ratio) -> Draft {
 // Returns the style for words that are written afresh, which only unreadable ones pass on.
 fn Source.plain_style(self, pair: Pair) -> write_words.Style {
   if not pair.words.is_misspelt { return write_words.Style {} }
-  write_words.capitals_of(@text, @tokens[pair.words_place.amount_at..pair.words.end])
+  typed = @tokens[pair.words_place.amount_at..pair.words.end]
+  write_words.capitals_of(@text, typed, pair.figure.unit is :ordinal)
 }
 
 // Returns a percentage in the unit that the unreadable words from `start` to `end` name, if any.

@@ -2,11 +2,14 @@
 import ./figures
 import ./misspelt
 import ./tokens { Token, is_closing, is_opening }
-import ./vocabulary { cardinal_of }
+import ./vocabulary { cardinal_of, misspelt_ordinal }
 import ./words { Words }
 
 // Returns the last word of an ordinal as the plain number word that it's made from.
-fn as_cardinal(token: Token) -> Token? { Token { ..token, key: try cardinal_of(token.key) } }
+fn as_cardinal(token: Token) -> Token? {
+  if cardinal_of(token.key) is some(key) { return Token { ..token, key } }
+  Token { ..token, key: try misspelt_ordinal(token.key), is_misspelt: true }
+}
 
 // Reads all of the tokens as one ordinal, whose last word has been through `as_cardinal`.
 fn read_cardinal(tokens: [Token]) -> Words? {

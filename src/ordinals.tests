@@ -65,3 +65,22 @@ test "an ordinal's ambiguous digits can only mean whole numbers" {
   expect_either_order("one thousandth", each("1.000th", "1.500th", "1,5th"), :ambiguity)
   expect wordings_for("tenth (1,5th)") == ["tenth (10th)", "fifteenth (15th)"]
 }
+
+test "a slip anywhere in an ordinal makes all of it unreadable" {
+  said = each(
+    "twnety-fifth",
+    "one hundred twnety-fifth",
+    "one hundered and fifth",
+    "a hundered and fifth",
+    "fvie hundredth",
+    "one milion one hundredth",
+    "one hundreth",
+    "twelth",
+  )
+
+  expect_either_order(said, each("5th", "100th"), :unreadable)
+  expect wordings_for("{said} (5th)") == ["fifth (5th)"]
+}
+
+expect wordings_for("Twnety-First (22nd)") == ["Twenty-Second (22nd)"]
+expect outline(each("set forth (4th)", "thirteen (13th)", "twelfths (12th)")) == []

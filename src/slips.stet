@@ -7,11 +7,11 @@ import ./mentions
 import ./pairs
 import ./style_sheet { StyleSheet }
 import ./tokens { Token, key_at }
-import ./vocabulary { is_slip_in_scale, misspelt_small_words, scale_of, value_of }
+import ./vocabulary { cardinal_of, is_slip_in_scale, misspelt_small_words, scale_of, value_of }
 
 fn is_before_scale_or_unit(tokens: [Token], at: Size) -> Bool {
   next = key_at(tokens, at + 1)
-  if scale_of(next) is not none or is_slip_in_scale(next) { return true }
+  if scale_of(cardinal_of(next) else next) is not none or is_slip_in_scale(next) { return true }
 
   // The currency belongs to the digits in "Wen USD 500", but not in "fvie dollars 50 cents".
   if figures.read(tokens, at + 1) is some(figure) {

@@ -166,6 +166,16 @@ pub fn misspelt_small_words(word: Str) -> List<Text> {
   if is_meant { [] } else { near }
 }
 
+// Returns "twelve" for a slip in "twelfth". "First" to "tenth" are too short for one to count.
+pub fn misspelt_ordinal(word: Str) -> Str? {
+  if is_number_word(word) or cardinals.has(word.trim_suffix("s")) { return none }
+  for correct, cardinal in cardinals {
+    if value_of(cardinal) is not some(0..=10) and is_one_slip(word, correct) { return cardinal }
+  }
+
+  none
+}
+
 pub fn looks_like_number(word: Str) -> Bool {
   values.any((known, _) => is_one_slip(word, known))
     or Scale.all.any(scale => is_one_slip(word, scale.name))

@@ -74,7 +74,7 @@ pub fn style_of(text: Str, tokens: [Token], start: Size, found: Words) -> Style 
 
 // Finds the style of words that can't be read, which is plain but for its capitals and a name
 // such as "bps" or "percentage points".
-pub fn capitals_of(text: Str, tokens: [Token]) -> Style {
+pub fn capitals_of(text: Str, tokens: [Token], is_ordinal: Bool = false) -> Style {
   var number_words = List<Str>(), name_case: Case? = none, name: Name? = none
   for at, token in tokens {
     word = text[token.start..token.end]
@@ -89,7 +89,10 @@ pub fn capitals_of(text: Str, tokens: [Token]) -> Style {
       if token.key != one and token.key != many and not are_points { continue }
       name_case = name_case else case_of([word])
       if at == 0 and word != token.key { number_words.push(word) }
-    } else if at == 0 or looks_like_number(token.key) or misspelt_scale(token.key) is not none {
+    } else if at == 0
+        or (is_ordinal and at == tokens.size - 1)
+        or looks_like_number(token.key)
+        or misspelt_scale(token.key) is not none {
       number_words.push(word)
     }
   }
