@@ -1,5 +1,6 @@
 // Rewrites a pair for each way that it could be read.
 import ./amount { Amount, Unit, read_unit }
+import ./asides { Aside }
 import ./compare
 import ./emphasis
 import ./mentions { Place }
@@ -249,15 +250,18 @@ fn Source.drafts(self, pair: Pair) -> List<Draft> {
   found
 }
 
-// Writes a pair afresh, with nothing of the document's in it but its further words.
+// Writes a pair afresh in place of the tokens in `whole`, with nothing of the document's in it but
+// its aside and its further words.
 pub fn Source.restate(
   self,
+  whole: (Size, Size),
   qualifier: Str,
   amount: Amount,
   style: write_words.Style,
+  aside: Aside?,
   further: (Size, Size)?,
 ) -> Text {
-  words = write_words.write(amount, style)
+  words = qualifier + write_words.write(amount, style)
   var bracket = qualifier + write_figures.write(amount, write_figures.plain_style())
   if further is some((start, close)) {
     if not has_gap(@tokens, start, :touching) or is_kind(@tokens, start, :word) {
@@ -267,7 +271,10 @@ pub fn Source.restate(
     bracket.add(@text[@tokens[start].start..@tokens[close].start])
   }
 
-  "{qualifier}{words} ({bracket})"
+  (from, to) = whole
+  Aside { open, end, .. } = aside else return @in_place_of(from, to, "{words} ({bracket})")
+  kept = @text[@tokens[open - 1].end..@tokens[end].start]
+  @in_place_of(from, open, words) + kept + @in_place_of(end, to, "({bracket})")
 }
 
 // Returns the wording that changes the least and still settles the pair. The half that was kept may
@@ -278,10 +285,12 @@ fn Source.fit(self, pair: Pair, draft: Draft) -> Text {
   styles = @styles(pair)
   words = draft.qualifier + styles.words_for(pair, draft.meant)
   figures = draft.qualifier + styles.figures_for(pair, draft.meant)
-  afresh = @restate(draft.qualifier, draft.meant, @plain_style(pair), pair.further)
+  whole = (pair.start(), pair.end)
+  afresh =
+    @restate(whole, draft.qualifier, draft.meant, @plain_style(pair), pair.aside, pair.further)
   slot.fit_pair(@rewrite(pair, words, figures))
     else slot.fit_pair(draft.wording, :unchecked)
-    else slot.fit_pair(@in_place_of(pair.start(), pair.end, afresh))
+    else slot.fit_pair(afresh)
     else draft.wording
 }
 

@@ -178,7 +178,8 @@ fn check_lone_digits(source: Source, found: [Mention], paired: [Pair]) -> List<F
 }
 
 fn describe_garbled(source: Source, found: Garbled) -> Finding {
-  Garbled { whole: (start, end), broken: (broken_start, broken_end), further, readable } = found
+  Garbled { whole: (start, end), broken: (broken_start, broken_end), further, aside, readable } =
+    found
   (offset, quote) = (source.tokens[start].start, source.quote(start, end))
   if readable.form is :words(said) and said.is_misspelt {
     // Neither half can be read, so there's no wording to offer.
@@ -203,11 +204,9 @@ fn describe_garbled(source: Source, found: Garbled) -> Finding {
 
   // The qualifier of a cap stays in the document, before the quote.
   qualifier = if readable.place.start < start { "" } else { source.qualifier(readable.place) }
-  afresh = source.restate(qualifier, amount, style, further)
-  wording = slot.fit_pair(draft)
-    else slot.fit_pair(draft, :unchecked)
-    else slot.fit_pair(source.in_place_of(start, end, afresh))
-    else draft
+  afresh = source.restate((start, end), qualifier, amount, style, aside, further)
+  wording =
+    slot.fit_pair(draft) else slot.fit_pair(draft, :unchecked) else slot.fit_pair(afresh) else draft
   Finding {
     kind: :unreadable,
     offset,

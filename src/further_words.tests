@@ -47,7 +47,7 @@ fn brackets(n: Int, shown: Int) -> List<Text> {
 }
 
 // Expects the same report as with no further words, but for those words in each quote and wording.
-fn expect_same_report(bracket: Str, further: Str) {
+pub fn expect_same_report(bracket: Str, further: Str) {
   (plain, text) = (bracket.replace("+", ""), bracket.replace("+", further))
   (expected, found) = (findings_in(plain), findings_in(text))
   expect found.map(finding => (finding.kind, finding.offset, copy finding.message))

@@ -1,6 +1,7 @@
 // Finds a pair that a slip has made half unreadable. It would otherwise pass as an amount and an
 // aside.
 import ./amount { read_unit, unit_named_by }
+import ./asides { Aside }
 import ./figures
 import ./further_words
 import ./mentions { Mention }
@@ -48,6 +49,7 @@ pub data Garbled {
   whole: (Size, Size),
   broken: (Size, Size),
   further: (Size, Size)?,
+  aside: Aside?,
   readable: read Mention,
 }
 
@@ -91,10 +93,21 @@ pub fn has_garbled_bracket(tokens: [Token], pair: Pair) -> Bool {
     and are_garbled_words(tokens[start..end])
 }
 
-// Finds a bracket after the amount that can't be read.
-fn find_in_bracket(tokens: [Token], mention: Mention) -> Garbled? {
+fn names_unit(tokens: [Token], start: Size, end: Size) -> Bool {
+  for at in start..end {
+    if read_unit(tokens, at) is not none { return true }
+  }
+
+  false
+}
+
+// Finds a bracket after the amount, or after its aside, that can't be read.
+fn find_in_bracket(tokens: [Token], mention: Mention, aside: Aside?) -> Garbled? {
   if mention.unit() is :ordinal { return none }
-  Bracket { start, end, close } = try bracket_after(tokens, mention.place.end)
+  Bracket { start, end, close } = try bracket_after(tokens, aside?.end else mention.place.end)
+  if aside is not none and not (mention.unit().is_named() and names_unit(tokens, start, end)) {
+    return none
+  }
 
   // A small count is often followed by a list, as in "three (12, 15, 19)".
   if mention.unit() is :plain and mention.rough_number().is_below(ratio.of(100)) { return none }
@@ -108,31 +121,57 @@ fn find_in_bracket(tokens: [Token], mention: Mention) -> Garbled? {
 
   if not is_garbled { return none }
   whole = (mention.place.in_front().start, close + 1)
-  Garbled { whole, broken: (start, end), further: range_if_any(end, close), readable: mention }
+  Garbled {
+    whole,
+    broken: (start, end),
+    further: range_if_any(end, close),
+    aside,
+    readable: mention,
+  }
+}
+
+pub fn is_before_garbled_half(tokens: [Token], mention: Mention) -> Bool {
+  find_in_bracket(tokens, mention, none) is not none
 }
 
 // Finds words that run on into a stray one, before a figure in brackets.
-fn find_before_bracket(tokens: [Token], first: Mention, second: Mention) -> Garbled? {
+fn find_before_bracket(
+  tokens: [Token],
+  first: Mention,
+  second: Mention,
+  aside: Aside?,
+) -> Garbled? {
   (:words(_), :figures(figure)) = (first.form, second.form) else return none
   if first.is_part_of_one(tokens) or figure.unit is :ordinal { return none }
-  between = tokens[first.place.end..second.place.start]
   (open, end) = (second.place.start - 1, skip_closers(tokens, second.place.end))
-  if between.size > 4 or key_at(tokens, open) != "(" { return none }
+  if key_at(tokens, open) != "(" { return none }
+  (words_at, words_end) = (first.place.amount_at, aside?.noun_end else open)
+  stray = tokens[first.place.end..words_end]
+  if stray.size > 3 { return none }
   close = try find_close(tokens, end, figure.unit is not :plain)
 
-  stray = between[..between.size - 1]
+  if aside is some(between) {
+    are_named = figure.unit.is_named() and names_unit(tokens, words_at, words_end)
+    if between.end != open or not are_named { return none }
+  }
+
   are_words = stray.all(token => token.kind is :word or is_and(token.key))
   if figure.reading is not :clear(_) or not are_words { return none }
   if not has_stray_number(stray, first.is_open_rupees(tokens)) { return none }
   whole = (first.place.in_front().start, close + 1)
-  broken = (first.place.amount_at, open)
-  Garbled { whole, broken, further: range_if_any(end, close), readable: second }
+  broken = (words_at, words_end)
+  Garbled { whole, broken, further: range_if_any(end, close), aside, readable: second }
 }
 
 // Looks for one that starts with the first of these mentions, which isn't in a pair.
 fn find(tokens: [Token], mentions: [Mention]) -> Garbled? {
-  find_in_bracket(tokens, mentions[0])
-    else find_before_bracket(tokens, mentions[0], try mentions.get(1))
+  first = mentions[0]
+  if find_in_bracket(tokens, first, none) is some(found) { return found }
+  aside = asides.find_after(tokens, first)
+    else return find_before_bracket(tokens, first, try mentions.get(1), none)
+  if find_in_bracket(tokens, first, aside) is some(found) { return found }
+  (_, index) = try asides.find_between(tokens, mentions)
+  find_before_bracket(tokens, first, mentions[index], aside)
 }
 
 // Checks each amount that isn't in a pair, in case its other half is there but can't be read.

@@ -558,3 +558,23 @@ test "ordinals are compared, and corrected with their endings" with scenarios {
     expect report_on("--all", input) == (1, expected)
   })
 }
+
+test "an aside is quoted, and kept in each correction" with scenarios {
+  with_tool(() => {
+    input = """
+      Tenant pays Five Thousand Dollars (the "Deposit") ($5,500).
+      The rate is 6% (the "Base Rate") (six percent).
+
+      """
+    expected = """
+      <stdin>:1:13: the words say $5,000, but the figures say $5,500
+        found:                    Five Thousand Dollars (the "Deposit") ($5,500)
+        if the words are right:   Five Thousand Dollars (the "Deposit") ($5,000)
+        if the figures are right: Five Thousand Five Hundred Dollars (the "Deposit") ($5,500)
+      <stdin>:2:13: the words and the figures agree
+        found: 6% (the "Base Rate") (six percent)
+
+      """
+    expect report_on("--all", input) == (1, expected)
+  })
+}

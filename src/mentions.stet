@@ -1,6 +1,7 @@
 // Finds each amount in a paragraph, with its qualifier.
 import ./agreement { Rounding }
 import ./amount { Unit, read_unit_after }
+import ./asides { skip_aside }
 import ./figures { Figure }
 import ./limits
 import ./misspelt
@@ -90,7 +91,9 @@ fn is_subtraction(tokens: [Token], at: Size, end: Size) -> Bool {
       and before is not ")" | "%"
   }
 
-  key_at(tokens, at) == "minus" and not introduces_sign and not has_signed_figure(tokens[end..])
+  key_at(tokens, at) == "minus"
+    and not introduces_sign
+    and not has_signed_figure(tokens[skip_aside(tokens, end)..])
 }
 
 fn read_words(tokens: [Token], nths: ordinals.Halves, at: Size) -> Words? {

@@ -1,7 +1,9 @@
 // Decides which neighboring amounts are one amount that's stated twice.
 import ./amount { Amount, Unit, is_point, read_unit, read_unit_after, unit_named_by }
+import ./asides { Aside }
 import ./figures { Figure }
 import ./further_words
+import ./garbled
 import ./mentions { Mention, Place }
 import ./nouns { has_stray_number, is_function_word, is_noun_phrase, is_same_noun, is_time }
 import ./ratio
@@ -17,6 +19,7 @@ pub data Pair {
   figure_place: Place,
   shared_unit: Unit?,
   further: (Size, Size)?,  // the range of tokens of the "per month" in "($5 per month)"
+  aside: Aside?,
   end: Size,
 }
 
@@ -31,7 +34,7 @@ pub spec fn Pair.is_true_to(self, tokens: [Token]) -> Bool {
     and if @figure.unit is :ordinal { @figure_place.is_limit }
 }
 
-const max_noun_words = 4
+pub const max_noun_words = 4
 const max_link_tokens = 6
 
 // Words that may end an amount or introduce its second half, and that say nothing about its value.
@@ -124,7 +127,7 @@ fn Candidate.repeats_lead(self, at: Size) -> Bool {
 }
 
 // Says whether a point after the word at `at` belongs to it, as in "per cent." and "5 cr.".
-fn is_abbreviation(tokens: [Token], at: Int) -> Bool {
+pub fn is_abbreviation(tokens: [Token], at: Int) -> Bool {
   match key_at(tokens, at) {
     "cent" => key_at(tokens, at - 1) == "per"
     word => word is "pct" | "cr" | "crs" | "mn" | "mln" | "mil" | "mio" | "bn" | "bln" | "bil"
@@ -236,25 +239,35 @@ fn is_shared(unit: Unit, first: Mention, second: Mention) -> Bool {
       and not unit.is_percentage())
 }
 
+fn Candidate.read_link(self, at: Size) -> Link? {
+  if @read_bracket(at) is some(link) {
+    (unit, unit_end) = read_unit_after(@tokens, link.end) else return link
+    if starts_sum(@tokens, link.end) or not is_shared(unit, @first, @second) { return link }
+    return Link { ..link, shared_unit: unit, end: unit_end }
+  }
+
+  if @first.unit() is :ordinal or not (@is_labeled(at) or @is_restated(at)) { return none }
+  Link { shared_unit: @percentage_in_noun([]), end: @second.place.end }
+}
+
 fn find_link(tokens: [Token], first: Mention, second: Mention) -> Link? {
   noun_at = skip_closers(tokens[..second.place.start], first.place.end)
   for at in noun_at..=min(noun_at + max_noun_words, second.place.start) {
     if has_stray_number(tokens[noun_at..at], first.is_open_rupees(tokens)) { break }
     candidate = Candidate { tokens, first, second, noun: tokens[noun_at..at] }
-    if candidate.read_bracket(at) is some(link) {
-      (unit, unit_end) = read_unit_after(tokens, link.end) else return link
-      if starts_sum(tokens, link.end) or not is_shared(unit, first, second) { return link }
-      return Link { ..link, shared_unit: unit, end: unit_end }
-    }
-
-    if first.unit() is not :ordinal and (candidate.is_labeled(at) or candidate.is_restated(at)) {
-      return Link { shared_unit: candidate.percentage_in_noun([]), end: second.place.end }
-    }
-
+    if candidate.read_link(at) is some(link) { return link }
     if not is_kind(tokens, at, :word) { break }
   }
 
   none
+}
+
+// Across an aside, each half has to be a sum of money or a percentage by itself.
+fn find_link_across(tokens: [Token], first: Mention, aside: Aside, second: Mention) -> Link? {
+  noun = tokens[skip_closers(tokens, first.place.end)..aside.noun_end]
+  if not first.unit().is_named() or not second.unit().is_named() { return none }
+  if has_stray_number(noun, first.is_open_rupees(tokens)) { return none }
+  Candidate { tokens, first, second, noun }.read_link(aside.end)
 }
 
 const of_one_percent: List<Text> = ["of one", "of a", "of 1"]
@@ -283,11 +296,16 @@ fn Pair.make_words_a_percentage(edit self) {
   if @shared_unit is not none { @words.amount.unit = :plain }
 }
 
-fn pair_of(tokens: [Token], first: Mention, second: Mention) -> Pair? {
+fn pair_of(tokens: [Token], first: Mention, second: Mention, aside: Aside? = none) -> Pair? {
   (said, shown) = if first.form is :words(_) { (first, second) } else { (second, first) }
   (:words(words), :figures(figure)) = (said.form, shown.form) else return none
   if (words.amount.unit is :ordinal) != (figure.unit is :ordinal) { return none }
-  Link { shared_unit, further, end } = try find_link(tokens, first, second)
+  Link { shared_unit, further, end } = if aside is some(between) {
+    try find_link_across(tokens, first, between, second)
+  } else {
+    try find_link(tokens, first, second)
+  }
+
   front = first.place.in_front()
   is_exact = front.rounding is none and second.place.rounding is none
   if shared_unit is none and not are_comparable(said, shown, is_exact) { return none }
@@ -301,6 +319,7 @@ fn pair_of(tokens: [Token], first: Mention, second: Mention) -> Pair? {
     figure_place: if is_limit { shown.place.as_limit() } else { shown.place },
     shared_unit,
     further,
+    aside,
     end,
   }
 
@@ -345,6 +364,13 @@ fn pair_of_share(tokens: [Token], found: [Mention]) -> Pair? {
   pair
 }
 
+// Pairs the first mention with the one after its aside, and counts the mentions that this covers.
+fn pair_across_aside(tokens: [Token], found: [Mention]) -> (Pair, Size)? {
+  (aside, index) = try asides.find_between(tokens, found)
+  if garbled.is_before_garbled_half(tokens, found[0]) { return none }
+  (try pair_of(tokens, found[0], found[index], aside), index + 1)
+}
+
 // No mention is in more than one pair.
 pub fn find(tokens: [Token], found: [Mention]) -> List<Pair> {
   claim if every mention in found { mention.is_true_to(tokens) } {
@@ -359,6 +385,9 @@ pub fn find(tokens: [Token], found: [Mention]) -> List<Pair> {
     } else if pair_of(tokens, found[at], found[at + 1]) is some(pair) {
       pairs.push(pair)
       at += 2
+    } else if pair_across_aside(tokens, found[at..]) is some((pair, count)) {
+      pairs.push(pair)
+      at += count
     } else {
       at += 1
     }

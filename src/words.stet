@@ -2,6 +2,7 @@
 import ./amount {
   Amount, Coin, Currency, Unit, read_code, read_unit, read_unit_after, read_unit_before,
 }
+import ./asides { skip_aside }
 import ./further_words
 import ./ratio
 import ./read_words { Parsed, find_last_and, read_added_fraction, read_number, read_plain_digits }
@@ -100,6 +101,7 @@ fn read_coins(tokens: [Token], at: Size, currency: Currency) -> Parsed? {
   is_at_end = key_at(tokens, next_at) is ")" | "]"
     or further_words.find_close(tokens, next_at) is not none
     or opens_sum(tokens, next_at)
+    or opens_sum(tokens, skip_aside(tokens, next_at))
     or (is_kind(tokens, start, :word) and is_pause(tokens, next_at))
   if not is_at_end { return none }
 
