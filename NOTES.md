@@ -26,7 +26,7 @@
 - The point of "per cent." or "5 cr." doesn't end a pair, unless a bare figure follows, which may number a clause.
 - A bracket's sum or percentage has to name its own unit to take further words, so "five dollars (6 per month)" isn't a pair. They may be of any length, and hold brackets of their own. Any digits, number word or fraction in them is another number, even with a slip, and an ordinal in words isn't.
 - A noun may come between the halves, as in "thirty days (30)". A whole count below ten needs a noun of time, since "two options (1)" may start a list.
-- One bracket, round or square, may stand between two sums of money or two percentages, if it holds no digit and isn't itself a half, readable or not. Each half has to name its own unit. A noun may come before that bracket, but not after it.
+- One bracket, round or square, may stand between two sums of money or two percentages, if it holds no digit and isn't itself a half, readable or not. Each half has to name its own unit. A noun may come before that bracket, but not after it. It may hold brackets of its own, to sixteen deep.
 - An ordinal in words pairs with one in digits only if the second is in brackets. The digits' ending isn't judged, so "second (2th)" agrees. A qualifier is left as it is for a limit.
 - Beside an ordinal in digits, "one hundredth" and the "third" of "a third" are ordinals. "One-fifth" is always a fraction.
 - These aren't pairs: a range, an ordinal beside anything but an ordinal, "one week (7 days)", "twelve shares ($300)", "120 (two thirds)" and a citation such as "three million [12]".
@@ -37,6 +37,11 @@
 - Words with a slip in "zero" to "ninety" pair as they would if spelt right, and are reported in the same way. Such a slip is ignored outside a pair's words. For "one" to "ten", a coin such as "cents" counts as a currency, and a currency that starts a figure, as in "USD 500", doesn't. Once an amount has one slip, any others in it count too, as in "twnety fvie".
 - A slip counts in an ordinal's words too, and in its last word if that's above "tenth", as in "twelth (12th)".
 - A range such as "one milion and two million" stays two amounts. An everyday word such as "core", "lakes" or "lack" is a slip only in rupees or taka, before lakh or crore, or directly before a number that has a scale. So "four cores and eight (8) threads" passes. As the last word, it's a slip only where the words themselves name rupees or taka, as in "Rupees Two Core".
+
+### Near pairs
+- A bracket counts only if it's closed in its paragraph. One that's inside a near pair isn't another.
+- "Dozen" is a number word. "Thousands", "seconds" and a word with a slip aren't.
+- The quote leaves out a qualifier, and any quotation mark, emphasis or opening bracket that its first word starts with.
 
 ### Units
 - A basis point ("basis point", "bp" or "bps") is a hundredth of a percent, and a percentage point is a percent. Both are percentages wherever a rule names those. A bare half takes the one that's named after it, so "two full percent (200 bps)", "ten basis points (10 points)" and "one half (50 bps) of one percent" agree.

@@ -69,7 +69,7 @@ fn plain_separator(c: Char) -> u8? {
 fn is_vulgar_fraction(c: Char) -> Bool { c is '¼'..='¾' | '⅐'..='⅞' }
 
 // Returns a line break past the end of the text.
-fn char_at(text: Str, at: Int) -> Char {
+pub fn char_at(text: Str, at: Int) -> Char {
   (c, _) = text.bytes.decode_char(at) else return '\n'
   c
 }

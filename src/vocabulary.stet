@@ -93,6 +93,21 @@ const cardinals: Map<Text, Text> = Map.of(
 // Returns "five" for "fifth", and "hundred" for "hundredth".
 pub fn cardinal_of(word: Str) -> Str? { try cardinals.get(word) }
 
+const number_names: Set<Text> = build_number_names()
+
+fn build_number_names() -> Set<Text> {
+  var found = Set<Text>.of(["half", "halves", "quarter", "quarters", "dozen"])
+  found.extend(values.keys() + scales.keys() + cardinals.keys())
+  for word, _ in cardinals {
+    if word is not "first" | "second" { found.add("{word}s") }
+  }
+
+  found
+}
+
+// Says whether a word is a number, a scale, an ordinal or a fraction.
+pub fn names_number(word: Str) -> Bool { number_names.has(word) }
+
 // Says whether one letter was added, dropped or changed, or two were swapped.
 fn is_one_slip(word: Str, correct: Str) -> Bool {
   if (word.size - correct.size).abs() > 1 { return false }
