@@ -1,6 +1,6 @@
 // A bracket between two sums or two percentages changes nothing that's said of them.
 import ./further_words { expect_same_report }
-import ./phrasings { Small, outline, spelt }
+import ./phrasings { Small, judged, outline, spelt }
 
 const samples: List<Text> = [
   ` (the "Deposit")`,
@@ -52,7 +52,7 @@ test "an aside is one bracket with no digit, between two sums or two percentages
     "fifth (the Day) (6th)",
   )
 
-  expect outline(text) == []
+  expect judged(text) == []
 }
 
 test "a half isn't an aside, even if it can't be read" {

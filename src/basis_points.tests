@@ -1,5 +1,7 @@
 // Basis points and percentage points are percentages, and a correction keeps each as it's written.
-import ./phrasings { expect_either_order, expect_whole, in_digits, outline, spelt, wordings_for }
+import ./phrasings {
+  expect_either_order, expect_whole, in_digits, judged, outline, spelt, wordings_for,
+}
 
 test "a basis point is a hundredth of a percent, by any of their names" (count: u16) {
   n = Int(count) + 1
@@ -34,7 +36,7 @@ test "the rules for percentages hold for basis points" {
     expect_whole(layout.replace("#", wrong), :disagreement)
   }
 
-  expect outline(each("fifty basis points ($50)", "fifty cents (50 bps)")) == []
+  expect judged(each("fifty basis points ($50)", "fifty cents (50 bps)")) == []
 }
 
 test "a correction keeps each unit as it's written, apart from a plural" {

@@ -6,6 +6,7 @@ import ./corrections { Correction, Source, offers }
 import ./figures { Figure }
 import ./garbled { Garbled }
 import ./mentions { Mention, Place }
+import ./near_pairs { NearPair }
 import ./pairs { Pair }
 import ./separators { is_english, looks_like_reference }
 import ./slips
@@ -14,7 +15,9 @@ import ./tokens { Paragraphs, Token, escaped_dollar, paragraphs }
 import ./write_figures
 import ./write_words
 
-pub type Kind = agreement | disagreement | ambiguity | unreadable
+pub type Kind = agreement | disagreement | ambiguity | unreadable | near_pair
+
+pub fn Kind.is_problem(self) -> Bool { self is not :agreement | :near_pair }
 
 // `offset` is that of the first byte of `quote` in the document, or of the dollar sign if the quote
 // starts with an escaped one.
@@ -216,6 +219,24 @@ fn describe_garbled(source: Source, found: Garbled) -> Finding {
   }
 }
 
+fn describe_near_pair(source: Source, near: NearPair) -> Finding {
+  Finding {
+    kind: :near_pair,
+    offset: source.tokens[near.start].start,
+    quote: source.quote(near.start, near.end),
+    message: "the words and the figures weren't compared",
+  }
+}
+
+// Checks for unreadable pairs, and then for near pairs among the brackets that are left.
+fn check_unpaired(source: Source, found: [Mention], paired: [Pair]) -> List<Finding> {
+  half_read = garbled.find_all(source.tokens, found, paired)
+  ranges = paired.map(pair => (pair.start(), pair.end)) + half_read.map(slip => slip.whole)
+  left = near_pairs.find(source.text, source.tokens, found, ranges)
+  half_read.map(slip => describe_garbled(source, slip))
+    + left.map(near => describe_near_pair(source, near))
+}
+
 // Keeps Markdown's escape on each dollar sign that will be pasted into the document.
 fn Finding.keep_escapes(edit self) {
   claim @kind == old @kind and @digits_at == old @digits_at
@@ -254,9 +275,7 @@ fn check_paragraph(source: Source, found: [Mention], paired: [Pair]) -> List<Fin
 
   var findings = paired.map(pair => check_pair(source, pair))
   findings.append(check_lone_digits(source, found, paired))
-  findings.append(
-    garbled.find_all(source.tokens, found, paired).map(slip => describe_garbled(source, slip))
-  )
+  findings.append(check_unpaired(source, found, paired))
   for edit finding in findings {
     invariant cover(findings, source.tokens, paired)
 
@@ -284,7 +303,7 @@ spec fn reports_all_pairs(found: [Finding]) -> Bool {
   every find_pairs(tokens, _) returned paired { cover(found, tokens, paired) }
 }
 
-// Returns every pair and every problem, in the document's order.
+// Returns every pair, near pair and problem, in the document's order.
 pub fn check(text: Str, sheet: StyleSheet) -> List<Finding> {
   // It reads to the last paragraph, flags all of the ambiguous digits, and reports each pair.
   claim last next_paragraph returned none

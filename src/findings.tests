@@ -66,7 +66,8 @@ test "a misspelt scale is replaced with the rest of its amount, and nothing else
 test "a misspelt scale doesn't hide digits that are ambiguous or broken" {
   expect messages("one thousnad two hundred (1.200)")
     == ["ambiguous digit separators in 1.200, and the words can't be read as one amount"]
-  expect messages("1.200 (one thousnad two hundred)") == ["ambiguous digit separators in 1.200"]
+  expect messages("1.200 (one thousnad two hundred)")
+    == ["ambiguous digit separators in 1.200", "the words and the figures weren't compared"]
   expect messages("one thousnad two hundred (1, 200)") == ["the words can't be read as one amount"]
   expect wordings("one thousnad two hundred (1, 200)") == []
 }
@@ -101,7 +102,7 @@ test "any jumble of pieces is quoted from where it is, and can be corrected" (
   ] {
     for finding in findings_in(text) {
       expect text[finding.offset..].starts_with(finding.quote)
-      expect finding.corrections.is_empty() == (finding.kind is :agreement)
+      expect finding.corrections.is_empty() == (finding.kind is :agreement | :near_pair)
     }
   }
 }
@@ -166,7 +167,7 @@ test "no correction of any jumble is flagged again once it's pasted" (
         end = finding.offset + finding.corrections[at].wording.size
         for again in findings_in(corrected) {
           is_elsewhere = again.offset + again.quote.size <= finding.offset or end <= again.offset
-          expect is_elsewhere or again.kind is :agreement
+          expect is_elsewhere or again.kind is :agreement | :near_pair
         }
       }
     }
@@ -234,7 +235,8 @@ test "a correction settles its pair" (
         + write_figures.write(Amount { number, unit }, write_figures.plain_style())
       text = if is_words_first { "{words} ({digits})" } else { "{digits} ({words})" }
       for finding in findings_in(text) {
-        expect finding.corrections.size >= if finding.kind is :agreement { 0 } else { 2 }
+        expect finding.corrections.size
+          >= if finding.kind is :agreement | :near_pair { 0 } else { 2 }
         for correction in finding.corrections {
           corrected = text.replace(finding.quote, correction.wording)
           expect findings_in(corrected).map(again => again.kind) == [:agreement]

@@ -1,6 +1,6 @@
 // Words such as "per month" after a bracket's sum or percentage change nothing that's said of it.
 import ./findings { Finding }
-import ./phrasings { Small, outline, spelt }
+import ./phrasings { Small, judged, outline, spelt }
 import ./style_sheet
 
 fn findings_in(text: Str) -> List<Finding> { findings.check(text, style_sheet.parse("")) }
@@ -79,15 +79,15 @@ test "each kind of further words is known" {
 
 test "a bracket with another number in it isn't a pair" {
   number = each("2", "$2,000", "two", "half the costs", "a third", "a dozen", "thousand", "twnety")
-  expect outline("five dollars ($6{starts[each(0..starts.size)]}month {number})") == []
+  expect judged("five dollars ($6{starts[each(0..starts.size)]}month {number})") == []
 }
 
 test "nor is one with other words, with no unit or with no end" {
   bracket = each("($6 last year)", "($6 a month)", "(6 per month)", "($6 per month", "($6 each]")
-  expect outline("five dollars {bracket}") == []
+  expect judged("five dollars {bracket}") == []
 }
 
 test "words that only lead up to further ones aren't taken for a garbled amount" {
   bracket = each("five dollars, plus VAT", "five dollars and/or goods", "ten percent, per annum")
-  expect outline("$5 ({bracket})") == []
+  expect judged("$5 ({bracket})") == []
 }

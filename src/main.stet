@@ -46,18 +46,24 @@ fn read_style_sheet(file: cli.File?) -> StyleSheet {
   }
 }
 
-type Tally { agreements: Int = 0, problems: Int = 0, unread_files: Int = 0 }
+type Tally { agreements: Int = 0, problems: Int = 0, near_pairs: Int = 0, unread_files: Int = 0 }
+
+spec fn is_problem(finding: Finding) -> Bool {
+  finding.kind is :disagreement | :ambiguity | :unreadable
+}
 
 spec fn has_problem(found: [Finding]) -> Bool {
-  any finding in found { finding.kind is not :agreement }
+  any finding in found { is_problem(finding) }
 }
 
 fn Tally.count(edit self, found: [Finding]) {
   claim @problems >= old @problems and @unread_files == old @unread_files
   claim (@problems > old @problems) == has_problem(found)
+  claim @near_pairs == old @near_pairs + found.count(finding => finding.kind is :near_pair)
 
   @agreements += found.count(finding => finding.kind is :agreement)
-  @problems += found.count(finding => finding.kind is not :agreement)
+  @problems += found.count(finding => finding.kind.is_problem())
+  @near_pairs += found.count(finding => finding.kind is :near_pair)
 }
 
 fn print_all(entries: [Text]) fails io.Error {
@@ -71,20 +77,27 @@ fn print_report(name: Str, text: Str, take found: List<Finding>, lists_all: Bool
   claim if succeeds {
     any report.render(_, document, listed) returned entries {
       document == text and print_all(entries) returned _ and every finding in old found {
-        if lists_all or finding.kind is not :agreement { listed.has(finding) }
+        if is_problem(finding) or (lists_all and finding.kind is :agreement) { listed.has(finding) }
       }
     }
   }
 
-  found.retain(finding => lists_all or finding.kind is not :agreement)
+  found.retain(finding => finding.kind.is_problem() or (lists_all and finding.kind is :agreement))
   print_all(report.render(name, text, found))
 }
 
 fn Tally.summary(self) -> Text {
   problems = @problems.with_noun("problem", "problems")
-  summary = "{problems}, {@agreements.with_noun("pair agrees", "pairs agree")}"
-  if @unread_files == 0 { return summary }
-  "{summary}, {@unread_files.with_noun("file", "files")} not checked"
+  var summary = "{problems}, {@agreements.with_noun("pair agrees", "pairs agree")}"
+  if @near_pairs > 0 {
+    summary.add(", {@near_pairs.with_noun("near pair", "near pairs")} not compared")
+  }
+
+  if @unread_files > 0 {
+    summary.add(", {@unread_files.with_noun("file", "files")} not checked")
+  }
+
+  summary
 }
 
 // Prints the message on standard error, and returns the code.

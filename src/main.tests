@@ -578,3 +578,30 @@ test "an aside is quoted, and kept in each correction" with scenarios {
     expect report_on("--all", input) == (1, expected)
   })
 }
+
+const loose_ends = """
+  Pay one thousand dirhams (AED 6,000) on the fifth (6) day.
+
+  Two thirds of respondents (74%) agreed.
+
+  She left $5,000 (five thousand dollars in cash).
+
+  Give thirty (30) days' notice (Section 4).
+
+  One of the parties must sign and date each page (4 copies).
+
+  """
+
+test "near pairs are counted, but aren't problems, and --all doesn't list them" with scenarios {
+  with_tool(() => {
+    write_file("lease.md", loose_ends)
+    expect run_command("--all lease.md") == CommandResult {
+      stdout: "lease.md:7:6: the words and the figures agree\n  found: thirty (30)\n",
+      stderr: "figures: 0 problems, 1 pair agrees, 4 near pairs not compared\n",
+    }
+
+    write_file("short", "fifth (6)")
+    expect run_command("short x").stderr
+      .ends_with("0 pairs agree, 1 near pair not compared, 1 file not checked\n")
+  })
+}

@@ -1,21 +1,10 @@
-import ./garbled
-import ./pairs
+import ./findings
 import ./style_sheet
-import ./tokens { paragraphs }
 
 fn quotes_in(text: Str) -> List<Text> {
-  var quotes = List<Text>()
-  for tokens in paragraphs(text) {
-    found = mentions.find(tokens, style_sheet.parse(""))
-    paired = pairs.find(tokens, found)
-    ranges = paired.map(pair => (pair.start(), pair.end))
-      + garbled.find_all(tokens, found, paired).map(slip => slip.whole)
-    for near in find(text, tokens, found, ranges) {
-      quotes.push(text[tokens[near.start].start..tokens[near.end - 1].end])
-    }
-  }
-
-  quotes
+  findings.check(text, style_sheet.parse(""))
+    .filter(finding => finding.kind is :near_pair)
+    .map(finding => copy finding.quote)
 }
 
 test "a near pair is quoted from its earliest word, or the start of that word's amount" {

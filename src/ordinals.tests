@@ -1,5 +1,5 @@
 import ./amount { Amount }
-import ./phrasings { expect_either_order, expect_whole, in_digits, outline, wordings_for }
+import ./phrasings { expect_either_order, expect_whole, in_digits, judged, outline, wordings_for }
 import ./ratio
 import ./spell { Manner }
 import ./write_words { Case }
@@ -46,8 +46,7 @@ test "an ordinal is found whole, and takes nothing from its neighbors" {
 expect outline("the hundred and first (1st)") == [(:disagreement, "hundred and first (1st)")]
 
 test "an ordinal beside anything else is no pair" {
-  expect outline(each("fifth (6)", "6 (fifth)", "five (5th)", "one-fifth (5th)", "fifth (5%)"))
-    == []
+  expect judged(each("fifth (6)", "6 (fifth)", "five (5th)", "one-fifth (5th)", "fifth (5%)")) == []
 }
 
 test "elsewhere an ordinal's word is still a fraction or a noun" {
@@ -83,4 +82,4 @@ test "a slip anywhere in an ordinal makes all of it unreadable" {
 }
 
 expect wordings_for("Twnety-First (22nd)") == ["Twenty-Second (22nd)"]
-expect outline(each("set forth (4th)", "thirteen (13th)", "twelfths (12th)")) == []
+expect judged(each("set forth (4th)", "thirteen (13th)", "twelfths (12th)")) == []

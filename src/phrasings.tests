@@ -16,6 +16,11 @@ pub fn outline(pair: Str) -> List<(findings.Kind, Text)> {
   findings_in(pair).map(finding => (finding.kind, copy finding.quote))
 }
 
+// Leaves out the near pairs, which aren't compared.
+pub fn judged(text: Str) -> List<(findings.Kind, Text)> {
+  outline(text).filter(((kind, _)) => kind is not :near_pair)
+}
+
 pub fn wordings_for(pair: Str) -> List<Text> {
   findings_in(pair).flat_map(finding => finding.corrections.map(found => copy found.wording))
 }
@@ -137,8 +142,8 @@ test "a fraction of one of any unit is that fraction of it" (
 
   // These aren't read as one amount in words, so their end mustn't be judged in their place.
   for other in ["{part}/{bottom}", "two and {fraction}"] {
-    if not named.is_percentage() { expect outline("{other} of one {name} ({one})") == [] }
-    expect outline("{other} of a {name} ({one})") == []
+    if not named.is_percentage() { expect judged("{other} of one {name} ({one})") == [] }
+    expect judged("{other} of a {name} ({one})") == []
   }
 }
 

@@ -1,7 +1,9 @@
 // A pair with a slip in a small number word is unreadable, and its correction leaves no slip
 // behind.
 import ./findings
-import ./phrasings { Slip, Small, expect_either_order, expect_whole, outline, spelt, with_slip }
+import ./phrasings {
+  Slip, Small, expect_either_order, expect_whole, judged, outline, spelt, with_slip,
+}
 import ./spell { Manner }
 import ./style_sheet
 import ./vocabulary { value_of }
@@ -96,7 +98,7 @@ test "an everyday word isn't a slip, wherever it stands" {
     expect outline("{word} {pair}") == [(:agreement, copy pair)]
   }
 
-  expect outline("{word} (60)") == [] and outline("{word} dollars ($60)") == []
+  expect judged("{word} (60)") == [] and judged("{word} dollars ($60)") == []
 }
 
 test "a slip that isn't in a pair's words changes nothing" {

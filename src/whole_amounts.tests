@@ -2,7 +2,7 @@
 // their parts, and expect that all of each is judged.
 import ./amount { Unit }
 import ./findings { Kind }
-import ./phrasings { Small, expect_either_order, expect_whole, in_digits, outline, spelt }
+import ./phrasings { Small, expect_either_order, expect_whole, in_digits, judged, outline, spelt }
 
 const dollars = Unit.money(:dollar)
 
@@ -175,7 +175,7 @@ test "the point of an abbreviation doesn't end a pair, and that of a sentence do
     }
 
     for word in ["percent", "cent", "million"] {
-      expect outline("{spelt(n)} {word}. ({shown}%) The next clause") == []
+      expect judged("{spelt(n)} {word}. ({shown}%) The next clause") == []
     }
   }
 }
