@@ -1,4 +1,4 @@
-// figures [--style SHEET] [--all] [FILE...]
+// figures [--style SHEET] [--all] [--unchecked] [FILE...]
 //
 // Exits with 0 if all is well, 1 if it reports a problem, and 2 if it couldn't do all of its job.
 import cli
@@ -14,10 +14,11 @@ data Options {
   files: List<cli.File>,
   style: cli.File?,  // a style sheet, with lines such as: nearly = 2%
   all: Bool,         // list the pairs that agree, too
+  unchecked: Bool,   // list the near pairs, whose words and figures weren't compared
 }
 
 Options is cli.Cli {
-  files as "FILE", style as "-s --style SHEET", all as "-a --all"
+  files as "FILE", style as "-s --style SHEET", all as "-a --all", unchecked as "-u --unchecked"
 }
 
 // Holds the message for the user.
@@ -72,17 +73,35 @@ fn print_all(entries: [Text]) fails io.Error {
   io.with_stdout(add => for entry in entries { add(entry) })
 }
 
-fn print_report(name: Str, text: Str, take found: List<Finding>, lists_all: Bool) fails io.Error {
-  // The entries that are printed are those of every problem, and of the rest if they're asked for.
+// Which entries are listed beside the problems.
+data Listing { agreements: Bool, near_pairs: Bool }
+
+spec fn is_wanted(finding: Finding, listing: Listing) -> Bool {
+  is_problem(finding)
+    or (listing.agreements and finding.kind is :agreement)
+    or (listing.near_pairs and finding.kind is :near_pair)
+}
+
+fn Listing.includes(self, kind: findings.Kind) -> Bool {
+  match kind {
+    :agreement => @agreements
+    :near_pair => @near_pairs
+    :disagreement | :ambiguity | :unreadable => true
+  }
+}
+
+fn print_report(name: Str, text: Str, take found: List<Finding>, listing: Listing) fails io.Error {
+  // The entries that are printed are just those of every problem, and of the rest that are asked
+  // for, in the order in which they were found.
   claim if succeeds {
     any report.render(_, document, listed) returned entries {
-      document == text and print_all(entries) returned _ and every finding in old found {
-        if is_problem(finding) or (lists_all and finding.kind is :agreement) { listed.has(finding) }
-      }
+      document == text
+        and print_all(entries) returned _
+        and listed == (old found).filter(finding => is_wanted(finding, listing))
     }
   }
 
-  found.retain(finding => finding.kind.is_problem() or (lists_all and finding.kind is :agreement))
+  found.retain(finding => listing.includes(finding.kind))
   print_all(report.render(name, text, found))
 }
 
@@ -110,7 +129,7 @@ spec fn found_problem() -> Bool {
 }
 
 // Returns the exit code.
-fn check_files(files: [cli.File?], sheet: StyleSheet, lists_all: Bool) -> u8 {
+fn check_files(files: [cli.File?], sheet: StyleSheet, listing: Listing) -> u8 {
   // It's 2 if a file can't be read or the report is lost, and otherwise 1 just if there's a
   // problem.
   claim result
@@ -136,7 +155,7 @@ fn check_files(files: [cli.File?], sheet: StyleSheet, lists_all: Bool) -> u8 {
 
     found = findings.check(text, sheet)
     tally.count(found)
-    print_report(name_of(file), text, found, lists_all) catch e {
+    print_report(name_of(file), text, found, listing) catch e {
       return say(2, "the report is incomplete: {e}")
     }
   }
@@ -151,5 +170,5 @@ fn main() -> u8 {
   sheet = read_style_sheet(options.style) catch e { return say(2, e.message) }
   var files: List<cli.File?> = options.files.map(file => some(file))
   if files.is_empty() { files.push(none) }
-  check_files(files, sheet, options.all)
+  check_files(files, sheet, Listing { agreements: options.all, near_pairs: options.unchecked })
 }

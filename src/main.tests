@@ -114,6 +114,7 @@ table Line   | text: Str                    | column: Int {
   disagrees  | "日本: five (6)."            | 5
   ambiguous  | "😀 1.500."                  | 3
   unreadable | "Pay five thousnad (5,000)." | 5
+  near       | "é fifth (6)."               | 3
 }
 
 type Lines = List<Line> where it.size <= 8
@@ -122,23 +123,35 @@ test "any documents get their positions, their summary and their exit code" (
   first: Lines,
   second: Lines,
   lists_all: Bool,
+  lists_unchecked: Bool,
 ) with scenarios {
   with_tool(() => {
-    var places = List<Text>(), problems = 0, agreements = 0
+    var places = List<Text>(), problems = 0, agreements = 0, near_pairs = 0
     for (name, lines) in [("a", first), ("b", second)] {
       write_file(name, lines.map(line => "{line.text}\r\n").join(""))
       for at, line in lines {
         if line.column == 0 { continue }
-        if line is :agrees { agreements += 1 } else { problems += 1 }
-        if lists_all or line is not :agrees { places.push("{name}:{at + 1}:{line.column}:") }
+        if line is :agrees {
+          agreements += 1
+        } else if line is :near {
+          near_pairs += 1
+        } else {
+          problems += 1
+        }
+
+        is_listed = if line is :near { lists_unchecked } else { lists_all or line is not :agrees }
+        if is_listed { places.push("{name}:{at + 1}:{line.column}:") }
       }
     }
 
-    result = run_command(if lists_all { "--all a b" } else { "a b" })
+    rest = if lists_unchecked { "-u a b" } else { "a b" }
+    result = run_command(if lists_all { "--all {rest}" } else { rest })
     headings = result.stdout.lines().filter(line => not line.starts_with(" "))
     expect headings.map(heading => copy heading.cut(' ').0) == places
     expect result.exit_code == if problems > 0 { 1 } else { 0 }
-    expect result.stderr.words().filter_map(word => word.to_int()) == [problems, agreements]
+    var counts: List<Int> = [problems, agreements]
+    if near_pairs > 0 { counts.push(near_pairs) }
+    expect result.stderr.words().filter_map(word => word.to_int()) == counts
   })
 }
 
@@ -523,7 +536,7 @@ test "basis points agree with percentages" with scenarios {
         found: 25 bp (one quarter of one percent)
 
       """
-    expect report_on("--all", input) == (0, expected)
+    expect report_on("--all --unchecked", input) == (0, expected)
   })
 }
 
@@ -603,5 +616,50 @@ test "near pairs are counted, but aren't problems, and --all doesn't list them" 
     write_file("short", "fifth (6)")
     expect run_command("short x").stderr
       .ends_with("0 pairs agree, 1 near pair not compared, 1 file not checked\n")
+  })
+}
+
+test "--unchecked lists the near pairs" with scenarios {
+  with_tool(() => {
+    write_file("lease.md", loose_ends)
+    expected = """
+      lease.md:1:5: the words and the figures weren't compared
+        found: one thousand dirhams (AED 6,000)
+      lease.md:1:45: the words and the figures weren't compared
+        found: fifth (6)
+      lease.md:3:1: the words and the figures weren't compared
+        found: Two thirds of respondents (74%)
+      lease.md:5:10: the words and the figures weren't compared
+        found: $5,000 (five thousand dollars in cash)
+
+      """
+    expect run_command("--unchecked lease.md") == CommandResult {
+      stdout: expected,
+      stderr: "figures: 0 problems, 1 pair agrees, 4 near pairs not compared\n",
+    }
+  })
+}
+
+test "a near pair is listed in its place, and its ambiguous digits are still flagged"
+    with scenarios {
+  with_tool(() => {
+    input = "Pay one thousand dirhams (AED 6.000) by the twnety-fifth (5th) day.\n"
+    expected = """
+      <stdin>:1:5: the words and the figures weren't compared
+        found: one thousand dirhams (AED 6.000)
+      <stdin>:1:31: ambiguous digit separators in 6.000
+        found:                    6.000
+        if it means six thousand: 6,000
+        if it means six:          6
+      <stdin>:1:45: the words can't be read as one amount
+        found:                    twnety-fifth (5th)
+        if the figures are right: fifth (5th)
+
+      """
+    expect run_command("-u", input: input) == CommandResult {
+      exit_code: 1,
+      stdout: expected,
+      stderr: "figures: 2 problems, 0 pairs agree, 1 near pair not compared\n",
+    }
   })
 }
