@@ -18,7 +18,9 @@ pub fn read(tokens: [Token], at: Size) -> Aside? {
     token = tokens[inner_at]
     if is_opening(token.key) { depth += 1 } else if is_closing(token.key) { depth -= 1 }
     if token.kind is :digits or depth > max_depth { break }
-    if depth == 0 { return Aside { noun_end: at, open, end: inner_at + 1 } }
+    if depth > 0 { continue }
+    if (tokens[open].key == "(") != (token.key == ")") { break }
+    return Aside { noun_end: at, open, end: inner_at + 1 }
   }
 
   none

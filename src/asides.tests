@@ -1,6 +1,6 @@
 // A bracket between two sums or two percentages changes nothing that's said of them.
 import ./further_words { expect_same_report }
-import ./phrasings { Small, judged, outline, spelt }
+import ./phrasings { Small, judged, outline, spelt, wordings_for }
 
 const samples: List<Text> = [
   ` (the "Deposit")`,
@@ -41,6 +41,7 @@ test "an aside changes no verdict, and every correction keeps it" (n: Small, pic
 test "an aside is one bracket with no digit, between two sums or two percentages" {
   text = each(
     "five dollars (clause 2) ($6)",
+    "five dollars (the Fee] ($6)",
     "five dollars (the Fee) (net) ($6)",
     "five dollars (the Fee ($6 or so",
     "five dollars (the Fee) is due ($6)",
@@ -59,4 +60,9 @@ test "a half isn't an aside, even if it can't be read" {
   expect outline("$5 (five dollars) (six dollars)") == [(:agreement, "$5 (five dollars)")]
   expect outline("$5 (five thousnad dollars) (six dollars)")
     == [(:unreadable, "$5 (five thousnad dollars)")]
+}
+
+test "an aside's dollar sign isn't escaped along with the figure's" {
+  expect wordings_for(`five dollars (in US$) (\$6)`)[0] == `five dollars (in US$) (\$5)`
+  expect wordings_for(`five thousnad dollars (in US$) (\$6)`) == [`six dollars (in US$) (\$6)`]
 }

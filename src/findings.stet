@@ -1,6 +1,7 @@
 // Checks a document, and describes what it finds.
 import ./agreement { Rounding }
 import ./amount { Amount }
+import ./asides { Aside }
 import ./compare
 import ./corrections { Correction, Source, offers }
 import ./figures { Figure }
@@ -27,6 +28,7 @@ pub data Finding {
   quote: Text,
   message: Text,
   corrections: List<Correction> = [],
+  aside: Text? = none,                         // a part of the quote that no correction may change
   digits_at: ProofOnly<Int> = proof_only(-1),  // the offset of the digits that it's about
 }
 
@@ -90,6 +92,11 @@ fn describe_ambiguity(source: Source, digits_at: Size) -> Text {
   "ambiguous digit separators in {source.quote(digits_at, digits_at + 1)}"
 }
 
+fn quote_aside(source: Source, aside: Aside?) -> Text? {
+  Aside { open, end, .. } = try aside
+  source.quote(open, end)
+}
+
 const unreadable_words = "the words can't be read as one amount"
 
 fn check_pair(source: Source, pair: Pair) -> Finding {
@@ -111,6 +118,7 @@ fn check_pair(source: Source, pair: Pair) -> Finding {
     quote: source.quote(pair.start(), pair.end),
     message,
     corrections: if kind is :agreement { [] } else { corrections.for_pair(source, pair) },
+    aside: quote_aside(source, pair.aside),
     digits_at: proof_only(source.tokens.get(pair.figure.digits_at)?.start else -1),
   }
 }
@@ -216,6 +224,7 @@ fn describe_garbled(source: Source, found: Garbled) -> Finding {
     quote,
     message: "the {unread} can't be read as one amount",
     corrections: [Correction { condition: "the {kept} are right", wording }],
+    aside: quote_aside(source, aside),
   }
 }
 
@@ -237,6 +246,10 @@ fn check_unpaired(source: Source, found: [Mention], paired: [Pair]) -> List<Find
     + left.map(near => describe_near_pair(source, near))
 }
 
+fn with_escapes(text: Str) -> Text {
+  text.replace(escaped_dollar, "$").replace("$", escaped_dollar)
+}
+
 // Keeps Markdown's escape on each dollar sign that will be pasted into the document.
 fn Finding.keep_escapes(edit self) {
   claim @kind == old @kind and @digits_at == old @digits_at
@@ -247,8 +260,10 @@ fn Finding.keep_escapes(edit self) {
   if not @quote.contains(escaped_dollar) { return }
   for edit correction in @corrections {
     correction.condition = correction.condition.replace(escaped_dollar, "$")
-    correction.wording =
-      correction.wording.replace(escaped_dollar, "$").replace("$", escaped_dollar)
+    correction.wording = with_escapes(correction.wording)
+    if @aside is some(kept) {
+      correction.wording = correction.wording.replace(with_escapes(kept), kept)
+    }
   }
 
   if not @quote.starts_with(escaped_dollar) { return }
