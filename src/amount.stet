@@ -64,6 +64,9 @@ pub fn Amount.value(self) -> Ratio {
 }
 
 pub fn Amount.of_value(take value: Ratio, unit: Unit) -> Amount {
+  claim result.unit == unit
+  claim result.number.equals((old value).top.value() * parts_in(unit), (old value).bottom.value())
+
   Amount { number: if unit.places() > 0 { value.shifted_up(unit.places()) } else { value }, unit }
 }
 

@@ -122,9 +122,28 @@ fn Index.quote_start(self, found: [Mention], cause: Size, floor: Size) -> Size {
 
 // Returns, for each token, where the pairs that start at it or before it have all ended.
 fn find_floors(count: Size, paired: [(Size, Size)]) -> List<Size> {
+  claim result.size == count
+  claim every range in paired {
+    every at in range.0..count { result[at] >= range.1 }
+  }
+
   var floors = List<Size>.filled(count, 0)
-  for (start, end) in paired { floors[start] = max(floors[start], end) }
-  for at in 1..count { floors[at] = max(floors[at], floors[at - 1]) }
+  for done, (start, end) in paired {
+    invariant every range in paired[..done] { range.0 < count and floors[range.0] >= range.1 }
+
+    floors[start] = max(floors[start], end)
+  }
+
+  for at in 1..count {
+    invariant every range in paired {
+      every seen in range.0..count {
+        if seen < at or seen == range.0 { floors[seen] >= range.1 }
+      }
+    }
+
+    floors[at] = max(floors[at], floors[at - 1])
+  }
+
   floors
 }
 
@@ -135,6 +154,11 @@ pub fn find(
   found: [Mention],
   paired: [(Size, Size)],
 ) -> List<NearPair> {
+  // No bracket is both a part of a pair and a near pair.
+  claim every each in result {
+    every range in paired { not (range.0 <= each.open < range.1) }
+  }
+
   brackets = find_brackets(tokens)
   if brackets.is_empty() { return [] }
   floors = find_floors(tokens.size, paired)
