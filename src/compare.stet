@@ -128,6 +128,8 @@ pub fn judge(pair: Pair, reading: Reading) -> Verdict {
     spec written = Amount { number, unit: pair.figure.unit }
     spec said = worth(pair.words.amount, written, pair.shared_unit)
     spec shown = worth(written, pair.words.amount, pair.shared_unit)
+
+    // Once for each half.
     proof value_is_worth(words, words.value(), said)
     proof value_is_worth(figures, figures.value(), shown)
     proof same_verdict(pair, said, shown, words.value(), figures.value())

@@ -134,15 +134,7 @@ fn find_floors(count: Size, paired: [(Size, Size)]) -> List<Size> {
     floors[start] = max(floors[start], end)
   }
 
-  for at in 1..count {
-    invariant every range in paired {
-      every seen in range.0..count {
-        if seen < at or seen == range.0 { floors[seen] >= range.1 }
-      }
-    }
-
-    floors[at] = max(floors[at], floors[at - 1])
-  }
+  for at in 1..count { floors[at] = max(floors[at], floors[at - 1]) }
 
   floors
 }

@@ -297,6 +297,10 @@ fn Pair.make_words_a_percentage(edit self) {
 }
 
 fn pair_of(tokens: [Token], first: Mention, second: Mention, aside: Aside? = none) -> Pair? {
+  claim if first.is_true_to(tokens) and second.is_true_to(tokens) and result is some(made) {
+    made.is_true_to(tokens)
+  }
+
   (said, shown) = if first.form is :words(_) { (first, second) } else { (second, first) }
   (:words(words), :figures(figure)) = (said.form, shown.form) else return none
   if (words.amount.unit is :ordinal) != (figure.unit is :ordinal) { return none }
