@@ -81,3 +81,5 @@ test "a bare half is in the unit that's named after it, and not in the other hal
   expect outline("one half (50 bps) of one percent") == [(:agreement, "one half (50 bps)")]
   expect outline("one half (0.5 bps) of one percent") == [(:disagreement, "one half (0.5 bps)")]
 }
+
+expect wordings_for("a 25-basis-point (ten bps) rise")[0] == "10-basis-point (ten bps)"

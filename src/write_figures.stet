@@ -118,8 +118,8 @@ fn Style.draft(self, amount: Amount) -> Text {
   sign = if amount.number.is_negative() { "-" } else { "" }
   number = amount.number.abs()
 
-  // The name stays singular in "1/2 of 1 basis point".
-  is_one = number == ratio.of(1) or style.suffix.has('1')
+  // The name stays singular in "1/2 of 1 basis point" and "a 25-basis-point rise".
+  is_one = number == ratio.of(1) or style.suffix.has('1') or style.suffix.starts_with("-")
   suffix = name_of_points(style.suffix, is_one) else style.suffix
   "{sign}{style.prefix}{style.write_unsigned(number)}{suffix}"
 }
