@@ -11,7 +11,7 @@ Build it with `stet release -o out/figures`, and then:
       if the figures are right: five thousand five hundred dollars ($5,500)
     figures: 1 problem, 1 pair agrees
 
-`figures [--style SHEET] [--all] [FILE...]` reads plain text or Markdown in UTF-8, and never changes it. `--all` lists the pairs that agree too, so you can see what was checked. It exits with 0 if all is well, 1 if it reports a problem, and 2 if an option, a file or the style sheet can't be used.
+`figures [--style SHEET] [--all] [--unchecked] [FILE...]` reads plain text or Markdown in UTF-8, and never changes it. `--all` lists the pairs that agree too, so you can see what was checked, and `--unchecked` or `-u` lists the near pairs, which weren't. It exits with 0 if all is well, 1 if it reports a problem, and 2 if an option, a file or the style sheet can't be used.
 
 ## What it reads
 
@@ -26,6 +26,9 @@ Build it with `stet release -o out/figures`, and then:
 | One in five | nearly one in five (19%); 90% (nine out of ten); six-in-ten (60%); one in every five (20%) |
 | Lakh and crore | Rs. 1,25,00,000/- (Rupees One Crore Twenty-Five Lakh Only); Rs. 1 crore 25 lakh (one crore twenty-five lakh rupees) |
 | Further words in the bracket | Five Thousand Dollars ($5,000 per month); five percent (5% p.a.); £900 (nine hundred pounds plus VAT) |
+| Ordinals, which no qualifier rounds | fifth (5th); 21st (twenty-first); one hundredth (100th) |
+| Basis points and percentage points | fifty basis points (0.50%); 25 bp (one quarter of one percent); two percentage points (200 bps) |
+| A bracket between two sums or two percentages | Five Thousand Dollars (the "Deposit") ($5,000); 6% (the "Base Rate") (six percent) |
 | Markdown's escaped dollar sign | `five dollars (\$5)`; `ten dollars (US\$10)` |
 
 Numbers can be of any size, and nothing is rounded. Digits such as 1.500, 12,5 and 1.234,56 are flagged as ambiguous, even if the words fit them or there are no words. NOTES.md has the finer rules.
@@ -40,10 +43,27 @@ These forms have limits. Where only a part of an amount is judged, a right pair 
 |-|-|-|
 | One in five | one in five (0.2), which has no percentage | one in five adults (20%); 20%, or one in five; 1 in 5 (20%) |
 | A part of a unit or a sum | one-tenth (1/10) of one cent ($0.001); 1/2 of one percent (0.5%); one half of five dollars ($2.50); two years and a half (2.5) | 1/10 of one cent ($0.001); one and a half of one cent ($0.015) |
-| A misspelling | a slip in "one" to "ten" with no scale or unit after it, as in "twenty fvie (20)"; an everyday word, as in "fine hundred dollars ($100)" and "one core and fifty (50)"; two slips in one word; a slip in a word such as "half" or "point"; a slip in a scale that's the first word, or the last after a label, as in "$20 in words: twenty thousnad" | fvie (5) days; 50 (two hundered fifty), since a small count may come before an aside |
+| A misspelling | a slip in "one" to "ten" with no scale or unit after it, as in "twenty fvie (20)"; an everyday word, as in "fine hundred dollars ($100)" and "one core and fifty (50)"; two slips in one word; a slip in a word such as "half" or "point"; a slip in a scale that's the first word, or the last after a label, as in "$20 in words: twenty thousnad" | fvie (5) days; fith (5th); 50 (two hundered fifty), since a small count may come before an aside |
 | Words in pieces | two fifty (250); five (5) million dollars ($5,000,000); a word that's hyphenated over two lines | Five Thousand 50/100 Dollars ($5,000.50) |
 | A figure in pieces | $1, 500 (fifteen hundred); Rs. 1 lakh 25,000 (one lakh twenty-five thousand); Rs. 5000=00 (five thousand) | |
-| More words in the bracket | | five percent (3% last year); five dollars ($3 plus $2 in shares); five dollars ($5, plus VAT); five dollars (the "Fee") ($5) |
+| More words in the bracket | | five percent (3% last year); five dollars ($3 plus $2 in shares); five dollars ($5, plus VAT); five dollars (see clause 2) ($5); thirty days (the "Term") (30) |
+
+## Near pairs
+
+A near pair is a round bracket that isn't part of a pair, readable or not, where either:
+- one of its first three words has a digit, and one of the six words before it has a number word; or
+- it holds no digit, one of its first three words has a number word, and one of the six before it has a digit.
+
+Words here are split at white space. A number word is a whole word or a hyphenated part of one, and scales, ordinals and fractions count. The six stop short at a blank line, a pair or another near pair.
+
+A near pair isn't a problem, though ambiguous digits in it are still flagged. The summary always counts them, and `--unchecked` lists them for you to read:
+
+    $ echo 'Pay one thousand dirhams (AED 6,000).' | out/figures --unchecked
+    <stdin>:1:5: the words and the figures weren't compared
+      found: one thousand dirhams (AED 6,000)
+    figures: 0 problems, 0 pairs agree, 1 near pair not compared
+
+This simple rule has two limits. **It lists some innocent text,** such as "two steps: (1)". **It misses amounts that are restated with no round bracket,** such as "one thousand dirhams, being AED 6,000". A misspelt word isn't a number word, so "fvie (5)" isn't listed either.
 
 ## The style sheet
 
@@ -75,10 +95,11 @@ A limit isn't rounded, and passes only if its two halves are exactly the same. A
 The proofs start from a paragraph that has been split into words and digits. They're about runs that finish, and don't rule out a crash.
 
 **Proved,** of a pair, from the number and the unit that were read for each half:
-- With no qualifier, it passes if the halves are worth exactly the same, and only then. That includes giving a bare number its unit, and converting cents and percentages. Two currencies never pass. The proof lets a bare number below one be a share or take the other half's unit, so it's only tested that "one fifth (0.2%)" is flagged.
+- With no qualifier, it passes if the halves are worth exactly the same, and only then. That includes giving a bare number its unit, and converting cents, percentages and basis points. Two currencies never pass. The proof lets a bare number below one be a share or take the other half's unit, so it's only tested that "one fifth (0.2%)" is flagged.
 - With a qualifier, it passes just when the other half is on the qualifier's side and within its margin.
 - If the qualifier has the word "over" in it, the pair never passes for a smaller value, whatever the style sheet says. That "more than" and the other built-in phrases keep their directions is only tested, and so is finding the "over" in "over about five".
 - A pair that was found to be a limit passes only if its halves are worth exactly the same, whatever the style sheet says. Finding the limits is only tested.
+- A pair that was found to be of ordinals passes just if their numbers are the same, whatever qualifies them, unless it has a slip or ambiguous digits.
 - A pair whose words were found to have a slip never passes.
 
 **Proved,** of digits:
@@ -88,11 +109,13 @@ The proofs start from a paragraph that has been split into words and digits. The
 **Proved,** of the report:
 - Every pair that's found gets a finding. A disagreement has a wording for the words being right, and one for the figures. What those say isn't proved.
 - Unless the command exits with 2, each file is checked, and each problem is printed with its wordings and with the line and column at which it was found.
-- Once the options and the style sheet are accepted, it exits with 2 just if a file can't be read or the report can't be written. Otherwise it exits with 1 if it found a problem, and 0 if it didn't.
+- Beside the problems, it prints just the kinds of entry that are asked for, and keeps their order.
+- The search for near pairs returns no bracket that opens inside a pair that it's given. That it's given every pair, and misses no other bracket, is only tested.
+- Once the options and the style sheet are accepted, it exits with 2 just if a file can't be read or the report can't be written. Otherwise it exits with 1 if it found a problem, and 0 if it didn't. A near pair is never a problem.
 
 **Checked on every call:**
-- Each amount that's written out, in words or in digits, is first read back by the command's own reader, and has to be exactly the same number. If the document's style can't carry it, a plain style is tried, and if that failed too the command would stop, and not print it. Tests have found no amount for which it does. They also read what's written with a second reader, which shares only the library of big integers with the command.
+- Each amount or ordinal that's written out, in words or in digits, is first read back by the command's own reader, and has to be exactly the same number. If the document's style can't carry it, a plain style is tried, and if that failed too the command would stop, and not print it. Tests have found no amount for which it does. They also read what's written with a second reader, which shares only the library of big integers with the command.
 - Each correction of a pair is tried between the eight words or signs on either side of it. If it would be flagged there, a wording that passes is looked for, and if there were none the first would be offered. Tests have found no pair that's flagged again.
 - Adding, multiplying and dividing fractions are proved exact, given a check that each common factor really divides.
 
-**Only tested:** handing on the files and the style sheet that the command line names; splitting the text into paragraphs, words and digits; finding the pairs, their qualifiers and where they start; reading words, units, signs, scales and fractions; finding a slip or an unreadable half; taking each margin from the style sheet; the messages and the summary; keeping the backslash of `\$` and the balance of emphasis; that a correction still passes once it's printed on one line; that all of an amount is judged; that further words in a bracket change no verdict, and stay in each correction; and that a correction keeps the capitals of unreadable words, and leaves none of the old words over. A pair that's phrased in a way that the command doesn't know isn't checked.
+**Only tested:** handing on the options, the files and the style sheet that the command line names; splitting the text into paragraphs, words and digits; finding the pairs, their qualifiers and where they start; reading words, units, signs, scales and fractions; finding a slip or an unreadable half; taking each margin from the style sheet; the messages and the summary; where a near pair starts; keeping the backslash of `\$` and the balance of emphasis; that a correction still passes once it's printed on one line; that all of an amount is judged; that further words in a bracket, or a bracket between the halves, change no verdict, and stay in each correction; and that a correction keeps the capitals of unreadable words, and leaves none of the old words over. A pair that's phrased in a way that the command doesn't know isn't checked.
