@@ -1,10 +1,13 @@
 # Notes
 
+## Open question
+- Should "over a third (33%)" pass with `percentages = rounded`? The ticket for that line would pass it, since 33% may stand for 33.4%. But SPEC.md says that "over" never passes for a smaller value, and 33% as printed is smaller. Rule 3 is kept, so it's flagged, and so is any other phrase in the direction of "over", such as "more than".
+
 ## Rules that must always hold
 1. Any amount that the command writes out, even an ordinal or one in basis points, reads back as exactly the same number.
 2. Two amounts with no word such as "about" pass only if they're exactly the same.
-3. "Over" never passes for a smaller value, whatever the style sheet says.
-4. A rounded amount passes only within the margin that the style sheet gives it.
+3. "Over" never passes for a smaller value, whatever the style sheet says. That goes by the figure as it's printed, even if percentages are rounded.
+4. A rounded amount passes only within the margin that the style sheet gives it. What `percentages = rounded` allows is part of that margin.
 5. A figure with ambiguous separators is always flagged, even if the words fit one of its readings.
 6. Every disagreement comes with its position, and with wording that settles it either way.
 7. In an amount with "&", "in", "out of", "of one", a misspelt scale or `\$`, the whole amount is judged, and the pair never passes because its last words fit the figure. README.md lists the phrasings that fall outside these forms.
@@ -16,6 +19,8 @@
 13. A bracket that stands between two halves is in their quote, and each correction keeps it as it is.
 14. A round bracket that fits README.md's description of a near pair is part of a pair, readable or not, or is counted as a near pair: never both, and never neither.
 15. A near pair isn't a problem. `--unchecked` only adds entries, and changes no other entry, no count and no exit code.
+16. `percentages = rounded` never flags a pair that passes without it, and a pair that's still flagged keeps its message and its wordings.
+17. A figure never stands for a value that's more than half a unit of its last digit away. Without `percentages = rounded`, it stands only for itself.
 
 ## Other rules
 
@@ -69,6 +74,13 @@
 - After "in no event" and the like, a qualifier that's only on the second half still rounds it, as in "shall not pay five hundred (about 510)". Quotes and emphasis count as white space at the end of a sentence.
 - For a negative amount, "nearly" means nearer to zero, and "over" means greater.
 - A style sheet can't give a phrase two rules, or change the direction of a built-in phrase or of one with "over" in it.
+
+### Rounded percentages
+- A bare figure that takes a percentage's unit is a percentage, as in "nearly fifty (47) percent" and "nearly fifty percent (47)". A share such as the 0.47 of "nearly fifty percent (0.47)" isn't, and stays exact.
+- Each half's unit is settled from the figure as it's printed. So "about point nine (1%)" is still 90% against 1%.
+- A scale counts toward the last digit, so "1.2 thousand percent" is 1,150% to 1,250%.
+- Only a phrase that the style sheet knows is a figure's own qualifier, so by default "nearly half (just 47%)" is judged as "nearly half (47%)" is.
+- "Percentages" can't be one of a sheet's phrases, so `percentages = about` is an error. So is a second line for it with the same value.
 
 ### Separators
 - Commas in threes or in the Indian way, spaces and apostrophes are clear, with a point for decimals. So 1,500 is clear.
