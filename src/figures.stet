@@ -1,10 +1,22 @@
 // Amounts in digits, such as "$1,250.50", "2.5 million" and "33 1/3%".
+import big
 import ./amount { Unit, read_unit_after, read_unit_before }
 import ./ratio { Ratio }
 import ./read_words { Parsed, read_plain_digits }
 import ./separators { Reading }
 import ./tokens { Token, has_gap, is_kind, key_at, phrase_end, skip, skip_and }
 import ./vocabulary { Scale, scale_of }
+
+// Where a figure's last digit stands: so many places after the point, in a scale of so many zeros.
+pub data LastDigit { decimals: Size, zeros: Size }
+
+// Returns half of what one counts for in that place, which is 0.05 for 47.0.
+pub fn LastDigit.half_unit(self) -> Ratio {
+  claim result.equals(big.power(10, @zeros), 2 * big.power(10, @decimals))
+
+  ratio.power_of_ten(@zeros).divided_by(ratio.of(2).shifted_up(@decimals))
+    else panic("twice a power of ten isn't zero")
+}
 
 // The positions split the figure's tokens into its parts, any of which but the digits may be empty.
 pub data Figure {
@@ -13,9 +25,10 @@ pub data Figure {
   prefix: (Size, Size),  // the currency, if it comes first
   digits_at: Size,
   scale_at: Size,
-  scale_end: Size,       // lesser parts may follow, as in "1 crore 25 lakh"
-  zeros: Size,           // what the scale stands for
-  suffix: (Size, Size),  // the unit, if it comes last but for any coins
+  scale_end: Size,         // lesser parts may follow, as in "1 crore 25 lakh"
+  zeros: Size,             // what the scale stands for
+  suffix: (Size, Size),    // the unit, if it comes last but for any coins
+  last_digit: LastDigit?,  // none for a fraction, an ordinal or a sum that ends in coins
   end: Size,
 }
 
@@ -121,6 +134,11 @@ fn total(count: Ratio, zeros: Size, parts: [Parsed], is_negative: Bool) -> Ratio
   if is_negative { number.negated() } else { number }
 }
 
+// Finds the last of the digits at `at`, whose scale has `zeros`.
+fn last_digit_of(tokens: [Token], at: Size, zeros: Size) -> LastDigit {
+  LastDigit { decimals: key_at(tokens, at).cut('.').1?.size else 0, zeros }
+}
+
 // Returns the "st" of 21st, or the "th" of 111th.
 pub fn ordinal_ending(digits: Str) -> Str {
   match digits.bytes {
@@ -154,6 +172,7 @@ pub fn read_ordinal(tokens: [Token], at: Size) -> Figure? {
     scale_end: at + 1,
     zeros: 0,
     suffix: (at + 1, at + 2),
+    last_digit: none,
     end: at + 2,
   }
 }
@@ -191,6 +210,14 @@ pub fn read(tokens: [Token], at: Size) -> Figure? {
   var parts = read_lesser_parts(tokens, scale_end, zeros)
   suffix_at = parts.last()?.end else scale_end
   var end = suffix_at
+  var last_digit: LastDigit? = if scale_at > digits_at + 1 {
+    none
+  } else if parts.is_empty() {
+    last_digit_of(tokens, digits_at, zeros)
+  } else {
+    scale = scale_of(key_at(tokens, suffix_at - 1)) else panic("a lesser part ends in its scale")
+    last_digit_of(tokens, suffix_at - 2, scale.zeros)
+  }
 
   // "1/2 of 1%"
   is_part = unscaled is :clear(number) and number.is_below(ratio.of(1))
@@ -212,6 +239,7 @@ pub fn read(tokens: [Token], at: Size) -> Figure? {
   if read_coins(tokens, end, unit) is some(coins) {
     end = coins.end
     parts.push(coins)
+    last_digit = none
   }
 
   reading: Reading = match unscaled {
@@ -229,6 +257,7 @@ pub fn read(tokens: [Token], at: Size) -> Figure? {
     scale_end,
     zeros,
     suffix,
+    last_digit,
     end,
   }
 }

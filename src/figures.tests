@@ -47,3 +47,27 @@ expect read(tokenize("10:30"), 2) is none
 
 expect read(tokenize("$1.500k"), 0)?.reading
   == some(:ambiguous([ratio.of(1_500_000), ratio.of(1500)]))
+
+test "half a unit of the last digit counts each zero after the point, and any scale" {
+  for (text, top, bottom) in [
+    ("47%", 1, 2),
+    ("50%", 1, 2),
+    ("1,000 bps", 1, 2),
+    ("47.0%", 1, 20),
+    ("-.5%", 1, 20),
+    ("0.5 of 1%", 1, 20),
+    ("47·25%", 1, 200),
+    ("5.1250%", 1, 20_000),
+    ("1.2 thousand percent", 50, 1),
+    ("2 million 5 thousand percent", 500, 1),
+    ("2 million 5.25 thousand percent", 5, 1),
+  ] {
+    half_unit = read(tokenize(text), 0)?.last_digit.map(digit => digit.half_unit())
+    expect half_unit == ratio.of(top).divided_by(ratio.of(bottom))
+  }
+}
+
+test "a fraction, an ordinal and a sum that ends in coins have no last digit" {
+  text = each("47 1/4%", "47¼%", "1/2 of 1%", "94/2%", "21st", "5 dollars and 50 cents")
+  expect read(tokenize(text), 0) is some(figure) and figure.last_digit is none
+}
