@@ -1,4 +1,5 @@
 // Decides whether two statements of an amount agree.
+import big { Integer }
 import ./ratio { Ratio }
 import ./separators { Reading }
 
@@ -35,16 +36,25 @@ spec fn fits(actual: Int, stated: Int, rounding: Rounding?) -> Bool {
   is_on_side(actual, stated, rule.direction) and is_near(actual, stated, rule.margin)
 }
 
+// Of the values within `leeway` of a figure, the one that's nearest to the stated amount. But a
+// figure that's too small for "over" stands only for itself.
+spec fn stands_for(figure: Int, leeway: Int, stated: Int, rounding: Rounding?) -> Int {
+  if rounding?.direction == some(:over) and figure < stated { return figure }
+  max(figure - leeway, min(stated, figure + leeway))
+}
+
 // Unqualified amounts have to match exactly. Otherwise each qualifier has to hold of the other
-// half's number.
+// half's number. Only the words' qualifier gets the benefit of the figures' leeway.
 pub spec fn agree(
   words: Int,
   words_rounding: Rounding?,
   figures: Int,
   figures_rounding: Rounding?,
+  leeway: Int,
 ) -> Bool {
   if words_rounding is none and figures_rounding is none { return words == figures }
-  fits(figures, words, words_rounding) and fits(words, figures, figures_rounding)
+  fits(stands_for(figures, leeway, words, words_rounding), words, words_rounding)
+    and fits(words, figures, figures_rounding)
 }
 
 proof fn fits_at_any_scale(actual: Int, stated: Int, rounding: Rounding?, factor: Int) {
@@ -60,32 +70,46 @@ pub proof fn agree_at_any_scale(
   words_rounding: Rounding?,
   figures: Int,
   figures_rounding: Rounding?,
+  leeway: Int,
   factor: Int,
 ) {
   require factor > 0
-  claim agree(words * factor, words_rounding, figures * factor, figures_rounding)
-    == agree(words, words_rounding, figures, figures_rounding)
+  claim agree(words * factor, words_rounding, figures * factor, figures_rounding, leeway * factor)
+    == agree(words, words_rounding, figures, figures_rounding, leeway)
 
   // Once for each half's qualifier.
-  fits_at_any_scale(figures, words, words_rounding, factor)
+  fits_at_any_scale(
+    stands_for(figures, leeway, words, words_rounding),
+    words,
+    words_rounding,
+    factor,
+  )
   fits_at_any_scale(words, figures, figures_rounding, factor)
 }
 
 // The stated amount itself always fits, since the "over" in "over eighteen (18)" covers both.
-fn Rounding.allows(self, stated: Ratio, actual: Ratio) -> Bool {
-  claim result == fits(scaled(actual, stated), scaled(stated, actual), self)
+fn Rounding.allows(self, stated: Integer, actual: Integer) -> Bool {
+  claim result == fits(actual.value(), stated.value(), self)
 
-  (said, found) = (stated.top.mul(actual.bottom), actual.top.mul(stated.bottom))
   is_right_side = match @direction {
     :about => true
-    :nearly => found.abs().compare(said.abs()) <= 0
-    :over => found.compare(said) >= 0
+    :nearly => actual.abs().compare(stated.abs()) <= 0
+    :over => actual.compare(stated) >= 0
   }
 
   is_right_side and match @margin {
     :unlimited => true
-    :share(share) => found.sub(said).abs().mul(share.bottom).compare(said.abs().mul(share.top)) <= 0
+    :share(share) =>
+      actual.sub(stated).abs().mul(share.bottom).compare(stated.abs().mul(share.top)) <= 0
   }
+}
+
+// Returns the likeliest to pass of the values within `leeway` of the figure. "Over" never passes
+// for a smaller value, so there a figure isn't moved up.
+fn Rounding.best_value(self, stated: Integer, figure: Integer, leeway: Integer) -> Integer {
+  (low, high) =
+    (figure.sub(leeway), if @direction is :over { copy figure } else { figure.add(leeway) })
+  if stated.compare(low) < 0 { low } else if stated.compare(high) > 0 { high } else { stated }
 }
 
 // The two halves of a pair, in the same unit, each with the rounding that its qualifier allows.
@@ -94,7 +118,8 @@ pub data Comparison {
   words_rounding: Rounding?,
   figures: Reading,
   figures_rounding: Rounding?,
-}
+  leeway: Ratio,  // how far the figures may be from the value that they were rounded from
+} where not leeway.is_negative()
 
 pub type Verdict = agree | disagree | ambiguous
 
@@ -102,8 +127,13 @@ pub fn Comparison.verdict(self) -> Verdict {
   // Ambiguous separators are always flagged, whatever the words say.
   claim (result is :ambiguous) == (@figures is :ambiguous(_))
   claim if @figures is :clear(figures) {
-    (result is :agree)
-      == agree(scaled(@words, figures), @words_rounding, scaled(figures, @words), @figures_rounding)
+    (result is :agree) == agree(
+      scaled(@words, figures) * @leeway.bottom.value(),
+      @words_rounding,
+      scaled(figures, @words) * @leeway.bottom.value(),
+      @figures_rounding,
+      scaled(@leeway, @words) * figures.bottom.value(),
+    )
   }
 
   // "Over" never passes for a smaller value, on either half and with any margin.
@@ -117,8 +147,17 @@ pub fn Comparison.verdict(self) -> Verdict {
   }
 
   :clear(figures) = @figures else return :ambiguous
-  if @words_rounding is some(rule) and not rule.allows(@words, figures) { return :disagree }
-  if @figures_rounding is some(rule) and not rule.allows(figures, @words) { return :disagree }
-  is_rounded = @words_rounding is not none or @figures_rounding is not none
-  if is_rounded or @words.is_equal_to(figures) { :agree } else { :disagree }
+  if @words_rounding is none and @figures_rounding is none {
+    return if @words.is_equal_to(figures) { :agree } else { :disagree }
+  }
+
+  // These are numerators over a common denominator.
+  said = @words.top.mul(figures.bottom).mul(@leeway.bottom)
+  shown = figures.top.mul(@words.bottom).mul(@leeway.bottom)
+  leeway = @leeway.top.mul(@words.bottom).mul(figures.bottom)
+  if @words_rounding is some(rule) and not rule.allows(said, rule.best_value(said, shown, leeway)) {
+    return :disagree
+  }
+
+  if @figures_rounding is some(rule) and not rule.allows(shown, said) { :disagree } else { :agree }
 }

@@ -69,7 +69,7 @@ pub spec fn halves_agree(pair: Pair, number: Ratio) -> Bool {
   (said, shown, shared) = (pair.words.amount.unit, pair.figure.unit, pair.shared_unit)
   Worths { words, figures } = worths(pair, number)
   are_alike(unit_of(said, shown, shared), unit_of(shown, said, shared))
-    and agree(words, pair.words_place.rounding, figures, pair.figure_place.rounding)
+    and agree(words, pair.words_place.rounding, figures, pair.figure_place.rounding, 0)
 }
 
 // Says whether there's nothing to report about a pair.
@@ -118,6 +118,7 @@ pub fn judge(pair: Pair, reading: Reading) -> Verdict {
     words_rounding: pair.words_place.rounding,
     figures: reading,
     figures_rounding: pair.figure_place.rounding,
+    leeway: ratio.of(0),
   }
 
   if reading is :clear(number) {

@@ -19,12 +19,14 @@ proof fn same_verdict(pair: Pair, said: Fraction, shown: Fraction, words: Ratio,
     pair.words_place.rounding,
     figures.top.value() * words.bottom.value(),
     pair.figure_place.rounding,
+    0,
   )
     == agree(
       said.top * shown.bottom,
       pair.words_place.rounding,
       shown.top * said.bottom,
       pair.figure_place.rounding,
+      0,
     )
 
   (a, b) = (words.top.value() * figures.bottom.value(), figures.top.value() * words.bottom.value())
@@ -33,6 +35,6 @@ proof fn same_verdict(pair: Pair, said: Fraction, shown: Fraction, words: Ratio,
 
   // Scaled up, the two pairs of numerators are the same.
   prove a * left == c * right and b * left == d * right
-  agree_at_any_scale(a, pair.words_place.rounding, b, pair.figure_place.rounding, left)
-  agree_at_any_scale(c, pair.words_place.rounding, d, pair.figure_place.rounding, right)
+  agree_at_any_scale(a, pair.words_place.rounding, b, pair.figure_place.rounding, 0, left)
+  agree_at_any_scale(c, pair.words_place.rounding, d, pair.figure_place.rounding, 0, right)
 }
