@@ -6,7 +6,10 @@ import ./tokens { Token, key_at, phrase_end, tokenize }
 
 data Qualifier { phrase: Text, rounding: Rounding }
 
-pub type StyleSheet { qualifiers: List<Qualifier> }
+// Whether a percentage in digits is taken as it stands, or may have been rounded for print.
+pub type Percentages = exact | rounded
+
+pub type StyleSheet { qualifiers: List<Qualifier>, pub readonly percentages: Percentages }
   // No sheet turns "over" around, in any phrase that has it.
   claim every qualifier in @qualifiers {
     keeps_over(qualifier.phrase, qualifier.rounding.direction)
@@ -26,6 +29,7 @@ pub table Mistake | message: Str {
   bad_margin      | "the margin has to be a clear percentage that isn't negative, or: any"
   wrong_direction | "this phrase can't change its direction"
   repeated        | "this phrase already has a rule"
+  bad_percentages | "expected percentages = exact, or: percentages = rounded"
 }
 
 pub data InvalidLine { line_number: Int, mistake: Mistake }
@@ -73,12 +77,24 @@ fn read_margin(tokens: [Token], at: Size) -> Margin? {
   :share(percent.shifted_down(2))
 }
 
-fn read_rule(line: Str) -> (Text, Rule) {
-  claim if succeeds { keeps_over(result.0, result.1.direction) }
+// What one line of a sheet says.
+type Line = rule(Text, Rule) | percentages(Percentages)
+
+fn read_percentages(tokens: [Token]) -> Percentages? {
+  [word] = tokens else return none
+  Percentages.from_name(word.key)
+}
+
+fn read_line(line: Str) -> Line {
+  claim if succeeds and result is :rule(phrase, rule) { keeps_over(phrase, rule.direction) }
 
   (left, some(right)) = line.cut('=') else fail Mistake.no_phrase
   phrase = tokenize(left).map(token => token.key).join(" ")
   tokens = tokenize(right)
+  if phrase == "percentages" {
+    return :percentages(read_percentages(tokens) else fail Mistake.bad_percentages)
+  }
+
   if phrase.is_empty() or tokens.is_empty() { fail Mistake.no_phrase }
 
   (named, fixed) = (Direction.from_name(key_at(tokens, 0)), fixed_direction(phrase))
@@ -86,26 +102,24 @@ fn read_rule(line: Str) -> (Text, Rule) {
   if fixed is some(required) and required != direction { fail Mistake.wrong_direction }
 
   margin_at = if named is none { 0 } else { 1 }
-  if margin_at == tokens.size { return (phrase, Rule { direction, margin: none }) }
+  if margin_at == tokens.size { return :rule(phrase, Rule { direction, margin: none }) }
   margin = read_margin(tokens, margin_at) else fail Mistake.bad_margin
-  (phrase, Rule { direction, margin })
+  :rule(phrase, Rule { direction, margin })
 }
 
 // An empty text gives the built-in rules.
 pub fn parse(text: Str) -> StyleSheet {
-  var rules = Map<Text, Rule>()
+  var rules = Map<Text, Rule>(), percentages: Percentages? = none
   for index, line in text.lines() {
     content = line.cut('#').0
     if tokenize(content).is_empty() { continue }
-    (phrase, rule) = read_rule(content) catch mistake {
-      fail InvalidLine { line_number: index + 1, mistake }
-    }
+    said = read_line(content) catch mistake { fail InvalidLine { line_number: index + 1, mistake } }
 
-    if rules.has(phrase) {
-      fail InvalidLine { line_number: index + 1, mistake: :repeated }
+    match said {
+      :rule(phrase, rule) if not rules.has(phrase) => rules[phrase] = rule
+      :percentages(chosen) if percentages is none => percentages = chosen
+      else => fail InvalidLine { line_number: index + 1, mistake: :repeated }
     }
-
-    rules[phrase] = rule
   }
 
   for direction in Direction.all {
@@ -124,6 +138,7 @@ pub fn parse(text: Str) -> StyleSheet {
       margin = rule.margin else rules.get(rule.direction.name)?.margin else built_in
       Qualifier { phrase, rounding: Rounding { direction: rule.direction, margin } }
     }),
+    percentages: percentages else :exact,
   }
 }
 

@@ -80,3 +80,24 @@ test "a phrase has one margin with or without a point, unless the sheet gives it
     }
   }
 }
+
+test "percentages are exact unless a line says that they're rounded" {
+  expect parse(each("", "about = 3%", "percentages = exact", "# percentages = rounded")).percentages
+    is :exact
+  sheet =
+    each("percentages = rounded", "about = 3%\r\n\tPERCENTAGES=Rounded# surveys\r\nover = any")
+  expect parse(sheet).percentages is :rounded
+  expect rounding(sheet, "percentages") is none
+}
+
+test "any other value for percentages, or a second line for them, is refused" {
+  value = each("", "whole", "about", "about 5%", "5%", "rounded up", "rounded = exact", "# rounded")
+  expect parse("\npercentages = {value}") fails InvalidLine {
+    line_number: 2,
+    mistake: :bad_percentages,
+  }
+
+  sheet =
+    "percentages = {each("exact", "rounded")}\nover = 1%\nPercentages = {each("exact", "rounded")}"
+  expect parse(sheet) fails InvalidLine { line_number: 3, mistake: :repeated }
+}
