@@ -1,13 +1,14 @@
 // Puts the two halves of a pair into units that can be compared, and judges them.
 part proofs/compare
 
+import big
 import ./agreement { Comparison, Verdict, agree, agree_at_any_scale, size_of }
 import ./amount { Amount, Unit, parts_in }
 import ./mentions { Place }
 import ./pairs { Pair }
 import ./ratio { Ratio }
 import ./separators { Reading }
-import ./style_sheet { has_over }
+import ./style_sheet { Percentages, has_over }
 import ./tokens { Token }
 
 // An exact number, whose `bottom` is positive.
@@ -20,21 +21,26 @@ spec fn unit_of(own: Unit, other: Unit, shared: Unit?) -> Unit {
 
 spec fn is_below_one(number: Ratio) -> Bool { size_of(number.top.value()) < number.bottom.value() }
 
-// What a half is worth in whole units. A bare number below one is a share, and so is worth what it
-// says, if the other half's number isn't below one too, or is that same share.
+// A bare number below one is a share, if the other half's number isn't below one too, or is that
+// same share.
+spec fn is_share(own: Amount, other: Amount, shared: Unit?) -> Bool {
+  (top, bottom) = (own.number.top.value(), own.number.bottom.value())
+  own.unit is :plain
+    and shared is none
+    and is_below_one(own.number)
+    and (not is_below_one(other.number) or other.number.equals(top * parts_in(other.unit), bottom))
+}
+
+// What a half is worth in whole units. A share is worth what it says.
 spec fn worth(own: Amount, other: Amount, shared: Unit?) -> Fraction {
   opaque
 
   claim result.bottom > 0
 
   (top, bottom) = (own.number.top.value(), own.number.bottom.value())
-  is_share = own.unit is :plain
-    and shared is none
-    and is_below_one(own.number)
-    and (not is_below_one(other.number) or other.number.equals(top * parts_in(other.unit), bottom))
   Fraction {
     top,
-    bottom: if is_share {
+    bottom: if is_share(own, other, shared) {
       bottom
     } else {
       bottom * parts_in(unit_of(own.unit, other.unit, shared))
@@ -54,29 +60,73 @@ spec fn are_alike(a: Unit, b: Unit) -> Bool {
 }
 
 // What a pair's two halves are worth, as numerators over a common denominator.
-pub spec data Worths { words: Int, figures: Int }
+pub spec data Worths { words: Int, figures: Int, bottom: Int }
 
 // `number` is the one that the digits stand for.
 pub spec fn worths(pair: Pair, number: Ratio) -> Worths {
   shown = Amount { number, unit: pair.figure.unit }
   words = worth(pair.words.amount, shown, pair.shared_unit)
   figures = worth(shown, pair.words.amount, pair.shared_unit)
-  Worths { words: words.top * figures.bottom, figures: figures.top * words.bottom }
+  Worths {
+    words: words.top * figures.bottom,
+    figures: figures.top * words.bottom,
+    bottom: words.bottom * figures.bottom,
+  }
+}
+
+// How far the figure may be from the value that it stands for, in whole units. That's half a unit
+// of its last digit for a percentage that may have been rounded, and otherwise nothing.
+pub spec fn leeway_of(pair: Pair, number: Ratio, percentages: Percentages) -> Fraction {
+  claim result.top >= 0 and result.bottom > 0
+
+  (said, shown) = (pair.words.amount, Amount { number, unit: pair.figure.unit })
+  unit = unit_of(shown.unit, said.unit, pair.shared_unit)
+  if percentages is :rounded
+      and pair.words_place.rounding is not none
+      and pair.figure_place.rounding is none
+      and unit is :percent | :basis_points
+      and not is_share(shown, said, pair.shared_unit)
+      and pair.figure.last_digit is some(digit) {
+    Fraction {
+      top: big.power(10, digit.zeros),
+      bottom: 2 * big.power(10, digit.decimals) * parts_in(unit),
+    }
+  } else {
+    Fraction { top: 0, bottom: 1 }
+  }
 }
 
 // The whole rule for a pair, from its own numbers, units and qualifiers.
-pub spec fn halves_agree(pair: Pair, number: Ratio) -> Bool {
+pub spec fn halves_agree(pair: Pair, number: Ratio, percentages: Percentages) -> Bool {
   (said, shown, shared) = (pair.words.amount.unit, pair.figure.unit, pair.shared_unit)
-  Worths { words, figures } = worths(pair, number)
+  Worths { words, figures, bottom } = worths(pair, number)
+  leeway = leeway_of(pair, number, percentages)
   are_alike(unit_of(said, shown, shared), unit_of(shown, said, shared))
-    and agree(words, pair.words_place.rounding, figures, pair.figure_place.rounding, 0)
+    and agree(
+      words * leeway.bottom,
+      pair.words_place.rounding,
+      figures * leeway.bottom,
+      pair.figure_place.rounding,
+      leeway.top * bottom,
+    )
 }
 
 // Says whether there's nothing to report about a pair.
-pub spec fn is_sound(pair: Pair) -> Bool {
+pub spec fn is_sound(pair: Pair, percentages: Percentages) -> Bool {
   not pair.words.is_misspelt
     and pair.figure.reading is :clear(number)
-    and halves_agree(pair, number)
+    and halves_agree(pair, number, percentages)
+}
+
+// The bare number is a share in "one half (50%)", but not in "one half percent (0.5)".
+fn reads_as_share(own: Amount, other: Amount, shared: Unit?) -> Bool {
+  claim result == is_share(own, other, shared)
+
+  own.unit is :plain
+    and shared is none
+    and own.number.abs().is_below(ratio.of(1))
+    and (not other.number.abs().is_below(ratio.of(1))
+      or Amount.of_value(own.number, other.unit).number.is_equal_to(other.number))
 }
 
 // Gives a half with no unit the one that follows the pair, or else that of the other half.
@@ -88,13 +138,8 @@ fn with_unit(own: Amount, other: Amount, shared: Unit?) -> Amount {
   )
 
   if own.unit is not :plain { return own }
-  if shared is some(unit) { return Amount { number: own.number, unit } }
-
-  // The bare number is a share in "one half (50%)", but not in "one half percent (0.5)".
-  share = Amount.of_value(own.number, other.unit)
-  is_share = own.number.abs().is_below(ratio.of(1))
-    and (not other.number.abs().is_below(ratio.of(1)) or share.number.is_equal_to(other.number))
-  if is_share { share } else { Amount { number: own.number, unit: other.unit } }
+  if reads_as_share(own, other, shared) { return Amount.of_value(own.number, other.unit) }
+  Amount { number: own.number, unit: shared else other.unit }
 }
 
 pub data Halves { words: Amount, figures: Amount }
@@ -108,10 +153,30 @@ pub fn halves(pair: Pair, number: Ratio) -> Halves {
   }
 }
 
+// Returns how far the figure may be from the value that it was rounded from, in whole units.
+fn find_leeway(pair: Pair, number: Ratio, percentages: Percentages) -> Ratio {
+  claim result.equals(
+    leeway_of(pair, number, percentages).top,
+    leeway_of(pair, number, percentages).bottom,
+  )
+
+  exact = ratio.of(0)
+  if percentages is :exact { return exact }
+  if pair.words_place.rounding is none or pair.figure_place.rounding is not none { return exact }
+  digit = pair.figure.last_digit else return exact
+
+  (said, shown) = (pair.words.amount, Amount { number, unit: pair.figure.unit })
+  unit = with_unit(shown, said, pair.shared_unit).unit
+  if not unit.is_percentage() or reads_as_share(shown, said, pair.shared_unit) { return exact }
+  Amount { number: digit.half_unit(), unit }.value()
+}
+
 // Judges the pair as if its digits had this reading.
-pub fn judge(pair: Pair, reading: Reading) -> Verdict {
+pub fn judge(pair: Pair, reading: Reading, percentages: Percentages) -> Verdict {
   claim (result is :ambiguous) == (reading is :ambiguous(_))
-  claim if reading is :clear(number) { (result is :agree) == halves_agree(pair, number) }
+  claim if reading is :clear(number) {
+    (result is :agree) == halves_agree(pair, number, percentages)
+  }
 
   var comparison = Comparison {
     words: pair.words.amount.value(),
@@ -126,6 +191,7 @@ pub fn judge(pair: Pair, reading: Reading) -> Verdict {
     if not words.unit.is_like(figures.unit) { return :disagree }
     comparison.words = words.value()
     comparison.figures = :clear(figures.value())
+    comparison.leeway = find_leeway(pair, number, percentages)
     spec written = Amount { number, unit: pair.figure.unit }
     spec said = worth(pair.words.amount, written, pair.shared_unit)
     spec shown = worth(written, pair.words.amount, pair.shared_unit)
@@ -140,17 +206,17 @@ pub fn judge(pair: Pair, reading: Reading) -> Verdict {
 }
 
 // Misspelt words have no value to agree with.
-pub fn passes(pair: Pair) -> Bool {
-  claim result == is_sound(pair)
+pub fn passes(pair: Pair, percentages: Percentages) -> Bool {
+  claim result == is_sound(pair, percentages)
 
-  not pair.words.is_misspelt and judge(pair, pair.figure.reading) is :agree
+  not pair.words.is_misspelt and judge(pair, pair.figure.reading, percentages) is :agree
 }
 
 pub spec fn is_over(place: Place) -> Bool { place.rounding?.direction == some(:over) }
 
 // What must never pass, stated without the rules for margins and shares.
-pub proof fn wrong_pairs_never_pass(pair: Pair, number: Ratio) {
-  require halves_agree(pair, number)
+pub proof fn wrong_pairs_never_pass(pair: Pair, number: Ratio, percentages: Percentages) {
+  require halves_agree(pair, number, percentages)
 
   spec said = pair.words.amount
   spec words = said.number.top.value() * number.bottom.value()
@@ -189,8 +255,13 @@ pub proof fn wrong_pairs_never_pass(pair: Pair, number: Ratio) {
 }
 
 // If the document has "over" in the qualifier of either half, the other is worth no less.
-pub proof fn over_never_passes_for_less(tokens: [Token], pair: Pair, number: Ratio) {
-  require pair.is_true_to(tokens) and halves_agree(pair, number)
+pub proof fn over_never_passes_for_less(
+  tokens: [Token],
+  pair: Pair,
+  number: Ratio,
+  percentages: Percentages,
+) {
+  require pair.is_true_to(tokens) and halves_agree(pair, number, percentages)
 
   spec found = worths(pair, number)
 
@@ -204,8 +275,13 @@ pub proof fn over_never_passes_for_less(tokens: [Token], pair: Pair, number: Rat
 }
 
 // If either half is a limit, the two are worth exactly the same.
-pub proof fn limit_passes_only_if_exact(tokens: [Token], pair: Pair, number: Ratio) {
-  require pair.is_true_to(tokens) and halves_agree(pair, number)
+pub proof fn limit_passes_only_if_exact(
+  tokens: [Token],
+  pair: Pair,
+  number: Ratio,
+  percentages: Percentages,
+) {
+  require pair.is_true_to(tokens) and halves_agree(pair, number, percentages)
 
   claim if pair.words_place.is_limit or pair.figure_place.is_limit {
     worths(pair, number).words == worths(pair, number).figures
@@ -213,9 +289,14 @@ pub proof fn limit_passes_only_if_exact(tokens: [Token], pair: Pair, number: Rat
 }
 
 // An ordinal passes just for the same number, whatever qualifiers the document has.
-pub proof fn ordinals_pass_just_if_equal(tokens: [Token], pair: Pair, number: Ratio) {
+pub proof fn ordinals_pass_just_if_equal(
+  tokens: [Token],
+  pair: Pair,
+  number: Ratio,
+  percentages: Percentages,
+) {
   require pair.is_true_to(tokens)
   require pair.words.amount.unit is :ordinal or pair.figure.unit is :ordinal
-  claim halves_agree(pair, number)
+  claim halves_agree(pair, number, percentages)
     == pair.words.amount.number.equals(number.top.value(), number.bottom.value())
 }

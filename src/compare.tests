@@ -4,7 +4,7 @@ fn verdict(text: Str) -> Verdict {
   tokens = tokenize(text)
   found = pairs.find(tokens, mentions.find(tokens, style_sheet.parse("")))
   [pair] = found else panic("the text isn't one pair")
-  judge(pair, pair.figure.reading)
+  judge(pair, pair.figure.reading, :exact)
 }
 
 test "pairs that agree" {

@@ -1,4 +1,5 @@
-// Rewrites a pair for each way that it could be read.
+// Rewrites a pair for each way that it could be read. A wording never relies on a percentage having
+// been rounded, so it's the same with or without that line of the style sheet.
 import ./amount { Amount, Unit, read_unit }
 import ./asides { Aside }
 import ./compare
@@ -161,7 +162,7 @@ fn Source.clarify(self, pair: Pair, styles: Styles, number: Ratio) -> Draft {
   meant = compare.halves(pair, number).figures
   qualifier = @qualifier(pair.figure_place)
   figures = write_figures.write(Amount { number, unit: pair.figure.unit }, styles.figures)
-  wording = if compare.judge(pair, :clear(number)) is :agree {
+  wording = if compare.judge(pair, :clear(number), :exact) is :agree {
     @rewrite(pair, none, "{qualifier}{figures}")
   } else {
     words = qualifier.lower_ascii() + styles.words_for(pair, meant)

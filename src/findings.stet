@@ -11,7 +11,7 @@ import ./near_pairs { NearPair }
 import ./pairs { Pair }
 import ./separators { is_english, looks_like_reference }
 import ./slips
-import ./style_sheet { StyleSheet }
+import ./style_sheet { Percentages, StyleSheet }
 import ./tokens { Paragraphs, Token, escaped_dollar, paragraphs }
 import ./write_figures
 import ./write_words
@@ -33,10 +33,10 @@ pub data Finding {
 }
 
 // Says whether the finding is what's owed for a pair: that it agrees, or else what's wrong with it.
-spec fn Finding.reports(self, tokens: [Token], pair: Pair) -> Bool {
+spec fn Finding.reports(self, tokens: [Token], pair: Pair, percentages: Percentages) -> Bool {
   pair.is_true_to(tokens)
     and @digits_at == tokens[pair.figure.digits_at].start
-    and (@kind is :agreement) == compare.is_sound(pair)
+    and (@kind is :agreement) == compare.is_sound(pair, percentages)
     and (@kind is :ambiguity) == (pair.figure.reading is :ambiguous(_))
     and if @kind is :disagreement {
       offers(@corrections, "the words are right") and offers(@corrections, "the figures are right")
@@ -55,9 +55,9 @@ spec fn is_flagged(token: Token, found: [Finding]) -> Bool {
 }
 
 // Says whether the findings leave out none of a paragraph's pairs or ambiguous digits.
-spec fn cover(found: [Finding], tokens: [Token], paired: [Pair]) -> Bool {
+spec fn cover(found: [Finding], tokens: [Token], paired: [Pair], percentages: Percentages) -> Bool {
   (every pair in paired {
-    any finding in found { finding.reports(tokens, pair) }
+    any finding in found { finding.reports(tokens, pair, percentages) }
   })
     and every token in tokens {
       if needs_flag(token) { is_flagged(token, found) }
@@ -100,9 +100,12 @@ fn quote_aside(source: Source, aside: Aside?) -> Text? {
 const unreadable_words = "the words can't be read as one amount"
 
 fn check_pair(source: Source, pair: Pair) -> Finding {
-  claim if pair.is_true_to(source.tokens) { result.reports(source.tokens, pair) }
+  claim if pair.is_true_to(source.tokens) {
+    result.reports(source.tokens, pair, source.sheet.percentages)
+  }
 
-  (kind, message): (Kind, Text) = match compare.judge(pair, pair.figure.reading) {
+  verdict = compare.judge(pair, pair.figure.reading, source.sheet.percentages)
+  (kind, message): (Kind, Text) = match verdict {
     :agree | :disagree if pair.words.is_misspelt => (:unreadable, unreadable_words)
     :agree => (:agreement, "the words and the figures agree")
     :disagree => (:disagreement, describe_disagreement(source, pair))
@@ -286,13 +289,13 @@ fn find_pairs(tokens: [Token], found: [Mention]) -> List<Pair> {
 fn check_paragraph(source: Source, found: [Mention], paired: [Pair]) -> List<Finding> {
   proved require every mention in found { mention.is_true_to(source.tokens) }
   proved require every pair in paired { pair.is_true_to(source.tokens) }
-  claim cover(result, source.tokens, paired)
+  claim cover(result, source.tokens, paired, source.sheet.percentages)
 
   var findings = paired.map(pair => check_pair(source, pair))
   findings.append(check_lone_digits(source, found, paired))
   findings.append(check_unpaired(source, found, paired))
   for edit finding in findings {
-    invariant cover(findings, source.tokens, paired)
+    invariant cover(findings, source.tokens, paired, source.sheet.percentages)
 
     finding.keep_escapes()
   }
@@ -314,19 +317,19 @@ spec fn flags_all_read(found: [Finding]) -> Bool {
   }
 }
 
-spec fn reports_all_pairs(found: [Finding]) -> Bool {
-  every find_pairs(tokens, _) returned paired { cover(found, tokens, paired) }
+spec fn reports_all_pairs(found: [Finding], percentages: Percentages) -> Bool {
+  every find_pairs(tokens, _) returned paired { cover(found, tokens, paired, percentages) }
 }
 
 // Returns every pair, near pair and problem, in the document's order.
 pub fn check(text: Str, sheet: StyleSheet) -> List<Finding> {
   // It reads to the last paragraph, flags all of the ambiguous digits, and reports each pair.
   claim last next_paragraph returned none
-  claim flags_all_read(result) and reports_all_pairs(result)
+  claim flags_all_read(result) and reports_all_pairs(result, sheet.percentages)
 
   var findings = List<Finding>(), rest = paragraphs(text)
   while next_paragraph(edit rest) is some(typed) {
-    invariant reports_all_pairs(findings)
+    invariant reports_all_pairs(findings, sheet.percentages)
 
     if typed.all(token => token.kind is not :digits) { continue }
     tokens = slips.mark(typed, sheet)

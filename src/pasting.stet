@@ -49,7 +49,8 @@ fn splits_token(tokens: [Token], span: Span) -> Bool {
 // A correction can leave a phrasing that isn't taken for a pair, as "five shares (5)" isn't.
 pub type Outcome = agrees | unchecked | unsettled
 
-// It's unsettled if an amount runs on into a neighbor, or if a problem would be reported in it.
+// It's unsettled if an amount runs on into a neighbor, or if a problem would be reported in it,
+// even with exact percentages.
 fn Slot.outcome(self, wording: Str) -> Outcome {
   (tokens, span) = @paste(wording)
   found = mentions.find(tokens, @sheet)
@@ -59,7 +60,10 @@ fn Slot.outcome(self, wording: Str) -> Outcome {
     or found.any(each => span_of(tokens, each.place.amount_at, each.place.end).crosses(span))
   is_garbled = garbled.find_all(tokens, found, paired)
     .any(slip => span_of(tokens, slip.whole.0, slip.whole.1).overlaps(span))
-  if runs_on or is_garbled or not own.all(compare.passes) { return :unsettled }
+  if runs_on or is_garbled or not own.all(pair => compare.passes(pair, :exact)) {
+    return :unsettled
+  }
+
   if own.is_empty() { :unchecked } else { :agrees }
 }
 
