@@ -199,7 +199,16 @@ pub fn judge(pair: Pair, reading: Reading, percentages: Percentages) -> Verdict 
     // Once for each half.
     proof value_is_worth(words, words.value(), said)
     proof value_is_worth(figures, figures.value(), shown)
-    proof same_verdict(pair, said, shown, words.value(), figures.value())
+    spec allowed = leeway_of(pair, number, percentages)
+    proof same_verdict(
+      pair,
+      said,
+      shown,
+      allowed,
+      words.value(),
+      figures.value(),
+      comparison.leeway,
+    )
   }
 
   comparison.verdict()

@@ -10,31 +10,35 @@ proof fn value_is_worth(half: Amount, value: Ratio, wanted: Fraction) {
   prove value.top.value() * wanted.bottom * below == wanted.top * value.bottom.value() * below
 }
 
-// Two values agree just when the same numbers do in other terms.
-proof fn same_verdict(pair: Pair, said: Fraction, shown: Fraction, words: Ratio, figures: Ratio) {
-  require said.bottom > 0 and shown.bottom > 0
+// Two values agree just when the same numbers do in other terms, and with the same leeway.
+proof fn same_verdict(
+  pair: Pair,
+  said: Fraction,
+  shown: Fraction,
+  allowed: Fraction,
+  words: Ratio,
+  figures: Ratio,
+  leeway: Ratio,
+) {
+  require said.bottom > 0 and shown.bottom > 0 and allowed.bottom > 0
   require words.equals(said.top, said.bottom) and figures.equals(shown.top, shown.bottom)
-  claim agree(
-    words.top.value() * figures.bottom.value(),
-    pair.words_place.rounding,
-    figures.top.value() * words.bottom.value(),
-    pair.figure_place.rounding,
-    0,
-  )
-    == agree(
-      said.top * shown.bottom,
-      pair.words_place.rounding,
-      shown.top * said.bottom,
-      pair.figure_place.rounding,
-      0,
-    )
+  require leeway.equals(allowed.top, allowed.bottom)
 
-  (a, b) = (words.top.value() * figures.bottom.value(), figures.top.value() * words.bottom.value())
-  (c, d) = (said.top * shown.bottom, shown.top * said.bottom)
-  (left, right) = (said.bottom * shown.bottom, words.bottom.value() * figures.bottom.value())
+  spec a = words.top.value() * figures.bottom.value() * leeway.bottom.value()
+  spec b = figures.top.value() * words.bottom.value() * leeway.bottom.value()
+  spec c = leeway.top.value() * words.bottom.value() * figures.bottom.value()
+  spec x = said.top * shown.bottom * allowed.bottom
+  spec y = shown.top * said.bottom * allowed.bottom
+  spec z = allowed.top * (said.bottom * shown.bottom)
 
-  // Scaled up, the two pairs of numerators are the same.
-  prove a * left == c * right and b * left == d * right
-  agree_at_any_scale(a, pair.words_place.rounding, b, pair.figure_place.rounding, 0, left)
-  agree_at_any_scale(c, pair.words_place.rounding, d, pair.figure_place.rounding, 0, right)
+  claim agree(a, pair.words_place.rounding, b, pair.figure_place.rounding, c)
+    == agree(x, pair.words_place.rounding, y, pair.figure_place.rounding, z)
+
+  left = said.bottom * shown.bottom * allowed.bottom
+  right = words.bottom.value() * figures.bottom.value() * leeway.bottom.value()
+
+  // Scaled up, the two sets of numerators are the same.
+  prove a * left == x * right and b * left == y * right and c * left == z * right
+  agree_at_any_scale(a, pair.words_place.rounding, b, pair.figure_place.rounding, c, left)
+  agree_at_any_scale(x, pair.words_place.rounding, y, pair.figure_place.rounding, z, right)
 }
