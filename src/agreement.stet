@@ -87,6 +87,31 @@ pub proof fn agree_at_any_scale(
   fits_at_any_scale(words, figures, figures_rounding, factor)
 }
 
+// Qualified words agree with a figure just if a value within its leeway would, and it isn't too
+// small for "over". `value` may be any number.
+pub proof fn agree_just_if_a_value_would(
+  words: Int,
+  rounding: Rounding,
+  figures: Int,
+  leeway: Int,
+  value: Int,
+) {
+  require leeway >= 0
+
+  spec is_too_small = rounding.direction is :over and figures < words
+  spec meant = stands_for(figures, leeway, words, rounding)
+
+  claim if size_of(value - figures) <= leeway
+      and fits(value, words, rounding)
+      and not is_too_small {
+    agree(words, rounding, figures, none, leeway)
+  }
+
+  claim if agree(words, rounding, figures, none, leeway) {
+    size_of(meant - figures) <= leeway and fits(meant, words, rounding) and not is_too_small
+  }
+}
+
 // The stated amount itself always fits, since the "over" in "over eighteen (18)" covers both.
 fn Rounding.allows(self, stated: Integer, actual: Integer) -> Bool {
   claim result == fits(actual.value(), stated.value(), self)

@@ -2,7 +2,9 @@
 part proofs/compare
 
 import big
-import ./agreement { Comparison, Verdict, agree, agree_at_any_scale, size_of }
+import ./agreement {
+  Comparison, Verdict, agree, agree_at_any_scale, agree_just_if_a_value_would, size_of,
+}
 import ./amount { Amount, Unit, parts_in }
 import ./mentions { Place }
 import ./pairs { Pair }
@@ -308,4 +310,54 @@ pub proof fn ordinals_pass_just_if_equal(
   require pair.words.amount.unit is :ordinal or pair.figure.unit is :ordinal
   claim halves_agree(pair, number, percentages)
     == pair.words.amount.number.equals(number.top.value(), number.bottom.value())
+}
+
+// The line for rounded percentages never flags a pair that passes without it.
+pub proof fn rounding_flags_nothing_new(pair: Pair) {
+  claim if is_sound(pair, :exact) { is_sound(pair, :rounded) }
+
+  :clear(number) = pair.figure.reading else return
+  some(rounding) = pair.words_place.rounding else return
+  Worths { words, figures, bottom } = worths(pair, number)
+  leeway = leeway_of(pair, number, :rounded)
+
+  // The figure itself is one of the values that it stands for.
+  (said, shown) = (words * leeway.bottom, figures * leeway.bottom)
+  agree_at_any_scale(words, rounding, figures, pair.figure_place.rounding, 0, leeway.bottom)
+  agree_just_if_a_value_would(said, rounding, shown, leeway.top * bottom, shown)
+}
+
+// What that line must never let through, stated without the rules for leeway.
+pub proof fn rounding_passes_only_near_percentages(pair: Pair, number: Ratio) {
+  require halves_agree(pair, number, :rounded) and not halves_agree(pair, number, :exact)
+
+  spec said = pair.words.amount
+  spec words = said.number.top.value() * number.bottom.value()
+  spec figures = number.top.value() * said.number.bottom.value()
+
+  claim pair.words_place.rounding is not none and pair.figure_place.rounding is none
+  claim [said.unit, pair.figure.unit].all(unit => unit is :plain | :percent | :basis_points)
+  claim pair.figure.last_digit is not none
+
+  // With no margin, numbers in one unit are at most half a unit of the last digit apart.
+  claim if said.unit == pair.figure.unit
+      and pair.words_place.rounding?.margin is some(:share(share))
+      and share.top.value() == 0
+      and pair.figure.last_digit is some(digit) {
+    2 * size_of(words - figures) * big.power(10, digit.decimals)
+      <= big.power(10, digit.zeros) * said.number.bottom.value() * number.bottom.value()
+  }
+
+  spec found = worths(pair, number)
+  spec leeway = leeway_of(pair, number, :rounded)
+  spec parts = parts_in(unit_of(pair.figure.unit, said.unit, pair.shared_unit))
+  prove if said.unit == pair.figure.unit {
+    found.words == parts * words
+      and found.figures == parts * figures
+      and found.bottom == parts * parts * said.number.bottom.value() * number.bottom.value()
+  }
+
+  prove if pair.words_place.rounding?.margin is some(:share(share)) and share.top.value() == 0 {
+    size_of(found.words - found.figures) * leeway.bottom <= leeway.top * found.bottom
+  }
 }

@@ -32,11 +32,22 @@ pub data Figure {
   end: Size,
 }
 
-// A figure is ambiguous just when the digits that it was read from are.
+spec fn decimals_in(key: [u8]) -> Int {
+  if key.find('.') is some(point) { key.size - point - 1 } else { 0 }
+}
+
+// A figure is ambiguous just when the digits that it was read from are. A fraction has no last
+// digit, and any other figure with no lesser parts has that of those digits.
 pub spec fn Figure.is_true_to(self, tokens: [Token]) -> Bool {
   @digits_at < tokens.size
     and tokens[@digits_at].kind is :digits
     and (@reading is :clear(_)) == separators.is_english(tokens[@digits_at].key)
+    and if @last_digit is some(digit) {
+      @scale_at <= @digits_at + 1
+        and if @suffix.0 == @scale_end {
+          digit.zeros == @zeros and digit.decimals == decimals_in(tokens[@digits_at].key)
+        }
+    }
 }
 
 pub fn Figure.is_fraction(self) -> Bool { @scale_at > @digits_at + 1 }
@@ -98,6 +109,8 @@ fn is_minus(tokens: [Token], at: Size) -> Bool {
 
 // Reads the "25 lakh" that may follow "1 crore", whose scale has `zeros`.
 fn read_lesser_parts(tokens: [Token], at: Size, zeros: Size) -> List<Parsed> {
+  claim every part in result { part.end > at }
+
   var parts = List<Parsed>(), limit = zeros
   while limit > 0 {
     start = skip_and(tokens, skip(tokens, parts.last()?.end else at, ","))
@@ -136,6 +149,8 @@ fn total(count: Ratio, zeros: Size, parts: [Parsed], is_negative: Bool) -> Ratio
 
 // Finds the last of the digits at `at`, whose scale has `zeros`.
 fn last_digit_of(tokens: [Token], at: Size, zeros: Size) -> LastDigit {
+  claim result.zeros == zeros and result.decimals == decimals_in(key_at(tokens, at))
+
   LastDigit { decimals: key_at(tokens, at).cut('.').1?.size else 0, zeros }
 }
 
