@@ -31,7 +31,7 @@ Build it with `stet release -o out/figures`, and then:
 | A bracket between two sums or two percentages | Five Thousand Dollars (the "Deposit") ($5,000); 6% (the "Base Rate") (six percent) |
 | Markdown's escaped dollar sign | `five dollars (\$5)`; `ten dollars (US\$10)` |
 
-Numbers can be of any size, and nothing is rounded. Digits such as 1.500, 12,5 and 1.234,56 are flagged as ambiguous, even if the words fit them or there are no words. NOTES.md has the finer rules.
+Numbers can be of any size, and the command never rounds one. Digits such as 1.500, 12,5 and 1.234,56 are flagged as ambiguous, even if the words fit them or there are no words. NOTES.md has the finer rules.
 
 Words with a slip in them, as in "one milion two hundred dollars ($200)" and "thrity (60) days", are reported as unreadable. A slip is one letter that's added, dropped or changed, or two that are swapped. In "one" to "ten" it counts only directly before a scale, a currency or "percent". Everyday words such as "forth", "fifth", "for" and "fine" aren't slips. They come from a list, so a rare word or a name may be taken for one. "Fourty" and "ninty" are read as they're meant.
 
@@ -90,13 +90,28 @@ A limit isn't rounded, and passes only if its two halves are exactly the same. A
 
 **For a contract, set all three to 0%.** Otherwise "payable over thirty (31) days" passes as a rounded amount.
 
+### Percentages that were rounded for print
+
+A survey finds 66.6%, and the report rightly says "nearly two-thirds (67%)". To let that pass, add:
+
+    percentages = rounded
+
+**This line is for reports, and not for contracts.** The default is `percentages = exact`.
+
+A percentage in digits then stands for any value within half a unit of its last digit, ends included. So 47% is 46.5% to 47.5%, 47.0% is 46.95% to 47.05%, and 53 bps is 52.5 to 53.5 bps. Where the words have a qualifier, the pair passes if any of those values would. On the default margins "nearly half (47%)" passes, and "nearly half (46%)" and "nearly half (51%)" don't.
+
+**"Over" still never passes for a smaller figure,** so "over a third (33%)" and "more than a third (33%)" are flagged, though 33% may stand for 33.4%. Print 33.4% there.
+
+The line changes nothing for a pair with no qualifier, a limit, a figure with a qualifier of its own, a figure with a fraction such as 47 1/4%, or anything that isn't a percentage.
+
 ## How sure it is
 
 The proofs start from a paragraph that has been split into words and digits. They're about runs that finish, and don't rule out a crash.
 
 **Proved,** of a pair, from the number and the unit that were read for each half:
 - With no qualifier, it passes if the halves are worth exactly the same, and only then. That includes giving a bare number its unit, and converting cents, percentages and basis points. Two currencies never pass. The proof lets a bare number below one be a share or take the other half's unit, so it's only tested that "one fifth (0.2%)" is flagged.
-- With a qualifier, it passes just when the other half is on the qualifier's side and within its margin.
+- With a qualifier, it passes just when the other half is on the qualifier's side and within its margin. With `percentages = rounded`, a percentage that has a last digit and no qualifier of its own passes just when a value within half a unit of that digit would, unless it's too small for "over".
+- That line never flags a pair that passes without it. It lets no other pass unless the words have a qualifier and the figure has none, and neither is money.
 - If the qualifier has the word "over" in it, the pair never passes for a smaller value, whatever the style sheet says. That "more than" and the other built-in phrases keep their directions is only tested, and so is finding the "over" in "over about five".
 - A pair that was found to be a limit passes only if its halves are worth exactly the same, whatever the style sheet says. Finding the limits is only tested.
 - A pair that was found to be of ordinals passes just if their numbers are the same, whatever qualifies them, unless it has a slip or ambiguous digits.
@@ -104,6 +119,7 @@ The proofs start from a paragraph that has been split into words and digits. The
 
 **Proved,** of digits:
 - They're clear just when they follow the usage in NOTES.md, and are then read as the number that they spell. A last comma that could be a decimal one, as in 12,5 or 0,125, is never clear, and nor are 1.500 and 1.234,56.
+- A figure that was read as a fraction is never taken to be rounded. Where another is given a last digit, its place follows from the digits after the point and the scale that was read. That each percentage is given one, and its place in a figure of several parts such as "2 million 5 thousand", are only tested.
 - Every ambiguous run of digits is flagged, whatever any words say. The exception is one that looks like a clause, a date or a list and isn't in a pair. That it's flagged if it has a unit or a scale is only tested.
 
 **Proved,** of the report:
@@ -118,4 +134,4 @@ The proofs start from a paragraph that has been split into words and digits. The
 - Each correction of a pair is tried between the eight words or signs on either side of it. If it would be flagged there, a wording that passes is looked for, and if there were none the first would be offered. Tests have found no pair that's flagged again.
 - Adding, multiplying and dividing fractions are proved exact, given a check that each common factor really divides.
 
-**Only tested:** handing on the options, the files and the style sheet that the command line names; splitting the text into paragraphs, words and digits; finding the pairs, their qualifiers and where they start; reading words, units, signs, scales and fractions; finding a slip or an unreadable half; taking each margin from the style sheet; the messages and the summary; where a near pair starts; keeping the backslash of `\$` and the balance of emphasis; that a correction still passes once it's printed on one line; that all of an amount is judged; that further words in a bracket, or a bracket between the halves, change no verdict, and stay in each correction; and that a correction keeps the capitals of unreadable words, and leaves none of the old words over. A pair that's phrased in a way that the command doesn't know isn't checked.
+**Only tested:** handing on the options, the files and the style sheet that the command line names; splitting the text into paragraphs, words and digits; finding the pairs, their qualifiers and where they start; reading words, units, signs, scales and fractions; finding a slip or an unreadable half; taking each margin and the line for percentages from the style sheet; the messages and the summary, and that this line leaves a flagged pair's message and wordings as they were; where a near pair starts; keeping the backslash of `\$` and the balance of emphasis; that a correction still passes once it's printed on one line; that all of an amount is judged; that further words in a bracket, or a bracket between the halves, change no verdict, and stay in each correction; and that a correction keeps the capitals of unreadable words, and leaves none of the old words over. A pair that's phrased in a way that the command doesn't know isn't checked.
