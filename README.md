@@ -108,26 +108,32 @@ The line changes nothing for a pair with no qualifier, a limit, a figure with a 
 
 The proofs start from a paragraph that has been split into words and digits. They're about runs that finish, and don't rule out a crash.
 
-**Proved,** of a pair, from the number and the unit that were read for each half:
-- With no qualifier, it passes if the halves are worth exactly the same, and only then. That includes giving a bare number its unit, and converting cents, percentages and basis points. Two currencies never pass. The proof lets a bare number below one be a share or take the other half's unit, so it's only tested that "one fifth (0.2%)" is flagged.
-- With a qualifier, it passes just when the other half is on the qualifier's side and within its margin. With `percentages = rounded`, a percentage that has a last digit and no qualifier of its own passes just when a value within half a unit of that digit would, unless it's too small for "over".
-- That line never flags a pair that passes without it. It lets no other pass unless the words have a qualifier and the figure has none, and neither is money.
+**Proved,** of a pair, from the number, the unit and the qualifier that were read for each half. Reading them is only tested, so **a wrong pair can pass if a half is misread.** REVIEWS.md has cases.
+- A pair never passes if its digits are ambiguous, or its words were found to have a slip. The rules below are for the other pairs.
+- With no qualifier, it passes just if the halves are worth exactly the same. That includes converting cents, percentages and basis points, and giving a bare number its unit.
+- A bare number below one may count as a share, as in "one half (50%)", or take the other half's unit. So it's only tested that "one fifth (0.2%)" is flagged.
+- Halves that were read as two currencies never pass. But all dollars count as one currency, and so do all rupees, so **"five US dollars (C$5)" passes.**
+- With a qualifier, it passes just if the other half is on the qualifier's side and within its margin.
+- With `percentages = rounded`, qualified words pass beside a percentage just if a value within half a unit of its last digit would. That doesn't go for a figure that has a qualifier of its own, or is too small for "over".
+- `percentages = rounded` never flags a pair that passes without it. It changes a verdict only where the words have a qualifier, the figure has none, and neither is money.
 - If the qualifier has the word "over" in it, the pair never passes for a smaller value, whatever the style sheet says. That "more than" and the other built-in phrases keep their directions is only tested, and so is finding the "over" in "over about five".
 - A pair that was found to be a limit passes only if its halves are worth exactly the same, whatever the style sheet says. Finding the limits is only tested.
-- A pair that was found to be of ordinals passes just if their numbers are the same, whatever qualifies them, unless it has a slip or ambiguous digits.
-- A pair whose words were found to have a slip never passes.
+- A pair that was found to be of ordinals passes just if their numbers are the same, whatever qualifies them.
 
 **Proved,** of digits:
-- They're clear just when they follow the usage in NOTES.md, and are then read as the number that they spell. A last comma that could be a decimal one, as in 12,5 or 0,125, is never clear, and nor are 1.500 and 1.234,56.
-- A figure that was read as a fraction is never taken to be rounded. Where another is given a last digit, its place follows from the digits after the point and the scale that was read. That each percentage is given one, and its place in a figure of several parts such as "2 million 5 thousand", are only tested.
+- A run of digits is ambiguous just if it breaks the rules under "Separators" in NOTES.md. So 12,5 and 0,125 always are, and so are 1.500 and 1.234,56, but 1,500 isn't.
+- Any other run is read as the number that it spells. That this number is the one that's then compared is only tested.
+- A figure that was read as a fraction is never taken to be rounded. That every other percentage can be is only tested.
+- The place of a rounded figure's last digit follows from its decimals and its scale. For a figure of several parts, such as "2 million 5 thousand", that's only tested.
 - Every ambiguous run of digits is flagged, whatever any words say. The exception is one that looks like a clause, a date or a list and isn't in a pair. That it's flagged if it has a unit or a scale is only tested.
 
 **Proved,** of the report:
-- Every pair that's found gets a finding. A disagreement has a wording for the words being right, and one for the figures. What those say isn't proved.
+- Every pair that's found is judged, and is a problem unless it passes. That innocent text isn't flagged is only tested.
+- A disagreement has a wording for the words being right, and one for the figures. What those say, and that each is printed beside its own label, are only tested.
 - Unless the command exits with 2, each file is checked, and each problem is printed with its wordings and with the line and column at which it was found.
 - Beside the problems, it prints just the kinds of entry that are asked for, and keeps their order.
 - The search for near pairs returns no bracket that opens inside a pair that it's given. That it's given every pair, and misses no other bracket, is only tested.
-- Once the options and the style sheet are accepted, it exits with 2 just if a file can't be read or the report can't be written. Otherwise it exits with 1 if it found a problem, and 0 if it didn't. A near pair is never a problem.
+- Once the options and the style sheet are accepted, it exits with 2 just if a file can't be read or the report can't be written. Otherwise it exits with 1 if it found a problem, and 0 if it didn't. What's counted as a near pair never counts as a problem.
 
 **Checked on every call:**
 - Each amount or ordinal that's written out, in words or in digits, is first read back by the command's own reader, and has to be exactly the same number. If the document's style can't carry it, a plain style is tried, and if that failed too the command would stop, and not print it. Tests have found no amount for which it does. They also read what's written with a second reader, which shares only the library of big integers with the command.
