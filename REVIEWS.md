@@ -36,3 +36,47 @@ These follow README.md or NOTES.md, but could hurt a user.
 - **A bare number below one is a share,** so with README.md's `over = any`, `over one percent (0.9)` passes as 90%.
 - **A coarse percentage covers a lot.** With `percentages = rounded`, `about fifty basis points (1%)` and `nearly half a percent (0%)` pass.
 - **Some wrong amounts leave no trace,** even with `--unchecked`: `fvie (6) days` and `one thousand dirhams, being AED 6,000`. Nor does `2,500,000, or nearly three million of them`, which neither page mentions.
+
+## 2027-01-07, at ae29cc1
+
+The code is that of the review above, so its bugs stand, and this one looked elsewhere. Tried some 750 phrasings by hand (run-together words, cents, currencies, fractions, ordinals, separators, Markdown's lists and tables), 22 odd style sheets, odd arguments, a full disk, positions after a BOM and CR LF, and some software licences. Also 33 shapes of repetitive input, such as 100,000 digits or 20,000 number words in a row: none panicked or took over a second.
+
+### Bugs, worst first
+Inputs and "passes" are as above, and `⏎` is a line break. The numbers go on from that list.
+
+8. **Two number words with no space between them are skipped.**
+   - `Two Hundred FiftyThousand Dollars ($200)`, `One Hundred Twentyfive Dollars ($100)` and `Twentyfive Thousand Dollars ($1,000)` state two different amounts, and should be flagged, if only as unreadable. All pass.
+   - `One Hundred Twentyfive Dollars ($125)` gets "the words say $100". One wording changes the right figure to $100, and the other is `One Hundred Twenty-Five Twentyfive Dollars`, against rule 8 in NOTES.md.
+9. **Cents are cut off from their dollars.**
+   - `Five Thousand ($5,000.00) Dollars and Fifty Cents` should be flagged, and passes. With `($5,000.50)` it's right, and is flagged, and one wording pastes in as `Five Thousand Point Five ($5,000.50) Dollars and Fifty Cents`.
+   - `Five Thousand Dollars USD and Fifty Cents ($5,000.50)` is right, since NOTES.md makes a code part of the amount. It gets "the words say 50 cents", and with `($0.50)` it passes. So does `Five Thousand Jamaican Dollars and Fifty Cents ($0.50)`.
+   - `Five Thousand Rupees and Fifty Cents (LKR 5,000.50)` is right for Sri Lanka. It's flagged, and one wording pastes in as `Five Thousand Rupees and Five thousand rupees and fifty paise`.
+10. **Money passes for a percentage.** `Interest is five ($5.00) percent a year.` and `five (5%) dollars` should be flagged. NOTES.md gives a bare half the unit after the bracket, and so flags "five (€5) dollars". Both pass.
+11. **Only the last group of a figure is judged.**
+    - `€2&nbsp;500 (five hundred euros)`, `$2,**500** (five hundred dollars)` and `Rs. 1 00 500 (five hundred rupees)` should be flagged, and pass.
+    - `€2&nbsp;500 (two thousand five hundred euros)` is right. It gets "the figures say €500", and its wording pastes in as `€2&nbsp;2,500`.
+    - `Rs. 1 00 000 (one lakh rupees)` should pass or be called ambiguous. It gets "the figures say ₹0", and is offered `000 (zero rupees)`.
+12. **Only the last words are judged in two more phrasings.**
+    - `2 million five hundred thousand dollars ($500,000)` and `two thousand and a hundred dollars ($100)` should be flagged or be near pairs. Both pass.
+    - `one million, a hundred thousand dollars ($1,100,000)` is right. It's flagged, and its wording pastes in as `one million, one million one hundred thousand dollars`.
+13. **"Over" passes for a smaller value if a word follows it.** `over some five hundred (about 490)` and `over an estimated five hundred (about 490)` should be flagged by SPEC.md and rule 3, as `over five hundred (about 490)` is. Both pass.
+14. **A "T" for trillion is dropped,** much as the "M" of bug 1, but from a sum of money. `$5T (five dollars)` should be flagged, and passes. `$5T (five trillion dollars)` is right. It's flagged, and offered `$5,000,000,000,000T`.
+15. **The yuan's own sign is refused.** `five hundred yuan (¥500)` is right. It's flagged, and the wording for the figures changes the currency, to `five hundred yen (¥500)`.
+16. **A bracket about something else is taken for the other half.** None of these has a problem. Each exits with 1, and either wording changes what the document says.
+    - `The Tenant pays two percent above prime (8.5%).` is offered `two percent above prime (2.0%)` and `eight point five percent above prime (8.5%)`. `five dollars off the price ($20)` is flagged too.
+    - `two years and six months (30 months)` is offered `(6 months)` and `two years and thirty months`. `ten business days (14 calendar days)` is flagged too.
+    - `No one (0%) agreed.` is offered `No one (1%)` and `No zero percent (0%)`.
+17. **So is the next item of a list, or the next cell of a table.** `The buyer may choose:⏎* five hundred dollars⏎* $600, paid monthly` has two prices and no problem. It's flagged, and the wording `five hundred dollars * $500` changes one price and joins the items. So is the row `| Basic | ten dollars | $100 |`, under the heads Monthly and Yearly.
+18. **A count is read as a fraction, or a fraction as another.** All three are right, and are flagged.
+    - `for the next three quarters (3)` is offered `(0.75)`, or `three (3)` without its noun.
+    - `two third-party audits (2)` is offered `(2/3)`, or `two-party audits (2)`.
+    - `one five-hundredth (1/500)` gets "the words say 0.05", and is offered `(1/20)`. With `(0.05)` it passes.
+
+### Gaps, for the owner to decide
+- **A bound that the sheet doesn't know is ignored beside "about".** `at least five hundred (about 490)` and `less than five hundred (about 510)` pass.
+- **"Minus" after most verbs is taken for a subtraction,** so `Growth reached minus five percent (5%)` passes.
+- **A "no" or "not" that denies something else still makes a limit.** `Those who said no were nearly half (48%) of all.` is flagged, and the message doesn't say why "nearly" was left out.
+- **"Of one" hides a wrong rate** in the usual layout of a contract. `one quarter of one (1%) percent` passes, and `one-half of one (0.5%) percent` is flagged.
+- **An alternative is taken for a restatement,** as in `The fee is ten dollars, or $15, if paid late.`
+- **Other scripts' digits and brackets leave no trace,** even with `--unchecked`: `five hundred rupees (₹६००)` and `five hundred dollars （$600）`.
+- **A sheet whose lines end in a CR alone is one line.** If it starts with a comment, all of its rules are lost without a warning, and the default margins apply.
