@@ -1,12 +1,9 @@
 # Notes
 
-## Open question
-- Should "over a third (33%)" pass with `percentages = rounded`? The ticket for that line would pass it, since 33% may stand for 33.4%. But SPEC.md says that "over" never passes for a smaller value, and 33% as printed is smaller. Rule 3 is kept, so it's flagged, and so is any other phrase in the direction of "over", such as "more than".
-
 ## Rules that must always hold
 1. Any amount that the command writes out, even an ordinal or one in basis points, reads back as exactly the same number.
 2. Two amounts with no word such as "about" pass only if they're exactly the same.
-3. "Over" never passes for a smaller value, whatever the style sheet says. That goes by the figure as it's printed, even if percentages are rounded.
+3. "Over" never passes for a smaller value, whatever the style sheet says. That goes by the figure as it's printed, even if percentages are rounded, so "over a third (33%)" and "more than a third (33%)" are flagged.
 4. A rounded amount passes only within the margin that the style sheet gives it. What `percentages = rounded` allows is part of that margin.
 5. A figure with ambiguous separators is always flagged, even if the words fit one of its readings.
 6. Every disagreement comes with its position, and with wording that settles it either way.
