@@ -1,5 +1,8 @@
 # Notes
 
+## Open question
+- What's the "m" in "two million metres (2,000,000 m)"? The words have "million", and they name metres too. The ticket asks about "million" first, so it's read as a million, and that pair is flagged, while "two million metres (2 m)" passes.
+
 ## Rules that must always hold
 1. Any amount that the command writes out, even an ordinal or one in basis points, reads back as exactly the same number.
 2. Two amounts with no word such as "about" pass only if they're exactly the same.
@@ -58,6 +61,7 @@
 - Different currencies disagree, unless a qualifier and a different number make the pair a conversion, which isn't checked. All dollars count as one currency, and so do all rupees.
 - "Minus" is a sign, unless it reads as a subtraction, as in "the price minus five dollars ($5)".
 - A figure may have lesser parts with scales or coins of their own, as in "Rs. 1 crore 25 lakh" and "5 dollars and 50 cents". It's corrected to one run of digits. After rupees, "L" is a lakh.
+- "Mm", "mil", "mio" and "bil" go by the rule for a small "m", so "five hundred (500MM)" is a near pair, and "two hundred millimetres (200 mm)" agrees. A misspelt "million" in the words counts. With no round bracket, such halves aren't compared or counted.
 - A billion is a thousand million. "A million and a half" is 1,500,000, and "a million and a quarter" is 1,250,000. Any other fraction there is of one, so "one million and one half" is 1,000,000.5.
 
 ### Qualifiers
@@ -84,7 +88,7 @@
 - 1.500 is ambiguous, and so is a decimal comma or an irregular group. A rate of 5.125% is flagged too, and the wording that's offered is 5.1250%.
 - A raised dot, as in 1·5, is a point. Wide and Arabic commas and points count as plain ones, and an underscore as a space.
 - 1 234,567 is ambiguous. It's two numbers only after a month or a word such as "year" or "section", as in "May 5 100,000".
-- A clause's number, a date or a list, such as 4.2.1, 1,2,3 or 1,23,45, is flagged only if it has a unit or a scale, or is in a pair. No item of a list starts with a zero, so 1,50,00 is flagged.
+- A clause's number, a date or a list, such as 4.2.1, 1,2,3 or 1,23,45, is flagged only if it has a unit or a scale, or is in a pair. The letter of 4.2.1B isn't a scale there. No item of a list starts with a zero, so 1,50,00 is flagged.
 
 ### Reports
 - A position is where the pair starts, and its column counts characters. A line ends at LF or CR LF, and not at a CR alone. The summary goes to standard error.

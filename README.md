@@ -25,6 +25,7 @@ Build it with `stet release -o out/figures`, and then:
 | A part of a coin | one-tenth of one cent ($0.001); half a cent ($0.005) |
 | One in five | nearly one in five (19%); 90% (nine out of ten); six-in-ten (60%); one in every five (20%) |
 | Lakh and crore | Rs. 1,25,00,000/- (Rupees One Crore Twenty-Five Lakh Only); Rs. 1 crore 25 lakh (one crore twenty-five lakh rupees) |
+| M and B | five hundred million (500M); two billion users (2B users); five million (5m) |
 | Further words in the bracket | Five Thousand Dollars ($5,000 per month); five percent (5% p.a.); £900 (nine hundred pounds plus VAT) |
 | Ordinals, which no qualifier rounds | fifth (5th); 21st (twenty-first); one hundredth (100th) |
 | Basis points and percentage points | fifty basis points (0.50%); 25 bp (one quarter of one percent); two percentage points (200 bps) |
@@ -34,6 +35,8 @@ Build it with `stet release -o out/figures`, and then:
 Numbers can be of any size, and the command never rounds one. Digits such as 1.500, 12,5 and 1.234,56 are flagged as ambiguous, even if the words fit them or there are no words. NOTES.md has the finer rules.
 
 Words with a slip in them, as in "one milion two hundred dollars ($200)" and "thrity (60) days", are reported as unreadable. A slip is one letter that's added, dropped or changed, or two that are swapped. In "one" to "ten" it counts only directly before a scale, a currency or "percent". Everyday words such as "forth", "fifth", "for" and "fine" aren't slips. They come from a list, so a rare word or a name may be taken for one. "Fourty" and "ninty" are read as they're meant.
+
+In a sum of money, "m" and "b" are a million and a billion. Outside money, a capital M or B that touches the digits always is, so **"Section two (2B)" is flagged.** Any other "m" or "b" is one only if the pair's own words have "million" or "billion". Failing that, "five hundred (500m)" is a near pair, unless the words name metres, as in "two hundred metres (200 m)".
 
 A bracket's sum of money or percentage may be followed by further words that hold no other number, and start with "per", "each", "plus", "including", "excluding", "net", "gross", "monthly", "annually", "p.a." or a slash. The pair is judged as it would be without them, so **"twelve thousand dollars ($1,000 per month)" is flagged though it may be right.** Other words don't count, so "five percent (3% last year)" isn't a pair.
 

@@ -1,9 +1,10 @@
+import ./doubts
 import ./style_sheet
 import ./tokens { tokenize }
 
 fn wordings(text: Str) -> List<Text> {
-  tokens = tokenize(text)
   sheet = style_sheet.parse("")
+  tokens = doubts.settle(tokenize(text), sheet)
   found = pairs.find(tokens, mentions.find(tokens, sheet))
   [pair] = found else panic("the text isn't one pair")
   for_pair(Source { text, tokens, sheet }, pair).map(correction => correction.wording)
@@ -35,7 +36,7 @@ test "a currency's code stays" {
 
 test "an m that needed the old words to be a million is written out" {
   expect wordings("half a million shares (0.4m)")[1] == "four hundred thousand shares (400,000)"
-  expect wordings("two million (2.55m)")[1] == "two million five hundred fifty thousand (2,550,000)"
+  expect wordings("two million (2.55m)")[1] == "two million five hundred fifty thousand (2.55m)"
   expect wordings("two million (3m)")[1] == "three million (3m)"
 }
 

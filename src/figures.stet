@@ -84,7 +84,26 @@ fn read_number(tokens: [Token], at: Size) -> (Reading, Size)? {
   (reading, at + 1)
 }
 
-fn read_scale(word: Str, is_large: Bool, unit: Unit) -> Scale? {
+// Returns the scale that a word may be short for, if it may as well be meters or a clause's letter.
+pub fn doubtful_scale(word: Str) -> Scale? {
+  match word {
+    "m" | "mm" | "mil" | "mio" => :million
+    "b" | "bil" => :billion
+    else => none
+  }
+}
+
+// Says whether the token at `at` is a capital that touches digits, as in "500M".
+fn is_touching_capital(tokens: [Token], at: Size) -> Bool {
+  token = tokens.get(at) else return false
+  token.has_capital
+    and token.key.size == 1
+    and token.gap is :touching
+    and is_kind(tokens, at - 1, :digits)
+}
+
+fn read_scale(tokens: [Token], at: Size, is_money: Bool, unit: Unit) -> Scale? {
+  word = key_at(tokens, at)
   match word {
     "k" => :thousand
     "l" if unit is :money(:rupee) => :lakh
@@ -92,9 +111,7 @@ fn read_scale(word: Str, is_large: Bool, unit: Unit) -> Scale? {
     "cr" | "crs" => :crore
     "bn" | "bln" => :billion
     "tn" => :trillion
-    // With no sign of a large amount, these are likelier to be meters or a clause's letter.
-    "m" | "mm" | "mil" | "mio" if is_large => :million
-    "b" | "bil" if is_large => :billion
+    _ if is_money or is_touching_capital(tokens, at) => doubtful_scale(word) else scale_of(word)
     else => scale_of(word)
   }
 }
@@ -213,11 +230,8 @@ pub fn read(tokens: [Token], at: Size) -> Figure? {
 
   (unscaled, scale_at) = try read_number(tokens, digits_at)
   is_money = unit is :money(_) or read_unit_after(tokens, scale_at + 1) is some((:money(_), _))
-  nearby = tokens[max(scale_at - 6, 0)..].first_items(16)
-  is_large = is_money or nearby.any(token => token.key is "million" | "billion")
   var scale_end = scale_at, zeros = 0
-  while read_scale(key_at(tokens, scale_end), is_large, unit) is some(scale)
-      and scale.zeros > zeros {
+  while read_scale(tokens, scale_end, is_money, unit) is some(scale) and scale.zeros > zeros {
     zeros += scale.zeros
     scale_end += 1
   }

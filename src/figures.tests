@@ -25,7 +25,7 @@ test "scales" {
   expect is_amount(each("Rs.25,00,000", "₹25 lakh", "INR 0.25 cr"), 2_500_000, 1, :money(:rupee))
   expect is_amount("2 lakh crore", 2_000_000_000_000, 1, :plain)
   expect read(tokenize("5m"), 0)?.end == some(1)
-  expect read(tokenize("5m (five million)"), 0)?.zeros == some(6)
+  expect read(tokenize("5M"), 0)?.zeros == some(6)
 }
 
 test "fractions" {

@@ -4,15 +4,15 @@ import ./amount { Amount }
 import ./asides { Aside }
 import ./compare
 import ./corrections { Correction, Source, offers }
+import ./doubts
 import ./figures { Figure }
 import ./garbled { Garbled }
 import ./mentions { Mention, Place }
 import ./near_pairs { NearPair }
 import ./pairs { Pair }
 import ./separators { is_english, looks_like_reference }
-import ./slips
 import ./style_sheet { Percentages, StyleSheet }
-import ./tokens { Paragraphs, Token, escaped_dollar, paragraphs }
+import ./tokens { Paragraphs, Token, escaped_dollar, key_at, paragraphs }
 import ./write_figures
 import ./write_words
 
@@ -135,8 +135,12 @@ fn check_lone_figure(source: Source, start: Size, figure: Figure) -> Finding? {
   }
 
   :ambiguous(numbers) = figure.reading else return none
-  is_bare = figure.unit is :plain and figure.zeros == 0
-  if is_bare and separators.is_reference(source.tokens[figure.digits_at].key) { return none }
+  digits = source.tokens[figure.digits_at].key
+
+  // The "B" of 4.2.1B is a clause's letter.
+  is_lettered = digits.has('.') and key_at(source.tokens, figure.scale_at) is "b" | "m"
+  is_bare = figure.unit is :plain and (figure.zeros == 0 or is_lettered)
+  if is_bare and separators.is_reference(digits) { return none }
 
   style = write_figures.style_of(source.text, source.tokens, figure, :western)
   Finding {
@@ -332,7 +336,7 @@ pub fn check(text: Str, sheet: StyleSheet) -> List<Finding> {
     invariant reports_all_pairs(findings, sheet.percentages)
 
     if typed.all(token => token.kind is not :digits) { continue }
-    tokens = slips.mark(typed, sheet)
+    tokens = doubts.settle(typed, sheet)
     found = mentions.find(tokens, sheet)
     findings.append(
       check_paragraph(Source { text, tokens, sheet }, found, find_pairs(tokens, found))

@@ -9,7 +9,7 @@ import ./vocabulary {
 }
 import ./words { Words }
 
-fn meant_scale(tokens: [Token], at: Size) -> Scale? {
+pub fn meant_scale(tokens: [Token], at: Size) -> Scale? {
   scale_of(key_at(tokens, at)) else misspelt_scale(key_at(tokens, at))
 }
 

@@ -1,7 +1,7 @@
 // Decides which neighboring amounts are one amount that's stated twice.
 import ./amount { Amount, Unit, is_point, read_unit, read_unit_after, unit_named_by }
 import ./asides { Aside }
-import ./figures { Figure }
+import ./figures { Figure, doubtful_scale }
 import ./further_words
 import ./garbled
 import ./mentions { Mention, Place }
@@ -296,6 +296,18 @@ fn Pair.make_words_a_percentage(edit self) {
   if @shared_unit is not none { @words.amount.unit = :plain }
 }
 
+// Says whether the figure has an "m" or the like after it that wasn't read as a scale, and isn't a
+// noun that the words have too, as it is in "two hundred metres (200 m)".
+fn Pair.drops_letter(self, tokens: [Token]) -> Bool {
+  letter = key_at(tokens, @figure.end)
+  if @figure.unit is not :plain or doubtful_scale(letter) is none { return false }
+  for at in @words.end..=@end {
+    if at != @figure.end and is_same_noun(key_at(tokens, at), letter) { return false }
+  }
+
+  true
+}
+
 fn pair_of(tokens: [Token], first: Mention, second: Mention, aside: Aside? = none) -> Pair? {
   claim if first.is_true_to(tokens) and second.is_true_to(tokens) and result is some(made) {
     made.is_true_to(tokens)
@@ -326,6 +338,8 @@ fn pair_of(tokens: [Token], first: Mention, second: Mention, aside: Aside? = non
     aside,
     end,
   }
+
+  if pair.drops_letter(tokens) { return none }
 
   // The words can't take the figure's unit in "one half (50 bps) of one percent".
   if pair.percentage_after(tokens) is some(unit) and unit != figure.unit {

@@ -1,9 +1,9 @@
 // Tries a wording where it will be pasted, since it may read differently there than by itself.
 import ./compare
+import ./doubts
 import ./garbled
 import ./mentions
 import ./pairs
-import ./slips
 import ./style_sheet { StyleSheet }
 import ./tokens { Token, tokenize }
 
@@ -38,7 +38,7 @@ fn Span.crosses(self, other: Span) -> Bool {
 
 fn Slot.paste(self, wording: Str) -> (List<Token>, Span) {
   span = Span { start: @before.size, end: @before.size + wording.size }
-  (slips.mark(tokenize("{@before}{wording}{@after}"), @sheet), span)
+  (doubts.settle(tokenize("{@before}{wording}{@after}"), @sheet), span)
 }
 
 // Says whether a word or a run of digits is partly in the span, as in "May 5 " + "500".

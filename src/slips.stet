@@ -52,7 +52,7 @@ fn with_guesses(take tokens: List<Token>) -> List<Token> {
 }
 
 // Returns the tokens with the words in these ranges taken from `guessed`.
-fn with_words_of(
+pub fn with_words_of(
   take tokens: List<Token>,
   guessed: [Token],
   ranges: [(Size, Size)],
