@@ -889,3 +889,32 @@ test "a count keeps its M or B, and metres aren't millions" with scenarios {
     expect report_on("--all --unchecked", input) == (1, expected)
   })
 }
+
+test "a currency or a nation before a coin says whose it is" with scenarios {
+  with_tool(() => {
+    input = """
+      The fee is fifty euro cents (€50).
+
+      The fee is fifty euro cents (€0.50).
+
+      Par is fifty US cents ($0.50).
+
+      Pay Ten Euros and Fifty Euro Cents (€10.50).
+
+      """
+    expected = """
+      <stdin>:1:12: the words say €0.50, but the figures say €50
+        found:                    fifty euro cents (€50)
+        if the words are right:   fifty euro cents (€0.50)
+        if the figures are right: fifty euros (€50)
+      <stdin>:3:12: the words and the figures agree
+        found: fifty euro cents (€0.50)
+      <stdin>:5:8: the words and the figures agree
+        found: fifty US cents ($0.50)
+      <stdin>:7:5: the words and the figures agree
+        found: Ten Euros and Fifty Euro Cents (€10.50)
+
+      """
+    expect report_on("--all", input) == (1, expected)
+  })
+}
