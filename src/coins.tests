@@ -1,0 +1,70 @@
+// A sum with coins in it passes for its own value, and not for a hundred times that or a part of
+// it.
+import ./amount { Unit }
+import ./findings { Kind }
+import ./phrasings {
+  Small, expect_either_order, expect_whole, in_digits, outline, spelt, wordings_for,
+}
+
+table Owned | coins: Str          | currency: amount.Currency {
+  euro      | "euro cents"        | :euro
+  hyphen    | "Euro-Cents"        | :euro
+  code      | "EUR cents"         | :euro
+  us        | "US cents"          | :dollar
+  points    | "U.S. cents"        | :dollar
+  both      | "US dollar cents"   | :dollar
+  two_words | "New Zealand cents" | :dollar
+  british   | "British pence"     | :pound
+  indian    | "Indian paise"      | :rupee
+  swiss     | "Swiss cents"       | :franc
+}
+
+test "a currency or a nation before a coin says whose it is" (n: Small, owned: Owned) {
+  (money, words) = (Unit.money(owned.currency), "{spelt(n)} {owned.coins}")
+  other = Unit.money(if owned.currency is :euro { :dollar } else { :euro })
+  for (top, bottom, unit, kind) in [
+    (n, 100, money, Kind.agreement),
+    (n, 1, money, Kind.disagreement),
+    (n + 1, 100, money, Kind.disagreement),
+    (n, 100, other, Kind.disagreement),
+  ] {
+    figure = in_digits(top, bottom, unit)
+    expect_either_order(words, figure, kind)
+    expect_whole("{spelt(n)} ({figure}) {owned.coins}", kind)
+  }
+
+  in_figures = "{n} {owned.coins}"
+  expect_either_order("zero {owned.currency.many} and {n}/100", in_figures, :agreement)
+  expect_either_order("{spelt(n)} {owned.currency.many}", in_figures, :disagreement)
+  expect_either_order(words, in_figures, :agreement)
+  expect_either_order(words, "{n + 1} {owned.coins}", :disagreement)
+  expect_either_order("two hundered {words}", in_digits(n, 100, money), :unreadable)
+
+  // After a sum, they're a part of it.
+  sum = "ten {owned.currency.many} and {words}"
+  expect_either_order(sum, in_digits(1000 + n, 100, money), :agreement)
+  expect_either_order(sum, in_digits(n, 100, money), :disagreement)
+}
+
+test "any other word before a coin leaves it a coin" (n: Small) {
+  for noun in ["Jamaican cents", "South African cents", "additional cents", "more US cents"] {
+    words = "{spelt(n)} {noun}"
+    expect_whole("{words} ({in_digits(n, 100, :money(:dollar))})", :agreement)
+    expect_whole("{words} (${n})", :disagreement)
+    expect wordings_for("{words} (${n})").all(wording => wording.contains(noun))
+  }
+
+  expect_whole("{spelt(n)} Jamaican dollars ({n} cents)", :disagreement)
+}
+
+test "a correction in coins keeps their owner" {
+  expect wordings_for("Fifty Euro Cents (€0.60)")[1] == "Sixty Euro Cents (€0.60)"
+  expect wordings_for("Fifty Euro Cents ($0.60)")[1] == "Sixty Cents ($0.60)"
+  expect wordings_for("fifty US cents (60 US cents)")
+    == ["fifty US cents (50 US cents)", "sixty US cents (60 US cents)"]
+}
+
+test "a coin that comes before its number isn't owned by the sum before it" {
+  expect outline("five rupees paise ten (Rs. 5.10)").map(found => found.0) == [:agreement]
+  expect_whole("Euros Ten and Euro Cents Fifty (€10.50)", :agreement)
+}
