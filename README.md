@@ -22,6 +22,7 @@ Build it with `stet release -o out/figures`, and then:
 | An ampersand | One Hundred & Fifty Pounds (£150); Five Thousand & 50/100 Dollars ($5,000.50) |
 | Spoken decimals | two point nine five million ($2.95m) |
 | Fractions | two-thirds (66 2/3%); half a million (500,000); one-half of one percent (0.5%) |
+| Whose coin it is | fifty euro cents (€0.50); 50 US cents (fifty cents); ten pounds and five British pence (£10.05) |
 | A part of a coin | one-tenth of one cent ($0.001); half a cent ($0.005) |
 | One in five | nearly one in five (19%); 90% (nine out of ten); six-in-ten (60%); one in every five (20%) |
 | Lakh and crore | Rs. 1,25,00,000/- (Rupees One Crore Twenty-Five Lakh Only); Rs. 1 crore 25 lakh (one crore twenty-five lakh rupees) |

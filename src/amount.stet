@@ -1,6 +1,7 @@
 // Amounts, their units, and the names that units go by.
 import ./ratio { Ratio }
-import ./tokens { Token, has_gap, key_at, longest_end }
+import ./tokens { Token, has_gap, key_at, phrase_end }
+import ./vocabulary { value_of }
 
 // A hundredth of a currency.
 pub table Coin | many: Str | other_names: Str {
@@ -21,8 +22,18 @@ pub table Currency | many: Str | symbol: Str | coin: Coin?  | other_names: Str {
   franc            | "francs"  | "CHF "      | none         | "chf"
 }
 
-// An ordinal's number is whole, and isn't negative.
-pub type Unit = plain | ordinal | percent | basis_points | money(Currency) | coins(Coin)
+pub type Unit =
+  | plain
+  | ordinal  // its number is whole, and isn't negative
+  | percent
+  | basis_points
+  | money(Currency)
+  | coins(Coin)         // of any currency that has that coin
+  | coins_of(Currency)  // its hundredths, as "euro cents" are
+
+pub fn Unit.is_coin(self) -> Bool { self is :coins(_) | :coins_of(_) }
+
+pub fn Unit.is_money_or_coin(self) -> Bool { self is :money(_) or @is_coin() }
 
 pub fn Unit.is_percentage(self) -> Bool { self is :percent | :basis_points }
 
@@ -33,7 +44,7 @@ pub fn Unit.is_named(self) -> Bool { self is not :plain | :ordinal }
 pub fn Unit.places(self) -> Size {
   match self {
     :plain | :ordinal | :money(_) => 0
-    :percent | :coins(_) => 2
+    :percent | :coins(_) | :coins_of(_) => 2
     :basis_points => 4
   }
 }
@@ -43,6 +54,9 @@ pub fn Unit.is_like(self, other: Unit) -> Bool {
   match (self, other) {
     (:money(currency), :coins(coin)) | (:coins(coin), :money(currency)) =>
       currency.coin == some(coin)
+    (:money(currency), :coins_of(owner)) | (:coins_of(owner), :money(currency)) => currency == owner
+    (:coins(coin), :coins_of(owner)) | (:coins_of(owner), :coins(coin)) =>
+      coin == (owner.coin else :cent)
     (:percent, :basis_points) | (:basis_points, :percent) => true
     else => self == other
   }
@@ -50,7 +64,13 @@ pub fn Unit.is_like(self, other: Unit) -> Bool {
 
 // How many of a unit make a whole one.
 pub spec fn parts_in(unit: Unit) -> Int {
-  if unit is :basis_points { 10_000 } else if unit is :percent | :coins(_) { 100 } else { 1 }
+  if unit is :basis_points {
+    10_000
+  } else if unit is :percent | :coins(_) | :coins_of(_) {
+    100
+  } else {
+    1
+  }
 }
 
 // `number` is as it's written, so it's 50 for fifty cents.
@@ -68,6 +88,11 @@ pub fn Amount.of_value(take value: Ratio, unit: Unit) -> Amount {
   claim result.number.equals((old value).top.value() * parts_in(unit), (old value).bottom.value())
 
   Amount { number: if unit.places() > 0 { value.shifted_up(unit.places()) } else { value }, unit }
+}
+
+// Gives coins that have an owner as a sum in that currency.
+pub fn Amount.in_owner(self) -> Amount {
+  if @unit is :coins_of(owner) { Amount { number: @value(), unit: :money(owner) } } else { self }
 }
 
 pub fn Amount.is_same_as(self, other: Amount) -> Bool {
@@ -97,10 +122,31 @@ fn build_units() -> Map<Text, Unit> {
   found
 }
 
-const countries: List<Text> = [
-  "us", "u . s", "u . s .", "united states", "american", "canadian", "australian", "new zealand",
-  "hong kong", "singapore", "british", "indian", "pakistani", "japanese", "chinese", "swiss",
+const nations: List<(Text, Currency)> = [
+  ("us", :dollar),
+  ("u . s", :dollar),
+  ("u . s .", :dollar),
+  ("united states", :dollar),
+  ("american", :dollar),
+  ("canadian", :dollar),
+  ("australian", :dollar),
+  ("new zealand", :dollar),
+  ("hong kong", :dollar),
+  ("singapore", :dollar),
+  ("british", :pound),
+  ("indian", :rupee),
+  ("pakistani", :rupee),
+  ("japanese", :yen),
+  ("chinese", :yuan),
+  ("swiss", :franc),
 ]
+
+// Reads a nation's name, and returns its currency and where it ends.
+fn read_nation(tokens: [Token], at: Size) -> (Currency, Size)? {
+  nations
+    .filter_map(((name, currency)) => (currency, try phrase_end(tokens, at, name)))
+    .max_by(((_, end)) => end)
+}
 
 fn read_name(tokens: [Token], at: Size) -> (Unit, Size)? {
   key = key_at(tokens, at)
@@ -114,24 +160,38 @@ fn read_name(tokens: [Token], at: Size) -> (Unit, Size)? {
   (try units.get(key), at + 1)
 }
 
-// Reads a unit such as "per cent", "HK$" or "U.S. dollars", and returns where it ends.
-pub fn read_unit(tokens: [Token], at: Size) -> (Unit, Size)? {
+// Reads one name of a unit, with any nation before it.
+fn read_national_name(tokens: [Token], at: Size) -> (Unit, Size)? {
   is_dollar_code = key_at(tokens, at) is "a" | "au" | "c" | "ca" | "can" | "cdn" | "hk" | "nz" | "s"
     and key_at(tokens, at + 1) == "$"
     and has_gap(tokens, at + 1, :touching)
-  name_at = if is_dollar_code { at + 1 } else { longest_end(tokens, at, countries) else at }
+  if is_dollar_code { return read_name(tokens, at + 1) }
+  (owner, name_at) = read_nation(tokens, at) else return read_name(tokens, at)
   (unit, end) = try read_name(tokens, name_at)
-  if name_at > at and unit is not :money(_) { none } else { (unit, end) }
+  match unit {
+    :money(_) => (unit, end)
+    :coins(_) => (:coins_of(owner), end)
+    else => none
+  }
+}
+
+// Reads a unit such as "per cent", "HK$" or "euro cents", and returns where it ends.
+pub fn read_unit(tokens: [Token], at: Size) -> (Unit, Size)? {
+  (unit, end) = try read_national_name(tokens, at)
+  if unit is :money(owner) and read_name(tokens, end) is some((:coins(_), coin_end)) {
+    return (:coins_of(owner), coin_end)
+  }
+
+  (unit, end)
 }
 
 // Says whether a word is the last of "basis points" or "percentage point".
 pub fn is_point(word: Str) -> Bool { word is "point" | "points" }
 
-// Returns the unit whose name is the word at `at`, or ends with the "points" that's there.
+// Returns the unit whose name has the word at `at` as its first or its second.
 pub fn unit_named_by(tokens: [Token], at: Size) -> Unit? {
-  start = if at > 0 and is_point(key_at(tokens, at)) { at - 1 } else { at }
-  (unit, end) = try read_unit(tokens, start)
-  if end > at { unit } else { none }
+  if at > 0 and read_unit(tokens, at - 1) is some((unit, end)) and end > at { return unit }
+  read_unit(tokens, at)?.0
 }
 
 // Reads a code such as "USD", which may stand beside the currency's name or its sign.
@@ -150,7 +210,13 @@ pub fn read_unit_before(tokens: [Token], at: Size) -> (Currency, Size)? {
 
 // Reads a unit that follows its number. The "$" of "clause 5 $100" belongs to the next number.
 pub fn read_unit_after(tokens: [Token], at: Size) -> (Unit, Size)? {
-  (unit, end) = try read_unit(tokens, at)
+  var (unit, end) = try read_unit(tokens, at)
+
+  // So does the coin of "five rupees paise ten".
+  if unit is :coins_of(_) and value_of(key_at(tokens, end)) is not none {
+    (unit, end) = try read_national_name(tokens, at)
+  }
+
   is_tied_to_next = has_gap(tokens, end, :touching) and tokens[end].kind is :digits
   if is_tied_to_next and unit is :money(_) { none } else { (unit, end) }
 }

@@ -59,7 +59,7 @@ test "any other word before a coin leaves it a coin" (n: Small) {
 
 test "a correction in coins keeps their owner" {
   expect wordings_for("Fifty Euro Cents (€0.60)")[1] == "Sixty Euro Cents (€0.60)"
-  expect wordings_for("Fifty Euro Cents ($0.60)")[1] == "Sixty Cents ($0.60)"
+  expect wordings_for("Fifty-Five Euro Cents ($0.60)")[1] == "Sixty Cents ($0.60)"
   expect wordings_for("fifty US cents (60 US cents)")
     == ["fifty US cents (50 US cents)", "sixty US cents (60 US cents)"]
 }

@@ -57,8 +57,20 @@ spec fn is_hundredth_of(small: Unit, large: Unit) -> Bool {
     | (:basis_points, :percent)
 }
 
+// Says whether `owned` is a currency's own coins, and `other` is that currency or the same coins.
+spec fn is_owned_like(owned: Unit, other: Unit) -> Bool {
+  :coins_of(owner) = owned else return false
+  other == :money(owner)
+    or is_hundredth_of(other, :money(owner))
+    or (other == :coins(:cent) and owner is :yen | :yuan | :franc)
+}
+
 spec fn are_alike(a: Unit, b: Unit) -> Bool {
-  a == b or is_hundredth_of(a, b) or is_hundredth_of(b, a)
+  a == b
+    or is_hundredth_of(a, b)
+    or is_hundredth_of(b, a)
+    or is_owned_like(a, b)
+    or is_owned_like(b, a)
 }
 
 // What a pair's two halves are worth, as numerators over a common denominator.
@@ -239,6 +251,12 @@ pub proof fn wrong_pairs_never_pass(pair: Pair, number: Ratio, percentages: Perc
     said.unit == pair.figure.unit
   }
 
+  // Nor are one currency's coins another currency, or its coins.
+  claim match (said.unit, pair.figure.unit) {
+    (:money(a) | :coins_of(a), :money(b) | :coins_of(b)) => a == b
+    else => true
+  }
+
   // In one unit, the numbers as they're written are equal, or on the right side of "over".
   claim if said.unit == pair.figure.unit {
     (if is_exact { words == figures })
@@ -249,7 +267,8 @@ pub proof fn wrong_pairs_never_pass(pair: Pair, number: Ratio, percentages: Perc
   // In two units, nothing but a hundredth can make up the difference, or a ten-thousandth between
   // basis points and a bare share. Basis points are never money.
   claim match (said.unit, pair.figure.unit) {
-    (:basis_points, :money(_) | :coins(_)) | (:money(_) | :coins(_), :basis_points) => false
+    (:basis_points, :money(_) | :coins(_) | :coins_of(_)) => false
+    (:money(_) | :coins(_) | :coins_of(_), :basis_points) => false
     (:basis_points, :percent) => not is_exact or words == 100 * figures
     (:percent, :basis_points) => not is_exact or figures == 100 * words
     (:basis_points, :plain) if words == 10_000 * figures => true

@@ -82,7 +82,8 @@ fn in_unit_of_half(trusted: Amount, own: Unit, shared: Unit?) -> Amount {
     return if trusted.unit.places() > 0 { trusted } else { Amount { ..trusted, unit: :plain } }
   }
 
-  outgrows_coins = own is :coins(_) and not trusted.value().abs().is_below(ratio.of(1))
+  outgrows_coins =
+    own.is_coin() and not trusted.unit.is_coin() and not trusted.value().abs().is_below(ratio.of(1))
   if own.is_like(trusted.unit) and not outgrows_coins {
     Amount.of_value(trusted.value(), own)
   } else {

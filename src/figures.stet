@@ -147,7 +147,7 @@ fn read_coins(tokens: [Token], at: Size, unit: Unit) -> Parsed? {
   start = skip_and(tokens, at)
   if unit is not :money(_) or not is_kind(tokens, start, :digits) { return none }
   (coin, end) = try read_unit_after(tokens, start + 1)
-  if coin is not :coins(_) or not coin.is_like(unit) { return none }
+  if not coin.is_coin() or not coin.is_like(unit) { return none }
   Parsed { number: (try read_plain_digits(tokens, start)).shifted_down(2), end }
 }
 

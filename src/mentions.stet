@@ -178,7 +178,8 @@ pub fn Mention.is_part_of_one(self, tokens: [Token]) -> Bool {
 
   is_fraction
     and @unit() is :plain
-    and read_unit_after(tokens, name_at) is some((:money(_) | :coins(_), _))
+    and read_unit_after(tokens, name_at) is some((unit, _))
+    and unit.is_money_or_coin()
 }
 
 pub fn find(tokens: [Token], sheet: StyleSheet) -> List<Mention> {

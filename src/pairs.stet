@@ -72,18 +72,23 @@ fn Candidate.are_at_least(self, least: Int) -> Bool {
   [@first.rough_number(), @second.rough_number()].all(n => not n.abs().is_below(ratio.of(least)))
 }
 
-// Returns the unit that the words after a bare half give it, beside a percentage. They may name it,
-// as in "two full percent (200 bps)", or shorten the other's, as in "ten basis points (10 points)".
-fn Candidate.percentage_in_noun(self, inner: [Token]) -> Unit? {
+// Returns the unit that the words after a bare half give it. They may name it, as in "fifty
+// Jamaican cents ($0.50)", or shorten the other's, as in "ten basis points (10 points)".
+fn Candidate.unit_in_noun(self, inner: [Token]) -> Unit? {
   (bare, other) = if @first.unit() is :plain { (@first, @second) } else { (@second, @first) }
   noun = if @first.unit() is :plain { @noun } else { inner }
-  if bare.unit() is not :plain or not other.unit().is_percentage() or noun.is_empty() {
-    return none
-  }
+  if bare.unit() is not :plain or not other.unit().is_named() or noun.is_empty() { return none }
 
   are_points = is_point(noun[noun.size - 1].key)
   if unit_named_by(noun, noun.size - 1) is some(unit) {
-    return if unit.is_percentage() and (are_points or unit != other.unit()) { unit } else { none }
+    if unit.is_money_or_coin() and other.unit().is_money_or_coin() { return unit }
+    return if unit.is_percentage()
+        and other.unit().is_percentage()
+        and (are_points or unit != other.unit()) {
+      unit
+    } else {
+      none
+    }
   }
 
   if are_points and is_point(key_at(@tokens, other.place.end - 1)) { other.unit() } else { none }
@@ -94,7 +99,7 @@ fn Candidate.can_pass_noun(self) -> Bool {
   last = @noun.last() else return true
   if @has_like_units() { return true }
   if not is_noun_phrase(@noun) { return false }
-  if @percentage_in_noun([]) is not none { return true }
+  if @unit_in_noun([]) is some(unit) and unit.is_percentage() { return true }
   if not @has_no_units() {
     return read_unit(@noun, @noun.size - 1) is some((unit, _)) and unit.is_like(@second.unit())
   }
@@ -112,8 +117,7 @@ fn Candidate.can_pass_inner(self, inner: [Token]) -> Bool {
   if not @noun.is_empty() { return @noun.any(word => is_same_noun(word.key, last.key)) }
 
   // "500 (five hundred shares)" is a pair, but "Table 12 (forty patients)" isn't.
-  inner.size == 1
-    and ((@has_no_units() and @are_at_least(100)) or @percentage_in_noun(inner) is not none)
+  inner.size == 1 and ((@has_no_units() and @are_at_least(100)) or @unit_in_noun(inner) is not none)
 }
 
 // Says whether the tokens from `at` to the second amount repeat those before the first, as in
@@ -154,7 +158,7 @@ fn Candidate.read_bracket(self, at: Size) -> Link? {
   inner_at = skip_closers(@tokens, @second.place.end)
   if @second.unit().is_named() and further_words.find_close(@tokens, inner_at) is some(close) {
     if key_at(@tokens, close) != closing or not @can_pass_noun() { return none }
-    return Link { shared_unit: @percentage_in_noun([]), further: (inner_at, close), end: close + 1 }
+    return Link { shared_unit: @unit_in_noun([]), further: (inner_at, close), end: close + 1 }
   }
 
   size = try @tokens[inner_at..].first_items(7).find_where(token => token.key == closing)
@@ -169,7 +173,7 @@ fn Candidate.read_bracket(self, at: Size) -> Link? {
     and key_at(@tokens, figure.digits_at).bytes.all(b => b.is_digit())
     and not is_time(key_at(@tokens, end))
     and read_unit(@tokens, end) is none
-  if is_citation { none } else { Link { shared_unit: @percentage_in_noun(inner), end } }
+  if is_citation { none } else { Link { shared_unit: @unit_in_noun(inner), end } }
 }
 
 const punctuation: List<Text> = [",", ";", ":", ".", "-", "—", "=", "/", "|"]
@@ -247,7 +251,7 @@ fn Candidate.read_link(self, at: Size) -> Link? {
   }
 
   if @first.unit() is :ordinal or not (@is_labeled(at) or @is_restated(at)) { return none }
-  Link { shared_unit: @percentage_in_noun([]), end: @second.place.end }
+  Link { shared_unit: @unit_in_noun([]), end: @second.place.end }
 }
 
 fn find_link(tokens: [Token], first: Mention, second: Mention) -> Link? {

@@ -127,6 +127,7 @@ test "a fraction of one of any unit is that fraction of it" (
     :basis_points => "basis point"
     :money(currency) => currency.name
     :coins(coin) => coin.name
+    :coins_of(owner) => "{owner.name} cent"
   }
 
   named: Unit = if unit is :plain { :percent } else { unit }

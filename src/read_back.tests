@@ -15,6 +15,7 @@ fn meaning_of(amount: Amount) -> Meaning {
     :basis_points => ("percent", 10_000)
     :money(currency) => (currency.name, 1)
     :coins(coin) => (coin.name, 100)
+    :coins_of(owner) => (owner.name, 100)
   }
 
   value = Fraction { top: amount.number.top, bottom: amount.number.bottom.mul_int(parts) }

@@ -15,7 +15,9 @@ fn is_before_scale_or_unit(tokens: [Token], at: Size) -> Bool {
 
   // The currency belongs to the digits in "Wen USD 500", but not in "fvie dollars 50 cents".
   if figures.read(tokens, at + 1) is some(figure) {
-    return figure.unit is :money(_) and read_unit(tokens, figure.end) is some((:coins(_), _))
+    return figure.unit is :money(_)
+      and read_unit(tokens, figure.end) is some((unit, _))
+      and unit.is_coin()
   }
 
   read_unit_after(tokens, at + 1) is not none

@@ -1,7 +1,5 @@
 // Amounts in words: a number with its sign, its unit and its cents.
-import ./amount {
-  Amount, Coin, Currency, Unit, read_code, read_unit, read_unit_after, read_unit_before,
-}
+import ./amount { Amount, Currency, Unit, read_code, read_unit, read_unit_after, read_unit_before }
 import ./asides { skip_aside }
 import ./further_words
 import ./ratio
@@ -23,9 +21,10 @@ const articles: List<Text> = ["a", "of a", "of one"]
 // Enough for "(not more than -5 1/3 pounds)".
 const max_tokens_to_currency = 10
 
-fn coin_end(tokens: [Token], at: Size, coin: Coin) -> Size? {
+// Returns where the name of the currency's coin ends, if it's at `at`.
+fn coin_end(tokens: [Token], at: Size, currency: Currency) -> Size? {
   (unit, end) = try read_unit(tokens, at)
-  if unit == :coins(coin) { end } else { none }
+  if unit.is_coin() and unit.is_like(:money(currency)) { end } else { none }
 }
 
 // Reads the "and 50/100" that may follow a sum of money, with the unit that may come again after
@@ -51,7 +50,7 @@ fn opens_sum(tokens: [Token], at: Size) -> Bool {
   if read_unit(tokens, at + 1) is not none { return true }
   for inner_at in at + 2..at + max_tokens_to_currency {
     if key_at(tokens, inner_at - 1) is ")" | "]" { break }
-    if read_unit(tokens, inner_at) is some((:money(_) | :coins(_), _)) { return true }
+    if read_unit(tokens, inner_at) is some((unit, _)) and unit.is_money_or_coin() { return true }
   }
 
   false
@@ -70,9 +69,8 @@ fn read_coins(tokens: [Token], at: Size, currency: Currency) -> Parsed? {
     return read_part(tokens, at, currency)
   }
 
-  coin = try currency.coin
   start = skip_and(tokens, skip(tokens, at, ","))
-  if coin_end(tokens, start, coin) is some(count_at) {
+  if coin_end(tokens, start, currency) is some(count_at) {
     count = try read_number(tokens, count_at)
     return Parsed { number: count.number.shifted_down(2), end: count.end }
   }
@@ -92,9 +90,11 @@ fn read_coins(tokens: [Token], at: Size, currency: Currency) -> Parsed? {
     count.end
   }
 
-  if coin_end(tokens, name_at, coin) is some(end) {
+  if coin_end(tokens, name_at, currency) is some(end) {
     return Parsed { number: count.number.shifted_down(2), end }
   }
+
+  if currency.coin is none { return none }
 
   // "Five pounds fifty (£5.50)" has cents, but "five pounds thirty (30) days later" doesn't.
   next_at = skip(tokens, count.end, "only")

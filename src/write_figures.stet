@@ -26,6 +26,7 @@ fn Style.with_usual_sign(self, unit: Unit) -> Style {
     :percent => ("", "%")
     :basis_points => ("", " bps")
     :money(currency) => (currency.symbol, "")
+    :coins_of(_) => panic("coins that have an owner are written in its currency")
     :coins(coin) => ("", " {coin.many}")
   }
 
@@ -112,7 +113,8 @@ fn Style.write_ordinal(self, number: Ratio) -> Text {
   grouped(digits, @grouping) + if is_upper { ending.upper_ascii() } else { copy ending }
 }
 
-fn Style.draft(self, amount: Amount) -> Text {
+fn Style.draft(self, given: Amount) -> Text {
+  amount = if given.unit == @unit { copy given } else { given.in_owner() }
   style = if amount.unit == @unit { self } else { @with_usual_sign(amount.unit) }
   if amount.unit is :ordinal { return style.write_ordinal(amount.number) }
   sign = if amount.number.is_negative() { "-" } else { "" }

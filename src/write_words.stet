@@ -129,6 +129,7 @@ fn names_of(unit: Unit) -> (Text, Text) {
     :basis_points => ("basis point", "basis points")
     :money(currency) => (currency.name, currency.many)
     :coins(coin) => (coin.name, coin.many)
+    :coins_of(owner) => names_of(:coins(owner.coin else :cent))
   }
 }
 
@@ -201,7 +202,9 @@ fn Style.write_unsigned(self, number: Ratio, unit: Unit, case: Case) -> Text {
   @write_plainly(number, unit, case)
 }
 
-fn Style.draft(self, amount: Amount) -> Text {
+fn Style.draft(self, given: Amount) -> Text {
+  // Coins have an owner only by the document's own name for them.
+  amount = if @name?.unit == some(given.unit) { copy given } else { given.in_owner() }
   if amount.unit is :ordinal {
     return in_case(spell.spell_ordinal(amount.number, @manner), @case)
   }
