@@ -918,3 +918,24 @@ test "a currency or a nation before a coin says whose it is" with scenarios {
     expect report_on("--all", input) == (1, expected)
   })
 }
+
+test "with the currency in front, a coin takes only the last number" with scenarios {
+  with_tool(() => {
+    input = """
+      Pay Rupees Five Thousand Fifty Paise Only (Rs. 50.50).
+
+      Pay Rupees Five Thousand Fifty Paise Only (Rs. 5,000.50).
+
+      """
+    expected = """
+      <stdin>:1:5: the words say ₹5,000.50, but the figures say ₹50.50
+        found:                    Rupees Five Thousand Fifty Paise Only (Rs. 50.50)
+        if the words are right:   Rupees Five Thousand Fifty Paise Only (Rs. 5,000.50)
+        if the figures are right: Rupees Fifty and Fifty Paise Only (Rs. 50.50)
+      <stdin>:3:5: the words and the figures agree
+        found: Rupees Five Thousand Fifty Paise Only (Rs. 5,000.50)
+
+      """
+    expect report_on("--all", input) == (1, expected)
+  })
+}
