@@ -1,12 +1,13 @@
 // A sum with coins in it passes for its own value, and not for a hundred times that or a part of
 // it.
-import ./amount { Unit }
+import ./amount { Currency, Unit }
 import ./findings { Kind }
 import ./phrasings {
   Small, expect_either_order, expect_whole, in_digits, outline, spelt, wordings_for,
 }
+import ./spell { Manner }
 
-table Owned | coins: Str          | currency: amount.Currency {
+table Owned | coins: Str          | currency: Currency {
   euro      | "euro cents"        | :euro
   hyphen    | "Euro-Cents"        | :euro
   code      | "EUR cents"         | :euro
@@ -67,4 +68,33 @@ test "a correction in coins keeps their owner" {
 test "a coin that comes before its number isn't owned by the sum before it" {
   expect outline("five rupees paise ten (Rs. 5.10)").map(found => found.0) == [:agreement]
   expect_whole("Euros Ten and Euro Cents Fifty (€10.50)", :agreement)
+}
+
+test "with the currency in front, the coins are the last number below a hundred" (
+  hundreds: u16,
+  ones: u8,
+  coins: Small,
+  manner: Manner,
+) {
+  for (name, coin, currency) in [
+    ("Rupees", "Paise", Currency.rupee),
+    ("USD", "Cents", Currency.dollar),
+    ("Euros", "Euro Cents", Currency.euro),
+  ] {
+    money = Unit.money(currency)
+    expect_either_order("{name} {spelt(coins)} {coin}", in_digits(coins, 100, money), :agreement)
+    expect_either_order("{name} {spelt(coins)} {coin}", in_digits(coins, 1, money), :disagreement)
+
+    // After "twenty", a "five" would be a part of the same small number.
+    round = (Int(hundreds) + 1) * 100
+    for whole in [round, round * 1000, round + Int(ones) % 20] {
+      for joint in [" ", ", ", " and "] {
+        words = "{name} {spelt(whole, manner)}{joint}{spelt(coins)} {coin}"
+        expect_either_order(words, in_digits(whole * 100 + coins, 100, money), :agreement)
+        for part in [whole + coins, coins, whole * 100] {
+          expect_either_order(words, in_digits(part, 100, money), :disagreement)
+        }
+      }
+    }
+  }
 }
