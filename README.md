@@ -22,6 +22,7 @@ Build it with `stet release -o out/figures`, and then:
 | An ampersand | One Hundred & Fifty Pounds (£150); Five Thousand & 50/100 Dollars ($5,000.50) |
 | Spoken decimals | two point nine five million ($2.95m) |
 | Fractions | two-thirds (66 2/3%); half a million (500,000); one-half of one percent (0.5%) |
+| The currency in front, when the coin takes the last number below a hundred | Rupees Five Thousand Fifty Paise Only (Rs. 5,000.50) |
 | Whose coin it is | fifty euro cents (€0.50); 50 US cents (fifty cents); ten pounds and five British pence (£10.05) |
 | A part of a coin | one-tenth of one cent ($0.001); half a cent ($0.005) |
 | One in five | nearly one in five (19%); 90% (nine out of ten); six-in-ten (60%); one in every five (20%) |

@@ -92,7 +92,7 @@ const vague_words: Set<Text> = Set.of(["several", "few", "many", "couple", "per"
 const determiners: Set<Text> =
   Set.of(["first", "second", "other", "the", "this", "that", "which", "some", "any", "each"])
 
-fn is_scale(tokens: [Token], at: Size) -> Bool { scale_of(key_at(tokens, at)) is not none }
+pub fn is_scale(tokens: [Token], at: Size) -> Bool { scale_of(key_at(tokens, at)) is not none }
 
 // Says whether the word at `at` starts "quarter million" or "quarter of a million".
 fn is_part_of_scale(tokens: [Token], at: Size) -> Bool {

@@ -3,7 +3,9 @@ import ./amount { Amount, Currency, Unit, read_code, read_unit, read_unit_after,
 import ./asides { skip_aside }
 import ./further_words
 import ./ratio
-import ./read_words { Parsed, find_last_and, read_added_fraction, read_number, read_plain_digits }
+import ./read_words {
+  Parsed, find_last_and, is_scale, read_added_fraction, read_number, read_plain_digits,
+}
 import ./tokens { Token, is_and, is_kind, key_at, longest_end, phrase_end, skip, skip_and }
 
 // `name` is the range of tokens that names the unit. Misspelt words have no value, so their number
@@ -134,6 +136,18 @@ fn with_code(tokens: [Token], take words: Words) -> Words {
   Words { amount, name, end: words.end + 1, has_code: true }
 }
 
+// Returns where the whole units end, in a number from `start` to `end` that has run on into coins.
+// Those are its last number below a hundred, or failing that, whatever follows its last "and".
+fn find_whole_end(tokens: [Token], start: Size, end: Size) -> Size? {
+  if is_scale(tokens, end - 1) { return find_last_and(tokens, start, end) }
+  for at in reverse start..end {
+    if is_and(tokens[at].key) { return at }
+    if is_scale(tokens, at) { return at + 1 }
+  }
+
+  none
+}
+
 // Reads "Rupees Five Lakh", with the currency first.
 fn read_after_currency(tokens: [Token], at: Size) -> Words? {
   (currency, start) = try read_unit_before(tokens, at)
@@ -144,9 +158,14 @@ fn read_after_currency(tokens: [Token], at: Size) -> Words? {
     } else if not unit.is_like(:money(currency)) {
       return none
     } else if read_number(tokens, end) is none {
-      // In "Rupees Five Lakh and Fifty Paise", the number has taken the paise too. It hasn't in
+      // In "Rupees Five Lakh Fifty Paise", the number has taken the paise too. It hasn't in
       // "Rupees Five Lakh and Fifty Paise Ten".
-      parsed = try read_number(tokens[..try find_last_and(tokens, start, parsed.end)], start)
+      whole_end = find_whole_end(tokens, start, parsed.end) else {
+        coins = Amount { number: parsed.number, unit: :coins_of(currency) }
+        return Words { amount: coins, name: (parsed.end, end), end }
+      }
+
+      parsed = try read_number(tokens[..whole_end], start)
     }
   }
 
