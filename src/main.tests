@@ -939,3 +939,28 @@ test "with the currency in front, a coin takes only the last number" with scenar
     expect report_on("--all", input) == (1, expected)
   })
 }
+
+test "a hundred or more before the coins is their whole units" with scenarios {
+  with_tool(() => {
+    input = """
+      Pay Five Thousand One Hundred Twenty and Fifty Cents ($0.50).
+
+      The dividend is two hundred and fifty pence (250p).
+
+      It costs between ten and fifty cents ($0.50).
+
+      """
+    expected = """
+      <stdin>:1:5: the words say $5,120.50, but the figures say $0.50
+        found:                    Five Thousand One Hundred Twenty and Fifty Cents ($0.50)
+        if the words are right:   Five Thousand One Hundred Twenty and Fifty Cents ($5,120.50)
+        if the figures are right: Fifty Cents ($0.50)
+      <stdin>:3:17: the words and the figures agree
+        found: two hundred and fifty pence (250p)
+      <stdin>:5:26: the words and the figures agree
+        found: fifty cents ($0.50)
+
+      """
+    expect report_on("--all", input) == (1, expected)
+  })
+}
