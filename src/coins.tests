@@ -98,3 +98,55 @@ test "with the currency in front, the coins are the last number below a hundred"
     }
   }
 }
+
+test "a hundred or more before the coins is whole units, of the figure's currency if it can be" (
+  hundreds: u16,
+  ones: Small,
+  coins: Small,
+) {
+  whole = (Int(hundreds) + 1) * 100 + ones
+  all = whole * 100 + coins
+  for (coin, currency, other) in [
+    ("cents", Currency.dollar, Currency.pound),
+    ("cents", Currency.euro, Currency.yen),
+    ("pence", Currency.pound, Currency.dollar),
+    ("paise", Currency.taka, Currency.euro),
+    ("euro cents", Currency.euro, Currency.dollar),
+  ] {
+    money = Unit.money(currency)
+    for end in [" and {spelt(coins)} {coin}", ", & {coins} {coin}", " and {coin} {spelt(coins)}"] {
+      words = spelt(whole) + end
+      for (top, unit, kind) in [
+        (all, money, Kind.agreement),
+        (all, Unit.plain, Kind.agreement),
+        (all, Unit.money(other), Kind.disagreement),
+        (coins, money, Kind.disagreement),
+        (coins * 100, money, Kind.disagreement),
+        (whole * 100, money, Kind.disagreement),
+        (all * 100, Unit.plain, Kind.disagreement),
+      ] {
+        expect_either_order(words, in_digits(top, 100, unit), kind)
+      }
+
+      expect_whole("two thousnad {words} ({in_digits(coins, 100, money)})", :unreadable)
+    }
+
+    expect_either_order(
+      "{spelt(whole - ones)} and no {coin}",
+      in_digits(whole - ones, 1, money),
+      :agreement,
+    )
+  }
+}
+
+test "a range of coins stays two amounts, and one number of coins stays one" (
+  low: Small,
+  high: Small,
+) {
+  for (from, to) in [(low, high), (100 + low, 100 + high)] {
+    pair = "{spelt(to)} cents ({in_digits(to, 100, :money(:dollar))})"
+    expect outline("between {spelt(from)} and {pair}") == [(:agreement, copy pair)]
+  }
+
+  expect_either_order("two hundred and {spelt(high)} pence", "{200 + high}p", :agreement)
+}
