@@ -56,6 +56,7 @@
 - After "of one", a figure repeats the last amount. So "one-half (1/2) of one percent (0.5%)" and "one half of one million dollars ($500,000)" are flagged, and pass with (1%) and ($1,000,000).
 - Any currency or known nation before a coin makes it a hundredth of that currency, so "fifty Swiss cents" is CHF 0.50. After any other word it's just a coin, as in "fifty Jamaican cents ($0.50)". Coins that stand alone keep their owner's name in a correction, if they're still its coins.
 - With the currency in front and no whole units, as in "Rupees Twenty-Five Paise", all of the number is coins. If it ends in a scale, the coins are what follows its last "and", or else all of it.
+- Whole units with no name are in the figure's currency if it has their coin, and otherwise in dollars, pounds or rupees. The coins after them are fewer than a hundred, so "between one hundred and two hundred pence" is two amounts.
 - "A dollar" starts an amount only if cents follow it. After a word such as "the", a bare "hundred", "half" or "quarter" starts one only if more of the number follows, as in "the half million".
 - "Five Dollars and 50/100 Cents" is $5.50, as it is on a check. Any other fraction of a cent is just that, so "five dollars and 1/2 cent" is $5.005.
 - Pence need no name at the end of a bracket or a clause, before a bracket's further words or "in figures", or before a bracket that holds a sum of money, as in "five pounds fifty (about £5.50)". In those places "five dollars and a half" is $5.50.

@@ -23,6 +23,7 @@ Build it with `stet release -o out/figures`, and then:
 | Spoken decimals | two point nine five million ($2.95m) |
 | Fractions | two-thirds (66 2/3%); half a million (500,000); one-half of one percent (0.5%) |
 | The currency in front, when the coin takes the last number below a hundred | Rupees Five Thousand Fifty Paise Only (Rs. 5,000.50) |
+| Whole units with no name | Five Thousand One Hundred Twenty and Fifty Cents ($5,120.50) |
 | Whose coin it is | fifty euro cents (€0.50); 50 US cents (fifty cents); ten pounds and five British pence (£10.05) |
 | A part of a coin | one-tenth of one cent ($0.001); half a cent ($0.005) |
 | One in five | nearly one in five (19%); 90% (nine out of ten); six-in-ten (60%); one in every five (20%) |
@@ -40,6 +41,8 @@ Words with a slip in them, as in "one milion two hundred dollars ($200)" and "th
 
 In a sum of money, "m" and "b" are a million and a billion. Outside money, a capital M or B that touches the digits always is, so **"Section two (2B)" is flagged.** Any other "m" or "b" is one only if the pair's own words have "million" or "billion". Failing that, "five hundred (500m)" is a near pair, unless the words name metres, as in "two hundred metres (200 m)".
 
+A hundred or more before "and fifty cents" is the whole dollars or the like, unless the words read as one number of coins, as "two hundred and fifty pence" does. So **"Five Thousand and Fifty Cents" is 5,050 cents:** it's flagged beside $5,000.50, and passes beside $50.50. Name the dollars there.
+
 A bracket's sum of money or percentage may be followed by further words that hold no other number, and start with "per", "each", "plus", "including", "excluding", "net", "gross", "monthly", "annually", "p.a." or a slash. The pair is judged as it would be without them, so **"twelve thousand dollars ($1,000 per month)" is flagged though it may be right.** Other words don't count, so "five percent (3% last year)" isn't a pair.
 
 These forms have limits. Where only a part of an amount is judged, a right pair is flagged and a wrong one can pass, and `--all` shows what was taken for the pair.
@@ -48,6 +51,7 @@ These forms have limits. Where only a part of an amount is judged, a right pair 
 |-|-|-|
 | One in five | one in five (0.2), which has no percentage | one in five adults (20%); 20%, or one in five; 1 in 5 (20%) |
 | A part of a unit or a sum | one-tenth (1/10) of one cent ($0.001); 1/2 of one percent (0.5%); one half of five dollars ($2.50); two years and a half (2.5) | 1/10 of one cent ($0.001); one and a half of one cent ($0.015) |
+| Coins after whole units that have no name | ninety and fifty cents ($90.50), which may be a range; one hundred twenty, fifty cents ($120.50), which has no "and" | |
 | A misspelling | a slip in "one" to "ten" with no scale or unit after it, as in "twenty fvie (20)"; an everyday word, as in "fine hundred dollars ($100)" and "one core and fifty (50)"; two slips in one word; a slip in a word such as "half" or "point"; a slip in a scale that's the first word, or the last after a label, as in "$20 in words: twenty thousnad" | fvie (5) days; fith (5th); 50 (two hundered fifty), since a small count may come before an aside |
 | Words in pieces | two fifty (250); five (5) million dollars ($5,000,000); a word that's hyphenated over two lines | Five Thousand 50/100 Dollars ($5,000.50) |
 | A figure in pieces | $1, 500 (fifteen hundred); Rs. 1 lakh 25,000 (one lakh twenty-five thousand); Rs. 5000=00 (five thousand) | |

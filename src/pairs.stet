@@ -344,6 +344,7 @@ fn pair_of(tokens: [Token], first: Mention, second: Mention, aside: Aside? = non
   }
 
   if pair.drops_letter(tokens) { return none }
+  pair.words.take_currency(shared_unit else figure.unit)
 
   // The words can't take the figure's unit in "one half (50 bps) of one percent".
   if pair.percentage_after(tokens) is some(unit) and unit != figure.unit {

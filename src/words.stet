@@ -15,6 +15,7 @@ pub data Words {
   name: (Size, Size)?,
   end: Size,
   has_code: Bool = false,  // the last token names the currency again, as in "five dollars USD"
+  lacks_currency: Bool = false,  // it has whole units, but only its coins are named
   is_misspelt: Bool = false,
 }
 
@@ -23,10 +24,9 @@ const articles: List<Text> = ["a", "of a", "of one"]
 // Enough for "(not more than -5 1/3 pounds)".
 const max_tokens_to_currency = 10
 
-// Returns where the name of the currency's coin ends, if it's at `at`.
-fn coin_end(tokens: [Token], at: Size, currency: Currency) -> Size? {
+fn read_coin(tokens: [Token], at: Size) -> (Unit, Size)? {
   (unit, end) = try read_unit(tokens, at)
-  if unit.is_coin() and unit.is_like(:money(currency)) { end } else { none }
+  if unit.is_coin() { (unit, end) } else { none }
 }
 
 // Reads the "and 50/100" that may follow a sum of money, with the unit that may come again after
@@ -65,6 +65,34 @@ fn is_pause(tokens: [Token], at: Size) -> Bool {
   at == tokens.size or longest_end(tokens, at, pauses) is not none
 }
 
+// Reads the "fifty", "50" or "no" that says how many coins there are.
+fn read_count(tokens: [Token], at: Size) -> Parsed? {
+  if key_at(tokens, at) == "no" { return Parsed { number: ratio.of(0), end: at + 1 } }
+  number = read_plain_digits(tokens, at) else return read_number(tokens, at)
+  Parsed { number, end: at + 1 }
+}
+
+fn is_part(count: Parsed) -> Bool {
+  not count.number.is_whole() and count.number.is_below(ratio.of(1))
+}
+
+// Reads "fifty cents" or "paise fifty", and returns the count with its coin.
+fn read_named_coins(tokens: [Token], at: Size) -> (Parsed, Unit)? {
+  if read_coin(tokens, at) is some((coin, count_at)) {
+    return (try read_number(tokens, count_at), coin)
+  }
+
+  count = try read_count(tokens, at)
+  name_at = if is_part(count) {
+    longest_end(tokens, count.end, articles) else count.end
+  } else {
+    count.end
+  }
+
+  (coin, end) = try read_coin(tokens, name_at)
+  (Parsed { number: count.number, end }, coin)
+}
+
 // Reads the "and fifty cents" that may follow a sum of money, and returns it in whole units.
 fn read_coins(tokens: [Token], at: Size, currency: Currency) -> Parsed? {
   if key_at(tokens, at + 2) == "/" and is_kind(tokens, at + 3, :digits) {
@@ -72,31 +100,12 @@ fn read_coins(tokens: [Token], at: Size, currency: Currency) -> Parsed? {
   }
 
   start = skip_and(tokens, skip(tokens, at, ","))
-  if coin_end(tokens, start, currency) is some(count_at) {
-    count = try read_number(tokens, count_at)
-    return Parsed { number: count.number.shifted_down(2), end: count.end }
-  }
-
-  count = if key_at(tokens, start) == "no" {
-    Parsed { number: ratio.of(0), end: start + 1 }
-  } else if read_plain_digits(tokens, start) is some(number) {
-    Parsed { number, end: start + 1 }
-  } else {
-    try read_number(tokens, start)
-  }
-
-  is_part = not count.number.is_whole() and count.number.is_below(ratio.of(1))
-  name_at = if is_part {
-    longest_end(tokens, count.end, articles) else count.end
-  } else {
-    count.end
-  }
-
-  if coin_end(tokens, name_at, currency) is some(end) {
-    return Parsed { number: count.number.shifted_down(2), end }
+  if read_named_coins(tokens, start) is some((named, coin)) and coin.is_like(:money(currency)) {
+    return Parsed { number: named.number.shifted_down(2), end: named.end }
   }
 
   if currency.coin is none { return none }
+  count = try read_count(tokens, start)
 
   // "Five pounds fifty (£5.50)" has cents, but "five pounds thirty (30) days later" doesn't.
   next_at = skip(tokens, count.end, "only")
@@ -108,12 +117,36 @@ fn read_coins(tokens: [Token], at: Size, currency: Currency) -> Parsed? {
   if not is_at_end { return none }
 
   // "Five dollars and a half"
-  if is_part and is_and(key_at(tokens, at)) { return count }
+  if is_part(count) and is_and(key_at(tokens, at)) { return count }
   if start > at or not count.number.is_below(ratio.of(100)) { return none }
   Parsed { number: count.number.shifted_down(2), end: count.end }
 }
 
+// Reads on in "one hundred twenty and fifty cents". A smaller number there may start a range, as in
+// "between ten and fifty cents".
+fn with_coins_alone(tokens: [Token], take words: Words) -> Words {
+  (and_at, hundred) = (skip(tokens, words.end, ","), ratio.of(100))
+  if not is_and(key_at(tokens, and_at)) or words.amount.number.is_below(hundred) { return words }
+  (count, coin) = read_named_coins(tokens, and_at + 1) else return words
+  if not count.number.is_below(hundred) { return words }
+  amount = Amount { number: words.amount.number.shifted_up(2).plus(count.number), unit: coin }
+  Words { ..words, amount, end: count.end, lacks_currency: true }
+}
+
+// Turns words that lack their currency into a sum of money. That's in the `likely` unit's currency,
+// if it has their coin.
+pub fn Words.take_currency(edit self, likely: Unit) {
+  claim (@amount.unit is :ordinal) == (old @amount.unit is :ordinal)
+
+  if not @lacks_currency or not @amount.unit.is_coin() { return }
+  choices =
+    Currency.all.map(currency => Unit.money(currency)).filter(money => money.is_like(@amount.unit))
+  money = choices.first_where(money => money.is_like(likely)) else choices[0]
+  @amount = Amount { number: @amount.value(), unit: money }
+}
+
 pub fn with_coins(tokens: [Token], take words: Words) -> Words {
+  if words.amount.unit is :plain { return with_coins_alone(tokens, words) }
   :money(currency) = words.amount.unit else return words
   coins = read_coins(tokens, words.end, currency) else return words
   number = words.amount.number.plus(coins.number)
