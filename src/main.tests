@@ -964,3 +964,28 @@ test "a hundred or more before the coins is their whole units" with scenarios {
     expect report_on("--all", input) == (1, expected)
   })
 }
+
+test "a comma after hundred continues the amount" with scenarios {
+  with_tool(() => {
+    input = """
+      Pay Two Hundred, Fifty Thousand Dollars ($50,000).
+
+      Pay One Thousand, Five Hundred, and Fifty Dollars ($1,550).
+
+      Lots are of one hundred, two hundred (200) or more.
+
+      """
+    expected = """
+      <stdin>:1:5: the words say $250,000, but the figures say $50,000
+        found:                    Two Hundred, Fifty Thousand Dollars ($50,000)
+        if the words are right:   Two Hundred, Fifty Thousand Dollars ($250,000)
+        if the figures are right: Fifty Thousand Dollars ($50,000)
+      <stdin>:3:5: the words and the figures agree
+        found: One Thousand, Five Hundred, and Fifty Dollars ($1,550)
+      <stdin>:5:26: the words and the figures agree
+        found: two hundred (200)
+
+      """
+    expect report_on("--all", input) == (1, expected)
+  })
+}
