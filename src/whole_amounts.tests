@@ -3,6 +3,7 @@
 import ./amount { Unit }
 import ./findings { Kind }
 import ./phrasings { Small, expect_either_order, expect_whole, in_digits, judged, outline, spelt }
+import ./spell { Manner }
 
 const dollars = Unit.money(:dollar)
 
@@ -178,4 +179,48 @@ test "the point of an abbreviation doesn't end a pair, and that of a sentence do
       expect judged("{spelt(n)} {word}. ({shown}%) The next clause") == []
     }
   }
+}
+
+test "a comma after hundred changes nothing in words that are one number" (
+  n: u32,
+  end: Small,
+  manner: Manner,
+) {
+  (hundreds, last) = (Int(n) * 1000 + 100 * (1 + Int(n) % 9), spelt(end))
+  first = spelt(hundreds, manner)
+
+  // The words, and what all of them and their end come to, in cents.
+  forms: List<(Text, Int, Int)> = [
+    ("{spelt(hundreds + end, manner)} dollars", (hundreds + end) * 100, end * 100),
+    ("two hundred {last} thousand dollars", (200 + end) * 100_000, end * 100_000),
+    ("two hundred thousand {last} dollars", (200_000 + end) * 100, (1000 + end) * 100),
+    ("{first} and {end}/100 dollars", hundreds * 100 + end, end),
+    ("{first} and three quarters dollars", hundreds * 100 + 75, 75),
+    ("{first} and a half dollars", hundreds * 100 + 50, 50),
+    ("{first} point five dollars", hundreds * 100 + 50, 50),
+  ]
+
+  for (words, all, tail) in forms {
+    with_commas = words.replace("hundred ", "hundred, ")
+    (right, wrong) = (in_digits(all, 100, dollars), in_digits(tail, 100, dollars))
+    expect_all_judged(with_commas, right, wrong)
+    if words.contains("hundred {last}") {
+      expect_whole("{with_commas.replace("hundred", "hundered")} ({wrong})", :unreadable)
+    }
+  }
+
+  expect_whole("one hundred, and twenty-first (121st)", :agreement)
+}
+
+test "a comma after hundred ends words that wouldn't be one number without it" {
+  (before, pair) = each(
+    ("one hundred", "two hundred (200)"),
+    ("one hundred", "and two hundred thousand (200,000)"),
+    ("five thousand two hundred", "three thousand (3,000)"),
+    ("one million two hundred", "five million (5,000,000)"),
+    ("five hundred", "one third (1/3)"),
+    ("five hundred", "a thousand (1,000)"),
+  )
+
+  expect outline("{before}, {pair}") == [(:agreement, copy pair.trim_prefix("and "))]
 }
