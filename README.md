@@ -43,6 +43,8 @@ In a sum of money, "m" and "b" are a million and a billion. Outside money, a cap
 
 A hundred or more before "and fifty cents" is the whole dollars or the like, unless the words read as one number of coins, as "two hundred and fifty pence" does. So **"Five Thousand and Fifty Cents" is 5,050 cents:** it's flagged beside $5,000.50, and passes beside $50.50. Name the dollars there.
 
+A comma after "hundred" continues the amount wherever the words would be one number without it, as in "Two Hundred, Fifty Thousand Dollars" and "Five Hundred, and Fifty". **A list may be read so too:** "lots of one hundred, fifty (50) or ten" is flagged as 150 against 50. "One hundred, two hundred (200)" is still two amounts.
+
 A bracket's sum of money or percentage may be followed by further words that hold no other number, and start with "per", "each", "plus", "including", "excluding", "net", "gross", "monthly", "annually", "p.a." or a slash. The pair is judged as it would be without them, so **"twelve thousand dollars ($1,000 per month)" is flagged though it may be right.** Other words don't count, so "five percent (3% last year)" isn't a pair.
 
 These forms have limits. Where only a part of an amount is judged, a right pair is flagged and a wrong one can pass, and `--all` shows what was taken for the pair.

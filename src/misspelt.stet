@@ -17,8 +17,9 @@ pub fn meant_scale(tokens: [Token], at: Size) -> Scale? {
 // end at `at`. `unit` is the one that came before the number.
 fn rest_end(tokens: [Token], slip_at: Size, at: Size, unit: Unit) -> Size? {
   zeros = (try meant_scale(tokens, at - 1)).zeros
-  start = skip_and(tokens, if zeros >= 3 { skip(tokens, at, ",") } else { at })
-  rest = read_number(tokens, start) else try read_added_fraction(tokens, at)
+  after_comma = skip(tokens, at, ",")
+  start = skip_and(tokens, after_comma)
+  rest = read_number(tokens, start) else try read_added_fraction(tokens, after_comma)
   scales = List
     .filled_by(rest.end + 1 - start, i => meant_scale(tokens, start + i))
     .filter_map(scale => scale)

@@ -30,6 +30,7 @@ test "the words run to the end of the amount" {
 }
 
 expect misspelt_in("two hundered ten labs") == "two hundered ten"
+expect misspelt_in("one hundered, five of them new") == "one hundered, five"
 
 test "a slip at the end, a range or an everyday word doesn't join two numbers" {
   text = each(
@@ -37,7 +38,7 @@ test "a slip at the end, a range or an everyday word doesn't join two numbers" {
     "five dollars hundered ten",
     "one milion and two million",
     "one hundered and two hundered",
-    "one hundered, five of them new",
+    "one hundered, five hundred",
     "four cores and eight threads",
     "two labs and five hundred students",
     "one law two years ago",

@@ -40,20 +40,38 @@ fn apply_scale(edit terms: List<Term>, scale: Scale, end: Size) -> Bool {
   true
 }
 
+// Returns where a number that has come as far as `end` may go on, which is past any comma that
+// follows "hundred".
+fn next_at(tokens: [Token], end: Size) -> Size {
+  if key_at(tokens, end - 1) == "hundred" { skip(tokens, end, ",") } else { end }
+}
+
 // Reads the longest whole number that starts at `at`.
 fn read_whole(tokens: [Token], at: Size) -> Parsed? {
   (first, first_end) = read_small(tokens, at) else try read_implied_one(tokens, at)
   var terms: List<Term> = [Term { number: ratio.of(first), zeros: 0, end: first_end }]
+  var comma_at = at  // the last one that followed "hundred", if there was one
   while terms.last() is some(last) and not last.number.is_zero() {
-    (zeros, end) = (last.zeros, last.end)
-    if scale_of(key_at(tokens, end)) is some(scale) {
-      if not apply_scale(edit terms, scale, end + 1) { break }
-    } else {
-      after_comma = if zeros >= 3 { skip(tokens, end, ",") } else { end }
-      (value, value_end) = read_small(tokens, skip_and(tokens, after_comma)) else break
-      if zeros == 0 or value == 0 { break }
-      terms.push(Term { number: ratio.of(value), zeros: 0, end: value_end })
+    (zeros, end, next) = (last.zeros, last.end, next_at(tokens, last.end))
+    if next > end { comma_at = end }
+    if scale_of(key_at(tokens, next)) is some(scale) {
+      if apply_scale(edit terms, scale, next + 1) { continue }
+
+      // The first amount in "one thousand two hundred, three thousand" ends at its comma.
+      if comma_at > terms[terms.size - 1].end { return read_whole(tokens[..comma_at], at) }
+      break
     }
+
+    after_comma = if zeros >= 3 { skip(tokens, end, ",") } else { next }
+    (value, value_end) = read_small(tokens, skip_and(tokens, after_comma)) else break
+    if zeros == 0 or value == 0 { break }
+
+    // So does the first in "five hundred, one third".
+    if next > end and value < 10 and read_denominator(tokens, value_end)?.is_plural == some(false) {
+      break
+    }
+
+    terms.push(Term { number: ratio.of(value), zeros: 0, end: value_end })
   }
 
   var number = ratio.of(0)
@@ -259,13 +277,14 @@ fn read_unscaled(tokens: [Token], at: Size) -> Parsed? {
     return whole.plus(Parsed { number: part.number.shifted_up(scale.zeros), end })
   }
 
-  if phrase_end(tokens, whole.end, "divided by") is some(end)
+  next = next_at(tokens, whole.end)
+  if phrase_end(tokens, next, "divided by") is some(end)
       and read_whole(tokens, end) is some(bottom)
       and whole.number.divided_by(bottom.number) is some(number) {
     return Parsed { number, end: bottom.end }
   }
 
-  part = read_added_fraction(tokens, whole.end) else read_decimals(tokens, whole.end)
+  part = read_added_fraction(tokens, next) else read_decimals(tokens, next)
   if part is some(found) { whole.plus(found) } else { read_fraction(tokens, at) else whole }
 }
 

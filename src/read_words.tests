@@ -17,6 +17,7 @@ test "whole numbers" {
   expect read("a hundred thousand") == "100000"
   expect read("thousand") == "1000"
   expect read("two million, three hundred forty thousand and six") == "2340006"
+  expect read("one hundred, five of them new") == "105 | of"
   expect read("five thousand million") == "5000000000"
   expect read("a lot") == "none"
 }
@@ -31,7 +32,7 @@ test "lakh and crore" {
 test "a number ends where another begins" {
   expect read("two thirty day periods") == "2 | thirty"
   expect read("five and ten") == "5 | and"
-  expect read("one hundred, five of them new") == "100 | ,"
+  expect read("one hundred, five hundred") == "100 | ,"
   expect read("one hundred and two hundred") == "100 | and"
   expect read("one thousand and two hundred fifty thousand") == "1000 | and"
   expect read("one thousand twelve hundred") == "1000 | twelve"
