@@ -40,6 +40,7 @@
 - A bracket that's one slip from an amount, as in "1,000 (one thousnad)" or "one thousand (1, 000)", is reported as unreadable, if the amount before it has a unit or is at least 100. So are words that run on into a stray piece of a number, as in "five thousnad (5,000)". Only the other half gives a wording.
 - Words with a misspelt scale in the middle, as in "one milion two hundred" or "five thousnad dollars and ten cents", pair as they would if spelt right, and are reported as unreadable from their first word. If the digits are ambiguous too, one report says both. If they can't be read either, there's no wording. A bracket after a figure goes by the line above, so in "1.200 (one thousnad two hundred)" the digits are flagged first, alone.
 - Words with a slip in "zero" to "ninety" pair as they would if spelt right, and are reported in the same way. Such a slip is ignored outside a pair's words. For "one" to "ten", a coin such as "cents" counts as a currency, and a currency that starts a figure, as in "USD 500", doesn't. Once an amount has one slip, any others in it count too, as in "twnety fvie".
+- A word that runs two separate numbers together, as "twofifty" does, is reported as unreadable. One that's also a slip, as "sixten" is, counts as the slip.
 - A slip counts in an ordinal's words too, and in its last word if that's above "tenth", as in "twelth (12th)".
 - A range such as "one milion and two million" stays two amounts. An everyday word such as "core", "lakes" or "lack" is a slip only in rupees or taka, before lakh or crore, or directly before a number that has a scale. So "four cores and eight (8) threads" passes. As the last word, it's a slip only where the words themselves name rupees or taka, as in "Rupees Two Core".
 

@@ -19,6 +19,7 @@ Build it with `stet release -o out/figures`, and then:
 |-|-|
 | Either order | thirty (30) days; $500 (five hundred dollars); 2,950,000, or nearly three million |
 | Cents | ten dollars and five cents ($10.05); Ten and 05/100 Dollars ($10.05); Ten Dollars and 05/100 Cents ($10.05) |
+| Number words that run together | One Hundred Twentyfive Dollars ($125); Two Hundred FiftyThousand (250,000) |
 | An ampersand | One Hundred & Fifty Pounds (£150); Five Thousand & 50/100 Dollars ($5,000.50) |
 | Spoken decimals | two point nine five million ($2.95m) |
 | Fractions | two-thirds (66 2/3%); half a million (500,000); one-half of one percent (0.5%) |
@@ -55,7 +56,7 @@ These forms have limits. Where only a part of an amount is judged, a right pair 
 | A part of a unit or a sum | one-tenth (1/10) of one cent ($0.001); 1/2 of one percent (0.5%); one half of five dollars ($2.50); two years and a half (2.5) | 1/10 of one cent ($0.001); one and a half of one cent ($0.015) |
 | Coins after whole units that have no name | ninety and fifty cents ($90.50), which may be a range; one hundred twenty, fifty cents ($120.50), which has no "and" | |
 | A misspelling | a slip in "one" to "ten" with no scale or unit after it, as in "twenty fvie (20)"; an everyday word, as in "fine hundred dollars ($100)" and "one core and fifty (50)"; two slips in one word; a slip in a word such as "half" or "point"; a slip in a scale that's the first word, or the last after a label, as in "$20 in words: twenty thousnad" | fvie (5) days; fith (5th); 50 (two hundered fifty), since a small count may come before an aside |
-| Words in pieces | two fifty (250); five (5) million dollars ($5,000,000); a word that's hyphenated over two lines | Five Thousand 50/100 Dollars ($5,000.50) |
+| Words in pieces | two fifty (250); five (5) million dollars ($5,000,000); a word that's hyphenated over two lines; a word that runs together with more than "zero" to "ninety" and scales, as in "one thousand onehundredandten (1,110)" | Five Thousand 50/100 Dollars ($5,000.50) |
 | A figure in pieces | $1, 500 (fifteen hundred); Rs. 1 lakh 25,000 (one lakh twenty-five thousand); Rs. 5000=00 (five thousand) | |
 | More words in the bracket | | five percent (3% last year); five dollars ($3 plus $2 in shares); five dollars ($5, plus VAT); five dollars (see clause 2) ($5); thirty days (the "Term") (30) |
 

@@ -3,7 +3,7 @@
 import ./amount { Amount, Unit, read_unit_after }
 import ./ratio
 import ./read_words { is_denominator, read_added_fraction, read_number }
-import ./tokens { Token, key_at, longest_end, skip, skip_and }
+import ./tokens { Token, is_inside_word, key_at, longest_end, skip, skip_and }
 import ./vocabulary {
   Scale, is_everyday_word, is_number_word, is_slip_in_scale, misspelt_scale, scale_of,
 }
@@ -84,8 +84,7 @@ fn read_on(tokens: [Token], first: Words) -> Words? {
   if goes_on or all.end > end { all } else { none }
 }
 
-// Reads the longest amount in words that starts at `at`, even if it has a misspelt scale in it.
-pub fn read(tokens: [Token], at: Size) -> Words? {
+fn read_past_slips(tokens: [Token], at: Size) -> Words? {
   if words.read(tokens, at) is some(plain) {
     found = Words { ..plain, is_misspelt: tokens[at..plain.end].any(token => token.is_misspelt) }
     return read_on(tokens, found) else found
@@ -96,4 +95,26 @@ pub fn read(tokens: [Token], at: Size) -> Words? {
   if not is_slip_in_scale(key_at(tokens, at + 1)) { return none }
   one = Amount { number: ratio.of(1), unit: :plain }
   read_on(tokens, Words { amount: one, name: none, end: at + 1 })
+}
+
+// Reads the longest amount in words that starts at `at`, even if it has a misspelt scale in it.
+pub fn read(tokens: [Token], at: Size) -> Words? {
+  var found = try read_past_slips(tokens, at)
+
+  // One word can't hold two amounts, so "twofifty" is taken whole, and can't be read.
+  while is_inside_word(tokens, found.end) {
+    rest = read_past_slips(tokens, found.end)
+    if rest is some(more) and more.amount.unit is not :plain {
+      found.amount.unit = more.amount.unit
+    }
+
+    found = Words {
+      amount: found.amount,
+      name: none,
+      end: rest?.end else (found.end + 1),
+      is_misspelt: true,
+    }
+  }
+
+  found
 }

@@ -1,5 +1,6 @@
 // Splits text into words, digits and punctuation, a paragraph at a time.
 import unicode
+import ./vocabulary { split_run_together }
 
 pub type Kind = word | digits | mark
 
@@ -86,6 +87,11 @@ fn invisible_end(text: Str, at: Size) -> Size {
   end
 }
 
+// Text that's copied from a PDF often has a ligature in "five" and "fifty".
+fn folded(letters: Str) -> Text {
+  if letters.is_ascii() { letters.lower_ascii() } else { unicode.lower(unicode.nfkc(letters)) }
+}
+
 fn read_word(text: Str, start: Size, gap: Gap) -> Token {
   var end = start, key = ""
   loop {
@@ -102,10 +108,27 @@ fn read_word(text: Str, start: Size, gap: Gap) -> Token {
     end = next
   }
 
-  // Text that's copied from a PDF often has a ligature in "five" and "fifty".
-  plain = if key.is_ascii() { key.lower_ascii() } else { unicode.lower(unicode.nfkc(key)) }
   has_capital = unicode.is_upper(char_at(text, start))
-  Token { kind: :word, key: plain, gap, start, end, has_capital }
+  Token { kind: :word, key: folded(key), gap, start, end, has_capital }
+}
+
+// Adds a word, or each of the number words that have run together in it.
+fn push_word(edit tokens: List<Token>, text: Str, take word: Token) {
+  pieces = split_run_together(word.key) else return tokens.push(word)
+  var start = word.start, gap = word.gap
+  for key in pieces {
+    var end = start, size = 0
+    while size < key.size and end < word.end {
+      next = end + char_at(text, end).utf8_size()
+      size += folded(text[end..next]).size
+      end = invisible_end(text, next)
+    }
+
+    has_capital = unicode.is_upper(char_at(text, start))
+    tokens.push(Token { kind: :word, key, gap, start, end, has_capital })
+    start = end
+    gap = :touching
+  }
 }
 
 // The words that a day or a serial number follows.
@@ -169,7 +192,7 @@ fn push_next(edit tokens: List<Token>, text: Str, start: Size, gap: Gap) {
   if c.is_digit() or (c == '.' and char_at(text, end).is_digit() and not follows_text) {
     tokens.push(read_digits(text, start, gap, labels.has(key_at(tokens, tokens.size - 1))))
   } else if unicode.is_letter(c) {
-    tokens.push(read_word(text, start, gap))
+    push_word(edit tokens, text, read_word(text, start, gap))
   } else if is_vulgar_fraction(c) {
     plain = unicode.nfkc(text[start..end])
     (top, some(bottom)) = plain.cut_text("\u{2044}") else panic("a fraction has a slash")
@@ -276,6 +299,11 @@ pub fn is_kind(tokens: [Token], at: Int, kind: Kind) -> Bool {
 
 pub fn has_gap(tokens: [Token], at: Int, gap: Gap) -> Bool {
   tokens.get(at) is some(token) and token.gap == gap
+}
+
+// Says whether the token at `at` has run on from the one before, as in "twentyfive".
+pub fn is_inside_word(tokens: [Token], at: Int) -> Bool {
+  has_gap(tokens, at, :touching) and is_kind(tokens, at, :word) and is_kind(tokens, at - 1, :word)
 }
 
 // Returns the position after `key` if it's at `at`, and otherwise `at`.

@@ -60,6 +60,35 @@ pub fn is_number_word(word: Str) -> Bool {
   value_of(word) is not none or scale_of(word) is not none
 }
 
+const number_words: List<Text> = values.keys() + scales.keys()
+
+// Every word is tried for being run together, and its first letters rule out nearly all.
+const number_starts: Set<Text> = Set.of(number_words.map(word => copy word[..3]))
+
+fn starts_with_number_word(text: Str) -> Bool {
+  number_starts.has(text.first_bytes(3)) and number_words.any(word => text.starts_with(word))
+}
+
+// Returns the number words that make up all of a word such as "twentyfive". A slip such as "sixten"
+// isn't split.
+pub fn split_run_together(word: Str) -> List<Text>? {
+  if word.size < 6 or not starts_with_number_word(word) or is_number_word(word) { return none }
+  var pieces = List<Text>(), rest = word
+  while not rest.is_empty() {
+    // The "s" of "lakhsix" starts the next piece.
+    fitting = number_words.filter(piece => {
+      rest.strip_prefix(piece) is some(after)
+        and (after.is_empty() or starts_with_number_word(after))
+    })
+
+    piece = try fitting.max_by(each => each.size)
+    rest = rest[piece.size..]
+    pieces.push(piece)
+  }
+
+  if misspelt_small_words(word).is_empty() { pieces } else { none }
+}
+
 // Each word's position is its value.
 const ordinals: List<Text> = [
   "zeroth", "first", "second", "third", "fourth", "fifth", "sixth", "seventh", "eighth", "ninth",

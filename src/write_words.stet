@@ -4,7 +4,7 @@ import ./ordinals
 import ./ratio { Ratio }
 import ./read_words
 import ./spell { Manner }
-import ./tokens { Token, is_and, key_at, tokenize }
+import ./tokens { Token, is_and, is_inside_word, key_at, tokenize }
 import ./vocabulary { cardinal_of, looks_like_number, misspelt_scale, scale_of, value_of }
 import ./words { Words }
 
@@ -29,6 +29,11 @@ fn case_of(number_words: [Str]) -> Case {
   if is_capital.size > 1 and not is_capital.has(false) { :title } else { :sentence }
 }
 
+// The "five" of "Twentyfive" is small in any style.
+fn shows_case(tokens: [Token], at: Size) -> Bool {
+  tokens[at].has_capital or not is_inside_word(tokens, at)
+}
+
 // Returns the key of the token at `at`, with "five" for the "fifth" of an ordinal.
 fn number_key(tokens: [Token], at: Size, unit: Unit) -> Str {
   key = key_at(tokens, at)
@@ -42,7 +47,7 @@ pub fn style_of(text: Str, tokens: [Token], start: Size, found: Words) -> Style 
     (token, next) = (tokens[at], key_at(tokens[..found.end], at + 1))
     key = number_key(tokens, at, found.amount.unit)
     scale = scale_of(key)
-    if scale is not none or value_of(key) is not none {
+    if (scale is not none or value_of(key) is not none) and shows_case(tokens, at) {
       number_words.push(text[token.start..token.end])
     }
 
@@ -93,7 +98,7 @@ pub fn capitals_of(text: Str, tokens: [Token], is_ordinal: Bool = false) -> Styl
         or (is_ordinal and at == tokens.size - 1)
         or looks_like_number(token.key)
         or misspelt_scale(token.key) is not none {
-      number_words.push(word)
+      if shows_case(tokens, at) { number_words.push(word) }
     }
   }
 
