@@ -1016,3 +1016,38 @@ test "number words that run together are read as if they were spaced" with scena
     expect report_on("--all", input) == (1, expected)
   })
 }
+
+test "over keeps its side with two words before its amount" with scenarios {
+  with_tool(() => {
+    input = """
+      We saw over an estimated five hundred (about 490).
+
+      We saw more than some five hundred (about 490).
+
+      We saw over an estimated five hundred (about 510).
+
+      Over the year nearly half (48%) left.
+
+      The count is over. We saw five hundred (about 490).
+
+      """
+    expected = """
+      <stdin>:1:26: the words say 500, but the figures say 490
+        found:                    five hundred (about 490)
+        if the words are right:   five hundred (about 500)
+        if the figures are right: four hundred ninety (about 490)
+      <stdin>:3:23: the words say 500, but the figures say 490
+        found:                    five hundred (about 490)
+        if the words are right:   five hundred (about 500)
+        if the figures are right: four hundred ninety (about 490)
+      <stdin>:5:26: the words and the figures agree
+        found: five hundred (about 510)
+      <stdin>:7:15: the words and the figures agree
+        found: nearly half (48%)
+      <stdin>:9:27: the words and the figures agree
+        found: five hundred (about 490)
+
+      """
+    expect report_on("--all", input) == (1, expected)
+  })
+}
