@@ -65,8 +65,8 @@ test "a limit in the bracket is exact too" {
   expect kinds("about five hundred (not more than 500)", sheet) == [:agreement]
 }
 
-fn reports(text: Str) -> List<Text> {
-  findings.check(text, style_sheet.parse("")).flat_map(finding => {
+fn reports(text: Str, sheet: Str = "") -> List<Text> {
+  findings.check(text, style_sheet.parse(sheet)).flat_map(finding => {
     [copy finding.message, copy finding.quote] + finding.corrections.map(each => copy each.wording)
   })
 }
@@ -105,4 +105,62 @@ test "no other denial, and no qualifier in the second half, makes a cap" {
     == [:agreement]
   expect kinds("It shall not pay " + each("five hundred (about 510)", "510, or about five hundred"))
     == [:agreement]
+}
+
+const overs: List<Text> = ["over", "Over", "more than", "just over", "**well over**"]
+
+const within_reach: List<Text> = [
+  " some ",
+  " an estimated ",
+  ", say, ",
+  " a well-publicised ",
+  " (we think) ",
+  " the U.S. ",
+  " 2026's record ",
+  " — a record — ",
+  "\nan\nestimated ",
+]
+
+test "over never passes for less, with up to two words before its amount" (
+  hundreds: u16,
+  over: u8,
+  between: u8,
+) {
+  n = (Int(hundreds) + 1) * 100
+  lead = overs[Int(over) % overs.size] + within_reach[Int(between) % within_reach.size]
+  for sheet in sheets {
+    for second in [n - 1, n, n + 1] {
+      for pair in [
+        "{spelt(n)} (about {second})",
+        "{spelt(n)} dollars (nearly {second * 100} cents)",
+        "{n} (about {spelt(second)})",
+        "${n} (over {spelt(second)} dollars)",
+        "{n}, or nearly {spelt(second)}",
+        "one in {spelt(n)} (about {second}/{n * n / 100}%)",
+      ] {
+        // A smaller half is reported as a limit is, and any other as if there were no "over".
+        like = if second < n { "not over " } else { "" }
+        expect reports(lead + pair, sheet) == reports(like + pair, sheet)
+        [found] = findings.check(lead + pair, style_sheet.parse(sheet)) else panic("not one")
+        expect second >= n or found.kind is :disagreement
+        for correction in found.corrections {
+          expect kinds(lead + correction.wording, sheet) == [:agreement]
+        }
+      }
+    }
+  }
+}
+
+test "over doesn't reach a fourth word, the next sentence or a half with its own qualifier" {
+  text = each(
+    "over a total of five hundred (about 490)",
+    "It is over. Five hundred (about 490)",
+    "It is over! Some five hundred (about 490)",
+    "over\n\nsome five hundred (about 490)",
+    "over the year nearly five hundred (490)",
+    "moreover some five hundred (about 490)",
+    "less than some five hundred (about 490)",
+  )
+
+  expect kinds(text) == [:agreement]
 }
