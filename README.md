@@ -100,6 +100,8 @@ A rule for "approx." or "approx" covers both, unless the sheet has one for each.
 
 A limit isn't rounded, and passes only if its two halves are exactly the same. A qualifier makes one up to four words after "not", "no" or "never". In front of a pair, it also makes one after "in no event", "in no case", "under no circumstances", "at no time" or "shall not", to the end of that sentence. A sentence ends at a blank line, or at a point, "?" or "!" that's followed by white space and a capital. So **"U.S. Government" ends one,** and a qualifier after it rounds again.
 
+"Over" keeps its side with up to two words between it and its amount. Where a pair's first half has no qualifier of its own, and "over" or a built-in phrase in its direction ends within the three words before, in the same sentence, a smaller second half is reported as a limit is. So "over an estimated five hundred (about 490)" is flagged, and with "(about 510)" it passes.
+
 **For a contract, set all three to 0%.** Otherwise "payable over thirty (31) days" passes as a rounded amount.
 
 ### Percentages that were rounded for print

@@ -167,6 +167,15 @@ pub fn halves(pair: Pair, number: Ratio) -> Halves {
   }
 }
 
+// Says whether both halves can be read, and the one that comes second is worth less.
+pub fn has_smaller_second(pair: Pair) -> Bool {
+  :clear(number) = pair.figure.reading else return false
+  if pair.words.is_misspelt { return false }
+  Halves { words, figures } = halves(pair, number)
+  (said, shown) = (words.value(), figures.value())
+  if pair.has_words_first() { shown.is_below(said) } else { said.is_below(shown) }
+}
+
 // Returns how far the figure may be from the value that it was rounded from, in whole units.
 fn find_leeway(pair: Pair, number: Ratio, percentages: Percentages) -> Ratio {
   claim result.equals(

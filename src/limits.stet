@@ -1,7 +1,7 @@
 // Says where a qualifier makes a limit, as in "not more than $500", and so doesn't round its
 // amount.
-import ./style_sheet { StyleSheet }
-import ./tokens { Token, key_at, longest_end }
+import ./style_sheet { StyleSheet, ends_with_over }
+import ./tokens { Token, has_gap, key_at, longest_end }
 
 fn follows_denial(tokens: [Token], at: Size) -> Bool {
   for token in reverse tokens[..at].last_items(4) {
@@ -48,4 +48,31 @@ pub fn find_capped(tokens: [Token]) -> List<Bool> {
   }
 
   capped
+}
+
+// Says whether the token at `at` is the last of a word. "Well-known" and "U.S." are one each.
+fn ends_word(tokens: [Token], at: Size) -> Bool {
+  next = if key_at(tokens, at + 1) is "." and has_gap(tokens, at + 1, :touching) {
+    at + 2
+  } else {
+    at + 1
+  }
+
+  goes_on = tokens.get(next) is some(token) and token.kind is not :mark and token.gap is not :space
+  tokens[at].kind is not :mark and not goes_on
+}
+
+const over_reach = 3
+
+// Says whether "over" or the like ends within the three words before `start`, in its sentence.
+pub fn follows_over(tokens: [Token], start: Size) -> Bool {
+  before = tokens[..start]
+  var words = 0
+  for at in reverse 0..start {
+    if ends_word(before, at) { words += 1 }
+    if words > over_reach or starts_sentence(tokens, at + 1) { return false }
+    if ends_with_over(tokens[..at + 1]) { return true }
+  }
+
+  false
 }

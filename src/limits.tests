@@ -115,7 +115,7 @@ const within_reach: List<Text> = [
   ", say, ",
   " a well-publicised ",
   " (we think) ",
-  " the U.S. ",
+  " the U.K. ",
   " 2026's record ",
   " — a record — ",
   "\nan\nestimated ",

@@ -1,9 +1,11 @@
 // Decides which neighboring amounts are one amount that's stated twice.
 import ./amount { Amount, Unit, is_point, read_unit, read_unit_after, unit_named_by }
 import ./asides { Aside }
+import ./compare
 import ./figures { Figure, doubtful_scale }
 import ./further_words
 import ./garbled
+import ./limits
 import ./mentions { Mention, Place }
 import ./nouns { has_stray_number, is_function_word, is_noun_phrase, is_same_noun, is_time }
 import ./ratio
@@ -24,6 +26,14 @@ pub data Pair {
 }
 
 pub fn Pair.start(self) -> Size { min(@words_place.start, @figure_place.start) }
+
+pub fn Pair.has_words_first(self) -> Bool { @words_place.start < @figure_place.start }
+
+// Says whether the first half has no qualifier of its own, but has an "over" shortly before it.
+pub fn Pair.follows_over(self, tokens: [Token]) -> Bool {
+  first = if @has_words_first() { @words_place } else { @figure_place }
+  first.rounding is none and limits.follows_over(tokens, first.start)
+}
 
 pub spec fn Pair.is_true_to(self, tokens: [Token]) -> Bool {
   @words_place.is_true_to(tokens)
@@ -394,6 +404,17 @@ fn pair_across_aside(tokens: [Token], found: [Mention]) -> (Pair, Size)? {
   (try pair_of(tokens, found[0], found[index], aside), index + 1)
 }
 
+// Makes a limit of "over some five hundred (about 490)", so that "about" can't pass a smaller
+// value.
+fn held_to_over(tokens: [Token], take pair: Pair) -> Pair {
+  if pair.follows_over(tokens) and compare.has_smaller_second(pair) {
+    pair.words_place = pair.words_place.as_limit()
+    pair.figure_place = pair.figure_place.as_limit()
+  }
+
+  pair
+}
+
 // No mention is in more than one pair.
 pub fn find(tokens: [Token], found: [Mention]) -> List<Pair> {
   claim if every mention in found { mention.is_true_to(tokens) } {
@@ -416,5 +437,5 @@ pub fn find(tokens: [Token], found: [Mention]) -> List<Pair> {
     }
   }
 
-  pairs
+  pairs.map(pair => held_to_over(tokens, pair))
 }
