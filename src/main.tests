@@ -1051,3 +1051,20 @@ test "over keeps its side with two words before its amount" with scenarios {
     expect report_on("--all", input) == (1, expected)
   })
 }
+
+test "a clause's number doesn't take the currency of the sum after it" with scenarios {
+  with_tool(() => {
+    input = """
+      2.11 Rs. 5,00,000 (five lakh dollars) is due.
+
+      """
+    expected = """
+      <stdin>:1:6: the words say $5,00,000, but the figures say ₹5,00,000
+        found:                    Rs. 5,00,000 (five lakh dollars)
+        if the words are right:   $5,00,000 (five lakh dollars)
+        if the figures are right: Rs. 5,00,000 (five lakh rupees)
+
+      """
+    expect report_on("", input) == (1, expected)
+  })
+}
