@@ -1,0 +1,50 @@
+// A currency between two numbers goes to the one that's in a pair.
+import ./findings
+import ./phrasings { Small, outline, spelt }
+import ./style_sheet
+
+fn reports(text: Str) -> List<Text> {
+  findings.check(text, style_sheet.parse("")).flat_map(finding => {
+    [copy finding.message, copy finding.quote] + finding.corrections.map(each => copy each.wording)
+  })
+}
+
+test "a number before a sum's currency changes nothing in its report" (n: Small, is_right: Bool) {
+  words = spelt(if is_right { n } else { n + 1 })
+  for currency in ["Rs.", "Rs", "₹", "INR", "Rupees", "$", "USD $", "US$", "EUR"] {
+    for pair in [
+      "{currency} {n} ({words} dollars)",
+      "{currency} {n},00,000 ({words} lakh rupees)",
+      "{currency} {n} ({words})",
+      "{currency} {n} ({words}) euros",
+      "{currency} {n}m (the \"Fee\") ({words} million dollars)",
+      "{currency} {n}/- in words: {words} dollars",
+      "{currency} {n} ({words} thousnad dollars)",
+      "{currency} {words} (${n})",
+      "{currency} {words} and ten cents (${n}.10)",
+      "{currency} {words} hundred ten cents (${n}00.10)",
+    ] {
+      for number in ["2.11", "3", "4.2.1", "In 2027", "Rs. 100"] {
+        expect reports("{number} {pair}") == reports(pair)
+      }
+    }
+  }
+
+  pair = "Rs. {n} ({words} dollars)"
+  expect reports("Schedule Two {pair}") == reports(pair)
+}
+
+test "a currency stays with the number before it, unless the next is a sum in a pair" {
+  (before, pair, after) = each(
+    ("500 dollars ", "three (3)", " times"),
+    ("500 USD ", "30 (thirty)", " business days"),
+    ("500 USD ", "thirty days (30)", ""),
+    ("500 USD ", "600 EUR (six hundred euros)", ""),
+    ("", "5 Dollars 50 Cents (five dollars fifty cents)", ""),
+    ("", "five dollars 50 cents ($5.50)", ""),
+    ("", "five hundred dollars in figures: 500 USD", "\n3. Term"),
+    ("", "500 USD Five Hundred Dollars", "."),
+  )
+
+  expect outline(before + pair + after) == [(:agreement, copy pair)]
+}
