@@ -218,5 +218,5 @@ pub fn read_unit_after(tokens: [Token], at: Size) -> (Unit, Size)? {
   }
 
   is_tied_to_next = has_gap(tokens, end, :touching) and tokens[end].kind is :digits
-  if is_tied_to_next and unit is :money(_) { none } else { (unit, end) }
+  if tokens[at].starts_sum or (is_tied_to_next and unit is :money(_)) { none } else { (unit, end) }
 }

@@ -1,21 +1,84 @@
-// Settles what only a whole pair can show about a word in it. Each doubt is guessed at, and the
+// Settles what only a whole pair can show about a token in it. Each doubt is guessed at, and the
 // guess is kept where it makes a pair that bears it out.
+import ./amount { read_unit, read_unit_after, read_unit_before }
 import ./figures { doubtful_scale }
 import ./garbled
 import ./mentions
 import ./misspelt { meant_scale }
+import ./nouns { is_time }
 import ./pairs
-import ./slips { with_words_of }
+import ./ratio
+import ./read_words { read_number }
+import ./slips { with_ranges_of }
 import ./style_sheet { StyleSheet }
-import ./tokens { Token, is_kind }
+import ./tokens { Token, is_kind, key_at }
+import ./vocabulary { is_number_word }
 
-// Returns the range of tokens of each pair, readable or not.
-fn find_ranges(guessed: [Token], sheet: StyleSheet) -> List<(Size, Size)> {
-  tokens = slips.mark(copy guessed, sheet)
-  found = mentions.find(tokens, sheet)
-  paired = pairs.find(tokens, found)
-  paired.map(pair => (pair.start(), pair.end))
-    + garbled.find_all(tokens, found, paired).map(half_read => half_read.whole)
+// Returns the tokens with the guesses that are borne out. `is_borne_out` is asked of the range of
+// each pair, readable or not, that's found once they've all been made.
+fn with_guesses(
+  take tokens: List<Token>,
+  sheet: StyleSheet,
+  guess: fn([Token], Size) -> Token?,
+  is_borne_out: fn([Token], Size, Size) -> Bool,
+) -> List<Token> {
+  claim every at, token in old tokens {
+    if token.kind is :digits { result.get(at) == some(token) }
+  }
+
+  var guessed = List<Token>()
+  for at in 0..tokens.size {
+    token = guess(tokens, at) else continue
+    if guessed.is_empty() { guessed.extend(tokens) }
+    guessed[at] = token
+  }
+
+  if guessed.is_empty() { return tokens }
+  likely = slips.mark(copy guessed, sheet)
+  found = mentions.find(likely, sheet)
+  paired = pairs.find(likely, found)
+  ranges = paired.map(pair => (pair.start(), pair.end))
+    + garbled.find_all(likely, found, paired).map(half_read => half_read.whole)
+  kept = ranges.filter(((start, end)) => is_borne_out(tokens, start, end))
+  with_ranges_of(tokens, guessed, kept)
+}
+
+// Guesses that the currency in "2.11 Rs. 500" belongs to the number after it, which has no other.
+fn guess_currency(tokens: [Token], at: Size) -> Token? {
+  follows_digits = is_kind(tokens, at - 1, :digits)
+  if not follows_digits and not is_number_word(key_at(tokens, at - 1)) { return none }
+  (_, next) = try read_unit_before(tokens, at)
+  is_bare = if figures.read(tokens, next) is some(figure) {
+    figure.unit is :plain
+  } else {
+    // The paise of "Rupees Five Thousand Fifty Paise" are only its end.
+    said = try read_number(tokens, next)
+    unit = read_unit_after(tokens, said.end)?.0 else :plain
+    follows_digits
+      and (unit is :plain or (unit.is_coin() and not said.number.is_below(ratio.of(100))))
+  }
+
+  if is_bare { Token { ..tokens[at], starts_sum: true } } else { none }
+}
+
+// Says whether a pair starts with such a currency and is a sum, as the one in "500 dollars three
+// (3) times" or "500 USD 30 (thirty) days" isn't.
+fn is_sum(tokens: [Token], start: Size, end: Size) -> Bool {
+  if guess_currency(tokens, start) is none { return false }
+  (_, number_at) = read_unit_before(tokens, start) else panic("it was guessed to be a currency")
+  for at in number_at..end {
+    if read_unit(tokens, at) is not none { return true }
+  }
+
+  (tokens[start].has_capital or tokens[start].kind is :mark)
+    and not tokens[end..].first_items(2).any(token => is_time(token.key))
+}
+
+// Guesses that the "m" of "5m" is short for a scale, and spells it out.
+fn guess_scale(tokens: [Token], at: Size) -> Token? {
+  if not is_kind(tokens, at - 1, :digits) { return none }
+  scale = try doubtful_scale(tokens[at].key)
+  Token { ..tokens[at], key: scale.name }
 }
 
 fn has_million_or_billion(tokens: [Token], start: Size, end: Size) -> Bool {
@@ -26,32 +89,12 @@ fn has_million_or_billion(tokens: [Token], start: Size, end: Size) -> Bool {
   false
 }
 
-// Spells out the "m" of "five million (5m)", whose pair's own words have a million or a billion.
-fn with_scales(take tokens: List<Token>, sheet: StyleSheet) -> List<Token> {
-  claim every at, token in old tokens {
-    if token.kind is :digits { result.get(at) == some(token) }
-  }
-
-  var guesses = List<(Size, Token)>()
-  for at, token in tokens {
-    if is_kind(tokens, at - 1, :digits) and doubtful_scale(token.key) is some(scale) {
-      guesses.push((at, Token { ..token, key: scale.name }))
-    }
-  }
-
-  if guesses.is_empty() { return tokens }
-  var guessed = copy tokens
-  for (at, guess) in guesses { guessed[at] = guess }
-  borne_out =
-    find_ranges(guessed, sheet).filter(((start, end)) => has_million_or_billion(tokens, start, end))
-  with_words_of(tokens, guessed, borne_out)
-}
-
 // Returns a paragraph's tokens as they're to be read.
 pub fn settle(take tokens: List<Token>, sheet: StyleSheet) -> List<Token> {
   claim every at, token in old tokens {
     if token.kind is :digits { result.get(at) == some(token) }
   }
 
-  slips.mark(with_scales(tokens, sheet), sheet)
+  with_currencies = with_guesses(tokens, sheet, guess_currency, is_sum)
+  slips.mark(with_guesses(with_currencies, sheet, guess_scale, has_million_or_billion), sheet)
 }

@@ -12,6 +12,7 @@ fn reports(text: Str) -> List<Text> {
 test "a number before a sum's currency changes nothing in its report" (n: Small, is_right: Bool) {
   words = spelt(if is_right { n } else { n + 1 })
   for currency in ["Rs.", "Rs", "₹", "INR", "Rupees", "$", "USD $", "US$", "EUR"] {
+    coins = if currency is "$" | "USD $" | "US$" | "EUR" { "cents" } else { "paise" }
     for pair in [
       "{currency} {n} ({words} dollars)",
       "{currency} {n},00,000 ({words} lakh rupees)",
@@ -21,8 +22,8 @@ test "a number before a sum's currency changes nothing in its report" (n: Small,
       "{currency} {n}/- in words: {words} dollars",
       "{currency} {n} ({words} thousnad dollars)",
       "{currency} {words} (${n})",
-      "{currency} {words} and ten cents (${n}.10)",
-      "{currency} {words} hundred ten cents (${n}00.10)",
+      "{currency} {words} and ten {coins} (${n}.10)",
+      "{currency} {words} thousand ten {coins} (${n},000.10)",
     ] {
       for number in ["2.11", "3", "4.2.1", "In 2027", "Rs. 100"] {
         expect reports("{number} {pair}") == reports(pair)

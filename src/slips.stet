@@ -53,8 +53,8 @@ fn with_guesses(take tokens: List<Token>) -> List<Token> {
   tokens
 }
 
-// Returns the tokens with the words in these ranges taken from `guessed`.
-pub fn with_words_of(
+// Returns the tokens with all but the digits in these ranges taken from `guessed`.
+pub fn with_ranges_of(
   take tokens: List<Token>,
   guessed: [Token],
   ranges: [(Size, Size)],
@@ -65,7 +65,7 @@ pub fn with_words_of(
 
   for (start, end) in ranges {
     for at in start..end {
-      if tokens[at].kind is :word { tokens[at] = guessed[at] }
+      if tokens[at].kind is not :digits { tokens[at] = guessed[at] }
     }
   }
 
@@ -86,12 +86,12 @@ pub fn mark(take tokens: List<Token>, sheet: StyleSheet) -> List<Token> {
   amounts = mentions.find(guessed, sheet)
     .map(mention => (mention.place.amount_at, mention.place.end))
     .filter(((start, end)) => has_slip(tokens, start, end))
-  likely = with_words_of(tokens, guessed, amounts)
+  likely = with_ranges_of(tokens, guessed, amounts)
 
   // Outside a pair's words, a guess could only hide or shorten a pair beside it.
   found = mentions.find(likely, sheet)
   paired = pairs.find(likely, found)
   in_pairs = paired.map(pair => (pair.words_place.amount_at, pair.words_place.end))
     + garbled.find_all(likely, found, paired).map(half_read => half_read.whole)
-  with_words_of(tokens, likely, in_pairs)
+  with_ranges_of(tokens, likely, in_pairs)
 }

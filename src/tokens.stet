@@ -17,6 +17,7 @@ pub data Token {
   end: Size,
   has_capital: Bool = false,  // it starts with one
   is_misspelt: Bool = false,  // `key` is the number word that was meant
+  starts_sum: Bool = false,   // it's a currency that belongs to the number after it
 }
 
 // How Markdown may write a dollar sign. It makes one token, whose key is "$".
