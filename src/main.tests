@@ -1068,3 +1068,20 @@ test "a clause's number doesn't take the currency of the sum after it" with scen
     expect report_on("", input) == (1, expected)
   })
 }
+
+test "a percentage that's named after another word isn't named again" with scenarios {
+  with_tool(() => {
+    input = """
+      Add five additional percent (6%).
+
+      """
+    expected = """
+      <stdin>:1:5: the words say 5%, but the figures say 6%
+        found:                    five additional percent (6%)
+        if the words are right:   five additional percent (5%)
+        if the figures are right: six additional percent (6%)
+
+      """
+    expect report_on("", input) == (1, expected)
+  })
+}
