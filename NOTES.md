@@ -51,7 +51,7 @@
 
 ### Units
 - A basis point ("basis point", "bp" or "bps") is a hundredth of a percent, and a percentage point is a percent. Both are percentages wherever a rule names those. A bare half takes the one that's named after it, so "two full percent (200 bps)", "ten basis points (10 points)" and "one half (50 bps) of one percent" agree.
-- A half with no unit takes the one after the bracket, or else the other half's. So "five (€5) dollars" disagrees. A currency that a number follows belongs to that number. A bare number below one is a share, so "one half (50%)" and "fifty cents (0.50)" agree.
+- A half with no unit takes the one after the bracket or at the end of its noun, or else the other half's. So "five (€5) dollars" disagrees. A currency that a number follows belongs to that number. A bare number below one is a share, so "one half (50%)" and "fifty cents (0.50)" agree.
 - A currency between two numbers, as in "2.11 Rs. 500 (five hundred)", goes to the second if that starts a pair and has no other unit. It stays with the first in "500 dollars three (3) times" and "500 USD 30 (thirty) days", where the pair names no unit, and the currency has no capital or a noun of time follows.
 - Beside a percentage, a fraction below one in words is always a share, so "one fifth (0.2%)" is flagged. It isn't if "percent" or "of one percent" follows the pair. A spoken decimal may be either, so "point two (0.2%)" passes.
 - After a fraction, "of one" reads as "of a" if a coin or a currency comes directly next. So "one-tenth of one cent" is $0.001, but in "one half of five thousand dollars ($5,000)" the pair is "five thousand dollars ($5,000)".

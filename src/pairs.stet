@@ -89,19 +89,12 @@ fn Candidate.unit_in_noun(self, inner: [Token]) -> Unit? {
   noun = if @first.unit() is :plain { @noun } else { inner }
   if bare.unit() is not :plain or not other.unit().is_named() or noun.is_empty() { return none }
 
-  are_points = is_point(noun[noun.size - 1].key)
   if unit_named_by(noun, noun.size - 1) is some(unit) {
-    if unit.is_money_or_coin() and other.unit().is_money_or_coin() { return unit }
-    return if unit.is_percentage()
-        and other.unit().is_percentage()
-        and (are_points or unit != other.unit()) {
-      unit
-    } else {
-      none
-    }
+    return if unit.is_percentage() == other.unit().is_percentage() { unit } else { none }
   }
 
-  if are_points and is_point(key_at(@tokens, other.place.end - 1)) { other.unit() } else { none }
+  are_points = is_point(noun[noun.size - 1].key) and is_point(key_at(@tokens, other.place.end - 1))
+  if are_points { other.unit() } else { none }
 }
 
 // Says whether the bracket in "thirty days (30)" repeats the amount before the noun.
