@@ -1085,3 +1085,19 @@ test "a percentage that's named after another word isn't named again" with scena
     expect report_on("", input) == (1, expected)
   })
 }
+
+test "a correction of a misspelt last scale keeps the noun" with scenarios {
+  with_tool(() => {
+    input = """
+      Issue five thousnad shares (5,000).
+
+      """
+    expected = """
+      <stdin>:1:7: the words can't be read as one amount
+        found:                    five thousnad shares (5,000)
+        if the figures are right: five thousand shares (5,000)
+
+      """
+    expect report_on("", input) == (1, expected)
+  })
+}
