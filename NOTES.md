@@ -104,7 +104,7 @@
 - The summary counts any near pairs, before any files that weren't checked. A near pair's quote runs from the earliest word that makes it one, or from the start of that word's amount, to the end of its bracket.
 - A correction keeps the document's style where it can. The half that's rewritten takes the other's qualifier. If that drops a qualifier from before the pair, a further wording keeps it.
 - A correction passes even if it's no longer a pair. "Twenty shares (5)" is corrected to "five shares (5)", which is only a near pair.
-- Words that replace unreadable ones keep their capitals and those of their unit, and are otherwise plain, but for the unit of a percentage. So "Rupees Two Lkah Only" becomes "Two Hundred Thousand Rupees".
+- Words that replace unreadable ones keep their capitals and those of their unit, and are otherwise plain, but for the unit of a percentage. They keep any noun, and their unit beside a bare figure. So "Rupees Two Lkah Only" becomes "Two Hundred Thousand Rupees".
 - Emphasis that opens or closes inside a half that's rewritten is moved to that half's start or end. Emphasis that's all inside it is dropped.
 - A wording that would join the text beside it is set apart, by "exactly" or else a colon. So "May 5 about 600 (five hundred)" gets "exactly 500 (five hundred)". If rewriting one half doesn't settle the pair, both are rewritten, as "half a million (0.4m)" needs, and failing that, the pair is written afresh.
 - A file that can't be read, isn't UTF-8 or holds a NUL is named, and the other files are still checked.

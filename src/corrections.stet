@@ -180,11 +180,13 @@ fn Source.plain_style(self, pair: Pair) -> write_words.Style {
   write_words.capitals_of(@text, typed, pair.figure.unit is :ordinal)
 }
 
-// Returns a percentage in the unit that the unreadable words from `start` to `end` name, if any.
+// Returns a bare number or a percentage in the unit that the unreadable words from `start` to `end`
+// name, if any.
 pub fn Source.in_unit_of_words(self, start: Size, end: Size, meant: Amount) -> Amount {
-  if not meant.unit.is_percentage() { return meant }
   for at in start..end {
-    if read_unit(@tokens, at) is some((unit, _)) and unit.is_percentage() {
+    (unit, _) = read_unit(@tokens, at) else continue
+    if meant.unit is :plain { return Amount { ..meant, unit } }
+    if meant.unit.is_percentage() and unit.is_percentage() {
       return Amount.of_value(meant.value(), unit)
     }
   }

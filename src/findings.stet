@@ -208,6 +208,8 @@ fn describe_garbled(source: Source, found: Garbled) -> Finding {
   style = write_words.capitals_of(source.text, source.tokens[broken_start..broken_end])
   (unread, kept, half) = match readable.form {
     :words(_) => ("figures", "words", write_figures.write(amount, write_figures.plain_style()))
+    :figures(_) if found.has_only_noun(source.tokens) =>
+      ("words", "figures", write_words.write(Amount { ..amount, unit: :plain }, style))
     :figures(_) => (
       "words",
       "figures",

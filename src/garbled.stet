@@ -9,8 +9,8 @@ import ./nouns { has_stray_number, is_function_word }
 import ./pairs { Pair, skip_closers }
 import ./ratio
 import ./read_words { is_denominator }
-import ./tokens { Token, is_and, key_at }
-import ./vocabulary { is_number_word, looks_like_number, scale_of }
+import ./tokens { Token, is_and, is_kind, key_at }
+import ./vocabulary { is_number_word, looks_like_number, misspelt_small_words, scale_of }
 import ./words
 
 // Enough for the words of any sum below a quintillion, with its cents.
@@ -101,6 +101,13 @@ fn names_unit(tokens: [Token], start: Size, end: Size) -> Bool {
   false
 }
 
+// Says whether the broken half names no unit, and has a noun after it, as in "five thousnad
+// shares".
+pub fn Garbled.has_only_noun(self, tokens: [Token]) -> Bool {
+  (start, end) = @broken
+  is_kind(tokens, end, :word) and not names_unit(tokens, start, end)
+}
+
 // Finds a bracket after the amount, or after its aside, that can't be read.
 fn find_in_bracket(tokens: [Token], mention: Mention, aside: Aside?) -> Garbled? {
   if mention.unit() is :ordinal { return none }
@@ -134,6 +141,19 @@ pub fn is_before_garbled_half(tokens: [Token], mention: Mention) -> Bool {
   find_in_bracket(tokens, mention, none) is not none
 }
 
+// Returns where an amount ends that has stray words from `start`, before any noun that ends the
+// tokens.
+fn find_stray_end(tokens: [Token], start: Size, is_rupees: Bool) -> Size {
+  var end = start
+  for at in start..tokens.size {
+    is_stray = has_stray_number(tokens[at..], is_rupees)
+      or not misspelt_small_words(tokens[at].key).is_empty()
+    if is_stray { end = at + 1 }
+  }
+
+  skip_closers(tokens, read_unit(tokens, end)?.1 else end)
+}
+
 // Finds words that run on into a stray one, before a figure in brackets.
 fn find_before_bracket(
   tokens: [Token],
@@ -157,9 +177,10 @@ fn find_before_bracket(
 
   are_words = stray.all(token => token.kind is :word or is_and(token.key))
   if figure.reading is not :clear(_) or not are_words { return none }
-  if not has_stray_number(stray, first.is_open_rupees(tokens)) { return none }
+  is_rupees = first.is_open_rupees(tokens)
+  if not has_stray_number(stray, is_rupees) { return none }
   whole = (first.place.in_front().start, close + 1)
-  broken = (words_at, words_end)
+  broken = (words_at, find_stray_end(tokens[..words_end], first.place.end, is_rupees))
   Garbled { whole, broken, further: range_if_any(end, close), aside, readable: second }
 }
 
