@@ -1101,3 +1101,26 @@ test "a correction of a misspelt last scale keeps the noun" with scenarios {
     expect report_on("", input) == (1, expected)
   })
 }
+
+test "a currency's or a coin's name fits its number" with scenarios {
+  with_tool(() => {
+    input = """
+      Pay one dollar (2 dollars).
+
+      Pay two cents (1 cent).
+
+      """
+    expected = """
+      <stdin>:1:5: the words say $1, but the figures say $2
+        found:                    one dollar (2 dollars)
+        if the words are right:   one dollar (1 dollar)
+        if the figures are right: two dollars (2 dollars)
+      <stdin>:3:5: the words say 2 cents, but the figures say 1 cent
+        found:                    two cents (1 cent)
+        if the words are right:   two cents (2 cents)
+        if the figures are right: one cent (1 cent)
+
+      """
+    expect report_on("", input) == (1, expected)
+  })
+}
