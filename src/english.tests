@@ -209,7 +209,8 @@ fn unsigned_figures(text: Str) -> Meaning? {
       return Meaning { value: try digits(sum), unit: money.name }
     }
 
-    if text.strip_suffix(" {money.coins}") is some(count) {
+    if text == "1 {money.coin}" { return hundredths(fraction(1), money.coin) }
+    if text.strip_suffix(" {money.coins}") is some(count) and count != "1" {
       return hundredths(try digits(count), money.coin)
     }
   }

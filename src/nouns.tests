@@ -52,3 +52,56 @@ test "unreadable words are replaced, and what they count stays" (
 
   expect wordings_for("{n},000 (five {typed} dollars)") == ["{n},000 ({spelt(n * 1000)} dollars)"]
 }
+
+table Name | one: Str         | many: Str {
+  dollar   | "dollar"         | "dollars"
+  national | "US Dollar"      | "US Dollars"
+  capitals | "EURO"           | "EUROS"
+  sterling | "pound sterling" | "pounds sterling"
+  cent     | "cent"           | "cents"
+  owned    | "euro cent"      | "euro cents"
+  penny    | "penny"          | "pence"
+  paisa    | "paisa"          | "paise"
+  yen      | "yen"            | "yen"
+  code     | "USD"            | "USD"
+}
+
+fn Name.after(self, n: Int) -> Str {
+  if n == 1 { @one } else { @many }
+}
+
+// The ways to pair words for one number with figures for another, each with a name that fits.
+fn layouts(said: Int, shown: Int, name: Name) -> List<Text> {
+  (words, figure) = ("{spelt(said)} {name.after(said)}", "{shown} {name.after(shown)}")
+  [
+    "{words} ({figure})",
+    "{figure} ({words})",
+    "{spelt(said)} ({shown}) {name.after(said)}",
+    "{shown} ({spelt(said)}) {name.after(shown)}",
+  ]
+}
+
+test "a name fits its number in every wording" (n: Small, name: Name) {
+  for (said, shown) in [(1, n + 1), (n + 1, 1)] {
+    for at, pair in layouts(said, shown, name) {
+      expect wordings_for(pair) == [said, shown].map(right => copy layouts(right, right, name)[at])
+    }
+  }
+}
+
+test "so does a name that's in the noun, or in another plural" {
+  expect wordings_for("one Jamaican dollar ($2)")[1] == "two Jamaican dollars ($2)"
+  expect wordings_for("two additional cents (1 cent)")[1] == "one additional cent (1 cent)"
+  expect wordings_for("two pennies (1p)")[1] == "one penny (1p)"
+  expect wordings_for("two pennies (3 pennies)")
+    == ["two pennies (2 pennies)", "three pennies (3 pennies)"]
+  expect wordings_for("one paisa (2 paisas)")[0] == "one paisa (1 paisa)"
+  expect wordings_for("1.000 dollars") == ["1,000 dollars", "1 dollar"]
+}
+
+test "a name that describes something else, or follows a fraction, stays singular" {
+  expect wordings_for("six dollars (5-dollar)")[0] == "six dollars (6-dollar)"
+  expect wordings_for("a five (6) dollar fee") == ["five (5) dollar", "six (6) dollar"]
+  expect wordings_for("a quarter of a cent (1/2 cent)")[0] == "a quarter of a cent (1/4 cent)"
+  expect wordings_for("five percent (6 per cent)")[0] == "five percent (5 per cent)"
+}
