@@ -102,6 +102,7 @@
 - A pair that runs over lines is quoted and corrected on one, without the marks of a quotation.
 - A message gives basis points as "50 bps", and an ordinal as "21st". A correction keeps basis points and percentage points as each half writes them. "Point" becomes singular or plural, and "bp" and "bps" don't.
 - The summary counts any near pairs, before any files that weren't checked. A near pair's quote runs from the earliest word that makes it one, or from the start of that word's amount, to the end of its bracket.
+- A currency's or a coin's name is singular after one, and plural after any other number, in messages and in corrections. It stays as it is before its number, as in "Rupees One", after a figure such as 1/2, and in "5-dollar" and "a five (6) dollar fee".
 - A correction keeps the document's style where it can. The half that's rewritten takes the other's qualifier. If that drops a qualifier from before the pair, a further wording keeps it.
 - A correction passes even if it's no longer a pair. "Twenty shares (5)" is corrected to "five shares (5)", which is only a near pair.
 - Words that replace unreadable ones keep their capitals and those of their unit, and are otherwise plain, but for the unit of a percentage. They keep any noun, and their unit beside a bare figure. So "Rupees Two Lkah Only" becomes "Two Hundred Thousand Rupees".

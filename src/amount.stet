@@ -188,6 +188,20 @@ pub fn read_unit(tokens: [Token], at: Size) -> (Unit, Size)? {
 // Says whether a word is the last of "basis points" or "percentage point".
 pub fn is_point(word: Str) -> Bool { word is "point" | "points" }
 
+// Returns the singular or the plural of a word that names a currency, a coin or a point.
+pub fn inflected(word: Str, is_one: Bool) -> Text? {
+  (one, many): (Text, Text) = match units.get(word) {
+    some(:money(currency)) if word == currency.name or word == currency.many =>
+      (currency.name, currency.many)
+    some(:coins(coin)) if word is not "p" | "¢" => (coin.name, coin.many)
+    _ if is_point(word) => ("point", "points")
+    else => return none
+  }
+
+  // "Pennies" is a plural already.
+  if is_one { one } else if word == one { many } else { word }
+}
+
 // Returns the unit whose name has the word at `at` as its first or its second.
 pub fn unit_named_by(tokens: [Token], at: Size) -> Unit? {
   if at > 0 and read_unit(tokens, at - 1) is some((unit, end)) and end > at { return unit }

@@ -52,7 +52,9 @@ test "any other word before a coin leaves it a coin" (n: Small) {
     words = "{spelt(n)} {noun}"
     expect_whole("{words} ({in_digits(n, 100, :money(:dollar))})", :agreement)
     expect_whole("{words} (${n})", :disagreement)
-    expect wordings_for("{words} (${n})").all(wording => wording.contains(noun))
+    fitted = if n == 1 { words.trim_suffix("s") } else { words }
+    expect wordings_for("{words} (${n})")
+      == ["{fitted} ($0.{n.zero_pad(2)})", "{spelt(n * 100)} {noun} (${n})"]
   }
 
   expect_whole("{spelt(n)} Jamaican dollars ({n} cents)", :disagreement)

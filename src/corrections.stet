@@ -52,12 +52,48 @@ pub fn Source.qualifier(self, place: Place) -> Text {
   if is_tight { text } else { "{text} " }
 }
 
-// Returns the pair's text with new wording for either half, or for both.
-fn Source.rewrite(self, pair: Pair, words: Str?, figures: Str?) -> Text {
-  halves = [(pair.words_place, words), (pair.figure_place, figures)]
+// Finds each name of money that stands apart from a bare half, as in "one (2) dollar".
+fn Source.find_names(self, pair: Pair) -> List<(Place, Unit)> {
+  halves = [(pair.words_place, pair.words.amount.unit), (pair.figure_place, pair.figure.unit)]
+  bare_ends = halves.filter(((_, unit)) => unit is :plain).map(((place, _)) => place.end)
+  var names = List<(Place, Unit)>(), at = bare_ends.min() else pair.end
+  while at < pair.end {
+    if halves.first_where(((place, _)) => place.start == at) is some((half, _)) {
+      at = pair.further?.1 else half.end
+    } else if read_unit(@tokens[..pair.end], at) is some((unit, end)) {
+      ends_noun = end == pair.end or not is_kind(@tokens, end, :word)
+      if unit.is_money_or_coin() and ends_noun {
+        names.push((Place { start: at, amount_at: at, end, rounding: none }, unit))
+      }
+
+      at = end
+    } else {
+      at += 1
+    }
+  }
+
+  names
+}
+
+// Returns those names as they're to follow `meant`. A singular that fitted neither half stays, as
+// in "a five (6) dollar fee".
+fn Source.refit_names(self, pair: Pair, meant: Amount) -> List<(Place, Text)> {
+  one = ratio.of(1)
+  was_one = pair.words.amount.number == one or pair.figure.reading.likeliest() == one
+  @find_names(pair).filter_map(((place, unit)) => {
+    count = if unit.is_like(meant.unit) { Amount.of_value(meant.value(), unit) } else { copy meant }
+    if count.number != one and not was_one { return none }
+    (place, write_words.fit_name(@quote(place.start, place.end), count.number == one))
+  })
+}
+
+// Returns the pair's text with new wording for either half, or for both, so that it states `meant`.
+fn Source.rewrite(self, pair: Pair, meant: Amount, words: Str?, figures: Str?) -> Text {
+  var parts = @refit_names(pair, meant)
+  if words is some(new) { parts.push((pair.words_place, new)) }
+  if figures is some(new) { parts.push((pair.figure_place, new)) }
   var text = "", from = @tokens[pair.start()].start
-  for (place, wording) in halves.sorted_by(((place, _)) => place.start) {
-    some(new) = wording else continue
+  for (place, new) in parts.sorted_by(((place, _)) => place.start) {
     text.add(@text[from..@tokens[place.start].start])
 
     // The capital that starts a sentence may have been on a qualifier that's gone.
@@ -153,7 +189,12 @@ fn Source.settle(
 
   choices.map(((condition, qualifier)) => {
     half = qualifier + amount_text
-    wording = if is_words_right { @rewrite(pair, none, half) } else { @rewrite(pair, half, none) }
+    wording = if is_words_right {
+      @rewrite(pair, meant, none, half)
+    } else {
+      @rewrite(pair, meant, half, none)
+    }
+
     Draft { condition, wording, qualifier, meant }
   })
 }
@@ -164,10 +205,10 @@ fn Source.clarify(self, pair: Pair, styles: Styles, number: Ratio) -> Draft {
   qualifier = @qualifier(pair.figure_place)
   figures = write_figures.write(Amount { number, unit: pair.figure.unit }, styles.figures)
   wording = if compare.judge(pair, :clear(number), :exact) is :agree {
-    @rewrite(pair, none, "{qualifier}{figures}")
+    @rewrite(pair, meant, none, "{qualifier}{figures}")
   } else {
     words = qualifier.lower_ascii() + styles.words_for(pair, meant)
-    @rewrite(pair, words, "{qualifier}{figures}")
+    @rewrite(pair, meant, words, "{qualifier}{figures}")
   }
 
   Draft { condition: "the figures mean {figures}", wording, qualifier, meant }
@@ -209,7 +250,7 @@ fn Source.respell(self, take pair: Pair, number: Ratio, figures: Str?) -> Text {
   }
 
   words = @qualifier(pair.words_place) + write_words.write(amount, @plain_style(pair))
-  @rewrite(pair, words, figures)
+  @rewrite(pair, meant, words, figures)
 }
 
 // Misspelt words can't be right, so only the figures give a wording.
@@ -292,7 +333,7 @@ fn Source.fit(self, pair: Pair, draft: Draft) -> Text {
   whole = (pair.start(), pair.end)
   afresh =
     @restate(whole, draft.qualifier, draft.meant, @plain_style(pair), pair.aside, pair.further)
-  slot.fit_pair(@rewrite(pair, words, figures))
+  slot.fit_pair(@rewrite(pair, draft.meant, words, figures))
     else slot.fit_pair(draft.wording, :unchecked)
     else slot.fit_pair(afresh)
     else draft.wording

@@ -3,7 +3,7 @@ import ./amount { Amount, Unit }
 import ./figures { Figure, ordinal_ending }
 import ./ratio { Digits, Ratio }
 import ./tokens { Token, key_at, tokenize }
-import ./write_words { name_of_points }
+import ./write_words { fit_name }
 
 pub type Grouping = ungrouped | western | indian
 
@@ -122,8 +122,12 @@ fn Style.draft(self, given: Amount) -> Text {
 
   // The name stays singular in "1/2 of 1 basis point" and "a 25-basis-point rise".
   is_one = number == ratio.of(1) or style.suffix.has('1') or style.suffix.starts_with("-")
-  suffix = name_of_points(style.suffix, is_one) else style.suffix
-  "{sign}{style.prefix}{style.write_unsigned(number)}{suffix}"
+  digits = style.write_unsigned(number)
+
+  // Either form may follow a part of one, as in "1/2 cent".
+  is_part = amount.unit.is_money_or_coin() and digits.has('/') and number.is_below(ratio.of(1))
+  suffix = if is_part { copy style.suffix } else { fit_name(style.suffix, is_one) }
+  "{sign}{style.prefix}{digits}{suffix}"
 }
 
 // Says whether the whole of `text` reads as exactly this amount, with no ambiguity.

@@ -1,5 +1,5 @@
 // Writes an amount in words, in the style of the words that it replaces.
-import ./amount { Amount, Unit, is_point, read_unit }
+import ./amount { Amount, Unit, inflected, is_point, read_unit }
 import ./ordinals
 import ./ratio { Ratio }
 import ./read_words
@@ -143,28 +143,26 @@ fn Style.inner_case(self) -> Case {
   if @case is :sentence { :lower } else { @case }
 }
 
-// Returns a name with one of its words replaced, in that word's case.
-fn with_word(name: Str, word: Token, wanted: Str) -> Text {
-  case = case_of([name[word.start..word.end]])
-  "{name[..word.start]}{in_case(wanted, case)}{name[word.end..]}"
-}
+// Returns a unit's name, such as "Euro Cents" or "pounds sterling", in the singular or the plural.
+pub fn fit_name(name: Str, is_one: Bool) -> Text {
+  tokens = tokenize(name)
+  for at, word in reverse tokens {
+    if key_at(tokens, at - 1) == "per" { break }
+    wanted = inflected(word.key, is_one) else continue
+    if wanted == word.key { break }
+    case = case_of([name[word.start..word.end]])
+    return "{name[..word.start]}{in_case(wanted, case)}{name[word.end..]}"
+  }
 
-// Returns a name such as "Basis Points" in the singular or the plural, or none for any other name.
-pub fn name_of_points(name: Str, is_one: Bool) -> Text? {
-  word = try tokenize(name).first_where(token => is_point(token.key))
-  with_word(name, word, if is_one { "point" } else { "points" })
+  name
 }
 
 // Returns the unit's name, as the document has it if it can, in the singular or the plural.
 fn Style.name_for(self, unit: Unit, is_one: Bool) -> Text {
   (one, many) = names_of(unit)
-  (wanted, unwanted) = if is_one { (one, many) } else { (many, one) }
+  wanted = if is_one { one } else { many }
   some(name) = @name else return in_case(wanted, @name_case else @inner_case())
-  if name.unit != unit { return in_case(wanted, @inner_case()) }
-
-  if name_of_points(name.text, is_one) is some(points) { return points }
-  word = tokenize(name.text).first_where(token => token.key == unwanted) else return name.text
-  with_word(name.text, word, wanted)
+  if name.unit == unit { fit_name(name.text, is_one) } else { in_case(wanted, @inner_case()) }
 }
 
 // Writes the words for a number beside its unit.
