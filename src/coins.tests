@@ -152,3 +152,17 @@ test "a range of coins stays two amounts, and one number of coins stays one" (
 
   expect_either_order("two hundred and {spelt(high)} pence", "{200 + high}p", :agreement)
 }
+
+test "coins after a sum never pass by themselves, whoever's they are" (n: Small) {
+  (coins, cents) = (spelt(n), n.zero_pad(2))
+  for sum in ["one hundred twenty", "one hundred twenty dollars"] {
+    for nation in ["Jamaican", "South African"] {
+      expect_either_order("{sum} and {coins} {nation} cents", "$120.{cents}", :agreement)
+      expect_either_order("{sum} and {coins} {nation} cents", "$0.{cents}", :disagreement)
+    }
+  }
+
+  for figure in ["€0.{cents}", "€10.{cents}", "$10.{cents}"] {
+    expect_either_order("ten dollars and {coins} euro cents", figure, :unreadable)
+  }
+}

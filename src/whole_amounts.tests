@@ -210,6 +210,7 @@ test "a comma after hundred changes nothing in words that are one number" (
   }
 
   expect_whole("one hundred, and twenty-first (121st)", :agreement)
+  expect outline("the hundred, {last} ({end})") == [(:disagreement, "hundred, {last} ({end})")]
 }
 
 test "a comma after hundred ends words that wouldn't be one number without it" {
