@@ -56,7 +56,7 @@
 - Beside a percentage, a fraction below one in words is always a share, so "one fifth (0.2%)" is flagged. It isn't if "percent" or "of one percent" follows the pair. A spoken decimal may be either, so "point two (0.2%)" passes.
 - After a fraction, "of one" reads as "of a" if a coin or a currency comes directly next. So "one-tenth of one cent" is $0.001, but in "one half of five thousand dollars ($5,000)" the pair is "five thousand dollars ($5,000)".
 - After "of one", a figure repeats the last amount. So "one-half (1/2) of one percent (0.5%)" and "one half of one million dollars ($500,000)" are flagged, and pass with (1%) and ($1,000,000).
-- Any currency or known nation before a coin makes it a hundredth of that currency, so "fifty Swiss cents" is CHF 0.50. After any other word it's just a coin, as in "fifty Jamaican cents ($0.50)". Coins that stand alone keep their owner's name in a correction, if they're still its coins.
+- Any currency or known nation before a coin makes it a hundredth of that currency, so "fifty Swiss cents" is CHF 0.50. After any other word it's just a coin, as in "fifty Jamaican cents ($0.50)". Coins that stand alone keep their owner's name in a correction, if they're still its coins. A sum that ends in another currency's coins, as "ten dollars and fifty euro cents" does, is reported as unreadable.
 - With the currency in front and no whole units, as in "Rupees Twenty-Five Paise", all of the number is coins. If it ends in a scale, the coins are what follows its last "and", or else all of it.
 - Whole units with no name are in the figure's currency if it has their coin, and otherwise in dollars, pounds or rupees. The coins after them are fewer than a hundred, so "between one hundred and two hundred pence" is two amounts.
 - "A dollar" starts an amount only if cents follow it. After a word such as "the", a bare "hundred", "half" or "quarter" starts one only if more of the number follows, as in "the half million".

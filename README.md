@@ -55,6 +55,7 @@ These forms have limits. Where only a part of an amount is judged, a right pair 
 | One in five | one in five (0.2), which has no percentage | one in five adults (20%); 20%, or one in five; 1 in 5 (20%) |
 | A part of a unit or a sum | one-tenth (1/10) of one cent ($0.001); 1/2 of one percent (0.5%); one half of five dollars ($2.50); two years and a half (2.5) | 1/10 of one cent ($0.001); one and a half of one cent ($0.015) |
 | Coins after whole units that have no name | ninety and fifty cents ($90.50), which may be a range; one hundred twenty, fifty cents ($120.50), which has no "and" | |
+| Whose coin it is | fifty ($0.50) Jamaican cents, with a nation that the command doesn't know after the bracket | |
 | A misspelling | a slip in "one" to "ten" with no scale or unit after it, as in "twenty fvie (20)"; an everyday word, as in "fine hundred dollars ($100)" and "one core and fifty (50)"; two slips in one word; a slip in a word such as "half" or "point"; a slip in a scale that's the first word, or the last after a label, as in "$20 in words: twenty thousnad" | fvie (5) days; fith (5th); 50 (two hundered fifty), since a small count may come before an aside |
 | Words in pieces | two fifty (250); five (5) million dollars ($5,000,000); a word that's hyphenated over two lines; a word that runs together with more than "zero" to "ninety" and scales, as in "one thousand onehundredandten (1,110)" | Five Thousand 50/100 Dollars ($5,000.50) |
 | A figure in pieces | $1, 500 (fifteen hundred); Rs. 1 lakh 25,000 (one lakh twenty-five thousand); Rs. 5000=00 (five thousand) | |

@@ -86,7 +86,8 @@ fn read_on(tokens: [Token], first: Words) -> Words? {
 
 fn read_past_slips(tokens: [Token], at: Size) -> Words? {
   if words.read(tokens, at) is some(plain) {
-    found = Words { ..plain, is_misspelt: tokens[at..plain.end].any(token => token.is_misspelt) }
+    has_slip = tokens[at..plain.end].any(token => token.is_misspelt)
+    found = Words { ..plain, is_misspelt: plain.is_misspelt or has_slip }
     return read_on(tokens, found) else found
   }
 

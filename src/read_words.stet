@@ -101,7 +101,7 @@ fn can_start_bare(tokens: [Token], at: Size) -> Bool {
     // "In the first half a million people came"
     "half" if before is not "first" | "second" => is_scale(tokens, skip(tokens, at + 1, "a"))
     "half" | "quarter" => is_part_of_scale(tokens, at)
-    else => is_number_word(key_at(tokens, skip_and(tokens, at + 1)))
+    else => is_number_word(key_at(tokens, skip_and(tokens, next_at(tokens, at + 1))))
   }
 }
 

@@ -2,11 +2,13 @@
 import ./amount { Amount, Currency, Unit, read_code, read_unit, read_unit_after, read_unit_before }
 import ./asides { skip_aside }
 import ./further_words
+import ./nouns { is_function_word }
 import ./ratio
 import ./read_words {
   Parsed, find_last_and, is_scale, read_added_fraction, read_number, read_plain_digits,
 }
 import ./tokens { Token, is_and, is_kind, key_at, longest_end, phrase_end, skip, skip_and }
+import ./vocabulary { is_number_word }
 
 // `name` is the range of tokens that names the unit. Misspelt words have no value, so their number
 // is only a stand-in, which lets them pair as they would if they were spelt right.
@@ -27,6 +29,17 @@ const max_tokens_to_currency = 10
 fn read_coin(tokens: [Token], at: Size) -> (Unit, Size)? {
   (unit, end) = try read_unit(tokens, at)
   if unit.is_coin() { (unit, end) } else { none }
+}
+
+// The name of a nation that isn't known, such as "South African", shows by its capitals.
+fn read_coin_after_nation(tokens: [Token], at: Size) -> (Unit, Size)? {
+  for name_at in at..=at + 2 {
+    if read_unit(tokens, name_at) is not none { return read_coin(tokens, name_at) }
+    word = try tokens.get(name_at)
+    if not word.has_capital or is_function_word(word.key) or is_number_word(word.key) { break }
+  }
+
+  none
 }
 
 // Reads the "and 50/100" that may follow a sum of money, with the unit that may come again after
@@ -89,7 +102,7 @@ fn read_named_coins(tokens: [Token], at: Size) -> (Parsed, Unit)? {
     count.end
   }
 
-  (coin, end) = try read_coin(tokens, name_at)
+  (coin, end) = try read_coin_after_nation(tokens, name_at)
   (Parsed { number: count.number, end }, coin)
 }
 
@@ -133,6 +146,13 @@ fn with_coins_alone(tokens: [Token], take words: Words) -> Words {
   Words { ..words, amount, end: count.end, lacks_currency: true }
 }
 
+// Takes in the end of "ten dollars and fifty euro cents", which then can't be read.
+fn with_foreign_coins(tokens: [Token], take words: Words) -> Words {
+  if not is_and(key_at(tokens, words.end)) { return words }
+  some((count, :coins_of(_))) = read_named_coins(tokens, words.end + 1) else return words
+  Words { ..words, end: count.end, is_misspelt: true }
+}
+
 // Turns words that lack their currency into a sum of money. That's in the `likely` unit's currency,
 // if it has their coin.
 pub fn Words.take_currency(edit self, likely: Unit) {
@@ -148,7 +168,7 @@ pub fn Words.take_currency(edit self, likely: Unit) {
 pub fn with_coins(tokens: [Token], take words: Words) -> Words {
   if words.amount.unit is :plain { return with_coins_alone(tokens, words) }
   :money(currency) = words.amount.unit else return words
-  coins = read_coins(tokens, words.end, currency) else return words
+  coins = read_coins(tokens, words.end, currency) else return with_foreign_coins(tokens, words)
   number = words.amount.number.plus(coins.number)
   Words { ..words, amount: Amount { number, unit: :money(currency) }, end: coins.end }
 }
@@ -166,7 +186,7 @@ fn with_code(tokens: [Token], take words: Words) -> Words {
   // "Fifty cents USD" are half a dollar, and can't be half a euro.
   name: (Size, Size)? = if words.amount.unit == money { words.name } else { none }
   amount = Amount.of_value(words.amount.value(), money)
-  Words { amount, name, end: words.end + 1, has_code: true }
+  Words { amount, name, end: words.end + 1, has_code: true, is_misspelt: words.is_misspelt }
 }
 
 // Returns where the whole units end, in a number from `start` to `end` that has run on into coins.
