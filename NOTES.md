@@ -11,7 +11,7 @@
 5. A figure with ambiguous separators is always flagged, even if the words fit one of its readings.
 6. Every disagreement comes with its position, and with wording that settles it either way.
 7. In an amount with "&", "in", "out of", "of one", a misspelt scale or `\$`, the whole amount is judged, and the pair never passes because its last words fit the figure. README.md lists the phrasings that fall outside these forms.
-8. A correction that's pasted over the text that was found states the amount once in words and once in figures, leaves none of the old words over, and passes.
+8. A correction that's pasted over the text that was found states the amount once in words and once in figures, keeps its noun, leaves none of the old words over, and passes.
 9. Further words in a bracket, such as "per month", never change a pair's verdict, and no correction loses them.
 10. A pair with a slip in a small number word never passes, and its correction leaves no misspelt word behind.
 11. A limit passes only if its two halves are exactly the same, whatever the style sheet says.
@@ -21,6 +21,7 @@
 15. A near pair isn't a problem. `--unchecked` only adds entries, and changes no other entry, no count and no exit code.
 16. `percentages = rounded` never flags a pair that passes without it, and a pair that's still flagged keeps its message and its wordings.
 17. A figure never stands for a value that's more than half a unit of its last digit away. Without `percentages = rounded`, it stands only for itself.
+18. The whole amount is judged, and a pair never passes because a part of it fits, in a count with an "M" or a "B", in coins with an owner or with whole units before them, after "hundred" and a comma, and in words that run together. README.md gives the limits of these forms.
 
 ## Other rules
 

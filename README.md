@@ -127,11 +127,12 @@ The proofs start from a paragraph that has been split into words and digits. The
 - A pair never passes if its digits are ambiguous, or its words were found to have a slip. The rules below are for the other pairs.
 - With no qualifier, it passes just if the halves are worth exactly the same. That includes converting cents, percentages and basis points, and giving a bare number its unit.
 - A bare number below one may count as a share, as in "one half (50%)", or take the other half's unit. So it's only tested that "one fifth (0.2%)" is flagged.
-- Halves that were read as two currencies never pass. But all dollars count as one currency, and so do all rupees, so **"five US dollars (C$5)" passes.**
+- Halves that were read as two currencies never pass, even if one is in coins such as "euro cents". But all dollars count as one currency, and so do all rupees, so **"five US dollars (C$5)" passes.**
 - With a qualifier, it passes just if the other half is on the qualifier's side and within its margin.
 - With `percentages = rounded`, qualified words pass beside a percentage just if a value within half a unit of its last digit would. That doesn't go for a figure that has a qualifier of its own, or is too small for "over".
 - `percentages = rounded` never flags a pair that passes without it. It changes a verdict only where the words have a qualifier, the figure has none, and neither is money.
 - If the qualifier has the word "over" in it, the pair never passes for a smaller value, whatever the style sheet says. That "more than" and the other built-in phrases keep their directions is only tested, and so is finding the "over" in "over about five".
+- If an "over" was found shortly before a pair whose first half has no qualifier, the pair never passes for a smaller second half, whatever the style sheet says. Finding that "over" is only tested.
 - A pair that was found to be a limit passes only if its halves are worth exactly the same, whatever the style sheet says. Finding the limits is only tested.
 - A pair that was found to be of ordinals passes just if their numbers are the same, whatever qualifies them.
 
@@ -155,4 +156,4 @@ The proofs start from a paragraph that has been split into words and digits. The
 - Each correction of a pair is tried between the eight words or signs on either side of it. If it would be flagged there, a wording that passes is looked for, and if there were none the first would be offered. Tests have found no pair that's flagged again.
 - Adding, multiplying and dividing fractions are proved exact, given a check that each common factor really divides.
 
-**Only tested:** handing on the options, the files and the style sheet that the command line names; splitting the text into paragraphs, words and digits; finding the pairs, their qualifiers and where they start; reading words, units, signs, scales and fractions; finding a slip or an unreadable half; taking each margin and the line for percentages from the style sheet; the messages and the summary, and that this line leaves a flagged pair's message and wordings as they were; where a near pair starts; keeping the backslash of `\$` and the balance of emphasis; that a correction still passes once it's printed on one line; that all of an amount is judged; that further words in a bracket, or a bracket between the halves, change no verdict, and stay in each correction; and that a correction keeps the capitals of unreadable words, and leaves none of the old words over. A pair that's phrased in a way that the command doesn't know isn't checked.
+**Only tested:** handing on the options, the files and the style sheet that the command line names; splitting the text into paragraphs, words and digits; finding the pairs, their qualifiers and where they start; reading words, units, signs, scales and fractions; whether an "m" is a million, and which number a currency belongs to; finding a slip or an unreadable half; taking each margin and the line for percentages from the style sheet; the messages and the summary, and that this line leaves a flagged pair's message and wordings as they were; where a near pair starts; keeping the backslash of `\$` and the balance of emphasis; that a correction still passes once it's printed on one line; that all of an amount is judged; that further words in a bracket, or a bracket between the halves, change no verdict, and stay in each correction; and that a correction keeps its noun and the capitals of unreadable words, fits a name to its number, and leaves none of the old words over. A pair that's phrased in a way that the command doesn't know isn't checked.

@@ -1,5 +1,7 @@
 # Reviews
 
+Bugs 1, 2, 4, 8 and 13 have since been fixed.
+
 ## 2027-01-07, at b8172e5
 
 Tried some 300 phrasings by hand, 1.2 million random paragraphs (no panic), a 10 MB paragraph with 130,000 problems (5 s), Markdown that holds a picture or long lists of numbers, a link, a folder, a file cut short, the same file twice, and the command piped into itself. Under three sheets with `percentages = rounded`, 90,000 pairs matched a separate model, and every correction passed when it was read again. The bugs are all in how the halves are found and read.

@@ -88,6 +88,13 @@ pub spec fn worths(pair: Pair, number: Ratio) -> Worths {
   }
 }
 
+pub spec fn is_second_less(pair: Pair) -> Bool {
+  :clear(number) = pair.figure.reading else return false
+  Worths { words, figures, .. } = worths(pair, number)
+  not pair.words.is_misspelt
+    and if pair.has_words_first() { figures < words } else { words < figures }
+}
+
 // How far the figure may be from the value that it stands for, in whole units. That's half a unit
 // of its last digit for a percentage that may have been rounded, and otherwise nothing.
 pub spec fn leeway_of(pair: Pair, number: Ratio, percentages: Percentages) -> Fraction {
@@ -169,10 +176,20 @@ pub fn halves(pair: Pair, number: Ratio) -> Halves {
 
 // Says whether both halves can be read, and the one that comes second is worth less.
 pub fn has_smaller_second(pair: Pair) -> Bool {
+  claim result == is_second_less(pair)
+
   :clear(number) = pair.figure.reading else return false
   if pair.words.is_misspelt { return false }
   Halves { words, figures } = halves(pair, number)
   (said, shown) = (words.value(), figures.value())
+  spec written = Amount { number, unit: pair.figure.unit }
+  spec said_worth = worth(pair.words.amount, written, pair.shared_unit)
+  spec shown_worth = worth(written, pair.words.amount, pair.shared_unit)
+
+  // Once for each half.
+  proof value_is_worth(words, said, said_worth)
+  proof value_is_worth(figures, shown, shown_worth)
+  proof same_order(said, shown, said_worth, shown_worth)
   if pair.has_words_first() { shown.is_below(said) } else { said.is_below(shown) }
 }
 
@@ -325,6 +342,27 @@ pub proof fn limit_passes_only_if_exact(
   claim if pair.words_place.is_limit or pair.figure_place.is_limit {
     worths(pair, number).words == worths(pair, number).figures
   }
+}
+
+// If an "over" is shortly before a pair, the second half is worth no less than the first.
+pub proof fn earlier_over_never_passes_for_less(
+  tokens: [Token],
+  pair: Pair,
+  number: Ratio,
+  percentages: Percentages,
+) {
+  require pair.is_true_to(tokens) and pair.keeps_over(tokens) and pair.follows_over(tokens)
+  require is_sound(pair, percentages) and pair.figure.reading == :clear(number)
+
+  spec found = worths(pair, number)
+
+  claim if pair.has_words_first() {
+    found.figures >= found.words
+  } else {
+    found.words >= found.figures
+  }
+
+  limit_passes_only_if_exact(tokens, pair, number, percentages)
 }
 
 // An ordinal passes just for the same number, whatever qualifiers the document has.

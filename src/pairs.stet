@@ -44,6 +44,13 @@ pub spec fn Pair.is_true_to(self, tokens: [Token]) -> Bool {
     and if @figure.unit is :ordinal { @figure_place.is_limit }
 }
 
+// Says whether the pair is a limit, if it has to be one for an "over" before it to hold.
+pub spec fn Pair.keeps_over(self, tokens: [Token]) -> Bool {
+  opaque
+
+  if @follows_over(tokens) and compare.is_second_less(self) { @words_place.is_limit }
+}
+
 pub const max_noun_words = 4
 const max_link_tokens = 6
 
@@ -378,6 +385,10 @@ fn join_share(tokens: [Token], first: Mention, second: Mention) -> Mention? {
 
 // Pairs the first three mentions, if they're "one in five" and a percentage, in either order.
 fn pair_of_share(tokens: [Token], found: [Mention]) -> Pair? {
+  claim if (every mention in found { mention.is_true_to(tokens) }) and result is some(made) {
+    made.is_true_to(tokens)
+  }
+
   [first, second, third, ..] = found else return none
   var pair = if first.form is :words(_) {
     try pair_of(tokens, try join_share(tokens, first, second), third)
@@ -392,6 +403,10 @@ fn pair_of_share(tokens: [Token], found: [Mention]) -> Pair? {
 
 // Pairs the first mention with the one after its aside, and counts the mentions that this covers.
 fn pair_across_aside(tokens: [Token], found: [Mention]) -> (Pair, Size)? {
+  claim if (every mention in found { mention.is_true_to(tokens) }) and result is some((pair, _)) {
+    pair.is_true_to(tokens)
+  }
+
   (aside, index) = try asides.find_between(tokens, found)
   if garbled.is_before_garbled_half(tokens, found[0]) { return none }
   (try pair_of(tokens, found[0], found[index], aside), index + 1)
@@ -400,6 +415,9 @@ fn pair_across_aside(tokens: [Token], found: [Mention]) -> (Pair, Size)? {
 // Makes a limit of "over some five hundred (about 490)", so that "about" can't pass a smaller
 // value.
 fn held_to_over(tokens: [Token], take pair: Pair) -> Pair {
+  claim if (old pair).is_true_to(tokens) { result.is_true_to(tokens) }
+  claim result.keeps_over(tokens)
+
   if pair.follows_over(tokens) and compare.has_smaller_second(pair) {
     pair.words_place = pair.words_place.as_limit()
     pair.figure_place = pair.figure_place.as_limit()
@@ -414,8 +432,14 @@ pub fn find(tokens: [Token], found: [Mention]) -> List<Pair> {
     every pair in result { pair.is_true_to(tokens) }
   }
 
+  claim every pair in result { pair.keeps_over(tokens) }
+
   var pairs = List<Pair>(), at = 0
   while at + 1 < found.size {
+    invariant if every mention in found { mention.is_true_to(tokens) } {
+      every pair in pairs { pair.is_true_to(tokens) }
+    }
+
     if pair_of_share(tokens, found[at..]) is some(pair) {
       pairs.push(pair)
       at += 3

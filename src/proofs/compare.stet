@@ -42,3 +42,15 @@ proof fn same_verdict(
   agree_at_any_scale(a, pair.words_place.rounding, b, pair.figure_place.rounding, c, left)
   agree_at_any_scale(x, pair.words_place.rounding, y, pair.figure_place.rounding, z, right)
 }
+
+// Two values are in the same order as the same numbers are in other terms.
+proof fn same_order(a: Ratio, b: Ratio, x: Fraction, y: Fraction) {
+  require x.bottom > 0 and y.bottom > 0 and a.equals(x.top, x.bottom) and b.equals(y.top, y.bottom)
+
+  spec gap = a.top.value() * b.bottom.value() - b.top.value() * a.bottom.value()
+  spec other_gap = x.top * y.bottom - y.top * x.bottom
+
+  claim (gap < 0) == (other_gap < 0) and (gap > 0) == (other_gap > 0)
+
+  prove gap * (x.bottom * y.bottom) == other_gap * (a.bottom.value() * b.bottom.value())
+}
