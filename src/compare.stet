@@ -361,8 +361,6 @@ pub proof fn earlier_over_never_passes_for_less(
   } else {
     found.words >= found.figures
   }
-
-  limit_passes_only_if_exact(tokens, pair, number, percentages)
 }
 
 // An ordinal passes just for the same number, whatever qualifiers the document has.

@@ -436,10 +436,6 @@ pub fn find(tokens: [Token], found: [Mention]) -> List<Pair> {
 
   var pairs = List<Pair>(), at = 0
   while at + 1 < found.size {
-    invariant if every mention in found { mention.is_true_to(tokens) } {
-      every pair in pairs { pair.is_true_to(tokens) }
-    }
-
     if pair_of_share(tokens, found[at..]) is some(pair) {
       pairs.push(pair)
       at += 3

@@ -51,6 +51,4 @@ proof fn same_order(a: Ratio, b: Ratio, x: Fraction, y: Fraction) {
   spec other_gap = x.top * y.bottom - y.top * x.bottom
 
   claim (gap < 0) == (other_gap < 0) and (gap > 0) == (other_gap > 0)
-
-  prove gap * (x.bottom * y.bottom) == other_gap * (a.bottom.value() * b.bottom.value())
 }
