@@ -74,7 +74,7 @@
 - A margin is a share of the amount that has the qualifier, and includes its ends. If both halves have one, both have to hold.
 - The style sheet alone decides "over", whether it rounds the amount or belongs to the sentence. So "over three million (3,100,000)" and "payable over thirty (31) days" both pass by default. An equal amount always passes, as in "over eighteen (18) years".
 - A qualifier after "over" gives the margin, and "over" keeps its side. So "over about five hundred" allows 500 to 525, and "over nearly five hundred" only 500.
-- In the three words that "over" reaches, a figure, "well-known" and "U.S." are one word each, and punctuation is none. The sense of that "over" isn't asked, so "over the year, five hundred (about 490)" is flagged.
+- The three words that "over" reaches are split at white space, quotes, emphasis and "—". A figure is a word, and punctuation alone isn't. The sense of that "over" isn't asked, so "over the year, five hundred (about 490)" is flagged.
 - The tildes of Markdown's strikethrough don't mean "about". What they strike out is checked like any other text.
 - With no style sheet, README.md's default margins apply.
 - A qualifier up to four words after "not", "no" or "never" makes a limit, as in "not more than", and has to match exactly. A phrase that the style sheet doesn't know has to match exactly too.

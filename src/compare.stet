@@ -351,7 +351,7 @@ pub proof fn earlier_over_never_passes_for_less(
   number: Ratio,
   percentages: Percentages,
 ) {
-  require pair.is_true_to(tokens) and pair.keeps_over(tokens) and pair.follows_over(tokens)
+  require pair.is_true_to(tokens) and pair.keeps_over() and pair.follows_over()
   require is_sound(pair, percentages) and pair.figure.reading == :clear(number)
 
   spec found = worths(pair, number)

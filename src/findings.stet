@@ -287,7 +287,7 @@ fn Finding.keep_escapes(edit self) {
 
 fn find_pairs(tokens: [Token], found: [Mention]) -> List<Pair> {
   proved require every mention in found { mention.is_true_to(tokens) }
-  claim every pair in result { pair.is_true_to(tokens) and pair.keeps_over(tokens) }
+  claim every pair in result { pair.is_true_to(tokens) and pair.keeps_over() }
 
   pairs.find(tokens, found).filter(pair => not garbled.has_garbled_bracket(tokens, pair))
 }

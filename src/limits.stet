@@ -1,7 +1,7 @@
 // Says where a qualifier makes a limit, as in "not more than $500", and so doesn't round its
 // amount.
-import ./style_sheet { StyleSheet, ends_with_over }
-import ./tokens { Token, has_gap, key_at, longest_end }
+import ./style_sheet { StyleSheet, over_phrases }
+import ./tokens { Token, is_kind, key_at, longest_end }
 
 fn follows_denial(tokens: [Token], at: Size) -> Bool {
   for token in reverse tokens[..at].last_items(4) {
@@ -50,29 +50,34 @@ pub fn find_capped(tokens: [Token]) -> List<Bool> {
   capped
 }
 
-// Says whether the token at `at` is the last of a word. "Well-known" and "U.S." are one each.
-fn ends_word(tokens: [Token], at: Size) -> Bool {
-  next = if key_at(tokens, at + 1) is "." and has_gap(tokens, at + 1, :touching) {
-    at + 2
-  } else {
-    at + 1
-  }
-
-  goes_on = tokens.get(next) is some(token) and token.kind is not :mark and token.gap is not :space
-  tokens[at].kind is not :mark and not goes_on
+// Says whether a word ends before the token at `at`. The apostrophe in "2026's" counts as space.
+fn is_after_gap(tokens: [Token], at: Size) -> Bool {
+  is_possessive = tokens[at].key == "s" and is_kind(tokens, at - 1, :digits)
+  (tokens[at].gap is :space and not is_possessive) or tokens[at].key == "—"
 }
 
 const over_reach = 3
 
-// Says whether "over" or the like ends within the three words before `start`, in its sentence.
-pub fn follows_over(tokens: [Token], start: Size) -> Bool {
-  before = tokens[..start]
-  var words = 0
-  for at in reverse 0..start {
-    if ends_word(before, at) { words += 1 }
-    if words > over_reach or starts_sentence(tokens, at + 1) { return false }
-    if ends_with_over(tokens[..at + 1]) { return true }
+// Says of each token whether "over" or the like ends within the three words before it, in its
+// sentence.
+pub fn find_after_over(tokens: [Token]) -> List<Bool> {
+  var follows = List<Bool>(), over_end: Size? = none, words_left = 0, is_in_word = false
+  for at, token in tokens {
+    if is_in_word and is_after_gap(tokens, at) {
+      words_left -= 1
+      is_in_word = false
+    }
+
+    if over_end == some(at) {
+      words_left = over_reach
+      is_in_word = false
+    }
+
+    if starts_sentence(tokens, at) { words_left = 0 }
+    follows.push(words_left > 0)
+    if token.kind is not :mark { is_in_word = true }
+    if longest_end(tokens, at, over_phrases) is some(end) { over_end = end }
   }
 
-  false
+  follows
 }

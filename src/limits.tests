@@ -117,6 +117,7 @@ const within_reach: List<Text> = [
   " (we think) ",
   " the U.K. ",
   " 2026's record ",
+  " our R&D/IT ",
   " — a record — ",
   "\nan\nestimated ",
 ]
@@ -150,6 +151,8 @@ test "over never passes for less, with up to two words before its amount" (
     }
   }
 }
+
+expect kinds("over 2026's record five hundred (about 490)") == [:disagreement]
 
 test "over doesn't reach a fourth word, the next sentence or a half with its own qualifier" {
   text = each(

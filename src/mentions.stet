@@ -18,8 +18,9 @@ pub data Place {
   amount_at: Size,
   end: Size,
   rounding: Rounding?,
-  is_limit: Bool = false,   // it has to be exact, and any qualifier is left out of its range
-  is_capped: Bool = false,  // its qualifier is after "in no event" or the like
+  is_limit: Bool = false,      // it has to be exact, and any qualifier is left out of its range
+  is_capped: Bool = false,     // its qualifier is after "in no event" or the like
+  follows_over: Bool = false,  // "over" or the like is shortly before it
 }
 
 // An amount is rounded only if it has a qualifier, and one with "over" in it rounds only one way.
@@ -186,6 +187,7 @@ pub fn find(tokens: [Token], sheet: StyleSheet) -> List<Mention> {
   claim every mention in result { mention.is_true_to(tokens) }
 
   capped = limits.find_capped(tokens)
+  after_over = limits.find_after_over(tokens)
   nths = ordinals.find_halves(tokens)
   var found = List<Mention>(), at = 0, limit_at: Size? = none
   while at < tokens.size {
@@ -199,7 +201,11 @@ pub fn find(tokens: [Token], sheet: StyleSheet) -> List<Mention> {
       is_capped = place.rounding is not none and capped[place.amount_at - 1]
       mention = Mention {
         ..plain,
-        place: if is_limit { place.as_limit() } else { Place { ..place, is_capped } },
+        place: if is_limit {
+          place.as_limit()
+        } else {
+          Place { ..place, is_capped, follows_over: after_over[place.start] }
+        },
       }
 
       at = mention.place.end

@@ -5,7 +5,6 @@ import ./compare
 import ./figures { Figure, doubtful_scale }
 import ./further_words
 import ./garbled
-import ./limits
 import ./mentions { Mention, Place }
 import ./nouns { has_stray_number, is_function_word, is_noun_phrase, is_same_noun, is_time }
 import ./ratio
@@ -30,9 +29,9 @@ pub fn Pair.start(self) -> Size { min(@words_place.start, @figure_place.start) }
 pub fn Pair.has_words_first(self) -> Bool { @words_place.start < @figure_place.start }
 
 // Says whether the first half has no qualifier of its own, but has an "over" shortly before it.
-pub fn Pair.follows_over(self, tokens: [Token]) -> Bool {
+pub fn Pair.follows_over(self) -> Bool {
   first = if @has_words_first() { @words_place } else { @figure_place }
-  first.rounding is none and limits.follows_over(tokens, first.start)
+  first.rounding is none and first.follows_over
 }
 
 pub spec fn Pair.is_true_to(self, tokens: [Token]) -> Bool {
@@ -45,10 +44,10 @@ pub spec fn Pair.is_true_to(self, tokens: [Token]) -> Bool {
 }
 
 // Says whether the pair is a limit, if it has to be one for an "over" before it to hold.
-pub spec fn Pair.keeps_over(self, tokens: [Token]) -> Bool {
+pub spec fn Pair.keeps_over(self) -> Bool {
   opaque
 
-  if @follows_over(tokens) and compare.is_second_less(self) { @words_place.is_limit }
+  if @follows_over() and compare.is_second_less(self) { @words_place.is_limit }
 }
 
 pub const max_noun_words = 4
@@ -414,11 +413,14 @@ fn pair_across_aside(tokens: [Token], found: [Mention]) -> (Pair, Size)? {
 
 // Makes a limit of "over some five hundred (about 490)", so that "about" can't pass a smaller
 // value.
-fn held_to_over(tokens: [Token], take pair: Pair) -> Pair {
-  claim if (old pair).is_true_to(tokens) { result.is_true_to(tokens) }
-  claim result.keeps_over(tokens)
+fn held_to_over(take pair: Pair) -> Pair {
+  claim every tokens: List<Token> {
+    if (old pair).is_true_to(tokens) { result.is_true_to(tokens) }
+  }
 
-  if pair.follows_over(tokens) and compare.has_smaller_second(pair) {
+  claim result.keeps_over()
+
+  if pair.follows_over() and compare.has_smaller_second(pair) {
     pair.words_place = pair.words_place.as_limit()
     pair.figure_place = pair.figure_place.as_limit()
   }
@@ -432,7 +434,7 @@ pub fn find(tokens: [Token], found: [Mention]) -> List<Pair> {
     every pair in result { pair.is_true_to(tokens) }
   }
 
-  claim every pair in result { pair.keeps_over(tokens) }
+  claim every pair in result { pair.keeps_over() }
 
   var pairs = List<Pair>(), at = 0
   while at + 1 < found.size {
@@ -450,5 +452,5 @@ pub fn find(tokens: [Token], found: [Mention]) -> List<Pair> {
     }
   }
 
-  pairs.map(pair => held_to_over(tokens, pair))
+  pairs.map(pair => held_to_over(pair))
 }

@@ -43,12 +43,7 @@ table built_in_phrases(direction: Direction) -> Str {
   :over   => "over|more than|just over|well over"
 }
 
-// Says whether the tokens end with a built-in phrase in the direction of "over".
-pub fn ends_with_over(tokens: [Token]) -> Bool {
-  built_in_phrases(:over).split('|').any(phrase => {
-    phrase_end(tokens.last_items(phrase.count(" ") + 1), 0, phrase) is not none
-  })
-}
+pub const over_phrases: List<Text> = built_in_phrases(:over).split('|').map(phrase => copy phrase)
 
 // Returns the built-in phrase whose rule this one shares, if it has none of its own.
 fn other_spelling(phrase: Str) -> Str? {
