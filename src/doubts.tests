@@ -25,8 +25,9 @@ test "a number before a sum's currency changes nothing in its report" (n: Small,
       "{currency} {words} and ten {coins} (${n}.10)",
       "{currency} {words} thousand ten {coins} (${n},000.10)",
     ] {
+      alone = reports(pair)
       for number in ["2.11", "3", "4.2.1", "In 2027", "Rs. 100"] {
-        expect reports("{number} {pair}") == reports(pair)
+        expect reports("{number} {pair}") == alone
       }
     }
   }
