@@ -102,7 +102,8 @@ fn read_past_slips(tokens: [Token], at: Size) -> Words? {
 pub fn read(tokens: [Token], at: Size) -> Words? {
   var found = try read_past_slips(tokens, at)
 
-  // One word can't hold two amounts, so "twofifty" is taken whole, and can't be read.
+  // An amount can't be read if it's only a part of a word, as either number in "twofifty" is.
+  if is_inside_word(tokens, at) { found.is_misspelt = true }
   while is_inside_word(tokens, found.end) {
     rest = read_past_slips(tokens, found.end)
     if rest is some(more) and more.amount.unit is not :plain {

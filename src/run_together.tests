@@ -63,3 +63,8 @@ test "a missing space doesn't change the capitals of a correction" {
     == "One Hundred Thirty-Six Dollars ($136)"
   expect wordings_for("Twentyfive dollars ($36)")[1] == "Thirty-six dollars ($36)"
 }
+
+test "a pair that starts inside a word doesn't pass" {
+  before = each("five million", "5", "a few")
+  expect outline("{before} hundredfifty (50)") == [(:unreadable, "fifty (50)")]
+}
