@@ -141,8 +141,12 @@ const nations: List<(Text, Currency)> = [
   ("swiss", :franc),
 ]
 
+// A unit is looked for at every word, so this rules out nearly all of them at once.
+const nation_starts: Set<Text> = Set.of(nations.map(((name, _)) => copy name.cut(' ').0))
+
 // Reads a nation's name, and returns its currency and where it ends.
 fn read_nation(tokens: [Token], at: Size) -> (Currency, Size)? {
+  if not nation_starts.has(key_at(tokens, at)) { return none }
   nations
     .filter_map(((name, currency)) => (currency, try phrase_end(tokens, at, name)))
     .max_by(((_, end)) => end)

@@ -48,14 +48,16 @@ fn guess_currency(tokens: [Token], at: Size) -> Token? {
   follows_digits = is_kind(tokens, at - 1, :digits)
   if not follows_digits and not is_number_word(key_at(tokens, at - 1)) { return none }
   (_, next) = try read_unit_before(tokens, at)
+
+  // With words on both sides, it's one sum, as "five pounds fifty" is.
+  if not follows_digits and not is_kind(tokens, next, :digits) { return none }
   is_bare = if figures.read(tokens, next) is some(figure) {
     figure.unit is :plain
   } else {
     // The paise of "Rupees Five Thousand Fifty Paise" are only its end.
     said = try read_number(tokens, next)
     unit = read_unit_after(tokens, said.end)?.0 else :plain
-    follows_digits
-      and (unit is :plain or (unit.is_coin() and not said.number.is_below(ratio.of(100))))
+    unit is :plain or (unit.is_coin() and not said.number.is_below(ratio.of(100)))
   }
 
   if is_bare { Token { ..tokens[at], starts_sum: true } } else { none }

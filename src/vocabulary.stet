@@ -72,7 +72,7 @@ fn starts_with_number_word(text: Str) -> Bool {
 // Returns the number words that make up all of a word such as "twentyfive". A slip such as "sixten"
 // isn't split.
 pub fn split_run_together(word: Str) -> List<Text>? {
-  if word.size < 6 or not starts_with_number_word(word) or is_number_word(word) { return none }
+  if word.size < 6 or is_number_word(word) or not starts_with_number_word(word) { return none }
   var pieces = List<Text>(), rest = word
   while not rest.is_empty() {
     // The "s" of "lakhsix" starts the next piece.
