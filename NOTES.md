@@ -67,7 +67,7 @@
 - Different currencies disagree, unless a qualifier and a different number make the pair a conversion, which isn't checked. All dollars count as one currency, and so do all rupees.
 - "Minus" is a sign, unless it reads as a subtraction, as in "the price minus five dollars ($5)".
 - A figure may have lesser parts with scales or coins of their own, as in "Rs. 1 crore 25 lakh" and "5 dollars and 50 cents". It's corrected to one run of digits. After rupees, "L" is a lakh.
-- "Mm", "mil", "mio" and "bil" go by the rule for a small "m", so "five hundred (500MM)" is a near pair, and "two hundred millimetres (200 mm)" agrees. A misspelt "million" in the words counts. With no round bracket, such halves aren't compared or counted.
+- The short forms "mm", "mil", "mio" and "bil" go by the rule for a small "m", so "five hundred (500MM)" is a near pair, and "two hundred millimetres (200 mm)" agrees. A misspelt "million" in the words counts. With no round bracket, such halves aren't compared or counted.
 - A billion is a thousand million. "A million and a half" is 1,500,000, and "a million and a quarter" is 1,250,000. Any other fraction there is of one, so "one million and one half" is 1,000,000.5.
 
 ### Qualifiers
@@ -106,7 +106,7 @@
 - A currency's or a coin's name is singular after one, and plural after any other number, in messages and in corrections. It stays as it is before its number, as in "Rupees One", after a figure such as 1/2, and in "5-dollar" and "a five (6) dollar fee".
 - A correction keeps the document's style where it can. The half that's rewritten takes the other's qualifier. If that drops a qualifier from before the pair, a further wording keeps it.
 - A correction passes even if it's no longer a pair. "Twenty shares (5)" is corrected to "five shares (5)", which is only a near pair.
-- Words that replace unreadable ones keep their capitals and those of their unit, and are otherwise plain, but for the unit of a percentage. They keep any noun, and their unit beside a bare figure. So "Rupees Two Lkah Only" becomes "Two Hundred Thousand Rupees".
+- Words that replace unreadable ones keep their capitals and those of their unit, and are otherwise plain, but for the unit of a percentage. So "Rupees Two Lkah Only" becomes "Two Hundred Thousand Rupees". They keep any noun, and beside a bare figure they keep their unit.
 - Emphasis that opens or closes inside a half that's rewritten is moved to that half's start or end. Emphasis that's all inside it is dropped.
 - A wording that would join the text beside it is set apart, by "exactly" or else a colon. So "May 5 about 600 (five hundred)" gets "exactly 500 (five hundred)". If rewriting one half doesn't settle the pair, both are rewritten, as "half a million (0.4m)" needs, and failing that, the pair is written afresh.
 - A file that can't be read, isn't UTF-8 or holds a NUL is named, and the other files are still checked.
