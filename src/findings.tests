@@ -91,6 +91,21 @@ fn put_together(picks: [(u8, Bool)]) -> Text {
     .join("")
 }
 
+// Says whether unreadable words have a figure in pieces after them, so that neither gives a
+// wording.
+fn has_no_readable_half(finding: Finding) -> Bool {
+  inner = tokens.tokenize(finding.quote.cut_last('(').1 else "")
+  finding.message == unreadable_words
+    and figures.read(inner, 0) is some(figure)
+    and inner[figure.end..].any(token => token.kind is :digits)
+}
+
+test "words that run together give no wording for a figure in pieces" {
+  [finding] = findings_in("hundredhundred (0 0)") else panic("not one finding")
+  expect finding.kind is :unreadable and finding.corrections.is_empty()
+  expect has_no_readable_half(finding)
+}
+
 test "any jumble of pieces is quoted from where it is, and can be corrected" (
   outer: List<(u8, Bool)>,
   inner: List<(u8, Bool)>,
@@ -102,7 +117,8 @@ test "any jumble of pieces is quoted from where it is, and can be corrected" (
   ] {
     for finding in findings_in(text) {
       expect text[finding.offset..].starts_with(finding.quote)
-      expect finding.corrections.is_empty() == (finding.kind is :agreement | :near_pair)
+      expect finding.corrections.is_empty()
+        == (finding.kind is :agreement | :near_pair or has_no_readable_half(finding))
     }
   }
 }
