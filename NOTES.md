@@ -1,27 +1,18 @@
 # Notes
 
-## Open question
-- What's the "m" in "two million metres (2,000,000 m)"? The words have "million", and they name metres too. The ticket asks about "million" first, so it's read as a million, and that pair is flagged, while "two million metres (2 m)" passes.
-
 ## Rules that must always hold
 1. Any amount that the command writes out, even an ordinal or one in basis points, reads back as exactly the same number.
-2. Two amounts with no word such as "about" pass only if they're exactly the same.
-3. "Over" never passes for a smaller value, whatever the style sheet says, and even with two words between it and its amount. That goes by the figure as it's printed, even if percentages are rounded, so "over a third (33%)" and "more than a third (33%)" are flagged.
-4. A rounded amount passes only within the margin that the style sheet gives it. What `percentages = rounded` allows is part of that margin.
-5. A figure with ambiguous separators is always flagged, even if the words fit one of its readings.
-6. Every disagreement comes with its position, and with wording that settles it either way.
-7. In an amount with "&", "in", "out of", "of one", a misspelt scale or `\$`, the whole amount is judged, and the pair never passes because its last words fit the figure. README.md lists the phrasings that fall outside these forms.
-8. A correction that's pasted over the text that was found states the amount once in words and once in figures, keeps its noun, leaves none of the old words over, and passes.
-9. Further words in a bracket, such as "per month", never change a pair's verdict, and no correction loses them.
-10. A pair with a slip in a small number word never passes, and its correction leaves no misspelt word behind.
-11. A limit passes only if its two halves are exactly the same, whatever the style sheet says.
-12. Two ordinals pass only if their numbers are the same, whatever qualifies them.
-13. A bracket that stands between two halves is in their quote, and each correction keeps it as it is.
-14. A round bracket that fits README.md's description of a near pair is part of a pair, readable or not, or is counted as a near pair: never both, and never neither.
-15. A near pair isn't a problem. `--unchecked` only adds entries, and changes no other entry, no count and no exit code.
-16. `percentages = rounded` never flags a pair that passes without it, and a pair that's still flagged keeps its message and its wordings.
-17. A figure never stands for a value that's more than half a unit of its last digit away. Without `percentages = rounded`, it stands only for itself.
-18. The whole amount is judged, and a pair never passes because a part of it fits, in a count with an "M" or a "B", in coins with an owner or with whole units before them, after "hundred" and a comma, and in words that run together. README.md gives the limits of these forms.
+2. Two amounts with no word such as "about" pass only if they're exactly the same. So do the halves of a limit, and two ordinals, whatever qualifies them and whatever the style sheet says.
+3. "Over" never passes for a smaller value, whatever the style sheet says, and even with two words between it and its amount. That goes by the figure as it's printed, even if percentages are rounded.
+4. A rounded amount passes only within the margin that the style sheet gives it. A figure stands only for itself, or with `percentages = rounded`, for no value that's more than half a unit of its last digit away.
+5. `percentages = rounded` never flags a pair that passes without it, and a pair that's still flagged keeps its message and its wordings.
+6. A figure with ambiguous separators is always flagged, even if the words fit one of its readings.
+7. The whole amount is judged, and a pair never passes because a part of it fits. That goes for an amount with "&", "in", "out of", "of one" or `\$`, a count with an "M" or a "B", coins with an owner or with whole units before them, a comma after "hundred", and words that run together. README.md gives the limits of these forms.
+8. A pair with a slip in a scale or a small number word never passes, and its correction leaves no misspelt word behind.
+9. Every disagreement comes with its position, and with wording that settles it either way. Any correction that's pasted over the text that was found states the amount once in words and once in figures, keeps its noun, leaves none of the old words over, and passes.
+10. Further words in a bracket, such as "per month", and a bracket that stands between the halves never change a pair's verdict. They're in its quote, and each correction keeps them as they are.
+11. A round bracket that fits README.md's description of a near pair is part of a pair, readable or not, or is counted as a near pair: never both, and never neither.
+12. A near pair isn't a problem. `--unchecked` only adds entries, and changes no other entry, no count and no exit code.
 
 ## Other rules
 

@@ -40,7 +40,7 @@ Numbers can be of any size, and the command never rounds one. Digits such as 1.5
 
 Words with a slip in them, as in "one milion two hundred dollars ($200)" and "thrity (60) days", are reported as unreadable. A slip is one letter that's added, dropped or changed, or two that are swapped. In "one" to "ten" it counts only directly before a scale, a currency or "percent". Everyday words such as "forth", "fifth", "for" and "fine" aren't slips. They come from a list, so a rare word or a name may be taken for one. "Fourty" and "ninty" are read as they're meant.
 
-In a sum of money, "m" and "b" are a million and a billion. Outside money, a capital M or B that touches the digits always is, so **"Section two (2B)" is flagged.** Any other "m" or "b" is one only if the pair's own words have "million" or "billion". Failing that, "five hundred (500m)" is a near pair, unless the words name metres, as in "two hundred metres (200 m)".
+In a sum of money, "m" and "b" are a million and a billion. Outside money, a capital M or B that touches the digits always is, so **"Section two (2B)" is flagged.** Any other "m" or "b" is one only if the pair's own words have "million" or "billion". Failing that, "five hundred (500m)" is a near pair, unless the words name metres, as in "two hundred metres (200 m)". A "million" outranks the metres, so "two million metres (2,000,000 m)" is flagged, and with "(2 m)" it passes.
 
 A hundred or more before "and fifty cents" is the whole dollars or the like, unless the words read as one number of coins, as "two hundred and fifty pence" does. So **"Five Thousand and Fifty Cents" is 5,050 cents:** it's flagged beside $5,000.50, and passes beside $50.50. Name the dollars there.
 
