@@ -2,17 +2,58 @@
 // guess is kept where it makes a pair that bears it out.
 import ./amount { read_unit, read_unit_after, read_unit_before }
 import ./figures { doubtful_scale }
-import ./garbled
 import ./mentions
 import ./misspelt { meant_scale }
 import ./nouns { is_time }
-import ./pairs
 import ./ratio
 import ./read_words { read_number }
-import ./slips { with_ranges_of }
+import ./slips { has_slip }
 import ./style_sheet { StyleSheet }
+import ./survey { Survey }
 import ./tokens { Token, is_kind, key_at }
 import ./vocabulary { is_number_word }
+
+// Returns the tokens with all but the digits in these ranges taken from `guessed`.
+fn with_ranges_of(
+  take tokens: List<Token>,
+  guessed: [Token],
+  ranges: [(Size, Size)],
+) -> List<Token> {
+  claim every at, token in old tokens {
+    if token.kind is :digits { result.get(at) == some(token) }
+  }
+
+  for (start, end) in ranges {
+    for at in start..end {
+      if tokens[at].kind is not :digits { tokens[at] = guessed[at] }
+    }
+  }
+
+  tokens
+}
+
+// Returns the tokens with each slip in a pair's words replaced and marked.
+fn settle_slips(take tokens: List<Token>, sheet: StyleSheet) -> List<Token> {
+  claim every at, token in old tokens {
+    if token.kind is :digits { result.get(at) == some(token) }
+  }
+
+  if not has_slip(tokens, 0, tokens.size) { return tokens }
+
+  // An amount with one slip takes in the doubtful words too, such as the end of "twnety fvie", so
+  // that its correction doesn't leave them behind.
+  guessed = slips.as_meant(tokens)
+  amounts = mentions.find(guessed, sheet)
+    .map(mention => (mention.place.amount_at, mention.place.end))
+    .filter(((start, end)) => has_slip(tokens, start, end))
+  likely = with_ranges_of(tokens, guessed, amounts)
+
+  // Outside a pair's words, a guess could only hide or shorten a pair beside it.
+  found = Survey(likely, sheet, :trial)
+  in_pairs = found.pairs.map(pair => (pair.words_place.amount_at, pair.words_place.end))
+    + found.garbled.map(each => each.whole)
+  with_ranges_of(tokens, likely, in_pairs)
+}
 
 // Returns the tokens with the guesses that are borne out. `is_borne_out` is asked of the range of
 // each pair, readable or not, that's found once they've all been made.
@@ -34,12 +75,8 @@ fn with_guesses(
   }
 
   if guessed.is_empty() { return tokens }
-  likely = slips.mark(copy guessed, sheet)
-  found = mentions.find(likely, sheet)
-  paired = pairs.find(likely, found)
-  ranges = paired.map(pair => (pair.start(), pair.end))
-    + garbled.find_all(likely, found, paired).map(half_read => half_read.whole)
-  kept = ranges.filter(((start, end)) => is_borne_out(tokens, start, end))
+  found = Survey(settle_slips(copy guessed, sheet), sheet, :trial)
+  kept = found.ranges().filter(((start, end)) => is_borne_out(tokens, start, end))
   with_ranges_of(tokens, guessed, kept)
 }
 
@@ -98,5 +135,5 @@ pub fn settle(take tokens: List<Token>, sheet: StyleSheet) -> List<Token> {
   }
 
   with_currencies = with_guesses(tokens, sheet, guess_currency, is_sum)
-  slips.mark(with_guesses(with_currencies, sheet, guess_scale, has_million_or_billion), sheet)
+  settle_slips(with_guesses(with_currencies, sheet, guess_scale, has_million_or_billion), sheet)
 }

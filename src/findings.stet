@@ -12,6 +12,7 @@ import ./near_pairs { NearPair }
 import ./pairs { Pair }
 import ./separators { is_english, looks_like_reference }
 import ./style_sheet { Percentages, StyleSheet }
+import ./survey { Survey }
 import ./tokens { Paragraphs, Token, escaped_dollar, key_at, paragraphs }
 import ./write_figures
 import ./write_words
@@ -246,15 +247,6 @@ fn describe_near_pair(source: Source, near: NearPair) -> Finding {
   }
 }
 
-// Checks for unreadable pairs, and then for near pairs among the brackets that are left.
-fn check_unpaired(source: Source, found: [Mention], paired: [Pair]) -> List<Finding> {
-  half_read = garbled.find_all(source.tokens, found, paired)
-  ranges = paired.map(pair => (pair.start(), pair.end)) + half_read.map(slip => slip.whole)
-  left = near_pairs.find(source.text, source.tokens, found, ranges)
-  half_read.map(slip => describe_garbled(source, slip))
-    + left.map(near => describe_near_pair(source, near))
-}
-
 fn with_escapes(text: Str) -> Text {
   text.replace(escaped_dollar, "$").replace("$", escaped_dollar)
 }
@@ -285,23 +277,17 @@ fn Finding.keep_escapes(edit self) {
   }
 }
 
-fn find_pairs(tokens: [Token], found: [Mention]) -> List<Pair> {
-  proved require every mention in found { mention.is_true_to(tokens) }
-  claim every pair in result { pair.is_true_to(tokens) and pair.keeps_over() }
+fn check_paragraph(source: Source, found: Survey) -> List<Finding> {
+  proved require found.is_true_to(source.tokens)
+  claim cover(result, source.tokens, found.pairs, source.sheet.percentages)
 
-  pairs.find(tokens, found).filter(pair => not garbled.has_garbled_bracket(tokens, pair))
-}
-
-fn check_paragraph(source: Source, found: [Mention], paired: [Pair]) -> List<Finding> {
-  proved require every mention in found { mention.is_true_to(source.tokens) }
-  proved require every pair in paired { pair.is_true_to(source.tokens) }
-  claim cover(result, source.tokens, paired, source.sheet.percentages)
-
-  var findings = paired.map(pair => check_pair(source, pair))
-  findings.append(check_lone_digits(source, found, paired))
-  findings.append(check_unpaired(source, found, paired))
+  var findings = found.pairs.map(pair => check_pair(source, pair))
+  findings.append(check_lone_digits(source, found.mentions, found.pairs))
+  findings.append(found.garbled.map(each => describe_garbled(source, each)))
+  left = near_pairs.find(source.text, source.tokens, found.mentions, found.ranges())
+  findings.append(left.map(near => describe_near_pair(source, near)))
   for edit finding in findings {
-    invariant cover(findings, source.tokens, paired, source.sheet.percentages)
+    invariant cover(findings, source.tokens, found.pairs, source.sheet.percentages)
 
     finding.keep_escapes()
   }
@@ -310,8 +296,11 @@ fn check_paragraph(source: Source, found: [Mention], paired: [Pair]) -> List<Fin
   findings
 }
 
-// This gives the claims a name for the document's own paragraphs. Wordings are tokenized too.
+// These two give the claims a name for the document's own paragraphs. Wordings are tokenized and
+// surveyed too.
 fn next_paragraph(edit rest: Paragraphs) -> List<Token>? { rest.next() }
+
+fn survey_paragraph(tokens: [Token], sheet: StyleSheet) -> Survey { Survey(tokens, sheet, :report) }
 
 spec fn flags_all_read(found: [Finding]) -> Bool {
   every next_paragraph(_) returned paragraph {
@@ -324,7 +313,9 @@ spec fn flags_all_read(found: [Finding]) -> Bool {
 }
 
 spec fn reports_all_pairs(found: [Finding], percentages: Percentages) -> Bool {
-  every find_pairs(tokens, _) returned paired { cover(found, tokens, paired, percentages) }
+  every survey_paragraph(tokens, _) returned surveyed {
+    cover(found, tokens, surveyed.pairs, percentages)
+  }
 }
 
 // Returns every pair, near pair and problem, in the document's order.
@@ -339,9 +330,8 @@ pub fn check(text: Str, sheet: StyleSheet) -> List<Finding> {
 
     if typed.all(token => token.kind is not :digits) { continue }
     tokens = doubts.settle(typed, sheet)
-    found = mentions.find(tokens, sheet)
     findings.append(
-      check_paragraph(Source { text, tokens, sheet }, found, find_pairs(tokens, found))
+      check_paragraph(Source { text, tokens, sheet }, survey_paragraph(tokens, sheet))
     )
   }
 

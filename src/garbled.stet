@@ -50,7 +50,7 @@ pub data Garbled {
   broken: (Size, Size),
   further: (Size, Size)?,
   aside: Aside?,
-  readable: read Mention,
+  readable: Mention,
 }
 
 // Returns the position of the ")" that follows an amount, which ends at `end`. If the amount has a

@@ -1,10 +1,8 @@
 // Tries a wording where it will be pasted, since it may read differently there than by itself.
 import ./compare
 import ./doubts
-import ./garbled
-import ./mentions
-import ./pairs
 import ./style_sheet { StyleSheet }
+import ./survey { Survey }
 import ./tokens { Token, tokenize }
 
 // Enough for a qualifier and the end of a neighboring amount.
@@ -53,13 +51,13 @@ pub type Outcome = agrees | unchecked | unsettled
 // even with exact percentages.
 fn Slot.outcome(self, wording: Str) -> Outcome {
   (tokens, span) = @paste(wording)
-  found = mentions.find(tokens, @sheet)
-  paired = pairs.find(tokens, found)
-  own = paired.filter(pair => span_of(tokens, pair.start(), pair.end).overlaps(span))
+  found = Survey(tokens, @sheet, :trial)
+  own = found.pairs.filter(pair => span_of(tokens, pair.start(), pair.end).overlaps(span))
   runs_on = splits_token(tokens, span)
-    or found.any(each => span_of(tokens, each.place.amount_at, each.place.end).crosses(span))
-  is_garbled = garbled.find_all(tokens, found, paired)
-    .any(slip => span_of(tokens, slip.whole.0, slip.whole.1).overlaps(span))
+    or found.mentions.any(
+      each => span_of(tokens, each.place.amount_at, each.place.end).crosses(span)
+    )
+  is_garbled = found.garbled.any(each => span_of(tokens, each.whole.0, each.whole.1).overlaps(span))
   if runs_on or is_garbled or not own.all(pair => compare.passes(pair, :exact)) {
     return :unsettled
   }

@@ -1,11 +1,6 @@
-// Finds a slip in a small number word, as in "one hundred fiften", and has it read as the word that
-// was meant. The amount is then found whole, and is known to be misspelt.
+// Finds a slip in a small number word, as in "one hundred fiften", and the word that was meant.
 import ./amount { read_unit, read_unit_after }
 import ./figures
-import ./garbled
-import ./mentions
-import ./pairs
-import ./style_sheet { StyleSheet }
 import ./tokens { Token, key_at }
 import ./vocabulary { cardinal_of, is_slip_in_scale, misspelt_small_words, scale_of, value_of }
 
@@ -30,7 +25,7 @@ pub fn is_slip(tokens: [Token], at: Size) -> Bool {
       .any(word => value_of(word) is not some(1..=10) or is_before_scale_or_unit(tokens, at))
 }
 
-fn has_slip(tokens: [Token], start: Size, end: Size) -> Bool {
+pub fn has_slip(tokens: [Token], start: Size, end: Size) -> Bool {
   for at in start..end {
     if is_slip(tokens, at) { return true }
   }
@@ -39,7 +34,7 @@ fn has_slip(tokens: [Token], start: Size, end: Size) -> Bool {
 }
 
 // Returns the tokens with each word that's near a small number word replaced by it.
-fn with_guesses(take tokens: List<Token>) -> List<Token> {
+pub fn as_meant(take tokens: List<Token>) -> List<Token> {
   for at in 0..tokens.size {
     words = misspelt_small_words(tokens[at].key)
 
@@ -51,47 +46,4 @@ fn with_guesses(take tokens: List<Token>) -> List<Token> {
   }
 
   tokens
-}
-
-// Returns the tokens with all but the digits in these ranges taken from `guessed`.
-pub fn with_ranges_of(
-  take tokens: List<Token>,
-  guessed: [Token],
-  ranges: [(Size, Size)],
-) -> List<Token> {
-  claim every at, token in old tokens {
-    if token.kind is :digits { result.get(at) == some(token) }
-  }
-
-  for (start, end) in ranges {
-    for at in start..end {
-      if tokens[at].kind is not :digits { tokens[at] = guessed[at] }
-    }
-  }
-
-  tokens
-}
-
-// Returns the tokens with each slip in a pair's words replaced and marked.
-pub fn mark(take tokens: List<Token>, sheet: StyleSheet) -> List<Token> {
-  claim every at, token in old tokens {
-    if token.kind is :digits { result.get(at) == some(token) }
-  }
-
-  if not has_slip(tokens, 0, tokens.size) { return tokens }
-
-  // An amount with one slip takes in the doubtful words too, such as the end of "twnety fvie", so
-  // that its correction doesn't leave them behind.
-  guessed = with_guesses(tokens)
-  amounts = mentions.find(guessed, sheet)
-    .map(mention => (mention.place.amount_at, mention.place.end))
-    .filter(((start, end)) => has_slip(tokens, start, end))
-  likely = with_ranges_of(tokens, guessed, amounts)
-
-  // Outside a pair's words, a guess could only hide or shorten a pair beside it.
-  found = mentions.find(likely, sheet)
-  paired = pairs.find(likely, found)
-  in_pairs = paired.map(pair => (pair.words_place.amount_at, pair.words_place.end))
-    + garbled.find_all(likely, found, paired).map(half_read => half_read.whole)
-  with_ranges_of(tokens, likely, in_pairs)
 }
