@@ -91,7 +91,7 @@ pub spec fn worths(pair: Pair, number: Ratio) -> Worths {
 pub spec fn is_second_less(pair: Pair) -> Bool {
   :clear(number) = pair.figure.reading else return false
   Worths { words, figures, .. } = worths(pair, number)
-  not pair.words.is_misspelt
+  not pair.words.is_unreadable
     and if pair.has_words_first() { figures < words } else { words < figures }
 }
 
@@ -134,7 +134,7 @@ pub spec fn halves_agree(pair: Pair, number: Ratio, percentages: Percentages) ->
 
 // Says whether there's nothing to report about a pair.
 pub spec fn is_sound(pair: Pair, percentages: Percentages) -> Bool {
-  not pair.words.is_misspelt
+  not pair.words.is_unreadable
     and pair.figure.reading is :clear(number)
     and halves_agree(pair, number, percentages)
 }
@@ -179,7 +179,7 @@ pub fn has_smaller_second(pair: Pair) -> Bool {
   claim result == is_second_less(pair)
 
   :clear(number) = pair.figure.reading else return false
-  if pair.words.is_misspelt { return false }
+  if pair.words.is_unreadable { return false }
   Halves { words, figures } = halves(pair, number)
   (said, shown) = (words.value(), figures.value())
   spec written = Amount { number, unit: pair.figure.unit }
@@ -254,11 +254,11 @@ pub fn judge(pair: Pair, reading: Reading, percentages: Percentages) -> Verdict 
   comparison.verdict()
 }
 
-// Misspelt words have no value to agree with.
+// Unreadable words have no value to agree with.
 pub fn passes(pair: Pair, percentages: Percentages) -> Bool {
   claim result == is_sound(pair, percentages)
 
-  not pair.words.is_misspelt and judge(pair, pair.figure.reading, percentages) is :agree
+  not pair.words.is_unreadable and judge(pair, pair.figure.reading, percentages) is :agree
 }
 
 pub spec fn is_over(place: Place) -> Bool { place.rounding?.direction == some(:over) }

@@ -216,7 +216,7 @@ fn Source.clarify(self, pair: Pair, styles: Styles, number: Ratio) -> Draft {
 
 // Returns the style for words that are written afresh, which only unreadable ones pass on.
 fn Source.plain_style(self, pair: Pair) -> write_words.Style {
-  if not pair.words.is_misspelt { return write_words.Style {} }
+  if not pair.words.is_unreadable { return write_words.Style {} }
   typed = @tokens[pair.words_place.amount_at..pair.words.end]
   write_words.capitals_of(@text, typed, pair.figure.unit is :ordinal)
 }
@@ -253,7 +253,7 @@ fn Source.respell(self, take pair: Pair, number: Ratio, figures: Str?) -> Text {
   @rewrite(pair, meant, words, figures)
 }
 
-// Misspelt words can't be right, so only the figures give a wording.
+// Unreadable words can't be right, so only the figures give a wording.
 fn Source.draft_misspelt(self, pair: Pair) -> List<Draft> {
   qualifier = @qualifier(pair.figure_place)
   match pair.figure.reading {
@@ -272,7 +272,7 @@ fn Source.draft_misspelt(self, pair: Pair) -> List<Draft> {
 }
 
 fn Source.drafts(self, pair: Pair) -> List<Draft> {
-  claim if not pair.words.is_misspelt {
+  claim if not pair.words.is_unreadable {
     result.size > 0 and result[0].condition == "the words are right"
   }
 
@@ -280,7 +280,7 @@ fn Source.drafts(self, pair: Pair) -> List<Draft> {
     any draft in result { draft.condition == "the figures are right" }
   }
 
-  if pair.words.is_misspelt { return @draft_misspelt(pair) }
+  if pair.words.is_unreadable { return @draft_misspelt(pair) }
   styles = @styles(pair)
   halves = compare.halves(pair, pair.figure.reading.likeliest())
   var found = @settle(pair, styles, true, halves.words)
@@ -341,7 +341,7 @@ fn Source.fit(self, pair: Pair, draft: Draft) -> Text {
 
 // Returns the wording for the words being right, and then for the figures being right.
 pub fn for_pair(source: Source, pair: Pair) -> List<Correction> {
-  claim if not pair.words.is_misspelt { offers(result, "the words are right") }
+  claim if not pair.words.is_unreadable { offers(result, "the words are right") }
   claim if pair.figure.reading is :clear(_) { offers(result, "the figures are right") }
 
   source.drafts(pair)

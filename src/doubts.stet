@@ -3,11 +3,10 @@
 import ./amount { read_unit, read_unit_after, read_unit_before }
 import ./figures { doubtful_scale }
 import ./mentions
-import ./misspelt { meant_scale }
 import ./nouns { is_time }
 import ./ratio
 import ./read_words { read_number }
-import ./slips { has_slip }
+import ./slips { has_slip, meant_scale }
 import ./style_sheet { StyleSheet }
 import ./survey { Survey }
 import ./tokens { Token, is_kind, key_at }

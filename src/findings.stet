@@ -42,7 +42,7 @@ spec fn Finding.reports(self, tokens: [Token], pair: Pair, percentages: Percenta
     and if @kind is :disagreement {
       offers(@corrections, "the words are right") and offers(@corrections, "the figures are right")
     }
-    and (@kind is :unreadable) == (pair.words.is_misspelt and pair.figure.reading is :clear(_))
+    and (@kind is :unreadable) == (pair.words.is_unreadable and pair.figure.reading is :clear(_))
 }
 
 spec fn needs_flag(token: Token) -> Bool {
@@ -107,11 +107,11 @@ fn check_pair(source: Source, pair: Pair) -> Finding {
 
   verdict = compare.judge(pair, pair.figure.reading, source.sheet.percentages)
   (kind, message): (Kind, Text) = match verdict {
-    :agree | :disagree if pair.words.is_misspelt => (:unreadable, unreadable_words)
+    :agree | :disagree if pair.words.is_unreadable => (:unreadable, unreadable_words)
     :agree => (:agreement, "the words and the figures agree")
     :disagree => (:disagreement, describe_disagreement(source, pair))
     :ambiguous => {
-      also = if pair.words.is_misspelt { ", and {unreadable_words}" } else { "" }
+      also = if pair.words.is_unreadable { ", and {unreadable_words}" } else { "" }
       (:ambiguity, describe_ambiguity(source, pair.figure.digits_at) + also)
     }
   }
@@ -200,7 +200,7 @@ fn describe_garbled(source: Source, found: Garbled) -> Finding {
   Garbled { whole: (start, end), broken: (broken_start, broken_end), further, aside, readable } =
     found
   (offset, quote) = (source.tokens[start].start, source.quote(start, end))
-  if readable.form is :words(said) and said.is_misspelt {
+  if readable.form is :words(said) and said.is_unreadable {
     // Neither half can be read, so there's no wording to offer.
     return Finding { kind: :unreadable, offset, quote, message: unreadable_words }
   }

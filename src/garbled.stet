@@ -86,7 +86,7 @@ fn bracket_after(tokens: [Token], after: Size) -> Bracket? {
 
 // Says whether a pair's words are a bracket that can't be read, which is for `find` to judge.
 pub fn has_garbled_bracket(tokens: [Token], pair: Pair) -> Bool {
-  pair.words.is_misspelt
+  pair.words.is_unreadable
     and pair.figure.unit is not :ordinal
     and bracket_after(tokens, pair.figure_place.end) is some(Bracket { start, end, .. })
     and start == pair.words_place.start

@@ -4,7 +4,6 @@ import ./amount { Unit, read_unit_after }
 import ./asides { skip_aside }
 import ./figures { Figure }
 import ./limits
-import ./misspelt
 import ./ordinals
 import ./ratio { Ratio }
 import ./style_sheet { StyleSheet, has_over }
@@ -99,7 +98,7 @@ fn is_subtraction(tokens: [Token], at: Size, end: Size) -> Bool {
 
 fn read_words(tokens: [Token], nths: ordinals.Halves, at: Size) -> Words? {
   if nths.read(at) is some(ordinal) { return ordinal }
-  found = try misspelt.read(tokens, at)
+  found = try words.read_to_end(tokens, at)
 
   // "A third (3rd) party" has an ordinal, and "one third (3rd)" a fraction.
   if not is_number_word(key_at(tokens, at)) and nths.read(at + 1) is not none {

@@ -1,6 +1,5 @@
 // Ordinals in words, such as "twenty-first".
 import ./figures
-import ./misspelt
 import ./tokens { Token, is_closing, is_opening }
 import ./vocabulary { cardinal_of, misspelt_ordinal }
 import ./words { Words }
@@ -13,7 +12,7 @@ fn as_cardinal(token: Token) -> Token? {
 
 // Reads all of the tokens as one ordinal, whose last word has been through `as_cardinal`.
 fn read_cardinal(tokens: [Token]) -> Words? {
-  var found = try misspelt.read(tokens, 0)
+  var found = try words.read_to_end(tokens, 0)
   is_count = found.amount.number.is_whole() and not found.amount.number.is_negative()
   if found.end < tokens.size or found.amount.unit is not :plain or not is_count { return none }
   found.amount.unit = :ordinal

@@ -371,14 +371,14 @@ fn join_share(tokens: [Token], first: Mention, second: Mention) -> Mention? {
   (:words(part), :words(whole)) = (first.form, second.form) else return none
   if try longest_end(tokens, part.end, share_links) != second.place.amount_at { return none }
   are_counts = [part, whole].all(n => n.amount.unit is :plain and n.amount.number.is_whole())
-  is_misspelt = part.is_misspelt or whole.is_misspelt
-  is_too_many = not is_misspelt and whole.amount.number.is_below(part.amount.number.abs())
+  is_unreadable = part.is_unreadable or whole.is_unreadable
+  is_too_many = not is_unreadable and whole.amount.number.is_below(part.amount.number.abs())
   if not are_counts or is_too_many { return none }
 
   amount = Amount { number: try part.amount.number.divided_by(whole.amount.number), unit: :plain }
   Mention {
     place: Place { ..first.place, end: whole.end },
-    form: :words(Words { amount, name: none, end: whole.end, is_misspelt }),
+    form: :words(Words { amount, name: none, end: whole.end, is_unreadable }),
   }
 }
 

@@ -1,11 +1,11 @@
-// A pair with a slip in a small number word is unreadable, and its correction leaves no slip
-// behind.
+// A pair with a slip in a number word is unreadable, and its correction leaves no slip behind.
 import ./findings
 import ./phrasings {
   Slip, Small, expect_either_order, expect_whole, judged, outline, spelt, with_slip,
 }
 import ./spell { Manner }
 import ./style_sheet
+import ./tokens { tokenize }
 import ./vocabulary { value_of }
 
 // These are the slips of `with_slip` that are words themselves, or may well be meant as they stand.
@@ -107,4 +107,53 @@ test "a slip that isn't in a pair's words changes nothing" {
   expect outline("Pay Wen Rupees Five Hundred (Rs. 500)")
     == [(:agreement, "Rupees Five Hundred (Rs. 500)")]
   expect outline("Pay Wen USD 500 (five hundred)") == [(:agreement, "USD 500 (five hundred)")]
+}
+
+// Returns the words at the start of the text, if they have a misspelt scale in the middle.
+fn misspelt_in(text: Str) -> Text {
+  tokens = tokenize(text)
+  found = words.read_to_end(tokens, 0) else return ""
+  if found.is_unreadable { text[..tokens[found.end - 1].end] } else { "" }
+}
+
+test "the words run to the end of the amount" {
+  text = each(
+    "one milion, two hundred thousand dollars",
+    "a hundered & fifty pounds",
+    "half a milion five hundred",
+    "two and a half milion five hundred",
+    "minus two hundered thousand",
+    "one hundered point five percent",
+    "one milion two thousnad dollars",
+    "Five Thousnad Dollars and Fifty Cents",
+    "Five Thousnad and 50/100 Dollars",
+    "Rupees Two Lkahs Fifty Thousand and Paise Ten",
+    "Two Lacks Fifty Thousand",
+    "two lak and fifty",
+    "one crroe ten lacks",
+    "one core, twenty lakh",
+    "one core and five rupees",
+  )
+
+  expect misspelt_in("{text} in all") == text
+}
+
+expect misspelt_in("two hundered ten labs") == "two hundered ten"
+expect misspelt_in("one hundered, five of them new") == "one hundered, five"
+
+test "a slip at the end, a range or an everyday word doesn't join two numbers" {
+  text = each(
+    "five thousnad dollars",
+    "five dollars hundered ten",
+    "one milion and two million",
+    "one hundered and two hundered",
+    "one hundered, five hundred",
+    "four cores and eight threads",
+    "two labs and five hundred students",
+    "one law two years ago",
+    "a lake two hundred miles away",
+    "one million two billion",
+  )
+
+  expect misspelt_in(text) == ""
 }

@@ -7,18 +7,24 @@ import ./ratio
 import ./read_words {
   Parsed, find_last_and, is_scale, read_added_fraction, read_number, read_plain_digits,
 }
-import ./tokens { Token, is_and, is_kind, key_at, longest_end, phrase_end, skip, skip_and }
+import ./slips { read_past_slips }
+import ./tokens {
+  Token, is_and, is_inside_word, is_kind, key_at, longest_end, phrase_end, skip, skip_and,
+}
 import ./vocabulary { is_number_word }
 
-// `name` is the range of tokens that names the unit. Misspelt words have no value, so their number
-// is only a stand-in, which lets them pair as they would if they were spelt right.
+// `name` is the range of tokens that names the unit.
+//
+// Words are unreadable if they have a slip, hold two numbers as "twofifty" does, or end in another
+// currency's coins. They have no value, so their number is only a stand-in, which lets them pair as
+// they would if they were right.
 pub data Words {
   amount: Amount,
   name: (Size, Size)?,
   end: Size,
   has_code: Bool = false,  // the last token names the currency again, as in "five dollars USD"
   lacks_currency: Bool = false,  // it has whole units, but only its coins are named
-  is_misspelt: Bool = false,
+  is_unreadable: Bool = false,
 }
 
 const articles: List<Text> = ["a", "of a", "of one"]
@@ -150,7 +156,7 @@ fn with_coins_alone(tokens: [Token], take words: Words) -> Words {
 fn with_foreign_coins(tokens: [Token], take words: Words) -> Words {
   if not is_and(key_at(tokens, words.end)) { return words }
   some((count, :coins_of(_))) = read_named_coins(tokens, words.end + 1) else return words
-  Words { ..words, end: count.end, is_misspelt: true }
+  Words { ..words, end: count.end, is_unreadable: true }
 }
 
 // Turns words that lack their currency into a sum of money. That's in the `likely` unit's currency,
@@ -186,7 +192,7 @@ fn with_code(tokens: [Token], take words: Words) -> Words {
   // "Fifty cents USD" are half a dollar, and can't be half a euro.
   name: (Size, Size)? = if words.amount.unit == money { words.name } else { none }
   amount = Amount.of_value(words.amount.value(), money)
-  Words { amount, name, end: words.end + 1, has_code: true, is_misspelt: words.is_misspelt }
+  Words { amount, name, end: words.end + 1, has_code: true, is_unreadable: words.is_unreadable }
 }
 
 // Returns where the whole units end, in a number from `start` to `end` that has run on into coins.
@@ -267,4 +273,27 @@ pub fn read(tokens: [Token], at: Size) -> Words? {
   var words = with_code(tokens, with_coins(tokens, unsigned))
   if is_negative { words.amount.number = words.amount.number.negated() }
   words
+}
+
+// Reads all the words of the amount that starts at `at`, even if they're unreadable.
+pub fn read_to_end(tokens: [Token], at: Size) -> Words? {
+  var found = try read_past_slips(tokens, at)
+
+  // An amount can't be read if it's only a part of a word, as either number in "twofifty" is.
+  if is_inside_word(tokens, at) { found.is_unreadable = true }
+  while is_inside_word(tokens, found.end) {
+    rest = read_past_slips(tokens, found.end)
+    if rest is some(more) and more.amount.unit is not :plain {
+      found.amount.unit = more.amount.unit
+    }
+
+    found = Words {
+      amount: found.amount,
+      name: none,
+      end: rest?.end else (found.end + 1),
+      is_unreadable: true,
+    }
+  }
+
+  found
 }
