@@ -5,11 +5,12 @@ import ./asides { Aside }
 import ./compare
 import ./emphasis
 import ./mentions { Place }
-import ./pairs { Pair, skip_closers }
+import ./pairs { Frame, Pair }
 import ./pasting { Slot }
 import ./ratio { Ratio }
 import ./style_sheet { StyleSheet }
 import ./tokens { Token, has_gap, is_kind, key_at, unwrapped }
+import ./unreadable { UnreadablePair }
 import ./vocabulary { scale_of }
 import ./write_figures { Grouping }
 import ./write_words
@@ -37,7 +38,7 @@ pub fn Source.quote(self, start: Size, end: Size) -> Str {
 }
 
 // Returns `wording` as it has to be pasted over the text from one token up to another.
-pub fn Source.in_place_of(self, start: Size, end: Size, wording: Str) -> Text {
+fn Source.in_place_of(self, start: Size, end: Size, wording: Str) -> Text {
   emphasis.carried_over(@text, @tokens[start..end], wording)
 }
 
@@ -62,9 +63,7 @@ fn Source.find_names(self, pair: Pair) -> List<(Place, Unit)> {
       at = pair.further?.1 else half.end
     } else if read_unit(@tokens[..pair.end], at) is some((unit, end)) {
       ends_noun = end == pair.end or not is_kind(@tokens, end, :word)
-      if unit.is_money_or_coin() and ends_noun {
-        names.push((Place { start: at, amount_at: at, end, rounding: none }, unit))
-      }
+      if unit.is_money_or_coin() and ends_noun { names.push((Place.unqualified(at, end), unit)) }
 
       at = end
     } else {
@@ -87,12 +86,9 @@ fn Source.refit_names(self, pair: Pair, meant: Amount) -> List<(Place, Text)> {
   })
 }
 
-// Returns the pair's text with new wording for either half, or for both, so that it states `meant`.
-fn Source.rewrite(self, pair: Pair, meant: Amount, words: Str?, figures: Str?) -> Text {
-  var parts = @refit_names(pair, meant)
-  if words is some(new) { parts.push((pair.words_place, new)) }
-  if figures is some(new) { parts.push((pair.figure_place, new)) }
-  var text = "", from = @tokens[pair.start()].start
+// Returns a pair's text with new wording for each of these parts.
+fn Source.splice(self, frame: Frame, parts: [(Place, Text)]) -> Text {
+  var text = "", from = @tokens[frame.start].start
   for (place, new) in parts.sorted_by(((place, _)) => place.start) {
     text.add(@text[from..@tokens[place.start].start])
 
@@ -104,7 +100,15 @@ fn Source.rewrite(self, pair: Pair, meant: Amount, words: Str?, figures: Str?) -
     from = @tokens[place.end - 1].end
   }
 
-  text + @text[from..@tokens[pair.end - 1].end]
+  text + @text[from..@tokens[frame.end - 1].end]
+}
+
+// Returns the pair's text with new wording for either half, or for both, so that it states `meant`.
+fn Source.rewrite(self, pair: Pair, meant: Amount, words: Str?, figures: Str?) -> Text {
+  var parts = @refit_names(pair, meant)
+  if words is some(new) { parts.push((pair.words_place, new)) }
+  if figures is some(new) { parts.push((pair.figure_place, new)) }
+  @splice(pair.frame(), parts)
 }
 
 // Returns what a half that's written in `own` should say, to equal `trusted`.
@@ -214,73 +218,12 @@ fn Source.clarify(self, pair: Pair, styles: Styles, number: Ratio) -> Draft {
   Draft { condition: "the figures mean {figures}", wording, qualifier, meant }
 }
 
-// Returns the style for words that are written afresh, which only unreadable ones pass on.
-fn Source.plain_style(self, pair: Pair) -> write_words.Style {
-  if not pair.words.is_unreadable { return write_words.Style {} }
-  typed = @tokens[pair.words_place.amount_at..pair.words.end]
-  write_words.capitals_of(@text, typed, pair.figure.unit is :ordinal)
-}
-
-// Returns a bare number or a percentage in the unit that the unreadable words from `start` to `end`
-// name, if any.
-pub fn Source.in_unit_of_words(self, start: Size, end: Size, meant: Amount) -> Amount {
-  for at in start..end {
-    (unit, _) = read_unit(@tokens, at) else continue
-    if meant.unit is :plain { return Amount { ..meant, unit } }
-    if meant.unit.is_percentage() and unit.is_percentage() {
-      return Amount.of_value(meant.value(), unit)
-    }
-  }
-
-  meant
-}
-
-// Returns the pair with plain words for `number` in place of ones that can't be read.
-fn Source.respell(self, take pair: Pair, number: Ratio, figures: Str?) -> Text {
-  pair.words_place.end = skip_closers(@tokens[..pair.end], pair.words.end)
-  meant = compare.halves(pair, number).figures
-
-  // The unit isn't repeated in "two hundred ($200) dollars" or "two hundred Jamaican dollars".
-  has_noun = pair.words.amount.unit is :plain and is_kind(@tokens, pair.words_place.end, :word)
-  is_named = has_noun or pair.shared_unit is not none
-  amount = if is_named {
-    in_unit_of_half(meant, :plain, pair.shared_unit)
-  } else {
-    @in_unit_of_words(pair.words_place.amount_at, pair.words.end, meant)
-  }
-
-  words = @qualifier(pair.words_place) + write_words.write(amount, @plain_style(pair))
-  @rewrite(pair, meant, words, figures)
-}
-
-// Unreadable words can't be right, so only the figures give a wording.
-fn Source.draft_misspelt(self, pair: Pair) -> List<Draft> {
-  qualifier = @qualifier(pair.figure_place)
-  match pair.figure.reading {
-    :clear(number) => {
-      (wording, meant) = (@respell(pair, number, none), compare.halves(pair, number).figures)
-      [Draft { condition: "the figures are right", wording, qualifier, meant }]
-    }
-    :ambiguous(numbers) => numbers.map(number => {
-      figures =
-        write_figures.write(Amount { number, unit: pair.figure.unit }, @styles(pair).figures)
-      wording = @respell(pair, number, qualifier + figures)
-      meant = compare.halves(pair, number).figures
-      Draft { condition: "the figures mean {figures}", wording, qualifier, meant }
-    })
-  }
-}
-
 fn Source.drafts(self, pair: Pair) -> List<Draft> {
-  claim if not pair.words.is_unreadable {
-    result.size > 0 and result[0].condition == "the words are right"
-  }
-
+  claim result.size > 0 and result[0].condition == "the words are right"
   claim if pair.figure.reading is :clear(_) {
     any draft in result { draft.condition == "the figures are right" }
   }
 
-  if pair.words.is_unreadable { return @draft_misspelt(pair) }
   styles = @styles(pair)
   halves = compare.halves(pair, pair.figure.reading.likeliest())
   var found = @settle(pair, styles, true, halves.words)
@@ -295,20 +238,84 @@ fn Source.drafts(self, pair: Pair) -> List<Draft> {
   found
 }
 
-// Writes a pair afresh in place of the tokens in `whole`, with nothing of the document's in it but
-// its aside and its further words.
-pub fn Source.restate(
-  self,
-  whole: (Size, Size),
-  qualifier: Str,
-  amount: Amount,
-  style: write_words.Style,
-  aside: Aside?,
-  further: (Size, Size)?,
-) -> Text {
-  words = qualifier + write_words.write(amount, style)
-  var bracket = qualifier + write_figures.write(amount, write_figures.plain_style())
-  if further is some((start, close)) {
+// Returns the style for words that replace an unreadable half, which is plain but for its capitals.
+fn Source.style_of_broken(self, found: UnreadablePair) -> write_words.Style {
+  typed = @tokens[found.broken.amount_at..found.broken.end]
+  write_words.capitals_of(@text, typed, found.other.unit() is :ordinal)
+}
+
+// Returns what the words that replace unreadable ones should say, to equal `meant`.
+fn Source.in_unit_of_broken(self, found: UnreadablePair, meant: Amount) -> Amount {
+  // The unit isn't repeated in "two hundred ($200) dollars" or "two hundred Jamaican dollars".
+  shared = found.paired?.shared_unit
+  if shared is not none or found.has_only_noun(@tokens) {
+    // Nothing is known of the noun after garbled words, so it's trusted to name any unit.
+    if found.is_garbled() { return Amount { ..meant, unit: :plain } }
+    return in_unit_of_half(meant, :plain, shared)
+  }
+
+  // A bare number or a percentage takes the unit that the old words name.
+  for at in found.broken.amount_at..found.broken.end {
+    (unit, _) = read_unit(@tokens, at) else continue
+    if meant.unit is :plain { return Amount { ..meant, unit } }
+    if meant.unit.is_percentage() and unit.is_percentage() {
+      return Amount.of_value(meant.value(), unit)
+    }
+  }
+
+  meant
+}
+
+// Puts words for `number` in place of unreadable ones. `figures` replace digits that are ambiguous.
+fn Source.respell(self, found: UnreadablePair, number: Ratio, figures: Str?) -> Draft {
+  claim if figures is none { result.condition == "the figures are right" }
+
+  var meant = Amount { number, unit: found.other.unit() }, parts = List<(Place, Text)>()
+  if found.paired is some(pair) {
+    meant = compare.halves(pair, number).figures
+    parts = @refit_names(pair, meant)
+  }
+
+  words = write_words.write(@in_unit_of_broken(found, meant), @style_of_broken(found))
+  parts.push((found.replaced(@tokens), @qualifier(found.broken) + words))
+  qualifier = @qualifier(found.other.place)
+  if figures is some(new) { parts.push((found.other.place, "{qualifier}{new}")) }
+  condition = figures.map(new => "the figures mean {new}") else "the figures are right"
+  Draft { condition, wording: @splice(found.frame, parts), qualifier, meant }
+}
+
+// An unreadable half can't be right, so only the other gives a wording, if it can be read itself.
+fn Source.drafts_from_other(self, found: UnreadablePair) -> List<Draft> {
+  claim if found.other.form is :figures(figure) and figure.reading is :clear(_) {
+    result.size > 0 and result[0].condition == "the figures are right"
+  }
+
+  match found.other.form {
+    :words(said) if said.is_unreadable => []
+    :words(said) => {
+      figures = write_figures.write(said.amount, write_figures.plain_style())
+      wording = @splice(found.frame, [(found.broken, figures)])
+      qualifier = @qualifier(found.other.place)
+      [Draft { condition: "the words are right", wording, qualifier, meant: said.amount }]
+    }
+    :figures(figure) => match figure.reading {
+      :clear(number) => [@respell(found, number, none)]
+      :ambiguous(numbers) => {
+        pair = found.paired else panic("garbled words are found only beside a clear figure")
+        style = @styles(pair).figures
+        numbers.map(number => {
+          @respell(found, number, write_figures.write(Amount { number, unit: figure.unit }, style))
+        })
+      }
+    }
+  }
+}
+
+// Writes a pair afresh, with nothing of the document's in it but its aside and its further words.
+fn Source.restate(self, frame: Frame, draft: Draft, style: write_words.Style) -> Text {
+  words = draft.qualifier + write_words.write(draft.meant, style)
+  var bracket = draft.qualifier + write_figures.write(draft.meant, write_figures.plain_style())
+  if frame.further is some((start, close)) {
     if not has_gap(@tokens, start, :touching) or is_kind(@tokens, start, :word) {
       bracket.push(' ')
     }
@@ -316,34 +323,59 @@ pub fn Source.restate(
     bracket.add(@text[@tokens[start].start..@tokens[close].start])
   }
 
-  (from, to) = whole
-  Aside { open, end, .. } = aside else return @in_place_of(from, to, "{words} ({bracket})")
+  (from, to) = (frame.start, frame.end)
+  Aside { open, end, .. } = frame.aside else return @in_place_of(from, to, "{words} ({bracket})")
   kept = @text[@tokens[open - 1].end..@tokens[end].start]
   @in_place_of(from, open, words) + kept + @in_place_of(end, to, "({bracket})")
 }
 
-// Returns the wording that changes the least and still settles the pair. The half that was kept may
-// have relied on the other, as the "m" of "half a million (0.4m)" does.
-fn Source.fit(self, pair: Pair, draft: Draft) -> Text {
-  slot = @slot(pair.start(), pair.end)
-  if slot.fit_pair(draft.wording) is some(wording) { return wording }
+fn Source.rewrite_both(self, pair: Pair, draft: Draft) -> Text {
   styles = @styles(pair)
   words = draft.qualifier + styles.words_for(pair, draft.meant)
   figures = draft.qualifier + styles.figures_for(pair, draft.meant)
-  whole = (pair.start(), pair.end)
-  afresh =
-    @restate(whole, draft.qualifier, draft.meant, @plain_style(pair), pair.aside, pair.further)
-  slot.fit_pair(@rewrite(pair, draft.meant, words, figures))
-    else slot.fit_pair(draft.wording, :unchecked)
-    else slot.fit_pair(afresh)
+  @rewrite(pair, draft.meant, words, figures)
+}
+
+// Returns the wording that changes the least and still settles the pair. The half that was kept may
+// have relied on the other, as the "m" of "half a million (0.4m)" does. `paired` is none if a half
+// is garbled, and `style` is for words that are written afresh.
+fn Source.fit(
+  self,
+  draft: Draft,
+  frame: Frame,
+  paired: read Pair?,
+  style: write_words.Style,
+) -> Text {
+  slot = @slot(frame.start, frame.end)
+  if slot.fit_pair(draft.wording) is some(wording) { return wording }
+  if paired is some(pair) and slot.fit_pair(@rewrite_both(pair, draft)) is some(wording) {
+    return wording
+  }
+
+  slot.fit_pair(draft.wording, :unchecked)
+    else slot.fit_pair(@restate(frame, draft, style))
     else draft.wording
 }
 
 // Returns the wording for the words being right, and then for the figures being right.
 pub fn for_pair(source: Source, pair: Pair) -> List<Correction> {
-  claim if not pair.words.is_unreadable { offers(result, "the words are right") }
+  claim offers(result, "the words are right")
   claim if pair.figure.reading is :clear(_) { offers(result, "the figures are right") }
 
-  source.drafts(pair)
-    .map(draft => Correction { condition: draft.condition, wording: source.fit(pair, draft) })
+  source.drafts(pair).map(draft => Correction {
+    condition: draft.condition,
+    wording: source.fit(draft, pair.frame(), pair, write_words.Style {}),
+  })
+}
+
+pub fn for_unreadable(source: Source, found: UnreadablePair) -> List<Correction> {
+  claim if found.other.form is :figures(figure) and figure.reading is :clear(_) {
+    offers(result, "the figures are right")
+  }
+
+  style = source.style_of_broken(found)
+  source.drafts_from_other(found).map(draft => Correction {
+    condition: draft.condition,
+    wording: source.fit(draft, found.frame, found.paired, style),
+  })
 }

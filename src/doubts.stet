@@ -50,7 +50,12 @@ fn settle_slips(take tokens: List<Token>, sheet: StyleSheet) -> List<Token> {
   // Outside a pair's words, a guess could only hide or shorten a pair beside it.
   found = Survey(likely, sheet, :trial)
   in_pairs = found.pairs.map(pair => (pair.words_place.amount_at, pair.words_place.end))
-    + found.garbled.map(each => each.whole)
+    + found.unreadable.map(pair => {
+      // A garbled pair's words may be either half.
+      if pair.is_garbled() { return (pair.frame.start, pair.frame.end) }
+      (pair.broken.amount_at, pair.broken.end)
+    })
+
   with_ranges_of(tokens, likely, in_pairs)
 }
 

@@ -6,7 +6,6 @@ import ./compare
 import ./corrections { Correction, Source, offers }
 import ./doubts
 import ./figures { Figure }
-import ./garbled { Garbled }
 import ./mentions { Mention, Place }
 import ./near_pairs { NearPair }
 import ./pairs { Pair }
@@ -14,6 +13,7 @@ import ./separators { is_english, looks_like_reference }
 import ./style_sheet { Percentages, StyleSheet }
 import ./survey { Survey }
 import ./tokens { Paragraphs, Token, escaped_dollar, key_at, paragraphs }
+import ./unreadable { UnreadablePair }
 import ./write_figures
 import ./write_words
 
@@ -42,7 +42,16 @@ spec fn Finding.reports(self, tokens: [Token], pair: Pair, percentages: Percenta
     and if @kind is :disagreement {
       offers(@corrections, "the words are right") and offers(@corrections, "the figures are right")
     }
-    and (@kind is :unreadable) == (pair.words.is_unreadable and pair.figure.reading is :clear(_))
+    and @kind is not :unreadable
+    and not pair.words.is_unreadable
+}
+
+// The same for an unreadable pair, which is always a problem. Ambiguous digits give it their kind.
+spec fn Finding.reports_unreadable(self, tokens: [Token], pair: UnreadablePair) -> Bool {
+  :figures(figure) = pair.other.form else return @kind is :unreadable
+  figure.is_true_to(tokens)
+    and @digits_at == tokens[figure.digits_at].start
+    and if figure.reading is :clear(_) { @kind is :unreadable } else { @kind is :ambiguity }
 }
 
 spec fn needs_flag(token: Token) -> Bool {
@@ -56,10 +65,18 @@ spec fn is_flagged(token: Token, found: [Finding]) -> Bool {
 }
 
 // Says whether the findings leave out none of a paragraph's pairs or ambiguous digits.
-spec fn cover(found: [Finding], tokens: [Token], paired: [Pair], percentages: Percentages) -> Bool {
-  (every pair in paired {
+spec fn cover(
+  found: [Finding],
+  tokens: [Token],
+  surveyed: Survey,
+  percentages: Percentages,
+) -> Bool {
+  (every pair in surveyed.pairs {
     any finding in found { finding.reports(tokens, pair, percentages) }
   })
+    and (every pair in surveyed.unreadable {
+      any finding in found { finding.reports_unreadable(tokens, pair) }
+    })
     and every token in tokens {
       if needs_flag(token) { is_flagged(token, found) }
     }
@@ -98,22 +115,16 @@ fn quote_aside(source: Source, aside: Aside?) -> Text? {
   source.quote(open, end)
 }
 
-const unreadable_words = "the words can't be read as one amount"
-
 fn check_pair(source: Source, pair: Pair) -> Finding {
-  claim if pair.is_true_to(source.tokens) {
+  claim if pair.is_true_to(source.tokens) and not pair.words.is_unreadable {
     result.reports(source.tokens, pair, source.sheet.percentages)
   }
 
   verdict = compare.judge(pair, pair.figure.reading, source.sheet.percentages)
   (kind, message): (Kind, Text) = match verdict {
-    :agree | :disagree if pair.words.is_unreadable => (:unreadable, unreadable_words)
     :agree => (:agreement, "the words and the figures agree")
     :disagree => (:disagreement, describe_disagreement(source, pair))
-    :ambiguous => {
-      also = if pair.words.is_unreadable { ", and {unreadable_words}" } else { "" }
-      (:ambiguity, describe_ambiguity(source, pair.figure.digits_at) + also)
-    }
+    :ambiguous => (:ambiguity, describe_ambiguity(source, pair.figure.digits_at))
   }
 
   Finding {
@@ -125,6 +136,31 @@ fn check_pair(source: Source, pair: Pair) -> Finding {
     aside: quote_aside(source, pair.aside),
     digits_at: proof_only(source.tokens.get(pair.figure.digits_at)?.start else -1),
   }
+}
+
+const unreadable_words = "the words can't be read as one amount"
+const unreadable_figures = "the figures can't be read as one amount"
+
+fn describe_unreadable(source: Source, pair: UnreadablePair) -> Finding {
+  claim if pair.other.is_true_to(source.tokens) { result.reports_unreadable(source.tokens, pair) }
+
+  var finding = Finding {
+    kind: :unreadable,
+    offset: source.tokens[pair.frame.start].start,
+    quote: source.quote(pair.frame.start, pair.frame.end),
+    message: if pair.has_readable_words() { unreadable_figures } else { unreadable_words },
+    corrections: corrections.for_unreadable(source, pair),
+    aside: quote_aside(source, pair.frame.aside),
+  }
+
+  :figures(figure) = pair.other.form else return finding
+  finding.digits_at = proof_only(source.tokens.get(figure.digits_at)?.start else -1)
+  if figure.reading is :ambiguous(_) {
+    finding.kind = :ambiguity
+    finding.message = "{describe_ambiguity(source, figure.digits_at)}, and {unreadable_words}"
+  }
+
+  finding
 }
 
 // Checks a figure that has no words beside it, and starts at token `start`.
@@ -160,17 +196,22 @@ fn check_lone_figure(source: Source, start: Size, figure: Figure) -> Finding? {
   }
 }
 
+spec fn is_in_pair(found: Survey, digits_at: Int) -> Bool {
+  (any pair in found.pairs { pair.figure.digits_at == digits_at })
+    or any pair in found.unreadable { pair.digits_at() == some(digits_at) }
+}
+
 // Checks every run of digits that isn't in a pair, even one that isn't an amount by itself.
-fn check_lone_digits(source: Source, found: [Mention], paired: [Pair]) -> List<Finding> {
-  proved require every mention in found { mention.is_true_to(source.tokens) }
+fn check_lone_digits(source: Source, found: Survey) -> List<Finding> {
+  proved require every mention in found.mentions { mention.is_true_to(source.tokens) }
   claim every at, token in source.tokens {
-    if needs_flag(token) {
-      is_flagged(token, result) or any pair in paired { pair.figure.digits_at == at }
-    }
+    if needs_flag(token) { is_flagged(token, result) or is_in_pair(found, at) }
   }
 
-  var done = Set.of(paired.map(pair => pair.figure.digits_at)), findings = List<Finding>()
-  for mention in found {
+  in_pairs = found.pairs.map(pair => pair.figure.digits_at)
+    + found.unreadable.filter_map(pair => pair.digits_at())
+  var done = Set.of(in_pairs), findings = List<Finding>()
+  for mention in found.mentions {
     :figures(figure) = mention.form else continue
 
     // A lone ordinal is flagged by its digits, below.
@@ -183,7 +224,7 @@ fn check_lone_digits(source: Source, found: [Mention], paired: [Pair]) -> List<F
   for at, token in source.tokens {
     invariant every seen, digits in source.tokens {
       if needs_flag(digits) and (seen < at or done.has(seen)) {
-        is_flagged(digits, findings) or any pair in paired { pair.figure.digits_at == seen }
+        is_flagged(digits, findings) or is_in_pair(found, seen)
       }
     }
 
@@ -194,48 +235,6 @@ fn check_lone_digits(source: Source, found: [Mention], paired: [Pair]) -> List<F
   }
 
   findings
-}
-
-fn describe_garbled(source: Source, found: Garbled) -> Finding {
-  Garbled { whole: (start, end), broken: (broken_start, broken_end), further, aside, readable } =
-    found
-  (offset, quote) = (source.tokens[start].start, source.quote(start, end))
-  if readable.form is :words(said) and said.is_unreadable {
-    // Neither half can be read, so there's no wording to offer.
-    return Finding { kind: :unreadable, offset, quote, message: unreadable_words }
-  }
-
-  amount = Amount { number: readable.rough_number(), unit: readable.unit() }
-  style = write_words.capitals_of(source.text, source.tokens[broken_start..broken_end])
-  (unread, kept, half) = match readable.form {
-    :words(_) => ("figures", "words", write_figures.write(amount, write_figures.plain_style()))
-    :figures(_) if found.has_only_noun(source.tokens) =>
-      ("words", "figures", write_words.write(Amount { ..amount, unit: :plain }, style))
-    :figures(_) => (
-      "words",
-      "figures",
-      write_words.write(source.in_unit_of_words(broken_start, broken_end, amount), style),
-    )
-  }
-
-  before = source.text[offset..source.tokens[broken_start].start]
-  after = source.text[source.tokens[broken_end - 1].end..source.tokens[end - 1].end]
-  slot = source.slot(start, end)
-  draft = before + source.in_place_of(broken_start, broken_end, half) + after
-
-  // The qualifier of a cap stays in the document, before the quote.
-  qualifier = if readable.place.start < start { "" } else { source.qualifier(readable.place) }
-  afresh = source.restate((start, end), qualifier, amount, style, aside, further)
-  wording =
-    slot.fit_pair(draft) else slot.fit_pair(draft, :unchecked) else slot.fit_pair(afresh) else draft
-  Finding {
-    kind: :unreadable,
-    offset,
-    quote,
-    message: "the {unread} can't be read as one amount",
-    corrections: [Correction { condition: "the {kept} are right", wording }],
-    aside: quote_aside(source, aside),
-  }
 }
 
 fn describe_near_pair(source: Source, near: NearPair) -> Finding {
@@ -279,15 +278,20 @@ fn Finding.keep_escapes(edit self) {
 
 fn check_paragraph(source: Source, found: Survey) -> List<Finding> {
   proved require found.is_true_to(source.tokens)
-  claim cover(result, source.tokens, found.pairs, source.sheet.percentages)
+  claim cover(result, source.tokens, found, source.sheet.percentages)
 
+  paired = found.unreadable.filter(pair => not pair.is_garbled())
+  garbled = found.unreadable.filter(pair => pair.is_garbled())
+
+  // Findings that start at the same place stay in this order.
   var findings = found.pairs.map(pair => check_pair(source, pair))
-  findings.append(check_lone_digits(source, found.mentions, found.pairs))
-  findings.append(found.garbled.map(each => describe_garbled(source, each)))
+  findings.append(paired.map(pair => describe_unreadable(source, pair)))
+  findings.append(check_lone_digits(source, found))
+  findings.append(garbled.map(pair => describe_unreadable(source, pair)))
   left = near_pairs.find(source.text, source.tokens, found.mentions, found.ranges())
   findings.append(left.map(near => describe_near_pair(source, near)))
   for edit finding in findings {
-    invariant cover(findings, source.tokens, found.pairs, source.sheet.percentages)
+    invariant cover(findings, source.tokens, found, source.sheet.percentages)
 
     finding.keep_escapes()
   }
@@ -314,7 +318,7 @@ spec fn flags_all_read(found: [Finding]) -> Bool {
 
 spec fn reports_all_pairs(found: [Finding], percentages: Percentages) -> Bool {
   every survey_paragraph(tokens, _) returned surveyed {
-    cover(found, tokens, surveyed.pairs, percentages)
+    cover(found, tokens, surveyed, percentages)
   }
 }
 

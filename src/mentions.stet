@@ -22,6 +22,10 @@ pub data Place {
   follows_over: Bool = false,  // "over" or the like is shortly before it
 }
 
+pub fn Place.unqualified(start: Size, end: Size) -> Place {
+  Place { start, amount_at: start, end, rounding: none }
+}
+
 // An amount is rounded only if it has a qualifier, and one with "over" in it rounds only one way.
 pub spec fn Place.is_true_to(self, tokens: [Token]) -> Bool {
   (@rounding is none) == (@start == @amount_at)

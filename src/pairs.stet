@@ -4,12 +4,12 @@ import ./asides { Aside }
 import ./compare
 import ./figures { Figure, doubtful_scale }
 import ./further_words
-import ./garbled
 import ./mentions { Mention, Place }
 import ./nouns { has_stray_number, is_function_word, is_noun_phrase, is_same_noun, is_time }
 import ./ratio
 import ./read_words { is_denominator }
 import ./tokens { Token, is_kind, key_at, longest_end, skip }
+import ./unreadable
 import ./words { Words, starts_sum }
 
 // `shared_unit` is one that stands apart from a bare half, as in "five (5) percent".
@@ -25,6 +25,13 @@ pub data Pair {
 }
 
 pub fn Pair.start(self) -> Size { min(@words_place.start, @figure_place.start) }
+
+// The tokens that a pair takes up, readable or not, and the parts that every correction keeps.
+pub data Frame { start: Size, end: Size, aside: Aside?, further: (Size, Size)? }
+
+pub fn Pair.frame(self) -> Frame {
+  Frame { start: @start(), end: @end, aside: @aside, further: @further }
+}
 
 pub fn Pair.has_words_first(self) -> Bool { @words_place.start < @figure_place.start }
 
@@ -407,7 +414,7 @@ fn pair_across_aside(tokens: [Token], found: [Mention]) -> (Pair, Size)? {
   }
 
   (aside, index) = try asides.find_between(tokens, found)
-  if garbled.is_before_garbled_half(tokens, found[0]) { return none }
+  if unreadable.is_before_garbled_half(tokens, found[0]) { return none }
   (try pair_of(tokens, found[0], found[index], aside), index + 1)
 }
 

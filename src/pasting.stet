@@ -57,8 +57,9 @@ fn Slot.outcome(self, wording: Str) -> Outcome {
     or found.mentions.any(
       each => span_of(tokens, each.place.amount_at, each.place.end).crosses(span)
     )
-  is_garbled = found.garbled.any(each => span_of(tokens, each.whole.0, each.whole.1).overlaps(span))
-  if runs_on or is_garbled or not own.all(pair => compare.passes(pair, :exact)) {
+  is_unreadable =
+    found.unreadable.any(pair => span_of(tokens, pair.frame.start, pair.frame.end).overlaps(span))
+  if runs_on or is_unreadable or not own.all(pair => compare.passes(pair, :exact)) {
     return :unsettled
   }
 

@@ -1,20 +1,25 @@
 // Finds a paragraph's amounts, and then its pairs, readable or not.
-import ./garbled { Garbled }
 import ./mentions { Mention }
 import ./pairs { Pair }
 import ./style_sheet { StyleSheet }
 import ./tokens { Token }
+import ./unreadable { UnreadablePair }
 
-pub data Survey { mentions: List<Mention>, pairs: List<Pair>, garbled: List<Garbled> }
+// `pairs` has those whose halves can both be read.
+pub data Survey { mentions: List<Mention>, pairs: List<Pair>, unreadable: List<UnreadablePair> }
 
 pub spec fn Survey.is_true_to(self, tokens: [Token]) -> Bool {
   (every mention in @mentions { mention.is_true_to(tokens) })
-    and every pair in @pairs { pair.is_true_to(tokens) and pair.keeps_over() }
+    and (every pair in @pairs {
+      pair.is_true_to(tokens) and pair.keeps_over() and not pair.words.is_unreadable
+    })
+    and every pair in @unreadable { pair.other.is_true_to(tokens) }
 }
 
 // Returns the range of tokens of each pair, readable or not.
 pub fn Survey.ranges(self) -> List<(Size, Size)> {
-  @pairs.map(pair => (pair.start(), pair.end)) + @garbled.map(each => each.whole)
+  @pairs.map(pair => (pair.start(), pair.end))
+    + @unreadable.map(pair => (pair.frame.start, pair.frame.end))
 }
 
 // The two differ over a bracket of garbled words after a figure, as in "50 (twnety hundered fvie)".
@@ -29,9 +34,11 @@ pub fn Survey.new(tokens: [Token], sheet: StyleSheet, purpose: Purpose) -> Surve
   found = mentions.find(tokens, sheet)
   var paired = pairs.find(tokens, found)
   if purpose is :report {
-    paired.retain(pair => not garbled.has_garbled_bracket(tokens, pair))
+    paired.retain(pair => not unreadable.has_garbled_bracket(tokens, pair))
   }
 
-  half_read = garbled.find_all(tokens, found, paired)
-  Survey { mentions: found, pairs: paired, garbled: half_read }
+  garbled = unreadable.find_garbled(tokens, found, paired)
+  others = paired.filter(pair => pair.words.is_unreadable).map(pair => unreadable.of_pair(pair))
+  paired.retain(pair => not pair.words.is_unreadable)
+  Survey { mentions: found, pairs: paired, unreadable: others + garbled }
 }

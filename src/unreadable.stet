@@ -1,17 +1,59 @@
-// Finds a pair that a slip has made half unreadable. It would otherwise pass as an amount and an
-// aside.
+// Pairs with a half that can't be read. Most unreadable words are still one amount, and pair as any
+// others do. A garbled half isn't, as "five thousnad" and "1, 000" aren't, so it's looked for
+// beside each amount that's left unpaired.
 import ./amount { read_unit, unit_named_by }
 import ./asides { Aside }
 import ./figures
 import ./further_words
-import ./mentions { Mention }
+import ./mentions { Mention, Place }
 import ./nouns { has_stray_number, is_function_word }
-import ./pairs { Pair, skip_closers }
+import ./pairs { Frame, Pair, skip_closers }
 import ./ratio
 import ./read_words { is_denominator }
 import ./tokens { Token, is_and, is_kind, key_at }
 import ./vocabulary { is_number_word, looks_like_number, misspelt_small_words, scale_of }
 import ./words
+
+pub data UnreadablePair {
+  frame: Frame,
+  broken: Place,         // the half that can't be read
+  other: Mention,        // which may be unreadable words too, beside garbled digits
+  paired: Pair? = none,  // how the halves paired, unless one is garbled
+}
+
+pub fn of_pair(take pair: Pair) -> UnreadablePair {
+  other = Mention { place: pair.figure_place, form: :figures(pair.figure) }
+  UnreadablePair { frame: pair.frame(), broken: pair.words_place, other, paired: pair }
+}
+
+pub fn UnreadablePair.is_garbled(self) -> Bool { @paired is none }
+
+pub fn UnreadablePair.has_readable_words(self) -> Bool {
+  @other.form is :words(said) and not said.is_unreadable
+}
+
+// Returns the position of the figure's digits, unless it's the figure that can't be read.
+pub fn UnreadablePair.digits_at(self) -> Size? {
+  if @other.form is :figures(figure) { figure.digits_at } else { none }
+}
+
+// Returns what a correction replaces. A garbled half already takes in an "only" or the like.
+pub fn UnreadablePair.replaced(self, tokens: [Token]) -> Place {
+  if @is_garbled() { return @broken }
+  Place { ..@broken, end: skip_closers(tokens[..@frame.end], @broken.end) }
+}
+
+// Says whether the broken half names no unit, and has a noun after it, as in "five thousnad
+// shares".
+pub fn UnreadablePair.has_only_noun(self, tokens: [Token]) -> Bool {
+  is_bare = if @paired is some(pair) {
+    pair.words.amount.unit is :plain
+  } else {
+    not names_unit(tokens, @broken.start, @broken.end)
+  }
+
+  is_bare and is_kind(tokens, @replaced(tokens).end, :word)
+}
 
 // Enough for the words of any sum below a quintillion, with its cents.
 const max_bracket_tokens = 50
@@ -42,15 +84,6 @@ fn are_garbled_digits(inner: [Token]) -> Bool {
   rest.any(token => token.kind is :digits)
     and rest.all(token => token.gap is not :hyphen)
     and rest.all(token => token.kind is :digits or token.key is "," | ".")
-}
-
-// The ranges of tokens of the whole pair, of the half that can't be read, and of any further words.
-pub data Garbled {
-  whole: (Size, Size),
-  broken: (Size, Size),
-  further: (Size, Size)?,
-  aside: Aside?,
-  readable: Mention,
 }
 
 // Returns the position of the ")" that follows an amount, which ends at `end`. If the amount has a
@@ -84,7 +117,7 @@ fn bracket_after(tokens: [Token], after: Size) -> Bracket? {
   none
 }
 
-// Says whether a pair's words are a bracket that can't be read, which is for `find` to judge.
+// Says whether a pair's words are a bracket that `find_garbled` would judge too.
 pub fn has_garbled_bracket(tokens: [Token], pair: Pair) -> Bool {
   pair.words.is_unreadable
     and pair.figure.unit is not :ordinal
@@ -101,15 +134,8 @@ fn names_unit(tokens: [Token], start: Size, end: Size) -> Bool {
   false
 }
 
-// Says whether the broken half names no unit, and has a noun after it, as in "five thousnad
-// shares".
-pub fn Garbled.has_only_noun(self, tokens: [Token]) -> Bool {
-  (start, end) = @broken
-  is_kind(tokens, end, :word) and not names_unit(tokens, start, end)
-}
-
 // Finds a bracket after the amount, or after its aside, that can't be read.
-fn find_in_bracket(tokens: [Token], mention: Mention, aside: Aside?) -> Garbled? {
+fn find_in_bracket(tokens: [Token], mention: Mention, aside: Aside?) -> UnreadablePair? {
   if mention.unit() is :ordinal { return none }
   Bracket { start, end, close } = try bracket_after(tokens, aside?.end else mention.place.end)
   if aside is not none and not (mention.unit().is_named() and names_unit(tokens, start, end)) {
@@ -127,13 +153,11 @@ fn find_in_bracket(tokens: [Token], mention: Mention, aside: Aside?) -> Garbled?
   }
 
   if not is_garbled { return none }
-  whole = (mention.place.in_front().start, close + 1)
-  Garbled {
-    whole,
-    broken: (start, end),
-    further: range_if_any(end, close),
-    aside,
-    readable: mention,
+  front = mention.place.in_front()
+  UnreadablePair {
+    frame: Frame { start: front.start, end: close + 1, aside, further: range_if_any(end, close) },
+    broken: Place.unqualified(start, end),
+    other: Mention { ..mention, place: front },
   }
 }
 
@@ -160,7 +184,7 @@ fn find_before_bracket(
   first: Mention,
   second: Mention,
   aside: Aside?,
-) -> Garbled? {
+) -> UnreadablePair? {
   (:words(_), :figures(figure)) = (first.form, second.form) else return none
   if first.is_part_of_one(tokens) or figure.unit is :ordinal { return none }
   (open, end) = (second.place.start - 1, skip_closers(tokens, second.place.end))
@@ -179,13 +203,17 @@ fn find_before_bracket(
   if figure.reading is not :clear(_) or not are_words { return none }
   is_rupees = first.is_open_rupees(tokens)
   if not has_stray_number(stray, is_rupees) { return none }
-  whole = (first.place.in_front().start, close + 1)
-  broken = (words_at, find_stray_end(tokens[..words_end], first.place.end, is_rupees))
-  Garbled { whole, broken, further: range_if_any(end, close), aside, readable: second }
+  start = first.place.in_front().start
+  stray_end = find_stray_end(tokens[..words_end], first.place.end, is_rupees)
+  UnreadablePair {
+    frame: Frame { start, end: close + 1, aside, further: range_if_any(end, close) },
+    broken: Place.unqualified(words_at, stray_end),
+    other: second,
+  }
 }
 
-// Looks for one that starts with the first of these mentions, which isn't in a pair.
-fn find(tokens: [Token], mentions: [Mention]) -> Garbled? {
+// Looks for a garbled pair that starts with the first of these mentions.
+fn find(tokens: [Token], mentions: [Mention]) -> UnreadablePair? {
   first = mentions[0]
   if find_in_bracket(tokens, first, none) is some(found) { return found }
   aside = asides.find_after(tokens, first)
@@ -195,14 +223,18 @@ fn find(tokens: [Token], mentions: [Mention]) -> Garbled? {
   find_before_bracket(tokens, first, mentions[index], aside)
 }
 
-// Checks each amount that isn't in a pair, in case its other half is there but can't be read.
-pub fn find_all(tokens: [Token], found: [Mention], paired: [Pair]) -> List<Garbled> {
-  in_pairs = Set.of(paired.flat_map(pair => [pair.words_place.end, pair.figure_place.end]))
-  var slips = List<Garbled>()
-  for at, mention in found {
-    if in_pairs.has(mention.place.end) { continue }
-    if find(tokens, found[at..]) is some(slip) { slips.push(slip) }
+// Checks each amount that isn't in a pair, in case it's in a garbled one.
+pub fn find_garbled(tokens: [Token], found: [Mention], paired: [Pair]) -> List<UnreadablePair> {
+  claim if every mention in found { mention.is_true_to(tokens) } {
+    every pair in result { pair.other.is_true_to(tokens) }
   }
 
-  slips
+  in_pairs = Set.of(paired.flat_map(pair => [pair.words_place.end, pair.figure_place.end]))
+  var garbled = List<UnreadablePair>()
+  for at, mention in found {
+    if in_pairs.has(mention.place.end) { continue }
+    if find(tokens, found[at..]) is some(pair) { garbled.push(pair) }
+  }
+
+  garbled
 }
