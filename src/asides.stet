@@ -1,6 +1,7 @@
 // The bracket that may stand between two halves, as in `five dollars (the "Fee") ($5)`.
+import ./fillers { is_abbreviation, skip_closers }
 import ./mentions { Mention }
-import ./pairs { is_abbreviation, max_noun_words, skip_closers }
+import ./nouns { max_noun_words }
 import ./tokens { Token, is_closing, is_kind, is_opening, key_at, skip }
 
 // Without this, each of many unclosed brackets would be searched to the end of the paragraph.

@@ -5,6 +5,9 @@ import ./vocabulary {
   is_everyday_word, looks_like_scale, misspelt_scale, scale_of, value_of, value_of_ordinal,
 }
 
+// How many words may stand between two halves, as "of the purchase price" does.
+pub const max_noun_words = 4
+
 // Gives a noun, its plural and its abbreviation the same key.
 fn noun_key(word: Str) -> Text {
   singular = word.trim_suffix("s").replace("metre", "meter").replace("litre", "liter")

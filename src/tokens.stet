@@ -342,3 +342,10 @@ pub fn phrase_end(tokens: [Token], at: Size, phrase: Str) -> Size? {
 pub fn longest_end(tokens: [Token], at: Size, phrases: [Text]) -> Size? {
   phrases.filter_map(phrase => phrase_end(tokens, at, phrase)).max()
 }
+
+// Returns the position after any run of the phrases that starts at `at`.
+pub fn skip_all(tokens: [Token], at: Size, phrases: [Text]) -> Size {
+  var end = at
+  while longest_end(tokens, end, phrases) is some(next) { end = next }
+  end
+}

@@ -4,10 +4,11 @@
 import ./amount { read_unit, unit_named_by }
 import ./asides { Aside }
 import ./figures
+import ./fillers { skip_closers }
 import ./further_words
 import ./mentions { Mention, Place }
 import ./nouns { has_stray_number, is_function_word }
-import ./pairs { Frame, Pair, skip_closers }
+import ./pairs { Frame, Pair }
 import ./ratio
 import ./read_words { is_denominator }
 import ./tokens { Token, is_and, is_kind, key_at }
