@@ -84,13 +84,28 @@ fn read_number(tokens: [Token], at: Size) -> (Reading, Size)? {
   (reading, at + 1)
 }
 
-// Returns the scale that a word may be short for, if it may as well be meters or a clause's letter.
+// A short form is doubtful if it may as well be meters or a clause's letter. One that takes a point
+// may have it in the middle of a sentence.
+pub table ShortScale | scale: Scale | is_doubtful: Bool | takes_point: Bool {
+  k                  | :thousand    | false             | false
+  m                  | :million     | true              | false
+  mm                 | :million     | true              | false
+  mil                | :million     | true              | true
+  mio                | :million     | true              | true
+  mn                 | :million     | false             | true
+  mln                | :million     | false             | true
+  cr                 | :crore       | false             | true
+  crs                | :crore       | false             | true
+  b                  | :billion     | true              | false
+  bil                | :billion     | true              | true
+  bn                 | :billion     | false             | true
+  bln                | :billion     | false             | true
+  tn                 | :trillion    | false             | false
+}
+
 pub fn doubtful_scale(word: Str) -> Scale? {
-  match word {
-    "m" | "mm" | "mil" | "mio" => :million
-    "b" | "bil" => :billion
-    else => none
-  }
+  short = try ShortScale.from_name(word)
+  if short.is_doubtful { short.scale } else { none }
 }
 
 // Says whether the token at `at` is a capital that touches digits, as in "500M".
@@ -104,15 +119,12 @@ fn is_touching_capital(tokens: [Token], at: Size) -> Bool {
 
 fn read_scale(tokens: [Token], at: Size, is_money: Bool, unit: Unit) -> Scale? {
   word = key_at(tokens, at)
-  match word {
-    "k" => :thousand
-    "l" if unit is :money(:rupee) => :lakh
-    "mn" | "mln" => :million
-    "cr" | "crs" => :crore
-    "bn" | "bln" => :billion
-    "tn" => :trillion
-    _ if is_money or is_touching_capital(tokens, at) => doubtful_scale(word) else scale_of(word)
-    else => scale_of(word)
+  if word == "l" and unit is :money(:rupee) { return :lakh }
+  short = ShortScale.from_name(word) else return scale_of(word)
+  if not short.is_doubtful or is_money or is_touching_capital(tokens, at) {
+    short.scale
+  } else {
+    none
   }
 }
 

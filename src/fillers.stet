@@ -1,5 +1,6 @@
 // Words and signs that may end an amount or introduce its second half, and that say nothing about
 // its value.
+import ./figures { ShortScale }
 import ./tokens { Token, key_at, skip_all }
 
 const closers: List<Text> = ["only", "exactly", "even", "/ -", ". -", "/ ="]
@@ -21,6 +22,7 @@ pub fn skip_lead_ins(tokens: [Token], at: Size) -> Size { skip_all(tokens, at, l
 pub fn is_abbreviation(tokens: [Token], at: Int) -> Bool {
   match key_at(tokens, at) {
     "cent" => key_at(tokens, at - 1) == "per"
-    word => word is "pct" | "cr" | "crs" | "mn" | "mln" | "mil" | "mio" | "bn" | "bln" | "bil"
+    "pct" => true
+    word => ShortScale.from_name(word) is some(short) and short.takes_point
   }
 }
