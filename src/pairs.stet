@@ -1,14 +1,12 @@
 // Decides which neighboring amounts are one amount that's stated twice.
-import ./amount { Amount, Unit, read_unit }
+import ./amount { Amount, Unit }
 import ./asides { Aside }
 import ./compare
-import ./figures { Figure, doubtful_scale }
-import ./links { Link }
+import ./figures { Figure }
+import ./links
 import ./mentions { Mention, Place }
-import ./nouns { is_same_noun }
-import ./ratio
-import ./read_words { is_denominator }
-import ./tokens { Token, key_at, longest_end }
+import ./pair_units
+import ./tokens { Token, longest_end }
 import ./unreadable
 import ./words { Words }
 
@@ -57,58 +55,6 @@ pub spec fn Pair.keeps_over(self) -> Bool {
   if @follows_over() and compare.is_second_less(self) { @words_place.is_limit }
 }
 
-// Says whether the units let the two be one amount, and not a conversion or a share of a total.
-fn are_comparable(words: Mention, figure: Mention, is_exact: Bool) -> Bool {
-  (said, shown) = (words.rough_number(), figure.rough_number())
-  match (words.unit(), figure.unit()) {
-    // "120 (two thirds)"
-    (:plain, :plain | :money(_)) =>
-      said.is_whole() or not said.abs().is_below(ratio.of(1)) or shown.is_below(ratio.of(10))
-    (:plain, _) | (_, :plain) => true
-    (a, b) if a.is_percentage() or b.is_percentage() => a.is_like(b)
-    // "$500 (about four hundred euros)"
-    (a, b) => a.is_like(b) or is_exact or said == shown
-  }
-}
-
-const of_one_percent: List<Text> = ["of one", "of a", "of 1"]
-
-// Reads the unit that ends "one half (0.5%) of one percent".
-fn Pair.percentage_after(self, tokens: [Token]) -> Unit? {
-  (unit, _) = try read_unit(tokens, longest_end(tokens, @end, of_one_percent) else @end)
-  if unit.is_percentage() and @figure.unit.is_percentage() { unit } else { none }
-}
-
-// Says whether the words are a fraction that's a share of the whole, as in "one fifth (20%)". They
-// aren't in "point two (0.2%)" or "one fifth (0.2%) of one percent".
-fn Pair.is_fraction_of_whole(self, tokens: [Token]) -> Bool {
-  if not @figure.unit.is_percentage() or @words.amount.unit is not :plain { return false }
-  if @shared_unit is not none or @percentage_after(tokens) is not none { return false }
-  for at in @words_place.amount_at..@words.end {
-    if is_denominator(tokens, at) { return @words.amount.number.abs().is_below(ratio.of(1)) }
-  }
-
-  false
-}
-
-// Left as a bare number, a share could take the figure's unit, and a fifth would pass for 0.2%.
-fn Pair.make_words_a_percentage(edit self) {
-  @words.amount = Amount.of_value(@words.amount.number, @shared_unit else @figure.unit)
-  if @shared_unit is not none { @words.amount.unit = :plain }
-}
-
-// Says whether the figure has an "m" or the like after it that wasn't read as a scale, and isn't a
-// noun that the words have too, as it is in "two hundred metres (200 m)".
-fn Pair.drops_letter(self, tokens: [Token]) -> Bool {
-  letter = key_at(tokens, @figure.end)
-  if @figure.unit is not :plain or doubtful_scale(letter) is none { return false }
-  for at in @words.end..=@end {
-    if at != @figure.end and is_same_noun(key_at(tokens, at), letter) { return false }
-  }
-
-  true
-}
-
 fn pair_of(tokens: [Token], first: Mention, second: Mention, aside: Aside? = none) -> Pair? {
   claim if first.is_true_to(tokens) and second.is_true_to(tokens) and result is some(made) {
     made.is_true_to(tokens)
@@ -117,34 +63,27 @@ fn pair_of(tokens: [Token], first: Mention, second: Mention, aside: Aside? = non
   (said, shown) = if first.form is :words(_) { (first, second) } else { (second, first) }
   (:words(words), :figures(figure)) = (said.form, shown.form) else return none
   if (words.amount.unit is :ordinal) != (figure.unit is :ordinal) { return none }
-  Link { shared_unit, further, end } = try links.find(tokens, first, second, aside)
+  link = try links.find(tokens, first, second, aside)
   front = first.place.in_front()
   is_exact = front.rounding is none and second.place.rounding is none
-  if shared_unit is none and not are_comparable(said, shown, is_exact) { return none }
+  if link.shared_unit is none and not pair_units.are_comparable(said, shown, is_exact) {
+    return none
+  }
+
+  if pair_units.drops_letter(tokens, words, figure, link) { return none }
 
   // No qualifier on its other half can loosen a limit, and an ordinal is held to be one.
   is_limit = front.is_limit or second.place.is_limit or figure.unit is :ordinal
-  var pair = Pair {
-    words,
+  Pair {
+    words: pair_units.words_beside(tokens, said.place.amount_at, words, figure.unit, link),
     words_place: if is_limit { said.place.as_limit() } else { said.place },
     figure,
     figure_place: if is_limit { shown.place.as_limit() } else { shown.place },
-    shared_unit,
-    further,
+    shared_unit: pair_units.find_shared(tokens, figure.unit, link),
+    further: link.further,
     aside,
-    end,
+    end: link.end,
   }
-
-  if pair.drops_letter(tokens) { return none }
-  pair.words.take_currency(shared_unit else figure.unit)
-
-  // The words can't take the figure's unit in "one half (50 bps) of one percent".
-  if pair.percentage_after(tokens) is some(unit) and unit != figure.unit {
-    pair.shared_unit = shared_unit else unit
-  }
-
-  if pair.is_fraction_of_whole(tokens) { pair.make_words_a_percentage() }
-  pair
 }
 
 const share_links: List<Text> = ["in", "out of", "in every", "out of every"]
@@ -179,7 +118,8 @@ fn pair_of_share(tokens: [Token], found: [Mention]) -> Pair? {
   }
 
   if not (pair.shared_unit else pair.figure.unit).is_percentage() { return none }
-  pair.make_words_a_percentage()
+  pair.words.amount =
+    pair_units.as_percentage(pair.words.amount, pair.figure.unit, pair.shared_unit)
   pair
 }
 
