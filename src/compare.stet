@@ -6,6 +6,7 @@ import ./agreement {
   Comparison, Verdict, agree, agree_at_any_scale, agree_just_if_a_value_would, size_of,
 }
 import ./amount { Amount, Unit, parts_in }
+import ./limits
 import ./mentions { Place }
 import ./pairs { Pair }
 import ./ratio { Ratio }
@@ -330,28 +331,19 @@ pub proof fn over_never_passes_for_less(
   }
 }
 
-// If either half is a limit, the two are worth exactly the same.
-pub proof fn limit_passes_only_if_exact(
-  tokens: [Token],
-  pair: Pair,
-  number: Ratio,
-  percentages: Percentages,
-) {
-  require pair.is_true_to(tokens) and halves_agree(pair, number, percentages)
-
-  claim if pair.words_place.is_limit or pair.figure_place.is_limit {
-    worths(pair, number).words == worths(pair, number).figures
-  }
+// The two halves of a limit are worth exactly the same.
+pub proof fn limit_passes_only_if_exact(pair: Pair, number: Ratio, percentages: Percentages) {
+  require limits.is_applied_to(pair) and halves_agree(pair, number, percentages)
+  claim if limits.is_limit(pair) { worths(pair, number).words == worths(pair, number).figures }
 }
 
 // If an "over" is shortly before a pair, the second half is worth no less than the first.
 pub proof fn earlier_over_never_passes_for_less(
-  tokens: [Token],
   pair: Pair,
   number: Ratio,
   percentages: Percentages,
 ) {
-  require pair.is_true_to(tokens) and pair.keeps_over() and pair.follows_over()
+  require limits.is_applied_to(pair) and pair.first_place().lead is :over
   require is_sound(pair, percentages) and pair.figure.reading == :clear(number)
 
   spec found = worths(pair, number)
@@ -370,7 +362,7 @@ pub proof fn ordinals_pass_just_if_equal(
   number: Ratio,
   percentages: Percentages,
 ) {
-  require pair.is_true_to(tokens)
+  require pair.is_true_to(tokens) and limits.is_applied_to(pair)
   require pair.words.amount.unit is :ordinal or pair.figure.unit is :ordinal
   claim halves_agree(pair, number, percentages)
     == pair.words.amount.number.equals(number.top.value(), number.bottom.value())

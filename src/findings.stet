@@ -6,6 +6,7 @@ import ./compare
 import ./corrections { Correction, Source, offers }
 import ./doubts
 import ./figures { Figure }
+import ./limits
 import ./mentions { Mention, Place }
 import ./near_pairs { NearPair }
 import ./pairs { Pair }
@@ -36,6 +37,7 @@ pub data Finding {
 // Says whether the finding is what's owed for a pair: that it agrees, or else what's wrong with it.
 spec fn Finding.reports(self, tokens: [Token], pair: Pair, percentages: Percentages) -> Bool {
   pair.is_true_to(tokens)
+    and limits.is_applied_to(pair)
     and @digits_at == tokens[pair.figure.digits_at].start
     and (@kind is :agreement) == compare.is_sound(pair, percentages)
     and (@kind is :ambiguity) == (pair.figure.reading is :ambiguous(_))
@@ -116,7 +118,9 @@ fn quote_aside(source: Source, aside: Aside?) -> Text? {
 }
 
 fn check_pair(source: Source, pair: Pair) -> Finding {
-  claim if pair.is_true_to(source.tokens) and not pair.words.is_unreadable {
+  claim if pair.is_true_to(source.tokens)
+      and limits.is_applied_to(pair)
+      and not pair.words.is_unreadable {
     result.reports(source.tokens, pair, source.sheet.percentages)
   }
 

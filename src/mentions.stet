@@ -3,7 +3,7 @@ import ./agreement { Rounding }
 import ./amount { Unit, read_unit_after }
 import ./asides { skip_aside }
 import ./figures { Figure }
-import ./limits
+import ./limits { Lead, Leads }
 import ./ordinals
 import ./ratio { Ratio }
 import ./style_sheet { StyleSheet, has_over }
@@ -17,9 +17,7 @@ pub data Place {
   amount_at: Size,
   end: Size,
   rounding: Rounding?,
-  is_limit: Bool = false,      // it has to be exact, and any qualifier is left out of its range
-  is_capped: Bool = false,     // its qualifier is after "in no event" or the like
-  follows_over: Bool = false,  // "over" or the like is shortly before it
+  lead: Lead = :nothing,
 }
 
 pub fn Place.unqualified(start: Size, end: Size) -> Place {
@@ -30,16 +28,6 @@ pub fn Place.unqualified(start: Size, end: Size) -> Place {
 pub spec fn Place.is_true_to(self, tokens: [Token]) -> Bool {
   (@rounding is none) == (@start == @amount_at)
     and (@rounding?.direction == some(:over) or not has_over(tokens, @start, @amount_at))
-    and if @is_limit { @rounding is none }
-}
-
-pub fn Place.as_limit(self) -> Place {
-  Place { start: @amount_at, amount_at: @amount_at, end: @end, rounding: none, is_limit: true }
-}
-
-// Returns the place as it is in the first half of a pair. Only there does a cap make a limit.
-pub fn Place.in_front(self) -> Place {
-  if @is_capped { @as_limit() } else { self }
 }
 
 pub type Form = words(Words) | figures(Figure)
@@ -189,28 +177,19 @@ pub fn Mention.is_part_of_one(self, tokens: [Token]) -> Bool {
 pub fn find(tokens: [Token], sheet: StyleSheet) -> List<Mention> {
   claim every mention in result { mention.is_true_to(tokens) }
 
-  capped = limits.find_capped(tokens)
-  after_over = limits.find_after_over(tokens)
+  leads = Leads(tokens)
   nths = ordinals.find_halves(tokens)
-  var found = List<Mention>(), at = 0, limit_at: Size? = none
+  var found = List<Mention>(), at = 0, denied_at: Size? = none
   while at < tokens.size {
-    is_limit = limit_at == some(at)
+    is_denied = denied_at == some(at)
     qualifier = if is_strikethrough(tokens, at) { none } else { read_qualifiers(tokens, at, sheet) }
-    if qualifier is some((_, end)) and (is_limit or limits.is_denied(tokens, at, end, sheet)) {
+    if qualifier is some((_, end)) and (is_denied or limits.is_denied(tokens, at, end, sheet)) {
+      // A qualifier that's denied is no part of its amount, and nor is any that follows it.
       at = end
-      limit_at = end
+      denied_at = end
     } else if read_mention(tokens, nths, at, qualifier) is some(plain) {
-      place = plain.place
-      is_capped = place.rounding is not none and capped[place.amount_at - 1]
-      mention = Mention {
-        ..plain,
-        place: if is_limit {
-          place.as_limit()
-        } else {
-          Place { ..place, is_capped, follows_over: after_over[place.start] }
-        },
-      }
-
+      lead = leads.before(plain.place, is_denied)
+      mention = Mention { ..plain, place: Place { ..plain.place, lead } }
       at = mention.place.end
       if mention.is_part_of_one(tokens) { at += 2 }
       found.push(mention)

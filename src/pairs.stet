@@ -1,8 +1,8 @@
 // Decides which neighboring amounts are one amount that's stated twice.
 import ./amount { Amount, Unit }
 import ./asides { Aside }
-import ./compare
 import ./figures { Figure }
+import ./limits
 import ./links
 import ./mentions { Mention, Place }
 import ./pair_units
@@ -33,26 +33,15 @@ pub fn Pair.frame(self) -> Frame {
 
 pub fn Pair.has_words_first(self) -> Bool { @words_place.start < @figure_place.start }
 
-// Says whether the first half has no qualifier of its own, but has an "over" shortly before it.
-pub fn Pair.follows_over(self) -> Bool {
-  first = if @has_words_first() { @words_place } else { @figure_place }
-  first.rounding is none and first.follows_over
+pub fn Pair.first_place(self) -> Place {
+  if @has_words_first() { @words_place } else { @figure_place }
 }
 
 pub spec fn Pair.is_true_to(self, tokens: [Token]) -> Bool {
   @words_place.is_true_to(tokens)
     and @figure_place.is_true_to(tokens)
     and @figure.is_true_to(tokens)
-    and @words_place.is_limit == @figure_place.is_limit
     and (@words.amount.unit is :ordinal) == (@figure.unit is :ordinal)
-    and if @figure.unit is :ordinal { @figure_place.is_limit }
-}
-
-// Says whether the pair is a limit, if it has to be one for an "over" before it to hold.
-pub spec fn Pair.keeps_over(self) -> Bool {
-  opaque
-
-  if @follows_over() and compare.is_second_less(self) { @words_place.is_limit }
 }
 
 fn pair_of(tokens: [Token], first: Mention, second: Mention, aside: Aside? = none) -> Pair? {
@@ -64,21 +53,18 @@ fn pair_of(tokens: [Token], first: Mention, second: Mention, aside: Aside? = non
   (:words(words), :figures(figure)) = (said.form, shown.form) else return none
   if (words.amount.unit is :ordinal) != (figure.unit is :ordinal) { return none }
   link = try links.find(tokens, first, second, aside)
-  front = first.place.in_front()
-  is_exact = front.rounding is none and second.place.rounding is none
+  is_exact = limits.in_front(first.place).rounding is none and second.place.rounding is none
   if link.shared_unit is none and not pair_units.are_comparable(said, shown, is_exact) {
     return none
   }
 
   if pair_units.drops_letter(tokens, words, figure, link) { return none }
 
-  // No qualifier on its other half can loosen a limit, and an ordinal is held to be one.
-  is_limit = front.is_limit or second.place.is_limit or figure.unit is :ordinal
   Pair {
     words: pair_units.words_beside(tokens, said.place.amount_at, words, figure.unit, link),
-    words_place: if is_limit { said.place.as_limit() } else { said.place },
+    words_place: said.place,
     figure,
-    figure_place: if is_limit { shown.place.as_limit() } else { shown.place },
+    figure_place: shown.place,
     shared_unit: pair_units.find_shared(tokens, figure.unit, link),
     further: link.further,
     aside,
@@ -134,30 +120,13 @@ fn pair_across_aside(tokens: [Token], found: [Mention]) -> (Pair, Size)? {
   (try pair_of(tokens, found[0], found[index], aside), index + 1)
 }
 
-// Makes a limit of "over some five hundred (about 490)", so that "about" can't pass a smaller
-// value.
-fn held_to_over(take pair: Pair) -> Pair {
-  claim every tokens: List<Token> {
-    if (old pair).is_true_to(tokens) { result.is_true_to(tokens) }
-  }
-
-  claim result.keeps_over()
-
-  if pair.follows_over() and compare.has_smaller_second(pair) {
-    pair.words_place = pair.words_place.as_limit()
-    pair.figure_place = pair.figure_place.as_limit()
-  }
-
-  pair
-}
-
 // No mention is in more than one pair.
 pub fn find(tokens: [Token], found: [Mention]) -> List<Pair> {
   claim if every mention in found { mention.is_true_to(tokens) } {
     every pair in result { pair.is_true_to(tokens) }
   }
 
-  claim every pair in result { pair.keeps_over() }
+  claim every pair in result { limits.is_applied_to(pair) }
 
   var pairs = List<Pair>(), at = 0
   while at + 1 < found.size {
@@ -175,5 +144,5 @@ pub fn find(tokens: [Token], found: [Mention]) -> List<Pair> {
     }
   }
 
-  pairs.map(pair => held_to_over(pair))
+  pairs.map(pair => limits.apply(pair))
 }

@@ -1,4 +1,5 @@
 // Finds a paragraph's amounts, and then its pairs, readable or not.
+import ./limits
 import ./mentions { Mention }
 import ./pairs { Pair }
 import ./style_sheet { StyleSheet }
@@ -11,7 +12,7 @@ pub data Survey { mentions: List<Mention>, pairs: List<Pair>, unreadable: List<U
 pub spec fn Survey.is_true_to(self, tokens: [Token]) -> Bool {
   (every mention in @mentions { mention.is_true_to(tokens) })
     and (every pair in @pairs {
-      pair.is_true_to(tokens) and pair.keeps_over() and not pair.words.is_unreadable
+      pair.is_true_to(tokens) and limits.is_applied_to(pair) and not pair.words.is_unreadable
     })
     and every pair in @unreadable { pair.other.is_true_to(tokens) }
 }

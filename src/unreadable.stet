@@ -6,6 +6,7 @@ import ./asides { Aside }
 import ./figures
 import ./fillers { skip_closers }
 import ./further_words
+import ./limits
 import ./mentions { Mention, Place }
 import ./nouns { has_stray_number, is_function_word }
 import ./pairs { Frame, Pair }
@@ -154,7 +155,7 @@ fn find_in_bracket(tokens: [Token], mention: Mention, aside: Aside?) -> Unreadab
   }
 
   if not is_garbled { return none }
-  front = mention.place.in_front()
+  front = limits.in_front(mention.place)
   UnreadablePair {
     frame: Frame { start: front.start, end: close + 1, aside, further: range_if_any(end, close) },
     broken: Place.unqualified(start, end),
@@ -204,7 +205,7 @@ fn find_before_bracket(
   if figure.reading is not :clear(_) or not are_words { return none }
   is_rupees = first.is_open_rupees(tokens)
   if not has_stray_number(stray, is_rupees) { return none }
-  start = first.place.in_front().start
+  start = limits.in_front(first.place).start
   stray_end = find_stray_end(tokens[..words_end], first.place.end, is_rupees)
   UnreadablePair {
     frame: Frame { start, end: close + 1, aside, further: range_if_any(end, close) },
