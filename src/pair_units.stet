@@ -62,7 +62,7 @@ fn is_bare_fraction(tokens: [Token], start: Size, said: Words) -> Bool {
 }
 
 // Left as a bare number, a share could take the figure's unit, and a fifth would pass for 0.2%.
-pub fn as_percentage(share: Amount, shown: Unit, shared: Unit?) -> Amount {
+pub fn as_percentage(take share: Amount, shown: Unit, shared: Unit?) -> Amount {
   amount = Amount.of_value(share.number, shared else shown)
   if shared is none { amount } else { Amount { ..amount, unit: :plain } }
 }
