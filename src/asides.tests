@@ -1,6 +1,5 @@
 // A bracket between two sums or two percentages changes nothing that's said of them.
-import ./further_words { expect_same_report }
-import ./phrasings { Small, judged, outline, spelt, wordings_for }
+import ./helpers { Small, expect_insertion_kept, in_sentence, judged, outline, spelt, wordings }
 
 const samples: List<Text> = [
   ` (the "Deposit")`,
@@ -34,7 +33,7 @@ fn layouts(n: Int, shown: Int) -> List<Text> {
 
 test "an aside changes no verdict, and every correction keeps it" (n: Small, pick: u8) {
   for layout in layouts(n, n) + layouts(n, n + 1) {
-    expect_same_report(layout, samples[Int(pick) % samples.size])
+    expect_insertion_kept(layout, samples[Int(pick) % samples.size])
   }
 }
 
@@ -53,16 +52,18 @@ test "an aside is one bracket with no digit, between two sums or two percentages
     "fifth (the Day) (6th)",
   )
 
-  expect judged(text) == []
+  expect judged(in_sentence(text)) == []
 }
 
 test "a half isn't an aside, even if it can't be read" {
-  expect outline("$5 (five dollars) (six dollars)") == [(:agreement, "$5 (five dollars)")]
-  expect outline("$5 (five thousnad dollars) (six dollars)")
+  expect outline(in_sentence("$5 (five dollars) (six dollars)"))
+    == [(:agreement, "$5 (five dollars)")]
+  expect outline(in_sentence("$5 (five thousnad dollars) (six dollars)"))
     == [(:unreadable, "$5 (five thousnad dollars)")]
 }
 
 test "an aside's dollar sign isn't escaped along with the figure's" {
-  expect wordings_for(`five dollars (in US$) (\$6)`)[0] == `five dollars (in US$) (\$5)`
-  expect wordings_for(`five thousnad dollars (in US$) (\$6)`) == [`six dollars (in US$) (\$6)`]
+  expect wordings(in_sentence(`five dollars (in US$) (\$6)`))[0] == `five dollars (in US$) (\$5)`
+  expect wordings(in_sentence(`five thousnad dollars (in US$) (\$6)`))
+    == [`six dollars (in US$) (\$6)`]
 }

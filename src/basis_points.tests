@@ -1,6 +1,6 @@
 // Basis points and percentage points are percentages, and a correction keeps each as it's written.
-import ./phrasings {
-  expect_either_order, expect_whole, in_digits, judged, outline, spelt, wordings_for,
+import ./helpers {
+  expect_either_order, expect_whole, in_digits, in_sentence, judged, outline, spelt, wordings,
 }
 
 test "a basis point is a hundredth of a percent, by any of their names" (count: u16) {
@@ -36,16 +36,16 @@ test "the rules for percentages hold for basis points" {
     expect_whole(layout.replace("#", wrong), :disagreement)
   }
 
-  expect judged(each("fifty basis points ($50)", "fifty cents (50 bps)")) == []
+  expect judged(in_sentence(each("fifty basis points ($50)", "fifty cents (50 bps)"))) == []
 }
 
 test "a correction keeps each unit as it's written, apart from a plural" {
-  expect wordings_for("One Basis Point (2 BASIS POINTS)")
+  expect wordings(in_sentence("One Basis Point (2 BASIS POINTS)"))
     == ["One Basis Point (1 BASIS POINT)", "Two Basis Points (2 BASIS POINTS)"]
-  expect wordings_for("1 percentage point (two percentage points)")
+  expect wordings(in_sentence("1 percentage point (two percentage points)"))
     == ["2 percentage points (two percentage points)", "1 percentage point (one percentage point)"]
-  expect wordings_for("25bp (one bps)") == ["1bp (one bps)", "25bp (twenty-five bps)"]
-  expect wordings_for("half a percentage point (75 bps)")
+  expect wordings(in_sentence("25bp (one bps)")) == ["1bp (one bps)", "25bp (twenty-five bps)"]
+  expect wordings(in_sentence("half a percentage point (75 bps)"))
     == ["half a percentage point (50 bps)", "three quarters of a percentage point (75 bps)"]
 }
 
@@ -60,7 +60,7 @@ test "unreadable words are corrected in their own unit" {
     ("1.5% (one hundered fifty bp)", "1.5% (one hundred fifty bp)"),
   ] {
     expect_whole(pair, :unreadable)
-    expect wordings_for(pair) == [copy wording]
+    expect wordings(in_sentence(pair)) == [copy wording]
   }
 }
 
@@ -75,11 +75,13 @@ test "a bare half is in the unit that's named after it, and not in the other hal
   ] {
     expect_whole(layout.replace("#", right), :agreement)
     expect_whole(layout.replace("#", wrong), :disagreement)
-    expect wordings_for(layout.replace("#", wrong))[0] == layout.replace("#", right)
+    expect wordings(in_sentence(layout.replace("#", wrong)))[0] == layout.replace("#", right)
   }
 
-  expect outline("one half (50 bps) of one percent") == [(:agreement, "one half (50 bps)")]
-  expect outline("one half (0.5 bps) of one percent") == [(:disagreement, "one half (0.5 bps)")]
+  expect outline(in_sentence("one half (50 bps) of one percent"))
+    == [(:agreement, "one half (50 bps)")]
+  expect outline(in_sentence("one half (0.5 bps) of one percent"))
+    == [(:disagreement, "one half (0.5 bps)")]
 }
 
-expect wordings_for("a 25-basis-point (ten bps) rise")[0] == "10-basis-point (ten bps)"
+expect wordings(in_sentence("a 25-basis-point (ten bps) rise"))[0] == "10-basis-point (ten bps)"

@@ -2,8 +2,8 @@
 // it.
 import ./amount { Currency, Unit }
 import ./findings { Kind }
-import ./phrasings {
-  Small, expect_either_order, expect_whole, in_digits, outline, spelt, wordings_for,
+import ./helpers {
+  Small, expect_either_order, expect_whole, in_digits, in_sentence, kinds, outline, spelt, wordings,
 }
 import ./spell { Manner }
 
@@ -53,7 +53,7 @@ test "any other word before a coin leaves it a coin" (n: Small) {
     expect_whole("{words} ({in_digits(n, 100, :money(:dollar))})", :agreement)
     expect_whole("{words} (${n})", :disagreement)
     fitted = if n == 1 { words.trim_suffix("s") } else { words }
-    expect wordings_for("{words} (${n})")
+    expect wordings(in_sentence("{words} (${n})"))
       == ["{fitted} ($0.{n.zero_pad(2)})", "{spelt(n * 100)} {noun} (${n})"]
   }
 
@@ -61,14 +61,14 @@ test "any other word before a coin leaves it a coin" (n: Small) {
 }
 
 test "a correction in coins keeps their owner" {
-  expect wordings_for("Fifty Euro Cents (€0.60)")[1] == "Sixty Euro Cents (€0.60)"
-  expect wordings_for("Fifty-Five Euro Cents ($0.60)")[1] == "Sixty Cents ($0.60)"
-  expect wordings_for("fifty US cents (60 US cents)")
+  expect wordings(in_sentence("Fifty Euro Cents (€0.60)"))[1] == "Sixty Euro Cents (€0.60)"
+  expect wordings(in_sentence("Fifty-Five Euro Cents ($0.60)"))[1] == "Sixty Cents ($0.60)"
+  expect wordings(in_sentence("fifty US cents (60 US cents)"))
     == ["fifty US cents (50 US cents)", "sixty US cents (60 US cents)"]
 }
 
 test "a coin that comes before its number isn't owned by the sum before it" {
-  expect outline("five rupees paise ten (Rs. 5.10)").map(found => found.0) == [:agreement]
+  expect kinds(in_sentence("five rupees paise ten (Rs. 5.10)")) == [:agreement]
   expect_whole("Euros Ten and Euro Cents Fifty (€10.50)", :agreement)
 }
 
@@ -147,7 +147,7 @@ test "a range of coins stays two amounts, and one number of coins stays one" (
 ) {
   for (from, to) in [(low, high), (100 + low, 100 + high)] {
     pair = "{spelt(to)} cents ({in_digits(to, 100, :money(:dollar))})"
-    expect outline("between {spelt(from)} and {pair}") == [(:agreement, copy pair)]
+    expect outline(in_sentence("between {spelt(from)} and {pair}")) == [(:agreement, copy pair)]
   }
 
   expect_either_order("two hundred and {spelt(high)} pence", "{200 + high}p", :agreement)

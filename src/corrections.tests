@@ -1,14 +1,4 @@
-import ./doubts
-import ./style_sheet
-import ./tokens { tokenize }
-
-fn wordings(text: Str) -> List<Text> {
-  sheet = style_sheet.parse("")
-  tokens = doubts.settle(tokenize(text), sheet)
-  found = pairs.find(tokens, mentions.find(tokens, sheet))
-  [pair] = found else panic("the text isn't one pair")
-  for_pair(Source { text, tokens, sheet }, pair).map(correction => correction.wording)
-}
+import ./helpers { wordings }
 
 test "either half is rewritten in its own style" {
   expect wordings("Five Thousand Dollars ($5,500.25)") == [

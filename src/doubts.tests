@@ -1,13 +1,5 @@
 // A currency between two numbers goes to the one that's in a pair.
-import ./findings
-import ./phrasings { Small, outline, spelt }
-import ./style_sheet
-
-fn reports(text: Str) -> List<Text> {
-  findings.check(text, style_sheet.parse("")).flat_map(finding => {
-    [copy finding.message, copy finding.quote] + finding.corrections.map(each => copy each.wording)
-  })
-}
+import ./helpers { Small, in_sentence, outline, reports, spelt }
 
 test "a number before a sum's currency changes nothing in its report" (n: Small, is_right: Bool) {
   words = spelt(if is_right { n } else { n + 1 })
@@ -48,5 +40,5 @@ test "a currency stays with the number before it, unless the next is a sum in a 
     ("", "500 USD Five Hundred Dollars", "."),
   )
 
-  expect outline(before + pair + after) == [(:agreement, copy pair)]
+  expect outline(in_sentence(before + pair + after)) == [(:agreement, copy pair)]
 }

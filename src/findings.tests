@@ -1,9 +1,5 @@
-import ./phrasings { Measure }
+import ./helpers { Measure, findings_in, messages, only_finding, wordings }
 import ./ratio
-
-fn findings_in(text: Str) -> List<Finding> { check(text, style_sheet.parse("")) }
-
-fn messages(text: Str) -> List<Text> { findings_in(text).map(finding => finding.message) }
 
 test "a disagreement says what each half means" {
   expect messages("five lakh (Rs 550000.50), Nearly three million (3.1 million), 7 (seven)") == [
@@ -32,11 +28,11 @@ test "a clause's number isn't an amount, unless it has a unit or words" {
 }
 
 test "a half that can't be read is reported" {
-  [words] = findings_in("$1,500 (one thousand fve hundred dollars)") else panic("not one finding")
+  words = only_finding("$1,500 (one thousand fve hundred dollars)")
   expect words.message == "the words can't be read as one amount"
   expect words.corrections[0].wording == "$1,500 (one thousand five hundred dollars)"
 
-  [digits] = findings_in("one thousand (1, 000)") else panic("not one finding")
+  digits = only_finding("one thousand (1, 000)")
   expect digits.message == "the figures can't be read as one amount"
   expect digits.corrections[0].wording == "one thousand (1,000)"
 }
@@ -49,10 +45,6 @@ test "a stray piece of a number isn't taken for a noun" {
   )
   expect messages(text) == ["the words can't be read as one amount"]
   expect findings_in("five thousnad (5,000)")[0].corrections[0].wording == "five thousand (5,000)"
-}
-
-fn wordings(text: Str) -> List<Text> {
-  findings_in(text).flat_map(finding => finding.corrections.map(found => copy found.wording))
 }
 
 test "a misspelt scale is replaced with the rest of its amount, and nothing else" {
@@ -101,7 +93,7 @@ fn has_no_readable_half(finding: Finding) -> Bool {
 }
 
 test "words that run together give no wording for a figure in pieces" {
-  [finding] = findings_in("hundredhundred (0 0)") else panic("not one finding")
+  finding = only_finding("hundredhundred (0 0)")
   expect finding.kind is :unreadable and finding.corrections.is_empty()
   expect has_no_readable_half(finding)
 }
@@ -191,11 +183,11 @@ test "no correction of any jumble is flagged again once it's pasted" (
 }
 
 test "a pair that starts with an escaped dollar sign is reported at the sign" {
-  [found] = findings_in(`\$6 (five dollars)`) else panic("not one finding")
+  found = only_finding(`\$6 (five dollars)`)
   expect (found.offset, found.quote) == (1, "$6 (five dollars)")
   expect wordings(`\$6 (five dollars)`) == ["$5 (five dollars)", "$6 (six dollars)"]
 
-  [moved] = findings_in(`\$6 (over ten)`) else panic("not one finding")
+  moved = only_finding(`\$6 (over ten)`)
   expect (moved.offset, moved.quote) == (1, `\$6 (over ten)`)
   expect wordings(`\$6 (over ten)`) == [`over \$10 (over ten)`, `\$6 (six)`]
 }

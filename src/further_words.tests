@@ -1,9 +1,5 @@
 // Words such as "per month" after a bracket's sum or percentage change nothing that's said of it.
-import ./findings { Finding }
-import ./phrasings { Small, judged, outline, spelt }
-import ./style_sheet
-
-fn findings_in(text: Str) -> List<Finding> { findings.check(text, style_sheet.parse("")) }
+import ./helpers { Small, expect_insertion_kept, in_sentence, judged, kinds, spelt }
 
 const starts: List<Text> = [
   " per ", " each ", " plus ", " including ", " excluding ", " net ", " gross ", " monthly ",
@@ -46,48 +42,34 @@ fn brackets(n: Int, shown: Int) -> List<Text> {
   ]
 }
 
-// Expects the same report as with no further words, but for those words in each quote and wording.
-pub fn expect_same_report(bracket: Str, further: Str) {
-  (plain, text) = (bracket.replace("+", ""), bracket.replace("+", further))
-  (expected, found) = (findings_in(plain), findings_in(text))
-  expect found.map(finding => (finding.kind, finding.offset, copy finding.message))
-    == expected.map(finding => (finding.kind, finding.offset, copy finding.message))
-  for at, finding in found {
-    texts = [copy finding.quote] + finding.corrections.map(correction => copy correction.wording)
-    expect texts.all(each => each.count(further) == 1)
-    expect texts.map(each => each.replace(further, ""))
-      == [copy expected[at].quote] + expected[at].corrections.map(other => copy other.wording)
-  }
-}
-
 test "further words change no verdict, and every correction keeps them" (
   n: Small,
   start: u8,
   rest: u8,
 ) {
   further = starts[Int(start) % starts.size] + rests[Int(rest) % rests.size]
-  for bracket in brackets(n, n) + brackets(n, n + 1) { expect_same_report(bracket, further) }
+  for bracket in brackets(n, n) + brackets(n, n + 1) { expect_insertion_kept(bracket, further) }
 }
 
 test "each kind of further words is known" {
   further = starts[each(0..starts.size)] + rests[each(0..rests.size)]
   for bracket in ["five dollars ($6+)", "6% (five percent+)"] {
-    expect outline(bracket.replace("+", further)).map(found => found.0) == [:disagreement]
-    expect_same_report(bracket, further)
+    expect kinds(in_sentence(bracket.replace("+", further))) == [:disagreement]
+    expect_insertion_kept(bracket, further)
   }
 }
 
 test "a bracket with another number in it isn't a pair" {
   number = each("2", "$2,000", "two", "half the costs", "a third", "a dozen", "thousand", "twnety")
-  expect judged("five dollars ($6{starts[each(0..starts.size)]}month {number})") == []
+  expect judged(in_sentence("five dollars ($6{starts[each(0..starts.size)]}month {number})")) == []
 }
 
 test "nor is one with other words, with no unit or with no end" {
   bracket = each("($6 last year)", "($6 a month)", "(6 per month)", "($6 per month", "($6 each]")
-  expect judged("five dollars {bracket}") == []
+  expect judged(in_sentence("five dollars {bracket}")) == []
 }
 
 test "words that only lead up to further ones aren't taken for a garbled amount" {
   bracket = each("five dollars, plus VAT", "five dollars and/or goods", "ten percent, per annum")
-  expect judged("$5 ({bracket})") == []
+  expect judged(in_sentence("$5 ({bracket})")) == []
 }

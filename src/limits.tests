@@ -1,17 +1,12 @@
 // A limit passes only if its two halves are exactly the same, whatever the style sheet says.
 import ./findings { Finding, Kind }
-import ./phrasings { spelt }
-import ./style_sheet
+import ./helpers { findings_in, kinds, only_finding, reports, spelt }
 
 const sheets: List<Text> = [
   "",
   "about = any\nnearly = any\nover = any",
   "not more than = about any\nno more than = about 20%\nnot over = over any",
 ]
-
-fn kinds(text: Str, sheet: Str = "") -> List<Kind> {
-  findings.check(text, style_sheet.parse(sheet)).map(finding => finding.kind)
-}
 
 const denials: List<Text> = [
   "In no event shall the fee under Section 4.2, with tax, be",
@@ -49,7 +44,7 @@ test "a limit passes only if its halves are the same, and so does each correctio
         "${shown} (over {spelt(n)} dollars)",
         "{shown}, or nearly {spelt(n)}",
       ] {
-        found = findings.check(lead + pair, style_sheet.parse(sheet))
+        found = findings_in(lead + pair, sheet)
         expect found.map(finding => (finding.kind, copy finding.quote)) == [(kind, copy pair)]
         for correction in found[0].corrections {
           expect kinds(lead + correction.wording, sheet) == [:agreement]
@@ -63,12 +58,6 @@ test "a limit in the bracket is exact too" {
   sheet = sheets[each(0..sheets.size)]
   expect kinds("about five hundred (not more than 510)", sheet) == [:disagreement]
   expect kinds("about five hundred (not more than 500)", sheet) == [:agreement]
-}
-
-fn reports(text: Str, sheet: Str = "") -> List<Text> {
-  findings.check(text, style_sheet.parse(sheet)).flat_map(finding => {
-    [copy finding.message, copy finding.quote] + finding.corrections.map(each => copy each.wording)
-  })
 }
 
 test "a cap is reported as any other limit is" {
@@ -142,7 +131,7 @@ test "over never passes for less, with up to two words before its amount" (
         // A smaller half is reported as a limit is, and any other as if there were no "over".
         like = if second < n { "not over " } else { "" }
         expect reports(lead + pair, sheet) == reports(like + pair, sheet)
-        [found] = findings.check(lead + pair, style_sheet.parse(sheet)) else panic("not one")
+        found = only_finding(lead + pair, sheet)
         expect second >= n or found.kind is :disagreement
         for correction in found.corrections {
           expect kinds(lead + correction.wording, sheet) == [:agreement]

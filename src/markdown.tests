@@ -1,10 +1,6 @@
 // A document means the same however Markdown marks it up, and wherever its lines end.
-import ./findings { Finding }
-import ./phrasings { Small, spelt }
+import ./helpers { Small, findings_in, kinds, only_finding, outline, spelt }
 import ./report
-import ./style_sheet
-
-fn findings_in(text: Str) -> List<Finding> { findings.check(text, style_sheet.parse("")) }
 
 // Each has a figure that fits only the end of its words.
 fn wrong_pairs(high: Small, low: Small) -> List<Text> {
@@ -36,11 +32,9 @@ const markups: List<(Text, Text)> = [
 
 test "no escape and no line break changes what's found" (high: Small, low: Small) {
   for pair in wrong_pairs(high, low) {
-    expect findings_in(pair).map(finding => finding.kind) == [:disagreement]
+    expect kinds(pair) == [:disagreement]
     for (plain, marked) in markups {
-      found = findings_in(pair.replace(plain, marked))
-      expect found.map(finding => (finding.kind, copy finding.quote))
-        == [(:disagreement, pair.replace(plain, marked))]
+      expect outline(pair.replace(plain, marked)) == [(:disagreement, pair.replace(plain, marked))]
     }
   }
 }
@@ -55,8 +49,7 @@ test "every correction passes as it's printed" (high: Small, low: Small) {
   for pair in wrong_pairs(high, low) {
     for (plain, marked) in markups {
       for wording in printed_wordings(pair.replace(plain, marked)) {
-        expect findings_in(wording).map(finding => (finding.kind, copy finding.quote))
-          == [(:agreement, copy wording)]
+        expect outline(wording) == [(:agreement, copy wording)]
       }
     }
   }
@@ -86,7 +79,7 @@ test "a correction leaves emphasis balanced, wherever it starts and ends" (n: Sm
           (before, inside, after) =
             (words[..start].join(" "), words[start..end].join(" "), words[end..].join(" "))
           text = "{before} {mark}{inside}{mark} {after}"
-          [finding] = findings_in(text) else panic("{text} isn't one finding")
+          finding = only_finding(text)
           expect not finding.message.contains(mark)
           for correction in finding.corrections {
             pasted = text.replace(finding.quote, correction.wording)

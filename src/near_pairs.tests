@@ -1,10 +1,7 @@
-import ./findings
-import ./style_sheet
+import ./helpers { findings_in }
 
 fn quotes_in(text: Str) -> List<Text> {
-  findings.check(text, style_sheet.parse(""))
-    .filter(finding => finding.kind is :near_pair)
-    .map(finding => copy finding.quote)
+  findings_in(text).filter(finding => finding.kind is :near_pair).map(finding => copy finding.quote)
 }
 
 test "a near pair is quoted from its earliest word, or the start of that word's amount" {

@@ -1,5 +1,5 @@
 // A correction changes the amount, and leaves its noun there once.
-import ./phrasings { Slip, Small, expect_whole, spelt, with_slip, wordings_for }
+import ./helpers { Slip, Small, expect_whole, in_sentence, spelt, with_slip, wordings }
 
 test "a unit that's named after another word is the bare half's, and is named once" (n: Small) {
   (said, shown) = (n + 1, n + 2)
@@ -11,13 +11,13 @@ test "a unit that's named after another word is the bare half's, and is named on
     ("Jamaican dollars", "$", ""),
     ("additional cents", "", " cents"),
   ] {
-    expect wordings_for("{spelt(said)} {noun} ({before}{shown}{after})") == [
+    expect wordings(in_sentence("{spelt(said)} {noun} ({before}{shown}{after})")) == [
       "{spelt(said)} {noun} ({before}{said}{after})",
       "{spelt(shown)} {noun} ({before}{shown}{after})",
     ]
   }
 
-  expect wordings_for("{said} additional percent ({spelt(shown)} percent)") == [
+  expect wordings(in_sentence("{said} additional percent ({spelt(shown)} percent)")) == [
     "{shown} additional percent ({spelt(shown)} percent)",
     "{said} additional percent ({spelt(said)} percent)",
   ]
@@ -46,11 +46,13 @@ test "unreadable words are replaced, and what they count stays" (
       // A longer run of words before the bracket makes only a near pair.
       if broken.ends_with("fvie") and noun.has(' ') { continue }
       figure = "{sign}{n},000"
-      expect wordings_for("{broken} {noun} ({figure})") == ["{spelt(n * 1000)} {noun} ({figure})"]
+      expect wordings(in_sentence("{broken} {noun} ({figure})"))
+        == ["{spelt(n * 1000)} {noun} ({figure})"]
     }
   }
 
-  expect wordings_for("{n},000 (five {typed} dollars)") == ["{n},000 ({spelt(n * 1000)} dollars)"]
+  expect wordings(in_sentence("{n},000 (five {typed} dollars)"))
+    == ["{n},000 ({spelt(n * 1000)} dollars)"]
 }
 
 table Name | one: Str         | many: Str {
@@ -84,24 +86,26 @@ fn layouts(said: Int, shown: Int, name: Name) -> List<Text> {
 test "a name fits its number in every wording" (n: Small, name: Name) {
   for (said, shown) in [(1, n + 1), (n + 1, 1)] {
     for at, pair in layouts(said, shown, name) {
-      expect wordings_for(pair) == [said, shown].map(right => copy layouts(right, right, name)[at])
+      expect wordings(in_sentence(pair))
+        == [said, shown].map(right => copy layouts(right, right, name)[at])
     }
   }
 }
 
 test "so does a name that's in the noun, or in another plural" {
-  expect wordings_for("one Jamaican dollar ($2)")[1] == "two Jamaican dollars ($2)"
-  expect wordings_for("two additional cents (1 cent)")[1] == "one additional cent (1 cent)"
-  expect wordings_for("two pennies (1p)")[1] == "one penny (1p)"
-  expect wordings_for("two pennies (3 pennies)")
+  expect wordings(in_sentence("one Jamaican dollar ($2)"))[1] == "two Jamaican dollars ($2)"
+  expect wordings(in_sentence("two additional cents (1 cent)"))[1] == "one additional cent (1 cent)"
+  expect wordings(in_sentence("two pennies (1p)"))[1] == "one penny (1p)"
+  expect wordings(in_sentence("two pennies (3 pennies)"))
     == ["two pennies (2 pennies)", "three pennies (3 pennies)"]
-  expect wordings_for("one paisa (2 paisas)")[0] == "one paisa (1 paisa)"
-  expect wordings_for("1.000 dollars") == ["1,000 dollars", "1 dollar"]
+  expect wordings(in_sentence("one paisa (2 paisas)"))[0] == "one paisa (1 paisa)"
+  expect wordings(in_sentence("1.000 dollars")) == ["1,000 dollars", "1 dollar"]
 }
 
 test "a name that describes something else, or follows a fraction, stays singular" {
-  expect wordings_for("six dollars (5-dollar)")[0] == "six dollars (6-dollar)"
-  expect wordings_for("a five (6) dollar fee") == ["five (5) dollar", "six (6) dollar"]
-  expect wordings_for("a quarter of a cent (1/2 cent)")[0] == "a quarter of a cent (1/4 cent)"
-  expect wordings_for("five percent (6 per cent)")[0] == "five percent (5 per cent)"
+  expect wordings(in_sentence("six dollars (5-dollar)"))[0] == "six dollars (6-dollar)"
+  expect wordings(in_sentence("a five (6) dollar fee")) == ["five (5) dollar", "six (6) dollar"]
+  expect wordings(in_sentence("a quarter of a cent (1/2 cent)"))[0]
+    == "a quarter of a cent (1/4 cent)"
+  expect wordings(in_sentence("five percent (6 per cent)"))[0] == "five percent (5 per cent)"
 }

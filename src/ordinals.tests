@@ -1,5 +1,7 @@
 import ./amount { Amount }
-import ./phrasings { expect_either_order, expect_whole, in_digits, judged, outline, wordings_for }
+import ./helpers {
+  expect_either_order, expect_whole, in_digits, in_sentence, judged, outline, wordings,
+}
 import ./ratio
 import ./spell { Manner }
 import ./write_words { Case }
@@ -27,7 +29,7 @@ test "two ordinals agree just if they're the same, and each correction passes" (
 test "no qualifier rounds an ordinal" {
   qualifier = each("about", "nearly", "over")
   shown = each("99th", "101st")
-  expect outline("{qualifier} one hundredth ({shown})")
+  expect outline(in_sentence("{qualifier} one hundredth ({shown})"))
     == [(:disagreement, "one hundredth ({shown})")]
   expect_whole("one hundredth ({qualifier} {shown})", :disagreement)
   expect_whole("{shown} ({qualifier} one hundredth)", :disagreement)
@@ -40,29 +42,32 @@ test "only the numbers are compared" {
 test "an ordinal is found whole, and takes nothing from its neighbors" {
   lead = each("the", "a", "minus", "(in dollars", "the first and", "$5 million and")
   pair = each("third (3rd)", "twenty-first (21st)", "two hundredth (200th)")
-  expect outline("{lead} {pair} dollar") == [(:agreement, copy pair)]
+  expect outline(in_sentence("{lead} {pair} dollar")) == [(:agreement, copy pair)]
 }
 
-expect outline("the hundred and first (1st)") == [(:disagreement, "hundred and first (1st)")]
+expect outline(in_sentence("the hundred and first (1st)"))
+  == [(:disagreement, "hundred and first (1st)")]
 
 test "an ordinal beside anything else is no pair" {
-  expect judged(each("fifth (6)", "6 (fifth)", "five (5th)", "one-fifth (5th)", "fifth (5%)")) == []
+  expect judged(
+    in_sentence(each("fifth (6)", "6 (fifth)", "five (5th)", "one-fifth (5th)", "fifth (5%)"))
+  ) == []
 }
 
 test "elsewhere an ordinal's word is still a fraction or a noun" {
   pair = each("one hundredth (1/100th)", "1/5th (a fifth)", "five dollars per second ($5)")
-  expect outline("on the 1st, {pair} (2nd)") == [(:agreement, copy pair)]
+  expect outline(in_sentence("on the 1st, {pair} (2nd)")) == [(:agreement, copy pair)]
 }
 
 test "a corrected ordinal keeps its style" {
-  expect wordings_for("FIFTH (22ND)") == ["FIFTH (5TH)", "TWENTY-SECOND (22ND)"]
-  expect wordings_for("One Thousand and First (1002nd)")
+  expect wordings(in_sentence("FIFTH (22ND)")) == ["FIFTH (5TH)", "TWENTY-SECOND (22ND)"]
+  expect wordings(in_sentence("One Thousand and First (1002nd)"))
     == ["One Thousand and First (1001st)", "One Thousand and Second (1002nd)"]
 }
 
 test "an ordinal's ambiguous digits can only mean whole numbers" {
   expect_either_order("one thousandth", each("1.000th", "1.500th", "1,5th"), :ambiguity)
-  expect wordings_for("tenth (1,5th)") == ["tenth (10th)", "fifteenth (15th)"]
+  expect wordings(in_sentence("tenth (1,5th)")) == ["tenth (10th)", "fifteenth (15th)"]
 }
 
 test "a slip anywhere in an ordinal makes all of it unreadable" {
@@ -78,8 +83,8 @@ test "a slip anywhere in an ordinal makes all of it unreadable" {
   )
 
   expect_either_order(said, each("5th", "100th"), :unreadable)
-  expect wordings_for("{said} (5th)") == ["fifth (5th)"]
+  expect wordings(in_sentence("{said} (5th)")) == ["fifth (5th)"]
 }
 
-expect wordings_for("Twnety-First (22nd)") == ["Twenty-Second (22nd)"]
-expect judged(each("set forth (4th)", "thirteen (13th)", "twelfths (12th)")) == []
+expect wordings(in_sentence("Twnety-First (22nd)")) == ["Twenty-Second (22nd)"]
+expect judged(in_sentence(each("set forth (4th)", "thirteen (13th)", "twelfths (12th)"))) == []

@@ -1,10 +1,6 @@
 // A correction that's pasted over the text that was found has to settle its pair.
 import ./english
-import ./findings { Finding }
-import ./phrasings { spelt }
-import ./style_sheet
-
-fn findings_in(text: Str) -> List<Finding> { findings.check(text, style_sheet.parse("")) }
+import ./helpers { kinds, only_finding, outline, spelt, wordings }
 
 // Ways that people write a sum, which the program doesn't write itself, with the currency's sign.
 const sums: List<(Text, Text)> = [
@@ -48,7 +44,7 @@ fn expect_one_amount(words: Str, figure: Str) {
 test "new words replace all of the old ones, and say what the figures do" {
   (words, sign) = sums[each(0..sums.size)]
   for figure in figures_in(sign) + ["৳6", "¥600", "51 cents"] {
-    [finding] = findings_in("It is {words} ({figure}).") else panic("not one finding")
+    finding = only_finding("It is {words} ({figure}).")
     expect finding.quote == "{words} ({figure})"
     rewritten = finding.corrections.filter(found => found.condition != "the words are right")
     expect not rewritten.is_empty()
@@ -77,12 +73,10 @@ test "each correction of a sum that's phrased by hand is one pair that agrees" {
   for layout in layouts {
     for figure in figures_in(sign) {
       pair = layout.replace("F", figure).replace("W", words)
-      [finding] = findings_in("It is {pair}.") else panic("{pair} isn't one finding")
+      finding = only_finding("It is {pair}.")
       expect finding.quote == pair and finding.kind is not :agreement
       for correction in finding.corrections {
-        again = findings_in("It is {correction.wording}.")
-        expect again.map(found => (found.kind, copy found.quote))
-          == [(:agreement, correction.wording)]
+        expect outline("It is {correction.wording}.") == [(:agreement, correction.wording)]
       }
     }
   }
@@ -90,19 +84,13 @@ test "each correction of a sum that's phrased by hand is one pair that agrees" {
 
 test "pence with no name are judged with their pounds, whatever starts the bracket" {
   figure = each("(about £5.50)", "[£5.50]", "(550p)", "(5.50 pounds)")
-  expect findings_in("five pounds fifty {figure}").map(found => found.kind) == [:agreement]
-  expect findings_in("five pounds fifty {figure.replace("5.", "").replace("55", "5")}")
-      .map(found => found.kind)
-    == [:disagreement]
+  expect kinds("five pounds fifty {figure}") == [:agreement]
+  expect kinds("five pounds fifty {figure.replace("5.", "").replace("55", "5")}") == [:disagreement]
 }
 
 test "minus is a sign if the figure has one, whatever comes before that" {
   pair = "minus five dollars " + each("(-$5)", "(i.e. -$5)", "(not more than -$5)")
-  expect findings_in("a balance reading {pair}").map(found => found.kind) == [:agreement]
-}
-
-fn wordings(text: Str) -> List<Text> {
-  findings_in(text)[0].corrections.map(correction => copy correction.wording)
+  expect kinds("a balance reading {pair}") == [:agreement]
 }
 
 test "a wording is set apart from a neighbor that it would join" {
@@ -130,11 +118,9 @@ test "a qualifier is copied whole, however it's joined to its amount" {
       "{qualifier}five hundred dollars ({figure})",
       "{qualifier}400 (minus five dollars)",
     ] {
-      [finding] = findings_in(pair) else panic("{pair} isn't one finding")
+      finding = only_finding(pair)
       for correction in finding.corrections {
-        again = findings_in(correction.wording)
-        expect again.map(found => (found.kind, copy found.quote))
-          == [(:agreement, correction.wording)]
+        expect outline(correction.wording) == [(:agreement, correction.wording)]
       }
     }
   }

@@ -3,14 +3,9 @@
 import ./agreement { Direction }
 import ./corrections { Correction }
 import ./findings { Finding }
-import ./phrasings { spelt }
-import ./style_sheet
+import ./helpers { findings_in, only_finding, spelt }
 
 const line = "\npercentages = rounded"
-
-fn findings_in(text: Str, sheet: Str) -> List<Finding> {
-  findings.check(text, style_sheet.parse(sheet))
-}
 
 // All that the report says of a finding.
 fn entry(finding: Finding) -> (findings.Kind, Int, Text, Text, List<Correction>) {
@@ -18,7 +13,7 @@ fn entry(finding: Finding) -> (findings.Kind, Int, Text, Text, List<Correction>)
 }
 
 fn passes(pair: Str, sheet: Str) -> Bool {
-  [finding] = findings_in(pair, sheet) else panic("the text isn't one pair")
+  finding = only_finding(pair, sheet)
   expect finding.quote == pair and finding.kind is :agreement | :disagreement
   finding.kind is :agreement
 }

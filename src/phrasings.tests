@@ -2,56 +2,13 @@
 // tests build each phrasing from its parts, so they know what it means without reading it.
 import ./amount { Amount, Unit }
 import ./findings { Finding }
+import ./helpers {
+  Measure, Slip, Small, expect_either_order, expect_whole, in_digits, in_sentence, judged, kinds,
+  outline, spelt, with_slip,
+}
 import ./ratio
 import ./spell { Manner }
-import ./style_sheet
 import ./vocabulary { scale_of }
-import ./write_figures
-
-fn findings_in(pair: Str) -> List<Finding> {
-  findings.check("It is {pair} in all.", style_sheet.parse(""))
-}
-
-pub fn outline(pair: Str) -> List<(findings.Kind, Text)> {
-  findings_in(pair).map(finding => (finding.kind, copy finding.quote))
-}
-
-// Leaves out the near pairs, which aren't compared.
-pub fn judged(text: Str) -> List<(findings.Kind, Text)> {
-  outline(text).filter(((kind, _)) => kind is not :near_pair)
-}
-
-pub fn wordings_for(pair: Str) -> List<Text> {
-  findings_in(pair).flat_map(finding => finding.corrections.map(found => copy found.wording))
-}
-
-// Expects one finding that covers the pair, and that each of its corrections is one pair that
-// agrees, with nothing around it.
-pub fn expect_whole(pair: Str, kind: findings.Kind) {
-  expect outline(pair) == [(kind, copy pair)]
-  corrections = findings_in(pair)[0].corrections
-  expect corrections.is_empty() == (kind is :agreement)
-  for correction in corrections {
-    expect outline(correction.wording) == [(:agreement, correction.wording)]
-  }
-}
-
-pub fn expect_either_order(words: Str, figure: Str, kind: findings.Kind) {
-  expect_whole("{words} ({figure})", kind)
-  expect_whole("{figure} ({words})", kind)
-}
-
-pub fn spelt(n: Int, manner: Manner = Manner {}) -> Text { spell.spell(ratio.of(n), manner) }
-
-pub fn in_digits(top: Int, bottom: Int, unit: Unit) -> Text {
-  number = ratio.of(top).divided_by(ratio.of(bottom)) else panic("the bottom is zero")
-  write_figures.write(Amount { number, unit }, write_figures.plain_style())
-}
-
-// A unit that any number can have.
-pub type Measure = Unit where it is not :ordinal
-
-pub type Small = Int where 1 <= it <= 99
 
 test "and, however it's written, joins the end of an amount to its start" (
   hundreds: u16,
@@ -110,8 +67,8 @@ test "so many in so many is that share, beside a percentage" (some_of: u16, othe
 test "so many in so many is two amounts, beside any other figure" (part: Small, whole: Small) {
   for sign in ["", "$"] {
     pair = "{spelt(whole)} ({sign}{whole})"
-    expect outline("{spelt(part)} in {pair}") == [(:agreement, copy pair)]
-    expect outline("{spelt(part)} out of {pair}") == [(:agreement, copy pair)]
+    expect outline(in_sentence("{spelt(part)} in {pair}")) == [(:agreement, copy pair)]
+    expect outline(in_sentence("{spelt(part)} out of {pair}")) == [(:agreement, copy pair)]
   }
 }
 
@@ -143,23 +100,11 @@ test "a fraction of one of any unit is that fraction of it" (
 
   // These aren't read as one amount in words, so their end mustn't be judged in their place.
   for other in ["{part}/{bottom}", "two and {fraction}"] {
-    if not named.is_percentage() { expect judged("{other} of one {name} ({one})") == [] }
-    expect judged("{other} of a {name} ({one})") == []
-  }
-}
-
-pub type Slip = added | dropped | changed | swapped
-
-pub fn with_slip(word: Str, slip: Slip, position: u8) -> Text {
-  at = Int(position) % word.size
-  match slip {
-    :added => "{word[..at]}x{word[at..]}"
-    :dropped => word[..at] + word[at + 1..]
-    :changed => "{word[..at]}x{word[at + 1..]}"
-    :swapped => {
-      left = min(at, word.size - 2)
-      word[..left] + word[left + 1..left + 2] + word[left..left + 1] + word[left + 2..]
+    if not named.is_percentage() {
+      expect judged(in_sentence("{other} of one {name} ({one})")) == []
     }
+
+    expect judged(in_sentence("{other} of a {name} ({one})")) == []
   }
 }
 
@@ -213,7 +158,7 @@ test "a fraction in words is one percentage, unless percent follows the pair" (
   }
 
   for unit in ["percent", "of one percent", "of a percent", "of 1%"] {
-    expect outline("{words} ({hundredth}) {unit}").map(found => found.0) == [:agreement]
+    expect kinds(in_sentence("{words} ({hundredth}) {unit}")) == [:agreement]
   }
 }
 
@@ -239,11 +184,11 @@ test "no markup makes an exact amount a rounded one" (hundreds: u16) {
   for mark in ["*", "**", "_", "__", "`", "\"", "~~", "~~~"] {
     for pair in ["{spelt(n)} ({n + 1})", "{n + 1} ({spelt(n)})"] {
       for text in ["{mark}{pair}{mark}", "{mark}old{mark} {pair}", "{mark}old{mark}{pair}"] {
-        expect outline(text) == [(:disagreement, copy pair)]
+        expect outline(in_sentence(text)) == [(:disagreement, copy pair)]
       }
 
-      expect outline("~old~ {pair}") == [(:disagreement, copy pair)]
-      expect outline("{mark}old{mark} ~{pair}") == [(:agreement, "~{pair}")]
+      expect outline(in_sentence("~old~ {pair}")) == [(:disagreement, copy pair)]
+      expect outline(in_sentence("{mark}old{mark} ~{pair}")) == [(:agreement, "~{pair}")]
     }
   }
 }
@@ -281,14 +226,15 @@ test "whatever separates a figure's groups, its end is never judged alone" (
       figure = "{first}{left}{middle}{right}{last}"
       for end in [last, middle * 1000 + last] {
         pair = "{figure} ({spelt(end)})"
-        expect outline(pair).map(((kind, quote)) => (kind is :agreement, copy quote))
+        expect outline(in_sentence(pair)).map(((kind, quote)) => (kind is :agreement, copy quote))
           == [(false, copy pair)]
       }
     }
 
     // A last comma may be a decimal one, unless the other groups have commas too.
     lone = "{first}{left}{middle},{last}"
-    expect outline(lone) == if commas.has(left) { [] } else { [(:ambiguity, copy lone)] }
+    expect outline(in_sentence(lone))
+      == if commas.has(left) { [] } else { [(:ambiguity, copy lone)] }
   }
 }
 
@@ -297,14 +243,14 @@ test "irregular groups are flagged, unless they could be a clause, a date or a l
   lakhs: Small,
 ) {
   for typed in ["{lakhs},{thousands.zero_pad(2)},00", "{lakhs},00,{thousands}"] {
-    expect outline(typed) == [(:ambiguity, copy typed)]
+    expect outline(in_sentence(typed)) == [(:ambiguity, copy typed)]
   }
 
   // Nothing that has a scale or an apostrophe is a clause, a date or a list.
   for mark in [",", ".", "'"] {
     digits = "{lakhs}{mark}{thousands}{mark}{lakhs}"
-    expect outline("{digits} million") == [(:ambiguity, "{digits} million")]
-    expect outline(digits).is_empty() == (mark != "'")
+    expect outline(in_sentence("{digits} million")) == [(:ambiguity, "{digits} million")]
+    expect outline(in_sentence(digits)).is_empty() == (mark != "'")
   }
 }
 

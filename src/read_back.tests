@@ -1,7 +1,7 @@
 // What the program writes has to mean the same to a reader that shares nothing with it.
 import ./amount { Amount, Unit }
 import ./english { Fraction, Meaning }
-import ./phrasings { Measure }
+import ./helpers { Measure }
 import ./ratio { Ratio }
 import ./spell { Manner }
 import ./write_figures { Grouping }

@@ -1,5 +1,5 @@
 // Number words with no space between them are read as if they had one.
-import ./phrasings { Small, expect_either_order, expect_whole, outline, spelt, wordings_for }
+import ./helpers { Small, expect_either_order, expect_whole, in_sentence, outline, spelt, wordings }
 import ./spell { Manner }
 
 // Leaves out the spaces that the bits of `closed` pick.
@@ -36,7 +36,7 @@ test "a word that holds two numbers never passes for one of them" (first: Small,
   if first >= 20 and first % 10 == 0 and second < 10 { return }
   for shown in [first, second] {
     expect_either_order("{words} dollars", "${shown}", :unreadable)
-    expect wordings_for("{words} ({shown}) days") == ["{spelt(shown)} ({shown})"]
+    expect wordings(in_sentence("{words} ({shown}) days")) == ["{spelt(shown)} ({shown})"]
   }
 }
 
@@ -54,17 +54,18 @@ test "a word is split wherever its letters lie" {
 }
 
 test "a word with anything else in it isn't split, and a slip stays one" {
-  expect outline(each("tenant", "someone", "sixtyish", "oneself", "tenfold") + " (5)") == []
+  expect outline(in_sentence(each("tenant", "someone", "sixtyish", "oneself", "tenfold") + " (5)"))
+    == []
   expect_whole("zero point sixten (0.61)", :unreadable)
 }
 
 test "a missing space doesn't change the capitals of a correction" {
-  expect wordings_for(each("One Hundred Twentyfive", "OneHundred") + " Dollars ($136)")[1]
+  expect wordings(in_sentence(each("One Hundred Twentyfive", "OneHundred") + " Dollars ($136)"))[1]
     == "One Hundred Thirty-Six Dollars ($136)"
-  expect wordings_for("Twentyfive dollars ($36)")[1] == "Thirty-six dollars ($36)"
+  expect wordings(in_sentence("Twentyfive dollars ($36)"))[1] == "Thirty-six dollars ($36)"
 }
 
 test "a pair that starts inside a word doesn't pass" {
   before = each("five million", "5", "a few")
-  expect outline("{before} hundredfifty (50)") == [(:unreadable, "fifty (50)")]
+  expect outline(in_sentence("{before} hundredfifty (50)")) == [(:unreadable, "fifty (50)")]
 }

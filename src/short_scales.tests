@@ -1,7 +1,7 @@
 // A letter after a count's digits is a scale, or a noun that the words name too, or else the pair
 // isn't compared. It's never dropped.
 import ./findings { Kind }
-import ./phrasings { Small, expect_either_order, expect_whole, outline, spelt }
+import ./helpers { Small, expect_either_order, expect_whole, in_sentence, kinds, outline, spelt }
 
 table Large | letter: Str | zeros: Size {
   million   | "m"         | 6
@@ -17,9 +17,7 @@ const neighbors: List<(Text, Text)> = [
 
 fn expect_anywhere(words: Str, figure: Str, kind: Kind) {
   for pair in ["{words} ({figure})", "{figure} ({words})"] {
-    for (before, after) in neighbors {
-      expect outline(before + pair + after).map(found => found.0) == [kind]
-    }
+    for (before, after) in neighbors { expect kinds(in_sentence(before + pair + after)) == [kind] }
   }
 }
 
@@ -64,12 +62,13 @@ test "with no such word, a pair is compared only if its words name the letter's 
   for (letter, noun) in [("m", "metres"), (" m", "meters"), (" mm", "millimetres")] {
     expect_anywhere("{words} {noun}", "{n}00{letter}", :agreement)
     expect_whole("{words} {noun} ({n}01{letter})", :disagreement)
-    expect outline("{words} ({n}00{letter}) {noun}") == [(:agreement, "{words} ({n}00{letter})")]
+    expect outline(in_sentence("{words} ({n}00{letter}) {noun}"))
+      == [(:agreement, "{words} ({n}00{letter})")]
   }
 }
 
 test "a clause's letter is a scale beside words, but doesn't make its number ambiguous" {
-  expect outline("Section two (2B)") == [(:disagreement, "two (2B)")]
-  expect outline("Section 4.2.1B") == []
-  expect outline("1,23,45M") == [(:ambiguity, "1,23,45M")]
+  expect outline(in_sentence("Section two (2B)")) == [(:disagreement, "two (2B)")]
+  expect outline(in_sentence("Section 4.2.1B")) == []
+  expect outline(in_sentence("1,23,45M")) == [(:ambiguity, "1,23,45M")]
 }

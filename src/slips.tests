@@ -1,10 +1,9 @@
 // A pair with a slip in a number word is unreadable, and its correction leaves no slip behind.
-import ./findings
-import ./phrasings {
-  Slip, Small, expect_either_order, expect_whole, judged, outline, spelt, with_slip,
+import ./helpers {
+  Slip, Small, expect_either_order, expect_whole, in_sentence, judged, kinds, only_finding, outline,
+  spelt, with_slip,
 }
 import ./spell { Manner }
-import ./style_sheet
 import ./tokens { tokenize }
 import ./vocabulary { value_of }
 
@@ -21,9 +20,8 @@ fn mistyped(word: Str, slip: Slip, position: u8) -> Text? {
   if value_of(typed) is none { typed } else { none }
 }
 
-fn wordings(text: Str) -> List<Text> {
-  findings.check(text, style_sheet.parse(""))
-    .flat_map(finding => finding.corrections.map(found => "{found.condition}: {found.wording}"))
+fn labeled_wordings(text: Str) -> List<Text> {
+  only_finding(text).corrections.map(found => "{found.condition}: {found.wording}")
 }
 
 test "a slip in any small word of a sum makes all of the words unreadable" (
@@ -41,7 +39,7 @@ test "a slip in any small word of a sum makes all of the words unreadable" (
     for shown in [Int(number), Int(number) - Int(number) % 100, Int(number) % 10] {
       for (name, figure) in [("dollars", "${shown}"), ("percent", "{shown}%")] {
         expect_either_order("{words} {name}", figure, :unreadable)
-        expect wordings("{words} {name} ({figure})").size == 1
+        expect labeled_wordings("{words} {name} ({figure})").size == 1
         expect_whole("about {words.replace(" ", "-")} {name} ({figure} per month)", :unreadable)
         expect_whole("{figure} in words: {words} {name}", :unreadable)
       }
@@ -56,14 +54,15 @@ test "with no scale or unit after it, a slip counts unless it's in one to ten" {
 
   // "Eightx" is a slip in "eighty" too.
   if 1 <= value <= 10 and typed != "eightx" {
-    expect outline("{typed} (60) days") == []
-    expect outline("twenty {typed} (20)") == [(:agreement, "twenty {typed} (20)")]
+    expect outline(in_sentence("{typed} (60) days")) == []
+    expect outline(in_sentence("twenty {typed} (20)")) == [(:agreement, "twenty {typed} (20)")]
     return
   }
 
   expect_either_order(typed, "60", :unreadable)
-  expect wordings("{typed} (60) days") == ["the figures are right: sixty (60)"]
-  expect wordings("sixty point {typed} days (60)") == ["the figures are right: sixty days (60)"]
+  expect labeled_wordings("{typed} (60) days") == ["the figures are right: sixty (60)"]
+  expect labeled_wordings("sixty point {typed} days (60)")
+    == ["the figures are right: sixty days (60)"]
 }
 
 test "a correction leaves no slip behind, however many there are" (
@@ -78,11 +77,11 @@ test "a correction leaves no slip behind, however many there are" (
     .map(word => mistyped(word, slip, position) else word)
     .join(" ")
   for typed in [words, words.replace("thousand", "thousnad")] {
-    expect wordings("{typed} (7)") == ["the figures are right: seven (7)"]
-    expect wordings("$7 ({typed} dollars)") == ["the figures are right: $7 (seven dollars)"]
+    expect labeled_wordings("{typed} (7)") == ["the figures are right: seven (7)"]
+    expect labeled_wordings("$7 ({typed} dollars)") == ["the figures are right: $7 (seven dollars)"]
   }
 
-  expect wordings("$7 in words: twnety thousnad dollars")
+  expect labeled_wordings("$7 in words: twnety thousnad dollars")
     == ["the figures are right: $7 in words: seven dollars"]
 }
 
@@ -95,18 +94,20 @@ const everyday: List<Text> = [
 test "an everyday word isn't a slip, wherever it stands" {
   word = everyday[each(0..everyday.size)]
   for pair in ["five (5)", "Rupees Fifty (Rs. 50)", "$5 (five dollars)", "hundred and five (105)"] {
-    expect outline("{word} {pair}") == [(:agreement, copy pair)]
+    expect outline(in_sentence("{word} {pair}")) == [(:agreement, copy pair)]
   }
 
-  expect judged("{word} (60)") == [] and judged("{word} dollars ($60)") == []
+  expect judged(in_sentence("{word} (60)")) == []
+    and judged(in_sentence("{word} dollars ($60)")) == []
 }
 
 test "a slip that isn't in a pair's words changes nothing" {
-  expect outline("twnety or so") == []
-  expect outline("five dollars per twnety days ($6)").map(found => found.0) == [:disagreement]
-  expect outline("Pay Wen Rupees Five Hundred (Rs. 500)")
+  expect outline(in_sentence("twnety or so")) == []
+  expect kinds(in_sentence("five dollars per twnety days ($6)")) == [:disagreement]
+  expect outline(in_sentence("Pay Wen Rupees Five Hundred (Rs. 500)"))
     == [(:agreement, "Rupees Five Hundred (Rs. 500)")]
-  expect outline("Pay Wen USD 500 (five hundred)") == [(:agreement, "USD 500 (five hundred)")]
+  expect outline(in_sentence("Pay Wen USD 500 (five hundred)"))
+    == [(:agreement, "USD 500 (five hundred)")]
 }
 
 // Returns the words at the start of the text, if they have a misspelt scale in the middle.

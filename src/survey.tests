@@ -1,4 +1,4 @@
-import ./findings
+import ./helpers { kinds }
 import ./tokens { tokenize }
 
 fn count_pairs(text: Str, purpose: Purpose) -> Int {
@@ -13,6 +13,5 @@ test "only a trial pairs garbled words with a small count or an ambiguous figure
 }
 
 test "such a bracket is a near pair, even if each of its words has a slip" {
-  found = findings.check("50 (twnety hundered fvie)", style_sheet.parse(""))
-  expect found.map(finding => finding.kind) == [:near_pair]
+  expect kinds("50 (twnety hundered fvie)") == [:near_pair]
 }

@@ -2,7 +2,9 @@
 // their parts, and expect that all of each is judged.
 import ./amount { Unit }
 import ./findings { Kind }
-import ./phrasings { Small, expect_either_order, expect_whole, in_digits, judged, outline, spelt }
+import ./helpers {
+  Small, expect_either_order, expect_whole, in_digits, in_sentence, judged, kinds, outline, spelt,
+}
 import ./spell { Manner }
 
 const dollars = Unit.money(:dollar)
@@ -33,8 +35,10 @@ test "an amount needn't start with a number, whatever word comes before it" (end
     (right, wrong) = (in_digits(all, 100, dollars), in_digits(tail, 100, dollars))
     expect_all_judged(words, right, wrong)
     for before in ["the", "that", "the first", "each", "any other"] {
-      expect outline("{before} {words} ({right})") == [(:agreement, "{words} ({right})")]
-      expect outline("{before} {words} ({wrong})") == [(:disagreement, "{words} ({wrong})")]
+      expect outline(in_sentence("{before} {words} ({right})"))
+        == [(:agreement, "{words} ({right})")]
+      expect outline(in_sentence("{before} {words} ({wrong})"))
+        == [(:disagreement, "{words} ({wrong})")]
     }
   }
 }
@@ -61,7 +65,7 @@ test "coins are judged with their sum, wherever the pair ends" (whole: Small, co
       "{words}, or {figure}",
     ] {
       for after in ["\n\n", ".", ", it says,"] {
-        expect outline(pair + after) == [(kind, copy pair)]
+        expect outline(in_sentence(pair + after)) == [(kind, copy pair)]
       }
     }
   }
@@ -107,7 +111,8 @@ test "a fraction is of the unit or the scale that's next to it" (high: Small, lo
 }
 
 test "a fraction of something else isn't added to a sum" {
-  expect outline("five dollars and one half (1/2) of the costs") == [(:agreement, "one half (1/2)")]
+  expect outline(in_sentence("five dollars and one half (1/2) of the costs"))
+    == [(:agreement, "one half (1/2)")]
 }
 
 table Coded | many: Str | sign: Str | coins: Str {
@@ -163,8 +168,8 @@ test "a figure is judged with all of its parts, its scale and its sign" (high: S
   }
 
   for mark in ["|", "≈", "—", ";", "\{", "(", "=", " "] {
-    expect outline("x{mark}-{high} ({spelt(high)})").map(found => found.0) == [:disagreement]
-    expect outline("x{mark}-{high} (minus {spelt(high)})").map(found => found.0) == [:agreement]
+    expect kinds(in_sentence("x{mark}-{high} ({spelt(high)})")) == [:disagreement]
+    expect kinds(in_sentence("x{mark}-{high} (minus {spelt(high)})")) == [:agreement]
   }
 }
 
@@ -176,7 +181,7 @@ test "the point of an abbreviation doesn't end a pair, and that of a sentence do
     }
 
     for word in ["percent", "cent", "million"] {
-      expect judged("{spelt(n)} {word}. ({shown}%) The next clause") == []
+      expect judged(in_sentence("{spelt(n)} {word}. ({shown}%) The next clause")) == []
     }
   }
 }
@@ -210,7 +215,8 @@ test "a comma after hundred changes nothing in words that are one number" (
   }
 
   expect_whole("one hundred, and twenty-first (121st)", :agreement)
-  expect outline("the hundred, {last} ({end})") == [(:disagreement, "hundred, {last} ({end})")]
+  expect outline(in_sentence("the hundred, {last} ({end})"))
+    == [(:disagreement, "hundred, {last} ({end})")]
 }
 
 test "a comma after hundred ends words that wouldn't be one number without it" {
@@ -223,5 +229,5 @@ test "a comma after hundred ends words that wouldn't be one number without it" {
     ("five hundred", "a thousand (1,000)"),
   )
 
-  expect outline("{before}, {pair}") == [(:agreement, copy pair.trim_prefix("and "))]
+  expect outline(in_sentence("{before}, {pair}")) == [(:agreement, copy pair.trim_prefix("and "))]
 }

@@ -1,4 +1,4 @@
-import ./phrasings { Measure }
+import ./helpers { Measure }
 
 fn style_in(sample: Str) -> Style {
   tokens = tokenize(sample)

@@ -1,4 +1,4 @@
-import ./phrasings { Measure }
+import ./helpers { Measure }
 
 // Writes hundredths of the sample's unit, in the sample's style.
 fn like(sample: Str, hundredths: Int) -> Text {
