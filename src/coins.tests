@@ -3,7 +3,8 @@
 import ./amount { Currency, Unit }
 import ./findings { Kind }
 import ./helpers {
-  Small, expect_either_order, expect_whole, in_digits, in_sentence, kinds, outline, spelt, wordings,
+  Small, expect_all_judged, expect_either_order, expect_whole, in_digits, in_sentence, kinds,
+  outline, spelt, wordings,
 }
 import ./spell { Manner }
 
@@ -164,5 +165,32 @@ test "coins after a sum never pass by themselves, whoever's they are" (n: Small)
 
   for figure in ["€0.{cents}", "€10.{cents}", "$10.{cents}"] {
     expect_either_order("ten dollars and {coins} euro cents", figure, :unreadable)
+  }
+}
+
+test "coins are judged with their sum, wherever the pair ends" (whole: Small, coins: Small) {
+  (first, last) = (spelt(whole), spelt(coins))
+  (words, pounds) = ("{first} pounds {last}", Unit.money(:pound))
+  for (pence, kind) in [(coins, Kind.agreement), (0, Kind.disagreement)] {
+    figure = in_digits(whole * 100 + pence, 100, pounds)
+    for pair in [
+      "{figure} in words: {words}",
+      "{figure}, or {words}",
+      "{words} in figures: {figure}",
+      "{words}, or {figure}",
+    ] {
+      for after in ["\n\n", ".", ", it says,"] {
+        expect outline(in_sentence(pair + after)) == [(kind, copy pair)]
+      }
+    }
+  }
+
+  rupees = Unit.money(:rupee)
+  for joint in [" and ", " "] {
+    expect_all_judged(
+      "Rupees one hundred{joint}{first} Paise {last}",
+      in_digits((100 + whole) * 100 + coins, 100, rupees),
+      in_digits(100 * 100 + whole, 100, rupees),
+    )
   }
 }

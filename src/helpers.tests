@@ -61,6 +61,12 @@ pub fn expect_either_order(words: Str, figure: Str, kind: Kind) {
   expect_whole("{figure} ({words})", kind)
 }
 
+// Expects that the words agree with the right figure, and not with the one for a part of them.
+pub fn expect_all_judged(words: Str, all: Str, some_of: Str) {
+  expect_either_order(words, all, :agreement)
+  expect_either_order(words, some_of, :disagreement)
+}
+
 // Expects that putting `inserted` in place of the layout's + changes nothing in its report, except
 // that each quote and wording has that text once.
 pub fn expect_insertion_kept(layout: Str, inserted: Str) {

@@ -1,5 +1,5 @@
 // A document means the same however Markdown marks it up, and wherever its lines end.
-import ./helpers { Small, findings_in, kinds, only_finding, outline, spelt }
+import ./helpers { Small, findings_in, in_sentence, kinds, only_finding, outline, spelt }
 import ./report
 
 // Each has a figure that fits only the end of its words.
@@ -87,6 +87,20 @@ test "a correction leaves emphasis balanced, wherever it starts and ends" (n: Sm
           }
         }
       }
+    }
+  }
+}
+
+test "no markup makes an exact amount a rounded one" (hundreds: u16) {
+  n = (Int(hundreds) + 1) * 100
+  for mark in ["*", "**", "_", "__", "`", "\"", "~~", "~~~"] {
+    for pair in ["{spelt(n)} ({n + 1})", "{n + 1} ({spelt(n)})"] {
+      for text in ["{mark}{pair}{mark}", "{mark}old{mark} {pair}", "{mark}old{mark}{pair}"] {
+        expect outline(in_sentence(text)) == [(:disagreement, copy pair)]
+      }
+
+      expect outline(in_sentence("~old~ {pair}")) == [(:disagreement, copy pair)]
+      expect outline(in_sentence("{mark}old{mark} ~{pair}")) == [(:agreement, "~{pair}")]
     }
   }
 }

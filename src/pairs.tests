@@ -1,3 +1,5 @@
+import ./findings { Kind }
+import ./helpers { Small, expect_either_order, expect_whole, in_sentence, judged, spelt }
 import ./style_sheet
 import ./tokens { tokenize }
 
@@ -114,3 +116,16 @@ test "a currency that starts the next amount isn't the pair's" {
 expect pairs_in("at five per cent. (6%) a year") == ["five per cent. (6%)"]
 
 expect pairs_in("at five per cent.\n(2) The tenant pays.") == []
+
+test "the point of an abbreviation doesn't end a pair, and that of a sentence does" (n: Small) {
+  for (shown, kind) in [(n, Kind.agreement), (n + 1, Kind.disagreement)] {
+    for unit in ["per cent.", "pct."] { expect_either_order("{spelt(n)} {unit}", "{shown}%", kind) }
+    for (short, long) in [("cr.", "crore"), ("mn.", "million"), ("bn.", "billion")] {
+      expect_whole("Rs. {shown} {short} (Rupees {spelt(n)} {long})", kind)
+    }
+
+    for word in ["percent", "cent", "million"] {
+      expect judged(in_sentence("{spelt(n)} {word}. ({shown}%) The next clause")) == []
+    }
+  }
+}

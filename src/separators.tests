@@ -1,3 +1,5 @@
+import ./helpers { Small, in_sentence, outline, spelt }
+
 fn number(text: Str) -> Ratio {
   (whole, decimals) = text.cut('.')
   ratio.from_digits(whole, decimals else "")
@@ -51,5 +53,49 @@ test "every figure of up to nine characters is clear only if it has a known shap
     for more in ["d", ",d", ".d", " d"] {
       if shape.size + more.size <= 9 { shapes.push(shape + more) }
     }
+  }
+}
+
+type Group = Int where 100 <= it <= 999
+
+test "whatever separates a figure's groups, its end is never judged alone" (
+  first: Small,
+  middle: Group,
+  last: Group,
+) {
+  commas: List<Text> = [",", "，", "٬", "\u{200b},", ",\u{2060}"]
+  marks: List<Text> = commas + [".", "'", "·", "．", "٫"]
+  spaces: List<Text> = [" ", "\u{a0}", "\u{202f}", "_"]
+  for left in marks + spaces {
+    // In "1,500 250", the space is between two numbers.
+    for right in if spaces.has(left) { marks + spaces } else { marks } {
+      figure = "{first}{left}{middle}{right}{last}"
+      for end in [last, middle * 1000 + last] {
+        pair = "{figure} ({spelt(end)})"
+        expect outline(in_sentence(pair)).map(((kind, quote)) => (kind is :agreement, copy quote))
+          == [(false, copy pair)]
+      }
+    }
+
+    // A last comma may be a decimal one, unless the other groups have commas too.
+    lone = "{first}{left}{middle},{last}"
+    expect outline(in_sentence(lone))
+      == if commas.has(left) { [] } else { [(:ambiguity, copy lone)] }
+  }
+}
+
+test "irregular groups are flagged, unless they could be a clause, a date or a list" (
+  thousands: Small,
+  lakhs: Small,
+) {
+  for typed in ["{lakhs},{thousands.zero_pad(2)},00", "{lakhs},00,{thousands}"] {
+    expect outline(in_sentence(typed)) == [(:ambiguity, copy typed)]
+  }
+
+  // Nothing that has a scale or an apostrophe is a clause, a date or a list.
+  for mark in [",", ".", "'"] {
+    digits = "{lakhs}{mark}{thousands}{mark}{lakhs}"
+    expect outline(in_sentence("{digits} million")) == [(:ambiguity, "{digits} million")]
+    expect outline(in_sentence(digits)).is_empty() == (mark != "'")
   }
 }

@@ -1,7 +1,7 @@
 // A pair with a slip in a number word is unreadable, and its correction leaves no slip behind.
 import ./helpers {
-  Slip, Small, expect_either_order, expect_whole, in_sentence, judged, kinds, only_finding, outline,
-  spelt, with_slip,
+  Slip, Small, expect_either_order, expect_whole, in_digits, in_sentence, judged, kinds,
+  only_finding, outline, spelt, with_slip,
 }
 import ./spell { Manner }
 import ./tokens { tokenize }
@@ -157,4 +157,57 @@ test "a slip at the end, a range or an everyday word doesn't join two numbers" {
   )
 
   expect misspelt_in(text) == ""
+}
+
+test "a slip in any scale before the last word makes all of the words unreadable" (
+  high: u32,
+  end: Small,
+  manner: Manner,
+  slip: Slip,
+  position: u8,
+  has_many: Bool,
+) {
+  number = (Int(high) + 1) * 100 + end
+  correct = spelt(number, manner).words().list()
+  for at, word in correct {
+    typed = with_slip(word, slip, position)
+    if scale_of(word) is none or scale_of(typed) is not none { continue }
+    body = correct[at + 1..]
+      .map(next => if has_many and scale_of(next) is not none { "{next}x" } else { copy next })
+      .join(" ")
+    words = "{correct[..at].join(" ")} {typed} {body}"
+    for meant in [number, end] {
+      rupees = in_digits(meant, 1, :money(:rupee))
+      expect_either_order("{words} rupees", rupees, :unreadable)
+      expect_either_order("about Rupees {words} only", rupees, :unreadable)
+
+      // With no rupees in sight, "one core and two" is ordinary English.
+      if typed != "core" {
+        expect_whole("{words.replace(" ", "-")} ({meant})", :unreadable)
+      }
+
+      expect_whole("{words} rupees and ten paise ({rupees})", :unreadable)
+      expect_whole("{words} ({rupees}) rupees", :unreadable)
+      expect_whole("{rupees} in words: {words} rupees", :unreadable)
+    }
+
+    expect_whole("{words} rupees (₹1.500)", :ambiguity)
+  }
+}
+
+test "a slip in the last scale makes the words unreadable too" (
+  count: Small,
+  scale: vocabulary.Scale,
+  slip: Slip,
+  position: u8,
+) {
+  typed = with_slip(scale.name, slip, position)
+  if scale_of(typed) is not none { return }
+  words = "{spelt(count)} {typed}"
+  for rupees in ["₹{count}", "₹{count}{"0".repeat(scale.zeros)}"] {
+    expect_either_order("{words} rupees", rupees, :unreadable)
+    expect_either_order("Rupees {words}", rupees, :unreadable)
+  }
+
+  if typed != "core" { expect_whole("{words} ({count})", :unreadable) }
 }

@@ -3,17 +3,12 @@
 import ./amount { Unit }
 import ./findings { Kind }
 import ./helpers {
-  Small, expect_either_order, expect_whole, in_digits, in_sentence, judged, kinds, outline, spelt,
+  Small, expect_all_judged, expect_either_order, expect_whole, in_digits, in_sentence, kinds,
+  outline, spelt,
 }
 import ./spell { Manner }
 
 const dollars = Unit.money(:dollar)
-
-// Expects that the words agree with the right figure, and not with the one for a part of them.
-fn expect_all_judged(words: Str, all: Str, some_of: Str) {
-  expect_either_order(words, all, :agreement)
-  expect_either_order(words, some_of, :disagreement)
-}
 
 test "an amount needn't start with a number, whatever word comes before it" (end: Small) {
   last = spelt(end)
@@ -40,102 +35,6 @@ test "an amount needn't start with a number, whatever word comes before it" (end
       expect outline(in_sentence("{before} {words} ({wrong})"))
         == [(:disagreement, "{words} ({wrong})")]
     }
-  }
-}
-
-test "a percentage is judged from its first word" (part: Small, others: Small) {
-  whole = part + others
-  for joint in ["in every", "out of every"] {
-    words = "{spelt(part)} {joint} {spelt(whole)}"
-    expect_all_judged(words, in_digits(part * 100, whole, :percent), "{whole + 100}%")
-  }
-
-  expect_all_judged("{spelt(part)} and one-half of one percent", "{part}.5%", "1%")
-}
-
-test "coins are judged with their sum, wherever the pair ends" (whole: Small, coins: Small) {
-  (first, last) = (spelt(whole), spelt(coins))
-  (words, pounds) = ("{first} pounds {last}", Unit.money(:pound))
-  for (pence, kind) in [(coins, Kind.agreement), (0, Kind.disagreement)] {
-    figure = in_digits(whole * 100 + pence, 100, pounds)
-    for pair in [
-      "{figure} in words: {words}",
-      "{figure}, or {words}",
-      "{words} in figures: {figure}",
-      "{words}, or {figure}",
-    ] {
-      for after in ["\n\n", ".", ", it says,"] {
-        expect outline(in_sentence(pair + after)) == [(kind, copy pair)]
-      }
-    }
-  }
-
-  rupees = Unit.money(:rupee)
-  for joint in [" and ", " "] {
-    expect_all_judged(
-      "Rupees one hundred{joint}{first} Paise {last}",
-      in_digits((100 + whole) * 100 + coins, 100, rupees),
-      in_digits(100 * 100 + whole, 100, rupees),
-    )
-  }
-}
-
-test "a fraction is of the unit or the scale that's next to it" (high: Small, low: Small) {
-  (first, last) = (spelt(high), spelt(low))
-
-  // The words, and what all of them and a part of them come to, in thousandths of a dollar.
-  forms: List<(Text, Int, Int)> = [
-    ("{first} dollars and one half of one cent", high * 1000 + 5, 5),
-    ("{first} dollars and half a cent", high * 1000 + 5, 5),
-    ("{first} dollars and a half", high * 1000 + 500, 500),
-    (
-      "{first} million and a quarter dollars",
-      (high * 100 + 25) * 10_000_000,
-      high * 1_000_000_000 + 250,
-    ),
-    (
-      "{first} crore {last} and a half lakh dollars",
-      ((high * 100 + low) * 10 + 5) * 10_000_000,
-      100_000_000,
-    ),
-    (
-      "{first} million {last} point two thousand dollars",
-      ((high * 1000 + low) * 10 + 2) * 100_000,
-      1_000_000,
-    ),
-  ]
-
-  for (words, all, some_of) in forms {
-    expect_all_judged(words, in_digits(all, 1000, dollars), in_digits(some_of, 1000, dollars))
-  }
-}
-
-test "a fraction of something else isn't added to a sum" {
-  expect outline(in_sentence("five dollars and one half (1/2) of the costs"))
-    == [(:agreement, "one half (1/2)")]
-}
-
-table Coded | many: Str | sign: Str | coins: Str {
-  usd       | "dollars" | "$"       | "cents"
-  cad       | "dollars" | "$"       | "cents"
-  eur       | "euros"   | "€"       | "cents"
-  gbp       | "pounds"  | "£"       | "pence"
-  inr       | "rupees"  | "₹"       | "paise"
-}
-
-test "a currency's code is part of either half" (n: Small, money: Coded) {
-  (code, name) = (money.name.upper_ascii(), "{spelt(n)} {money.many}")
-  for words in [
-    name,
-    "{name} {code}",
-    "{name} and no {money.coins} {code}",
-    "{name} and 00/100 {code}",
-  ] {
-    for prefix in [money.sign, "{code}{money.sign}", "{code} {money.sign}"] {
-      expect_all_judged(words, "{prefix}{n}", "{prefix}0.25")
-    }
-
-    expect_either_order(words, "¥{n}", :disagreement)
   }
 }
 
@@ -170,19 +69,6 @@ test "a figure is judged with all of its parts, its scale and its sign" (high: S
   for mark in ["|", "≈", "—", ";", "\{", "(", "=", " "] {
     expect kinds(in_sentence("x{mark}-{high} ({spelt(high)})")) == [:disagreement]
     expect kinds(in_sentence("x{mark}-{high} (minus {spelt(high)})")) == [:agreement]
-  }
-}
-
-test "the point of an abbreviation doesn't end a pair, and that of a sentence does" (n: Small) {
-  for (shown, kind) in [(n, Kind.agreement), (n + 1, Kind.disagreement)] {
-    for unit in ["per cent.", "pct."] { expect_either_order("{spelt(n)} {unit}", "{shown}%", kind) }
-    for (short, long) in [("cr.", "crore"), ("mn.", "million"), ("bn.", "billion")] {
-      expect_whole("Rs. {shown} {short} (Rupees {spelt(n)} {long})", kind)
-    }
-
-    for word in ["percent", "cent", "million"] {
-      expect judged(in_sentence("{spelt(n)} {word}. ({shown}%) The next clause")) == []
-    }
   }
 }
 
@@ -230,4 +116,36 @@ test "a comma after hundred ends words that wouldn't be one number without it" {
   )
 
   expect outline(in_sentence("{before}, {pair}")) == [(:agreement, copy pair.trim_prefix("and "))]
+}
+
+test "and, however it's written, joins the end of an amount to its start" (
+  hundreds: u16,
+  end: Small,
+  is_indian: Bool,
+) {
+  start = (Int(hundreds) + 1) * 100
+  (first, last) = (spelt(start, Manner { is_indian }), spelt(end))
+  (dollar, rupee) = (Unit.money(:dollar), Unit.money(:rupee))
+
+  // The words, with a + for "and", and what all of them and their end come to, in hundredths.
+  forms: List<(Text, Unit, Int, Int)> = [
+    ("{first}+{last}", :plain, (start + end) * 100, end * 100),
+    ("{first} dollars+{last} cents", dollar, start * 100 + end, end),
+    ("{first} dollars+no cents", dollar, start * 100, 0),
+    ("{first}+{end}/100 dollars", dollar, start * 100 + end, end),
+    ("{first} dollars+{end}/100", dollar, start * 100 + end, end),
+    ("Rupees {first}+{last} Paise", rupee, start * 100 + end, end),
+    ("Rupees {first}+Paise {last}", rupee, start * 100 + end, end * 100),
+    ("{first}+three quarters percent", :percent, start * 100 + 75, 75),
+    ("{last}+a half percent", :percent, end * 100 + 50, 50),
+    ("{last} million+a half dollars", dollar, end * 100_000_000 + 50_000_000, 50),
+  ]
+
+  for (form, unit, all, tail) in forms {
+    for joint in [" and ", "-and-", " & ", "-&-", "&"] {
+      words = form.replace("+", joint)
+      expect_either_order(words, in_digits(all, 100, unit), :agreement)
+      expect_either_order(words, in_digits(tail, 100, unit), :disagreement)
+    }
+  }
 }

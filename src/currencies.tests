@@ -1,5 +1,10 @@
-// A currency between two numbers goes to the one that's in a pair.
-import ./helpers { Small, in_sentence, outline, reports, spelt }
+// A half is judged with its currency, wherever that is named. One between two numbers goes to the
+// number that's in a pair.
+import ./amount
+import ./helpers {
+  Small, expect_all_judged, expect_either_order, expect_whole, in_digits, in_sentence, outline,
+  reports, spelt,
+}
 
 test "a number before a sum's currency changes nothing in its report" (n: Small, is_right: Bool) {
   words = spelt(if is_right { n } else { n + 1 })
@@ -41,4 +46,45 @@ test "a currency stays with the number before it, unless the next is a sum in a 
   )
 
   expect outline(in_sentence(before + pair + after)) == [(:agreement, copy pair)]
+}
+
+test "two currencies disagree, wherever the words have theirs" (
+  n: Small,
+  said: amount.Currency,
+  shown: amount.Currency,
+) {
+  (words, figure) = (spelt(n), in_digits(n, 1, :money(shown)))
+  for pair in [
+    "{words} {said.many} ({figure})",
+    "{said.many} {words} ({figure})",
+    "{words} ({figure}) {said.many}",
+    "{figure} ({words}) {said.many}",
+    "{figure} ({words} {said.many})",
+  ] {
+    expect_whole(pair, if said == shown { :agreement } else { :disagreement })
+  }
+}
+
+table Coded | many: Str | sign: Str | coins: Str {
+  usd       | "dollars" | "$"       | "cents"
+  cad       | "dollars" | "$"       | "cents"
+  eur       | "euros"   | "€"       | "cents"
+  gbp       | "pounds"  | "£"       | "pence"
+  inr       | "rupees"  | "₹"       | "paise"
+}
+
+test "a currency's code is part of either half" (n: Small, money: Coded) {
+  (code, name) = (money.name.upper_ascii(), "{spelt(n)} {money.many}")
+  for words in [
+    name,
+    "{name} {code}",
+    "{name} and no {money.coins} {code}",
+    "{name} and 00/100 {code}",
+  ] {
+    for prefix in [money.sign, "{code}{money.sign}", "{code} {money.sign}"] {
+      expect_all_judged(words, "{prefix}{n}", "{prefix}0.25")
+    }
+
+    expect_either_order(words, "¥{n}", :disagreement)
+  }
 }
