@@ -194,3 +194,9 @@ test "coins are judged with their sum, wherever the pair ends" (whole: Small, co
     )
   }
 }
+
+test "pence with no name are judged with their pounds, whatever starts the bracket" {
+  figure = each("(about £5.50)", "[£5.50]", "(550p)", "(5.50 pounds)")
+  expect kinds("five pounds fifty {figure}") == [:agreement]
+  expect kinds("five pounds fifty {figure.replace("5.", "").replace("55", "5")}") == [:disagreement]
+}

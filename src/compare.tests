@@ -53,70 +53,3 @@ test "pairs that disagree" {
 
   expect verdict(text) is :disagree
 }
-
-test "ambiguous digits are flagged even if the words fit them" {
-  expect verdict(
-    each("fifteen hundred (1.500)", "about one point five (1.500)", "1,5 (one and a half)")
-  ) is :ambiguous
-}
-
-test "a fraction isn't a hundredth of itself" {
-  expect verdict(each("one fifth (0.2%)", "over half (0.5%)", "0.33% (about a third)")) is :disagree
-}
-
-test "over isn't lost before another qualifier" {
-  expect verdict("over about five million (4,900,000)") is :disagree
-  expect verdict("more than approximately five million (4,900,000)") is :disagree
-}
-
-test "a currency after the bracket has to be the figure's" {
-  expect verdict("Five Thousand (€5,000) Dollars") is :disagree
-}
-
-test "the start of an amount in words isn't dropped" {
-  text = each(
-    "a dollar and fifty cents ($0.50)",
-    "the half million dollars ($1,000,000)",
-    "quarter of a million (1,000,000)",
-    "the hundred and fifty dollars ($50)",
-    "one in every five (5%)",
-    "one and one-half of one percent (1%)",
-  )
-
-  expect verdict(text) is :disagree
-}
-
-test "words aren't cut short at their coins or at a fraction" {
-  wrong = each(
-    "£5 in words: five pounds fifty",
-    "five dollars and one half of one cent ($0.005)",
-    "five dollars and a half ($0.50)",
-    "one crore two and a half lakh (1,00,000)",
-    "a million and a quarter (1,000,000.25)",
-  )
-
-  expect verdict(wrong) is :disagree
-  expect verdict("Rs. 550.25 (Rupees Five Hundred and Fifty Paise Twenty Five Only)") is :agree
-}
-
-test "a figure isn't judged by a part of it" {
-  text = each(
-    "Rs. 1 crore 25 lakh (Rupees Twenty Five Lakh)",
-    "5 dollars and 50 cents (fifty cents)",
-    "$5 mil (five dollars)",
-    "Rs 5L (Rupees Five)",
-    "|-$5 (five dollars)|",
-  )
-
-  expect verdict(text) is :disagree
-}
-
-test "Markdown's markup doesn't split an amount" {
-  text = each(
-    "One Hundred &amp; Fifty (50)",
-    `One Hundred \& Fifty (50)`,
-    ">> one hundred and\n>> fifty (50)",
-  )
-
-  expect verdict(text) is :disagree
-}

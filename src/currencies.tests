@@ -2,8 +2,8 @@
 // number that's in a pair.
 import ./amount
 import ./helpers {
-  Small, expect_all_judged, expect_either_order, expect_whole, in_digits, in_sentence, outline,
-  reports, spelt,
+  Small, expect_all_judged, expect_either_order, expect_whole, in_digits, in_sentence, kinds,
+  messages, outline, reports, spelt,
 }
 
 test "a number before a sum's currency changes nothing in its report" (n: Small, is_right: Bool) {
@@ -87,4 +87,14 @@ test "a currency's code is part of either half" (n: Small, money: Coded) {
 
     expect_either_order(words, "¥{n}", :disagreement)
   }
+}
+
+test "a currency that's named twice doesn't hide its pair" {
+  expect messages("$5 (five dollars USD)") == ["the words and the figures agree"]
+  expect messages("five dollars USD (€6)") == ["the words say $5, but the figures say €6"]
+  expect messages("Five Dollars (USD $6)") == ["the words say $5, but the figures say $6"]
+}
+
+test "a currency after the bracket has to be the figure's" {
+  expect kinds("Five Thousand (€5,000) Dollars") == [:disagreement]
 }

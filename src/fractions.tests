@@ -135,3 +135,8 @@ test "a fraction of something else isn't added to a sum" {
   expect outline(in_sentence("five dollars and one half (1/2) of the costs"))
     == [(:agreement, "one half (1/2)")]
 }
+
+test "a fraction isn't a hundredth of itself" {
+  expect kinds(each("one fifth (0.2%)", "over half (0.5%)", "0.33% (about a third)"))
+    == [:disagreement]
+}

@@ -42,6 +42,15 @@ pub fn reports(text: Str, sheet: Str = "") -> List<Text> {
   })
 }
 
+// Returns the document with each of the finding's corrections pasted over its quote.
+pub fn pasted(text: Str, finding: Finding) -> List<Text> {
+  is_at_offset = text[finding.offset..].starts_with(finding.quote)
+  start = if is_at_offset { finding.offset } else { finding.offset - 1 }
+  (before, after) = (text[..start], text[start + finding.quote.size..])
+  expect "{before}{finding.quote}{after}" == text
+  finding.corrections.map(correction => "{before}{correction.wording}{after}")
+}
+
 // Gives a phrase some words on either side, which its findings mustn't take in.
 pub fn in_sentence(phrase: Str) -> Text { "It is {phrase} in all." }
 
@@ -82,6 +91,13 @@ pub fn expect_insertion_kept(layout: Str, inserted: Str) {
   }
 }
 
+// The default style sheet, and two that try to loosen all that they can.
+pub const sheets: List<Text> = [
+  "",
+  "about = any\nnearly = any\nover = any",
+  "not more than = about any\nno more than = about 20%\nnot over = over any",
+]
+
 // A unit that any number can have.
 pub type Measure = Unit where it is not :ordinal
 
@@ -107,4 +123,21 @@ pub fn with_slip(word: Str, slip: Slip, position: u8) -> Text {
       word[..left] + word[left + 1..left + 2] + word[left..left + 1] + word[left + 2..]
     }
   }
+}
+
+// Pieces of amounts, to be put together in any order.
+const pieces: List<Text> = [
+  "one", "Five", "twenty", "twenty-one", "hundred", "thousand", "million", "lakh", "crore", "zero",
+  "and", "a", "of", "point", "half", "thirds", "hundredths", "dozen", "minus", "divided by", "no",
+  "dollars", "Rupees", "Rs.", "US$", "€", "cents", "paise", "percent", "%", "p", "m", "yen", "only",
+  "over", "About", "nearly", "~", "not", "days", ", or", "in words", "(", ")", "[", "]", "-", "/",
+  ",", ".", "0", "5", "50", "100", "0.05", "1,500", "1.500", "12,5", "5,00,000", "½", "1/3", "\n",
+  "the", "a dollar", "quarter", "USD", "per cent.", "cr", "lkah", "234,567", "·", "~~", "**",
+  "&amp;",
+]
+
+pub fn put_together(picks: [(u8, Bool)]) -> Text {
+  picks
+    .map(((pick, has_space)) => pieces[Int(pick) % pieces.size] + if has_space { " " } else { "" })
+    .join("")
 }

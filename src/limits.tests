@@ -1,12 +1,6 @@
 // A limit passes only if its two halves are exactly the same, whatever the style sheet says.
 import ./findings { Finding, Kind }
-import ./helpers { findings_in, kinds, only_finding, reports, spelt }
-
-const sheets: List<Text> = [
-  "",
-  "about = any\nnearly = any\nover = any",
-  "not more than = about any\nno more than = about 20%\nnot over = over any",
-]
+import ./helpers { findings_in, kinds, reports, sheets, spelt }
 
 const denials: List<Text> = [
   "In no event shall the fee under Section 4.2, with tax, be",
@@ -94,65 +88,4 @@ test "no other denial, and no qualifier in the second half, makes a cap" {
     == [:agreement]
   expect kinds("It shall not pay " + each("five hundred (about 510)", "510, or about five hundred"))
     == [:agreement]
-}
-
-const overs: List<Text> = ["over", "Over", "more than", "just over", "**well over**"]
-
-const within_reach: List<Text> = [
-  " some ",
-  " an estimated ",
-  ", say, ",
-  " a well-publicised ",
-  " (we think) ",
-  " the U.K. ",
-  " 2026's record ",
-  " our R&D/IT ",
-  " — a record — ",
-  "\nan\nestimated ",
-]
-
-test "over never passes for less, with up to two words before its amount" (
-  hundreds: u16,
-  over: u8,
-  between: u8,
-) {
-  n = (Int(hundreds) + 1) * 100
-  lead = overs[Int(over) % overs.size] + within_reach[Int(between) % within_reach.size]
-  for sheet in sheets {
-    for second in [n - 1, n, n + 1] {
-      for pair in [
-        "{spelt(n)} (about {second})",
-        "{spelt(n)} dollars (nearly {second * 100} cents)",
-        "{n} (about {spelt(second)})",
-        "${n} (over {spelt(second)} dollars)",
-        "{n}, or nearly {spelt(second)}",
-        "one in {spelt(n)} (about {second}/{n * n / 100}%)",
-      ] {
-        // A smaller half is reported as a limit is, and any other as if there were no "over".
-        like = if second < n { "not over " } else { "" }
-        expect reports(lead + pair, sheet) == reports(like + pair, sheet)
-        found = only_finding(lead + pair, sheet)
-        expect second >= n or found.kind is :disagreement
-        for correction in found.corrections {
-          expect kinds(lead + correction.wording, sheet) == [:agreement]
-        }
-      }
-    }
-  }
-}
-
-expect kinds("over 2026's record five hundred (about 490)") == [:disagreement]
-
-test "over doesn't reach a fourth word, the next sentence or a half with its own qualifier" {
-  text = each(
-    "over a total of five hundred (about 490)",
-    "It is over. Five hundred (about 490)",
-    "It is over! Some five hundred (about 490)",
-    "over\n\nsome five hundred (about 490)",
-    "over the year nearly five hundred (490)",
-    "moreover some five hundred (about 490)",
-    "less than some five hundred (about 490)",
-  )
-
-  expect kinds(text) == [:agreement]
 }

@@ -1,5 +1,8 @@
 // A document means the same however Markdown marks it up, and wherever its lines end.
-import ./helpers { Small, findings_in, in_sentence, kinds, only_finding, outline, spelt }
+import ./helpers {
+  Small, findings_in, in_sentence, kinds, messages, only_finding, outline, pasted, put_together,
+  spelt, wordings,
+}
 import ./report
 
 // Each has a figure that fits only the end of its words.
@@ -103,4 +106,55 @@ test "no markup makes an exact amount a rounded one" (hundreds: u16) {
       expect outline(in_sentence("{mark}old{mark} ~{pair}")) == [(:agreement, "~{pair}")]
     }
   }
+}
+
+fn escaped(text: Str) -> Text { text.replace("$", `\$`) }
+
+fn unescaped(text: Str) -> Text { text.replace(`\$`, "$") }
+
+test "a pair that starts with an escaped dollar sign is reported at the sign" {
+  found = only_finding(`\$6 (five dollars)`)
+  expect (found.offset, found.quote) == (1, "$6 (five dollars)")
+  expect wordings(`\$6 (five dollars)`) == ["$5 (five dollars)", "$6 (six dollars)"]
+
+  moved = only_finding(`\$6 (over ten)`)
+  expect (moved.offset, moved.quote) == (1, `\$6 (over ten)`)
+  expect wordings(`\$6 (over ten)`) == [`over \$10 (over ten)`, `\$6 (six)`]
+}
+
+test "escaping every dollar sign changes nothing but the backslashes" (
+  before: List<(u8, Bool)>,
+  after: List<(u8, Bool)>,
+) {
+  for figure in ["$5", "$6", "US$6", "-$6", "6$", "$.50", "$1.500", "$1, 000", "about $6", "€6"] {
+    for words in [
+      "five dollars", "over five", "five euros", "minus five", "US$ Five", "a hundered five",
+    ] {
+      for pair in ["{words} ({figure})", "{figure} ({words})", "{figure}, or {words}"] {
+        text = "{put_together(before.first_items(3))}{pair}{put_together(after.first_items(3))}"
+        markdown = escaped(text)
+        (expected, found) = (findings_in(text), findings_in(markdown))
+        expect found.map(finding => copy finding.message) == messages(text)
+        for at, finding in found {
+          plain = expected[at]
+          expect markdown[finding.offset..].trim_prefix("$")
+            == escaped(text[plain.offset..].trim_prefix("$"))
+          expect pasted(markdown, finding).map(unescaped) == pasted(text, plain)
+          if plain.quote.has('$') {
+            expect pasted(markdown, finding) == pasted(text, plain).map(escaped)
+          }
+        }
+      }
+    }
+  }
+}
+
+test "Markdown's markup doesn't split an amount" {
+  text = each(
+    "One Hundred &amp; Fifty (50)",
+    `One Hundred \& Fifty (50)`,
+    ">> one hundred and\n>> fifty (50)",
+  )
+
+  expect kinds(text) == [:disagreement]
 }

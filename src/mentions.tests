@@ -1,3 +1,4 @@
+import ./helpers { kinds }
 import ./tokens { tokenize }
 
 // Returns the text of each mention, with a ~ after a rounded one.
@@ -36,4 +37,9 @@ test "minus is a sign unless it subtracts" {
 
 test "the tildes that strike out text don't mean about" {
   expect found_in("Pay ~~$400~~ five hundred") == ["$400", "five hundred"]
+}
+
+test "minus is a sign if the figure has one, whatever comes before that" {
+  pair = "minus five dollars " + each("(-$5)", "(i.e. -$5)", "(not more than -$5)")
+  expect kinds("a balance reading {pair}") == [:agreement]
 }

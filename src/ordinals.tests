@@ -88,3 +88,5 @@ test "a slip anywhere in an ordinal makes all of it unreadable" {
 
 expect wordings(in_sentence("Twnety-First (22nd)")) == ["Twenty-Second (22nd)"]
 expect judged(in_sentence(each("set forth (4th)", "thirteen (13th)", "twelfths (12th)"))) == []
+
+expect wordings("the 1.000th time") == ["1,000", "1"]

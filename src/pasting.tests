@@ -1,6 +1,10 @@
 // A correction that's pasted over the text that was found has to settle its pair.
+import ./amount { Amount }
 import ./english
-import ./helpers { kinds, only_finding, outline, spelt, wordings }
+import ./helpers { Measure, findings_in, only_finding, outline, pasted, put_together, wordings }
+import ./ratio
+import ./write_figures
+import ./write_words
 
 // Ways that people write a sum, which the program doesn't write itself, with the currency's sign.
 const sums: List<(Text, Text)> = [
@@ -82,17 +86,6 @@ test "each correction of a sum that's phrased by hand is one pair that agrees" {
   }
 }
 
-test "pence with no name are judged with their pounds, whatever starts the bracket" {
-  figure = each("(about £5.50)", "[£5.50]", "(550p)", "(5.50 pounds)")
-  expect kinds("five pounds fifty {figure}") == [:agreement]
-  expect kinds("five pounds fifty {figure.replace("5.", "").replace("55", "5")}") == [:disagreement]
-}
-
-test "minus is a sign if the figure has one, whatever comes before that" {
-  pair = "minus five dollars " + each("(-$5)", "(i.e. -$5)", "(not more than -$5)")
-  expect kinds("a balance reading {pair}") == [:agreement]
-}
-
 test "a wording is set apart from a neighbor that it would join" {
   expect wordings("On May 5 about 600 (five hundred)")[0] == "exactly 500 (five hundred)"
   expect wordings("in row twenty about five (6)")[1] == "exactly six (6)"
@@ -126,52 +119,66 @@ test "a qualifier is copied whole, however it's joined to its amount" {
   }
 }
 
-fn in_title_case(text: Str) -> Text {
-  var cased = ""
-  for at, letter in text.bytes {
-    is_first = at == 0 or text[at - 1] is ' ' | '-'
-    cased.push(if is_first { letter.upper_ascii() } else { letter })
-  }
-
-  cased.replace(" And ", " and ")
-}
-
-type Capitals = lower | sentence | title | upper | only_name | all_but_name
-
-fn with_capitals(text: Str, capitals: Capitals) -> Text {
-  match capitals {
-    :lower => text
-    :sentence => text[..1].upper_ascii() + text[1..]
-    :title => in_title_case(text)
-    :upper => text.upper_ascii()
-    :only_name => text.replace("dollar", "Dollar")
-    :all_but_name => in_title_case(text).replace("Dollar", "dollar")
-  }
-}
-
-test "new words have the capitals of the unreadable ones that they replace" (
-  n: u32,
-  capitals: Capitals,
+test "no correction of any jumble is flagged again once it's pasted" (
+  outer: List<(u8, Bool)>,
+  inner: List<(u8, Bool)>,
 ) {
-  right = with_capitals("{spelt(Int(n) + 2)} dollars", capitals)
-  figure = "${(Int(n) + 2).with_commas()}"
-  for unreadable in [
-    "five thousnad dollars",
-    "one milion two hundred dollars",
-    "a hundered and fifty dollars",
-    "half a milion five hundred dollars",
-    "one million thousand dollars",
+  (before, after) = (put_together(outer.first_items(4)), put_together(outer.last_items(2)))
+  (left, right) = (put_together(inner.first_items(1)), put_together(inner.last_items(1)))
+  for pair in [
+    " ({put_together(inner)})",
+    " five ({left}6{right})",
+    "6 ({left} five {right})",
+    "about five {left} (60{right})",
+    "~600 ({left} five hundred)",
+    "60 in words: over five {right}",
   ] {
-    typed = with_capitals(unreadable, capitals)
-    for layout in ["{typed} ({figure})", "about {typed} ({figure} each)"] {
-      expect wordings(layout) == [layout.replace(typed, right)]
+    text = "{before}{pair}{after}"
+    for finding in findings_in(text) {
+      // Digits that stand alone have no pair to settle.
+      if finding.corrections.any(found => found.condition.starts_with("it means")) { continue }
+      for at, corrected in pasted(text, finding) {
+        end = finding.offset + finding.corrections[at].wording.size
+        for again in findings_in(corrected) {
+          is_elsewhere = again.offset + again.quote.size <= finding.offset or end <= again.offset
+          expect is_elsewhere or again.kind is :agreement | :near_pair
+        }
+      }
     }
   }
+}
 
-  for unreadable in ["five thousnad dollars", "five five hundred dollars"] {
-    expect wordings("{figure} ({with_capitals(unreadable, capitals)})") == ["{figure} ({right})"]
+table Qualifier | text: Str {
+  exact         | ""
+  about         | "about "
+  nearly        | "nearly "
+  over          | "over "
+}
+
+test "a correction settles its pair" (
+  said: i16,
+  shown: u32,
+  bottom: u8,
+  is_words_first: Bool,
+  qualifiers: (Qualifier, Qualifier),
+  units: (Measure, Measure),
+) {
+  for divisor in [1, 100, Int(bottom) + 1] {
+    in_words = Amount { number: try ratio.of(said).divided_by(ratio.of(divisor)), unit: units.0 }
+    number = try ratio.of(shown).divided_by(ratio.of(divisor))
+    for unit in [units.0, units.1] {
+      words = qualifiers.0.text + write_words.write(in_words, write_words.Style {})
+      digits = qualifiers.1.text
+        + write_figures.write(Amount { number, unit }, write_figures.plain_style())
+      text = if is_words_first { "{words} ({digits})" } else { "{digits} ({words})" }
+      for finding in findings_in(text) {
+        expect finding.corrections.size
+          >= if finding.kind is :agreement | :near_pair { 0 } else { 2 }
+        for correction in finding.corrections {
+          corrected = text.replace(finding.quote, correction.wording)
+          expect findings_in(corrected).map(again => again.kind) == [:agreement]
+        }
+      }
+    }
   }
-
-  expect wordings("{with_capitals("one milion two dollars", capitals)} ($1.500)")[0]
-    == "{with_capitals("one thousand five hundred dollars", capitals)} ($1,500)"
 }

@@ -1,4 +1,5 @@
-import ./helpers { Small, in_sentence, outline, spelt }
+import ./corrections { Correction }
+import ./helpers { Small, findings_in, in_sentence, kinds, messages, outline, put_together, spelt }
 
 fn number(text: Str) -> Ratio {
   (whole, decimals) = text.cut('.')
@@ -98,4 +99,64 @@ test "irregular groups are flagged, unless they could be a clause, a date or a l
     expect outline(in_sentence("{digits} million")) == [(:ambiguity, "{digits} million")]
     expect outline(in_sentence(digits)).is_empty() == (mark != "'")
   }
+}
+
+test "ambiguous digits are flagged once, in a pair or not" {
+  text =
+    each("one point five (1.500)", "1.500", "$1.500", "1.500kg", "1-1.500", "x1.500", "1/1.500")
+  expect messages(text) == ["ambiguous digit separators in 1.500"]
+}
+
+test "a lone figure gets a wording for each meaning" {
+  expect findings_in("It cost €12,5.")[0].corrections == [
+    Correction { condition: "it means one hundred twenty-five euros", wording: "€125" },
+    Correction { condition: "it means twelve euros and fifty cents", wording: "€12.50" },
+  ]
+}
+
+test "a clause's number isn't an amount, unless it has a unit or words" {
+  expect messages("See 4.2.1 and items 1,2,3.") == []
+  expect messages(each("$4.2.1", "four (4.2.1)")) == ["ambiguous digit separators in 4.2.1"]
+}
+
+// The proofs start from tokens, so this covers finding the digits, and quoting them.
+test "ambiguous digits are flagged where they stand, in any jumble" (
+  before: List<(u8, Bool)>,
+  after: List<(u8, Bool)>,
+) {
+  (start, end) = ("x\n\n{put_together(before)} x ", "x {put_together(after)}\n\nx")
+  for digits in ["7.250", "72,5", "0,725", "7.234,56", "7.234.567", "7\u{a0}234,56", "70,000,00"] {
+    for (left, right) in [
+      ("", " "),
+      ("(", ")"),
+      ("A", ""),
+      ("1/", "-"),
+      ("five ($", ") "),
+      ("*", "*"),
+    ] {
+      at = start.size + left.size
+      expect findings_in("{start}{left}{digits}{right}{end}").count(finding => {
+        finding.kind is :ambiguity
+          and finding.offset <= at
+          and at + digits.size <= finding.offset + finding.quote.size
+      }) == 1
+    }
+  }
+}
+
+test "digits aren't split at a separator that English doesn't use" {
+  expect messages("It is 1 234,567.") == ["ambiguous digit separators in 1 234,567"]
+  expect messages("1·500 (five hundred)") == ["ambiguous digit separators in 1·500"]
+  expect messages("1·5 (one point five)") == ["the words and the figures agree"]
+}
+
+test "a sum that has lost a digit isn't taken for a list or a clause" {
+  expect messages("1,50,00 shares") == ["ambiguous digit separators in 1,50,00"]
+  expect messages("1,23,45 crore") == ["ambiguous digit separators in 1,23,45"]
+}
+
+test "ambiguous digits are flagged even if the words fit them" {
+  expect kinds(
+    each("fifteen hundred (1.500)", "about one point five (1.500)", "1,5 (one and a half)")
+  ) == [:ambiguity]
 }

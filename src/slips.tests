@@ -1,7 +1,7 @@
 // A pair with a slip in a number word is unreadable, and its correction leaves no slip behind.
 import ./helpers {
-  Slip, Small, expect_either_order, expect_whole, in_digits, in_sentence, judged, kinds,
-  only_finding, outline, spelt, with_slip,
+  Slip, Small, expect_either_order, expect_whole, in_digits, in_sentence, judged, kinds, messages,
+  only_finding, outline, spelt, with_slip, wordings,
 }
 import ./spell { Manner }
 import ./tokens { tokenize }
@@ -210,4 +210,26 @@ test "a slip in the last scale makes the words unreadable too" (
   }
 
   if typed != "core" { expect_whole("{words} ({count})", :unreadable) }
+}
+
+test "a misspelt scale is replaced with the rest of its amount, and nothing else" {
+  expect wordings("two hundered fifty shares (250)") == ["two hundred fifty shares (250)"]
+  expect wordings("two hundered fifty dollars (250)") == ["two hundred fifty dollars (250)"]
+  expect wordings("two hundered ten Jamaican dollars ($10)") == ["ten Jamaican dollars ($10)"]
+  expect wordings("one in two hundered fifty (50%)") == ["fifty percent (50%)"]
+  expect wordings("one milion five hundred million thousand (5)") == ["five (5)"]
+}
+
+test "a misspelt scale doesn't hide digits that are ambiguous or broken" {
+  expect messages("one thousnad two hundred (1.200)")
+    == ["ambiguous digit separators in 1.200, and the words can't be read as one amount"]
+  expect messages("1.200 (one thousnad two hundred)")
+    == ["ambiguous digit separators in 1.200", "the words and the figures weren't compared"]
+  expect messages("one thousnad two hundred (1, 200)") == ["the words can't be read as one amount"]
+  expect wordings("one thousnad two hundred (1, 200)") == []
+}
+
+test "a slip in a last lakh or crore isn't taken for a noun" {
+  text = each("two lkah rupees (Rs. 2)", "Rupees Two Crroe (Rs. 2)", "twenty lkah (20)")
+  expect messages(text) == ["the words can't be read as one amount"]
 }

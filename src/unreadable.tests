@@ -1,3 +1,5 @@
+// A pair with a half that can't be read is reported, and corrected from its other half.
+import ./helpers { findings_in, messages, only_finding, spelt, wordings }
 import ./mentions
 import ./style_sheet
 import ./tokens { tokenize }
@@ -7,7 +9,7 @@ fn is_garbled(text: Str) -> Bool {
   find(tokens, mentions.find(tokens, style_sheet.parse(""))) is not none
 }
 
-test "slips" {
+test "a half that's one slip from an amount is garbled" {
   text = each(
     "$500 (five five hundred dollars)",
     "1,000 (one thousnad)",
@@ -23,7 +25,7 @@ test "slips" {
   expect is_garbled(text)
 }
 
-test "asides" {
+test "a bracket that says something else isn't garbled" {
   text = each(
     "$500 (ten percent)",
     "$500 (two years only)",
@@ -39,3 +41,78 @@ test "asides" {
 expect not is_garbled(
   each("twenty cores (20)", "two labs (Rs. 50,000)", "five rupees lab fee (Rs. 5)")
 )
+
+test "a half that can't be read is reported" {
+  words = only_finding("$1,500 (one thousand fve hundred dollars)")
+  expect words.message == "the words can't be read as one amount"
+  expect words.corrections[0].wording == "$1,500 (one thousand five hundred dollars)"
+
+  digits = only_finding("one thousand (1, 000)")
+  expect digits.message == "the figures can't be read as one amount"
+  expect digits.corrections[0].wording == "one thousand (1,000)"
+}
+
+test "a stray piece of a number isn't taken for a noun" {
+  text = each(
+    "five thousnad (5)",
+    "one million thousand (1,000,000)",
+    "100 (one hundred million million)",
+  )
+  expect messages(text) == ["the words can't be read as one amount"]
+  expect findings_in("five thousnad (5,000)")[0].corrections[0].wording == "five thousand (5,000)"
+}
+
+test "the wording for unreadable words keeps their capitals" {
+  expect wordings("Five Thousnad Dollars ($5,000)") == ["Five Thousand Dollars ($5,000)"]
+  expect wordings("ONE MILION TWO HUNDRED (200)") == ["TWO HUNDRED (200)"]
+}
+
+fn in_title_case(text: Str) -> Text {
+  var cased = ""
+  for at, letter in text.bytes {
+    is_first = at == 0 or text[at - 1] is ' ' | '-'
+    cased.push(if is_first { letter.upper_ascii() } else { letter })
+  }
+
+  cased.replace(" And ", " and ")
+}
+
+type Capitals = lower | sentence | title | upper | only_name | all_but_name
+
+fn with_capitals(text: Str, capitals: Capitals) -> Text {
+  match capitals {
+    :lower => text
+    :sentence => text[..1].upper_ascii() + text[1..]
+    :title => in_title_case(text)
+    :upper => text.upper_ascii()
+    :only_name => text.replace("dollar", "Dollar")
+    :all_but_name => in_title_case(text).replace("Dollar", "dollar")
+  }
+}
+
+test "new words have the capitals of the unreadable ones that they replace" (
+  n: u32,
+  capitals: Capitals,
+) {
+  right = with_capitals("{spelt(Int(n) + 2)} dollars", capitals)
+  figure = "${(Int(n) + 2).with_commas()}"
+  for unreadable in [
+    "five thousnad dollars",
+    "one milion two hundred dollars",
+    "a hundered and fifty dollars",
+    "half a milion five hundred dollars",
+    "one million thousand dollars",
+  ] {
+    typed = with_capitals(unreadable, capitals)
+    for layout in ["{typed} ({figure})", "about {typed} ({figure} each)"] {
+      expect wordings(layout) == [layout.replace(typed, right)]
+    }
+  }
+
+  for unreadable in ["five thousnad dollars", "five five hundred dollars"] {
+    expect wordings("{figure} ({with_capitals(unreadable, capitals)})") == ["{figure} ({right})"]
+  }
+
+  expect wordings("{with_capitals("one milion two dollars", capitals)} ($1.500)")[0]
+    == "{with_capitals("one thousand five hundred dollars", capitals)} ($1,500)"
+}

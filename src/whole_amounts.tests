@@ -149,3 +149,41 @@ test "and, however it's written, joins the end of an amount to its start" (
     }
   }
 }
+
+test "the start of an amount in words isn't dropped" {
+  text = each(
+    "a dollar and fifty cents ($0.50)",
+    "the half million dollars ($1,000,000)",
+    "quarter of a million (1,000,000)",
+    "the hundred and fifty dollars ($50)",
+    "one in every five (5%)",
+    "one and one-half of one percent (1%)",
+  )
+
+  expect kinds(text) == [:disagreement]
+}
+
+test "words aren't cut short at their coins or at a fraction" {
+  wrong = each(
+    "£5 in words: five pounds fifty",
+    "five dollars and one half of one cent ($0.005)",
+    "five dollars and a half ($0.50)",
+    "one crore two and a half lakh (1,00,000)",
+    "a million and a quarter (1,000,000.25)",
+  )
+
+  expect kinds(wrong) == [:disagreement]
+  expect kinds("Rs. 550.25 (Rupees Five Hundred and Fifty Paise Twenty Five Only)") == [:agreement]
+}
+
+test "a figure isn't judged by a part of it" {
+  text = each(
+    "Rs. 1 crore 25 lakh (Rupees Twenty Five Lakh)",
+    "5 dollars and 50 cents (fifty cents)",
+    "$5 mil (five dollars)",
+    "Rs 5L (Rupees Five)",
+    "|-$5 (five dollars)|",
+  )
+
+  expect kinds(text) == [:disagreement]
+}
