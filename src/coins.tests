@@ -1,6 +1,8 @@
 // A sum with coins in it passes for its own value, and not for a hundred times that or a part of
 // it.
+import server/scenarios
 import ./amount { Currency, Unit }
+import ./command { report_on, with_tool }
 import ./findings { Kind }
 import ./helpers {
   Small, expect_all_judged, expect_either_order, expect_whole, in_digits, in_sentence, kinds,
@@ -199,4 +201,79 @@ test "pence with no name are judged with their pounds, whatever starts the brack
   figure = each("(about £5.50)", "[£5.50]", "(550p)", "(5.50 pounds)")
   expect kinds("five pounds fifty {figure}") == [:agreement]
   expect kinds("five pounds fifty {figure.replace("5.", "").replace("55", "5")}") == [:disagreement]
+}
+
+test "coins that have an owner are reported in its currency" with scenarios {
+  with_tool(() => {
+    input = """
+      The fee is fifty euro cents (€50).
+
+      The fee is fifty euro cents (€0.50).
+
+      Par is fifty US cents ($0.50).
+
+      Pay Ten Euros and Fifty Euro Cents (€10.50).
+
+      """
+    expected = """
+      <stdin>:1:12: the words say €0.50, but the figures say €50
+        found:                    fifty euro cents (€50)
+        if the words are right:   fifty euro cents (€0.50)
+        if the figures are right: fifty euros (€50)
+      <stdin>:3:12: the words and the figures agree
+        found: fifty euro cents (€0.50)
+      <stdin>:5:8: the words and the figures agree
+        found: fifty US cents ($0.50)
+      <stdin>:7:5: the words and the figures agree
+        found: Ten Euros and Fifty Euro Cents (€10.50)
+
+      """
+    expect report_on("--all", input) == (1, expected)
+  })
+}
+
+test "with the currency in front, a coin takes only the last number" with scenarios {
+  with_tool(() => {
+    input = """
+      Pay Rupees Five Thousand Fifty Paise Only (Rs. 50.50).
+
+      Pay Rupees Five Thousand Fifty Paise Only (Rs. 5,000.50).
+
+      """
+    expected = """
+      <stdin>:1:5: the words say ₹5,000.50, but the figures say ₹50.50
+        found:                    Rupees Five Thousand Fifty Paise Only (Rs. 50.50)
+        if the words are right:   Rupees Five Thousand Fifty Paise Only (Rs. 5,000.50)
+        if the figures are right: Rupees Fifty and Fifty Paise Only (Rs. 50.50)
+      <stdin>:3:5: the words and the figures agree
+        found: Rupees Five Thousand Fifty Paise Only (Rs. 5,000.50)
+
+      """
+    expect report_on("--all", input) == (1, expected)
+  })
+}
+
+test "a hundred or more before the coins is their whole units" with scenarios {
+  with_tool(() => {
+    input = """
+      Pay Five Thousand One Hundred Twenty and Fifty Cents ($0.50).
+
+      The dividend is two hundred and fifty pence (250p).
+
+      It costs between ten and fifty cents ($0.50).
+
+      """
+    expected = """
+      <stdin>:1:5: the words say $5,120.50, but the figures say $0.50
+        found:                    Five Thousand One Hundred Twenty and Fifty Cents ($0.50)
+        if the words are right:   Five Thousand One Hundred Twenty and Fifty Cents ($5,120.50)
+        if the figures are right: Fifty Cents ($0.50)
+      <stdin>:3:17: the words and the figures agree
+        found: two hundred and fifty pence (250p)
+      <stdin>:5:26: the words and the figures agree
+        found: fifty cents ($0.50)
+
+      """
+    expect report_on("--all", input) == (1, expected)
+  })
 }

@@ -1,6 +1,8 @@
 // A half is judged with its currency, wherever that is named. One between two numbers goes to the
 // number that's in a pair.
+import server/scenarios
 import ./amount
+import ./command { report_on, with_tool }
 import ./helpers {
   Small, expect_all_judged, expect_either_order, expect_whole, in_digits, in_sentence, kinds,
   messages, outline, reports, spelt,
@@ -97,4 +99,21 @@ test "a currency that's named twice doesn't hide its pair" {
 
 test "a currency after the bracket has to be the figure's" {
   expect kinds("Five Thousand (€5,000) Dollars") == [:disagreement]
+}
+
+test "a clause's number doesn't take the currency of the sum after it" with scenarios {
+  with_tool(() => {
+    input = """
+      2.11 Rs. 5,00,000 (five lakh dollars) is due.
+
+      """
+    expected = """
+      <stdin>:1:6: the words say $5,00,000, but the figures say ₹5,00,000
+        found:                    Rs. 5,00,000 (five lakh dollars)
+        if the words are right:   $5,00,000 (five lakh dollars)
+        if the figures are right: Rs. 5,00,000 (five lakh rupees)
+
+      """
+    expect report_on("", input) == (1, expected)
+  })
 }

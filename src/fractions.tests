@@ -1,5 +1,7 @@
 // A fraction is judged whole, as a share beside a percentage or as a part of its unit.
+import server/scenarios
 import ./amount { Unit }
+import ./command { report_on, with_tool }
 import ./helpers {
   Measure, Small, expect_all_judged, expect_either_order, in_digits, in_sentence, judged, kinds,
   outline, spelt,
@@ -139,4 +141,69 @@ test "a fraction of something else isn't added to a sum" {
 test "a fraction isn't a hundredth of itself" {
   expect kinds(each("one fifth (0.2%)", "over half (0.5%)", "0.33% (about a third)"))
     == [:disagreement]
+}
+
+test "one in five is a fraction beside a percentage, and nowhere else" with scenarios {
+  with_tool(() => {
+    input = """
+      Nine out of ten (90%) agree, and six-in-ten (60%) vote.
+      Nearly one in five (19%) left, and 25% (one in four) stayed.
+      Two out of three (3) directors may act.
+
+      """
+    expected = """
+      <stdin>:1:1: the words and the figures agree
+        found: Nine out of ten (90%)
+      <stdin>:1:34: the words and the figures agree
+        found: six-in-ten (60%)
+      <stdin>:2:1: the words and the figures agree
+        found: Nearly one in five (19%)
+      <stdin>:2:36: the words and the figures agree
+        found: 25% (one in four)
+      <stdin>:3:12: the words and the figures agree
+        found: three (3)
+
+      """
+    expect report_on("--all", input) == (0, expected)
+  })
+}
+
+test "one in five is corrected as one fifth is" with scenarios {
+  with_tool(() => {
+    input = """
+      One in five (5%) adults smoke.
+
+      """
+    expected = """
+      <stdin>:1:1: the words say 20%, but the figures say 5%
+        found:                    One in five (5%)
+        if the words are right:   One in five (20%)
+        if the figures are right: Five percent (5%)
+
+      """
+    expect report_on("", input) == (1, expected)
+  })
+}
+
+test "a fraction of one cent is judged whole" with scenarios {
+  with_tool(() => {
+    input = """
+      Par value is one-tenth of one cent ($0.01).
+      Class B has one-hundredth of one cent ($0.0001).
+      Pay one half of five thousand dollars ($5,000).
+
+      """
+    expected = """
+      <stdin>:1:14: the words say 0.1 cents, but the figures say $0.01
+        found:                    one-tenth of one cent ($0.01)
+        if the words are right:   one-tenth of one cent ($0.001)
+        if the figures are right: one cent ($0.01)
+      <stdin>:2:13: the words and the figures agree
+        found: one-hundredth of one cent ($0.0001)
+      <stdin>:3:17: the words and the figures agree
+        found: five thousand dollars ($5,000)
+
+      """
+    expect report_on("--all", input) == (1, expected)
+  })
 }

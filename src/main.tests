@@ -1,9 +1,10 @@
 // These tests run the real main on a simulated machine.
 import server/scenarios { CommandResult, run_command, start_command, write_file }
+import ./command { report_on, with_tool }
 
 const lease = "\u{feff}Rent: five (5) payments.\r\nCafé: five thousand\r\n  dollars ($5,500).\r\n"
 
-fn with_tool(scene: fn()) {
+fn with_samples(scene: fn()) {
   scenarios.run(
     main,
     autostart: false,
@@ -26,7 +27,7 @@ const lease_report = """
   """
 
 test "a disagreement has its position and both wordings" with scenarios {
-  with_tool(() => {
+  with_samples(() => {
     expect run_command("news lease") == CommandResult {
       exit_code: 1,
       stdout: lease_report,
@@ -36,7 +37,7 @@ test "a disagreement has its position and both wordings" with scenarios {
 }
 
 test "the style sheet decides what's near enough" with scenarios {
-  with_tool(() => {
+  with_samples(() => {
     expect run_command("news") == CommandResult { stderr: "figures: 0 problems, 1 pair agrees\n" }
     strict = run_command("--style strict news")
     expect strict.exit_code == 1
@@ -45,7 +46,7 @@ test "the style sheet decides what's near enough" with scenarios {
 }
 
 test "--all lists the pairs that agree" with scenarios {
-  with_tool(() => {
+  with_samples(() => {
     expect run_command("--all", input: "\u{feff}In 2 (two) days") == CommandResult {
       stdout: "<stdin>:1:4: the words and the figures agree\n  found: 2 (two)\n",
       stderr: "figures: 0 problems, 1 pair agrees\n",
@@ -54,7 +55,7 @@ test "--all lists the pairs that agree" with scenarios {
 }
 
 test "a bad style sheet stops the run" with scenarios {
-  with_tool(() => {
+  with_samples(() => {
     expect run_command("-s backward news") == CommandResult {
       exit_code: 2,
       stderr: "figures: backward:2: this phrase can't change its direction\n",
@@ -66,7 +67,7 @@ test "a bad style sheet stops the run" with scenarios {
 }
 
 test "a file that can't be read doesn't stop the others" with scenarios {
-  with_tool(() => {
+  with_samples(() => {
     expect run_command("x lease") == CommandResult {
       exit_code: 2,
       stdout: lease_report,
@@ -78,7 +79,7 @@ test "a file that can't be read doesn't stop the others" with scenarios {
 
 test "other encodings are refused, and not passed" with scenarios {
   input: [u8; 2] = each([0xa3, '5'], ['5', 0])
-  with_tool(() => {
+  with_samples(() => {
     result = run_command("", input: input)
     expect result.exit_code == 2
     expect result.stderr.starts_with("figures: <stdin>: not plain text in UTF-8\n")
@@ -86,24 +87,18 @@ test "other encodings are refused, and not passed" with scenarios {
 }
 
 test "a document can't send escapes to the terminal" with scenarios {
-  with_tool(() => {
+  with_samples(() => {
     result = run_command("", input: "five (6 \u{1b})")
     expect result.exit_code == 1 and not result.stdout.has(0x1b)
   })
 }
 
 test "a reader that goes away ends the tool with 141" with scenarios {
-  with_tool(() => {
+  with_samples(() => {
     process = start_command("lease")
     process.close_output()
     expect process.wait_for_exit(1m) == 141
   })
-}
-
-// Returns the exit code and the report.
-fn report_on(options: Str, input: Str) -> (Int, Text) {
-  result = run_command(options, input: input)
-  (result.exit_code, result.stdout)
 }
 
 // `column` is that of the finding, or 0 if there's none.
@@ -152,136 +147,6 @@ test "any documents get their positions, their summary and their exit code" (
     var counts: List<Int> = [problems, agreements]
     if near_pairs > 0 { counts.push(near_pairs) }
     expect result.stderr.words().filter_map(word => word.to_int()) == counts
-  })
-}
-
-test "an ampersand continues an amount, and doesn't join two pairs" with scenarios {
-  with_tool(() => {
-    input = """
-      Pay Five Thousand Dollars & Fifty Cents ($5,000.50).
-      Pay Five Thousand & 50/100 Dollars ($5,000.50).
-      Allow five (5) & ten (10) days.
-
-      """
-    expected = """
-      <stdin>:1:5: the words and the figures agree
-        found: Five Thousand Dollars & Fifty Cents ($5,000.50)
-      <stdin>:2:5: the words and the figures agree
-        found: Five Thousand & 50/100 Dollars ($5,000.50)
-      <stdin>:3:7: the words and the figures agree
-        found: five (5)
-      <stdin>:3:18: the words and the figures agree
-        found: ten (10)
-
-      """
-    expect report_on("--all", input) == (0, expected)
-  })
-}
-
-test "words with an ampersand are corrected whole" with scenarios {
-  with_tool(() => {
-    input = """
-      Pay One Hundred & Fifty Pounds (£50).
-      Received Rs. 1,300/- (Rupees One Thousand Two Hundred & Fifty Only).
-
-      """
-    expected = """
-      <stdin>:1:5: the words say £150, but the figures say £50
-        found:                    One Hundred & Fifty Pounds (£50)
-        if the words are right:   One Hundred & Fifty Pounds (£150)
-        if the figures are right: Fifty Pounds (£50)
-      <stdin>:2:10: the words say ₹1,250, but the figures say ₹1,300
-        found:                    Rs. 1,300/- (Rupees One Thousand Two Hundred & Fifty Only)
-        if the words are right:   Rs. 1,250/- (Rupees One Thousand Two Hundred & Fifty Only)
-        if the figures are right: Rs. 1,300/- (Rupees One Thousand Three Hundred Only)
-
-      """
-    expect report_on("", input) == (1, expected)
-  })
-}
-
-test "one in five is a fraction beside a percentage, and nowhere else" with scenarios {
-  with_tool(() => {
-    input = """
-      Nine out of ten (90%) agree, and six-in-ten (60%) vote.
-      Nearly one in five (19%) left, and 25% (one in four) stayed.
-      Two out of three (3) directors may act.
-
-      """
-    expected = """
-      <stdin>:1:1: the words and the figures agree
-        found: Nine out of ten (90%)
-      <stdin>:1:34: the words and the figures agree
-        found: six-in-ten (60%)
-      <stdin>:2:1: the words and the figures agree
-        found: Nearly one in five (19%)
-      <stdin>:2:36: the words and the figures agree
-        found: 25% (one in four)
-      <stdin>:3:12: the words and the figures agree
-        found: three (3)
-
-      """
-    expect report_on("--all", input) == (0, expected)
-  })
-}
-
-test "one in five is corrected as one fifth is" with scenarios {
-  with_tool(() => {
-    input = """
-      One in five (5%) adults smoke.
-
-      """
-    expected = """
-      <stdin>:1:1: the words say 20%, but the figures say 5%
-        found:                    One in five (5%)
-        if the words are right:   One in five (20%)
-        if the figures are right: Five percent (5%)
-
-      """
-    expect report_on("", input) == (1, expected)
-  })
-}
-
-test "a fraction of one cent is judged whole" with scenarios {
-  with_tool(() => {
-    input = """
-      Par value is one-tenth of one cent ($0.01).
-      Class B has one-hundredth of one cent ($0.0001).
-      Pay one half of five thousand dollars ($5,000).
-
-      """
-    expected = """
-      <stdin>:1:14: the words say 0.1 cents, but the figures say $0.01
-        found:                    one-tenth of one cent ($0.01)
-        if the words are right:   one-tenth of one cent ($0.001)
-        if the figures are right: one cent ($0.01)
-      <stdin>:2:13: the words and the figures agree
-        found: one-hundredth of one cent ($0.0001)
-      <stdin>:3:17: the words and the figures agree
-        found: five thousand dollars ($5,000)
-
-      """
-    expect report_on("--all", input) == (1, expected)
-  })
-}
-
-test "a misspelt scale in the middle makes all of the words unreadable" with scenarios {
-  with_tool(() => {
-    input = """
-      Pay one milion two hundred thousand dollars ($200,000).
-      Pay one million two hundered thousand dollars ($1,200,000).
-
-      """
-    expected = """
-      <stdin>:1:5: the words can't be read as one amount
-        found:                    one milion two hundred thousand dollars ($200,000)
-        if the figures are right: two hundred thousand dollars ($200,000)
-      <stdin>:2:5: the words can't be read as one amount
-        found:                    one million two hundered thousand dollars ($1,200,000)
-        if the figures are right: one million two hundred thousand dollars ($1,200,000)
-
-      """
-    expect report_on("", input) == (1, expected)
   })
 }
 
@@ -358,86 +223,6 @@ test "further words follow only a sum or a percentage, and hold no number" with 
         found: fifty dollars ($50/month)
       <stdin>:2:9: the words and the figures agree
         found: about five hundred dollars ($510 monthly)
-
-      """
-    expect report_on("--all", input) == (0, expected)
-  })
-}
-
-test "a slip in a small number word makes all of the words unreadable" with scenarios {
-  with_tool(() => {
-    input = """
-      Pay one hundred fiften dollars ($100).
-      Pay twnety-five dollars ($5).
-      Pay Sevn Hundred Fifty Dollars ($150).
-      Pay twenty fvie dollars ($20 each).
-
-      """
-    expected = """
-      <stdin>:1:5: the words can't be read as one amount
-        found:                    one hundred fiften dollars ($100)
-        if the figures are right: one hundred dollars ($100)
-      <stdin>:2:5: the words can't be read as one amount
-        found:                    twnety-five dollars ($5)
-        if the figures are right: five dollars ($5)
-      <stdin>:3:5: the words can't be read as one amount
-        found:                    Sevn Hundred Fifty Dollars ($150)
-        if the figures are right: One Hundred Fifty Dollars ($150)
-      <stdin>:4:5: the words can't be read as one amount
-        found:                    twenty fvie dollars ($20 each)
-        if the figures are right: twenty dollars ($20 each)
-
-      """
-    expect report_on("", input) == (1, expected)
-  })
-}
-
-test "a slip counts as any or all of the words, in either half" with scenarios {
-  with_tool(() => {
-    input = """
-      Reply within thrity (60) days.
-      Allow one hundred twnety (120) days.
-      Pay $25 (twnety dollars).
-      Pay Five Thousnad Dollars ($5,000).
-
-      """
-    expected = """
-      <stdin>:1:14: the words can't be read as one amount
-        found:                    thrity (60)
-        if the figures are right: sixty (60)
-      <stdin>:2:7: the words can't be read as one amount
-        found:                    one hundred twnety (120)
-        if the figures are right: one hundred twenty (120)
-      <stdin>:3:5: the words can't be read as one amount
-        found:                    $25 (twnety dollars)
-        if the figures are right: $25 (twenty-five dollars)
-      <stdin>:4:5: the words can't be read as one amount
-        found:                    Five Thousnad Dollars ($5,000)
-        if the figures are right: Five Thousand Dollars ($5,000)
-
-      """
-    expect report_on("", input) == (1, expected)
-  })
-}
-
-test "everyday words and known misspellings aren't slips" with scenarios {
-  with_tool(() => {
-    input = """
-      As set forth five (5) days apply.
-      We hired twenty men (20).
-      The fifth two (2) year term ends.
-      Reply within fourty-five (45) days.
-
-      """
-    expected = """
-      <stdin>:1:14: the words and the figures agree
-        found: five (5)
-      <stdin>:2:10: the words and the figures agree
-        found: twenty men (20)
-      <stdin>:3:11: the words and the figures agree
-        found: two (2)
-      <stdin>:4:14: the words and the figures agree
-        found: fourty-five (45)
 
       """
     expect report_on("--all", input) == (0, expected)
@@ -851,172 +636,6 @@ test "a bad line for percentages stops the run" with scenarios {
   })
 }
 
-test "a count keeps its M or B, and metres aren't millions" with scenarios {
-  with_tool(() => {
-    input = """
-      We issued five hundred (500M) shares.
-
-      It has two users (2B users).
-
-      We sold one million two hundred and fifty thousand shares (1.25M shares).
-
-      The bridge is two hundred metres (200 m) long and cost $3 million.
-
-      We bought five million (5m) shares.
-
-      We kept five hundred (500m) shares.
-
-      """
-    expected = """
-      <stdin>:1:11: the words say 500, but the figures say 500,000,000
-        found:                    five hundred (500M)
-        if the words are right:   five hundred (500)
-        if the figures are right: five hundred million (500M)
-      <stdin>:3:8: the words say 2, but the figures say 2,000,000,000
-        found:                    two users (2B users)
-        if the words are right:   two users (2 users)
-        if the figures are right: two billion users (2B users)
-      <stdin>:5:9: the words and the figures agree
-        found: one million two hundred and fifty thousand shares (1.25M shares)
-      <stdin>:7:15: the words and the figures agree
-        found: two hundred metres (200 m)
-      <stdin>:9:11: the words and the figures agree
-        found: five million (5m)
-      <stdin>:11:9: the words and the figures weren't compared
-        found: five hundred (500m)
-
-      """
-    expect report_on("--all --unchecked", input) == (1, expected)
-  })
-}
-
-test "a currency or a nation before a coin says whose it is" with scenarios {
-  with_tool(() => {
-    input = """
-      The fee is fifty euro cents (€50).
-
-      The fee is fifty euro cents (€0.50).
-
-      Par is fifty US cents ($0.50).
-
-      Pay Ten Euros and Fifty Euro Cents (€10.50).
-
-      """
-    expected = """
-      <stdin>:1:12: the words say €0.50, but the figures say €50
-        found:                    fifty euro cents (€50)
-        if the words are right:   fifty euro cents (€0.50)
-        if the figures are right: fifty euros (€50)
-      <stdin>:3:12: the words and the figures agree
-        found: fifty euro cents (€0.50)
-      <stdin>:5:8: the words and the figures agree
-        found: fifty US cents ($0.50)
-      <stdin>:7:5: the words and the figures agree
-        found: Ten Euros and Fifty Euro Cents (€10.50)
-
-      """
-    expect report_on("--all", input) == (1, expected)
-  })
-}
-
-test "with the currency in front, a coin takes only the last number" with scenarios {
-  with_tool(() => {
-    input = """
-      Pay Rupees Five Thousand Fifty Paise Only (Rs. 50.50).
-
-      Pay Rupees Five Thousand Fifty Paise Only (Rs. 5,000.50).
-
-      """
-    expected = """
-      <stdin>:1:5: the words say ₹5,000.50, but the figures say ₹50.50
-        found:                    Rupees Five Thousand Fifty Paise Only (Rs. 50.50)
-        if the words are right:   Rupees Five Thousand Fifty Paise Only (Rs. 5,000.50)
-        if the figures are right: Rupees Fifty and Fifty Paise Only (Rs. 50.50)
-      <stdin>:3:5: the words and the figures agree
-        found: Rupees Five Thousand Fifty Paise Only (Rs. 5,000.50)
-
-      """
-    expect report_on("--all", input) == (1, expected)
-  })
-}
-
-test "a hundred or more before the coins is their whole units" with scenarios {
-  with_tool(() => {
-    input = """
-      Pay Five Thousand One Hundred Twenty and Fifty Cents ($0.50).
-
-      The dividend is two hundred and fifty pence (250p).
-
-      It costs between ten and fifty cents ($0.50).
-
-      """
-    expected = """
-      <stdin>:1:5: the words say $5,120.50, but the figures say $0.50
-        found:                    Five Thousand One Hundred Twenty and Fifty Cents ($0.50)
-        if the words are right:   Five Thousand One Hundred Twenty and Fifty Cents ($5,120.50)
-        if the figures are right: Fifty Cents ($0.50)
-      <stdin>:3:17: the words and the figures agree
-        found: two hundred and fifty pence (250p)
-      <stdin>:5:26: the words and the figures agree
-        found: fifty cents ($0.50)
-
-      """
-    expect report_on("--all", input) == (1, expected)
-  })
-}
-
-test "a comma after hundred continues the amount" with scenarios {
-  with_tool(() => {
-    input = """
-      Pay Two Hundred, Fifty Thousand Dollars ($50,000).
-
-      Pay One Thousand, Five Hundred, and Fifty Dollars ($1,550).
-
-      Lots are of one hundred, two hundred (200) or more.
-
-      """
-    expected = """
-      <stdin>:1:5: the words say $250,000, but the figures say $50,000
-        found:                    Two Hundred, Fifty Thousand Dollars ($50,000)
-        if the words are right:   Two Hundred, Fifty Thousand Dollars ($250,000)
-        if the figures are right: Fifty Thousand Dollars ($50,000)
-      <stdin>:3:5: the words and the figures agree
-        found: One Thousand, Five Hundred, and Fifty Dollars ($1,550)
-      <stdin>:5:26: the words and the figures agree
-        found: two hundred (200)
-
-      """
-    expect report_on("--all", input) == (1, expected)
-  })
-}
-
-test "number words that run together are read as if they were spaced" with scenarios {
-  with_tool(() => {
-    input = """
-      Pay One Hundred Twentyfive Dollars ($100).
-
-      Pay Two Hundred FiftyThousand Dollars ($250,000).
-
-      Reply within twentyfive (30) days.
-
-      """
-    expected = """
-      <stdin>:1:5: the words say $125, but the figures say $100
-        found:                    One Hundred Twentyfive Dollars ($100)
-        if the words are right:   One Hundred Twentyfive Dollars ($125)
-        if the figures are right: One Hundred Dollars ($100)
-      <stdin>:3:5: the words and the figures agree
-        found: Two Hundred FiftyThousand Dollars ($250,000)
-      <stdin>:5:14: the words say 25, but the figures say 30
-        found:                    twentyfive (30)
-        if the words are right:   twentyfive (25)
-        if the figures are right: thirty (30)
-
-      """
-    expect report_on("--all", input) == (1, expected)
-  })
-}
-
 test "over keeps its side with two words before its amount" with scenarios {
   with_tool(() => {
     input = """
@@ -1049,23 +668,6 @@ test "over keeps its side with two words before its amount" with scenarios {
 
       """
     expect report_on("--all", input) == (1, expected)
-  })
-}
-
-test "a clause's number doesn't take the currency of the sum after it" with scenarios {
-  with_tool(() => {
-    input = """
-      2.11 Rs. 5,00,000 (five lakh dollars) is due.
-
-      """
-    expected = """
-      <stdin>:1:6: the words say $5,00,000, but the figures say ₹5,00,000
-        found:                    Rs. 5,00,000 (five lakh dollars)
-        if the words are right:   $5,00,000 (five lakh dollars)
-        if the figures are right: Rs. 5,00,000 (five lakh rupees)
-
-      """
-    expect report_on("", input) == (1, expected)
   })
 }
 

@@ -1,4 +1,6 @@
 // Number words with no space between them are read as if they had one.
+import server/scenarios
+import ./command { report_on, with_tool }
 import ./helpers { Small, expect_either_order, expect_whole, in_sentence, outline, spelt, wordings }
 import ./spell { Manner }
 
@@ -68,4 +70,31 @@ test "a missing space doesn't change the capitals of a correction" {
 test "a pair that starts inside a word doesn't pass" {
   before = each("five million", "5", "a few")
   expect outline(in_sentence("{before} hundredfifty (50)")) == [(:unreadable, "fifty (50)")]
+}
+
+test "number words that run together are read as if they were spaced" with scenarios {
+  with_tool(() => {
+    input = """
+      Pay One Hundred Twentyfive Dollars ($100).
+
+      Pay Two Hundred FiftyThousand Dollars ($250,000).
+
+      Reply within twentyfive (30) days.
+
+      """
+    expected = """
+      <stdin>:1:5: the words say $125, but the figures say $100
+        found:                    One Hundred Twentyfive Dollars ($100)
+        if the words are right:   One Hundred Twentyfive Dollars ($125)
+        if the figures are right: One Hundred Dollars ($100)
+      <stdin>:3:5: the words and the figures agree
+        found: Two Hundred FiftyThousand Dollars ($250,000)
+      <stdin>:5:14: the words say 25, but the figures say 30
+        found:                    twentyfive (30)
+        if the words are right:   twentyfive (25)
+        if the figures are right: thirty (30)
+
+      """
+    expect report_on("--all", input) == (1, expected)
+  })
 }

@@ -1,5 +1,7 @@
 // A letter after a count's digits is a scale, or a noun that the words name too, or else the pair
 // isn't compared. It's never dropped.
+import server/scenarios
+import ./command { report_on, with_tool }
 import ./findings { Kind }
 import ./helpers { Small, expect_either_order, expect_whole, in_sentence, kinds, outline, spelt }
 
@@ -71,4 +73,43 @@ test "a clause's letter is a scale beside words, but doesn't make its number amb
   expect outline(in_sentence("Section two (2B)")) == [(:disagreement, "two (2B)")]
   expect outline(in_sentence("Section 4.2.1B")) == []
   expect outline(in_sentence("1,23,45M")) == [(:ambiguity, "1,23,45M")]
+}
+
+test "a count keeps its M or B, and metres aren't millions" with scenarios {
+  with_tool(() => {
+    input = """
+      We issued five hundred (500M) shares.
+
+      It has two users (2B users).
+
+      We sold one million two hundred and fifty thousand shares (1.25M shares).
+
+      The bridge is two hundred metres (200 m) long and cost $3 million.
+
+      We bought five million (5m) shares.
+
+      We kept five hundred (500m) shares.
+
+      """
+    expected = """
+      <stdin>:1:11: the words say 500, but the figures say 500,000,000
+        found:                    five hundred (500M)
+        if the words are right:   five hundred (500)
+        if the figures are right: five hundred million (500M)
+      <stdin>:3:8: the words say 2, but the figures say 2,000,000,000
+        found:                    two users (2B users)
+        if the words are right:   two users (2 users)
+        if the figures are right: two billion users (2B users)
+      <stdin>:5:9: the words and the figures agree
+        found: one million two hundred and fifty thousand shares (1.25M shares)
+      <stdin>:7:15: the words and the figures agree
+        found: two hundred metres (200 m)
+      <stdin>:9:11: the words and the figures agree
+        found: five million (5m)
+      <stdin>:11:9: the words and the figures weren't compared
+        found: five hundred (500m)
+
+      """
+    expect report_on("--all --unchecked", input) == (1, expected)
+  })
 }

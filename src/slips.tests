@@ -1,4 +1,6 @@
 // A pair with a slip in a number word is unreadable, and its correction leaves no slip behind.
+import server/scenarios
+import ./command { report_on, with_tool }
 import ./helpers {
   Slip, Small, expect_either_order, expect_whole, in_digits, in_sentence, judged, kinds, messages,
   only_finding, outline, spelt, with_slip, wordings,
@@ -232,4 +234,104 @@ test "a misspelt scale doesn't hide digits that are ambiguous or broken" {
 test "a slip in a last lakh or crore isn't taken for a noun" {
   text = each("two lkah rupees (Rs. 2)", "Rupees Two Crroe (Rs. 2)", "twenty lkah (20)")
   expect messages(text) == ["the words can't be read as one amount"]
+}
+
+test "a misspelt scale in the middle makes all of the words unreadable" with scenarios {
+  with_tool(() => {
+    input = """
+      Pay one milion two hundred thousand dollars ($200,000).
+      Pay one million two hundered thousand dollars ($1,200,000).
+
+      """
+    expected = """
+      <stdin>:1:5: the words can't be read as one amount
+        found:                    one milion two hundred thousand dollars ($200,000)
+        if the figures are right: two hundred thousand dollars ($200,000)
+      <stdin>:2:5: the words can't be read as one amount
+        found:                    one million two hundered thousand dollars ($1,200,000)
+        if the figures are right: one million two hundred thousand dollars ($1,200,000)
+
+      """
+    expect report_on("", input) == (1, expected)
+  })
+}
+
+test "a slip in a small number word makes all of the words unreadable" with scenarios {
+  with_tool(() => {
+    input = """
+      Pay one hundred fiften dollars ($100).
+      Pay twnety-five dollars ($5).
+      Pay Sevn Hundred Fifty Dollars ($150).
+      Pay twenty fvie dollars ($20 each).
+
+      """
+    expected = """
+      <stdin>:1:5: the words can't be read as one amount
+        found:                    one hundred fiften dollars ($100)
+        if the figures are right: one hundred dollars ($100)
+      <stdin>:2:5: the words can't be read as one amount
+        found:                    twnety-five dollars ($5)
+        if the figures are right: five dollars ($5)
+      <stdin>:3:5: the words can't be read as one amount
+        found:                    Sevn Hundred Fifty Dollars ($150)
+        if the figures are right: One Hundred Fifty Dollars ($150)
+      <stdin>:4:5: the words can't be read as one amount
+        found:                    twenty fvie dollars ($20 each)
+        if the figures are right: twenty dollars ($20 each)
+
+      """
+    expect report_on("", input) == (1, expected)
+  })
+}
+
+test "a slip counts as any or all of the words, in either half" with scenarios {
+  with_tool(() => {
+    input = """
+      Reply within thrity (60) days.
+      Allow one hundred twnety (120) days.
+      Pay $25 (twnety dollars).
+      Pay Five Thousnad Dollars ($5,000).
+
+      """
+    expected = """
+      <stdin>:1:14: the words can't be read as one amount
+        found:                    thrity (60)
+        if the figures are right: sixty (60)
+      <stdin>:2:7: the words can't be read as one amount
+        found:                    one hundred twnety (120)
+        if the figures are right: one hundred twenty (120)
+      <stdin>:3:5: the words can't be read as one amount
+        found:                    $25 (twnety dollars)
+        if the figures are right: $25 (twenty-five dollars)
+      <stdin>:4:5: the words can't be read as one amount
+        found:                    Five Thousnad Dollars ($5,000)
+        if the figures are right: Five Thousand Dollars ($5,000)
+
+      """
+    expect report_on("", input) == (1, expected)
+  })
+}
+
+test "everyday words and known misspellings aren't slips" with scenarios {
+  with_tool(() => {
+    input = """
+      As set forth five (5) days apply.
+      We hired twenty men (20).
+      The fifth two (2) year term ends.
+      Reply within fourty-five (45) days.
+
+      """
+    expected = """
+      <stdin>:1:14: the words and the figures agree
+        found: five (5)
+      <stdin>:2:10: the words and the figures agree
+        found: twenty men (20)
+      <stdin>:3:11: the words and the figures agree
+        found: two (2)
+      <stdin>:4:14: the words and the figures agree
+        found: fourty-five (45)
+
+      """
+    expect report_on("--all", input) == (0, expected)
+  })
 }

@@ -1,6 +1,8 @@
 // People write amounts in ways that the program's own speller doesn't. These tests build them from
 // their parts, and expect that all of each is judged.
+import server/scenarios
 import ./amount { Unit }
+import ./command { report_on, with_tool }
 import ./findings { Kind }
 import ./helpers {
   Small, expect_all_judged, expect_either_order, expect_whole, in_digits, in_sentence, kinds,
@@ -186,4 +188,74 @@ test "a figure isn't judged by a part of it" {
   )
 
   expect kinds(text) == [:disagreement]
+}
+
+test "an ampersand continues an amount, and doesn't join two pairs" with scenarios {
+  with_tool(() => {
+    input = """
+      Pay Five Thousand Dollars & Fifty Cents ($5,000.50).
+      Pay Five Thousand & 50/100 Dollars ($5,000.50).
+      Allow five (5) & ten (10) days.
+
+      """
+    expected = """
+      <stdin>:1:5: the words and the figures agree
+        found: Five Thousand Dollars & Fifty Cents ($5,000.50)
+      <stdin>:2:5: the words and the figures agree
+        found: Five Thousand & 50/100 Dollars ($5,000.50)
+      <stdin>:3:7: the words and the figures agree
+        found: five (5)
+      <stdin>:3:18: the words and the figures agree
+        found: ten (10)
+
+      """
+    expect report_on("--all", input) == (0, expected)
+  })
+}
+
+test "words with an ampersand are corrected whole" with scenarios {
+  with_tool(() => {
+    input = """
+      Pay One Hundred & Fifty Pounds (£50).
+      Received Rs. 1,300/- (Rupees One Thousand Two Hundred & Fifty Only).
+
+      """
+    expected = """
+      <stdin>:1:5: the words say £150, but the figures say £50
+        found:                    One Hundred & Fifty Pounds (£50)
+        if the words are right:   One Hundred & Fifty Pounds (£150)
+        if the figures are right: Fifty Pounds (£50)
+      <stdin>:2:10: the words say ₹1,250, but the figures say ₹1,300
+        found:                    Rs. 1,300/- (Rupees One Thousand Two Hundred & Fifty Only)
+        if the words are right:   Rs. 1,250/- (Rupees One Thousand Two Hundred & Fifty Only)
+        if the figures are right: Rs. 1,300/- (Rupees One Thousand Three Hundred Only)
+
+      """
+    expect report_on("", input) == (1, expected)
+  })
+}
+
+test "a comma after hundred continues the amount" with scenarios {
+  with_tool(() => {
+    input = """
+      Pay Two Hundred, Fifty Thousand Dollars ($50,000).
+
+      Pay One Thousand, Five Hundred, and Fifty Dollars ($1,550).
+
+      Lots are of one hundred, two hundred (200) or more.
+
+      """
+    expected = """
+      <stdin>:1:5: the words say $250,000, but the figures say $50,000
+        found:                    Two Hundred, Fifty Thousand Dollars ($50,000)
+        if the words are right:   Two Hundred, Fifty Thousand Dollars ($250,000)
+        if the figures are right: Fifty Thousand Dollars ($50,000)
+      <stdin>:3:5: the words and the figures agree
+        found: One Thousand, Five Hundred, and Fifty Dollars ($1,550)
+      <stdin>:5:26: the words and the figures agree
+        found: two hundred (200)
+
+      """
+    expect report_on("--all", input) == (1, expected)
+  })
 }
