@@ -1,4 +1,6 @@
 // A bracket between two sums or two percentages changes nothing that's said of them.
+import server/scenarios
+import ./command { report_on, with_tool }
 import ./helpers { Small, expect_insertion_kept, in_sentence, judged, outline, spelt, wordings }
 
 const samples: List<Text> = [
@@ -66,4 +68,24 @@ test "an aside's dollar sign isn't escaped along with the figure's" {
   expect wordings(in_sentence(`five dollars (in US$) (\$6)`))[0] == `five dollars (in US$) (\$5)`
   expect wordings(in_sentence(`five thousnad dollars (in US$) (\$6)`))
     == [`six dollars (in US$) (\$6)`]
+}
+
+test "an aside is quoted, and kept in each correction" with scenarios {
+  with_tool(() => {
+    input = """
+      Tenant pays Five Thousand Dollars (the "Deposit") ($5,500).
+      The rate is 6% (the "Base Rate") (six percent).
+
+      """
+    expected = """
+      <stdin>:1:13: the words say $5,000, but the figures say $5,500
+        found:                    Five Thousand Dollars (the "Deposit") ($5,500)
+        if the words are right:   Five Thousand Dollars (the "Deposit") ($5,000)
+        if the figures are right: Five Thousand Five Hundred Dollars (the "Deposit") ($5,500)
+      <stdin>:2:13: the words and the figures agree
+        found: 6% (the "Base Rate") (six percent)
+
+      """
+    expect report_on("--all", input) == (1, expected)
+  })
 }

@@ -1,4 +1,6 @@
 // Basis points and percentage points are percentages, and a correction keeps each as it's written.
+import server/scenarios
+import ./command { report_on, with_tool }
 import ./helpers {
   expect_either_order, expect_whole, in_digits, in_sentence, judged, outline, spelt, wordings,
 }
@@ -85,3 +87,51 @@ test "a bare half is in the unit that's named after it, and not in the other hal
 }
 
 expect wordings(in_sentence("a 25-basis-point (ten bps) rise"))[0] == "10-basis-point (ten bps)"
+
+test "basis points and percentage points are corrected in their own units" with scenarios {
+  with_tool(() => {
+    input = """
+      The margin is fifty basis points (75 bps).
+      On default add one hundred twelve and a half basis points (1.25%).
+      The floor falls by two percentage points (3%).
+
+      """
+    expected = """
+      <stdin>:1:15: the words say 50 bps, but the figures say 75 bps
+        found:                    fifty basis points (75 bps)
+        if the words are right:   fifty basis points (50 bps)
+        if the figures are right: seventy-five basis points (75 bps)
+      <stdin>:2:16: the words say 112.5 bps, but the figures say 1.25%
+        found:                    one hundred twelve and a half basis points (1.25%)
+        if the words are right:   one hundred twelve and a half basis points (1.1250%)
+        if the figures are right: one hundred twenty-five basis points (1.25%)
+      <stdin>:3:20: the words say 2%, but the figures say 3%
+        found:                    two percentage points (3%)
+        if the words are right:   two percentage points (2%)
+        if the figures are right: three percentage points (3%)
+
+      """
+    expect report_on("", input) == (1, expected)
+  })
+}
+
+test "basis points agree with percentages" with scenarios {
+  with_tool(() => {
+    input = """
+      The fee is fifty basis points (0.50% per annum).
+      Rates rose nearly two percentage points (195 bps).
+      The cap is 25 bp (one quarter of one percent).
+
+      """
+    expected = """
+      <stdin>:1:12: the words and the figures agree
+        found: fifty basis points (0.50% per annum)
+      <stdin>:2:12: the words and the figures agree
+        found: nearly two percentage points (195 bps)
+      <stdin>:3:12: the words and the figures agree
+        found: 25 bp (one quarter of one percent)
+
+      """
+    expect report_on("--all --unchecked", input) == (0, expected)
+  })
+}

@@ -1,4 +1,6 @@
 // Words such as "per month" after a bracket's sum or percentage change nothing that's said of it.
+import server/scenarios
+import ./command { report_on, with_tool }
 import ./helpers { Small, expect_insertion_kept, in_sentence, judged, kinds, spelt }
 
 const starts: List<Text> = [
@@ -72,4 +74,54 @@ test "nor is one with other words, with no unit or with no end" {
 test "words that only lead up to further ones aren't taken for a garbled amount" {
   bracket = each("five dollars, plus VAT", "five dollars and/or goods", "ten percent, per annum")
   expect judged(in_sentence("$5 ({bracket})")) == []
+}
+
+test "a bracket with further words is checked, and its corrections keep them" with scenarios {
+  with_tool(() => {
+    input = """
+      Rent is Five Thousand Dollars ($5,100 per month).
+      Interest is five percent (6% p.a.).
+      The fee is £900 (eight hundred pounds plus VAT).
+
+      """
+    expected = """
+      <stdin>:1:9: the words say $5,000, but the figures say $5,100
+        found:                    Five Thousand Dollars ($5,100 per month)
+        if the words are right:   Five Thousand Dollars ($5,000 per month)
+        if the figures are right: Five Thousand One Hundred Dollars ($5,100 per month)
+      <stdin>:2:13: the words say 5%, but the figures say 6%
+        found:                    five percent (6% p.a.)
+        if the words are right:   five percent (5% p.a.)
+        if the figures are right: six percent (6% p.a.)
+      <stdin>:3:12: the words say £800, but the figures say £900
+        found:                    £900 (eight hundred pounds plus VAT)
+        if the words are right:   £800 (eight hundred pounds plus VAT)
+        if the figures are right: £900 (nine hundred pounds plus VAT)
+
+      """
+    expect report_on("", input) == (1, expected)
+  })
+}
+
+test "further words follow only a sum or a percentage, and hold no number" with scenarios {
+  with_tool(() => {
+    input = """
+      Pay ten dollars ($10 per share) and then fifty dollars ($50/month).
+      Rent is about five hundred dollars ($510 monthly).
+      Growth was five percent (3% last year).
+      Pay five thousand dollars ($3,000 plus $2,000 in shares).
+      We print twelve (1 per month).
+
+      """
+    expected = """
+      <stdin>:1:5: the words and the figures agree
+        found: ten dollars ($10 per share)
+      <stdin>:1:42: the words and the figures agree
+        found: fifty dollars ($50/month)
+      <stdin>:2:9: the words and the figures agree
+        found: about five hundred dollars ($510 monthly)
+
+      """
+    expect report_on("--all", input) == (0, expected)
+  })
 }

@@ -150,85 +150,6 @@ test "any documents get their positions, their summary and their exit code" (
   })
 }
 
-test "Markdown's escaped dollar sign is read, and kept" with scenarios {
-  with_tool(() => {
-    input = """
-      Pay Five Thousand Dollars (\\$5,100).
-      Pay ten dollars (US\\$10) within thirty (30) days.
-
-      """
-    expected = """
-      <stdin>:1:5: the words say $5,000, but the figures say $5,100
-        found:                    Five Thousand Dollars (\\$5,100)
-        if the words are right:   Five Thousand Dollars (\\$5,000)
-        if the figures are right: Five Thousand One Hundred Dollars (\\$5,100)
-      <stdin>:2:5: the words and the figures agree
-        found: ten dollars (US\\$10)
-      <stdin>:2:33: the words and the figures agree
-        found: thirty (30)
-
-      """
-    expect report_on("--all", input) == (1, expected)
-  })
-}
-
-test "a pair that runs over lines is printed as it would be typed on one" with scenarios {
-  with_tool(() => {
-    (_, report) = report_on("", "> Pay twenty-\n> five dollars ($26).\n")
-    expect report.contains("if the words are right:   twenty-five dollars ($25)\n")
-  })
-}
-
-test "a bracket with further words is checked, and its corrections keep them" with scenarios {
-  with_tool(() => {
-    input = """
-      Rent is Five Thousand Dollars ($5,100 per month).
-      Interest is five percent (6% p.a.).
-      The fee is £900 (eight hundred pounds plus VAT).
-
-      """
-    expected = """
-      <stdin>:1:9: the words say $5,000, but the figures say $5,100
-        found:                    Five Thousand Dollars ($5,100 per month)
-        if the words are right:   Five Thousand Dollars ($5,000 per month)
-        if the figures are right: Five Thousand One Hundred Dollars ($5,100 per month)
-      <stdin>:2:13: the words say 5%, but the figures say 6%
-        found:                    five percent (6% p.a.)
-        if the words are right:   five percent (5% p.a.)
-        if the figures are right: six percent (6% p.a.)
-      <stdin>:3:12: the words say £800, but the figures say £900
-        found:                    £900 (eight hundred pounds plus VAT)
-        if the words are right:   £800 (eight hundred pounds plus VAT)
-        if the figures are right: £900 (nine hundred pounds plus VAT)
-
-      """
-    expect report_on("", input) == (1, expected)
-  })
-}
-
-test "further words follow only a sum or a percentage, and hold no number" with scenarios {
-  with_tool(() => {
-    input = """
-      Pay ten dollars ($10 per share) and then fifty dollars ($50/month).
-      Rent is about five hundred dollars ($510 monthly).
-      Growth was five percent (3% last year).
-      Pay five thousand dollars ($3,000 plus $2,000 in shares).
-      We print twelve (1 per month).
-
-      """
-    expected = """
-      <stdin>:1:5: the words and the figures agree
-        found: ten dollars ($10 per share)
-      <stdin>:1:42: the words and the figures agree
-        found: fifty dollars ($50/month)
-      <stdin>:2:9: the words and the figures agree
-        found: about five hundred dollars ($510 monthly)
-
-      """
-    expect report_on("--all", input) == (0, expected)
-  })
-}
-
 test "a cap is exact to the end of its sentence" with scenarios {
   with_tool(() => {
     input = """
@@ -274,178 +195,6 @@ test "a rule for approx. covers approx" with scenarios {
 
       """
     expect report_on("--style sheet.txt", input) == (1, expected)
-  })
-}
-
-test "basis points and percentage points are corrected in their own units" with scenarios {
-  with_tool(() => {
-    input = """
-      The margin is fifty basis points (75 bps).
-      On default add one hundred twelve and a half basis points (1.25%).
-      The floor falls by two percentage points (3%).
-
-      """
-    expected = """
-      <stdin>:1:15: the words say 50 bps, but the figures say 75 bps
-        found:                    fifty basis points (75 bps)
-        if the words are right:   fifty basis points (50 bps)
-        if the figures are right: seventy-five basis points (75 bps)
-      <stdin>:2:16: the words say 112.5 bps, but the figures say 1.25%
-        found:                    one hundred twelve and a half basis points (1.25%)
-        if the words are right:   one hundred twelve and a half basis points (1.1250%)
-        if the figures are right: one hundred twenty-five basis points (1.25%)
-      <stdin>:3:20: the words say 2%, but the figures say 3%
-        found:                    two percentage points (3%)
-        if the words are right:   two percentage points (2%)
-        if the figures are right: three percentage points (3%)
-
-      """
-    expect report_on("", input) == (1, expected)
-  })
-}
-
-test "basis points agree with percentages" with scenarios {
-  with_tool(() => {
-    input = """
-      The fee is fifty basis points (0.50% per annum).
-      Rates rose nearly two percentage points (195 bps).
-      The cap is 25 bp (one quarter of one percent).
-
-      """
-    expected = """
-      <stdin>:1:12: the words and the figures agree
-        found: fifty basis points (0.50% per annum)
-      <stdin>:2:12: the words and the figures agree
-        found: nearly two percentage points (195 bps)
-      <stdin>:3:12: the words and the figures agree
-        found: 25 bp (one quarter of one percent)
-
-      """
-    expect report_on("--all --unchecked", input) == (0, expected)
-  })
-}
-
-test "ordinals are compared, and corrected with their endings" with scenarios {
-  with_tool(() => {
-    input = """
-      Rent is late after the fifth (10th) day.
-      It rises on the 22nd (Twenty-First) of May.
-      Notice is due by the one hundred twelfth (113th) day.
-      Pay on the first (1st) day, and keep one-fifth (1/5th).
-
-      """
-    expected = """
-      <stdin>:1:24: the words say 5th, but the figures say 10th
-        found:                    fifth (10th)
-        if the words are right:   fifth (5th)
-        if the figures are right: tenth (10th)
-      <stdin>:2:17: the words say 21st, but the figures say 22nd
-        found:                    22nd (Twenty-First)
-        if the words are right:   21st (Twenty-First)
-        if the figures are right: 22nd (Twenty-Second)
-      <stdin>:3:22: the words say 112th, but the figures say 113th
-        found:                    one hundred twelfth (113th)
-        if the words are right:   one hundred twelfth (112th)
-        if the figures are right: one hundred thirteenth (113th)
-      <stdin>:4:12: the words and the figures agree
-        found: first (1st)
-      <stdin>:4:38: the words and the figures agree
-        found: one-fifth (1/5th)
-
-      """
-    expect report_on("--all", input) == (1, expected)
-  })
-}
-
-test "an aside is quoted, and kept in each correction" with scenarios {
-  with_tool(() => {
-    input = """
-      Tenant pays Five Thousand Dollars (the "Deposit") ($5,500).
-      The rate is 6% (the "Base Rate") (six percent).
-
-      """
-    expected = """
-      <stdin>:1:13: the words say $5,000, but the figures say $5,500
-        found:                    Five Thousand Dollars (the "Deposit") ($5,500)
-        if the words are right:   Five Thousand Dollars (the "Deposit") ($5,000)
-        if the figures are right: Five Thousand Five Hundred Dollars (the "Deposit") ($5,500)
-      <stdin>:2:13: the words and the figures agree
-        found: 6% (the "Base Rate") (six percent)
-
-      """
-    expect report_on("--all", input) == (1, expected)
-  })
-}
-
-const loose_ends = """
-  Pay one thousand dirhams (AED 6,000) on the fifth (6) day.
-
-  Two thirds of respondents (74%) agreed.
-
-  She left $5,000 (five thousand dollars in cash).
-
-  Give thirty (30) days' notice (Section 4).
-
-  One of the parties must sign and date each page (4 copies).
-
-  """
-
-test "near pairs are counted, but aren't problems, and --all doesn't list them" with scenarios {
-  with_tool(() => {
-    write_file("lease.md", loose_ends)
-    expect run_command("--all lease.md") == CommandResult {
-      stdout: "lease.md:7:6: the words and the figures agree\n  found: thirty (30)\n",
-      stderr: "figures: 0 problems, 1 pair agrees, 4 near pairs not compared\n",
-    }
-
-    write_file("short", "fifth (6)")
-    expect run_command("short x").stderr
-      .ends_with("0 pairs agree, 1 near pair not compared, 1 file not checked\n")
-  })
-}
-
-test "--unchecked lists the near pairs" with scenarios {
-  with_tool(() => {
-    write_file("lease.md", loose_ends)
-    expected = """
-      lease.md:1:5: the words and the figures weren't compared
-        found: one thousand dirhams (AED 6,000)
-      lease.md:1:45: the words and the figures weren't compared
-        found: fifth (6)
-      lease.md:3:1: the words and the figures weren't compared
-        found: Two thirds of respondents (74%)
-      lease.md:5:10: the words and the figures weren't compared
-        found: $5,000 (five thousand dollars in cash)
-
-      """
-    expect run_command("--unchecked lease.md") == CommandResult {
-      stdout: expected,
-      stderr: "figures: 0 problems, 1 pair agrees, 4 near pairs not compared\n",
-    }
-  })
-}
-
-test "a near pair is listed in its place, and its ambiguous digits are still flagged"
-    with scenarios {
-  with_tool(() => {
-    input = "Pay one thousand dirhams (AED 6.000) by the twnety-fifth (5th) day.\n"
-    expected = """
-      <stdin>:1:5: the words and the figures weren't compared
-        found: one thousand dirhams (AED 6.000)
-      <stdin>:1:31: ambiguous digit separators in 6.000
-        found:                    6.000
-        if it means six thousand: 6,000
-        if it means six:          6
-      <stdin>:1:45: the words can't be read as one amount
-        found:                    twnety-fifth (5th)
-        if the figures are right: fifth (5th)
-
-      """
-    expect run_command("-u", input: input) == CommandResult {
-      exit_code: 1,
-      stdout: expected,
-      stderr: "figures: 2 problems, 0 pairs agree, 1 near pair not compared\n",
-    }
   })
 }
 
@@ -668,61 +417,5 @@ test "over keeps its side with two words before its amount" with scenarios {
 
       """
     expect report_on("--all", input) == (1, expected)
-  })
-}
-
-test "a percentage that's named after another word isn't named again" with scenarios {
-  with_tool(() => {
-    input = """
-      Add five additional percent (6%).
-
-      """
-    expected = """
-      <stdin>:1:5: the words say 5%, but the figures say 6%
-        found:                    five additional percent (6%)
-        if the words are right:   five additional percent (5%)
-        if the figures are right: six additional percent (6%)
-
-      """
-    expect report_on("", input) == (1, expected)
-  })
-}
-
-test "a correction of a misspelt last scale keeps the noun" with scenarios {
-  with_tool(() => {
-    input = """
-      Issue five thousnad shares (5,000).
-
-      """
-    expected = """
-      <stdin>:1:7: the words can't be read as one amount
-        found:                    five thousnad shares (5,000)
-        if the figures are right: five thousand shares (5,000)
-
-      """
-    expect report_on("", input) == (1, expected)
-  })
-}
-
-test "a currency's or a coin's name fits its number" with scenarios {
-  with_tool(() => {
-    input = """
-      Pay one dollar (2 dollars).
-
-      Pay two cents (1 cent).
-
-      """
-    expected = """
-      <stdin>:1:5: the words say $1, but the figures say $2
-        found:                    one dollar (2 dollars)
-        if the words are right:   one dollar (1 dollar)
-        if the figures are right: two dollars (2 dollars)
-      <stdin>:3:5: the words say 2 cents, but the figures say 1 cent
-        found:                    two cents (1 cent)
-        if the words are right:   two cents (2 cents)
-        if the figures are right: one cent (1 cent)
-
-      """
-    expect report_on("", input) == (1, expected)
   })
 }

@@ -1,4 +1,6 @@
 // A document means the same however Markdown marks it up, and wherever its lines end.
+import server/scenarios
+import ./command { report_on, with_tool }
 import ./helpers {
   Small, findings_in, in_sentence, kinds, messages, only_finding, outline, pasted, put_together,
   spelt, wordings,
@@ -157,4 +159,33 @@ test "Markdown's markup doesn't split an amount" {
   )
 
   expect kinds(text) == [:disagreement]
+}
+
+test "Markdown's escaped dollar sign is read, and kept" with scenarios {
+  with_tool(() => {
+    input = """
+      Pay Five Thousand Dollars (\\$5,100).
+      Pay ten dollars (US\\$10) within thirty (30) days.
+
+      """
+    expected = """
+      <stdin>:1:5: the words say $5,000, but the figures say $5,100
+        found:                    Five Thousand Dollars (\\$5,100)
+        if the words are right:   Five Thousand Dollars (\\$5,000)
+        if the figures are right: Five Thousand One Hundred Dollars (\\$5,100)
+      <stdin>:2:5: the words and the figures agree
+        found: ten dollars (US\\$10)
+      <stdin>:2:33: the words and the figures agree
+        found: thirty (30)
+
+      """
+    expect report_on("--all", input) == (1, expected)
+  })
+}
+
+test "a pair that runs over lines is printed as it would be typed on one" with scenarios {
+  with_tool(() => {
+    (_, report) = report_on("", "> Pay twenty-\n> five dollars ($26).\n")
+    expect report.contains("if the words are right:   twenty-five dollars ($25)\n")
+  })
 }

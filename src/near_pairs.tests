@@ -1,3 +1,5 @@
+import server/scenarios { CommandResult, run_command, write_file }
+import ./command { with_tool }
 import ./helpers { findings_in }
 
 fn quotes_in(text: Str) -> List<Text> {
@@ -102,4 +104,76 @@ test "each bracket that fits README.md's description is a near pair, and no othe
   }
 
   expect quotes_in(text) == expected
+}
+
+const loose_ends = """
+  Pay one thousand dirhams (AED 6,000) on the fifth (6) day.
+
+  Two thirds of respondents (74%) agreed.
+
+  She left $5,000 (five thousand dollars in cash).
+
+  Give thirty (30) days' notice (Section 4).
+
+  One of the parties must sign and date each page (4 copies).
+
+  """
+
+test "near pairs are counted, but aren't problems, and --all doesn't list them" with scenarios {
+  with_tool(() => {
+    write_file("lease.md", loose_ends)
+    expect run_command("--all lease.md") == CommandResult {
+      stdout: "lease.md:7:6: the words and the figures agree\n  found: thirty (30)\n",
+      stderr: "figures: 0 problems, 1 pair agrees, 4 near pairs not compared\n",
+    }
+
+    write_file("short", "fifth (6)")
+    expect run_command("short x").stderr
+      .ends_with("0 pairs agree, 1 near pair not compared, 1 file not checked\n")
+  })
+}
+
+test "--unchecked lists the near pairs" with scenarios {
+  with_tool(() => {
+    write_file("lease.md", loose_ends)
+    expected = """
+      lease.md:1:5: the words and the figures weren't compared
+        found: one thousand dirhams (AED 6,000)
+      lease.md:1:45: the words and the figures weren't compared
+        found: fifth (6)
+      lease.md:3:1: the words and the figures weren't compared
+        found: Two thirds of respondents (74%)
+      lease.md:5:10: the words and the figures weren't compared
+        found: $5,000 (five thousand dollars in cash)
+
+      """
+    expect run_command("--unchecked lease.md") == CommandResult {
+      stdout: expected,
+      stderr: "figures: 0 problems, 1 pair agrees, 4 near pairs not compared\n",
+    }
+  })
+}
+
+test "a near pair is listed in its place, and its ambiguous digits are still flagged"
+    with scenarios {
+  with_tool(() => {
+    input = "Pay one thousand dirhams (AED 6.000) by the twnety-fifth (5th) day.\n"
+    expected = """
+      <stdin>:1:5: the words and the figures weren't compared
+        found: one thousand dirhams (AED 6.000)
+      <stdin>:1:31: ambiguous digit separators in 6.000
+        found:                    6.000
+        if it means six thousand: 6,000
+        if it means six:          6
+      <stdin>:1:45: the words can't be read as one amount
+        found:                    twnety-fifth (5th)
+        if the figures are right: fifth (5th)
+
+      """
+    expect run_command("-u", input: input) == CommandResult {
+      exit_code: 1,
+      stdout: expected,
+      stderr: "figures: 2 problems, 0 pairs agree, 1 near pair not compared\n",
+    }
+  })
 }

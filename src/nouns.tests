@@ -1,4 +1,6 @@
 // A correction changes the amount, and leaves its noun there once.
+import server/scenarios
+import ./command { report_on, with_tool }
 import ./helpers { Slip, Small, expect_whole, in_sentence, spelt, with_slip, wordings }
 
 test "a unit that's named after another word is the bare half's, and is named once" (n: Small) {
@@ -108,4 +110,60 @@ test "a name that describes something else, or follows a fraction, stays singula
   expect wordings(in_sentence("a quarter of a cent (1/2 cent)"))[0]
     == "a quarter of a cent (1/4 cent)"
   expect wordings(in_sentence("five percent (6 per cent)"))[0] == "five percent (5 per cent)"
+}
+
+test "a percentage that's named after another word isn't named again" with scenarios {
+  with_tool(() => {
+    input = """
+      Add five additional percent (6%).
+
+      """
+    expected = """
+      <stdin>:1:5: the words say 5%, but the figures say 6%
+        found:                    five additional percent (6%)
+        if the words are right:   five additional percent (5%)
+        if the figures are right: six additional percent (6%)
+
+      """
+    expect report_on("", input) == (1, expected)
+  })
+}
+
+test "a correction of a misspelt last scale keeps the noun" with scenarios {
+  with_tool(() => {
+    input = """
+      Issue five thousnad shares (5,000).
+
+      """
+    expected = """
+      <stdin>:1:7: the words can't be read as one amount
+        found:                    five thousnad shares (5,000)
+        if the figures are right: five thousand shares (5,000)
+
+      """
+    expect report_on("", input) == (1, expected)
+  })
+}
+
+test "a currency's or a coin's name fits its number" with scenarios {
+  with_tool(() => {
+    input = """
+      Pay one dollar (2 dollars).
+
+      Pay two cents (1 cent).
+
+      """
+    expected = """
+      <stdin>:1:5: the words say $1, but the figures say $2
+        found:                    one dollar (2 dollars)
+        if the words are right:   one dollar (1 dollar)
+        if the figures are right: two dollars (2 dollars)
+      <stdin>:3:5: the words say 2 cents, but the figures say 1 cent
+        found:                    two cents (1 cent)
+        if the words are right:   two cents (2 cents)
+        if the figures are right: one cent (1 cent)
+
+      """
+    expect report_on("", input) == (1, expected)
+  })
 }

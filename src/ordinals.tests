@@ -1,4 +1,6 @@
+import server/scenarios
 import ./amount { Amount }
+import ./command { report_on, with_tool }
 import ./helpers {
   expect_either_order, expect_whole, in_digits, in_sentence, judged, outline, wordings,
 }
@@ -90,3 +92,35 @@ expect wordings(in_sentence("Twnety-First (22nd)")) == ["Twenty-Second (22nd)"]
 expect judged(in_sentence(each("set forth (4th)", "thirteen (13th)", "twelfths (12th)"))) == []
 
 expect wordings("the 1.000th time") == ["1,000", "1"]
+
+test "ordinals are compared, and corrected with their endings" with scenarios {
+  with_tool(() => {
+    input = """
+      Rent is late after the fifth (10th) day.
+      It rises on the 22nd (Twenty-First) of May.
+      Notice is due by the one hundred twelfth (113th) day.
+      Pay on the first (1st) day, and keep one-fifth (1/5th).
+
+      """
+    expected = """
+      <stdin>:1:24: the words say 5th, but the figures say 10th
+        found:                    fifth (10th)
+        if the words are right:   fifth (5th)
+        if the figures are right: tenth (10th)
+      <stdin>:2:17: the words say 21st, but the figures say 22nd
+        found:                    22nd (Twenty-First)
+        if the words are right:   21st (Twenty-First)
+        if the figures are right: 22nd (Twenty-Second)
+      <stdin>:3:22: the words say 112th, but the figures say 113th
+        found:                    one hundred twelfth (113th)
+        if the words are right:   one hundred twelfth (112th)
+        if the figures are right: one hundred thirteenth (113th)
+      <stdin>:4:12: the words and the figures agree
+        found: first (1st)
+      <stdin>:4:38: the words and the figures agree
+        found: one-fifth (1/5th)
+
+      """
+    expect report_on("--all", input) == (1, expected)
+  })
+}
