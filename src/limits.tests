@@ -1,4 +1,6 @@
 // A limit passes only if its two halves are exactly the same, whatever the style sheet says.
+import server/scenarios
+import ./command { report_on, with_tool }
 import ./findings { Finding, Kind }
 import ./helpers { findings_in, kinds, reports, sheets, spelt }
 
@@ -88,4 +90,32 @@ test "no other denial, and no qualifier in the second half, makes a cap" {
     == [:agreement]
   expect kinds("It shall not pay " + each("five hundred (about 510)", "510, or about five hundred"))
     == [:agreement]
+}
+
+test "a cap is exact to the end of its sentence" with scenarios {
+  with_tool(() => {
+    input = """
+      In no event shall the fee under Section 4.2, with tax, be more than five hundred dollars ($550). Sales were over three million (3,100,000).
+      The term SHALL NOT, unless both sides agree,
+      run for over thirty (31) days.
+      The fund did not meet its goal, but raised over two million (2,100,000).
+
+      """
+    expected = """
+      <stdin>:1:69: the words say $500, but the figures say $550
+        found:                    five hundred dollars ($550)
+        if the words are right:   five hundred dollars ($500)
+        if the figures are right: five hundred fifty dollars ($550)
+      <stdin>:1:109: the words and the figures agree
+        found: over three million (3,100,000)
+      <stdin>:3:14: the words say 30, but the figures say 31
+        found:                    thirty (31)
+        if the words are right:   thirty (30)
+        if the figures are right: thirty-one (31)
+      <stdin>:4:44: the words and the figures agree
+        found: over two million (2,100,000)
+
+      """
+    expect report_on("--all", input) == (1, expected)
+  })
 }

@@ -1,4 +1,6 @@
 // "Over" never passes for a smaller value, whatever stands between it and its amount.
+import server/scenarios
+import ./command { report_on, with_tool }
 import ./findings
 import ./helpers { expect_either_order, kinds, only_finding, reports, sheets, spelt }
 
@@ -83,4 +85,39 @@ test "over doesn't reach a fourth word, the next sentence or a half with its own
 test "over isn't lost before another qualifier" {
   expect kinds("over about five million (4,900,000)") == [:disagreement]
   expect kinds("more than approximately five million (4,900,000)") == [:disagreement]
+}
+
+test "over keeps its side with two words before its amount" with scenarios {
+  with_tool(() => {
+    input = """
+      We saw over an estimated five hundred (about 490).
+
+      We saw more than some five hundred (about 490).
+
+      We saw over an estimated five hundred (about 510).
+
+      Over the year nearly half (48%) left.
+
+      The count is over. We saw five hundred (about 490).
+
+      """
+    expected = """
+      <stdin>:1:26: the words say 500, but the figures say 490
+        found:                    five hundred (about 490)
+        if the words are right:   five hundred (about 500)
+        if the figures are right: four hundred ninety (about 490)
+      <stdin>:3:23: the words say 500, but the figures say 490
+        found:                    five hundred (about 490)
+        if the words are right:   five hundred (about 500)
+        if the figures are right: four hundred ninety (about 490)
+      <stdin>:5:26: the words and the figures agree
+        found: five hundred (about 510)
+      <stdin>:7:15: the words and the figures agree
+        found: nearly half (48%)
+      <stdin>:9:27: the words and the figures agree
+        found: five hundred (about 490)
+
+      """
+    expect report_on("--all", input) == (1, expected)
+  })
 }

@@ -1,3 +1,6 @@
+import server/scenarios { write_file }
+import ./command { report_on, with_tool }
+
 fn rounding(sheet: Str, phrase: Str) -> Rounding? {
   tokens = tokenize(phrase)
   (found, end) = try parse(sheet).read_qualifier(tokens, 0)
@@ -100,4 +103,24 @@ test "any other value for percentages, or a second line for them, is refused" {
   sheet =
     "percentages = {each("exact", "rounded")}\nover = 1%\nPercentages = {each("exact", "rounded")}"
   expect parse(sheet) fails InvalidLine { line_number: 3, mistake: :repeated }
+}
+
+test "a rule for approx. covers approx" with scenarios {
+  with_tool(() => {
+    write_file("sheet.txt", "approx. = 0%\n")
+    input = """
+      It is approx five hundred (510).
+      It is about six hundred (610).
+
+      """
+    expected = """
+      <stdin>:1:7: the words say approx 500 (up to 0% either way), but the figures say 510
+        found:                                       approx five hundred (510)
+        if the words are right:                      approx five hundred (approx 500)
+        if the figures are right:                    five hundred ten (510)
+        if the figures are right and "approx" stays: approx five hundred ten (510)
+
+      """
+    expect report_on("--style sheet.txt", input) == (1, expected)
+  })
 }
