@@ -119,3 +119,35 @@ test "a cap is exact to the end of its sentence" with scenarios {
     expect report_on("--all", input) == (1, expected)
   })
 }
+
+test "a denial in the bracket or an ordinal makes a limit, and a cap on the bracket doesn't"
+    with scenarios {
+  with_tool(() => {
+    input = """
+      Pay about five hundred (not more than 510).
+
+      It shall not pay five hundred (about 510).
+
+      We saw over about five hundred (525).
+
+      It is about the one hundredth (about 101st) time.
+
+      """
+    expected = """
+      <stdin>:1:11: the words say 500, but the figures say 510
+        found:                    five hundred (not more than 510)
+        if the words are right:   five hundred (not more than 500)
+        if the figures are right: five hundred ten (not more than 510)
+      <stdin>:3:18: the words and the figures agree
+        found: five hundred (about 510)
+      <stdin>:5:8: the words and the figures agree
+        found: over about five hundred (525)
+      <stdin>:7:17: the words say 100th, but the figures say 101st
+        found:                    one hundredth (about 101st)
+        if the words are right:   one hundredth (about 100th)
+        if the figures are right: one hundred first (about 101st)
+
+      """
+    expect report_on("--all", input) == (1, expected)
+  })
+}

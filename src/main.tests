@@ -149,3 +149,19 @@ test "any documents get their positions, their summary and their exit code" (
     expect result.stderr.words().filter_map(word => word.to_int()) == counts
   })
 }
+
+test "a position counts characters, after a byte-order mark and CR LF" with scenarios {
+  with_tool(() => {
+    write_file("lease.md", "\u{feff}Rent\r\nCafé: twenty-\r\nfive dollars ($26).\r\n")
+    expected = """
+      lease.md:2:7: the words say $25, but the figures say $26
+        found:                    twenty-five dollars ($26)
+        if the words are right:   twenty-five dollars ($25)
+        if the figures are right: twenty-six dollars ($26)
+
+      """
+    result = run_command("missing.md lease.md")
+    expect (result.exit_code, result.stdout) == (2, expected)
+    expect result.stderr.contains("missing.md")
+  })
+}

@@ -167,3 +167,38 @@ test "a currency's or a coin's name fits its number" with scenarios {
     expect report_on("", input) == (1, expected)
   })
 }
+
+test "a letter or a name beside a number is read by what the pair counts" with scenarios {
+  with_tool(() => {
+    input = """
+      We sold five hundred (500MM) shares.
+
+      Cut two hundred millimetres (200 mm).
+
+      Pay 500 USD 30 (thirty) days later.
+
+      Pay one (2) dollar.
+
+      Add a five (6) dollar fee.
+
+      """
+    expected = """
+      <stdin>:1:9: the words and the figures weren't compared
+        found: five hundred (500MM)
+      <stdin>:3:5: the words and the figures agree
+        found: two hundred millimetres (200 mm)
+      <stdin>:5:13: the words and the figures agree
+        found: 30 (thirty)
+      <stdin>:7:5: the words say $1, but the figures say $2
+        found:                    one (2) dollar
+        if the words are right:   one (1) dollar
+        if the figures are right: two (2) dollars
+      <stdin>:9:7: the words say $5, but the figures say $6
+        found:                    five (6) dollar
+        if the words are right:   five (5) dollar
+        if the figures are right: six (6) dollar
+
+      """
+    expect report_on("--all --unchecked", input) == (1, expected)
+  })
+}

@@ -1,3 +1,5 @@
+import server/scenarios
+import ./command { report_on, with_tool }
 import ./findings { Kind }
 import ./helpers { Small, expect_either_order, expect_whole, in_sentence, judged, spelt }
 import ./style_sheet
@@ -128,4 +130,29 @@ test "the point of an abbreviation doesn't end a pair, and that of a sentence do
       expect judged(in_sentence("{spelt(n)} {word}. ({shown}%) The next clause")) == []
     }
   }
+}
+
+test "a restatement and a label make a pair, and a conversion and a citation don't" with scenarios {
+  with_tool(() => {
+    input = """
+      Sales were 2,950,000, or nearly three million.
+
+      Pay $500 in words: six hundred dollars.
+
+      Pay $500 (about four hundred euros).
+
+      It has three million [12] readers.
+
+      """
+    expected = """
+      <stdin>:1:12: the words and the figures agree
+        found: 2,950,000, or nearly three million
+      <stdin>:3:5: the words say $600, but the figures say $500
+        found:                    $500 in words: six hundred dollars
+        if the words are right:   $600 in words: six hundred dollars
+        if the figures are right: $500 in words: five hundred dollars
+
+      """
+    expect report_on("--all", input) == (1, expected)
+  })
 }

@@ -1,5 +1,7 @@
 // A correction that's pasted over the text that was found has to settle its pair.
+import server/scenarios
 import ./amount { Amount }
+import ./command { report_on, with_tool }
 import ./english
 import ./helpers { Measure, findings_in, only_finding, outline, pasted, put_together, wordings }
 import ./ratio
@@ -181,4 +183,34 @@ test "a correction settles its pair" (
       }
     }
   }
+}
+
+test "a wording fits its other half, its emphasis and its neighbors" with scenarios {
+  with_tool(() => {
+    input = """
+      We sold half a million shares (0.4m).
+
+      Pay **five thousand** dollars ($6,000).
+
+      On May 5 about 600 (five hundred) came.
+
+      """
+    expected = """
+      <stdin>:1:9: the words say 500,000, but the figures say 400,000
+        found:                    half a million shares (0.4m)
+        if the words are right:   half a million shares (500,000)
+        if the figures are right: four hundred thousand shares (400,000)
+      <stdin>:3:7: the words say $5,000, but the figures say $6,000
+        found:                    five thousand** dollars ($6,000)
+        if the words are right:   five thousand** dollars ($5,000)
+        if the figures are right: six thousand dollars** ($6,000)
+      <stdin>:5:10: the words say 500, but the figures say about 600 (up to 5% either way)
+        found:                                    about 600 (five hundred)
+        if the words are right:                   exactly 500 (five hundred)
+        if the words are right and "about" stays: about 500 (five hundred)
+        if the figures are right:                 about 600 (about six hundred)
+
+      """
+    expect report_on("", input) == (1, expected)
+  })
 }

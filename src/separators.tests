@@ -1,3 +1,5 @@
+import server/scenarios
+import ./command { report_on, with_tool }
 import ./corrections { Correction }
 import ./helpers { Small, findings_in, in_sentence, kinds, messages, outline, put_together, spelt }
 
@@ -159,4 +161,28 @@ test "ambiguous digits are flagged even if the words fit them" {
   expect kinds(
     each("fifteen hundred (1.500)", "about one point five (1.500)", "1,5 (one and a half)")
   ) == [:ambiguity]
+}
+
+test "ambiguous digits are reported with each of their meanings" with scenarios {
+  with_tool(() => {
+    input = """
+      Pay two dollars ($1.500).
+
+      It cost €12,5 under clause 4.2.1.
+
+      """
+    expected = """
+      <stdin>:1:5: ambiguous digit separators in 1.500
+        found:                      two dollars ($1.500)
+        if the words are right:     two dollars ($2)
+        if the figures mean $1,500: one thousand five hundred dollars ($1,500)
+        if the figures mean $1.50:  one dollar and fifty cents ($1.50)
+      <stdin>:3:9: ambiguous digit separators in 12,5
+        found:                                     €12,5
+        if it means one hundred twenty-five euros: €125
+        if it means twelve euros and fifty cents:  €12.50
+
+      """
+    expect report_on("", input) == (1, expected)
+  })
 }

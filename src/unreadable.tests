@@ -1,4 +1,6 @@
 // A pair with a half that can't be read is reported, and corrected from its other half.
+import server/scenarios
+import ./command { report_on, with_tool }
 import ./helpers { findings_in, messages, only_finding, spelt, wordings }
 import ./mentions
 import ./style_sheet
@@ -115,4 +117,39 @@ test "new words have the capitals of the unreadable ones that they replace" (
 
   expect wordings("{with_capitals("one milion two dollars", capitals)} ($1.500)")[0]
     == "{with_capitals("one thousand five hundred dollars", capitals)} ($1,500)"
+}
+
+test "each kind of unreadable half is reported, with the other half's wording" with scenarios {
+  with_tool(() => {
+    input = """
+      Pay one thousand (1, 000).
+
+      Pay one thousnad two hundred (1, 200).
+
+      Pay $1,500 (one thousand fve hundred dollars).
+
+      Pay twofifty (250).
+
+      Pay ten dollars and fifty euro cents (€0.50).
+
+      """
+    expected = """
+      <stdin>:1:5: the figures can't be read as one amount
+        found:                  one thousand (1, 000)
+        if the words are right: one thousand (1,000)
+      <stdin>:3:5: the words can't be read as one amount
+        found: one thousnad two hundred (1, 200)
+      <stdin>:5:5: the words can't be read as one amount
+        found:                    $1,500 (one thousand fve hundred dollars)
+        if the figures are right: $1,500 (one thousand five hundred dollars)
+      <stdin>:7:5: the words can't be read as one amount
+        found:                    twofifty (250)
+        if the figures are right: two hundred fifty (250)
+      <stdin>:9:5: the words can't be read as one amount
+        found:                    ten dollars and fifty euro cents (€0.50)
+        if the figures are right: fifty cents (€0.50)
+
+      """
+    expect report_on("", input) == (1, expected)
+  })
 }
