@@ -27,8 +27,7 @@
 - An ordinal in words pairs with one in digits only if the second is in brackets. The digits' ending isn't judged, so "second (2th)" agrees. A qualifier is left as it is for a limit.
 - Beside an ordinal in digits, "one hundredth" and the "third" of "a third" are ordinals. "One-fifth" is always a fraction.
 - These aren't pairs: a range, an ordinal beside anything but an ordinal, "one week (7 days)", "twelve shares ($300)", "120 (two thirds)" and a citation such as "three million [12]".
-- Beside a percentage, two whole numbers in words that are joined by "in" or "out of", with or without "every", are one fraction, if the second is above zero and the first is no greater. A qualifier in front applies to all of it. "Ten out of ten" is 100%, and "one in five (20) percent" agrees. Beside any other figure they stay two amounts, so "one in five (0.2)" is flagged as five against 0.2.
-- "Twelve (40%)" is a pair, and is flagged, though it may be a count and its share.
+- Beside a percentage, two whole numbers in words that are joined by "in" or "out of", with or without "every", are one fraction, if the second is above zero and the first is no greater. A qualifier in front applies to all of it. "Ten out of ten" is 100%, and "one in five (20) percent" agrees.
 - A bracket that's one slip from an amount, as in "1,000 (one thousnad)" or "one thousand (1, 000)", is reported as unreadable, if the amount before it has a unit or is at least 100. So are words that run on into a stray piece of a number, as in "five thousnad (5,000)". Only the other half gives a wording.
 - Words with a misspelt scale in the middle, as in "one milion two hundred" or "five thousnad dollars and ten cents", pair as they would if spelt right, and are reported as unreadable from their first word. If the digits are ambiguous too, one report says both. If they can't be read either, there's no wording. A bracket after a figure goes by the line above, so in "1.200 (one thousnad two hundred)" the digits are flagged first, alone.
 - Words with a slip in "zero" to "ninety" pair as they would if spelt right, and are reported in the same way. Such a slip is ignored outside a pair's words. For "one" to "ten", a coin such as "cents" counts as a currency, and a currency that starts a figure, as in "USD 500", doesn't. Once an amount has one slip, any others in it count too, as in "twnety fvie".
@@ -38,12 +37,12 @@
 
 ### Near pairs
 - A bracket counts only if it's closed in its paragraph. One that's inside a near pair isn't another.
-- "Dozen" is a number word. "Thousands", "seconds" and a word with a slip aren't.
+- "Dozen" is a number word. "Thousands" and "seconds" aren't.
 - The quote leaves out a qualifier, and any quotation mark, emphasis or opening bracket that its first word starts with.
 
 ### Units
 - A basis point ("basis point", "bp" or "bps") is a hundredth of a percent, and a percentage point is a percent. Both are percentages wherever a rule names those. A bare half takes the one that's named after it, so "two full percent (200 bps)", "ten basis points (10 points)" and "one half (50 bps) of one percent" agree.
-- A half with no unit takes the one after the bracket or at the end of its noun, or else the other half's. So "five (€5) dollars" disagrees. A currency that a number follows belongs to that number. A bare number below one is a share, so "one half (50%)" and "fifty cents (0.50)" agree.
+- A half with no unit takes the one after the bracket or at the end of its noun, or else the other half's. So "five (€5) dollars" disagrees. A currency that a number follows belongs to that number. A bare number below one is a share beside coins too, so "fifty cents (0.50)" agrees.
 - A currency between two numbers, as in "2.11 Rs. 500 (five hundred)", goes to the second if that starts a pair and has no other unit. It stays with the first in "500 dollars three (3) times" and "500 USD 30 (thirty) days", where the pair names no unit, and the currency has no capital or a noun of time follows.
 - Beside a percentage, a fraction below one in words is always a share, so "one fifth (0.2%)" is flagged. It isn't if "percent" or "of one percent" follows the pair. A spoken decimal may be either, so "point two (0.2%)" passes.
 - After a fraction, "of one" reads as "of a" if a coin or a currency comes directly next. So "one-tenth of one cent" is $0.001, but in "one half of five thousand dollars ($5,000)" the pair is "five thousand dollars ($5,000)".
@@ -55,7 +54,7 @@
 - "Five Dollars and 50/100 Cents" is $5.50, as it is on a check. Any other fraction of a cent is just that, so "five dollars and 1/2 cent" is $5.005.
 - Pence need no name at the end of a bracket or a clause, before a bracket's further words or "in figures", or before a bracket that holds a sum of money, as in "five pounds fifty (about £5.50)". In those places "five dollars and a half" is $5.50.
 - A code beside a currency's name or sign is part of the amount, as in "five dollars USD" and "USD $5". A correction keeps it, unless the currency changes.
-- Different currencies disagree, unless a qualifier and a different number make the pair a conversion, which isn't checked. All dollars count as one currency, and so do all rupees.
+- Different currencies disagree, unless a qualifier and a different number make the pair a conversion, which isn't checked.
 - "Minus" is a sign, unless it reads as a subtraction, as in "the price minus five dollars ($5)".
 - A figure may have lesser parts with scales or coins of their own, as in "Rs. 1 crore 25 lakh" and "5 dollars and 50 cents". It's corrected to one run of digits. After rupees, "L" is a lakh.
 - The short forms "mm", "mil", "mio" and "bil" go by the rule for a small "m", so "five hundred (500MM)" is a near pair, and "two hundred millimetres (200 mm)" agrees. A misspelt "million" in the words counts. With no round bracket, such halves aren't compared or counted.
@@ -63,20 +62,19 @@
 
 ### Qualifiers
 - A margin is a share of the amount that has the qualifier, and includes its ends. If both halves have one, both have to hold.
-- The style sheet alone decides "over", whether it rounds the amount or belongs to the sentence. So "over three million (3,100,000)" and "payable over thirty (31) days" both pass by default. An equal amount always passes, as in "over eighteen (18) years".
+- An equal amount passes with any qualifier, as in "over eighteen (18) years".
 - A qualifier after "over" gives the margin, and "over" keeps its side. So "over about five hundred" allows 500 to 525, and "over nearly five hundred" only 500.
 - The three words that "over" reaches are split at white space, quotes, emphasis and "—". A figure is a word, and punctuation alone isn't. The sense of that "over" isn't asked, so "over the year, five hundred (about 490)" is flagged.
 - The tildes of Markdown's strikethrough don't mean "about". What they strike out is checked like any other text.
-- With no style sheet, README.md's default margins apply.
-- A qualifier up to four words after "not", "no" or "never" makes a limit, as in "not more than", and has to match exactly. A phrase that the style sheet doesn't know has to match exactly too.
-- No qualifier loosens a limit, so "not more than five hundred (about 510)" and "about five hundred (not more than 510)" are flagged, even if the sheet has a rule for "not more than". A limit's quote starts at its amount, and its corrections leave its qualifiers as they are.
-- After "in no event" and the like, a qualifier that's only on the second half still rounds it, as in "shall not pay five hundred (about 510)". Quotes and emphasis count as white space at the end of a sentence.
+- A phrase that the style sheet doesn't know has to match exactly.
+- Either half can make its pair a limit, so "not more than five hundred (about 510)" and "about five hundred (not more than 510)" are flagged, even if the sheet has a rule for "not more than". A limit's quote starts at its amount, and its corrections leave its qualifiers as they are.
+- After "in no event" and the like, a qualifier that's only on the second half rounds it, as in "shall not pay five hundred (about 510)". Quotes and emphasis count as white space at the end of a sentence.
 - For a negative amount, "nearly" means nearer to zero, and "over" means greater.
 - A style sheet can't give a phrase two rules, or change the direction of a built-in phrase or of one with "over" in it.
 
 ### Rounded percentages
 - A bare figure that takes a percentage's unit is a percentage, as in "nearly fifty (47) percent" and "nearly fifty percent (47)". A share such as the 0.47 of "nearly fifty percent (0.47)" isn't, and stays exact.
-- Each half's unit is settled from the figure as it's printed. So "about point nine (1%)" is still 90% against 1%.
+- Each half's unit is settled from the figure as it's printed. So "about point nine (1%)" is 90% against 1%.
 - A scale counts toward the last digit, so "1.2 thousand percent" is 1,150% to 1,250%.
 - Only a phrase that the style sheet knows is a figure's own qualifier, so by default "nearly half (just 47%)" is judged as "nearly half (47%)" is.
 - "Percentages" can't be one of a sheet's phrases, so `percentages = about` is an error. So is a second line for it with the same value.
@@ -93,7 +91,7 @@
 - `\$` is read as `$`. Quotes and corrections keep the backslash, and columns count it. A pair that starts with it is reported at the `$`, and its quote and its wordings start there too. They take in the backslash only if a wording has to move or drop it, as `about \$5` or `€5` does.
 - A pair that runs over lines is quoted and corrected on one, without the marks of a quotation.
 - A message gives basis points as "50 bps", and an ordinal as "21st". A correction keeps basis points and percentage points as each half writes them. "Point" becomes singular or plural, and "bp" and "bps" don't.
-- The summary counts any near pairs, before any files that weren't checked. A near pair's quote runs from the earliest word that makes it one, or from the start of that word's amount, to the end of its bracket.
+- The summary gives the near pairs before any files that weren't checked. A near pair's quote runs from the earliest word that makes it one, or from the start of that word's amount, to the end of its bracket.
 - A currency's or a coin's name is singular after one, and plural after any other number, in messages and in corrections. It stays as it is before its number, as in "Rupees One", after a figure such as 1/2, and in "5-dollar" and "a five (6) dollar fee".
 - A correction keeps the document's style where it can. The half that's rewritten takes the other's qualifier. If that drops a qualifier from before the pair, a further wording keeps it.
 - A correction passes even if it's no longer a pair. "Twenty shares (5)" is corrected to "five shares (5)", which is only a near pair.
