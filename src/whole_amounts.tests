@@ -1,5 +1,5 @@
-// People write amounts in ways that the program's own speller doesn't. These tests build them from
-// their parts, and expect that all of each is judged.
+// However an amount is phrased, all of it is judged, and a correction replaces all of it. Coins,
+// fractions and words that run together have files of their own.
 import server/scenarios
 import ./amount { Unit }
 import ./command { report_on, with_tool }
