@@ -284,14 +284,17 @@ fn check_paragraph(source: Source, found: Survey) -> List<Finding> {
   proved require found.is_true_to(source.tokens)
   claim cover(result, source.tokens, found, source.sheet.percentages)
 
-  paired = found.unreadable.filter(pair => not pair.is_garbled())
-  garbled = found.unreadable.filter(pair => pair.is_garbled())
-
   // Findings that start at the same place stay in this order.
   var findings = found.pairs.map(pair => check_pair(source, pair))
-  findings.append(paired.map(pair => describe_unreadable(source, pair)))
+  findings.append(found.unreadable.filter_map(pair => {
+    if pair.is_garbled() { none } else { describe_unreadable(source, pair) }
+  }))
+
   findings.append(check_lone_digits(source, found))
-  findings.append(garbled.map(pair => describe_unreadable(source, pair)))
+  findings.append(found.unreadable.filter_map(pair => {
+    if pair.is_garbled() { describe_unreadable(source, pair) } else { none }
+  }))
+
   left = near_pairs.find(source.text, source.tokens, found.mentions, found.ranges())
   findings.append(left.map(near => describe_near_pair(source, near)))
   for edit finding in findings {

@@ -340,7 +340,11 @@ pub fn phrase_end(tokens: [Token], at: Size, phrase: Str) -> Size? {
 
 // Returns where the longest of the phrases that start at `at` ends.
 pub fn longest_end(tokens: [Token], at: Size, phrases: [Text]) -> Size? {
-  phrases.filter_map(phrase => phrase_end(tokens, at, phrase)).max()
+  // This is tried at nearly every token, and the first letter rules out nearly every phrase.
+  letter = try key_at(tokens, at).get(0)
+  phrases
+    .filter_map(phrase => if phrase[0] == letter { phrase_end(tokens, at, phrase) } else { none })
+    .max()
 }
 
 // Returns the position after any run of the phrases that starts at `at`.
