@@ -247,3 +247,4 @@ A pair that's phrased in a way that the command doesn't know isn't checked. Thes
 - Some innocent text is listed as a near pair, such as "two steps: (1)".
 - A correction repeats a unit that's named after the bracket and another word. So "five (6%) additional percent" becomes "six percent (6%) additional percent".
 - A style sheet whose lines end in a CR alone is one line. If that starts with a comment, such as `# margins`, all of its rules are lost without a warning, and the default margins apply.
+- A style sheet that makes "exactly" a qualifier can crash the command. With `exactly = about`, it stops at "twnety dollars exactly $12,5", which has that word between unreadable words and ambiguous digits.
